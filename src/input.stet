@@ -1,0 +1,155 @@
+// Reads a library from its CSV files, and refuses one that contradicts itself.
+import csv
+import ./library { Holding, Library, NonNegative, Positive, Run, Shelf }
+
+pub const shelves_file = "shelves.csv"
+pub const runs_file = "runs.csv"
+pub const survey_file = "survey.csv"
+
+// The contents of each file.
+pub data Sheets { shelves: Text, runs: Text, survey: Text }
+
+pub data Invalid { message: Text }
+
+type Name = Text where is_name(it), "can't be blank or have control characters"
+
+fn is_name(text: Str) -> Bool {
+  not text.is_blank() and not text.chars.any(char => char.is_unsafe_to_print())
+}
+
+data ShelfRow { shelf: Name, width_mm: Positive, clearance_mm: Positive, closed: Bool? }
+data RunRow { run: Name, height_mm: Positive, growth_mm: NonNegative }
+data SurveyRow { shelf: Name, run: Name, length_mm: Positive }
+
+ShelfRow is csv.Csv
+RunRow is csv.Csv
+SurveyRow is csv.Csv
+
+// Where a row came from.
+data Line { file: Str, number: Int }
+
+fn Line.invalid(self, problem: Str) -> Invalid {
+  Invalid { message: "{@file}: line {@number}: {problem}" }
+}
+
+pub fn parse(sheets: Sheets) -> Library {
+  shelf_rows = read_rows<ShelfRow>(shelves_file, sheets.shelves)
+  run_rows = read_rows<RunRow>(runs_file, sheets.runs)
+  shelves = to_shelves(shelf_rows)
+  survey = to_holdings(
+    read_rows<SurveyRow>(survey_file, sheets.survey),
+    positions(shelf_rows, row => row.shelf),
+    positions(run_rows, row => row.run),
+  )
+  check_order(survey, run_rows)
+  check_widths(survey, shelves)
+  holdings = survey.map(((_, holding)) => holding)
+  Library { shelves, runs: to_runs(run_rows, holdings), survey: holdings }
+}
+
+fn read_rows<Row: csv.Csv + Owned>(file: Str, text: Str) -> List<(Line, Row)> {
+  options = csv.RecordOptions {
+    allow_missing: ["closed"],
+    trim_cells: true,
+    unescape_formulas: true,
+  }
+
+  var rows = List<(Line, Row)>()
+  {
+    var reader = csv.named_reader(text, csv.guess_separator(text))
+    reader.rename_columns(name => name.trim().lower_ascii())
+    while reader.next() {
+      if reader.row.all(cell => cell.is_blank()) { continue }
+      rows.push((Line { file, number: reader.line }, reader.decode<Row>(options)))
+    }
+  } catch e {
+    fail Invalid { message: "{file}: {e}" }
+  }
+
+  if rows.is_empty() { fail Invalid { message: "{file}: there are no rows" } }
+  rows
+}
+
+// Maps each row's name to its position.
+fn positions<Row>(rows: [(Line, Row)], name_of: fn(Row) -> Text) -> Map<Text, Size> {
+  var found = Map<Text, Size>()
+  for position, (line, row) in rows {
+    name = name_of(row)
+    if found.has(name) { fail line.invalid("{name} is listed twice") }
+    found[name] = position
+  }
+
+  found
+}
+
+fn to_shelves(rows: [(Line, ShelfRow)]) -> List<Shelf> {
+  // Every length that a plan adds up is within the total width, so only this sum can overflow.
+  var total_width = 0
+  for (line, row) in rows {
+    total_width = total_width.checked_add(row.width_mm)
+      else fail line.invalid("the widths are too large to add up")
+  }
+
+  rows.map(((_, row)) => Shelf {
+    name: row.shelf,
+    width: row.width_mm,
+    clearance: row.clearance_mm,
+    is_closed: row.closed else false,
+  })
+}
+
+// Returns the holdings by shelf. Those on one shelf stay in the order of their rows.
+fn to_holdings(
+  rows: [(Line, SurveyRow)],
+  shelves: Map<Text, Size>,
+  runs: Map<Text, Size>,
+) -> List<(Line, Holding)> {
+  var holdings = List<(Line, Holding)>()
+  for (line, row) in rows {
+    shelf = shelves.get(row.shelf) else fail line.invalid("{row.shelf} isn't in {shelves_file}")
+    run = runs.get(row.run) else fail line.invalid("{row.run} isn't in {runs_file}")
+    holdings.push((line, Holding { shelf, run, length: row.length_mm }))
+  }
+
+  holdings.sort_by_int(((_, holding)) => holding.shelf)
+  holdings
+}
+
+fn check_order(survey: [(Line, Holding)], runs: [(Line, RunRow)]) {
+  for index in 1..survey.size {
+    (_, previous) = survey[index - 1]
+    (line, holding) = survey[index]
+    name = runs[holding.run].1.run
+    if holding.run < previous.run {
+      later_name = runs[previous.run].1.run
+      fail line.invalid("{name} is shelved after {later_name}, but {runs_file} lists it before")
+    }
+
+    if holding.run == previous.run and holding.shelf == previous.shelf {
+      fail line.invalid("{name} is listed twice for this shelf")
+    }
+  }
+}
+
+fn check_widths(survey: [(Line, Holding)], shelves: [Shelf]) {
+  var free = shelves.map(shelf => Int(shelf.width))
+  for (line, holding) in survey {
+    shelf = shelves[holding.shelf]
+    if holding.length > free[holding.shelf] {
+      fail line.invalid("{shelf.name} holds more than its width of {shelf.width} mm")
+    }
+
+    free[holding.shelf] -= holding.length
+  }
+}
+
+fn to_runs(rows: [(Line, RunRow)], survey: [Holding]) -> List<Run> {
+  var lengths = List.filled(rows.size, 0), runs = List<Run>()
+  for holding in survey { lengths[holding.run] += holding.length }
+  for index, (line, row) in rows {
+    length = Positive.of(lengths[index]) else fail line.invalid("{row.run} isn't in {survey_file}")
+    runs.push(Run { name: row.run, length, height: row.height_mm, growth: row.growth_mm })
+  }
+
+  runs
+}

@@ -1,0 +1,66 @@
+fn sheets(
+  shelves: Str = "A,900,300\nB,800,400",
+  runs: Str = "Law,250,10\nArt,380,0",
+  survey: Str = "A,Law,900\nB,Law,100\nB,Art,200",
+) -> Sheets {
+  Sheets {
+    shelves: "shelf,width_mm,clearance_mm\n{shelves}",
+    runs: "run,height_mm,growth_mm\n{runs}",
+    survey: "shelf,run,length_mm\n{survey}",
+  }
+}
+
+fn refusal(given: Sheets) -> Text {
+  _ = parse(given) catch e { return e.message }
+  "accepted"
+}
+
+test "a run is as long as all that was measured of it" {
+  expect parse(sheets()).runs == [
+    Run { name: "Law", length: 1000, height: 250, growth: 10 },
+    Run { name: "Art", length: 200, height: 380, growth: 0 },
+  ]
+}
+
+test "the shelves may be surveyed in any order" {
+  expect parse(sheets(survey: "B,Law,100\nB,Art,200\nA,Law,900")) == parse(sheets())
+}
+
+test "a spreadsheet's export is read" {
+  shelves = "\u{feff}Shelf;Note;Width_mm;Clearance_mm;Closed\r\n A ;damp;900;300;yes\r\n;;;;\r\nB;;800;400;\r\n"
+  expect parse(Sheets { ..sheets(), shelves }).shelves == [
+    Shelf { name: "A", width: 900, clearance: 300, is_closed: true },
+    Shelf { name: "B", width: 800, clearance: 400 },
+  ]
+}
+
+test "a bad cell is refused with its file and line" {
+  expect refusal(sheets(shelves: "A,0,300"))
+    == "shelves.csv: width_mm: must be more than 0, on line 2"
+  expect refusal(sheets(runs: "Law,250,-1")) == "runs.csv: growth_mm: can't be negative, on line 2"
+  expect refusal(sheets(survey: "A,Law,1.5"))
+    == "survey.csv: length_mm: must be a whole number, on line 2"
+  expect refusal(sheets(runs: "{each(" ", "\u{1b}[2J", "\"a\nb\"")},250,1"))
+    == "runs.csv: run: can't be blank or have control characters, on line 2"
+}
+
+test "files that contradict each other are refused" {
+  expect refusal(sheets(runs: "")) == "runs.csv: there are no rows"
+  expect refusal(sheets(shelves: "A,900,300\nA,900,300"))
+    == "shelves.csv: line 3: A is listed twice"
+  expect refusal(sheets(runs: "Law,1,1\nLaw,1,1")) == "runs.csv: line 3: Law is listed twice"
+  expect refusal(sheets(survey: "C,Law,1")) == "survey.csv: line 2: C isn't in shelves.csv"
+  expect refusal(sheets(survey: "A,Maps,1")) == "survey.csv: line 2: Maps isn't in runs.csv"
+  expect refusal(sheets(survey: "A,Law,1")) == "runs.csv: line 3: Art isn't in survey.csv"
+  expect refusal(sheets(survey: "A,Art,1\nA,Law,1"))
+    == "survey.csv: line 3: Law is shelved after Art, but runs.csv lists it before"
+  expect refusal(sheets(survey: "A,Law,1\nA,Law,1"))
+    == "survey.csv: line 3: Law is listed twice for this shelf"
+  expect refusal(sheets(survey: "A,Law,900\nA,Art,1"))
+    == "survey.csv: line 3: A holds more than its width of 900 mm"
+}
+
+test "widths that overflow are refused" {
+  expect refusal(sheets(shelves: "A,{Int.max_value()},300\nB,800,400"))
+    == "shelves.csv: line 3: the widths are too large to add up"
+}

@@ -1,0 +1,18 @@
+// The stacks and the collection. Every length and height is in millimeters, and a shelf or a run is
+// identified by its position in shelf order.
+
+pub type Positive = Int where it > 0, "must be more than 0"
+pub type NonNegative = Int where it >= 0, "can't be negative"
+
+// A closed shelf may hold books now, but has to end up empty.
+pub data Shelf { name: Text, width: Positive, clearance: Positive, is_closed: Bool = false }
+
+// Books that stand together, such as a subject. `height` is the tallest volume's, and `growth` is
+// the length that's added in a year.
+pub data Run { name: Text, length: Positive, height: Positive, growth: NonNegative }
+
+// The part of one run that's on one shelf.
+pub data Holding { shelf: Size, run: Size, length: Positive }
+
+// `survey` says where the books are before the shift, in shelf order.
+pub data Library { shelves: List<Shelf>, runs: List<Run>, survey: List<Holding> }
