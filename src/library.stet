@@ -16,3 +16,11 @@ pub data Holding { shelf: Size, run: Size, length: Positive }
 
 // `survey` says where the books are before the shift, in shelf order.
 pub data Library { shelves: List<Shelf>, runs: List<Run>, survey: List<Holding> }
+
+// How much a plan may leave on this shelf.
+pub fn Shelf.usable(self) -> NonNegative {
+  claim result <= @width
+  claim if @is_closed { result == 0 }
+
+  if @is_closed { 0 } else { @width }
+}

@@ -1,0 +1,57 @@
+// Libraries for tests to work on.
+import random
+import ./library { Holding, Library, Run, Shelf }
+
+// Each pair is a width and a clearance.
+pub fn shelves_of(sizes: [(Int, Int)]) -> List<Shelf> {
+  List.filled_by(sizes.size, at => Shelf {
+    name: "S{at}",
+    width: sizes[at].0,
+    clearance: sizes[at].1,
+  })
+}
+
+pub fn run_of(length: Int, growth: Int, height: Int = 1) -> Run {
+  Run { name: "R", length, height, growth }
+}
+
+// Returns up to 12 shelves, which are jammed, part full or empty, and of mixed heights. A few are
+// closed or hold books that are too tall for them, so the collection doesn't always fit.
+pub fn random_library(seed: u64, max_width: Int) -> Library {
+  var rng = random.new(seed)
+  var shelves = List<Shelf>(), runs = List<Run>(), survey = List<Holding>()
+  for shelf in 0..1 + rng.below(12) {
+    width = 1 + rng.below(max_width)
+    clearance = 1 + rng.below(3)
+    shelves.push(Shelf { name: "S{shelf}", width, clearance, is_closed: rng.below(10) == 0 })
+
+    var left = [0, width, rng.below(width + 1)][rng.below(3)]
+    while left > 0 {
+      length = if rng.below(2) == 0 { left } else { 1 + rng.below(left) }
+      if runs.is_empty() or rng.below(2) == 0 {
+        growth = [0, 1, 2, 3, 10, 1000][rng.below(6)]
+        runs.push(Run { name: "R{runs.size}", length, height: 1 + rng.below(clearance), growth })
+      } else {
+        runs[runs.size - 1].length += length
+      }
+
+      run = runs.size - 1
+      if survey.last() is some(last) and last.shelf == shelf and last.run == run {
+        survey[survey.size - 1].length += length
+      } else {
+        survey.push(Holding { shelf, run, length })
+      }
+
+      left -= length
+    }
+  }
+
+  Library { shelves, runs, survey }
+}
+
+// Returns the clearance above each usable millimeter of shelving.
+pub fn clearances(shelves: [Shelf]) -> List<Int> {
+  shelves.flat_map(
+    shelf => List.filled(if shelf.is_closed { 0 } else { shelf.width }, Int(shelf.clearance))
+  )
+}
