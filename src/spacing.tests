@@ -1,0 +1,72 @@
+import ./samples { run_of, shelves_of }
+
+test "room is in proportion to growth" {
+  runs = [run_of(100, 10), run_of(100, 0), run_of(200, 50)]
+  expect allot(shelves_of([(500, 1), (500, 1)]), runs) == [200, 100, 700]
+}
+
+test "a run that's hemmed in doesn't hold the others back" {
+  shelves = shelves_of([(1000, 1), (110, 2), (500, 1)])
+  runs = [run_of(100, 1), run_of(100, 3), run_of(100, 99, height: 2), run_of(100, 1)]
+  expect allot(shelves, runs) == [300, 700, 110, 500]
+}
+
+test "if nothing grows, room is in proportion to length" {
+  expect allot(shelves_of([(800, 1)]), [run_of(100, 0), run_of(300, 0)]) == [200, 600]
+}
+
+test "the largest numbers don't overflow" {
+  most = Int.max_value()
+  expect allot(shelves_of([(most, 1)]), [run_of(1, most), run_of(1, 0)]) == [most - 1, 1]
+}
+
+test "the first run that doesn't fit is named" {
+  folios = run_of(300, 1, height: 2)
+  expect allot(shelves_of([(400, 2), (900, 1)]), [run_of(150, 1), folios]) fails DoesNotFit {
+    short: 50,
+    run: Run { height: 2, .. },
+  }
+}
+
+// The model shelves one millimeter at a time.
+fn fits(cells: [Int], runs: [Run], spaces: [Int]) -> Bool {
+  var next = 0
+  for index, run in runs {
+    for _ in 0..spaces[index] {
+      while next < cells.size and cells[next] < run.height { next += 1 }
+      if next == cells.size { return false }
+      next += 1
+    }
+  }
+
+  true
+}
+
+test "no run could get more room, even by taking it from runs with more years of it" (seed: u64) {
+  stacks = samples.random_library(seed, each(3, 12, 60))
+  runs = stacks.runs
+  cells = samples.clearances(stacks.shelves)
+  if not fits(cells, runs, runs.map(run => Int(run.length))) {
+    expect allot(stacks.shelves, runs) fails DoesNotFit { .. }
+    return
+  }
+
+  spaces = allot(stacks.shelves, runs)
+  expect fits(cells, runs, spaces)
+  for index, run in runs {
+    expect spaces[index] >= run.length
+
+    // Cut every run down to the years that this one would have with a millimeter more.
+    room = spaces[index] + 1 - run.length
+    var fairer = copy spaces
+    if run.growth > 0 {
+      for other_index, other in runs {
+        fairer[other_index] =
+          min(spaces[other_index], other.length + (room * other.growth).ceil_div(run.growth))
+      }
+    }
+
+    fairer[index] = spaces[index] + 1
+    expect not fits(cells, runs, fairer)
+  }
+}
