@@ -24,3 +24,17 @@ pub fn Shelf.usable(self) -> NonNegative {
 
   if @is_closed { 0 } else { @width }
 }
+
+pub spec fn length_of_run(holdings: [Holding], run: Int) -> Int {
+  holdings.sum(holding => if holding.run == run { holding.length } else { 0 })
+}
+
+pub spec fn length_on_shelf(holdings: [Holding], shelf: Int) -> Int {
+  holdings.sum(holding => if holding.shelf == shelf { holding.length } else { 0 })
+}
+
+pub spec fn is_in_order(holdings: [Holding]) -> Bool {
+  every at in 1..holdings.size {
+    holdings[at - 1].shelf <= holdings[at].shelf and holdings[at - 1].run <= holdings[at].run
+  }
+}

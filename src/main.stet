@@ -3,8 +3,9 @@ import cli
 import io
 import system
 import ./input
-import ./library { Library }
+import ./plan { Plan }
 import ./report
+import ./spacing
 
 // Plans a shift of a library's books. FOLDER holds shelves.csv, runs.csv and survey.csv.
 type Command =
@@ -14,18 +15,21 @@ Command is cli.Cli
 
 const exit_bad_input: u8 = 2
 const exit_output_lost: u8 = 3
+const exit_does_not_fit: u8 = 4
 
-fn read_library(folder: Path) -> Library {
-  input.parse(input.Sheets {
+fn read_plan(folder: Path) -> Plan {
+  library = input.parse(input.Sheets {
     shelves: io.read_text("{folder}/{input.shelves_file}"),
     runs: io.read_text("{folder}/{input.runs_file}"),
     survey: io.read_text("{folder}/{input.survey_file}"),
   })
+
+  Plan(library)
 }
 
 fn run(command: Command) -> Text {
   match command {
-    :plan(folder) => report.overview(read_library(folder.path()))
+    :plan(folder) => report.overview(read_plan(folder.path()))
   }
 }
 
@@ -39,6 +43,7 @@ fn main() -> u8 {
     return match e {
       io.Error(reason) => report_error(exit_bad_input, "{reason}")
       input.Invalid(invalid) => report_error(exit_bad_input, invalid.message)
+      spacing.DoesNotFit(misfit) => report_error(exit_does_not_fit, report.misfit(misfit))
     }
   }
 

@@ -1,10 +1,53 @@
 // What the commands print.
-import ./library { Library }
+import unicode
+import ./plan { Plan }
+import ./spacing { DoesNotFit }
 
 fn mm(length: Int) -> Text { "{length.with_commas()} mm" }
 
-pub fn overview(library: Library) -> Text {
-  books = library.runs.sum(run => run.length)
-  shelving = library.shelves.sum(shelf => shelf.usable())
-  "{mm(books)} of books on {mm(shelving)} of usable shelving.\n"
+pub fn misfit(problem: DoesNotFit) -> Text {
+  DoesNotFit { run, short } = problem
+  "the collection doesn't fit: packed tight, it runs out of shelves that clear {mm(run.height)} "
+    + "with {mm(short)} of {run.name} still to place"
 }
+
+pub fn overview(plan: Plan) -> Text {
+  books = plan.library.runs.sum(run => run.length)
+  shelving = plan.library.shelves.sum(shelf => shelf.usable())
+  unused = shelving - plan.spaces.sum()
+  var text = "{mm(books)} of books on {mm(shelving)} of usable shelving.\n"
+  if unused > 0 {
+    text.add("{mm(unused)} of shelving is too low for the runs that pass it, and stays empty.\n")
+  }
+
+  text + "\n" + run_table(plan)
+}
+
+fn run_table(plan: Plan) -> Text {
+  shelves = plan.library.shelves
+  var rows: List<List<Text>> = [["Run", "Begins on", "After", "Ends on", "Books", "Room", "Years"]]
+  for index, place in plan.places() {
+    run = plan.library.runs[index]
+    room = plan.spaces[index] - run.length
+    rows.push([
+      run.name,
+      shelves[place.first_shelf].name,
+      mm(place.offset),
+      shelves[place.last_shelf].name,
+      mm(run.length),
+      mm(room),
+      years(room, run.growth),
+    ])
+  }
+
+  unicode.format_table(rows, [:left, :left, :right, :left, :right, :right, :right])
+}
+
+// How long the room lasts, rounded down to a tenth of a year.
+fn years(room: Int, growth: Int) -> Text {
+  if growth == 0 { return "-" }
+  "{room / growth}.{i128(room % growth) * 10 / growth}"
+}
+
+expect years(199, 100) == "1.9"
+expect years(199, 0) == "-"
