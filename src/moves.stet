@@ -1,0 +1,174 @@
+// Finds an order of moves that clears the way.
+//
+// The books stay in order, so an arrangement is fixed by its loads, which are the lengths of books
+// on each shelf. Books that go backward are moved from the first shelf on, and those that go
+// forward from the last shelf back. That way a shelf has given up what it must before anything
+// arrives.
+part proofs/moves
+
+import ./library { Positive }
+
+// Carries `length` of books from the near end of one shelf to the near end of another. `position`
+// is how many millimeters of the collection come before them.
+pub data Move { from: Size, to: Size, position: Int, length: Positive }
+
+// Returns moves, none longer than `longest`, that turn the loads `before` into `target`.
+pub fn sequence(before: [Int], target: [Int], longest: Positive) -> List<Move> {
+  require before.size == target.size, before.sum() == target.sum()
+  require before.all(load => load >= 0), target.all(load => load >= 0)
+  claim loads_after(before, result) == target
+  claim are_sound(before, result, target)
+  claim every move in result { move.length <= longest }
+
+  var shift = Shift { before, target, longest, loads: copy before, moves: [] }
+  shift.sweep_backward()
+  shift.sweep_forward()
+  proof same_loads(shift.loads, target)
+  shift.moves
+}
+
+pub spec fn loads_after(before: [Int], moves: [Move]) -> [Int] {
+  last = moves.last() else return before
+  moved(loads_after(before, moves[..moves.size - 1]), last)
+}
+
+spec fn moved(loads: [Int], move: Move) -> [Int] {
+  if move.from >= loads.size or move.to >= loads.size { return loads }
+  lifted = loads.with_item_at(move.from, loads[move.from] - move.length)
+  lifted.with_item_at(move.to, lifted[move.to] + move.length)
+}
+
+// Each move is sound when its turn comes.
+pub spec fn are_sound(before: [Int], moves: [Move], target: [Int]) -> Bool {
+  last = moves.last() else return true
+  earlier = moves[..moves.size - 1]
+  are_sound(before, earlier, target) and is_sound(loads_after(before, earlier), last, target)
+}
+
+spec fn is_sound(loads: [Int], move: Move, target: [Int]) -> Bool {
+  Move { from, to, position, length } = move
+  if from == to or from >= loads.size or to >= loads.size or target.size != loads.size {
+    return false
+  }
+
+  books_are_there = length <= loads[from]
+    and position
+      == if to < from { books_before(loads, from) } else { books_before(loads, from + 1) - length }
+  there_is_room = loads[to] + length <= target[to]
+  passes_no_books = every between in min(from, to) + 1..max(from, to) { loads[between] == 0 }
+  is_their_final_shelf =
+    books_before(target, to) <= position and position + length <= books_before(target, to + 1)
+  books_are_there and there_is_room and passes_no_books and is_their_final_shelf
+}
+
+spec fn books_before(loads: [Int], shelf: Int) -> Int {
+  if 0 < shelf <= loads.size { books_before(loads, shelf - 1) + loads[shelf - 1] } else { 0 }
+}
+
+// A shift that's under way.
+type Shift { before: [Int], target: [Int], longest: Positive, loads: List<Int>, moves: List<Move> }
+  claim @loads == loads_after(@before, @moves) and are_sound(@before, @moves, @target)
+  claim every move in @moves { move.length <= @longest }
+  claim @loads.size == @target.size and @loads.sum() == @target.sum()
+  claim @loads.all(load => load >= 0) and @target.all(load => load >= 0)
+
+fn Shift.sweep_backward(edit self) {
+  // No books are left beyond their final shelf.
+  claim every shelf in 0..=@loads.size {
+    books_before(@loads, shelf) >= books_before(@target, shelf)
+  }
+
+  // `end` is where the books on `to` end in the collection, and `goal` is where they should.
+  var from = 0, end = 0, goal = 0
+  for to in 0..@target.size {
+    invariant end == books_before(@loads, to) and goal == books_before(@target, to)
+    invariant every shelf in 0..=to { books_before(@loads, shelf) >= books_before(@target, shelf) }
+    invariant from <= @loads.size and every between in to..from { @loads[between] == 0 }
+
+    end += @loads[to]
+    goal += @target[to]
+    from = max(from, to + 1)
+    while end < goal {
+      invariant end == books_before(@loads, to + 1)
+      invariant every shelf in 0..=to {
+        books_before(@loads, shelf) >= books_before(@target, shelf)
+      }
+
+      invariant to < from <= @loads.size and every between in to + 1..from { @loads[between] == 0 }
+
+      length = min(min(goal - end, @loads[from]), @longest)
+      if length == 0 {
+        from += 1
+      } else {
+        proof across_empty_shelves(@loads, to + 1, from)
+        @carry(Move { from, to, position: end, length })
+        end += length
+      }
+    }
+  }
+}
+
+fn Shift.sweep_forward(edit self) {
+  proved require every shelf in 0..=@loads.size {
+    books_before(@loads, shelf) >= books_before(@target, shelf)
+  }
+
+  claim every shelf in 0..=@loads.size {
+    books_before(@loads, shelf) == books_before(@target, shelf)
+  }
+
+  // `start` is where the books on `to` start in the collection, and `goal` is where they should.
+  var from: Int = @target.size, start = @target.sum(), goal = @target.sum()
+  proof all_books(@loads)
+  proof all_books(@target)
+  for to in reverse 0..@target.size {
+    invariant start == goal and goal == books_before(@target, to)
+    invariant is_settled_from(@loads, @target, to)
+    invariant from >= -1 and every between in from + 1..to { @loads[between] == 0 }
+
+    start -= @loads[to]
+    goal -= @target[to]
+    from = min(from, to - 1)
+    while start > goal {
+      invariant start == books_before(@loads, to)
+      invariant is_settled_from(@loads, @target, to + 1)
+      invariant -1 <= from < to and every between in from + 1..to { @loads[between] == 0 }
+
+      length = min(min(start - goal, @loads[from]), @longest)
+      if length == 0 {
+        from -= 1
+      } else {
+        proof across_empty_shelves(@loads, from + 1, to)
+        proof earlier_shelves_start_earlier(@target, to)
+        start -= length
+        @carry(Move { from, to, position: start, length })
+      }
+    }
+  }
+}
+
+// No books are beyond their final shelf, and the shelves from `first` on are finished.
+spec fn is_settled_from(loads: [Int], target: [Int], first: Int) -> Bool {
+  every shelf in 0..=loads.size {
+    books_before(loads, shelf) >= books_before(target, shelf)
+      and (shelf < first or books_before(loads, shelf) == books_before(target, shelf))
+  }
+}
+
+fn Shift.carry(edit self, move: Move) {
+  proved require is_sound(@loads, move, @target) and move.length <= @longest
+  claim @loads == moved(old @loads, move)
+  claim every shelf in 0..=@loads.size {
+    books_before(@loads, shelf) == books_before(old @loads, shelf) + gain_before(move, shelf)
+  }
+
+  proof move_shifts_starts(@loads, move, @loads.size)
+  @loads[move.from] -= move.length
+  @loads[move.to] += move.length
+  @moves.push(move)
+}
+
+spec fn gain_before(move: Move, shelf: Int) -> Int {
+  (if move.to < shelf { move.length } else { 0 })
+    - (if move.from < shelf { move.length } else { 0 })
+}
