@@ -1,13 +1,15 @@
 // Reads a library from its CSV files, and refuses one that contradicts itself.
 import csv
+import ./config { Config, Setting }
 import ./library { Holding, Library, NonNegative, Positive, Run, Shelf }
 
 pub const shelves_file = "shelves.csv"
 pub const runs_file = "runs.csv"
 pub const survey_file = "survey.csv"
+pub const settings_file = "settings.csv"
 
 // The contents of each file.
-pub data Sheets { shelves: Text, runs: Text, survey: Text }
+pub data Sheets { shelves: Text, runs: Text, survey: Text, settings: Text = "" }
 
 pub data Invalid { message: Text }
 
@@ -20,10 +22,12 @@ fn is_name(text: Str) -> Bool {
 data ShelfRow { shelf: Name, width_mm: Positive, clearance_mm: Positive, closed: Bool? }
 data RunRow { run: Name, height_mm: Positive, growth_mm: NonNegative }
 data SurveyRow { shelf: Name, run: Name, length_mm: Positive }
+data SettingRow { setting: Setting, value: Int }
 
 ShelfRow is csv.Csv
 RunRow is csv.Csv
 SurveyRow is csv.Csv
+SettingRow is csv.Csv
 
 // Where a row came from.
 data Line { file: Str, number: Int }
@@ -35,7 +39,10 @@ fn Line.invalid(self, problem: Str) -> Invalid {
 pub fn parse(sheets: Sheets) -> Library {
   shelf_rows = read_rows<ShelfRow>(shelves_file, sheets.shelves)
   run_rows = read_rows<RunRow>(runs_file, sheets.runs)
-  shelves = to_shelves(shelf_rows)
+  if run_rows.is_empty() { fail Invalid { message: "{runs_file}: there are no rows" } }
+
+  chosen = to_config(read_rows<SettingRow>(settings_file, sheets.settings))
+  shelves = to_shelves(shelf_rows, chosen.get(:margin_mm))
   survey = to_holdings(
     read_rows<SurveyRow>(survey_file, sheets.survey),
     positions(shelf_rows, row => row.shelf),
@@ -44,7 +51,7 @@ pub fn parse(sheets: Sheets) -> Library {
   check_order(survey, run_rows)
   check_widths(survey, shelves)
   holdings = survey.map(((_, holding)) => holding)
-  Library { shelves, runs: to_runs(run_rows, holdings), survey: holdings }
+  Library { shelves, runs: to_runs(run_rows, holdings), survey: holdings, config: chosen }
 }
 
 fn read_rows<Row: csv.Csv + Owned>(file: Str, text: Str) -> List<(Line, Row)> {
@@ -66,7 +73,6 @@ fn read_rows<Row: csv.Csv + Owned>(file: Str, text: Str) -> List<(Line, Row)> {
     fail Invalid { message: "{file}: {e}" }
   }
 
-  if rows.is_empty() { fail Invalid { message: "{file}: there are no rows" } }
   rows
 }
 
@@ -82,7 +88,16 @@ fn positions<Row>(rows: [(Line, Row)], name_of: fn(Row) -> Text) -> Map<Text, Si
   found
 }
 
-fn to_shelves(rows: [(Line, ShelfRow)]) -> List<Shelf> {
+fn to_config(rows: [(Line, SettingRow)]) -> Config {
+  var chosen = Config()
+  for (line, row) in rows {
+    chosen.set(row.setting, row.value) catch e { fail line.invalid(e.message) }
+  }
+
+  chosen
+}
+
+fn to_shelves(rows: [(Line, ShelfRow)], margin: NonNegative) -> List<Shelf> {
   // Every length that a plan adds up is within the total width, so only this sum can overflow.
   var total_width = 0
   for (line, row) in rows {
@@ -94,6 +109,7 @@ fn to_shelves(rows: [(Line, ShelfRow)]) -> List<Shelf> {
     name: row.shelf,
     width: row.width_mm,
     clearance: row.clearance_mm,
+    margin,
     is_closed: row.closed else false,
   })
 }

@@ -2,11 +2,13 @@ fn sheets(
   shelves: Str = "A,900,300\nB,800,400",
   runs: Str = "Law,250,10\nArt,380,0",
   survey: Str = "A,Law,900\nB,Law,100\nB,Art,200",
+  settings: Str = "",
 ) -> Sheets {
   Sheets {
     shelves: "shelf,width_mm,clearance_mm\n{shelves}",
     runs: "run,height_mm,growth_mm\n{runs}",
     survey: "shelf,run,length_mm\n{survey}",
+    settings: "setting,value\n{settings}",
   }
 }
 
@@ -63,4 +65,16 @@ test "files that contradict each other are refused" {
 test "widths that overflow are refused" {
   expect refusal(sheets(shelves: "A,{Int.max_value()},300\nB,800,400"))
     == "shelves.csv: line 3: the widths are too large to add up"
+}
+
+test "a margin comes off every shelf" {
+  expect parse(sheets(settings: "margin_mm,850")).shelves.map(shelf => shelf.usable()) == [50, 0]
+}
+
+test "a setting that's unknown, repeated or out of range is refused" {
+  expect refusal(sheets(settings: "margin,5")).starts_with("settings.csv: setting: ")
+  expect refusal(sheets(settings: "margin_mm,5\nmargin_mm,6"))
+    == "settings.csv: line 3: margin_mm is listed twice"
+  expect refusal(sheets(settings: "margin_mm,-1"))
+    == "settings.csv: line 2: margin_mm must be at least 0"
 }

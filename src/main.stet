@@ -7,7 +7,8 @@ import ./plan { Plan }
 import ./report
 import ./spacing
 
-// Plans a shift of a library's books. FOLDER holds shelves.csv, runs.csv and survey.csv.
+// Plans a shift of a library's books. FOLDER holds shelves.csv, runs.csv and survey.csv, and
+// may hold settings.csv.
 type Command =
   | plan(folder: cli.File)  // say where each run should begin
 
@@ -22,6 +23,11 @@ fn read_plan(folder: Path) -> Plan {
     shelves: io.read_text("{folder}/{input.shelves_file}"),
     runs: io.read_text("{folder}/{input.runs_file}"),
     survey: io.read_text("{folder}/{input.survey_file}"),
+    settings: io.read_text(
+      "{folder}/{input.settings_file}"
+    ) catch io.Error { reason: :missing, .. } {
+      ""
+    },
   })
 
   Plan(library)

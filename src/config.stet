@@ -1,0 +1,23 @@
+// The library's own choices. They're kept in a file beside the measurements, and not given as
+// options, so that every command works from the same plan.
+
+pub table Setting | default: Int | least: Int {
+  margin_mm       | 0            | 0
+}
+
+pub type Config { chosen: Map<Setting, Int> }
+
+pub fn Config.new() -> Config { Config { chosen: Map() } }
+
+pub fn Config.get(self, setting: Setting) -> Int { @chosen.get(setting) else setting.default }
+
+pub data Refusal { message: Text }
+
+pub fn Config.set(edit self, setting: Setting, value: Int) {
+  if @chosen.has(setting) { fail Refusal { message: "{setting.name} is listed twice" } }
+  if value < setting.least {
+    fail Refusal { message: "{setting.name} must be at least {setting.least}" }
+  }
+
+  @chosen[setting] = value
+}
