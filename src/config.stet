@@ -2,6 +2,7 @@
 // options, so that every command works from the same plan.
 
 pub table Setting | default: Int | least: Int {
+  cart_mm         | 2400         | 1
   margin_mm       | 0            | 0
 }
 

@@ -12,6 +12,8 @@ import ./library { Positive }
 // is how many millimeters of the collection come before them.
 pub data Move { from: Size, to: Size, position: Int, length: Positive }
 
+pub fn Move.is_forward(self) -> Bool { @to > @from }
+
 // Returns moves, none longer than `longest`, that turn the loads `before` into `target`.
 pub fn sequence(before: [Int], target: [Int], longest: Positive) -> List<Move> {
   require before.size == target.size, before.sum() == target.sum()

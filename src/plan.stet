@@ -1,18 +1,34 @@
 // Puts the steps of planning together.
+import ./carts { Cartload }
 import ./layout
-import ./library { Holding, Library }
+import ./library { Holding, Library, length_on_shelf }
+import ./moves
 import ./spacing
 
 pub data Plan {
   library: Library,
   spaces: List<Int>,      // The shelving that each run gets, for its books and its room.
   layout: List<Holding>,  // Where the books end up.
+  cartloads: List<Cartload>,
 }
 
 pub fn Plan.new(take library: Library) -> Plan {
   spaces = spacing.allot(library.shelves, library.runs)
   holdings = layout.spread(library, spaces)
-  Plan { library, spaces, layout: holdings }
+  before = shelf_loads(library.survey, library.shelves.size)
+  target = shelf_loads(holdings, library.shelves.size)
+  capacity = library.config.get(:cart_mm)
+  cartloads = carts.load(moves.sequence(before, target, capacity), capacity)
+  Plan { library, spaces, layout: holdings, cartloads }
+}
+
+fn shelf_loads(holdings: [Holding], shelf_count: Size) -> List<Int> {
+  claim result.size == shelf_count
+  claim every shelf in 0..shelf_count { result[shelf] == length_on_shelf(holdings, shelf) }
+
+  var loads = List.filled(shelf_count, 0)
+  for holding in holdings { loads[holding.shelf] += holding.length }
+  loads
 }
 
 // Where a run ends up. `offset` is the length of other books before it on its first shelf.

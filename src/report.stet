@@ -1,7 +1,10 @@
 // What the commands print.
 import unicode
+import ./carts { Stretch }
 import ./plan { Plan }
 import ./spacing { DoesNotFit }
+
+const nothing_to_move = "No books need to move.\n"
 
 fn mm(length: Int) -> Text { "{length.with_commas()} mm" }
 
@@ -20,7 +23,7 @@ pub fn overview(plan: Plan) -> Text {
     text.add("{mm(unused)} of shelving is too low for the runs that pass it, and stays empty.\n")
   }
 
-  text + "\n" + run_table(plan)
+  text + "\n" + run_table(plan) + "\n" + stretch_table(plan)
 }
 
 fn run_table(plan: Plan) -> Text {
@@ -51,3 +54,27 @@ fn years(room: Int, growth: Int) -> Text {
 
 expect years(199, 100) == "1.9"
 expect years(199, 0) == "-"
+
+fn stretch_table(plan: Plan) -> Text {
+  if plan.cartloads.is_empty() { return nothing_to_move }
+  shelves = plan.library.shelves
+  var rows: List<List<Text>> = [["Stretch", "Moves", "Start at", "Finish at", "Books", "Cartloads"]]
+  for stretch in carts.stretches(plan.cartloads) {
+    first = stretch.cartloads[0].number
+    last = first + stretch.cartloads.size - 1
+    rows.push([
+      "{stretch.number()}",
+      direction(stretch),
+      shelves[stretch.starting_shelf()].name,
+      shelves[stretch.finishing_shelf()].name,
+      mm(stretch.length()),
+      if first == last { "{first}" } else { "{first} to {last}" },
+    ])
+  }
+
+  unicode.format_table(rows, [:left, :left, :left, :left, :right])
+}
+
+fn direction(stretch: Stretch) -> Text {
+  if stretch.is_forward() { "forward" } else { "backward" }
+}

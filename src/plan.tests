@@ -1,0 +1,69 @@
+import ./samples
+
+// The model numbers every millimeter of books, and keeps the numbers that are on each shelf.
+fn shelve(holdings: [Holding], shelf_count: Int) -> List<List<Int>> {
+  var shelves = List.filled(shelf_count, List<Int>()), next = 0
+  for holding in holdings {
+    for _ in 0..holding.length {
+      shelves[holding.shelf].push(next)
+      next += 1
+    }
+  }
+
+  shelves
+}
+
+fn run_of_each_millimeter(holdings: [Holding]) -> List<Size> {
+  holdings.flat_map(holding => List.filled(holding.length, holding.run))
+}
+
+// Does what staff would, loading the whole cart before unloading it. Returns each move's books.
+fn wheel(edit shelves: List<List<Int>>, cartload: Cartload) -> List<List<Int>> {
+  var cart = List<List<Int>>()
+  for move in cartload.moves {
+    edit source = shelves[move.from]
+    start = if move.to > move.from { source.size - move.length } else { 0 }
+    cart.push(copy source[start..start + move.length])
+    source.remove_range(start, start + move.length)
+  }
+
+  for index, move in cartload.moves {
+    shelves[move.to] = if move.to > move.from {
+      cart[index] + shelves[move.to]
+    } else {
+      shelves[move.to] + cart[index]
+    }
+  }
+
+  cart
+}
+
+test "following the cartloads keeps every rule, and ends in the layout" (seed: u64) {
+  var stacks = samples.random_library(seed, each(4, 30, 300))
+  capacity = each(3, 40, 1000)
+  stacks.config.set(:cart_mm, capacity)
+
+  // spacing.tests checks which collections are refused.
+  plan = Plan(stacks) catch spacing.DoesNotFit(_) { return }
+
+  runs = run_of_each_millimeter(stacks.survey)
+  collection = List.filled_by(runs.size, position => Int(position))
+  var shelves = shelve(stacks.survey, stacks.shelves.size), moved = Set<Int>()
+  for cartload in plan.cartloads {
+    cart = wheel(edit shelves, cartload)
+    expect cart.sum(books => books.size) <= capacity
+    expect shelves.flat_map(books => books) == collection
+    for index, move in cartload.moves {
+      shelf = stacks.shelves[move.to]
+      expect shelves[move.to].size <= shelf.width and not shelf.is_closed
+      for book in cart[index] {
+        expect stacks.runs[runs[book]].height <= shelf.clearance
+        expect not moved.has(book)
+        moved.add(book)
+      }
+    }
+  }
+
+  expect shelves == shelve(plan.layout, stacks.shelves.size)
+  expect run_of_each_millimeter(plan.layout) == runs
+}
