@@ -6,11 +6,13 @@ import ./input
 import ./plan { Plan }
 import ./report
 import ./spacing
+import ./worksheet
 
 // Plans a shift of a library's books. FOLDER holds shelves.csv, runs.csv and survey.csv, and
 // may hold settings.csv.
 type Command =
-  | plan(folder: cli.File)  // say where each run should begin
+  | plan(folder: cli.File)   // say where each run should begin, and which stretches move
+  | carts(folder: cli.File)  // list the cartloads
 
 Command is cli.Cli
 
@@ -36,6 +38,7 @@ fn read_plan(folder: Path) -> Plan {
 fn run(command: Command) -> Text {
   match command {
     :plan(folder) => report.overview(read_plan(folder.path()))
+    :carts(folder) => worksheet.write(read_plan(folder.path()))
   }
 }
 

@@ -5,6 +5,7 @@ const shelves: [u8] = embed "../example/shelves.csv"
 const runs: [u8] = embed "../example/runs.csv"
 const survey: [u8] = embed "../example/survey.csv"
 const expected_plan: [u8] = embed "../test/plan.out"
+const expected_carts: [u8] = embed "../test/carts.out"
 
 fn with_example(scene: fn()) {
   files = [
@@ -23,6 +24,19 @@ fn refused(exit_code: u8, message: Str) -> CommandResult {
 
 test "plan describes the example" with scenarios {
   with_example(() => { expect run_command("plan stacks") == printed(expected_plan) })
+}
+
+test "carts lists the example's cartloads" with scenarios {
+  with_example(() => {
+    expect run_command("carts stacks") == printed(expected_carts)
+  })
+}
+
+test "settings.csv sets the cart's size" with scenarios {
+  with_example(() => {
+    write_file("stacks/settings.csv", "setting,value\ncart_mm,9000\n")
+    expect run_command("carts stacks").stdout.count("\nCartload ") == 2
+  })
 }
 
 test "input that's missing or invalid exits with 2" with scenarios {

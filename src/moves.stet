@@ -8,9 +8,14 @@ part proofs/moves
 
 import ./library { Positive }
 
-// Carries `length` of books from the near end of one shelf to the near end of another. `position`
-// is how many millimeters of the collection come before them.
-pub data Move { from: Size, to: Size, position: Int, length: Positive }
+// Carries books from the near end of one shelf to the near end of another.
+pub data Move {
+  from: Size,
+  to: Size,
+  position: Int,  // How many millimeters of the collection come before these books.
+  length: Positive,
+  fills_to: Int,  // The load on `to` afterward.
+}
 
 pub fn Move.is_forward(self) -> Bool { @to > @from }
 
@@ -48,7 +53,7 @@ pub spec fn are_sound(before: [Int], moves: [Move], target: [Int]) -> Bool {
 }
 
 spec fn is_sound(loads: [Int], move: Move, target: [Int]) -> Bool {
-  Move { from, to, position, length } = move
+  Move { from, to, position, length, fills_to } = move
   if from == to or from >= loads.size or to >= loads.size or target.size != loads.size {
     return false
   }
@@ -56,7 +61,7 @@ spec fn is_sound(loads: [Int], move: Move, target: [Int]) -> Bool {
   books_are_there = length <= loads[from]
     and position
       == if to < from { books_before(loads, from) } else { books_before(loads, from + 1) - length }
-  there_is_room = loads[to] + length <= target[to]
+  there_is_room = fills_to == loads[to] + length and fills_to <= target[to]
   passes_no_books = every between in min(from, to) + 1..max(from, to) { loads[between] == 0 }
   is_their_final_shelf =
     books_before(target, to) <= position and position + length <= books_before(target, to + 1)
@@ -103,7 +108,7 @@ fn Shift.sweep_backward(edit self) {
         from += 1
       } else {
         proof across_empty_shelves(@loads, to + 1, from)
-        @carry(Move { from, to, position: end, length })
+        @carry(Move { from, to, position: end, length, fills_to: @loads[to] + length })
         end += length
       }
     }
@@ -143,7 +148,7 @@ fn Shift.sweep_forward(edit self) {
         proof across_empty_shelves(@loads, from + 1, to)
         proof earlier_shelves_start_earlier(@target, to)
         start -= length
-        @carry(Move { from, to, position: start, length })
+        @carry(Move { from, to, position: start, length, fills_to: @loads[to] + length })
       }
     }
   }

@@ -4,9 +4,9 @@ import ./carts { Stretch }
 import ./plan { Plan }
 import ./spacing { DoesNotFit }
 
-const nothing_to_move = "No books need to move.\n"
+pub const nothing_to_move = "No books need to move.\n"
 
-fn mm(length: Int) -> Text { "{length.with_commas()} mm" }
+pub fn mm(length: Int) -> Text { "{length.with_commas()} mm" }
 
 pub fn misfit(problem: DoesNotFit) -> Text {
   DoesNotFit { run, short } = problem
@@ -75,6 +75,6 @@ fn stretch_table(plan: Plan) -> Text {
   unicode.format_table(rows, [:left, :left, :left, :left, :right])
 }
 
-fn direction(stretch: Stretch) -> Text {
+pub fn direction(stretch: Stretch) -> Text {
   if stretch.is_forward() { "forward" } else { "backward" }
 }
