@@ -10,6 +10,13 @@ pub fn Cartload.length(self) -> Int { @moves.sum(move => move.length) }
 
 pub fn Cartload.last_move(self) -> Move { @moves[@moves.size - 1] }
 
+pub fn Cartload.apply(self, edit loads: [Int]) {
+  for move in @moves {
+    loads[move.from] -= move.length
+    loads[move.to] += move.length
+  }
+}
+
 // A move is never divided to top up a cart, since each division is more measuring for the staff.
 pub fn load(moves: [Move], capacity: Positive) -> List<Cartload> {
   require moves.all(move => move.length <= capacity)

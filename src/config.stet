@@ -1,9 +1,11 @@
 // The library's own choices. They're kept in a file beside the measurements, and not given as
 // options, so that every command works from the same plan.
 
-pub table Setting | default: Int | least: Int {
-  cart_mm         | 2400         | 1
-  margin_mm       | 0            | 0
+pub table Setting  | default: Int | least: Int {
+  cart_mm          | 2400         | 1
+  margin_mm        | 0            | 0
+  checkpoint_every | 10           | 1
+  tolerance_mm     | 50           | 0
 }
 
 pub type Config { chosen: Map<Setting, Int> }

@@ -22,6 +22,13 @@ pub fn Plan.new(take library: Library) -> Plan {
   Plan { library, spaces, layout: holdings, cartloads }
 }
 
+// Returns the length of books on each shelf once `count` cartloads are done.
+pub fn Plan.loads_after(self, count: Size) -> List<Int> {
+  var loads = shelf_loads(@library.survey, @library.shelves.size)
+  for cartload in @cartloads[..count] { cartload.apply(edit loads) }
+  loads
+}
+
 fn shelf_loads(holdings: [Holding], shelf_count: Size) -> List<Int> {
   claim result.size == shelf_count
   claim every shelf in 0..shelf_count { result[shelf] == length_on_shelf(holdings, shelf) }

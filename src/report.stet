@@ -1,6 +1,8 @@
 // What the commands print.
 import unicode
 import ./carts { Stretch }
+import ./checkpoints { Checkpoint }
+import ./library { Shelf }
 import ./plan { Plan }
 import ./spacing { DoesNotFit }
 
@@ -77,4 +79,10 @@ fn stretch_table(plan: Plan) -> Text {
 
 pub fn direction(stretch: Stretch) -> Text {
   if stretch.is_forward() { "forward" } else { "backward" }
+}
+
+pub fn expectation(checkpoint: Checkpoint, shelves: [Shelf]) -> Text {
+  first = shelves[checkpoint.first_shelf].name
+  last = shelves[checkpoint.last_shelf].name
+  "{first} to {last} should hold {mm(checkpoint.expected)} in all, give or take {mm(checkpoint.tolerance)}."
 }

@@ -1,6 +1,7 @@
 // The instructions that staff take into the stacks.
 import unicode
 import ./carts { Cartload, Stretch }
+import ./checkpoints { Checkpoint }
 import ./library { Run, Shelf }
 import ./moves { Move }
 import ./plan { Plan }
@@ -9,7 +10,8 @@ import ./report { mm }
 const introduction = """
   Do the cartloads in order. Load all of a cart's rows, and then shelve them from the first.
   "Fill to" is the length of books that the shelf then holds. Where it disagrees with "Take", go by
-  "Fill to", and take more or fewer of the stretch's next books.
+  "Fill to", and take more or fewer of the stretch's next books. At a checkpoint, measure all the
+  books on the shelves that it names, and stop if the total is outside the limits.
 
   """
 
@@ -17,10 +19,18 @@ pub fn write(plan: Plan) -> Text {
   if plan.cartloads.is_empty() { return report.nothing_to_move }
   shelves = plan.library.shelves
   names = RunNames(plan.library.runs)
-  var text: Text = introduction
+  config = plan.library.config
+  var text: Text = introduction, loads = plan.loads_after(0)
   for stretch in carts.stretches(plan.cartloads) {
     text.add("\n" + heading(stretch, shelves))
-    for cartload in stretch.cartloads { text.add("\n" + instructions(cartload, shelves, names)) }
+    for cartload in stretch.cartloads {
+      text.add("\n" + instructions(cartload, shelves, names))
+      cartload.apply(edit loads)
+      if checkpoints.is_due(stretch, cartload, config.get(:checkpoint_every)) {
+        checkpoint = Checkpoint(stretch, cartload, loads, config.get(:tolerance_mm))
+        text.add("CHECKPOINT: {report.expectation(checkpoint, shelves)} Measured: ______\n")
+      }
+    }
   }
 
   text

@@ -1,6 +1,7 @@
 Do the cartloads in order. Load all of a cart's rows, and then shelve them from the first.
 "Fill to" is the length of books that the shelf then holds. Where it disagrees with "Take", go by
-"Fill to", and take more or fewer of the stretch's next books.
+"Fill to", and take more or fewer of the stretch's next books. At a checkpoint, measure all the
+books on the shelves that it names, and stop if the total is outside the limits.
 
 STRETCH 1 moves backward. Start at C2 and finish at C5.
 Take a shelf's first books, and put them after any on the new shelf.
@@ -10,6 +11,7 @@ Cartload 1: 1,080 mm
 [ ]  180 mm  C4    C2   480 mm  History
 [ ]  540 mm  C4    C3   540 mm  History
 [ ]  360 mm  C5    C4   540 mm  History
+CHECKPOINT: C4 to C5 should hold 1,080 mm in all, give or take 50 mm. Measured: ______
 
 STRETCH 2 moves forward. Start at C2 and finish at A1.
 Take a shelf's last books, and put them before any on the new shelf.
@@ -21,6 +23,7 @@ Cartload 2: 1,885 mm
 [ ]  610 mm  B2    B3   610 mm  Art
 [ ]   72 mm  B1    B3   682 mm  Art
 [ ]  683 mm  B1    B2   683 mm  Art
+CHECKPOINT: B1 to B2 should hold 818 mm in all, give or take 50 mm. Measured: ______
 
 Cartload 3: 2,053 mm
        Take  From  To  Fill to  Books
@@ -29,3 +32,4 @@ Cartload 3: 2,053 mm
 [ ]  284 mm  A2    A4   587 mm  Computing
 [ ]  498 mm  A2    A3   498 mm  Computing
 [ ]  401 mm  A1    A2   499 mm  Computing
+CHECKPOINT: A1 to A2 should hold 998 mm in all, give or take 50 mm. Measured: ______
