@@ -4,7 +4,8 @@
 // It all gathers between the shelf being filled and the one being emptied, and a single measurement
 // there gives the drift of the whole stretch so far.
 import ./carts { Cartload, Stretch }
-import ./library { Positive }
+import ./library { NonNegative, Positive }
+import ./plan { Plan }
 
 // The shelves from `first_shelf` to `last_shelf` should hold `expected` between them.
 pub data Checkpoint { first_shelf: Size, last_shelf: Size, expected: Int, tolerance: Int }
@@ -44,4 +45,32 @@ pub fn Checkpoint.is_drifting(self, measured: Int) -> Bool {
   claim result == not (@expected - @tolerance <= measured <= @expected + @tolerance)
 
   (measured - @expected).abs() > @tolerance
+}
+
+// What a measurement says about a shift. A drift is positive if there are more books than planned.
+pub data Reading {
+  checkpoint: Checkpoint,
+  is_drifting: Bool,
+  drift: Int,
+  projected: i128?,  // The drift at the end of the stretch, unless that's been reached.
+}
+
+pub fn Reading.new(plan: Plan, cartload_number: Positive, measured: NonNegative) -> Reading {
+  loads = plan.loads_after(cartload_number)
+  cartload = plan.cartloads[cartload_number - 1]
+  stretch = carts.stretches(plan.cartloads)[cartload.stretch - 1]
+  checkpoint = Checkpoint(stretch, cartload, loads, plan.library.config.get(:tolerance_mm))
+  drift = measured - checkpoint.expected
+
+  // The rest of the stretch is taken to have been surveyed no better than the part that's been
+  // seen.
+  reached = if stretch.is_forward() { checkpoint.first_shelf } else { checkpoint.last_shelf }
+  seen = books_between(loads, stretch.starting_shelf(), reached)
+  whole = books_between(loads, stretch.starting_shelf(), stretch.finishing_shelf())
+  projected: i128? = if seen == whole { none } else { i128(drift) * whole / seen }
+  Reading { checkpoint, is_drifting: checkpoint.is_drifting(measured), drift, projected }
+}
+
+fn books_between(loads: [Int], one_end: Size, other_end: Size) -> Int {
+  loads[min(one_end, other_end)..max(one_end, other_end) + 1].sum()
 }

@@ -2,8 +2,10 @@
 import cli
 import io
 import system
+import ./checkpoints { Reading }
 import ./input
-import ./plan { Plan }
+import ./library { NonNegative, Positive }
+import ./plan { NoSuchCartload, Plan }
 import ./report
 import ./spacing
 import ./worksheet
@@ -11,11 +13,19 @@ import ./worksheet
 // Plans a shift of a library's books. FOLDER holds shelves.csv, runs.csv and survey.csv, and
 // may hold settings.csv.
 type Command =
-  | plan(folder: cli.File)   // say where each run should begin, and which stretches move
-  | carts(folder: cli.File)  // list the cartloads
+  | plan(folder: cli.File)  // say where each run should begin, and which stretches move
+  | carts(folder: cli.File)  // list the cartloads and checkpoints
+  | check(folder: cli.File, Measurement)  // say whether the shift is drifting
+
+data Measurement {
+  after: Positive,        // the cartload that was just shelved
+  measured: NonNegative,  // the length of books on the checkpoint's shelves
+}
 
 Command is cli.Cli
+Measurement is cli.Cli { after as "--after CARTLOAD", measured as "--measured MM" }
 
+const exit_drifting: u8 = 1
 const exit_bad_input: u8 = 2
 const exit_output_lost: u8 = 3
 const exit_does_not_fit: u8 = 4
@@ -35,10 +45,21 @@ fn read_plan(folder: Path) -> Plan {
   Plan(library)
 }
 
-fn run(command: Command) -> Text {
+data Output { text: Text, exit_code: u8 = 0 }
+
+fn check_drift(plan: Plan, measurement: Measurement) -> Output {
+  reading = Reading(plan, measurement.after, measurement.measured)
+  Output {
+    text: report.verdict(reading, plan.library.shelves),
+    exit_code: if reading.is_drifting { exit_drifting } else { 0 },
+  }
+}
+
+fn run(command: Command) -> Output {
   match command {
-    :plan(folder) => report.overview(read_plan(folder.path()))
-    :carts(folder) => worksheet.write(read_plan(folder.path()))
+    :plan(folder) => Output { text: report.overview(read_plan(folder.path())) }
+    :carts(folder) => Output { text: worksheet.write(read_plan(folder.path())) }
+    :check(folder, measurement) => check_drift(read_plan(folder.path()), measurement)
   }
 }
 
@@ -53,12 +74,14 @@ fn main() -> u8 {
       io.Error(reason) => report_error(exit_bad_input, "{reason}")
       input.Invalid(invalid) => report_error(exit_bad_input, invalid.message)
       spacing.DoesNotFit(misfit) => report_error(exit_does_not_fit, report.misfit(misfit))
+      NoSuchCartload { number, count } =>
+        report_error(exit_bad_input, "there's no cartload {number}: the plan has {count}")
     }
   }
 
-  io.with_stdout(add => add(output)) catch e {
+  io.with_stdout(add => add(output.text)) catch e {
     return report_error(exit_output_lost, "the output is incomplete: {e}")
   }
 
-  0
+  output.exit_code
 }

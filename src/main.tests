@@ -39,6 +39,32 @@ test "settings.csv sets the cart's size" with scenarios {
   })
 }
 
+test "check compares a measurement with the worksheet's checkpoint" with scenarios {
+  with_example(() => {
+    expect run_command("check stacks --after 2 --measured 818") == printed(
+      "B1 to B2 should hold 818 mm in all, give or take 50 mm.\nOn course: exactly as planned.\n"
+    )
+    expect run_command("check stacks --after 3 --measured 948") == printed(
+      "A1 to A2 should hold 998 mm in all, give or take 50 mm.\nOn course: 50 mm under the plan.\n"
+    )
+
+    // B1 to C2 hold 2,730 mm of the stretch's 5,380.
+    stdout = """
+      B1 to B2 should hold 818 mm in all, give or take 50 mm.
+      Drifting: 82 mm over the plan.
+      At this rate the stretch will end about 161 mm over.
+      Stop, measure the shelves ahead again, and make a new plan.
+
+      """
+    expect run_command("check stacks --after 2 --measured 900")
+      == CommandResult { exit_code: 1, stdout }
+    expect run_command("check stacks --after 4 --measured 1")
+      == refused(2, "there's no cartload 4: the plan has 3")
+    expect run_command("check stacks --after 0 --measured 1").exit_code == 2
+    expect run_command("check stacks --after 2 --measured {Int.max_value()}").exit_code == 1
+  })
+}
+
 test "input that's missing or invalid exits with 2" with scenarios {
   with_example(() => {
     expect run_command("plan annex") == refused(2, "\"annex/shelves.csv\": no such file or folder")

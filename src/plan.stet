@@ -1,7 +1,7 @@
 // Puts the steps of planning together.
 import ./carts { Cartload }
 import ./layout
-import ./library { Holding, Library, length_on_shelf }
+import ./library { Holding, Library, NonNegative, length_on_shelf }
 import ./moves
 import ./spacing
 
@@ -22,8 +22,14 @@ pub fn Plan.new(take library: Library) -> Plan {
   Plan { library, spaces, layout: holdings, cartloads }
 }
 
+pub data NoSuchCartload { number: Int, count: Size }
+
 // Returns the length of books on each shelf once `count` cartloads are done.
-pub fn Plan.loads_after(self, count: Size) -> List<Int> {
+pub fn Plan.loads_after(self, count: NonNegative) -> List<Int> {
+  if count > @cartloads.size {
+    fail NoSuchCartload { number: count, count: @cartloads.size }
+  }
+
   var loads = shelf_loads(@library.survey, @library.shelves.size)
   for cartload in @cartloads[..count] { cartload.apply(edit loads) }
   loads

@@ -1,7 +1,7 @@
 // What the commands print.
 import unicode
 import ./carts { Stretch }
-import ./checkpoints { Checkpoint }
+import ./checkpoints { Checkpoint, Reading }
 import ./library { Shelf }
 import ./plan { Plan }
 import ./spacing { DoesNotFit }
@@ -85,4 +85,27 @@ pub fn expectation(checkpoint: Checkpoint, shelves: [Shelf]) -> Text {
   first = shelves[checkpoint.first_shelf].name
   last = shelves[checkpoint.last_shelf].name
   "{first} to {last} should hold {mm(checkpoint.expected)} in all, give or take {mm(checkpoint.tolerance)}."
+}
+
+pub fn verdict(reading: Reading, shelves: [Shelf]) -> Text {
+  state = if reading.is_drifting { "Drifting" } else { "On course" }
+  side = if reading.drift < 0 { "under" } else { "over" }
+  difference = if reading.drift == 0 {
+    "exactly as planned"
+  } else {
+    "{mm(reading.drift.abs())} {side} the plan"
+  }
+
+  var text = "{expectation(reading.checkpoint, shelves)}\n{state}: {difference}.\n"
+  if reading.drift != 0 and reading.projected is some(projected) {
+    text.add(
+      "At this rate the stretch will end about {"{max(projected, -projected)}".with_commas()} mm {side}.\n"
+    )
+  }
+
+  if reading.is_drifting {
+    text.add("Stop, measure the shelves ahead again, and make a new plan.\n")
+  }
+
+  text
 }
