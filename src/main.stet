@@ -16,14 +16,20 @@ type Command =
   | plan(folder: cli.File)  // say where each run should begin, and which stretches move
   | carts(folder: cli.File)  // list the cartloads and checkpoints
   | check(folder: cli.File, Measurement)  // say whether the shift is drifting
+  | survey(folder: cli.File, Progress)  // write what each shelf will hold, as CSV
 
 data Measurement {
   after: Positive,        // the cartload that was just shelved
   measured: NonNegative,  // the length of books on the checkpoint's shelves
 }
 
+data Progress {
+  after: NonNegative?,  // stop at this cartload, and not at the end of the shift
+}
+
 Command is cli.Cli
 Measurement is cli.Cli { after as "--after CARTLOAD", measured as "--measured MM" }
+Progress is cli.Cli { after as "--after CARTLOAD" }
 
 const exit_drifting: u8 = 1
 const exit_bad_input: u8 = 2
@@ -60,6 +66,10 @@ fn run(command: Command) -> Output {
     :plan(folder) => Output { text: report.overview(read_plan(folder.path())) }
     :carts(folder) => Output { text: worksheet.write(read_plan(folder.path())) }
     :check(folder, measurement) => check_drift(read_plan(folder.path()), measurement)
+    :survey(folder, progress) => {
+      plan = read_plan(folder.path())
+      Output { text: report.survey(plan, progress.after else plan.cartloads.size) }
+    }
   }
 }
 

@@ -65,6 +65,30 @@ test "check compares a measurement with the worksheet's checkpoint" with scenari
   })
 }
 
+test "a new plan made partway through ends on the same shelves" with scenarios {
+  with_example(() => {
+    expect run_command("survey stacks --after 0") == printed(survey)
+    finished = run_command("survey stacks")
+    write_file("stacks/survey.csv", run_command("survey stacks --after 2").stdout)
+    expect run_command("carts stacks").stdout.count("\nCartload ") == 1
+    expect run_command("survey stacks") == finished
+
+    write_file("stacks/survey.csv", finished.stdout)
+    expect run_command("carts stacks") == printed("No books need to move.\n")
+  })
+}
+
+test "names that a spreadsheet would misread survive a survey" with scenarios {
+  with_example(() => {
+    write_file("stacks/shelves.csv", "shelf,width_mm,clearance_mm\n3-4,900,300\n")
+    write_file("stacks/runs.csv", "run,height_mm,growth_mm\n004,1,1\n\"=a, é\",1,1\n")
+    write_file("stacks/survey.csv", "shelf,run,length_mm\n3-4,004,100\n3-4,\"=a, é\",100\n")
+    written = run_command("survey stacks").stdout
+    write_file("stacks/survey.csv", written)
+    expect run_command("survey stacks") == printed(written)
+  })
+}
+
 test "input that's missing or invalid exits with 2" with scenarios {
   with_example(() => {
     expect run_command("plan annex") == refused(2, "\"annex/shelves.csv\": no such file or folder")

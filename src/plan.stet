@@ -35,6 +35,27 @@ pub fn Plan.loads_after(self, count: NonNegative) -> List<Int> {
   loads
 }
 
+// Returns where the books are once `count` cartloads are done.
+pub fn Plan.holdings_after(self, count: NonNegative) -> List<Holding> {
+  runs = @library.runs
+  var holdings = List<Holding>(), run = 0, shelved = 0
+  for shelf, load in @loads_after(count) {
+    var left = load
+    while left > 0 {
+      length = min(left, runs[run].length - shelved)
+      holdings.push(Holding { shelf, run, length })
+      left -= length
+      shelved += length
+      if shelved == runs[run].length {
+        run += 1
+        shelved = 0
+      }
+    }
+  }
+
+  holdings
+}
+
 fn shelf_loads(holdings: [Holding], shelf_count: Size) -> List<Int> {
   claim result.size == shelf_count
   claim every shelf in 0..shelf_count { result[shelf] == length_on_shelf(holdings, shelf) }

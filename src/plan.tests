@@ -66,4 +66,6 @@ test "following the cartloads keeps every rule, and ends in the layout" (seed: u
 
   expect shelves == shelve(plan.layout, stacks.shelves.size)
   expect run_of_each_millimeter(plan.layout) == runs
+  expect plan.holdings_after(0) == stacks.survey
+  expect plan.holdings_after(plan.cartloads.size) == plan.layout
 }

@@ -1,4 +1,5 @@
 // What the commands print.
+import csv
 import unicode
 import ./carts { Stretch }
 import ./checkpoints { Checkpoint, Reading }
@@ -108,4 +109,16 @@ pub fn verdict(reading: Reading, shelves: [Shelf]) -> Text {
   }
 
   text
+}
+
+// The shelves after some number of cartloads, in the form of survey.csv.
+pub fn survey(plan: Plan, cartloads_done: Int) -> Text {
+  var sheet = csv.Writer.for_people(',', [:words, :words], line_ending: :lf)
+  sheet.write_row(["shelf", "run", "length_mm"])
+  for holding in plan.holdings_after(cartloads_done) {
+    shelf = plan.library.shelves[holding.shelf]
+    sheet.write_row([shelf.name, plan.library.runs[holding.run].name, "{holding.length}"])
+  }
+
+  sheet.take_text()
 }
