@@ -1,6 +1,9 @@
 // Decides what each shelf holds when the shift is over.
 import ./library { Holding, Library, is_in_order, length_of_run, length_on_shelf }
 
+// About the thickness of a volume. Nobody can shelve or move less than this.
+const sliver = 25
+
 // Spreads each run evenly over its space, so that there's room on all of its shelves. The spaces
 // have to fit the shelves, as those from `spacing.allot` do.
 pub fn spread(library: Library, spaces: [Int]) -> List<Holding> {
@@ -15,7 +18,8 @@ pub fn spread(library: Library, spaces: [Int]) -> List<Holding> {
   claim every holding in result { is_cleared(library, holding) }
 
   shelves = library.shelves
-  var holdings = List<Holding>(), shelf = 0
+  breaks = surveyed_breaks(library.survey)
+  var holdings = List<Holding>(), shelf = 0, position = 0
   var allotted = 0  // How much of this shelf has been given out, as books or as room.
   for index, run in library.runs {
     invariant is_filled_up_to(library, holdings, shelf, allotted)
@@ -47,8 +51,9 @@ pub fn spread(library: Library, spaces: [Int]) -> List<Holding> {
         continue
       }
 
-      length = portion(books, space, slot)
+      length = portion(books, space, slot, position, breaks)
       if length > 0 { holdings.push(Holding { shelf, run: index, length }) }
+      position += length
       books -= length
       space -= slot
       allotted += slot
@@ -80,13 +85,40 @@ spec fn is_filled_up_to(
     }
 }
 
+// Returns the positions in the collection at which a shelf or a run now ends.
+fn surveyed_breaks(survey: [Holding]) -> List<Int> {
+  var breaks = List<Int>(), position = 0
+  for holding in survey {
+    position += holding.length
+    breaks.push(position)
+  }
+
+  breaks
+}
+
 // With `books` left to spread over `space`, returns how much goes in the next `slot` of that space.
-fn portion(books: Int, space: Int, slot: Int) -> Int {
+// The books start at `position` in the collection.
+fn portion(books: Int, space: Int, slot: Int, position: Int, breaks: [Int]) -> Int {
   require 0 <= books <= space, 0 < slot <= space
   claim 0 <= result <= min(books, slot)
 
   // What's left still fits.
   claim books - result <= space - slot
 
-  books.mul_div(slot, space, :ceiling) else panic("a share is within the whole")
+  least = max(books - (space - slot), 0)
+  most = min(books, slot)
+  share = books.mul_div(slot, space, :ceiling) else panic("a share is within the whole")
+  even = min(max(share, sliver), most)
+  if books - even < sliver and books <= slot { return books }
+  if even < sliver and least == 0 { return 0 }
+
+  // Dividing the run where it's already divided saves moving a sliver.
+  lowest = max(max(least, sliver), even - sliver + 1)
+  nearby = breaks.get(breaks.partition_point(at => at - position < lowest)) else return even
+  to_break = nearby - position
+  if least <= to_break <= min(most, books - sliver) and to_break - even < sliver {
+    to_break
+  } else {
+    even
+  }
 }

@@ -16,3 +16,25 @@ test "a tall run passes over a low shelf, and can use one of exactly its height"
   expect spread_over([(900, 380), (900, 379), (900, 400)], [run_of(1000, 1, height: 380)], [1800])
     == [(0, 0, 500), (2, 0, 500)]
 }
+
+test "a run doesn't begin or end with a sliver, if it has room not to" {
+  expect spread_over([(900, 1), (900, 1)], [run_of(890, 1), run_of(455, 1)], [890, 910])
+    == [(0, 0, 890), (1, 1, 455)]
+  expect spread_over([(900, 1), (900, 1)], [run_of(455, 1)], [910]) == [(0, 0, 455)]
+  expect spread_over([(900, 1), (900, 1)], [run_of(905, 1)], [910]) == [(0, 0, 896), (1, 0, 9)]
+}
+
+test "shelves that are within a sliver of even are left as they are" {
+  first = each(475, 476, 524, 525)
+  survey = [
+    Holding { shelf: 0, run: 0, length: first },
+    Holding { shelf: 1, run: 0, length: 1000 - first },
+  ]
+  stacks = Library {
+    shelves: shelves_of([(900, 1), (900, 1)]),
+    runs: [run_of(1000, 1)],
+    survey: copy survey[..],
+  }
+
+  expect spread(stacks, [1800])[0].length == if first is 476 | 524 { first } else { 500 }
+}
