@@ -26,6 +26,9 @@ pub fn sequence(before: [Int], target: [Int], longest: Positive) -> List<Move> {
   claim loads_after(before, result) == target
   claim are_sound(before, result, target)
   claim every move in result { move.length <= longest }
+  claim every move in result {
+    move.to < target.size and 0 < move.fills_to <= target[move.to]
+  }
 
   var shift = Shift { before, target, longest, loads: copy before, moves: [] }
   shift.sweep_backward()
@@ -76,6 +79,9 @@ spec fn books_before(loads: [Int], shelf: Int) -> Int {
 type Shift { before: [Int], target: [Int], longest: Positive, loads: List<Int>, moves: List<Move> }
   claim @loads == loads_after(@before, @moves) and are_sound(@before, @moves, @target)
   claim every move in @moves { move.length <= @longest }
+  claim every move in @moves {
+    move.to < @target.size and 0 < move.fills_to <= @target[move.to]
+  }
   claim @loads.size == @target.size and @loads.sum() == @target.sum()
   claim @loads.all(load => load >= 0) and @target.all(load => load >= 0)
 

@@ -1,7 +1,7 @@
 // Puts the steps of planning together.
 import ./carts { Cartload }
 import ./layout
-import ./library { Holding, Library, NonNegative, length_on_shelf }
+import ./library { Holding, Library, NonNegative, Shelf, length_on_shelf }
 import ./moves
 import ./spacing
 
@@ -15,11 +15,40 @@ pub data Plan {
 pub fn Plan.new(take library: Library) -> Plan {
   spaces = spacing.allot(library.shelves, library.runs)
   holdings = layout.spread(library, spaces)
+  cartloads = schedule(library, holdings)
+  Plan { library, spaces, layout: holdings, cartloads }
+}
+
+// Returns the cartloads that take the books from where they were surveyed to `holdings`.
+fn schedule(library: Library, holdings: [Holding]) -> List<Cartload> {
+  proved require every shelf in 0..library.shelves.size {
+    length_on_shelf(holdings, shelf) <= library.shelves[shelf].usable()
+  }
+
+  claim is_shift(
+    shelf_loads(library.survey, library.shelves.size),
+    result,
+    shelf_loads(holdings, library.shelves.size),
+  )
+
+  // Staff are never sent to a closed shelf, or to one that can't take what they bring.
+  claim every move in result.flat_map(cartload => cartload.moves) {
+    move.to < library.shelves.size and can_hold(library.shelves[move.to], move.fills_to)
+  }
+
   before = shelf_loads(library.survey, library.shelves.size)
   target = shelf_loads(holdings, library.shelves.size)
   capacity = library.config.get(:cart_mm)
-  cartloads = carts.load(moves.sequence(before, target, capacity), capacity)
-  Plan { library, spaces, layout: holdings, cartloads }
+  carts.load(moves.sequence(before, target, capacity), capacity)
+}
+
+spec fn is_shift(before: [Int], cartloads: [Cartload], target: [Int]) -> Bool {
+  all_moves = cartloads.flat_map(cartload => cartload.moves)
+  moves.are_sound(before, all_moves, target) and moves.loads_after(before, all_moves) == target
+}
+
+spec fn can_hold(shelf: Shelf, load: Int) -> Bool {
+  not shelf.is_closed and load + shelf.margin <= shelf.width
 }
 
 pub data NoSuchCartload { number: Int, count: Size }

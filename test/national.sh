@@ -1,0 +1,45 @@
+#!/bin/sh
+# Plans 270 km of shelving, and replays the printed worksheet against the input files.
+set -eu
+
+# Every seventh shelf is tall, and every tenth run needs those. Subjects are jammed or half empty.
+awk 'BEGIN {
+  print "shelf,width_mm,clearance_mm" > "shelves.csv"
+  print "run,height_mm,growth_mm" > "runs.csv"
+  print "shelf,run,length_mm" > "survey.csv"
+  for (shelf = 0; shelf < 300000; shelf++) {
+    run = int(shelf / 20)
+    height = run % 10 == 3 ? 420 : 250
+    clearance = shelf % 7 == 6 ? 450 : 300
+    if (shelf % 20 == 0) print "R" run "," height "," run * 7919 % 1000 > "runs.csv"
+    print "S" shelf ",900," clearance > "shelves.csv"
+    if (height <= clearance) print "S" shelf ",R" run "," (run % 800 < 400 ? 900 : 450) > "survey.csv"
+  }
+}'
+
+"$PROGRAM" plan . > plan.txt
+"$PROGRAM" carts . > carts.txt
+"$PROGRAM" survey . > final.csv
+
+awk '
+  function wrong(what) { print FILENAME ":" FNR ": " what; failed = 1; exit 1 }
+  FNR == 1 { next }
+  FILENAME == "shelves.csv" { width[$1] = $2; clearance[$1] = $3 }
+  FILENAME == "runs.csv" { height[$1] = $2 }
+  FILENAME == "survey.csv" { load[$1] += $3; books[$2] += $3 }
+  /^Cartload / { cart = 0 }
+  /^\[ \]/ {
+    cart += $3; load[$5] -= $3; load[$6] += $3
+    if (cart > 2400) wrong("the cart is overloaded")
+    if (load[$5] < 0) wrong("the books are not there")
+    if (load[$6] > width[$6]) wrong("there is no room")
+    if (load[$6] != $7) wrong("the shelf holds " load[$6])
+    if (height[$9] > clearance[$6] || height[$NF] > clearance[$6]) wrong("the shelf is too low")
+  }
+  FILENAME == "final.csv" { load[$1] -= $3; books[$2] -= $3 }
+  END {
+    if (failed) exit 1
+    for (shelf in load) if (load[shelf] != 0) wrong(shelf " does not end as planned")
+    for (run in books) if (books[run] != 0) wrong(run " is not all accounted for")
+  }
+' FS=, shelves.csv runs.csv survey.csv FS=' ' carts.txt FS=, final.csv
