@@ -8,6 +8,8 @@ pub const runs_file = "runs.csv"
 pub const survey_file = "survey.csv"
 pub const settings_file = "settings.csv"
 
+const optional_column = "closed"
+
 // The contents of each file.
 pub data Sheets { shelves: Text, runs: Text, survey: Text, settings: Text = "" }
 
@@ -56,7 +58,7 @@ pub fn parse(sheets: Sheets) -> Library {
 
 fn read_rows<Row: csv.Csv + Owned>(file: Str, text: Str) -> List<(Line, Row)> {
   options = csv.RecordOptions {
-    allow_missing: ["closed"],
+    allow_missing: [optional_column],
     trim_cells: true,
     unescape_formulas: true,
   }
@@ -65,6 +67,7 @@ fn read_rows<Row: csv.Csv + Owned>(file: Str, text: Str) -> List<(Line, Row)> {
   {
     var reader = csv.named_reader(text, csv.guess_separator(text))
     reader.rename_columns(name => name.trim().lower_ascii())
+    if not text.is_blank() { check_header(reader.names, csv.column_names<Row>()) }
     while reader.next() {
       if reader.row.all(cell => cell.is_blank()) { continue }
       rows.push((Line { file, number: reader.line }, reader.decode<Row>(options)))
@@ -74,6 +77,18 @@ fn read_rows<Row: csv.Csv + Owned>(file: Str, text: Str) -> List<(Line, Row)> {
   }
 
   rows
+}
+
+data MissingColumn { name: Text }
+
+MissingColumn is Shown {
+  fn text(self) -> Text { "the first line must name the columns, and lacks {@name}" }
+}
+
+fn check_header(names: [Text], columns: [Text]) {
+  for name in columns {
+    if name != optional_column and not names.has(name) { fail MissingColumn { name } }
+  }
 }
 
 // Maps each row's name to its position.

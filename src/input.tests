@@ -78,3 +78,8 @@ test "a setting that's unknown, repeated or out of range is refused" {
   expect refusal(sheets(settings: "margin_mm,-1"))
     == "settings.csv: line 2: margin_mm must be at least 0"
 }
+
+test "a setting isn't mistaken for the header and ignored" {
+  expect refusal(Sheets { ..sheets(), settings: "cart_mm,500\n" })
+    == "settings.csv: the first line must name the columns, and lacks setting"
+}
