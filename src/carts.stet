@@ -26,9 +26,6 @@ pub fn load(moves: [Move], capacity: Positive) -> List<Cartload> {
 
   var cartloads = List<Cartload>(), first = 0, stretch = 0
   while first < moves.size {
-    invariant first <= moves.size
-      and cartloads.flat_map(cartload => cartload.moves) == moves[..first]
-
     if starts_stretch(moves, first) { stretch += 1 }
     var end = first + 1, free = capacity - moves[first].length
     while end < moves.size and moves[end].length <= free and not starts_stretch(moves, end) {

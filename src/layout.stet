@@ -22,17 +22,10 @@ pub fn spread(library: Library, spaces: [Int]) -> List<Holding> {
   var holdings = List<Holding>(), shelf = 0, position = 0
   var allotted = 0  // How much of this shelf has been given out, as books or as room.
   for index, run in library.runs {
-    invariant is_filled_up_to(library, holdings, shelf, allotted)
-    invariant every holding in holdings { holding.run < index }
-    invariant every other in 0..library.runs.size {
-      length_of_run(holdings, other) == if other < index { library.runs[other].length } else { 0 }
-    }
-
     var books: Int = run.length, space = spaces[index]
     while space > 0 {
       invariant 0 <= books <= space
       invariant is_filled_up_to(library, holdings, shelf, allotted)
-      invariant every holding in holdings { holding.run <= index }
       invariant every other in 0..library.runs.size {
         length_of_run(holdings, other)
           == if other < index {

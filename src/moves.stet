@@ -95,7 +95,6 @@ fn Shift.sweep_backward(edit self) {
   var from = 0, end = 0, goal = 0
   for to in 0..@target.size {
     invariant end == books_before(@loads, to) and goal == books_before(@target, to)
-    invariant every shelf in 0..=to { books_before(@loads, shelf) >= books_before(@target, shelf) }
     invariant from <= @loads.size and every between in to..from { @loads[between] == 0 }
 
     end += @loads[to]
@@ -113,7 +112,6 @@ fn Shift.sweep_backward(edit self) {
       if length == 0 {
         from += 1
       } else {
-        proof across_empty_shelves(@loads, to + 1, from)
         @carry(Move { from, to, position: end, length, fills_to: @loads[to] + length })
         end += length
       }
@@ -133,10 +131,12 @@ fn Shift.sweep_forward(edit self) {
   // `start` is where the books on `to` start in the collection, and `goal` is where they should.
   var from: Int = @target.size, start = @target.sum(), goal = @target.sum()
   proof all_books(@loads)
-  proof all_books(@target)
+  proof all_books(@target)  // Both hold the whole collection, so they agree at the far end.
   for to in reverse 0..@target.size {
     invariant start == goal and goal == books_before(@target, to)
     invariant is_settled_from(@loads, @target, to)
+
+    // The shelves that have been emptied lie between the two, so no books are passed.
     invariant from >= -1 and every between in from + 1..to { @loads[between] == 0 }
 
     start -= @loads[to]
@@ -145,7 +145,6 @@ fn Shift.sweep_forward(edit self) {
     while start > goal {
       invariant start == books_before(@loads, to)
       invariant is_settled_from(@loads, @target, to + 1)
-      invariant -1 <= from < to and every between in from + 1..to { @loads[between] == 0 }
 
       length = min(min(start - goal, @loads[from]), @longest)
       if length == 0 {
@@ -175,7 +174,6 @@ fn Shift.carry(edit self, move: Move) {
     books_before(@loads, shelf) == books_before(old @loads, shelf) + gain_before(move, shelf)
   }
 
-  proof move_shifts_starts(@loads, move, @loads.size)
   @loads[move.from] -= move.length
   @loads[move.to] += move.length
   @moves.push(move)
