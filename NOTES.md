@@ -12,4 +12,18 @@
 4. Tall volumes only go on shelves that clear them.
 5. Faster-growing runs get proportionally more of the spare space, wherever the shelves allow.
 6. No cartload is more than the cart holds.
-7. A shift that follows the plan passes every checkpoint, and one that has drifted is told so at the next.
+7. A shift that follows the plan passes every checkpoint, and one that has drifted past the tolerance fails the next.
+
+## Other rules
+- Where low shelves hem some runs in, the run that will fill up first is made to last as long as it can, and then the next.
+- A run that doesn't grow gets only shelving that no growing run can use. Such runs share it by length.
+- A low shelf in the middle of a tall run stays empty.
+- A run's shelves are about equally full. To avoid a sliver, a run may be divided up to 25 mm from the even point. Slivers remain where a run has no room to spare, and where runs meet.
+- No book is moved twice, and one that stays on its shelf is just slid along.
+- Backward stretches come first, from the first shelf on, and then forward ones, from the last shelf back.
+- A cartload belongs to one stretch, and a move is divided only if it's more than a whole cart.
+- A stretch also has checkpoints after its cartloads 1, 2, 4, 8 and so on, until the regular ones begin, and after its last. `check` takes any cartload.
+- A survey is refused if it's out of the runs' order, lists a run twice on one shelf, leaves a run out, or has more on a shelf than its width. Books on the floor can be listed on a closed shelf, at their place in the order.
+- Books that are now on a shelf too low for their run are accepted, and are moved off it.
+- Names are matched exactly, apart from spaces around them. Other columns are ignored, and cells may be separated by semicolons or tabs.
+- `survey` puts a ' before a name that a spreadsheet would change, such as 004, and it's dropped when that's read back.
