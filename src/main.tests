@@ -39,6 +39,27 @@ test "settings.csv sets the cart's size" with scenarios {
   })
 }
 
+test "a margin is left free on every shelf, even if the collection then doesn't fit"
+    with scenarios {
+  with_example(() => {
+    write_file(
+      "stacks/shelves.csv",
+      "shelf,width_mm,clearance_mm\nA,900,300\nB,100,300\nC,500,300\n",
+    )
+    write_file("stacks/runs.csv", "run,height_mm,growth_mm\nLaw,250,10\n")
+    write_file("stacks/survey.csv", "shelf,run,length_mm\nA,Law,900\nB,Law,100\nC,Law,200\n")
+    write_file("stacks/settings.csv", "setting,value\nmargin_mm,100\n")
+    expect run_command("survey stacks") == printed("shelf,run,length_mm\nA,Law,800\nC,Law,400\n")
+
+    write_file("stacks/settings.csv", "setting,value\nmargin_mm,101\n")
+    expect run_command("plan stacks") == refused(
+      4,
+      "the collection doesn't fit: packed tight, it runs out of shelves that clear 250 mm "
+        + "with 2 mm of Law still to place",
+    )
+  })
+}
+
 test "check compares a measurement with the worksheet's checkpoint" with scenarios {
   with_example(() => {
     expect run_command("check stacks --after 2 --measured 818") == printed(

@@ -39,7 +39,8 @@ fn wheel(edit shelves: List<List<Int>>, cartload: Cartload) -> List<List<Int>> {
 }
 
 test "following the cartloads keeps every rule, and ends in the layout" (seed: u64) {
-  var stacks = samples.random_library(seed, each(4, 30, 300))
+  margin = each(0, 2)
+  var stacks = samples.random_library(seed, each(4, 30, 300), margin: margin)
   capacity = each(3, 40, 1000)
   stacks.config.set(:cart_mm, capacity)
 
@@ -55,13 +56,17 @@ test "following the cartloads keeps every rule, and ends in the layout" (seed: u
     expect shelves.flat_map(books => books) == collection
     for index, move in cartload.moves {
       shelf = stacks.shelves[move.to]
-      expect shelves[move.to].size <= shelf.width and not shelf.is_closed
+      expect shelves[move.to].size <= shelf.width - margin and not shelf.is_closed
       for book in cart[index] {
         expect stacks.runs[runs[book]].height <= shelf.clearance
         expect not moved.has(book)
         moved.add(book)
       }
     }
+  }
+
+  for at, books in shelves {
+    expect books.is_empty() or books.size <= stacks.shelves[at].width - margin
   }
 
   expect shelves == shelve(plan.layout, stacks.shelves.size)
@@ -71,7 +76,7 @@ test "following the cartloads keeps every rule, and ends in the layout" (seed: u
 }
 
 test "a finished shift needs no more moves" (seed: u64) {
-  stacks = samples.random_library(seed, each(60, 300, 900))
+  stacks = samples.random_library(seed, each(60, 300, 900), margin: each(0, 20))
   plan = Plan(stacks) catch spacing.DoesNotFit(_) { return }
   expect Plan(Library { ..stacks, survey: plan.layout }).cartloads.is_empty()
 }

@@ -15,15 +15,21 @@ pub fn run_of(length: Int, growth: Int, height: Int = 1) -> Run {
   Run { name: "R", length, height, growth }
 }
 
-// Returns up to 12 shelves, which are jammed, part full or empty, and of mixed heights. A few are
-// closed or hold books that are too tall for them, so the collection doesn't always fit.
-pub fn random_library(seed: u64, max_width: Int) -> Library {
+// Returns shelves that are jammed, part full or empty, and of mixed heights. A few are closed or
+// hold books that are too tall for them, so the collection doesn't always fit.
+pub fn random_library(
+  seed: u64,
+  max_width: Int,
+  max_shelves: Int = 12,
+  margin: Int = 0,
+) -> Library {
   var rng = random.new(seed)
   var shelves = List<Shelf>(), runs = List<Run>(), survey = List<Holding>()
-  for shelf in 0..1 + rng.below(12) {
+  for shelf in 0..1 + rng.below(max_shelves) {
     width = 1 + rng.below(max_width)
     clearance = 1 + rng.below(3)
-    shelves.push(Shelf { name: "S{shelf}", width, clearance, is_closed: rng.below(10) == 0 })
+    is_closed = rng.below(10) == 0
+    shelves.push(Shelf { name: "S{shelf}", width, clearance, margin, is_closed })
 
     var left = [0, width, rng.below(width + 1)][rng.below(3)]
     while left > 0 {
@@ -51,7 +57,8 @@ pub fn random_library(seed: u64, max_width: Int) -> Library {
 
 // Returns the clearance above each usable millimeter of shelving.
 pub fn clearances(shelves: [Shelf]) -> List<Int> {
-  shelves.flat_map(
-    shelf => List.filled(if shelf.is_closed { 0 } else { shelf.width }, Int(shelf.clearance))
-  )
+  shelves.flat_map(shelf => {
+    usable = if shelf.is_closed { 0 } else { max(shelf.width - shelf.margin, 0) }
+    List.filled(usable, Int(shelf.clearance))
+  })
 }

@@ -43,7 +43,8 @@ fn fits(cells: [Int], runs: [Run], spaces: [Int]) -> Bool {
 }
 
 test "no run could get more room, even by taking it from runs with more years of it" (seed: u64) {
-  stacks = samples.random_library(seed, each(3, 12, 60))
+  (max_width, max_shelves) = each((3, 12), (12, 12), (60, 12), (20, 150))
+  stacks = samples.random_library(seed, max_width, max_shelves, margin: each(0, 1))
   runs = stacks.runs
   cells = samples.clearances(stacks.shelves)
   if not fits(cells, runs, runs.map(run => Int(run.length))) {

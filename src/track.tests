@@ -1,7 +1,7 @@
 import ./samples
 
 test "a track agrees with a list of every millimeter" (seed: u64, from: u8, to: u8) {
-  shelves = samples.random_library(seed, 5).shelves
+  shelves = samples.random_library(seed, 5, margin: each(0, 2)).shelves
   cells = samples.clearances(shelves)
   track = Track(shelves)
   expect track.whole == Span { start: 0, end: cells.size }
