@@ -9,7 +9,7 @@
 1. The books stay in shelf order, at the end and after every cartload.
 2. Every millimeter of books is accounted for: none is lost, and none is counted twice.
 3. No move puts books where there isn't yet room.
-4. Tall volumes only go on shelves that clear them.
+4. Tall volumes only go on shelves that clear them, even where the survey is wrong and staff go by "Fill to".
 5. Faster-growing runs get proportionally more of the spare space, wherever the shelves allow.
 6. No cartload is more than the cart holds.
 7. A shift that follows the plan passes every checkpoint, and one that has drifted past the tolerance fails the next.
@@ -22,6 +22,7 @@
 - No book is moved twice, and one that stays on its shelf is just slid along.
 - Backward stretches come first, from the first shelf on, and then forward ones, from the last shelf back.
 - A cartload belongs to one stretch, and a move is divided only if it's more than a whole cart.
+- A row allows its own runs and their neighbors, as far as the nearest run on each side that's too tall for its shelf.
 - A stretch also has checkpoints after its cartloads 1, 2, 4, 8 and so on, until the regular ones begin, and after its last. `check` takes any cartload.
 - A survey is refused if it's out of the runs' order, lists a run twice on one shelf, leaves a run out, or has more on a shelf than its width. Books on the floor can be listed on a closed shelf, at their place in the order.
 - Books that are now on a shelf too low for their run are accepted, and are moved off it.

@@ -2,6 +2,7 @@
 import unicode
 import ./carts { Cartload, Stretch }
 import ./checkpoints { Checkpoint }
+import ./clearance { Allowances, RunRange }
 import ./library { Run, Shelf }
 import ./moves { Move }
 import ./plan { Plan }
@@ -10,8 +11,13 @@ import ./report { mm }
 const introduction = """
   Do the cartloads in order. Load all of a cart's rows, and then shelve them from the first.
   "Fill to" is the length of books that the shelf then holds. Where it disagrees with "Take", go by
-  "Fill to", and take more or fewer of the stretch's next books. At a checkpoint, measure all the
-  books on the shelves that it names, and stop if the total is outside the limits.
+  "Fill to", and take more or fewer of the stretch's next books, in a second trip if the cart is full.
+
+  A shelf may get only the runs under "Allowed", even if that leaves it short. If the books that
+  follow a finished shelf aren't allowed on the next, add them to it while it allows them and has room.
+
+  At a checkpoint, measure all the books on the shelves that it names, and stop if the total is
+  outside the limits.
 
   """
 
@@ -21,10 +27,11 @@ pub fn write(plan: Plan) -> Text {
   names = RunNames(plan.library.runs)
   config = plan.library.config
   var text: Text = introduction, loads = plan.loads_after(0)
+  var allowances = Allowances(plan.library.runs)
   for stretch in carts.stretches(plan.cartloads) {
     text.add("\n" + heading(stretch, shelves))
     for cartload in stretch.cartloads {
-      text.add("\n" + instructions(cartload, shelves, names))
+      text.add("\n" + instructions(cartload, shelves, names, edit allowances))
       cartload.apply(edit loads)
       if checkpoints.is_due(stretch, cartload, config.get(:checkpoint_every)) {
         checkpoint = Checkpoint(stretch, cartload, loads, config.get(:tolerance_mm))
@@ -44,16 +51,24 @@ fn heading(stretch: Stretch, shelves: [Shelf]) -> Text {
     + "Take a shelf's {end} books, and put them {side} any on the new shelf.\n"
 }
 
-fn instructions(cartload: Cartload, shelves: [Shelf], names: RunNames) -> Text {
-  var rows: List<List<Text>> = [["", "Take", "From", "To", "Fill to", "Books"]]
+fn instructions(
+  cartload: Cartload,
+  shelves: [Shelf],
+  names: RunNames,
+  edit allowances: Allowances,
+) -> Text {
+  var rows: List<List<Text>> = [["", "Take", "From", "To", "Fill to", "Books", "Allowed"]]
   for move in cartload.moves {
+    books = names.runs_in(move)
+    allowed = allowances.around(books.first, shelves[move.to].clearance)
     rows.push([
       "[ ]",
       mm(move.length),
       shelves[move.from].name,
       shelves[move.to].name,
       mm(move.fills_to),
-      names.of(move),
+      names.of(books),
+      if names.is_every_run(allowed) { "any" } else { names.of(allowed) },
     ])
   }
 
@@ -74,8 +89,18 @@ fn RunNames.new(runs: [Run]) -> RunNames {
   RunNames { runs, ends }
 }
 
-fn RunNames.of(self, move: Move) -> Text {
-  first = @ends.partition_point(end => end <= move.position)
-  last = @ends.partition_point(end => end < move.position + move.length)
+fn RunNames.runs_in(self, move: Move) -> RunRange {
+  RunRange {
+    first: @ends.partition_point(end => end <= move.position),
+    last: @ends.partition_point(end => end < move.position + move.length),
+  }
+}
+
+fn RunNames.is_every_run(self, range: RunRange) -> Bool {
+  range.first == 0 and range.last == @runs.size - 1
+}
+
+fn RunNames.of(self, range: RunRange) -> Text {
+  RunRange { first, last } = range
   if first == last { @runs[first].name } else { "{@runs[first].name} to {@runs[last].name}" }
 }

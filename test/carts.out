@@ -1,35 +1,40 @@
 Do the cartloads in order. Load all of a cart's rows, and then shelve them from the first.
 "Fill to" is the length of books that the shelf then holds. Where it disagrees with "Take", go by
-"Fill to", and take more or fewer of the stretch's next books. At a checkpoint, measure all the
-books on the shelves that it names, and stop if the total is outside the limits.
+"Fill to", and take more or fewer of the stretch's next books, in a second trip if the cart is full.
+
+A shelf may get only the runs under "Allowed", even if that leaves it short. If the books that
+follow a finished shelf aren't allowed on the next, add them to it while it allows them and has room.
+
+At a checkpoint, measure all the books on the shelves that it names, and stop if the total is
+outside the limits.
 
 STRETCH 1 moves backward. Start at C2 and finish at C5.
 Take a shelf's first books, and put them after any on the new shelf.
 
 Cartload 1: 1,080 mm
-       Take  From  To  Fill to  Books
-[ ]  180 mm  C4    C2   480 mm  History
-[ ]  540 mm  C4    C3   540 mm  History
-[ ]  360 mm  C5    C4   540 mm  History
+       Take  From  To  Fill to  Books    Allowed
+[ ]  180 mm  C4    C2   480 mm  History  Literature to History
+[ ]  540 mm  C4    C3   540 mm  History  Literature to History
+[ ]  360 mm  C5    C4   540 mm  History  Literature to History
 CHECKPOINT: C4 to C5 should hold 1,080 mm in all, give or take 50 mm. Measured: ______
 
 STRETCH 2 moves forward. Start at C2 and finish at A1.
 Take a shelf's last books, and put them before any on the new shelf.
 
 Cartload 2: 1,885 mm
-       Take  From  To  Fill to  Books
-[ ]  120 mm  C1    C2   600 mm  Literature
-[ ]  400 mm  B3    C1   630 mm  Literature
-[ ]  610 mm  B2    B3   610 mm  Art
-[ ]   72 mm  B1    B3   682 mm  Art
-[ ]  683 mm  B1    B2   683 mm  Art
+       Take  From  To  Fill to  Books       Allowed
+[ ]  120 mm  C1    C2   600 mm  Literature  Literature to History
+[ ]  400 mm  B3    C1   630 mm  Literature  Literature to History
+[ ]  610 mm  B2    B3   610 mm  Art         any
+[ ]   72 mm  B1    B3   682 mm  Art         any
+[ ]  683 mm  B1    B2   683 mm  Art         any
 CHECKPOINT: B1 to B2 should hold 818 mm in all, give or take 50 mm. Measured: ______
 
 Cartload 3: 2,053 mm
-       Take  From  To  Fill to  Books
-[ ]  567 mm  A3    B1   702 mm  Philosophy
-[ ]  303 mm  A3    A4   303 mm  Philosophy
-[ ]  284 mm  A2    A4   587 mm  Computing
-[ ]  498 mm  A2    A3   498 mm  Computing
-[ ]  401 mm  A1    A2   499 mm  Computing
+       Take  From  To  Fill to  Books       Allowed
+[ ]  567 mm  A3    B1   702 mm  Philosophy  any
+[ ]  303 mm  A3    A4   303 mm  Philosophy  Computing to Philosophy
+[ ]  284 mm  A2    A4   587 mm  Computing   Computing to Philosophy
+[ ]  498 mm  A2    A3   498 mm  Computing   Computing to Philosophy
+[ ]  401 mm  A1    A2   499 mm  Computing   Computing to Philosophy
 CHECKPOINT: A1 to A2 should hold 998 mm in all, give or take 50 mm. Measured: ______

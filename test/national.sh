@@ -23,9 +23,15 @@ awk 'BEGIN {
 
 awk '
   function wrong(what) { print FILENAME ":" FNR ": " what; failed = 1; exit 1 }
+  # Reads a cell such as "R1" or "R1 to R3" into first and last.
+  function read_runs(cell,  names, count) {
+    count = split(cell, names, " to ")
+    first = place[names[1]]; last = place[names[count]]
+    if (!first || !last) wrong(cell " is not a range of runs")
+  }
   FNR == 1 { next }
   FILENAME == "shelves.csv" { width[$1] = $2; clearance[$1] = $3 }
-  FILENAME == "runs.csv" { height[$1] = $2 }
+  FILENAME == "runs.csv" { place[$1] = ++runs; height[runs] = $2; if ($2 > tallest) tallest = $2 }
   FILENAME == "survey.csv" { load[$1] += $3; books[$2] += $3 }
   /^Cartload / { cart = 0 }
   /^\[ \]/ {
@@ -34,7 +40,15 @@ awk '
     if (load[$5] < 0) wrong("the books are not there")
     if (load[$6] > width[$6]) wrong("there is no room")
     if (load[$6] != $7) wrong("the shelf holds " load[$6])
-    if (height[$9] > clearance[$6] || height[$NF] > clearance[$6]) wrong("the shelf is too low")
+    split($0, cells, /  +/)
+    for (column = 6; column <= 7; column++) {  # Books, and then Allowed.
+      if (cells[column] == "any") {
+        if (tallest > clearance[$6]) wrong("the shelf is too low for some run")
+        continue
+      }
+      read_runs(cells[column])
+      for (at = first; at <= last; at++) if (height[at] > clearance[$6]) wrong("the shelf is too low")
+    }
   }
   FILENAME == "final.csv" { load[$1] -= $3; books[$2] -= $3 }
   END {

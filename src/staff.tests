@@ -1,0 +1,126 @@
+// A model of the staff. They have only the printed worksheet, and the books that are really there.
+import random
+import ./library { Holding, Library }
+
+// The runs from `first` to `last` are allowed on the shelf `to`.
+data Row { to: Int, fill_to: Int, first: Int, last: Int }
+
+fn Row.allows(self, run: Int) -> Bool { @first <= run <= @last }
+
+pub type Staff {
+  stacks: Library,
+  pub readonly shelves: List<List<Int>>,  // The run of each millimeter on each shelf.
+  ahead: Int = 1,                         // The step from a shelf toward the stretch's next books.
+  finish: Int = 0,
+  previous: Row? = none,
+}
+
+pub fn Staff.new(stacks: Library, real: [Holding]) -> Staff {
+  var shelves = List.filled(stacks.shelves.size, List<Int>())
+  for holding in real { shelves[holding.shelf].grow_by(holding.length, holding.run) }
+  Staff { stacks, shelves }
+}
+
+pub fn Staff.follow(edit self, worksheet: Str) {
+  for line in worksheet.lines() { @follow_line(line) }
+}
+
+fn Staff.follow_line(edit self, line: Str) {
+  words = line.words().list()
+  if words is ["STRETCH", _, "moves", direction, "Start", "at", _, "and", "finish", "at", finish] {
+    @ahead = if direction == "forward." { -1 } else { 1 }
+    @finish = @shelf_named(finish.trim_suffix("."))
+    @previous = none
+  } else if words is ["[", "]", _, "mm", _, to, fill_to, "mm", ..] {
+    (first, last) = @allowed_runs(words[8..])
+    @do_row(Row { to: @shelf_named(to), fill_to: number(fill_to), first, last })
+  }
+}
+
+fn Staff.do_row(edit self, row: Row) {
+  if @previous is some(filled) and filled.to != row.to {
+    while @shelves[filled.to].size < @stacks.shelves[filled.to].width
+        and @next_run(filled.to) is some(run)
+        and filled.allows(run)
+        and not row.allows(run) {
+      @bring_next(filled.to)
+    }
+  }
+
+  while @shelves[row.to].size < row.fill_to and @next_run(row.to) is some(run) and row.allows(run) {
+    @bring_next(row.to)
+  }
+
+  @previous = row
+}
+
+// The nearest shelf beyond `to` that has books, within the stretch.
+fn Staff.source(self, to: Int) -> Int? {
+  var shelf = to
+  while shelf != @finish {
+    shelf += @ahead
+    if not @shelves[shelf].is_empty() { return shelf }
+  }
+
+  none
+}
+
+fn Staff.next_run(self, to: Int) -> Int? {
+  books = @shelves[try @source(to)]
+  books[if @ahead > 0 { 0 } else { books.size - 1 }]
+}
+
+// Moves one millimeter, and checks the rules that a move must keep.
+fn Staff.bring_next(edit self, to: Int) {
+  from = @source(to) else panic("there are books to bring")
+  run = @shelves[from].remove(if @ahead > 0 { 0 } else { @shelves[from].size - 1 })
+  @shelves[to].insert(if @ahead > 0 { @shelves[to].size } else { 0 }, run)
+
+  shelf = @stacks.shelves[to]
+  expect @stacks.runs[run].height <= shelf.clearance
+  expect @shelves[to].size <= shelf.width and not shelf.is_closed
+}
+
+// `words` are a row's last two columns.
+fn Staff.allowed_runs(self, words: [Str]) -> (Int, Int) {
+  match words[if words[1] == "to" { 3 } else { 1 }..] {
+    ["any"] => (0, @stacks.runs.size - 1)
+    [only] => (@run_named(only), @run_named(only))
+    [first, "to", last] => (@run_named(first), @run_named(last))
+    else => panic("a row ends with the runs that it allows")
+  }
+}
+
+fn Staff.shelf_named(self, name: Str) -> Int {
+  @stacks.shelves.find_where(shelf => shelf.name == name) else panic("no such shelf")
+}
+
+fn Staff.run_named(self, name: Str) -> Int {
+  @stacks.runs.find_where(run => run.name == name) else panic("no such run")
+}
+
+fn number(word: Str) -> Int { word.replace(",", "").to_int() else panic("not a number") }
+
+// Returns the survey with `count` mistakes of up to `most` each. A mistake may be a whole holding,
+// or books on a shelf that was listed as empty.
+pub fn mismeasured(stacks: Library, seed: u64, count: Int, most: Int) -> List<Holding> {
+  var rng = random.new(seed), real = copy stacks.survey
+  for _ in 0..count {
+    shelf = rng.below(stacks.shelves.size)
+    error = 1 + rng.below(most)
+    first = real.count(holding => holding.shelf < shelf)
+    end = real.count(holding => holding.shelf <= shelf)
+    free = stacks.shelves[shelf].width - real[first..end].sum(holding => holding.length)
+    if first == end {
+      run = real.get(first - rng.below(2))?.run else continue
+      real.insert(first, Holding { shelf, run, length: min(error, free) })
+      continue
+    }
+
+    at = first + rng.below(end - first)
+    length = real[at].length + if rng.below(2) == 0 { min(error, free) } else { -error }
+    if length > 0 { real[at].length = length } else { real.remove(at) }
+  }
+
+  real
+}
