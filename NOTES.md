@@ -12,7 +12,7 @@
 4. Tall volumes only go on shelves that clear them, even where the survey is wrong and staff go by "Fill to".
 5. Faster-growing runs get proportionally more of the spare space, wherever the shelves allow.
 6. No cartload is more than the cart holds.
-7. A shift that follows the plan passes every checkpoint, and one that has drifted past the tolerance fails the next.
+7. A shift that follows the plan passes every checkpoint, and one that has drifted past the tolerance fails the next, if it hasn't been stopped sooner. It has drifted if a shelf that the stretch has filled or passed is out by more than the tolerance, or if all the shelves that it has reached are, taken together.
 
 ## Other rules
 - Where low shelves hem some runs in, the run that will fill up first is made to last as long as it can, and then the next.
@@ -24,6 +24,8 @@
 - A cartload belongs to one stretch, and a move is divided only if it's more than a whole cart.
 - A row allows its own runs and their neighbors, as far as the nearest run on each side that's too tall for its shelf.
 - A stretch also has checkpoints after its cartloads 1, 2, 4, 8 and so on, until the regular ones begin, and after its last. `check` takes any cartload.
+- Differences that staff note are added up without their signs, and start again with each stretch. One within the tolerance is left as it is, even if that leaves a few books on a closed or low shelf where they already stood.
+- A shift stops, however small the error, if tall books that bar the way have nowhere to go. A margin leaves room for what's left over of a run.
 - A survey is refused if it's out of the runs' order, lists a run twice on one shelf, leaves a run out, or has more on a shelf than its width. Books on the floor can be listed on a closed shelf, at their place in the order.
 - Books that are now on a shelf too low for their run are accepted, and are moved off it.
 - Names are matched exactly, apart from spaces around them. Other columns are ignored, and cells may be separated by semicolons or tabs.

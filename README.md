@@ -25,7 +25,9 @@ Build it with `stet release -o out/shelfshift`, and try it on the library in exa
     out/shelfshift survey example                           # the final shelves, as CSV
     out/shelfshift survey example --after 2                 # the shelves after cartload 2
 
-A checkpoint names some shelves. Measure all the books on them, and compare the total with the worksheet, or give it to `check`, which also says where the drift is heading. To plan again partway through, copy the folder, save the output of `survey --after` as the copy's survey.csv, and correct it for the checkpoint's shelves and those still to be moved.
+No survey is exact, so staff fill each shelf to a length, with only the runs that its row allows. If they can't bring a shelf to that length, they note the difference.
+
+A checkpoint names some shelves. Measure all the books on them, and compare the total with the worksheet, or give it to `check`, which also says where the drift is heading. The differences noted for the stretch's other shelves count toward the tolerance, so give their total as `--noted`. To plan again partway through, copy the folder, save the output of `survey --after` as the copy's survey.csv, and correct it for the checkpoint's shelves, those that were noted and those still to be moved.
 
 The exit code is 1 if `check` finds drift, 2 for bad input, 3 if output was lost, and 4 if the collection doesn't fit. A million shelves take about 4 seconds and 400 MB.
 

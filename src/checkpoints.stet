@@ -1,8 +1,10 @@
 // Checkpoints compare a shift with its plan.
 //
-// Staff fill each shelf to the planned length, so any error in the survey is pushed ahead of them.
-// It all gathers between the shelf being filled and the one being emptied, and a single measurement
-// there gives the drift of the whole stretch so far.
+// Staff fill each shelf to the planned length, so an error in the survey is usually pushed ahead of
+// them. It gathers between the shelf being filled and the one being emptied, where one measurement
+// finds it. An error stays behind if a shelf is already too full, or the next books are too tall
+// for it. Staff note those as they go, and they count toward the tolerance too. They're added up
+// without their signs, so that one error can't hide another.
 import ./carts { Cartload, Stretch }
 import ./library { NonNegative, Positive }
 import ./plan { Plan }
@@ -41,10 +43,11 @@ pub fn Checkpoint.new(
   }
 }
 
-pub fn Checkpoint.is_drifting(self, measured: Int) -> Bool {
-  claim result == not (@expected - @tolerance <= measured <= @expected + @tolerance)
+// `noted` is how far the stretch's other shelves were left from the plan, in all.
+pub fn Checkpoint.is_drifting(self, measured: Int, noted: NonNegative) -> Bool {
+  claim result == not (@expected - @tolerance + noted <= measured <= @expected + @tolerance - noted)
 
-  (measured - @expected).abs() > @tolerance
+  noted > @tolerance - (measured - @expected).abs()
 }
 
 // What a measurement says about a shift. A drift is positive if there are more books than planned.
@@ -52,10 +55,16 @@ pub data Reading {
   checkpoint: Checkpoint,
   is_drifting: Bool,
   drift: Int,
+  noted: Int,
   projected: i128?,  // The drift at the end of the stretch, unless that's been reached.
 }
 
-pub fn Reading.new(plan: Plan, cartload_number: Positive, measured: NonNegative) -> Reading {
+pub fn Reading.new(
+  plan: Plan,
+  cartload_number: Positive,
+  measured: NonNegative,
+  noted: NonNegative,
+) -> Reading {
   loads = plan.loads_after(cartload_number)
   cartload = plan.cartloads[cartload_number - 1]
   stretch = carts.stretches(plan.cartloads)[cartload.stretch - 1]
@@ -68,7 +77,13 @@ pub fn Reading.new(plan: Plan, cartload_number: Positive, measured: NonNegative)
   seen = books_between(loads, stretch.starting_shelf(), reached)
   whole = books_between(loads, stretch.starting_shelf(), stretch.finishing_shelf())
   projected: i128? = if seen == whole { none } else { i128(drift) * whole / seen }
-  Reading { checkpoint, is_drifting: checkpoint.is_drifting(measured), drift, projected }
+  Reading {
+    checkpoint,
+    is_drifting: checkpoint.is_drifting(measured, noted),
+    drift,
+    noted,
+    projected,
+  }
 }
 
 fn books_between(loads: [Int], one_end: Size, other_end: Size) -> Int {

@@ -49,9 +49,9 @@ test "a mismeasured shelf shows from the cartload that empties it, and a small e
     checkpoint = Checkpoint(stretch, cartload, planned, 50)
     measured = real[checkpoint.first_shelf..checkpoint.last_shelf + 1].sum()
     if error.abs() <= 50 {
-      expect not checkpoint.is_drifting(measured)
+      expect not checkpoint.is_drifting(measured, 0)
     } else if is_passed {
-      expect checkpoint.is_drifting(measured)
+      expect checkpoint.is_drifting(measured, 0)
     }
   }
 }

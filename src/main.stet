@@ -19,8 +19,9 @@ type Command =
   | survey(folder: cli.File, Progress)  // write what each shelf will hold, as CSV
 
 data Measurement {
-  after: Positive,        // the cartload that was just shelved
-  measured: NonNegative,  // the length of books on the checkpoint's shelves
+  after: Positive,         // the cartload that was just shelved
+  measured: NonNegative,   // the length of books on the checkpoint's shelves
+  noted: NonNegative = 0,  // the total of the differences noted for the stretch's other shelves
 }
 
 data Progress {
@@ -28,7 +29,11 @@ data Progress {
 }
 
 Command is cli.Cli
-Measurement is cli.Cli { after as "--after CARTLOAD", measured as "--measured MM" }
+
+Measurement is cli.Cli {
+  after as "--after CARTLOAD", measured as "--measured MM", noted as "--noted MM"
+}
+
 Progress is cli.Cli { after as "--after CARTLOAD" }
 
 const exit_drifting: u8 = 1
@@ -54,7 +59,7 @@ fn read_plan(folder: Path) -> Plan {
 data Output { text: Text, exit_code: u8 = 0 }
 
 fn check_drift(plan: Plan, measurement: Measurement) -> Output {
-  reading = Reading(plan, measurement.after, measurement.measured)
+  reading = Reading(plan, measurement.after, measurement.measured, measurement.noted)
   Output {
     text: report.verdict(reading, plan.library.shelves),
     exit_code: if reading.is_drifting { exit_drifting } else { 0 },

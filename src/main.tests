@@ -86,6 +86,23 @@ test "check compares a measurement with the worksheet's checkpoint" with scenari
   })
 }
 
+test "what staff noted on other shelves counts toward the tolerance" with scenarios {
+  with_example(() => {
+    expect run_command("check stacks --after 3 --measured 978 --noted 30").exit_code == 0
+    stdout = """
+      A1 to A2 should hold 998 mm in all, give or take 50 mm.
+      Drifting: 20 mm under the plan, with 31 mm noted on other shelves.
+      Stop, measure those and the shelves ahead again, and make a new plan.
+
+      """
+    expect run_command("check stacks --after 3 --measured 978 --noted 31")
+      == CommandResult { exit_code: 1, stdout }
+    expect run_command("check stacks --after 3 --measured 998 --noted -1").exit_code == 2
+    most = Int.max_value()
+    expect run_command("check stacks --after 3 --measured {most} --noted {most}").exit_code == 1
+  })
+}
+
 test "a new plan made partway through ends on the same shelves" with scenarios {
   with_example(() => {
     expect run_command("survey stacks --after 0") == printed(survey)

@@ -97,7 +97,13 @@ pub fn verdict(reading: Reading, shelves: [Shelf]) -> Text {
     "{mm(reading.drift.abs())} {side} the plan"
   }
 
-  var text = "{expectation(reading.checkpoint, shelves)}\n{state}: {difference}.\n"
+  elsewhere = if reading.noted == 0 {
+    ""
+  } else {
+    ", with {mm(reading.noted)} noted on other shelves"
+  }
+
+  var text = "{expectation(reading.checkpoint, shelves)}\n{state}: {difference}{elsewhere}.\n"
   if reading.drift != 0 and reading.projected is some(projected) {
     text.add(
       "At this rate the stretch will end about {"{max(projected, -projected)}".with_commas()} mm {side}.\n"
@@ -105,7 +111,8 @@ pub fn verdict(reading: Reading, shelves: [Shelf]) -> Text {
   }
 
   if reading.is_drifting {
-    text.add("Stop, measure the shelves ahead again, and make a new plan.\n")
+    suspects = if reading.noted == 0 { "the shelves ahead" } else { "those and the shelves ahead" }
+    text.add("Stop, measure {suspects} again, and make a new plan.\n")
   }
 
   text

@@ -7,12 +7,20 @@ data Row { to: Int, fill_to: Int, first: Int, last: Int }
 
 fn Row.allows(self, run: Int) -> Bool { @first <= run <= @last }
 
+// What was found at a checkpoint. `loads` is the length that was really on each shelf.
+pub data Visit { cartload: Int, measured: Int, noted: Int, is_passed: Bool, loads: List<Int> }
+
 pub type Staff {
   stacks: Library,
   pub readonly shelves: List<List<Int>>,  // The run of each millimeter on each shelf.
   ahead: Int = 1,                         // The step from a shelf toward the stretch's next books.
   finish: Int = 0,
   previous: Row? = none,
+  cartload: Int = 0,
+  limit: Int = 0,  // A shelf that's further than this from the plan stops the work at once.
+  notes: Map<Int, Int> = Map(),  // How far each of the stretch's shelves was left from the plan.
+  pub readonly visits: List<Visit> = [],
+  pub readonly stopped_in: Int? = none,  // The first cartload in which they were told to stop.
 }
 
 pub fn Staff.new(stacks: Library, real: [Holding]) -> Staff {
@@ -21,6 +29,9 @@ pub fn Staff.new(stacks: Library, real: [Holding]) -> Staff {
   Staff { stacks, shelves }
 }
 
+pub fn Staff.loads(self) -> List<Int> { @shelves.map(books => Int(books.size)) }
+
+// Goes on to the end even if it's told to stop, so that tests see what the rest would do.
 pub fn Staff.follow(edit self, worksheet: Str) {
   for line in worksheet.lines() { @follow_line(line) }
 }
@@ -31,6 +42,13 @@ fn Staff.follow_line(edit self, line: Str) {
     @ahead = if direction == "forward." { -1 } else { 1 }
     @finish = @shelf_named(finish.trim_suffix("."))
     @previous = none
+    @notes.clear()
+  } else if words is ["Cartload", cartload, _, "mm"] {
+    @cartload = number(cartload.trim_suffix(":"))
+  } else if line.cut_text("Stop at once if that's more than ") is (_, some(limit)) {
+    @limit = number(limit.trim_suffix(" mm."))
+  } else if words is ["CHECKPOINT:", first, "to", last, "should", "hold", expected, ..] {
+    @check(@shelf_named(first), @shelf_named(last), number(expected), number(words[13]))
   } else if words is ["[", "]", _, "mm", _, to, fill_to, "mm", ..] {
     (first, last) = @allowed_runs(words[8..])
     @do_row(Row { to: @shelf_named(to), fill_to: number(fill_to), first, last })
@@ -42,17 +60,38 @@ fn Staff.do_row(edit self, row: Row) {
     while @shelves[filled.to].size < @stacks.shelves[filled.to].width
         and @next_run(filled.to) is some(run)
         and filled.allows(run)
-        and not row.allows(run) {
+        and (if @ahead > 0 { run < row.first } else { run > row.last }) {
       @bring_next(filled.to)
     }
+
+    @note(filled.to, filled.fill_to)
+    for passed in min(filled.to, row.to) + 1..max(filled.to, row.to) { @note(passed, 0) }
   }
 
   while @shelves[row.to].size < row.fill_to and @next_run(row.to) is some(run) and row.allows(run) {
     @bring_next(row.to)
   }
 
+  @note(row.to, row.fill_to)
   @previous = row
 }
+
+fn Staff.note(edit self, shelf: Int, planned: Int) {
+  difference = (@shelves[shelf].size - planned).abs()
+  @notes[shelf] = difference
+  if difference > @limit { @stop() }
+}
+
+fn Staff.check(edit self, first: Int, last: Int, expected: Int, tolerance: Int) {
+  loads = @loads()
+  measured = loads[first..last + 1].sum()
+  noted = @notes.map((shelf, amount) => if first <= shelf <= last { 0 } else { amount }).sum()
+  is_passed = (measured - expected).abs() + noted <= tolerance
+  @visits.push(Visit { cartload: @cartload, measured, noted, is_passed, loads })
+  if not is_passed { @stop() }
+}
+
+fn Staff.stop(edit self) { @stopped_in = @stopped_in else @cartload }
 
 // The nearest shelf beyond `to` that has books, within the stretch.
 fn Staff.source(self, to: Int) -> Int? {
@@ -104,7 +143,7 @@ fn number(word: Str) -> Int { word.replace(",", "").to_int() else panic("not a n
 // Returns the survey with `count` mistakes of up to `most` each. A mistake may be a whole holding,
 // or books on a shelf that was listed as empty.
 pub fn mismeasured(stacks: Library, seed: u64, count: Int, most: Int) -> List<Holding> {
-  var rng = random.new(seed), real = copy stacks.survey
+  var rng = random.new(~seed), real = copy stacks.survey
   for _ in 0..count {
     shelf = rng.below(stacks.shelves.size)
     error = 1 + rng.below(most)

@@ -8,25 +8,33 @@ import ./moves { Move }
 import ./plan { Plan }
 import ./report { mm }
 
-const introduction = """
-  Do the cartloads in order. Load all of a cart's rows, and then shelve them from the first.
-  "Fill to" is the length of books that the shelf then holds. Where it disagrees with "Take", go by
-  "Fill to", and take more or fewer of the stretch's next books, in a second trip if the cart is full.
-
-  A shelf may get only the runs under "Allowed", even if that leaves it short. If the books that
-  follow a finished shelf aren't allowed on the next, add them to it while it allows them and has room.
-
-  At a checkpoint, measure all the books on the shelves that it names, and stop if the total is
-  outside the limits.
-
+fn introduction(tolerance: Int) -> Text {
   """
+    Do the cartloads in order. Load all of a cart's rows, and then shelve them from the first.
+    "Fill to" is the length of books that the shelf then holds. Where it disagrees with "Take", go by
+    "Fill to", and take more or fewer of the stretch's next books, in a second trip if the cart is full.
+
+    A shelf may get only the runs under "Allowed", even if that leaves it short. If a run that should
+    be finished has books left over, and the next shelf doesn't allow them, add them to the shelf that
+    you've just filled, as far as it allows them and has room.
+
+    If a shelf is then over or under its "Fill to", or one that you pass over isn't empty, leave it so
+    and note by how much. Stop at once if that's more than {mm(tolerance)}.
+
+    At a checkpoint, measure all the books on the shelves that it names, and see how far out the total
+    is. Add all that you've noted for the stretch's other shelves, whether over or under, and stop if
+    the sum is more than {mm(tolerance)}.
+
+    """
+}
 
 pub fn write(plan: Plan) -> Text {
   if plan.cartloads.is_empty() { return report.nothing_to_move }
   shelves = plan.library.shelves
   names = RunNames(plan.library.runs)
   config = plan.library.config
-  var text: Text = introduction, loads = plan.loads_after(0)
+  tolerance = config.get(:tolerance_mm)
+  var text = introduction(tolerance), loads = plan.loads_after(0)
   var allowances = Allowances(plan.library.runs)
   for stretch in carts.stretches(plan.cartloads) {
     text.add("\n" + heading(stretch, shelves))
@@ -34,8 +42,9 @@ pub fn write(plan: Plan) -> Text {
       text.add("\n" + instructions(cartload, shelves, names, edit allowances))
       cartload.apply(edit loads)
       if checkpoints.is_due(stretch, cartload, config.get(:checkpoint_every)) {
-        checkpoint = Checkpoint(stretch, cartload, loads, config.get(:tolerance_mm))
-        text.add("CHECKPOINT: {report.expectation(checkpoint, shelves)} Measured: ______\n")
+        checkpoint = Checkpoint(stretch, cartload, loads, tolerance)
+        expectation = report.expectation(checkpoint, shelves)
+        text.add("CHECKPOINT: {expectation} Measured: ______ Noted: ______\n")
       }
     }
   }

@@ -1,9 +1,10 @@
 // Staff follow the printed worksheet in stacks that aren't as they were surveyed.
+import ./checkpoints { Reading }
 import ./input
 import ./library { Holding, Library }
 import ./samples
 import ./spacing
-import ./staff { Staff }
+import ./staff { Staff, Visit }
 
 fn stacks_of(shelves: Str, runs: Str, survey: Str) -> Library {
   input.parse(input.Sheets {
@@ -22,8 +23,6 @@ fn shift(stacks: Library, real: [Int]) -> Staff {
   workers
 }
 
-fn Staff.loads(self) -> List<Int> { @shelves.map(books => Int(books.size)) }
-
 test "a low shelf isn't topped up with the tall run that comes next" {
   stacks = stacks_of(
     "A,900,280\nB,900,400\nC,900,400",
@@ -35,7 +34,9 @@ test "a low shelf isn't topped up with the tall run that comes next" {
     [ ]  600 mm  B     A    600 mm  Law    Law
     [ ]  100 mm  C     B    400 mm  Art    any
     """)
-  expect shift(stacks, [540, 300, 500]).shelves[0] == List.filled(540, 0)
+  workers = shift(stacks, [540, 300, 500])
+  expect workers.shelves[0] == List.filled(540, 0)
+  expect workers.stopped_in == 1 and not workers.visits[0].is_passed
 }
 
 test "what's left over of a tall run joins the rest, and doesn't go on the next low shelf" {
@@ -45,23 +46,130 @@ test "what's left over of a tall run joins the rest, and doesn't go on the next 
   expect shift(stacks, [330, 500]).loads() == [330, 250, 250]
 }
 
+test "a tall run that comes up early isn't taken for a leftover" {
+  stacks = stacks_of(
+    "A,900,400\nB,100,280\nC,900,400\nD,900,400",
+    "Law,250,100\nArt,380,180",
+    "C,Law,450\nD,Art,900",
+  )
+  expect shift(stacks, [450, 900]).loads() == [405, 45, 450, 450]
+
+  workers = shift(stacks, [402, 900])
+  expect workers.loads() == [405, 0, 450, 447] and workers.stopped_in is none
+}
+
+test "a shelf that's already over its mark is noted, and counts at the checkpoint" {
+  stacks = stacks_of(
+    "A,900,300\nB,900,300\nC,900,300\nD,900,300",
+    "Law,250,10",
+    "A,Law,570\nB,Law,600\nC,Law,600\nD,Law,630",
+  )
+  workers = shift(stacks, [570, 700, 600, 630])
+  expect workers.loads() == [600, 670, 600, 630]
+  expect workers.visits is [Visit { measured: 1230, noted: 70, is_passed: false, .. }]
+
+  // Errors that are each within the tolerance add up, and opposite ones don't cancel.
+  expect shift(stacks, [570, 650, 600, 630]).stopped_in is none
+  expect shift(stacks, [610, 610, 600, 630]).stopped_in is none
+  expect shift(stacks, [610, 611, 600, 630]).stopped_in == 1
+  expect shift(stacks, [570, 670, 600, 560]).stopped_in == 1
+}
+
+const tolerance = 6
+
+// Returns a plan of several stretches, with moves that are both shorter and longer than the
+// tolerance, or none if the collection doesn't fit.
+fn random_plan(seed: u64, margin: Int) -> Plan? {
+  var stacks = samples.random_library(seed, each(30, 200), max_shelves: 30, margin: margin)
+  (cart, interval) = each((10, 1), (100, 1), (40, 3))
+  stacks.config.set(:cart_mm, cart)
+  stacks.config.set(:checkpoint_every, interval)
+  stacks.config.set(:tolerance_mm, tolerance)
+  Plan(stacks) catch spacing.DoesNotFit(_) { return none }
+}
+
 test "however wrong the survey is, books stay in order, and go only where they fit" (seed: u64) {
-  var stacks = samples.random_library(seed, each(8, 60), max_shelves: 30, margin: each(0, 2))
-  stacks.config.set(:cart_mm, each(10, 100))
-  plan = Plan(stacks) catch spacing.DoesNotFit(_) { return }
+  plan = random_plan(seed, each(0, 2)) else return
 
   // Staff checks the room and the height as it shelves each book.
-  var workers = Staff(stacks, staff.mismeasured(stacks, seed, each(1, 20), 30))
+  var workers = Staff(plan.library, staff.mismeasured(plan.library, seed, each(1, 20), 30))
   collection = workers.shelves.flat_map(books => books)
   workers.follow(write(plan))
   expect workers.shelves.flat_map(books => books) == collection
 }
 
-test "if the survey is right, the worksheet ends in the plan's layout" (seed: u64) {
-  var stacks = samples.random_library(seed, each(8, 60), max_shelves: 30, margin: each(0, 2))
-  stacks.config.set(:cart_mm, each(10, 100))
-  plan = Plan(stacks) catch spacing.DoesNotFit(_) { return }
-  var workers = Staff(stacks, stacks.survey)
+test "if the survey is right, the worksheet passes every checkpoint and ends as planned" (
+  seed: u64,
+) {
+  plan = random_plan(seed, each(0, 2)) else return
+  var workers = Staff(plan.library, plan.library.survey)
   workers.follow(write(plan))
-  expect workers.shelves == Staff(stacks, plan.layout).shelves
+  expect workers.shelves == Staff(plan.library, plan.layout).shelves
+  expect workers.stopped_in is none
+  for visit in workers.visits {
+    expect visit.noted == 0 and Reading(plan, visit.cartload, visit.measured, 0).drift == 0
+  }
+}
+
+test "an error within the tolerance never stops a shift with a margin" (seed: u64) {
+  plan = random_plan(seed, tolerance) else return
+  real = staff.mismeasured(plan.library, seed, 1, tolerance)
+
+  // Tall books on a shelf that's listed as empty can bar the way, as the next test shows.
+  for holding in real {
+    is_listed = plan.library.survey.any(listed => listed.shelf == holding.shelf)
+    if not is_listed and plan.library.runs[holding.run].height > 1 { return }
+  }
+
+  var workers = Staff(plan.library, real)
+  workers.follow(write(plan))
+  expect workers.stopped_in is none
+}
+
+test "one tall volume that the survey missed stops a shift if it bars the way" {
+  stacks =
+    stacks_of("A,900,280\nB,900,280\nC,900,400", "Law,250,10\nArt,380,100", "A,Law,800\nC,Art,500")
+  var real = copy stacks.survey
+  real.insert(1, Holding { shelf: 0, run: 1, length: 20 })
+  var workers = Staff(stacks, real)
+  workers.follow(write(Plan(stacks)))
+  expect workers.stopped_in == 1 and workers.loads() == [820, 0, 500]
+}
+
+test "a shift that hasn't been stopped is within the tolerance at each checkpoint" (seed: u64) {
+  plan = random_plan(seed, 0) else return
+  (count, most) = each((1, 40), (3, 10), (20, 4))
+  var workers = Staff(plan.library, staff.mismeasured(plan.library, seed, count, most))
+  workers.follow(write(plan))
+  stretches = carts.stretches(plan.cartloads)
+  for visit in workers.visits {
+    reading = Reading(plan, visit.cartload, visit.measured, visit.noted)
+    expect reading.is_drifting == not visit.is_passed
+    if workers.stopped_in is some(stopped) and stopped <= visit.cartload { continue }
+
+    // The shelves that have been filled are each near the plan, and so is all that's been reached.
+    planned = plan.loads_after(visit.cartload)
+    errors = List.filled_by(planned.size, at => visit.loads[at] - planned[at])
+    cartload = plan.cartloads[visit.cartload - 1]
+    stretch = stretches[cartload.stretch - 1]
+    start = stretch.starting_shelf()
+    reached = if stretch.is_forward() {
+      reading.checkpoint.first_shelf
+    } else {
+      reading.checkpoint.last_shelf
+    }
+
+    expect between(errors, start, cartload.last_move().to).all(error => error.abs() <= tolerance)
+    expect between(errors, start, reached).sum().abs() <= tolerance
+    expect min(start, reached) <= cartload.last_move().from <= max(start, reached)
+  }
+
+  for stretch in stretches {
+    last = stretch.cartloads[stretch.cartloads.size - 1]
+    expect workers.visits.any(visit => visit.cartload == last.number)
+  }
+}
+
+fn between(values: [Int], one_end: Int, other_end: Int) -> [Int] {
+  values[min(one_end, other_end)..max(one_end, other_end) + 1]
 }

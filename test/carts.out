@@ -2,11 +2,16 @@ Do the cartloads in order. Load all of a cart's rows, and then shelve them from 
 "Fill to" is the length of books that the shelf then holds. Where it disagrees with "Take", go by
 "Fill to", and take more or fewer of the stretch's next books, in a second trip if the cart is full.
 
-A shelf may get only the runs under "Allowed", even if that leaves it short. If the books that
-follow a finished shelf aren't allowed on the next, add them to it while it allows them and has room.
+A shelf may get only the runs under "Allowed", even if that leaves it short. If a run that should
+be finished has books left over, and the next shelf doesn't allow them, add them to the shelf that
+you've just filled, as far as it allows them and has room.
 
-At a checkpoint, measure all the books on the shelves that it names, and stop if the total is
-outside the limits.
+If a shelf is then over or under its "Fill to", or one that you pass over isn't empty, leave it so
+and note by how much. Stop at once if that's more than 50 mm.
+
+At a checkpoint, measure all the books on the shelves that it names, and see how far out the total
+is. Add all that you've noted for the stretch's other shelves, whether over or under, and stop if
+the sum is more than 50 mm.
 
 STRETCH 1 moves backward. Start at C2 and finish at C5.
 Take a shelf's first books, and put them after any on the new shelf.
@@ -16,7 +21,7 @@ Cartload 1: 1,080 mm
 [ ]  180 mm  C4    C2   480 mm  History  Literature to History
 [ ]  540 mm  C4    C3   540 mm  History  Literature to History
 [ ]  360 mm  C5    C4   540 mm  History  Literature to History
-CHECKPOINT: C4 to C5 should hold 1,080 mm in all, give or take 50 mm. Measured: ______
+CHECKPOINT: C4 to C5 should hold 1,080 mm in all, give or take 50 mm. Measured: ______ Noted: ______
 
 STRETCH 2 moves forward. Start at C2 and finish at A1.
 Take a shelf's last books, and put them before any on the new shelf.
@@ -28,7 +33,7 @@ Cartload 2: 1,885 mm
 [ ]  610 mm  B2    B3   610 mm  Art         any
 [ ]   72 mm  B1    B3   682 mm  Art         any
 [ ]  683 mm  B1    B2   683 mm  Art         any
-CHECKPOINT: B1 to B2 should hold 818 mm in all, give or take 50 mm. Measured: ______
+CHECKPOINT: B1 to B2 should hold 818 mm in all, give or take 50 mm. Measured: ______ Noted: ______
 
 Cartload 3: 2,053 mm
        Take  From  To  Fill to  Books       Allowed
@@ -37,4 +42,4 @@ Cartload 3: 2,053 mm
 [ ]  284 mm  A2    A4   587 mm  Computing   Computing to Philosophy
 [ ]  498 mm  A2    A3   498 mm  Computing   Computing to Philosophy
 [ ]  401 mm  A1    A2   499 mm  Computing   Computing to Philosophy
-CHECKPOINT: A1 to A2 should hold 998 mm in all, give or take 50 mm. Measured: ______
+CHECKPOINT: A1 to A2 should hold 998 mm in all, give or take 50 mm. Measured: ______ Noted: ______
