@@ -30,12 +30,30 @@ awk '
     if (!first || !last) wrong(cell " is not a range of runs")
   }
   FNR == 1 { next }
-  FILENAME == "shelves.csv" { width[$1] = $2; clearance[$1] = $3 }
+  FILENAME == "shelves.csv" { width[$1] = $2; clearance[$1] = $3; order[$1] = FNR; shelf_at[FNR] = $1 }
   FILENAME == "runs.csv" { place[$1] = ++runs; height[runs] = $2; if ($2 > tallest) tallest = $2 }
   FILENAME == "survey.csv" { load[$1] += $3; books[$2] += $3 }
-  /^Cartload / { cart = 0 }
+  /^STRETCH / {
+    if (unchecked) wrong("the last stretch ended without a checkpoint")
+    done = 0
+  }
+  /^Cartload / {
+    if (unchecked == 10 || (unchecked && done ~ /^[1248]$/)) wrong("a checkpoint is missing")
+    cartload = $2 + 0; cart = 0; done++; unchecked++
+  }
+  /^CHECKPOINT: / {
+    expected = $7; gsub(",", "", expected); held = 0
+    for (at = order[$2]; at <= order[$4]; at++) held += load[shelf_at[at]]
+    if (held != expected + 0) wrong("the shelves hold " held)
+    if ($14 != 50) wrong("the tolerance is not 50 mm")
+    if (from < order[$2] || from > order[$4] || to < order[$2] || to > order[$4]) {
+      wrong("the shelves being worked on are left out")
+    }
+    print cartload, held > "checkpoints.txt"
+    unchecked = 0
+  }
   /^\[ \]/ {
-    cart += $3; load[$5] -= $3; load[$6] += $3
+    cart += $3; load[$5] -= $3; load[$6] += $3; from = order[$5]; to = order[$6]
     if (cart > 2400) wrong("the cart is overloaded")
     if (load[$5] < 0) wrong("the books are not there")
     if (load[$6] > width[$6]) wrong("there is no room")
@@ -53,7 +71,15 @@ awk '
   FILENAME == "final.csv" { load[$1] -= $3; books[$2] -= $3 }
   END {
     if (failed) exit 1
+    if (unchecked) wrong("the shift ended without a checkpoint")
     for (shelf in load) if (load[shelf] != 0) wrong(shelf " does not end as planned")
     for (run in books) if (books[run] != 0) wrong(run " is not all accounted for")
   }
 ' FS=, shelves.csv runs.csv survey.csv FS=' ' carts.txt FS=, final.csv
+
+# `check` agrees with the worksheet, well into the shift.
+set -- $(sed -n 1000p checkpoints.txt)
+"$PROGRAM" check . --after "$1" --measured $(($2 + 50)) > verdict.txt
+code=0
+"$PROGRAM" check . --after "$1" --measured $(($2 + 51)) > verdict.txt || code=$?
+[ "$code" = 1 ] || { echo "expected drift, but got exit code $code: $(cat verdict.txt)"; exit 1; }
