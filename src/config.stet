@@ -9,6 +9,7 @@ pub table Setting  | default: Int | least: Int {
 }
 
 pub type Config { chosen: Map<Setting, Int> }
+  claim every setting, value in @chosen { value >= setting.least }
 
 pub fn Config.new() -> Config { Config { chosen: Map() } }
 
@@ -17,6 +18,9 @@ pub fn Config.get(self, setting: Setting) -> Int { @chosen.get(setting) else set
 pub data Refusal { message: Text }
 
 pub fn Config.set(edit self, setting: Setting, value: Int) {
+  claim if succeeds { @get(setting) == value }
+  claim every other: Setting { other == setting or @get(other) == (old self).get(other) }
+
   if @chosen.has(setting) { fail Refusal { message: "{setting.name} is listed twice" } }
   if value < setting.least {
     fail Refusal { message: "{setting.name} must be at least {setting.least}" }

@@ -1,7 +1,10 @@
 // Reads a library from its CSV files, and refuses one that contradicts itself.
 import csv
 import ./config { Config, Setting }
-import ./library { Holding, Library, NonNegative, Positive, Run, Shelf }
+import ./library {
+  Holding, Library, NonNegative, Positive, Run, Shelf, is_consistent, length_of_run,
+  length_on_shelf,
+}
 
 pub const shelves_file = "shelves.csv"
 pub const runs_file = "runs.csv"
@@ -39,6 +42,8 @@ fn Line.invalid(self, problem: Str) -> Invalid {
 }
 
 pub fn parse(sheets: Sheets) -> Library {
+  claim if succeeds { is_consistent(result) }
+
   shelf_rows = read_rows<ShelfRow>(shelves_file, sheets.shelves)
   run_rows = read_rows<RunRow>(runs_file, sheets.runs)
   if run_rows.is_empty() { fail Invalid { message: "{runs_file}: there are no rows" } }
@@ -113,9 +118,15 @@ fn to_config(rows: [(Line, SettingRow)]) -> Config {
 }
 
 fn to_shelves(rows: [(Line, ShelfRow)], margin: NonNegative) -> List<Shelf> {
+  claim if succeeds {
+    result.size == rows.size and result.sum(shelf => shelf.width) <= Int.max_value()
+  }
+
   // Every length that a plan adds up is within the total width, so only this sum can overflow.
   var total_width = 0
-  for (line, row) in rows {
+  for at, (line, row) in rows {
+    invariant total_width == rows[..at].sum(((_, earlier)) => earlier.width_mm)
+
     total_width = total_width.checked_add(row.width_mm)
       else fail line.invalid("the widths are too large to add up")
   }
@@ -135,6 +146,10 @@ fn to_holdings(
   shelves: Map<Text, Size>,
   runs: Map<Text, Size>,
 ) -> List<(Line, Holding)> {
+  claim if succeeds {
+    every at in 1..result.size { result[at - 1].1.shelf <= result[at].1.shelf }
+  }
+
   var holdings = List<(Line, Holding)>()
   for (line, row) in rows {
     shelf = shelves.get(row.shelf) else fail line.invalid("{row.shelf} isn't in {shelves_file}")
@@ -147,6 +162,10 @@ fn to_holdings(
 }
 
 fn check_order(survey: [(Line, Holding)], runs: [(Line, RunRow)]) {
+  claim if succeeds {
+    every at in 1..survey.size { survey[at - 1].1.run <= survey[at].1.run }
+  }
+
   for index in 1..survey.size {
     (_, previous) = survey[index - 1]
     (line, holding) = survey[index]
@@ -163,8 +182,19 @@ fn check_order(survey: [(Line, Holding)], runs: [(Line, RunRow)]) {
 }
 
 fn check_widths(survey: [(Line, Holding)], shelves: [Shelf]) {
+  claim if succeeds {
+    every (_, holding) in survey { holding.shelf < shelves.size } and every at, shelf in shelves {
+      length_on_shelf(survey.map(((_, holding)) => holding), at) <= shelf.width
+    }
+  }
+
   var free = shelves.map(shelf => Int(shelf.width))
-  for (line, holding) in survey {
+  spec holdings = survey.map(((_, holding)) => holding)
+  for done, (line, holding) in survey {
+    invariant every at, shelf in shelves {
+      0 <= free[at] == shelf.width - length_on_shelf(holdings[..done], at)
+    }
+
     shelf = shelves[holding.shelf]
     if holding.length > free[holding.shelf] {
       fail line.invalid("{shelf.name} holds more than its width of {shelf.width} mm")
@@ -175,6 +205,11 @@ fn check_widths(survey: [(Line, Holding)], shelves: [Shelf]) {
 }
 
 fn to_runs(rows: [(Line, RunRow)], survey: [Holding]) -> List<Run> {
+  claim if succeeds {
+    every holding in survey { holding.run < result.size }
+      and every at, run in result { run.length == length_of_run(survey, at) }
+  }
+
   var lengths = List.filled(rows.size, 0), runs = List<Run>()
   for holding in survey { lengths[holding.run] += holding.length }
   for index, (line, row) in rows {

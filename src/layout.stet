@@ -1,5 +1,5 @@
 // Decides what each shelf holds when the shift is over.
-import ./library { Holding, Library, is_in_order, length_of_run, length_on_shelf }
+import ./library { Holding, Library, is_in_order, is_layout, length_of_run, length_on_shelf }
 
 // About the thickness of a volume. Nobody can shelve or move less than this.
 const sliver = 25
@@ -9,13 +9,7 @@ const sliver = 25
 pub fn spread(library: Library, spaces: [Int]) -> List<Holding> {
   require spaces.size == library.runs.size
   require every run in 0..spaces.size { spaces[run] >= library.runs[run].length }
-  claim is_in_order(result)
-  claim every run in 0..library.runs.size { length_of_run(result, run) == library.runs[run].length }
-  claim every shelf in 0..library.shelves.size {
-    length_on_shelf(result, shelf) <= library.shelves[shelf].usable()
-  }
-
-  claim every holding in result { is_cleared(library, holding) }
+  claim is_layout(library, result)
 
   shelves = library.shelves
   breaks = surveyed_breaks(library.survey)

@@ -32,7 +32,7 @@ pub data Library {
 // How much a plan may leave on this shelf.
 pub fn Shelf.usable(self) -> NonNegative {
   claim result == 0 or result + @margin <= @width
-  claim if @is_closed { result == 0 }
+  claim if @is_closed { result == 0 } else { result + @margin >= @width }
 
   if @is_closed or @width <= @margin { 0 } else { @width - @margin }
 }
@@ -49,4 +49,38 @@ pub spec fn is_in_order(holdings: [Holding]) -> Bool {
   every at in 1..holdings.size {
     holdings[at - 1].shelf <= holdings[at].shelf and holdings[at - 1].run <= holdings[at].run
   }
+}
+
+// The holdings have all of the collection and nothing else, in order.
+pub spec fn is_whole_collection(library: Library, holdings: [Holding]) -> Bool {
+  is_in_order(holdings)
+    and every holding in holdings {
+      holding.shelf < library.shelves.size and holding.run < library.runs.size
+    }
+    and every run in 0..library.runs.size {
+      length_of_run(holdings, run) == library.runs[run].length
+    }
+}
+
+// The survey agrees with the runs and the shelves, and no total of lengths can overflow.
+pub spec fn is_consistent(library: Library) -> Bool {
+  is_whole_collection(library, library.survey)
+    and every at, shelf in library.shelves { length_on_shelf(library.survey, at) <= shelf.width }
+    and library.shelves.sum(shelf => shelf.width) <= Int.max_value()
+}
+
+// The holdings are a way that a shift could end.
+pub spec fn is_layout(library: Library, holdings: [Holding]) -> Bool {
+  is_whole_collection(library, holdings)
+    and every shelf in 0..library.shelves.size {
+      length_on_shelf(holdings, shelf) <= library.shelves[shelf].usable()
+    }
+    and every holding in holdings {
+      library.runs[holding.run].height <= library.shelves[holding.shelf].clearance
+    }
+}
+
+// How many millimeters of the collection come before this run.
+pub spec fn run_start(runs: [Run], run: Int) -> Int {
+  if 0 < run <= runs.size { run_start(runs, run - 1) + runs[run - 1].length } else { 0 }
 }

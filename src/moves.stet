@@ -30,6 +30,8 @@ pub fn sequence(before: [Int], target: [Int], longest: Positive) -> List<Move> {
     move.to < target.size and 0 < move.fills_to <= target[move.to]
   }
 
+  claim every move in result { goes_to_final_shelf(move, target) }
+
   var shift = Shift { before, target, longest, loads: copy before, moves: [] }
   shift.sweep_backward()
   shift.sweep_forward()
@@ -66,12 +68,15 @@ spec fn is_sound(loads: [Int], move: Move, target: [Int]) -> Bool {
       == if to < from { books_before(loads, from) } else { books_before(loads, from + 1) - length }
   there_is_room = fills_to == loads[to] + length and fills_to <= target[to]
   passes_no_books = every between in min(from, to) + 1..max(from, to) { loads[between] == 0 }
-  is_their_final_shelf =
-    books_before(target, to) <= position and position + length <= books_before(target, to + 1)
-  books_are_there and there_is_room and passes_no_books and is_their_final_shelf
+  books_are_there and there_is_room and passes_no_books and goes_to_final_shelf(move, target)
 }
 
-spec fn books_before(loads: [Int], shelf: Int) -> Int {
+pub spec fn goes_to_final_shelf(move: Move, target: [Int]) -> Bool {
+  books_before(target, move.to) <= move.position
+    and move.position + move.length <= books_before(target, move.to + 1)
+}
+
+pub spec fn books_before(loads: [Int], shelf: Int) -> Int {
   if 0 < shelf <= loads.size { books_before(loads, shelf - 1) + loads[shelf - 1] } else { 0 }
 }
 
@@ -82,6 +87,7 @@ type Shift { before: [Int], target: [Int], longest: Positive, loads: List<Int>, 
   claim every move in @moves {
     move.to < @target.size and 0 < move.fills_to <= @target[move.to]
   }
+  claim every move in @moves { goes_to_final_shelf(move, @target) }
   claim @loads.size == @target.size and @loads.sum() == @target.sum()
   claim @loads.all(load => load >= 0) and @target.all(load => load >= 0)
 

@@ -1,54 +1,79 @@
 // Puts the steps of planning together.
+part proofs/plan
+
 import ./carts { Cartload }
 import ./layout
-import ./library { Holding, Library, NonNegative, Shelf, length_on_shelf }
-import ./moves
+import ./library {
+  Holding, Library, NonNegative, Run, Shelf, is_consistent, is_in_order, is_layout,
+  is_whole_collection, length_of_run, length_on_shelf, run_start,
+}
+import ./moves { Move }
 import ./spacing
 
-pub data Plan {
-  library: Library,
-  spaces: List<Int>,      // The shelving that each run gets, for its books and its room.
-  layout: List<Holding>,  // Where the books end up.
-  cartloads: List<Cartload>,
+pub type Plan {
+  pub readonly library: Library,
+  pub readonly spaces: List<Int>,  // The shelving that each run gets, for its books and its room.
+  pub readonly layout: List<Holding>,  // Where the books end up.
+  pub readonly cartloads: List<Cartload>,
 }
+  claim is_consistent(@library) and is_layout(@library, @layout)
+  claim is_shift(@library, @cartloads, @layout)
+
+  // Staff are never sent to a shelf that can't take what they bring.
+  claim every move in all_moves(@cartloads) { can_take(@library, move) }
+  claim every cartload in @cartloads {
+    cartload.moves.sum(move => move.length) <= @library.config.get(:cart_mm)
+  }
 
 pub fn Plan.new(take library: Library) -> Plan {
+  proved require is_consistent(library)
+  claim if succeeds { identical(result.library, library) }
+
   spaces = spacing.allot(library.shelves, library.runs)
   holdings = layout.spread(library, spaces)
-  cartloads = schedule(library, holdings)
-  Plan { library, spaces, layout: holdings, cartloads }
-}
-
-// Returns the cartloads that take the books from where they were surveyed to `holdings`.
-fn schedule(library: Library, holdings: [Holding]) -> List<Cartload> {
-  proved require every shelf in 0..library.shelves.size {
-    length_on_shelf(holdings, shelf) <= library.shelves[shelf].usable()
-  }
-
-  claim is_shift(
-    shelf_loads(library.survey, library.shelves.size),
-    result,
-    shelf_loads(holdings, library.shelves.size),
-  )
-
-  // Staff are never sent to a closed shelf, or to one that can't take what they bring.
-  claim every move in result.flat_map(cartload => cartload.moves) {
-    move.to < library.shelves.size and can_hold(library.shelves[move.to], move.fills_to)
-  }
-
   before = shelf_loads(library.survey, library.shelves.size)
   target = shelf_loads(holdings, library.shelves.size)
   capacity = library.config.get(:cart_mm)
-  carts.load(moves.sequence(before, target, capacity), capacity)
+  sequence = moves.sequence(before, target, capacity)
+  prove every move in sequence { can_take(library, move) } by {
+    final_shelf_takes_them(library, holdings, move)
+  }
+
+  cartloads = carts.load(sequence, capacity)
+  Plan { library, spaces, layout: holdings, cartloads }
 }
 
-spec fn is_shift(before: [Int], cartloads: [Cartload], target: [Int]) -> Bool {
-  all_moves = cartloads.flat_map(cartload => cartload.moves)
-  moves.are_sound(before, all_moves, target) and moves.loads_after(before, all_moves) == target
+spec fn all_moves(cartloads: [Cartload]) -> [Move] {
+  cartloads.flat_map(cartload => cartload.moves)
 }
 
-spec fn can_hold(shelf: Shelf, load: Int) -> Bool {
-  not shelf.is_closed and load + shelf.margin <= shelf.width
+// The cartloads take the books from where they were surveyed to `holdings`.
+spec fn is_shift(library: Library, cartloads: [Cartload], holdings: [Holding]) -> Bool {
+  before = loads_of(library.survey, library.shelves.size)
+  target = loads_of(holdings, library.shelves.size)
+  moves.are_sound(before, all_moves(cartloads), target)
+    and moves.loads_after(before, all_moves(cartloads)) == target
+}
+
+spec fn loads_of(holdings: [Holding], shelf_count: Size) -> [Int] {
+  claim result.size == shelf_count
+  claim every shelf in 0..shelf_count { result[shelf] == length_on_shelf(holdings, shelf) }
+
+  range_list(0, shelf_count).map(shelf => length_on_shelf(holdings, shelf))
+}
+
+// The shelf is open, keeps its margin, and clears every run that has books in the move.
+spec fn can_take(library: Library, move: Move) -> Bool {
+  shelf = library.shelves.get(move.to) else return false
+  not shelf.is_closed
+    and move.fills_to + shelf.margin <= shelf.width
+    and every index, run in library.runs {
+      if carries(move, library.runs, index) { run.height <= shelf.clearance }
+    }
+}
+
+spec fn carries(move: Move, runs: [Run], run: Int) -> Bool {
+  run_start(runs, run) < move.position + move.length and move.position < run_start(runs, run + 1)
 }
 
 pub data NoSuchCartload { number: Int, count: Size }
@@ -86,8 +111,7 @@ pub fn Plan.holdings_after(self, count: NonNegative) -> List<Holding> {
 }
 
 fn shelf_loads(holdings: [Holding], shelf_count: Size) -> List<Int> {
-  claim result.size == shelf_count
-  claim every shelf in 0..shelf_count { result[shelf] == length_on_shelf(holdings, shelf) }
+  claim result == loads_of(holdings, shelf_count)
 
   var loads = List.filled(shelf_count, 0)
   for holding in holdings { loads[holding.shelf] += holding.length }

@@ -1,0 +1,84 @@
+// Lemmas that match the books in a move with the runs on its final shelf.
+part of plan
+
+spec fn before_shelf(holdings: [Holding], shelf: Int) -> Int {
+  holdings.sum(holding => if holding.shelf < shelf { holding.length } else { 0 })
+}
+
+spec fn before_run(holdings: [Holding], run: Int) -> Int {
+  holdings.sum(holding => if holding.run < run { holding.length } else { 0 })
+}
+
+proof fn shelves_add_up(holdings: [Holding], count: Size, shelf: Int) {
+  require 0 <= shelf <= count
+  claim moves.books_before(loads_of(holdings, count), shelf) == before_shelf(holdings, shelf)
+
+  if shelf > 0 {
+    shelves_add_up(holdings, count, shelf - 1)
+    prove before_shelf(holdings, shelf)
+      == before_shelf(holdings, shelf - 1) + length_on_shelf(holdings, shelf - 1)
+  }
+}
+
+proof fn runs_add_up(library: Library, holdings: [Holding], run: Int) {
+  require is_whole_collection(library, holdings), 0 <= run <= library.runs.size
+  claim run_start(library.runs, run) == before_run(holdings, run)
+
+  if run > 0 {
+    runs_add_up(library, holdings, run - 1)
+    prove before_run(holdings, run)
+      == before_run(holdings, run - 1) + length_of_run(holdings, run - 1)
+  }
+}
+
+proof fn last_is_furthest(holdings: [Holding], last: Int) {
+  require is_in_order(holdings), 0 <= last < holdings.size
+  claim every at in 0..=last {
+    holdings[at].shelf <= holdings[last].shelf and holdings[at].run <= holdings[last].run
+  }
+
+  if last > 0 { last_is_furthest(holdings, last - 1) }
+}
+
+// If a millimeter of the collection is on a shelf and in a run, then that shelf holds that run.
+proof fn is_held(holdings: [Holding], position: Int, shelf: Int, run: Int) {
+  require is_in_order(holdings)
+  require before_shelf(holdings, shelf) <= position < before_shelf(holdings, shelf + 1)
+  require before_run(holdings, run) <= position < before_run(holdings, run + 1)
+  claim any holding in holdings { holding.shelf == shelf and holding.run == run }
+
+  if holdings.last() is some(last) {
+    earlier = holdings[..holdings.size - 1]
+    total = earlier.sum(holding => holding.length)
+    last_is_furthest(holdings, holdings.size - 1)
+    prove if last.shelf <= shelf { before_shelf(earlier, shelf + 1) == total }
+    prove if last.run <= run { before_run(earlier, run + 1) == total }
+    prove before_shelf(earlier, shelf + 1) <= total and before_run(earlier, run + 1) <= total
+    prove if last.shelf < shelf { before_shelf(earlier, shelf) == total }
+    prove if last.run < run { before_run(earlier, run) == total }
+    if position < total {
+      is_held(earlier, position, shelf, run)
+    } else {
+      prove last.shelf == shelf and last.run == run
+    }
+  }
+}
+
+proof fn final_shelf_takes_them(library: Library, holdings: [Holding], move: Move) {
+  require is_layout(library, holdings), move.to < library.shelves.size
+  require 0 < move.fills_to <= length_on_shelf(holdings, move.to)
+  require moves.goes_to_final_shelf(move, loads_of(holdings, library.shelves.size))
+  claim can_take(library, move)
+
+  shelves_add_up(holdings, library.shelves.size, move.to)
+  shelves_add_up(holdings, library.shelves.size, move.to + 1)
+  prove every run in 0..library.runs.size {
+    if carries(move, library.runs, run) {
+      library.runs[run].height <= library.shelves[move.to].clearance
+    }
+  } by {
+    runs_add_up(library, holdings, run)
+    runs_add_up(library, holdings, run + 1)
+    is_held(holdings, max(move.position, run_start(library.runs, run)), move.to, run)
+  }
+}
