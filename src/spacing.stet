@@ -3,8 +3,11 @@
 // Every run's room rises at the pace of its growth, so all have the same years of room. When some
 // run is hemmed in, by low shelves or by the end of the stacks, it stops and the rest go on. So the
 // run that will fill up first lasts as long as it can, and then the next, and so on.
+part proofs/spacing
+
 import ./library { Run, Shelf }
-import ./track { Span, Track }
+import ./packing { are_enough, fill_end, fits, fits_in, is_on, pack_early, pack_end, pack_late }
+import ./track { Span, Track, room, shelving }
 
 // `short` of this run is left without a shelf, even with everything before it packed tight.
 pub data DoesNotFit { run: Run, short: Int }
@@ -14,27 +17,60 @@ type Group { first: Size, end: Size, window: Span }
 
 // Returns how much shelving each run gets, for its books and its room together.
 pub fn allot(shelves: [Shelf], runs: [Run]) -> List<Int> {
+  proved require shelving(shelves) <= Int.max_value()
+  claim succeeds == fits(shelves, runs, lengths(runs))
+  claim if succeeds { are_enough(runs, result) and fits(shelves, runs, result) }
+  claim never panics
+
   line = Track(shelves)
   check_fits(line, runs)
 
   var spaces = runs.map(run => Int(run.length))
+  prove spaces == lengths(runs)
   var groups = split(line, Group { first: 0, end: runs.size, window: line.whole }, runs, spaces)
+  proof at_the_start(
+    shelves,
+    runs,
+    spaces,
+    Group { first: 0, end: runs.size, window: line.whole },
+    groups,
+  )
   while groups.pop() is some(group) {
+    invariant is_underway(shelves, runs, spaces, groups)
+
+    spec before = spaces
+    proof next_group(shelves, runs, spaces, groups, group)
     Group { first, end, window } = group
     if end - first == 1 {
       spaces[first] = line.capacity(window, runs[first].height)
+      proof after_settling(shelves, runs, before, spaces, groups, group)
     } else {
       grow(line, window, runs[first..end], edit spaces[first..end])
-      groups.append(split(line, group, runs[first..end], spaces[first..end]))
+      parts = split(line, group, runs, spaces)
+      proof after_splitting(shelves, runs, before, spaces, groups, group, parts)
+      groups.append(parts)
     }
   }
 
   spaces
 }
 
+pub spec fn lengths(runs: [Run]) -> [Int] {
+  claim result.size == runs.size and every at in 0..runs.size { result[at] == runs[at].length }
+
+  runs.map(run => Int(run.length))
+}
+
 fn check_fits(line: Track, runs: [Run]) {
+  claim succeeds == fits(line.shelves, runs, lengths(runs))
+  claim never panics
+
   var free = line.whole
-  for run in runs {
+  for index, run in runs {
+    invariant free.start == pack_end(line.shelves, runs[..index], lengths(runs)[..index], 0)
+    invariant free.start <= free.end == line.whole.end
+
+    proof packing.around(line.shelves, runs, lengths(runs), index, 0)
     span = line.first_fit(free, run.height, run.length)
       else fail DoesNotFit { run, short: run.length - line.capacity(free, run.height) }
     free.start = span.end
@@ -43,12 +79,42 @@ fn check_fits(line: Track, runs: [Run]) {
 
 // Raises the spaces together until at least one run is hemmed in.
 fn grow(line: Track, window: Span, runs: [Run], edit spaces: [Int]) {
+  proved require runs.size >= 2 and is_on(line.shelves, window) and are_enough(runs, spaces)
+  proved require fits_in(line.shelves, window, runs, spaces)
+  claim spaces.size == runs.size and every at in 0..runs.size { spaces[at] >= (old spaces)[at] }
+  claim fits_in(line.shelves, window, runs, spaces)
+  claim never panics
+
   // Shelving that no growing run can reach is shared by length, so it still eases a jam.
   is_growing = runs.any(run => run.growth > 0)
   weights = runs.map(run => if is_growing { Int(run.growth) } else { Int(run.length) })
+  level = highest_level(line, window, weights, runs, spaces)
 
+  // The next level is at most a millimeter more for each run, and doesn't fit as a whole. Giving it
+  // to those that can take it leaves the others with no slack at all, so `split` can set them
+  // apart.
+  reached = spaces_at(level, weights, runs, spaces)
+  wanted = spaces_at(level + 1, weights, runs, spaces)
+  proof next_level(level, weights, runs, spaces)
+  top_up(line, window, runs, reached, wanted, edit spaces)
+}
+
+// Returns the highest level whose spaces fit the window.
+fn highest_level(line: Track, window: Span, weights: [Int], runs: [Run], spaces: [Int]) -> Int {
+  proved require runs.size >= 2 and is_on(line.shelves, window) and are_enough(runs, spaces)
+  proved require are_weights(weights, runs) and fits_in(line.shelves, window, runs, spaces)
+  claim is_level(result, runs) and is_level(result + 1, runs)
+  claim fits_in(line.shelves, window, runs, raised(result, weights, runs, spaces))
+  claim not fits_in(line.shelves, window, runs, raised(result + 1, weights, runs, spaces))
+  claim never panics
+
+  proof lowest_and_highest(line.shelves, window, weights, runs, spaces)
   var level = 0, too_high = window.length() - runs.sum(run => run.length) + 1
   while too_high - level > 1 {
+    invariant 0 <= level < too_high and is_level(too_high, runs)
+    invariant fits_in(line.shelves, window, runs, raised(level, weights, runs, spaces))
+    invariant not fits_in(line.shelves, window, runs, raised(too_high, weights, runs, spaces))
+
     middle = level + (too_high - level) / 2
     if pack_early(line, window, runs, spaces_at(middle, weights, runs, spaces)) is none {
       too_high = middle
@@ -57,14 +123,46 @@ fn grow(line: Track, window: Span, runs: [Run], edit spaces: [Int]) {
     }
   }
 
-  // The next level is at most a millimeter more for each run, and doesn't fit as a whole. Giving it
-  // to those that can take it leaves the others with no slack at all, so `split` can set them
-  // apart.
-  reached = spaces_at(level, weights, runs, spaces)
-  wanted = spaces_at(too_high, weights, runs, spaces)
+  level
+}
+
+// Gives each run in turn what it `wanted`, if that leaves the later ones what they've `reached`.
+fn top_up(
+  line: Track,
+  window: Span,
+  runs: [Run],
+  reached: [Int],
+  wanted: [Int],
+  edit spaces: [Int],
+) {
+  proved require is_on(line.shelves, window)
+    and are_enough(runs, reached)
+    and are_enough(runs, wanted)
+  proved require spaces.size == runs.size and fits_in(line.shelves, window, runs, reached)
+  claim spaces.size == runs.size
+  claim every at in 0..runs.size { spaces[at] == reached[at] or spaces[at] == wanted[at] }
+  claim fits_in(line.shelves, window, runs, spaces)
+  claim never panics
+
   latest = pack_late(line, window, runs, reached) else panic("the level that was reached fits")
   var start = window.start
   for index, run in runs {
+    invariant spaces.size == runs.size
+    invariant every at in 0..index { spaces[at] == reached[at] or spaces[at] == wanted[at] }
+    invariant start == pack_end(line.shelves, runs[..index], spaces[..index], window.start)
+    invariant pack_end(line.shelves, runs[index..], reached[index..], start) <= window.end
+
+    prove packing.is_latest(line.shelves, window, runs, reached, index, latest[index])
+    proof packing.rest_ends_later(
+      line.shelves,
+      runs,
+      reached,
+      index,
+      latest[index].start + 1,
+      start,
+    )
+    prove start <= latest[index].start
+    spec earlier = spaces[..index]
     free = Span { start, end: latest[index].end }
     spaces[index] = if line.first_fit(free, run.height, wanted[index]) is none {
       reached[index]
@@ -74,6 +172,9 @@ fn grow(line: Track, window: Span, runs: [Run], edit spaces: [Int]) {
 
     span = line.first_fit(free, run.height, spaces[index])
       else panic("earlier runs leave this one its space")
+    prove spaces[..index] == earlier
+    proof packing.around(line.shelves, runs, spaces, index, window.start)
+    proof packing.rest_ends_later(line.shelves, runs, reached, index + 1, span.end, free.end)
     start = span.end
   }
 }
@@ -81,51 +182,47 @@ fn grow(line: Track, window: Span, runs: [Run], edit spaces: [Int]) {
 // At `level`, the run with the greatest weight has that much room, and the others have theirs in
 // proportion. None gives back what it has.
 fn spaces_at(level: Int, weights: [Int], runs: [Run], spaces: [Int]) -> List<Int> {
+  proved require is_level(level, runs) and are_weights(weights, runs) and spaces.size == runs.size
+  claim result == raised(level, weights, runs, spaces)
+  claim never panics
+
   greatest = weights.max() else panic("a group has runs")
   List.filled_by(runs.size, index => {
-    room = level.mul_div(weights[index], greatest, :floor) else panic("a share is within the level")
-    max(spaces[index], runs[index].length + room)
+    share =
+      level.mul_div(weights[index], greatest, :floor) else panic("a share is within the level")
+    max(spaces[index], runs[index].length + share)
   })
 }
 
-// Divides a group wherever two neighbors can't get in each other's way. `runs` and `spaces` are the
-// group's own.
+// Divides a group wherever two neighbors can't get in each other's way.
 fn split(line: Track, group: Group, runs: [Run], spaces: [Int]) -> List<Group> {
-  earliest = pack_early(line, group.window, runs, spaces) else panic("a group fits its window")
-  latest = pack_late(line, group.window, runs, spaces) else panic("a group fits its window")
+  proved require are_enough(runs, spaces) and group_fits(line.shelves, runs, spaces, group)
+  claim are_parts(result, group.first, group.end, group.window)
+  claim every piece in result { is_cut_from(line.shelves, runs, spaces, group, piece) }
+  claim never panics
+
+  own_runs = runs[group.first..group.end]
+  own_spaces = spaces[group.first..group.end]
+  earliest =
+    pack_early(line, group.window, own_runs, own_spaces) else panic("a group fits its window")
+  latest = pack_late(line, group.window, own_runs, own_spaces) else panic("a group fits its window")
   var groups = List<Group>(), first = 0
-  for end in 1..=runs.size {
-    if end < runs.size and latest[end - 1].end > earliest[end].start { continue }
-    window = Span { start: earliest[first].start, end: latest[end - 1].end }
-    groups.push(Group { first: group.first + first, end: group.first + end, window })
+  for last in 0..own_runs.size {
+    invariant 0 <= first <= last and (last < own_runs.size or first == last)
+    invariant are_parts(groups, group.first, group.first + first, group.window)
+    invariant every piece in groups { is_cut_from(line.shelves, runs, spaces, group, piece) }
+    invariant every piece in groups {
+      first == own_runs.size or piece.window.end <= earliest[first].start
+    }
+
+    end = last + 1
+    if end < own_runs.size and latest[last].end > earliest[end].start { continue }
+    window = Span { start: earliest[first].start, end: latest[last].end }
+    piece = Group { first: group.first + first, end: group.first + end, window }
+    proof cut(line.shelves, runs, spaces, group, piece, earliest[first], latest[last])
+    groups.push(piece)
     first = end
   }
 
   groups
-}
-
-// Returns where each run's space lies if all are pushed toward the start, or none if they don't
-// fit.
-fn pack_early(line: Track, window: Span, runs: [Run], spaces: [Int]) -> List<Span>? {
-  var spans = List<Span>(), free = window
-  for index, run in runs {
-    span = try line.first_fit(free, run.height, spaces[index])
-    spans.push(span)
-    free.start = span.end
-  }
-
-  spans
-}
-
-// Like `pack_early`, but toward the end.
-fn pack_late(line: Track, window: Span, runs: [Run], spaces: [Int]) -> List<Span>? {
-  var spans = List<Span>(), free = window
-  for index, run in reverse runs {
-    span = try line.last_fit(free, run.height, spaces[index])
-    spans.push(span)
-    free.end = span.start
-  }
-
-  spans.reverse()
-  spans
 }

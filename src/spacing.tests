@@ -29,7 +29,7 @@ test "the first run that doesn't fit is named" {
 }
 
 // The model shelves one millimeter at a time.
-fn fits(cells: [Int], runs: [Run], spaces: [Int]) -> Bool {
+fn can_shelve(cells: [Int], runs: [Run], spaces: [Int]) -> Bool {
   var next = 0
   for index, run in runs {
     for _ in 0..spaces[index] {
@@ -47,13 +47,13 @@ test "no run could get more room, even by taking it from runs with more years of
   stacks = samples.random_library(seed, max_width, max_shelves, margin: each(0, 1))
   runs = stacks.runs
   cells = samples.clearances(stacks.shelves)
-  if not fits(cells, runs, runs.map(run => Int(run.length))) {
+  if not can_shelve(cells, runs, runs.map(run => Int(run.length))) {
     expect allot(stacks.shelves, runs) fails DoesNotFit { .. }
     return
   }
 
   spaces = allot(stacks.shelves, runs)
-  expect fits(cells, runs, spaces)
+  expect can_shelve(cells, runs, spaces)
   for index, run in runs {
     expect spaces[index] >= run.length
 
@@ -68,6 +68,6 @@ test "no run could get more room, even by taking it from runs with more years of
     }
 
     fairer[index] = spaces[index] + 1
-    expect not fits(cells, runs, fairer)
+    expect not can_shelve(cells, runs, fairer)
   }
 }

@@ -56,7 +56,9 @@ pub type Track { pub readonly shelves: [Shelf], zones: List<Zone>, pub readonly 
   claim are_zones(@shelves, @zones, 0, @whole.end)
 
 pub fn Track.new(shelves: [Shelf]) -> Track {
+  proved require shelving(shelves) <= Int.max_value()
   claim identical(result.shelves, shelves)
+  claim never panics
 
   var zones = List<Zone>(), end = 0
   for at, shelf in shelves {
