@@ -3,7 +3,7 @@
 // Every run's room rises at the pace of its growth, so all have the same years of room. When some
 // run is hemmed in, by low shelves or by the end of the stacks, it stops and the rest go on. So the
 // run that will fill up first lasts as long as it can, and then the next, and so on.
-part proofs/spacing
+part proofs/spacing, proofs/fairness
 
 import ./library { Run, Shelf }
 import ./packing { are_enough, fill_end, fits, fits_in, is_on, pack_early, pack_end, pack_late }
@@ -20,6 +20,7 @@ pub fn allot(shelves: [Shelf], runs: [Run]) -> List<Int> {
   proved require shelving(shelves) <= Int.max_value()
   claim succeeds == fits(shelves, runs, lengths(runs))
   claim if succeeds { are_enough(runs, result) and fits(shelves, runs, result) }
+  claim if succeeds { is_fair(shelves, runs, result) }
   claim never panics
 
   line = Track(shelves)
@@ -35,8 +36,16 @@ pub fn allot(shelves: [Shelf], runs: [Run]) -> List<Int> {
     Group { first: 0, end: runs.size, window: line.whole },
     groups,
   )
+  proof fair_at_the_start(
+    shelves,
+    runs,
+    spaces,
+    Group { first: 0, end: runs.size, window: line.whole },
+    groups,
+  )
   while groups.pop() is some(group) {
     invariant is_underway(shelves, runs, spaces, groups)
+    invariant is_fair_so_far(shelves, runs, spaces, groups)
 
     spec before = spaces
     proof next_group(shelves, runs, spaces, groups, group)
@@ -44,15 +53,50 @@ pub fn allot(shelves: [Shelf], runs: [Run]) -> List<Int> {
     if end - first == 1 {
       spaces[first] = line.capacity(window, runs[first].height)
       proof after_settling(shelves, runs, before, spaces, groups, group)
+      proof fair_after_settling(shelves, runs, before, spaces, groups, group)
     } else {
+      prove is_balanced(runs[first..end], spaces[first..end])
       grow(line, window, runs[first..end], edit spaces[first..end])
       parts = split(line, group, runs, spaces)
       proof after_splitting(shelves, runs, before, spaces, groups, group, parts)
+      proof fair_after_splitting(shelves, runs, before, spaces, groups, group, parts)
       groups.append(parts)
     }
   }
 
   spaces
+}
+
+// No run could have more, except by leaving another worse off than itself.
+pub spec fn is_fair(shelves: [Shelf], runs: [Run], spaces: [Int]) -> Bool {
+  every other: List<Int> {
+    every gainer in 0..runs.size {
+      not (is_fairer(runs, other, spaces, gainer) and fits(shelves, runs, other))
+    }
+  }
+}
+
+// `other` gives `gainer` more than `spaces` does, and any run that it takes from is still as well
+// off.
+spec fn is_fairer(runs: [Run], other: [Int], spaces: [Int], gainer: Int) -> Bool {
+  are_enough(runs, other)
+    and 0 <= gainer < runs.size == spaces.size
+    and other[gainer] > spaces[gainer]
+    and every at in 0..runs.size {
+      other[at] >= spaces[at] or is_as_well_off(runs[at], other[at], runs[gainer], other[gainer])
+    }
+}
+
+// `run` has at least as many years of room as `rival`. Room lasts forever if a run doesn't grow,
+// and two such runs compare their room with their length.
+spec fn is_as_well_off(run: Run, space: Int, rival: Run, rival_space: Int) -> Bool {
+  spare = space - run.length
+  rival_spare = rival_space - rival.length
+  if rival.growth > 0 {
+    spare * rival.growth >= rival_spare * run.growth
+  } else {
+    run.growth == 0 and spare * rival.length >= rival_spare * run.length
+  }
 }
 
 pub spec fn lengths(runs: [Run]) -> [Int] {
@@ -82,6 +126,7 @@ fn grow(line: Track, window: Span, runs: [Run], edit spaces: [Int]) {
   proved require runs.size >= 2 and is_on(line.shelves, window) and are_enough(runs, spaces)
   proved require fits_in(line.shelves, window, runs, spaces)
   claim spaces.size == runs.size and every at in 0..runs.size { spaces[at] >= (old spaces)[at] }
+  claim if is_balanced(runs, old spaces) { is_balanced(runs, spaces) }
   claim fits_in(line.shelves, window, runs, spaces)
   claim never panics
 
@@ -97,6 +142,7 @@ fn grow(line: Track, window: Span, runs: [Run], edit spaces: [Int]) {
   wanted = spaces_at(level + 1, weights, runs, spaces)
   proof next_level(level, weights, runs, spaces)
   top_up(line, window, runs, reached, wanted, edit spaces)
+  proof stays_balanced(level, weights, runs, old spaces, spaces)
 }
 
 // Returns the highest level whose spaces fit the window.
