@@ -22,6 +22,7 @@ pub fn allot(shelves: [Shelf], runs: [Run]) -> List<Int> {
   claim if succeeds { are_enough(runs, result) and fits(shelves, runs, result) }
   claim if succeeds { is_fair(shelves, runs, result) }
   claim never panics
+  claim terminates
 
   line = Track(shelves)
   check_fits(line, runs)
@@ -46,6 +47,7 @@ pub fn allot(shelves: [Shelf], runs: [Run]) -> List<Int> {
   while groups.pop() is some(group) {
     invariant is_underway(shelves, runs, spaces, groups)
     invariant is_fair_so_far(shelves, runs, spaces, groups)
+    decreases (groups.last()?.end else 0, runs.size - (groups.last()?.first else 0))
 
     spec before = spaces
     proof next_group(shelves, runs, spaces, groups, group)
@@ -127,6 +129,7 @@ fn grow(line: Track, window: Span, runs: [Run], edit spaces: [Int]) {
   proved require fits_in(line.shelves, window, runs, spaces)
   claim spaces.size == runs.size and every at in 0..runs.size { spaces[at] >= (old spaces)[at] }
   claim if is_balanced(runs, old spaces) { is_balanced(runs, spaces) }
+  claim is_any_hemmed_in(line.shelves, window, runs, spaces)
   claim fits_in(line.shelves, window, runs, spaces)
   claim never panics
 
@@ -185,6 +188,8 @@ fn top_up(
     and are_enough(runs, reached)
     and are_enough(runs, wanted)
   proved require spaces.size == runs.size and fits_in(line.shelves, window, runs, reached)
+  proved require every at in 0..runs.size { reached[at] <= wanted[at] <= reached[at] + 1 }
+  claim spaces == wanted or is_any_hemmed_in(line.shelves, window, runs, spaces)
   claim spaces.size == runs.size
   claim every at in 0..runs.size { spaces[at] == reached[at] or spaces[at] == wanted[at] }
   claim fits_in(line.shelves, window, runs, spaces)
@@ -192,11 +197,18 @@ fn top_up(
 
   latest = pack_late(line, window, runs, reached) else panic("the level that was reached fits")
   var start = window.start
+  spec var refused = -1  // The latest run that didn't get what it wanted.
   for index, run in runs {
     invariant spaces.size == runs.size
     invariant every at in 0..index { spaces[at] == reached[at] or spaces[at] == wanted[at] }
     invariant start == pack_end(line.shelves, runs[..index], spaces[..index], window.start)
     invariant pack_end(line.shelves, runs[index..], reached[index..], start) <= window.end
+    invariant if refused < 0 {
+      every at in 0..index { spaces[at] == wanted[at] }
+    } else {
+      refused < index
+        and end_with_more(line.shelves, window, runs, spaces, refused) > latest[refused].end
+    }
 
     prove packing.is_latest(line.shelves, window, runs, reached, index, latest[index])
     proof packing.rest_ends_later(
@@ -221,7 +233,13 @@ fn top_up(
     prove spaces[..index] == earlier
     proof packing.around(line.shelves, runs, spaces, index, window.start)
     proof packing.rest_ends_later(line.shelves, runs, reached, index + 1, span.end, free.end)
+    prove if 0 <= refused { spaces[..refused] == earlier[..refused] }
+    spec refused = if spaces[index] == wanted[index] { refused } else { index }
     start = span.end
+  }
+
+  proof if refused >= 0 {
+    was_refused(line.shelves, window, runs, reached, spaces, refused, latest[refused])
   }
 }
 
@@ -245,6 +263,16 @@ fn split(line: Track, group: Group, runs: [Run], spaces: [Int]) -> List<Group> {
   proved require are_enough(runs, spaces) and group_fits(line.shelves, runs, spaces, group)
   claim are_parts(result, group.first, group.end, group.window)
   claim every piece in result { is_cut_from(line.shelves, runs, spaces, group, piece) }
+  claim if group.end - group.first >= 2
+      and is_any_hemmed_in(
+        line.shelves,
+        group.window,
+        runs[group.first..group.end],
+        spaces[group.first..group.end],
+      ) {
+    result.size >= 2
+  }
+
   claim never panics
 
   own_runs = runs[group.first..group.end]
@@ -261,6 +289,15 @@ fn split(line: Track, group: Group, runs: [Run], spaces: [Int]) -> List<Group> {
       first == own_runs.size or piece.window.end <= earliest[first].start
     }
 
+    invariant every at in first..last {
+      at + 1 < own_runs.size and latest[at].end > earliest[at + 1].start
+    }
+
+    invariant first == 0 or groups.size >= 1
+    invariant first < own_runs.size
+      or groups.size != 1
+      or every at in 1..own_runs.size { latest[at - 1].end > earliest[at].start }
+
     end = last + 1
     if end < own_runs.size and latest[last].end > earliest[end].start { continue }
     window = Span { start: earliest[first].start, end: latest[last].end }
@@ -270,5 +307,6 @@ fn split(line: Track, group: Group, runs: [Run], spaces: [Int]) -> List<Group> {
     first = end
   }
 
+  proof stands_apart(line.shelves, group.window, own_runs, own_spaces, earliest, latest)
   groups
 }

@@ -264,6 +264,96 @@ proof fn stays_inside(
   prove room(shelves, runs[end - 1].height, finish - 1, finish) == 1
 }
 
+// Why the sharing ends
+
+// Where the run `at` would end with a millimeter more, if those before it were packed tight.
+spec fn end_with_more(shelves: [Shelf], window: Span, runs: [Run], spaces: [Int], at: Int) -> Int {
+  if not (0 <= at < runs.size == spaces.size) { return 0 }
+  fill_end(
+    shelves,
+    runs[at].height,
+    spaces[at] + 1,
+    pack_end(shelves, runs[..at], spaces[..at], window.start),
+  )
+}
+
+spec fn is_hemmed_in(shelves: [Shelf], window: Span, runs: [Run], spaces: [Int], at: Int) -> Bool {
+  opaque
+  0 <= at < runs.size == spaces.size
+    and pack_end(
+      shelves,
+      runs[at + 1..],
+      spaces[at + 1..],
+      end_with_more(shelves, window, runs, spaces, at),
+    ) > window.end
+}
+
+spec fn is_any_hemmed_in(shelves: [Shelf], window: Span, runs: [Run], spaces: [Int]) -> Bool {
+  any at in 0..runs.size { is_hemmed_in(shelves, window, runs, spaces, at) }
+}
+
+proof fn was_refused(
+  shelves: [Shelf],
+  window: Span,
+  runs: [Run],
+  reached: [Int],
+  spaces: [Int],
+  at: Int,
+  latest: Span,
+) {
+  require window.start >= 0, are_enough(runs, reached), spaces.size == runs.size
+  require every run in 0..runs.size { reached[run] <= spaces[run] }
+  require packing.is_latest(shelves, window, runs, reached, at, latest)
+  require end_with_more(shelves, window, runs, spaces, at) > latest.end
+  claim is_any_hemmed_in(shelves, window, runs, spaces)
+
+  too_far = fill_end(shelves, runs[at].height, 1, latest.end)
+  finish = end_with_more(shelves, window, runs, spaces, at)
+  prove too_far <= finish
+  packing.ends_later(shelves, runs[at + 1..], reached[at + 1..], spaces[at + 1..], too_far, finish)
+  prove is_hemmed_in(shelves, window, runs, spaces, at)
+}
+
+// A run that's hemmed in can lie in only one place, so it can't overlap a neighbor.
+proof fn stands_apart(
+  shelves: [Shelf],
+  window: Span,
+  runs: [Run],
+  spaces: [Int],
+  earliest: [Span],
+  latest: [Span],
+) {
+  require window.start >= 0, are_enough(runs, spaces), earliest.size == runs.size == latest.size
+  require every at, span in earliest {
+    packing.is_earliest(shelves, window, runs, spaces, at, span)
+  }
+
+  require every at, span in latest { packing.is_latest(shelves, window, runs, spaces, at, span) }
+  claim if runs.size >= 2 and is_any_hemmed_in(shelves, window, runs, spaces) {
+    any at in 1..runs.size { latest[at - 1].end <= earliest[at].start }
+  }
+
+  if runs.size >= 2
+      and range_list(0, runs.size)
+          .first_where(run => is_hemmed_in(shelves, window, runs, spaces, run))
+        is some(at) {
+    finish = end_with_more(shelves, window, runs, spaces, at)
+    prove packing.is_earliest(shelves, window, runs, spaces, at, earliest[at])
+    prove packing.is_latest(shelves, window, runs, spaces, at, latest[at])
+    packing.rest_ends_later(shelves, runs, spaces, at + 1, finish, latest[at].end)
+    prove finish > latest[at].end
+    prove latest[at].end <= earliest[at].end and latest[at].start <= earliest[at].start
+    if at == 0 {
+      prove packing.is_earliest(shelves, window, runs, spaces, 1, earliest[1])
+      prove latest[0].end <= earliest[1].start
+    } else {
+      prove packing.is_latest(shelves, window, runs, spaces, at - 1, latest[at - 1])
+      packing.rest_ends_later(shelves, runs, spaces, at, latest[at].start + 1, latest[at - 1].end)
+      prove latest[at - 1].end <= earliest[at].start
+    }
+  }
+}
+
 // The whole sharing
 
 // The groups have the first runs, and the rest are settled in the shelving beyond their windows.
