@@ -1,5 +1,5 @@
 // Puts the steps of planning together.
-part proofs/plan
+part proofs/plan, proofs/refusal
 
 import ./carts { Cartload }
 import ./layout
@@ -8,7 +8,9 @@ import ./library {
   is_whole_collection, length_of_run, length_on_shelf, run_start,
 }
 import ./moves { Move }
+import ./packing
 import ./spacing
+import ./track
 
 pub type Plan {
   pub readonly library: Library,
@@ -28,6 +30,19 @@ pub type Plan {
 pub fn Plan.new(take library: Library) -> Plan {
   proved require is_consistent(library)
   claim if succeeds { identical(result.library, library) }
+
+  // A collection is refused only if there's no way at all to shelve it.
+  claim if fails {
+    every other: List<Holding> { not is_layout(library, other) }
+  }
+
+  prove every other: List<Holding> {
+    if is_layout(library, other) {
+      packing.fits(library.shelves, library.runs, spacing.lengths(library.runs))
+    }
+  } by {
+    any_layout_fits(library, other)
+  }
 
   spaces = spacing.allot(library.shelves, library.runs)
   holdings = layout.spread(library, spaces)

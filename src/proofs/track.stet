@@ -73,3 +73,17 @@ proof fn room_in_zone(shelves: [Shelf], zone: Zone, height: Int) {
 
   room_where_level(shelves, height, zone.span.start, zone.span.end, zone.clearance)
 }
+
+pub proof fn room_on_shelf(shelves: [Shelf], at: Int, height: Int) {
+  require 0 <= at < shelves.size
+
+  spec start = shelving(shelves[..at])
+  claim start + shelves[at].usable() == shelving(shelves[..at + 1]) <= shelving(shelves)
+  claim every position in start..=start + shelves[at].usable() {
+    room(shelves, height, start, position)
+      == if shelves[at].clearance >= height { position - start } else { 0 }
+  }
+
+  clearance_of_shelf(shelves, at)
+  room_where_level(shelves, height, start, start + shelves[at].usable(), shelves[at].clearance)
+}
