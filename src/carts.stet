@@ -23,6 +23,8 @@ pub fn load(moves: [Move], capacity: Positive) -> List<Cartload> {
   claim result.flat_map(cartload => cartload.moves) == moves
   claim every cartload in result { cartload.moves.sum(move => move.length) <= capacity }
   claim every index in 0..result.size { result[index].number == index + 1 }
+  claim never panics
+  claim terminates
 
   var cartloads = List<Cartload>(), first = 0, stretch = 0
   while first < moves.size {

@@ -1,21 +1,34 @@
 // Decides what each shelf holds when the shift is over.
-import ./library { Holding, Library, is_in_order, is_layout, length_of_run, length_on_shelf }
+import ./library { Holding, Library, Shelf, is_in_order, is_layout, length_of_run, length_on_shelf }
+import ./packing { fill_end, fits, pack_end }
+import ./track { shelving }
 
 // About the thickness of a volume. Nobody can shelve or move less than this.
 const sliver = 25
 
-// Spreads each run evenly over its space, so that there's room on all of its shelves. The spaces
-// have to fit the shelves, as those from `spacing.allot` do.
+// Spreads each run evenly over its space, so that there's room on all of its shelves.
 pub fn spread(library: Library, spaces: [Int]) -> List<Holding> {
   require spaces.size == library.runs.size
   require every run in 0..spaces.size { spaces[run] >= library.runs[run].length }
+  proved require fits(library.shelves, library.runs, spaces)
+    and shelving(library.shelves) <= Int.max_value()
+  proved require library.survey.sum(holding => holding.length) <= Int.max_value()
   claim is_layout(library, result)
+  claim never panics
+  claim terminates
 
   shelves = library.shelves
   breaks = surveyed_breaks(library.survey)
   var holdings = List<Holding>(), shelf = 0, position = 0
   var allotted = 0  // How much of this shelf has been given out, as books or as room.
   for index, run in library.runs {
+    invariant is_on_shelf(shelves, shelf, allotted)
+      and 0 <= position <= shelving(shelves[..shelf]) + allotted
+    invariant shelving(shelves[..shelf]) + allotted
+      <= pack_end(shelves, library.runs[..index], spaces[..index], 0)
+
+    proof packing.around(shelves, library.runs, spaces, index, 0)
+    spec end = pack_end(shelves, library.runs[..index + 1], spaces[..index + 1], 0)
     var books: Int = run.length, space = spaces[index]
     while space > 0 {
       invariant 0 <= books <= space
@@ -31,6 +44,13 @@ pub fn spread(library: Library, spaces: [Int]) -> List<Holding> {
           }
       }
 
+      invariant is_on_shelf(shelves, shelf, allotted)
+        and 0 <= position <= shelving(shelves[..shelf]) + allotted
+      invariant fill_end(shelves, run.height, space, shelving(shelves[..shelf]) + allotted) <= end
+      decreases (shelves.size - shelf, space)
+
+      prove shelf < shelves.size
+      proof track.room_on_shelf(shelves, shelf, run.height)
       slot = min(shelves[shelf].usable() - allotted, space)
       if slot == 0 or shelves[shelf].clearance < run.height {
         shelf += 1
@@ -48,6 +68,10 @@ pub fn spread(library: Library, spaces: [Int]) -> List<Holding> {
   }
 
   holdings
+}
+
+spec fn is_on_shelf(shelves: [Shelf], shelf: Int, allotted: Int) -> Bool {
+  0 <= shelf <= shelves.size and 0 <= allotted <= (shelves.get(shelf)?.usable() else 0)
 }
 
 spec fn is_cleared(library: Library, holding: Holding) -> Bool {
@@ -74,8 +98,14 @@ spec fn is_filled_up_to(
 
 // Returns the positions in the collection at which a shelf or a run now ends.
 fn surveyed_breaks(survey: [Holding]) -> List<Int> {
+  proved require survey.sum(holding => holding.length) <= Int.max_value()
+  claim every at in result { at >= 0 }
+  claim never panics
+
   var breaks = List<Int>(), position = 0
-  for holding in survey {
+  for at, holding in survey {
+    invariant position == survey[..at].sum(earlier => earlier.length)
+
     position += holding.length
     breaks.push(position)
   }
@@ -87,6 +117,8 @@ fn surveyed_breaks(survey: [Holding]) -> List<Int> {
 // The books start at `position` in the collection.
 fn portion(books: Int, space: Int, slot: Int, position: Int, breaks: [Int]) -> Int {
   require 0 <= books <= space, 0 < slot <= space
+  proved require position >= 0 and every at in breaks { at >= 0 }
+  claim never panics
   claim 0 <= result <= min(books, slot)
 
   // What's left still fits.

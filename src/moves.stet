@@ -23,6 +23,9 @@ pub fn Move.is_forward(self) -> Bool { @to > @from }
 pub fn sequence(before: [Int], target: [Int], longest: Positive) -> List<Move> {
   require before.size == target.size, before.sum() == target.sum()
   require before.all(load => load >= 0), target.all(load => load >= 0)
+  proved require before.sum() <= Int.max_value()
+  claim never panics
+  claim terminates
   claim loads_after(before, result) == target
   claim are_sound(before, result, target)
   claim every move in result { move.length <= longest }
@@ -88,7 +91,7 @@ type Shift { before: [Int], target: [Int], longest: Positive, loads: List<Int>, 
     move.to < @target.size and 0 < move.fills_to <= @target[move.to]
   }
   claim every move in @moves { goes_to_final_shelf(move, @target) }
-  claim @loads.size == @target.size and @loads.sum() == @target.sum()
+  claim @loads.size == @target.size and @loads.sum() == @target.sum() <= Int.max_value()
   claim @loads.all(load => load >= 0) and @target.all(load => load >= 0)
 
 fn Shift.sweep_backward(edit self) {
@@ -103,6 +106,8 @@ fn Shift.sweep_backward(edit self) {
     invariant end == books_before(@loads, to) and goal == books_before(@target, to)
     invariant from <= @loads.size and every between in to..from { @loads[between] == 0 }
 
+    proof within_the_collection(@loads)
+    proof within_the_collection(@target)
     end += @loads[to]
     goal += @target[to]
     from = max(from, to + 1)
@@ -114,6 +119,9 @@ fn Shift.sweep_backward(edit self) {
 
       invariant to < from <= @loads.size and every between in to + 1..from { @loads[between] == 0 }
 
+      // The books that are still to come are on a later shelf.
+      proof across_empty_shelves(@loads, to + 1, from)
+      proof within_the_collection(@loads)
       length = min(min(goal - end, @loads[from]), @longest)
       if length == 0 {
         from += 1
@@ -135,6 +143,7 @@ fn Shift.sweep_forward(edit self) {
   }
 
   // `start` is where the books on `to` start in the collection, and `goal` is where they should.
+  proof within_the_collection(@target)
   var from: Int = @target.size, start = @target.sum(), goal = @target.sum()
   proof all_books(@loads)
   proof all_books(@target)  // Both hold the whole collection, so they agree at the far end.
@@ -152,11 +161,12 @@ fn Shift.sweep_forward(edit self) {
       invariant start == books_before(@loads, to)
       invariant is_settled_from(@loads, @target, to + 1)
 
+      proof across_empty_shelves(@loads, from + 1, to)
+      proof within_the_collection(@target)
       length = min(min(start - goal, @loads[from]), @longest)
       if length == 0 {
         from -= 1
       } else {
-        proof across_empty_shelves(@loads, from + 1, to)
         proof earlier_shelves_start_earlier(@target, to)
         start -= length
         @carry(Move { from, to, position: start, length, fills_to: @loads[to] + length })

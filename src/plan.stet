@@ -36,6 +36,11 @@ pub fn Plan.new(take library: Library) -> Plan {
     every other: List<Holding> { not is_layout(library, other) }
   }
 
+  claim never panics
+  claim terminates
+
+  proof totals_agree(library, library.survey)
+  proof survey_is_within_widths(library)
   prove every other: List<Holding> {
     if is_layout(library, other) {
       packing.fits(library.shelves, library.runs, spacing.lengths(library.runs))
@@ -46,6 +51,7 @@ pub fn Plan.new(take library: Library) -> Plan {
 
   spaces = spacing.allot(library.shelves, library.runs)
   holdings = layout.spread(library, spaces)
+  proof totals_agree(library, holdings)
   before = shelf_loads(library.survey, library.shelves.size)
   target = shelf_loads(holdings, library.shelves.size)
   capacity = library.config.get(:cart_mm)
@@ -95,6 +101,7 @@ pub data NoSuchCartload { number: Int, count: Size }
 
 // Returns the length of books on each shelf once `count` cartloads are done.
 pub fn Plan.loads_after(self, count: NonNegative) -> List<Int> {
+  proof survey_is_within_widths(@library)
   if count > @cartloads.size {
     fail NoSuchCartload { number: count, count: @cartloads.size }
   }
@@ -126,10 +133,20 @@ pub fn Plan.holdings_after(self, count: NonNegative) -> List<Holding> {
 }
 
 fn shelf_loads(holdings: [Holding], shelf_count: Size) -> List<Int> {
+  proved require every holding in holdings { holding.shelf < shelf_count }
+  proved require holdings.sum(holding => holding.length) <= Int.max_value()
   claim result == loads_of(holdings, shelf_count)
+  claim never panics
 
   var loads = List.filled(shelf_count, 0)
-  for holding in holdings { loads[holding.shelf] += holding.length }
+  for at, holding in holdings {
+    invariant loads.size == shelf_count
+      and every shelf in 0..shelf_count { loads[shelf] == length_on_shelf(holdings[..at], shelf) }
+    invariant every load in loads { 0 <= load <= holdings[..at].sum(earlier => earlier.length) }
+
+    loads[holding.shelf] += holding.length
+  }
+
   loads
 }
 

@@ -15,7 +15,7 @@ proof fn earlier_shelves_start_earlier(loads: [Int], last: Int) {
   if last > 0 { earlier_shelves_start_earlier(loads, last - 1) }
 }
 
-proof fn all_books(loads: [Int]) { claim books_before(loads, loads.size) == loads.sum() }
+pub proof fn all_books(loads: [Int]) { claim books_before(loads, loads.size) == loads.sum() }
 
 proof fn same_loads(loads: [Int], target: [Int]) {
   require loads.size == target.size
@@ -24,4 +24,14 @@ proof fn same_loads(loads: [Int], target: [Int]) {
   }
 
   claim loads == target
+}
+
+proof fn within_the_collection(loads: [Int]) {
+  require loads.all(load => load >= 0)
+  claim books_before(loads, loads.size) == loads.sum()
+  claim every shelf in 0..=loads.size { 0 <= books_before(loads, shelf) <= loads.sum() }
+  claim every shelf in 0..=loads.size { 0 <= loads[..shelf].sum() <= loads.sum() }
+
+  all_books(loads)
+  earlier_shelves_start_earlier(loads, loads.size)
 }

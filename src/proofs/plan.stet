@@ -82,3 +82,34 @@ proof fn final_shelf_takes_them(library: Library, holdings: [Holding], move: Mov
     is_held(holdings, max(move.position, run_start(library.runs, run)), move.to, run)
   }
 }
+
+// Counting by shelves, by runs or by holdings gives the same length.
+proof fn totals_agree(library: Library, holdings: [Holding]) {
+  require is_whole_collection(library, holdings)
+
+  spec total = holdings.sum(holding => holding.length)
+  claim loads_of(holdings, library.shelves.size).sum()
+    == total
+    == run_start(library.runs, library.runs.size)
+  claim every load in loads_of(holdings, library.shelves.size) { load >= 0 }
+
+  moves.all_books(loads_of(holdings, library.shelves.size))
+  shelves_add_up(holdings, library.shelves.size, library.shelves.size)
+  runs_add_up(library, holdings, library.runs.size)
+}
+
+proof fn survey_is_within_widths(library: Library) {
+  require is_consistent(library)
+  claim library.survey.sum(holding => holding.length) <= Int.max_value()
+
+  totals_agree(library, library.survey)
+  loads_are_within_widths(loads_of(library.survey, library.shelves.size), library.shelves)
+}
+
+proof fn loads_are_within_widths(loads: [Int], shelves: [Shelf]) {
+  require loads.size == shelves.size, every at, shelf in shelves { loads[at] <= shelf.width }
+  claim loads.sum() <= shelves.sum(shelf => shelf.width)
+
+  last = shelves.size - 1
+  if last >= 0 { loads_are_within_widths(loads[..last], shelves[..last]) }
+}
