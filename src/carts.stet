@@ -1,7 +1,7 @@
 // Groups moves into numbered cartloads, and cartloads into stretches. A stretch is a length of the
 // stacks whose books move the same way, and which is worked from one end to the other.
 import ./library { Positive }
-import ./moves { Move }
+import ./moves { Move, loads_after }
 
 // Cartloads and stretches are both numbered from 1.
 pub data Cartload { number: Int, stretch: Int, moves: List<Move> } where moves.size > 0
@@ -11,7 +11,11 @@ pub fn Cartload.length(self) -> Int { @moves.sum(move => move.length) }
 pub fn Cartload.last_move(self) -> Move { @moves[@moves.size - 1] }
 
 pub fn Cartload.apply(self, edit loads: [Int]) {
-  for move in @moves {
+  claim loads == loads_after(old loads, @moves)
+
+  for done, move in @moves {
+    invariant loads == loads_after(old loads, @moves[..done])
+
     loads[move.from] -= move.length
     loads[move.to] += move.length
   }

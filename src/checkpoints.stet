@@ -7,7 +7,8 @@
 // without their signs, so that one error can't hide another.
 import ./carts { Cartload, Stretch }
 import ./library { NonNegative, Positive }
-import ./plan { Plan }
+import ./moves { Move, is_clear_between }
+import ./plan { Plan, after_cartload }
 
 // The shelves from `first_shelf` to `last_shelf` should hold `expected` between them.
 pub data Checkpoint { first_shelf: Size, last_shelf: Size, expected: Int, tolerance: Int }
@@ -26,12 +27,25 @@ pub fn Checkpoint.new(
   loads: [Int],
   tolerance: Int,
 ) -> Checkpoint {
+  proved require is_clear_between(loads, cartload.last_move())
+  claim is_true_of(result, cartload, loads) and result.tolerance == tolerance
+
   filling = cartload.last_move().to
   var emptying: Int = cartload.last_move().from, waiting = loads[emptying]
 
   // A shelf that should be nearly empty can't show that the books are running short.
   while waiting <= tolerance and emptying != stretch.finishing_shelf() {
-    emptying += if stretch.is_forward() { -1 } else { 1 }
+    invariant 0 <= emptying < loads.size
+    invariant if filling < emptying {
+      cartload.last_move().from <= emptying
+    } else {
+      emptying <= cartload.last_move().from < filling
+    }
+
+    invariant loads[filling] + waiting
+      == loads[min(filling, emptying)..max(filling, emptying) + 1].sum()
+
+    emptying += if cartload.last_move().is_forward() { -1 } else { 1 }
     waiting += loads[emptying]
   }
 
@@ -43,11 +57,40 @@ pub fn Checkpoint.new(
   }
 }
 
+// The checkpoint takes in both ends of the cartload's last move, and expects what's on its shelves.
+spec fn is_true_of(checkpoint: Checkpoint, cartload: Cartload, loads: [Int]) -> Bool {
+  Checkpoint { first_shelf, last_shelf, expected, .. } = checkpoint
+  Move { from, to, .. } = cartload.moves[cartload.moves.size - 1]
+  first_shelf <= min(from, to)
+    and max(from, to) <= last_shelf < loads.size
+    and expected == loads[first_shelf..last_shelf + 1].sum()
+}
+
 // `noted` is how far the stretch's other shelves were left from the plan, in all.
 pub fn Checkpoint.is_drifting(self, measured: Int, noted: NonNegative) -> Bool {
   claim result == not (@expected - @tolerance + noted <= measured <= @expected + @tolerance - noted)
 
   noted > @tolerance - (measured - @expected).abs()
+}
+
+// `behind` has the error on each of the stretch's other shelves. If staff note them and the
+// checkpoint passes, then none of them is past the tolerance, and nor is the stretch as a whole.
+pub proof fn passes_only_on_course(
+  checkpoint: Checkpoint,
+  measured: NonNegative,
+  noted: NonNegative,
+  behind: [Int],
+) {
+  require checkpoint.expected >= 0, checkpoint.tolerance >= 0
+  require noted == behind.sum(error => max(error, -error))
+
+  spec tolerance = checkpoint.tolerance
+  claim if not checkpoint.is_drifting(measured, noted) {
+    every error in behind { -tolerance <= error <= tolerance }
+      and -tolerance <= behind.sum() + measured - checkpoint.expected <= tolerance
+  }
+
+  prove -noted <= behind.sum() <= noted
 }
 
 // What a measurement says about a shift. A drift is positive if there are more books than planned.
@@ -65,8 +108,20 @@ pub fn Reading.new(
   measured: NonNegative,
   noted: NonNegative,
 ) -> Reading {
+  claim succeeds == (cartload_number <= plan.cartloads.size)
+  claim if succeeds {
+    is_true_of(
+      result.checkpoint,
+      plan.cartloads[cartload_number - 1],
+      plan.planned(cartload_number),
+    )
+      and result.checkpoint.tolerance == plan.library.config.get(:tolerance_mm)
+      and result.is_drifting == result.checkpoint.is_drifting(measured, noted)
+  }
+
   loads = plan.loads_after(cartload_number)
   cartload = plan.cartloads[cartload_number - 1]
+  proof after_cartload(plan, cartload_number - 1)
   stretch = carts.stretches(plan.cartloads)[cartload.stretch - 1]
   checkpoint = Checkpoint(stretch, cartload, loads, plan.library.config.get(:tolerance_mm))
   drift = measured - checkpoint.expected

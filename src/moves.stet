@@ -70,8 +70,18 @@ spec fn is_sound(loads: [Int], move: Move, target: [Int]) -> Bool {
     and position
       == if to < from { books_before(loads, from) } else { books_before(loads, from + 1) - length }
   there_is_room = fills_to == loads[to] + length and fills_to <= target[to]
-  passes_no_books = every between in min(from, to) + 1..max(from, to) { loads[between] == 0 }
-  books_are_there and there_is_room and passes_no_books and goes_to_final_shelf(move, target)
+  books_are_there
+    and there_is_room
+    and is_clear_between(loads, move)
+    and goes_to_final_shelf(move, target)
+}
+
+// The move passes no books.
+pub spec fn is_clear_between(loads: [Int], move: Move) -> Bool {
+  Move { from, to, .. } = move
+  from != to
+    and max(from, to) < loads.size
+    and every between in min(from, to) + 1..max(from, to) { loads[between] == 0 }
 }
 
 pub spec fn goes_to_final_shelf(move: Move, target: [Int]) -> Bool {

@@ -99,15 +99,29 @@ spec fn carries(move: Move, runs: [Run], run: Int) -> Bool {
 
 pub data NoSuchCartload { number: Int, count: Size }
 
-// Returns the length of books on each shelf once `count` cartloads are done.
+// The length of books on each shelf once `count` cartloads are done.
+pub spec fn Plan.planned(self, count: Int) -> [Int] {
+  done = @cartloads[..count.clamp(0, @cartloads.size)]
+  moves.loads_after(loads_of(@library.survey, @library.shelves.size), all_moves(done))
+}
+
 pub fn Plan.loads_after(self, count: NonNegative) -> List<Int> {
+  claim succeeds == (count <= @cartloads.size)
+  claim if succeeds { result == @planned(count) }
+
   proof survey_is_within_widths(@library)
   if count > @cartloads.size {
     fail NoSuchCartload { number: count, count: @cartloads.size }
   }
 
   var loads = shelf_loads(@library.survey, @library.shelves.size)
-  for cartload in @cartloads[..count] { cartload.apply(edit loads) }
+  for done, cartload in @cartloads[..count] {
+    invariant loads == @planned(done)
+
+    proof after_cartload(self, done)
+    cartload.apply(edit loads)
+  }
+
   loads
 }
 

@@ -5,7 +5,7 @@ import ./checkpoints { Checkpoint }
 import ./clearance { Allowances, RunRange }
 import ./library { Run, Shelf }
 import ./moves { Move }
-import ./plan { Plan }
+import ./plan { Plan, after_cartload }
 import ./report { mm }
 
 fn introduction(tolerance: Int) -> Text {
@@ -36,16 +36,18 @@ pub fn write(plan: Plan) -> Text {
   tolerance = config.get(:tolerance_mm)
   var text = introduction(tolerance), loads = plan.loads_after(0)
   var allowances = Allowances(plan.library.runs)
-  for stretch in carts.stretches(plan.cartloads) {
-    text.add("\n" + heading(stretch, shelves))
-    for cartload in stretch.cartloads {
-      text.add("\n" + instructions(cartload, shelves, names, edit allowances))
-      cartload.apply(edit loads)
-      if checkpoints.is_due(stretch, cartload, config.get(:checkpoint_every)) {
-        checkpoint = Checkpoint(stretch, cartload, loads, tolerance)
-        expectation = report.expectation(checkpoint, shelves)
-        text.add("CHECKPOINT: {expectation} Measured: ______ Noted: ______\n")
-      }
+  stretches = carts.stretches(plan.cartloads)
+  for done, cartload in plan.cartloads {
+    invariant loads == plan.planned(done)
+
+    stretch = stretches[cartload.stretch - 1]
+    if cartload.number == stretch.cartloads[0].number { text.add("\n" + heading(stretch, shelves)) }
+    text.add("\n" + instructions(cartload, shelves, names, edit allowances))
+    proof after_cartload(plan, done)
+    cartload.apply(edit loads)
+    if checkpoints.is_due(stretch, cartload, config.get(:checkpoint_every)) {
+      expectation = report.expectation(Checkpoint(stretch, cartload, loads, tolerance), shelves)
+      text.add("CHECKPOINT: {expectation} Measured: ______ Noted: ______\n")
     }
   }
 

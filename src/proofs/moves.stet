@@ -35,3 +35,17 @@ proof fn within_the_collection(loads: [Int]) {
   all_books(loads)
   earlier_shelves_start_earlier(loads, loads.size)
 }
+
+pub proof fn one_after_another(before: [Int], earlier: [Move], later: [Move], target: [Int]) {
+  claim loads_after(before, earlier + later) == loads_after(loads_after(before, earlier), later)
+  claim if are_sound(before, earlier + later, target) { are_sound(before, earlier, target) }
+
+  if later.size > 0 {
+    one_after_another(before, earlier, later[..later.size - 1], target)
+  }
+}
+
+pub proof fn leaves_the_way_clear(before: [Int], moves: [Move], target: [Int]) {
+  require moves.size > 0, are_sound(before, moves, target)
+  claim is_clear_between(loads_after(before, moves), moves[moves.size - 1])
+}

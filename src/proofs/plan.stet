@@ -113,3 +113,21 @@ proof fn loads_are_within_widths(loads: [Int], shelves: [Shelf]) {
   last = shelves.size - 1
   if last >= 0 { loads_are_within_widths(loads[..last], shelves[..last]) }
 }
+
+// One more cartload leads to the next planned loads, with no books inside its last move.
+pub proof fn after_cartload(plan: Plan, done: Int) {
+  require 0 <= done < plan.cartloads.size
+
+  spec cartload = plan.cartloads[done]
+  claim plan.planned(done + 1) == moves.loads_after(plan.planned(done), cartload.moves)
+  claim moves.is_clear_between(plan.planned(done + 1), cartload.moves[cartload.moves.size - 1])
+
+  before = loads_of(plan.library.survey, plan.library.shelves.size)
+  target = loads_of(plan.layout, plan.library.shelves.size)
+  so_far = all_moves(plan.cartloads[..done + 1])
+  prove so_far == all_moves(plan.cartloads[..done]) + cartload.moves
+  prove all_moves(plan.cartloads) == so_far + all_moves(plan.cartloads[done + 1..])
+  moves.one_after_another(before, all_moves(plan.cartloads[..done]), cartload.moves, target)
+  moves.one_after_another(before, so_far, all_moves(plan.cartloads[done + 1..]), target)
+  moves.leaves_the_way_clear(before, so_far, target)
+}
