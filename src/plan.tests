@@ -38,6 +38,13 @@ fn wheel(edit shelves: List<List<Int>>, cartload: Cartload) -> List<List<Int>> {
   cart
 }
 
+fn place_of(run: Int, shelves: [List<Int>], runs: [Size]) -> Place {
+  first_shelf = shelves.find_where(books => books.any(book => runs[book] == run)) else panic("lost")
+  last_shelf =
+    shelves.find_last_where(books => books.any(book => runs[book] == run)) else panic("lost")
+  Place { first_shelf, offset: shelves[first_shelf].count(book => runs[book] < run), last_shelf }
+}
+
 test "following the cartloads keeps every rule, and ends in the layout" (seed: u64) {
   margin = each(0, 2)
   var stacks = samples.random_library(seed, each(4, 30, 300), margin: margin)
@@ -54,6 +61,10 @@ test "following the cartloads keeps every rule, and ends in the layout" (seed: u
     cart = wheel(edit shelves, cartload)
     expect cart.sum(books => books.size) <= capacity
     expect shelves.flat_map(books => books) == collection
+
+    // This is what `survey --after` prints.
+    so_far = plan.holdings_after(cartload.number)
+    expect shelve(so_far, stacks.shelves.size) == shelves and run_of_each_millimeter(so_far) == runs
     for index, move in cartload.moves {
       shelf = stacks.shelves[move.to]
       expect shelves[move.to].size <= shelf.width - margin and not shelf.is_closed
@@ -71,6 +82,7 @@ test "following the cartloads keeps every rule, and ends in the layout" (seed: u
 
   expect shelves == shelve(plan.layout, stacks.shelves.size)
   expect run_of_each_millimeter(plan.layout) == runs
+  expect plan.places() == List.filled_by(stacks.runs.size, run => place_of(run, shelves, runs))
   expect plan.holdings_after(0) == stacks.survey
   expect plan.holdings_after(plan.cartloads.size) == plan.layout
 }

@@ -19,6 +19,8 @@ pub type Staff {
   cartload: Int = 0,
   limit: Int = 0,  // A shelf that's further than this from the plan stops the work at once.
   notes: Map<Int, Int> = Map(),  // How far each of the stretch's shelves was left from the plan.
+  brought: List<(Int, Int)> = [],  // The old shelf and the run of each millimeter in this row.
+  pub readonly surprises: Int = 0,  // Rows that weren't as their "Take", "From" and "Books" said.
   pub readonly visits: List<Visit> = [],
   pub readonly stopped_in: Int? = none,  // The first cartload in which they were told to stop.
 }
@@ -49,9 +51,17 @@ fn Staff.follow_line(edit self, line: Str) {
     @limit = number(limit.trim_suffix(" mm."))
   } else if words is ["CHECKPOINT:", first, "to", last, "should", "hold", expected, ..] {
     @check(@shelf_named(first), @shelf_named(last), number(expected), number(words[13]))
-  } else if words is ["[", "]", _, "mm", _, to, fill_to, "mm", ..] {
-    (first, last) = @allowed_runs(words[8..])
+  } else if words is ["[", "]", length, "mm", from, to, fill_to, "mm", ..] {
+    allowed_at = if words[9] == "to" { 11 } else { 9 }
+    (first, last) = @runs_named(words[allowed_at..])
+    @brought.clear()
     @do_row(Row { to: @shelf_named(to), fill_to: number(fill_to), first, last })
+
+    runs = @brought.map(((_, run)) => run)
+    is_as_printed = @brought.size == number(length)
+      and @brought.all(((shelf, _)) => shelf == @shelf_named(from))
+      and (runs.min() else 0, runs.max() else 0) == @runs_named(words[8..allowed_at])
+    if not is_as_printed { @surprises += 1 }
   }
 }
 
@@ -114,19 +124,19 @@ fn Staff.bring_next(edit self, to: Int) {
   from = @source(to) else panic("there are books to bring")
   run = @shelves[from].remove(if @ahead > 0 { 0 } else { @shelves[from].size - 1 })
   @shelves[to].insert(if @ahead > 0 { @shelves[to].size } else { 0 }, run)
+  @brought.push((from, run))
 
   shelf = @stacks.shelves[to]
   expect @stacks.runs[run].height <= shelf.clearance
   expect @shelves[to].size <= shelf.width and not shelf.is_closed
 }
 
-// `words` are a row's last two columns.
-fn Staff.allowed_runs(self, words: [Str]) -> (Int, Int) {
-  match words[if words[1] == "to" { 3 } else { 1 }..] {
+fn Staff.runs_named(self, cell: [Str]) -> (Int, Int) {
+  match cell {
     ["any"] => (0, @stacks.runs.size - 1)
     [only] => (@run_named(only), @run_named(only))
     [first, "to", last] => (@run_named(first), @run_named(last))
-    else => panic("a row ends with the runs that it allows")
+    else => panic("not a range of runs")
   }
 }
 

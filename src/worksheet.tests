@@ -105,7 +105,7 @@ test "if the survey is right, the worksheet passes every checkpoint and ends as 
   var workers = Staff(plan.library, plan.library.survey)
   workers.follow(write(plan))
   expect workers.shelves == Staff(plan.library, plan.layout).shelves
-  expect workers.stopped_in is none
+  expect workers.stopped_in is none and workers.surprises == 0
   for visit in workers.visits {
     expect visit.noted == 0 and Reading(plan, visit.cartload, visit.measured, 0).drift == 0
   }
