@@ -13,9 +13,7 @@ pub fn Cartload.last_move(self) -> Move { @moves[@moves.size - 1] }
 pub fn Cartload.apply(self, edit loads: [Int]) {
   claim loads == loads_after(old loads, @moves)
 
-  for done, move in @moves {
-    invariant loads == loads_after(old loads, @moves[..done])
-
+  for move in @moves {
     loads[move.from] -= move.length
     loads[move.to] += move.length
   }

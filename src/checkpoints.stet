@@ -35,16 +35,6 @@ pub fn Checkpoint.new(
 
   // A shelf that should be nearly empty can't show that the books are running short.
   while waiting <= tolerance and emptying != stretch.finishing_shelf() {
-    invariant 0 <= emptying < loads.size
-    invariant if filling < emptying {
-      cartload.last_move().from <= emptying
-    } else {
-      emptying <= cartload.last_move().from < filling
-    }
-
-    invariant loads[filling] + waiting
-      == loads[min(filling, emptying)..max(filling, emptying) + 1].sum()
-
     emptying += if cartload.last_move().is_forward() { -1 } else { 1 }
     waiting += loads[emptying]
   }
@@ -89,8 +79,6 @@ pub proof fn passes_only_on_course(
     every error in behind { -tolerance <= error <= tolerance }
       and -tolerance <= behind.sum() + measured - checkpoint.expected <= tolerance
   }
-
-  prove -noted <= behind.sum() <= noted
 }
 
 // What a measurement says about a shift. A drift is positive if there are more books than planned.

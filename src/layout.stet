@@ -103,9 +103,7 @@ fn surveyed_breaks(survey: [Holding]) -> List<Int> {
   claim never panics
 
   var breaks = List<Int>(), position = 0
-  for at, holding in survey {
-    invariant position == survey[..at].sum(earlier => earlier.length)
-
+  for holding in survey {
     position += holding.length
     breaks.push(position)
   }

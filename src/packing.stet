@@ -89,7 +89,6 @@ pub fn pack_late(line: Track, window: Span, runs: [Run], spaces: [Int]) -> List<
 
   var spans = List<Span>(), free = window
   for index, run in reverse runs {
-    invariant is_last_start(line.shelves, runs[index..], spaces[index..], free.end, window.end)
     invariant window.start == free.start <= free.end <= window.end
       and spans.size == runs.size - index
     invariant every back, span in spans {

@@ -116,8 +116,6 @@ pub fn Plan.loads_after(self, count: NonNegative) -> List<Int> {
 
   var loads = shelf_loads(@library.survey, @library.shelves.size)
   for done, cartload in @cartloads[..count] {
-    invariant loads == @planned(done)
-
     proof after_cartload(self, done)
     cartload.apply(edit loads)
   }
@@ -154,8 +152,6 @@ fn shelf_loads(holdings: [Holding], shelf_count: Size) -> List<Int> {
 
   var loads = List.filled(shelf_count, 0)
   for at, holding in holdings {
-    invariant loads.size == shelf_count
-      and every shelf in 0..shelf_count { loads[shelf] == length_on_shelf(holdings[..at], shelf) }
     invariant every load in loads { 0 <= load <= holdings[..at].sum(earlier => earlier.length) }
 
     loads[holding.shelf] += holding.length

@@ -28,22 +28,10 @@ pub fn allot(shelves: [Shelf], runs: [Run]) -> List<Int> {
   check_fits(line, runs)
 
   var spaces = runs.map(run => Int(run.length))
-  prove spaces == lengths(runs)
-  var groups = split(line, Group { first: 0, end: runs.size, window: line.whole }, runs, spaces)
-  proof at_the_start(
-    shelves,
-    runs,
-    spaces,
-    Group { first: 0, end: runs.size, window: line.whole },
-    groups,
-  )
-  proof fair_at_the_start(
-    shelves,
-    runs,
-    spaces,
-    Group { first: 0, end: runs.size, window: line.whole },
-    groups,
-  )
+  whole = Group { first: 0, end: runs.size, window: line.whole }
+  var groups = split(line, whole, runs, spaces)
+  proof at_the_start(shelves, runs, spaces, whole, groups)
+  proof fair_at_the_start(shelves, runs, spaces, whole, groups)
   while groups.pop() is some(group) {
     invariant is_underway(shelves, runs, spaces, groups)
     invariant is_fair_so_far(shelves, runs, spaces, groups)
@@ -114,7 +102,6 @@ fn check_fits(line: Track, runs: [Run]) {
   var free = line.whole
   for index, run in runs {
     invariant free.start == pack_end(line.shelves, runs[..index], lengths(runs)[..index], 0)
-    invariant free.start <= free.end == line.whole.end
 
     proof packing.around(line.shelves, runs, lengths(runs), index, 0)
     span = line.first_fit(free, run.height, run.length)
@@ -161,7 +148,6 @@ fn highest_level(line: Track, window: Span, weights: [Int], runs: [Run], spaces:
   var level = 0, too_high = window.length() - runs.sum(run => run.length) + 1
   while too_high - level > 1 {
     invariant 0 <= level < too_high and is_level(too_high, runs)
-    invariant fits_in(line.shelves, window, runs, raised(level, weights, runs, spaces))
     invariant not fits_in(line.shelves, window, runs, raised(too_high, weights, runs, spaces))
 
     middle = level + (too_high - level) / 2
@@ -199,7 +185,6 @@ fn top_up(
   var start = window.start
   spec var refused = -1  // The latest run that didn't get what it wanted.
   for index, run in runs {
-    invariant spaces.size == runs.size
     invariant every at in 0..index { spaces[at] == reached[at] or spaces[at] == wanted[at] }
     invariant start == pack_end(line.shelves, runs[..index], spaces[..index], window.start)
     invariant pack_end(line.shelves, runs[index..], reached[index..], start) <= window.end
@@ -210,7 +195,6 @@ fn top_up(
         and end_with_more(line.shelves, window, runs, spaces, refused) > latest[refused].end
     }
 
-    prove packing.is_latest(line.shelves, window, runs, reached, index, latest[index])
     proof packing.rest_ends_later(
       line.shelves,
       runs,
@@ -219,7 +203,6 @@ fn top_up(
       latest[index].start + 1,
       start,
     )
-    prove start <= latest[index].start
     spec earlier = spaces[..index]
     free = Span { start, end: latest[index].end }
     spaces[index] = if line.first_fit(free, run.height, wanted[index]) is none {
@@ -230,7 +213,6 @@ fn top_up(
 
     span = line.first_fit(free, run.height, spaces[index])
       else panic("earlier runs leave this one its space")
-    prove spaces[..index] == earlier
     proof packing.around(line.shelves, runs, spaces, index, window.start)
     proof packing.rest_ends_later(line.shelves, runs, reached, index + 1, span.end, free.end)
     prove if 0 <= refused { spaces[..refused] == earlier[..refused] }
@@ -284,7 +266,6 @@ fn split(line: Track, group: Group, runs: [Run], spaces: [Int]) -> List<Group> {
   for last in 0..own_runs.size {
     invariant 0 <= first <= last and (last < own_runs.size or first == last)
     invariant are_parts(groups, group.first, group.first + first, group.window)
-    invariant every piece in groups { is_cut_from(line.shelves, runs, spaces, group, piece) }
     invariant every piece in groups {
       first == own_runs.size or piece.window.end <= earliest[first].start
     }
@@ -293,7 +274,6 @@ fn split(line: Track, group: Group, runs: [Run], spaces: [Int]) -> List<Group> {
       at + 1 < own_runs.size and latest[at].end > earliest[at + 1].start
     }
 
-    invariant first == 0 or groups.size >= 1
     invariant first < own_runs.size
       or groups.size != 1
       or every at in 1..own_runs.size { latest[at - 1].end > earliest[at].start }

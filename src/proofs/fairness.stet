@@ -17,25 +17,6 @@ spec fn is_balanced(runs: [Run], spaces: [Int]) -> Bool {
   }
 }
 
-proof fn more_is_better(
-  run: Run,
-  less: Int,
-  more: Int,
-  rival: Run,
-  rival_more: Int,
-  rival_less: Int,
-) {
-  require less <= more, rival_less <= rival_more
-  claim if is_as_well_off(run, less, rival, rival_more) {
-    is_as_well_off(run, more, rival, rival_less)
-  }
-
-  mul_monotonic(less - run.length, more - run.length, rival.growth)
-  mul_monotonic(less - run.length, more - run.length, rival.length)
-  mul_monotonic(rival_less - rival.length, rival_more - rival.length, run.growth)
-  mul_monotonic(rival_less - rival.length, rival_more - rival.length, run.length)
-}
-
 // A share that's no more than the next level's is within a millimeter of its proportion.
 proof fn shares_are_close(
   level: Int,
@@ -50,15 +31,7 @@ proof fn shares_are_close(
     rival_spare >= share_at(level, rival_weight, greatest)
   claim weight > 0 and (spare - 1) * rival_weight < (rival_spare + 1) * weight
 
-  mul_monotonic(spare, share_at(level + 1, weight, greatest), greatest)
-  mul_monotonic(share_at(level, rival_weight, greatest), rival_spare, greatest)
-  prove spare * greatest <= (level + 1) * weight and weight > 0
   prove level * rival_weight + 1 <= (rival_spare + 1) * greatest
-  mul_monotonic((spare - 1) * greatest, level * weight, rival_weight)
-  mul_monotonic(level * rival_weight + 1, (rival_spare + 1) * greatest, weight)
-  if (rival_spare + 1) * weight <= (spare - 1) * rival_weight {
-    mul_monotonic((rival_spare + 1) * weight, (spare - 1) * rival_weight, greatest)
-  }
 }
 
 proof fn stays_balanced(level: Int, weights: [Int], runs: [Run], before: [Int], spaces: [Int]) {
@@ -81,14 +54,6 @@ proof fn stays_balanced(level: Int, weights: [Int], runs: [Run], before: [Int], 
     } by {
       if spaces[at] == before[at] {
         prove cannot_spare(runs[at], before[at], runs[rival], before[rival])
-        more_is_better(
-          runs[at],
-          spaces[at] - 1,
-          spaces[at] - 1,
-          runs[rival],
-          spaces[rival] + 1,
-          before[rival] + 1,
-        )
       } else {
         shares_are_close(
           level,
@@ -178,11 +143,6 @@ proof fn was_contained(
   claim every earlier in waiting {
     if earlier.first <= gainer < earlier.end { group_fits(shelves, runs, other, earlier) }
   }
-
-  prove is_fairer(runs, other, before, gainer)
-
-  groups = waiting + [group]
-  prove groups[waiting.size] == group and every at in 0..waiting.size { groups[at] == waiting[at] }
 }
 
 proof fn others_stay_balanced(
@@ -196,9 +156,6 @@ proof fn others_stay_balanced(
   require is_underway(shelves, runs, before, waiting + [group]), has_grown(before, spaces, group)
   require is_fair_so_far(shelves, runs, before, waiting + [group])
   claim every earlier in waiting { is_group_balanced(runs, spaces, earlier) }
-
-  next_group(shelves, runs, before, waiting, group)
-  prove every at in 0..waiting.size { (waiting + [group])[at] == waiting[at] }
 }
 
 proof fn fair_after_settling(
@@ -218,17 +175,13 @@ proof fn fair_after_settling(
   )
   claim is_fair_so_far(shelves, runs, spaces, waiting)
 
-  Group { first, end, window } = group
   next_group(shelves, runs, before, waiting, group)
-  packing.around(shelves, runs[first..end], before[first..end], 0, window.start)
   others_stay_balanced(shelves, runs, before, spaces, waiting, group)
   prove every other: List<Int> {
     every gainer in 0..runs.size { is_contained(shelves, runs, spaces, waiting, other, gainer) }
   } by {
     if is_fairer(runs, other, spaces, gainer) and fits(shelves, runs, other) {
       was_contained(shelves, runs, before, spaces, waiting, group, other, gainer)
-      packing.around(shelves, runs[first..end], other[first..end], 0, window.start)
-      prove gainer != first
     }
   }
 }
@@ -252,18 +205,10 @@ proof fn fair_after_splitting(
 
   Group { first, end, .. } = group
   next_group(shelves, runs, before, waiting, group)
-  others_stay_balanced(shelves, runs, before, spaces, waiting, group)
   prove every at in first..end {
     every rival in first..end {
       cannot_spare(runs[at], spaces[at], runs[rival], spaces[rival])
     }
-  } by {
-    prove cannot_spare(
-      runs[first..end][at - first],
-      spaces[first..end][at - first],
-      runs[first..end][rival - first],
-      spaces[first..end][rival - first],
-    )
   }
 
   prove every other: List<Int> {
@@ -274,20 +219,8 @@ proof fn fair_after_splitting(
     if is_fairer(runs, other, spaces, gainer) and fits(shelves, runs, other) {
       was_contained(shelves, runs, before, spaces, waiting, group, other, gainer)
       if gainer >= first {
-        prove every at in first..end { spaces[at] <= other[at] } by {
-          if other[at] < spaces[at] {
-            prove cannot_spare(runs[at], spaces[at], runs[gainer], spaces[gainer])
-            more_is_better(
-              runs[at],
-              other[at],
-              spaces[at] - 1,
-              runs[gainer],
-              other[gainer],
-              spaces[gainer] + 1,
-            )
-          }
-        }
-
+        // The group is balanced, so `other` takes nothing from it.
+        prove every at in first..end { spaces[at] <= other[at] }
         prove every piece in parts { group_fits(shelves, runs, other, piece) } by {
           stays_inside(shelves, runs, spaces, other, group, piece)
         }

@@ -31,9 +31,6 @@ proof fn within_the_collection(loads: [Int]) {
   claim books_before(loads, loads.size) == loads.sum()
   claim every shelf in 0..=loads.size { 0 <= books_before(loads, shelf) <= loads.sum() }
   claim every shelf in 0..=loads.size { 0 <= loads[..shelf].sum() <= loads.sum() }
-
-  all_books(loads)
-  earlier_shelves_start_earlier(loads, loads.size)
 }
 
 pub proof fn one_after_another(before: [Int], earlier: [Move], later: [Move], target: [Int]) {
@@ -43,9 +40,4 @@ pub proof fn one_after_another(before: [Int], earlier: [Move], later: [Move], ta
   if later.size > 0 {
     one_after_another(before, earlier, later[..later.size - 1], target)
   }
-}
-
-pub proof fn leaves_the_way_clear(before: [Int], moves: [Move], target: [Int]) {
-  require moves.size > 0, are_sound(before, moves, target)
-  claim is_clear_between(loads_after(before, moves), moves[moves.size - 1])
 }

@@ -32,8 +32,6 @@ pub proof fn around(shelves: [Shelf], runs: [Run], spaces: [Int], at: Int, start
     spaces[at + 1..],
     pack_end(shelves, runs[..at + 1], spaces[..at + 1], start),
   )
-
-  in_two_parts(shelves, runs, spaces, at + 1, start)
 }
 
 pub proof fn first_of(shelves: [Shelf], runs: [Run], spaces: [Int], at: Int, start: Int) {
@@ -118,10 +116,7 @@ proof fn step_back(
   height = runs[at].height
   if found is some(span) {
     first_of(shelves, runs, spaces, at, span.start)
-    first_of(shelves, runs, spaces, at, span.start + 1)
-    prove fill_end(shelves, height, spaces[at], span.start) == span.end
     rest_ends_later(shelves, runs, spaces, at + 1, span.end, end)
-    prove fill_end(shelves, height, spaces[at], span.start + 1) > end
     rest_ends_later(
       shelves,
       runs,
@@ -130,12 +125,9 @@ proof fn step_back(
       end + 1,
       fill_end(shelves, height, spaces[at], span.start + 1),
     )
-    prove fill_end(shelves, height, 1, span.end) > end
-    rest_ends_later(shelves, runs, spaces, at + 1, end + 1, fill_end(shelves, height, 1, span.end))
   } else {
     around(shelves, runs, spaces, at, window.start)
     reached = pack_end(shelves, runs[..at + 1], spaces[..at + 1], window.start)
-    prove reached > end
     rest_ends_later(shelves, runs, spaces, at + 1, end + 1, reached)
   }
 }

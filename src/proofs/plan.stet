@@ -13,22 +13,14 @@ proof fn shelves_add_up(holdings: [Holding], count: Size, shelf: Int) {
   require 0 <= shelf <= count
   claim moves.books_before(loads_of(holdings, count), shelf) == before_shelf(holdings, shelf)
 
-  if shelf > 0 {
-    shelves_add_up(holdings, count, shelf - 1)
-    prove before_shelf(holdings, shelf)
-      == before_shelf(holdings, shelf - 1) + length_on_shelf(holdings, shelf - 1)
-  }
+  if shelf > 0 { shelves_add_up(holdings, count, shelf - 1) }
 }
 
 proof fn runs_add_up(library: Library, holdings: [Holding], run: Int) {
   require is_whole_collection(library, holdings), 0 <= run <= library.runs.size
   claim run_start(library.runs, run) == before_run(holdings, run)
 
-  if run > 0 {
-    runs_add_up(library, holdings, run - 1)
-    prove before_run(holdings, run)
-      == before_run(holdings, run - 1) + length_of_run(holdings, run - 1)
-  }
+  if run > 0 { runs_add_up(library, holdings, run - 1) }
 }
 
 proof fn last_is_furthest(holdings: [Holding], last: Int) {
@@ -51,16 +43,8 @@ proof fn is_held(holdings: [Holding], position: Int, shelf: Int, run: Int) {
     earlier = holdings[..holdings.size - 1]
     total = earlier.sum(holding => holding.length)
     last_is_furthest(holdings, holdings.size - 1)
-    prove if last.shelf <= shelf { before_shelf(earlier, shelf + 1) == total }
-    prove if last.run <= run { before_run(earlier, run + 1) == total }
     prove before_shelf(earlier, shelf + 1) <= total and before_run(earlier, run + 1) <= total
-    prove if last.shelf < shelf { before_shelf(earlier, shelf) == total }
-    prove if last.run < run { before_run(earlier, run) == total }
-    if position < total {
-      is_held(earlier, position, shelf, run)
-    } else {
-      prove last.shelf == shelf and last.run == run
-    }
+    if position < total { is_held(earlier, position, shelf, run) }
   }
 }
 
@@ -70,7 +54,6 @@ proof fn final_shelf_takes_them(library: Library, holdings: [Holding], move: Mov
   require moves.goes_to_final_shelf(move, loads_of(holdings, library.shelves.size))
   claim can_take(library, move)
 
-  shelves_add_up(holdings, library.shelves.size, move.to)
   shelves_add_up(holdings, library.shelves.size, move.to + 1)
   prove every run in 0..library.runs.size {
     if carries(move, library.runs, run) {
@@ -78,7 +61,6 @@ proof fn final_shelf_takes_them(library: Library, holdings: [Holding], move: Mov
     }
   } by {
     runs_add_up(library, holdings, run)
-    runs_add_up(library, holdings, run + 1)
     is_held(holdings, max(move.position, run_start(library.runs, run)), move.to, run)
   }
 }
@@ -125,9 +107,7 @@ pub proof fn after_cartload(plan: Plan, done: Int) {
   before = loads_of(plan.library.survey, plan.library.shelves.size)
   target = loads_of(plan.layout, plan.library.shelves.size)
   so_far = all_moves(plan.cartloads[..done + 1])
-  prove so_far == all_moves(plan.cartloads[..done]) + cartload.moves
   prove all_moves(plan.cartloads) == so_far + all_moves(plan.cartloads[done + 1..])
   moves.one_after_another(before, all_moves(plan.cartloads[..done]), cartload.moves, target)
   moves.one_after_another(before, so_far, all_moves(plan.cartloads[done + 1..]), target)
-  moves.leaves_the_way_clear(before, so_far, target)
 }

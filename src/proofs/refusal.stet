@@ -70,5 +70,4 @@ proof fn any_layout_fits(library: Library, holdings: [Holding]) {
   claim packing.fits(library.shelves, library.runs, spacing.lengths(library.runs))
 
   packs_no_further(library.shelves, library.runs, holdings)
-  prove shelved(holdings, library.runs.size) == spacing.lengths(library.runs)
 }

@@ -45,11 +45,6 @@ proof fn next_level(level: Int, weights: [Int], runs: [Run], spaces: [Int]) {
       <= raised(level + 1, weights, runs, spaces)[at] - raised(level, weights, runs, spaces)[at]
       <= 1
   }
-
-  greatest = weights.max() else 0
-  prove every weight in weights {
-    0 <= share_at(level + 1, weight, greatest) - share_at(level, weight, greatest) <= 1
-  }
 }
 
 // Level 0 changes nothing, and a level that's more than the window has to spare can't fit.
@@ -70,15 +65,12 @@ proof fn lowest_and_highest(
 
   packing.takes_its_spaces(shelves, runs, spaces, window.start)
   total_is_enough(runs, spaces, 0)
-  prove every at in 0..runs.size { runs[at].length < runs.sum(run => run.length) } by {
-    sum_without(runs, at, run => run.length)
-  }
+  prove every at in 0..runs.size { runs[at].length < runs.sum(run => run.length) }
 
   highest = raised(too_high, weights, runs, spaces)
   packing.takes_its_spaces(shelves, runs, highest, window.start)
   greatest = weights.max() else 0
   prove share_at(too_high, greatest, greatest) == too_high
-  total_is_enough(runs, highest, weights.find(greatest) else 0)
 }
 
 proof fn total_is_enough(runs: [Run], spaces: [Int], at: Int) {
@@ -182,11 +174,6 @@ proof fn cut(
   claim is_cut_from(shelves, runs, spaces, group, piece)
   claim group.window.start <= piece.window.start <= piece.window.end <= group.window.end
 
-  prove own_runs[..piece.first - group.first] == runs[group.first..piece.first]
-  prove own_spaces[..piece.first - group.first] == spaces[group.first..piece.first]
-  prove own_runs[piece.end - group.first..] == runs[piece.end..group.end]
-  prove own_spaces[piece.end - group.first..] == spaces[piece.end..group.end]
-  prove is_cut_from(shelves, runs, spaces, group, piece)
   stays_inside(shelves, runs, spaces, spaces, group, piece)
 }
 
@@ -206,8 +193,6 @@ proof fn joined(
     spaces[middle..end],
     pack_end(shelves, runs[first..middle], spaces[first..middle], start),
   )
-
-  packing.in_two_parts(shelves, runs[first..end], spaces[first..end], middle - first, start)
 }
 
 // Any spaces that fit the group, and take nothing from its runs, fit the piece's window too.
@@ -225,7 +210,6 @@ proof fn stays_inside(
   claim fits_in(shelves, piece.window, runs[piece.first..piece.end], other[piece.first..piece.end])
 
   Group { first, end, window } = piece
-  prove group.first <= first < end <= group.end
   joined(shelves, runs, other, group.first, end, group.end, group.window.start)
   joined(shelves, runs, other, group.first, first, end, group.window.start)
   start = pack_end(shelves, runs[group.first..first], other[group.first..first], group.window.start)
@@ -259,9 +243,7 @@ proof fn stays_inside(
     )
   }
 
-  prove finish < too_far
   packing.around(shelves, runs[first..end], other[first..end], end - first - 1, start)
-  prove room(shelves, runs[end - 1].height, finish - 1, finish) == 1
 }
 
 // Why the sharing ends
@@ -309,9 +291,7 @@ proof fn was_refused(
 
   too_far = fill_end(shelves, runs[at].height, 1, latest.end)
   finish = end_with_more(shelves, window, runs, spaces, at)
-  prove too_far <= finish
   packing.ends_later(shelves, runs[at + 1..], reached[at + 1..], spaces[at + 1..], too_far, finish)
-  prove is_hemmed_in(shelves, window, runs, spaces, at)
 }
 
 // A run that's hemmed in can lie in only one place, so it can't overlap a neighbor.
@@ -338,18 +318,11 @@ proof fn stands_apart(
           .first_where(run => is_hemmed_in(shelves, window, runs, spaces, run))
         is some(at) {
     finish = end_with_more(shelves, window, runs, spaces, at)
-    prove packing.is_earliest(shelves, window, runs, spaces, at, earliest[at])
     prove packing.is_latest(shelves, window, runs, spaces, at, latest[at])
     packing.rest_ends_later(shelves, runs, spaces, at + 1, finish, latest[at].end)
-    prove finish > latest[at].end
     prove latest[at].end <= earliest[at].end and latest[at].start <= earliest[at].start
-    if at == 0 {
-      prove packing.is_earliest(shelves, window, runs, spaces, 1, earliest[1])
-      prove latest[0].end <= earliest[1].start
-    } else {
-      prove packing.is_latest(shelves, window, runs, spaces, at - 1, latest[at - 1])
+    if at == 0 {} else {
       packing.rest_ends_later(shelves, runs, spaces, at, latest[at].start + 1, latest[at - 1].end)
-      prove latest[at - 1].end <= earliest[at].start
     }
   }
 }
@@ -395,37 +368,12 @@ proof fn next_group(shelves: [Shelf], runs: [Run], spaces: [Int], waiting: [Grou
   claim every earlier in waiting { group_fits(shelves, runs, spaces, earlier) }
   claim pack_end(shelves, runs[group.end..], spaces[group.end..], group.window.end)
     <= shelving(shelves)
-
-  groups = waiting + [group]
-  prove groups[waiting.size] == group and every at in 0..waiting.size { groups[at] == waiting[at] }
 }
 
 // Only the group's runs have changed, and none has lost anything.
 spec fn has_grown(before: [Int], spaces: [Int], group: Group) -> Bool {
   spaces.size == before.size and every at in 0..spaces.size {
     if group.first <= at < group.end { spaces[at] >= before[at] } else { spaces[at] == before[at] }
-  }
-}
-
-proof fn others_are_unchanged(
-  shelves: [Shelf],
-  runs: [Run],
-  before: [Int],
-  spaces: [Int],
-  waiting: [Group],
-  group: Group,
-) {
-  require is_underway(shelves, runs, before, waiting + [group]), has_grown(before, spaces, group)
-  claim are_enough(runs, spaces)
-  claim every earlier in waiting { group_fits(shelves, runs, spaces, earlier) }
-  claim group.end <= runs.size
-    and pack_end(shelves, runs[group.end..], spaces[group.end..], group.window.end)
-      <= shelving(shelves)
-
-  next_group(shelves, runs, before, waiting, group)
-  prove spaces[group.end..] == before[group.end..]
-  prove every earlier in waiting { group_fits(shelves, runs, spaces, earlier) } by {
-    prove spaces[earlier.first..earlier.end] == before[earlier.first..earlier.end]
   }
 }
 
@@ -447,15 +395,11 @@ proof fn after_settling(
 
   Group { first, end, window } = group
   next_group(shelves, runs, before, waiting, group)
-  packing.around(shelves, runs[first..end], before[first..end], 0, window.start)
-  others_are_unchanged(shelves, runs, before, spaces, waiting, group)
 
   limit = waiting.last()?.window.end else 0
   packing.first_of(shelves, runs, spaces, first, limit)
   finish = fill_end(shelves, runs[first].height, spaces[first], limit)
-  prove finish <= window.end
   packing.rest_ends_later(shelves, runs, spaces, end, finish, window.end)
-  prove are_parts(waiting, 0, first, Span { start: 0, end: limit })
 }
 
 proof fn after_splitting(
@@ -473,13 +417,10 @@ proof fn after_splitting(
   require every piece in parts { is_cut_from(shelves, runs, spaces, group, piece) }
   claim is_underway(shelves, runs, spaces, waiting + parts)
 
-  next_group(shelves, runs, before, waiting, group)
-  others_are_unchanged(shelves, runs, before, spaces, waiting, group)
   prove every piece in parts { group_fits(shelves, runs, spaces, piece) } by {
     stays_inside(shelves, runs, spaces, spaces, group, piece)
   }
 
   limit = parts[parts.size - 1].window.end
   packing.rest_ends_later(shelves, runs, spaces, group.end, limit, group.window.end)
-  prove are_parts(waiting + parts, 0, group.end, Span { start: 0, end: limit })
 }

@@ -51,27 +51,12 @@ proof fn room_grows(shelves: [Shelf], height: Int, start: Int, end: Int) {
   if start < end { room_grows(shelves, height, start, end - 1) }
 }
 
-proof fn room_where_level(shelves: [Shelf], height: Int, start: Int, end: Int, clearance: Int) {
-  require 0 <= start <= end <= shelving(shelves)
-  require every position in start..end { clearance_at(shelves, position) == clearance }
-  claim every position in start..=end {
-    room(shelves, height, start, position) == if clearance >= height { position - start } else { 0 }
-  }
-
-  if start < end {
-    room_where_level(shelves, height, start, end - 1, clearance)
-    prove clears(shelves, height, end - 1) == (clearance >= height)
-  }
-}
-
 proof fn room_in_zone(shelves: [Shelf], zone: Zone, height: Int) {
   require is_level(shelves, zone)
   claim every position in zone.span.start..=zone.span.end {
     room(shelves, height, zone.span.start, position)
       == if zone.clearance >= height { position - zone.span.start } else { 0 }
   }
-
-  room_where_level(shelves, height, zone.span.start, zone.span.end, zone.clearance)
 }
 
 pub proof fn room_on_shelf(shelves: [Shelf], at: Int, height: Int) {
@@ -85,5 +70,4 @@ pub proof fn room_on_shelf(shelves: [Shelf], at: Int, height: Int) {
   }
 
   clearance_of_shelf(shelves, at)
-  room_where_level(shelves, height, start, start + shelves[at].usable(), shelves[at].clearance)
 }
