@@ -14,6 +14,7 @@ pub fn spread(library: Library, spaces: [Int]) -> List<Holding> {
     and shelving(library.shelves) <= Int.max_value()
   proved require library.survey.sum(holding => holding.length) <= Int.max_value()
   claim is_layout(library, result)
+  claim every holding in result { is_in_its_space(library, spaces, holding) }
   claim never panics
   claim terminates
 
@@ -25,9 +26,10 @@ pub fn spread(library: Library, spaces: [Int]) -> List<Holding> {
     invariant is_on_shelf(shelves, shelf, allotted)
       and 0 <= position <= shelving(shelves[..shelf]) + allotted
     invariant shelving(shelves[..shelf]) + allotted
-      <= pack_end(shelves, library.runs[..index], spaces[..index], 0)
+      == pack_end(shelves, library.runs[..index], spaces[..index], 0)
 
     proof packing.around(shelves, library.runs, spaces, index, 0)
+    spec start = pack_end(shelves, library.runs[..index], spaces[..index], 0)
     spec end = pack_end(shelves, library.runs[..index + 1], spaces[..index + 1], 0)
     var books: Int = run.length, space = spaces[index]
     while space > 0 {
@@ -46,7 +48,9 @@ pub fn spread(library: Library, spaces: [Int]) -> List<Holding> {
 
       invariant is_on_shelf(shelves, shelf, allotted)
         and 0 <= position <= shelving(shelves[..shelf]) + allotted
-      invariant fill_end(shelves, run.height, space, shelving(shelves[..shelf]) + allotted) <= end
+      invariant fill_end(shelves, run.height, space, shelving(shelves[..shelf]) + allotted) == end
+      invariant shelving(shelves[..shelf]) + allotted >= start
+      invariant every holding in holdings { is_in_its_space(library, spaces, holding) }
       decreases (shelves.size - shelf, space)
 
       prove shelf < shelves.size
@@ -68,6 +72,19 @@ pub fn spread(library: Library, spaces: [Int]) -> List<Holding> {
   }
 
   holdings
+}
+
+// The holding fits in the part of its shelf that's its run's, so it takes no other run's room.
+pub spec fn is_in_its_space(library: Library, spaces: [Int], holding: Holding) -> Bool {
+  Library { shelves, runs, .. } = library
+  Holding { shelf, run, length } = holding
+  if shelf >= shelves.size or run >= runs.size or spaces.size != runs.size { return false }
+  start = max(shelving(shelves[..shelf]), pack_end(shelves, runs[..run], spaces[..run], 0))
+  end = min(
+    shelving(shelves[..shelf + 1]),
+    pack_end(shelves, runs[..run + 1], spaces[..run + 1], 0),
+  )
+  length <= end - start
 }
 
 spec fn is_on_shelf(shelves: [Shelf], shelf: Int, allotted: Int) -> Bool {

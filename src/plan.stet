@@ -21,6 +21,11 @@ pub type Plan {
   claim is_consistent(@library) and is_layout(@library, @layout)
   claim is_shift(@library, @cartloads, @layout)
 
+  claim packing.are_enough(@library.runs, @spaces)
+    and packing.fits(@library.shelves, @library.runs, @spaces)
+  claim spacing.is_fair(@library.shelves, @library.runs, @spaces)
+  claim every holding in @layout { layout.is_in_its_space(@library, @spaces, holding) }
+
   // Staff are never sent to a shelf that can't take what they bring.
   claim every move in all_moves(@cartloads) { can_take(@library, move) }
   claim every cartload in @cartloads {
