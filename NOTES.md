@@ -1,6 +1,7 @@
 # Notes
 
 ## Open questions
+- **What should staff do when a shelf can't be brought to its "Fill to"?** The spec doesn't say. Here they leave it and note the difference, since pushing books onto another shelf could overfill it or put them under one that's too low. The notes use up the stretch's tolerance, so a library with many changes of height may want a larger `tolerance_mm`.
 - **How thick is a volume?** The spec measures runs and not volumes, so a plan may divide a run at any millimeter. Staff go to the nearest whole volume, and a margin on each shelf can leave room for that.
 - **Is a height needed for each volume?** Here a run has one height, that of its tallest volume, and all of the run goes on shelves that clear it. A few folios among small books are best listed as a run of their own.
 - **Where in a run does its room go?** Here it's spread through the run, which suits a subject that grows all along. A serial that grows only at its end can have its last volumes listed as a run of their own.

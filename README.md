@@ -49,13 +49,28 @@ Each starts with a line that names its columns. Lengths and heights are whole mi
 | `tolerance_mm` | 50 | How far a checkpoint may be out. |
 
 ## What's proved, and what's tested
-Proved, of any plan that's made:
+The proofs start from the library as it was read, and end at the plan, before it's printed. They take the survey to be right, unless they say otherwise.
+
+Proved, of any files that are accepted:
+- The survey is in order, adds up to each run's length, and overfills no shelf.
+- The collection gets a plan unless there's no way at all to shelve it, in order and within the heights and margins. Planning always ends, and can't crash except by running out of memory.
+
+Proved, of every plan:
 - The final shelves keep the runs in order, and hold every millimeter of each run.
-- No shelf ends up overfull, and no run ends up on a shelf that's too low for it.
-- Each move takes books that are there, carries them past no others, and puts them on their final shelf, which is open and has room for them at that moment.
-- The cartloads, done in order, leave the planned length on every shelf. None is more than the cart holds.
+- Every shelf ends with its margin free, a closed one ends empty, and no run ends up on a shelf that's too low for it.
+- Spare space is shared fairly: no run could have a millimeter more, except by leaving another with fewer years of room than it would then have. Runs that don't grow come last, and share by length. Each run's books stay within its share.
+- Each move takes books that are there, carries them past no others, and puts them on their final shelf. That shelf is open, has room for them at that moment, and clears every run among them.
+- The cartloads, done in order, leave the planned length on every shelf. None is more than `cart_mm`.
+- A checkpoint takes in both ends of the last move, and expects just what the plan has on its shelves.
+
+Proved, however wrong the survey's lengths are:
+- The runs that are allowed on a shelf all clear it. That each row of the worksheet lists them for its own shelf is only tested.
+- If the differences on a stretch's other shelves are all noted and `check` passes, then each of them is within the tolerance, and so is their total with the checkpoint's shelves. That the worksheet leads staff to note them all is only tested.
 
 Only tested:
-- Spare space is shared fairly: no run could be given more room, even by taking it from runs that have more years of it. A collection is refused only if it can't fit, and otherwise gets a plan.
-- Checkpoints pass a shift that follows the plan, and catch a mismeasured shelf.
-- Reading the files, and printing the plan. A script replays the printed worksheet for 300,000 shelves.
+- The worksheet's instructions. A model of the staff follows the printed worksheet in stacks that differ from the survey. Books stay in order and go only where they fit, a shift that follows the plan is never stopped, and one that has drifted is stopped by its next checkpoint. The model divides books at any millimeter, and leaves out the second trip that a full cart may need.
+- When checkpoints are due, and the drift that `check` projects.
+- That a run is spread evenly over its share, and that slivers are avoided.
+- That the library is read as the files give it, and that what's printed matches the plan. A script replays the printed worksheet, with its checkpoints, for 300,000 shelves.
+
+Checked at run time: that the first run in each printed row clears its shelf, and the indexes and sums in reading and printing.
