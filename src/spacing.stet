@@ -148,7 +148,6 @@ fn highest_level(line: Track, window: Span, weights: [Int], runs: [Run], spaces:
   var level = 0, too_high = window.length() - runs.sum(run => run.length) + 1
   while too_high - level > 1 {
     invariant 0 <= level < too_high and is_level(too_high, runs)
-    invariant not fits_in(line.shelves, window, runs, raised(too_high, weights, runs, spaces))
 
     middle = level + (too_high - level) / 2
     if pack_early(line, window, runs, spaces_at(middle, weights, runs, spaces)) is none {
@@ -203,7 +202,6 @@ fn top_up(
       latest[index].start + 1,
       start,
     )
-    spec earlier = spaces[..index]
     free = Span { start, end: latest[index].end }
     spaces[index] = if line.first_fit(free, run.height, wanted[index]) is none {
       reached[index]
@@ -215,7 +213,6 @@ fn top_up(
       else panic("earlier runs leave this one its space")
     proof packing.around(line.shelves, runs, spaces, index, window.start)
     proof packing.rest_ends_later(line.shelves, runs, reached, index + 1, span.end, free.end)
-    prove if 0 <= refused { spaces[..refused] == earlier[..refused] }
     spec refused = if spaces[index] == wanted[index] { refused } else { index }
     start = span.end
   }

@@ -145,19 +145,6 @@ proof fn was_contained(
   }
 }
 
-proof fn others_stay_balanced(
-  shelves: [Shelf],
-  runs: [Run],
-  before: [Int],
-  spaces: [Int],
-  waiting: [Group],
-  group: Group,
-) {
-  require is_underway(shelves, runs, before, waiting + [group]), has_grown(before, spaces, group)
-  require is_fair_so_far(shelves, runs, before, waiting + [group])
-  claim every earlier in waiting { is_group_balanced(runs, spaces, earlier) }
-}
-
 proof fn fair_after_settling(
   shelves: [Shelf],
   runs: [Run],
@@ -176,7 +163,6 @@ proof fn fair_after_settling(
   claim is_fair_so_far(shelves, runs, spaces, waiting)
 
   next_group(shelves, runs, before, waiting, group)
-  others_stay_balanced(shelves, runs, before, spaces, waiting, group)
   prove every other: List<Int> {
     every gainer in 0..runs.size { is_contained(shelves, runs, spaces, waiting, other, gainer) }
   } by {
@@ -204,12 +190,6 @@ proof fn fair_after_splitting(
   claim is_fair_so_far(shelves, runs, spaces, waiting + parts)
 
   Group { first, end, .. } = group
-  next_group(shelves, runs, before, waiting, group)
-  prove every at in first..end {
-    every rival in first..end {
-      cannot_spare(runs[at], spaces[at], runs[rival], spaces[rival])
-    }
-  }
 
   prove every other: List<Int> {
     every gainer in 0..runs.size {

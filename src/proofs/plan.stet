@@ -43,7 +43,6 @@ proof fn is_held(holdings: [Holding], position: Int, shelf: Int, run: Int) {
     earlier = holdings[..holdings.size - 1]
     total = earlier.sum(holding => holding.length)
     last_is_furthest(holdings, holdings.size - 1)
-    prove before_shelf(earlier, shelf + 1) <= total and before_run(earlier, run + 1) <= total
     if position < total { is_held(earlier, position, shelf, run) }
   }
 }

@@ -56,7 +56,6 @@ proof fn packs_no_further(shelves: [Shelf], runs: [Run], holdings: [Holding]) {
       track.room_on_shelf(shelves[..shelf], previous.shelf, 0)
     }
 
-    prove extent(shelves, earlier) <= start
     track.room_on_shelf(shelves, shelf, runs[run].height)
     prove extent(shelves, holdings) == start + last.length
     prove track.room(shelves, runs[run].height, start, start + last.length) == last.length

@@ -242,8 +242,6 @@ proof fn stays_inside(
       finish,
     )
   }
-
-  packing.around(shelves, runs[first..end], other[first..end], end - first - 1, start)
 }
 
 // Why the sharing ends
