@@ -140,6 +140,7 @@ test "a shift that hasn't been stopped is within the tolerance at each checkpoin
   plan = random_plan(seed, 0) else return
   (count, most) = each((1, 40), (3, 10), (20, 4))
   var workers = Staff(plan.library, staff.mismeasured(plan.library, seed, count, most))
+  at_first = workers.loads()
   workers.follow(write(plan))
   stretches = carts.stretches(plan.cartloads)
   for visit in workers.visits {
@@ -162,6 +163,12 @@ test "a shift that hasn't been stopped is within the tolerance at each checkpoin
     expect between(errors, start, cartload.last_move().to).all(error => error.abs() <= tolerance)
     expect between(errors, start, reached).sum().abs() <= tolerance
     expect min(start, reached) <= cartload.last_move().from <= max(start, reached)
+
+    // No shortage was hidden by taking books from beyond the checkpoint.
+    before = workers.visits.last_where(other => other.cartload < stretch.cartloads[0].number)?.loads
+      else at_first
+    (first, end) = if stretch.is_forward() { (0, reached) } else { (reached + 1, planned.size) }
+    expect visit.loads[first..end] == before[first..end]
   }
 
   for stretch in stretches {
