@@ -2,8 +2,12 @@
 import random
 import ./library { Holding, Library }
 
-// The runs from `first` to `last` are allowed on the shelf `to`.
-data Row { to: Int, fill_to: Int, first: Int, last: Int }
+// A millimeter of books. They're numbered in shelf order.
+pub data Book { number: Int, run: Int }
+
+// `books` is the first and the last run that the row expects. Those from `first` to `last` are
+// allowed on the shelf `to`.
+data Row { length: Int, from: Int, to: Int, fill_to: Int, books: (Int, Int), first: Int, last: Int }
 
 fn Row.allows(self, run: Int) -> Bool { @first <= run <= @last }
 
@@ -12,7 +16,9 @@ pub data Visit { cartload: Int, measured: Int, noted: Int, is_passed: Bool, load
 
 pub type Staff {
   stacks: Library,
-  pub readonly shelves: List<List<Int>>,  // The run of each millimeter on each shelf.
+  pub readonly shelves: List<List<Book>>,
+  rows: List<Row> = [],  // The rows that have been read of this cartload.
+  cart: List<(Int, Book)> = [],  // Each book's old shelf, in the order of loading.
   ahead: Int = 1,                         // The step from a shelf toward the stretch's next books.
   finish: Int = 0,
   previous: Row? = none,
@@ -26,12 +32,22 @@ pub type Staff {
 }
 
 pub fn Staff.new(stacks: Library, real: [Holding]) -> Staff {
-  var shelves = List.filled(stacks.shelves.size, List<Int>())
-  for holding in real { shelves[holding.shelf].grow_by(holding.length, holding.run) }
+  var shelves = List.filled(stacks.shelves.size, List<Book>()), count = 0
+  for holding in real {
+    for _ in 0..holding.length {
+      shelves[holding.shelf].push(Book { number: count, run: holding.run })
+      count += 1
+    }
+  }
+
   Staff { stacks, shelves }
 }
 
 pub fn Staff.loads(self) -> List<Int> { @shelves.map(books => Int(books.size)) }
+
+pub fn Staff.is_in_order(self) -> Bool {
+  @shelves.flat_map(books => books.map(book => book.number)).is_sorted()
+}
 
 // Goes on to the end even if it's told to stop, so that tests see what the rest would do.
 pub fn Staff.follow(edit self, worksheet: Str) {
@@ -40,6 +56,7 @@ pub fn Staff.follow(edit self, worksheet: Str) {
 
 fn Staff.follow_line(edit self, line: Str) {
   words = line.words().list()
+  if not line.starts_with("[ ]") and not @rows.is_empty() { @do_cartload() }
   if words is ["STRETCH", _, "moves", direction, "Start", "at", _, "and", "finish", "at", finish] {
     @ahead = if direction == "forward." { -1 } else { 1 }
     @finish = @shelf_named(finish.trim_suffix("."))
@@ -54,14 +71,47 @@ fn Staff.follow_line(edit self, line: Str) {
   } else if words is ["[", "]", length, "mm", from, to, fill_to, "mm", ..] {
     allowed_at = if words[9] == "to" { 11 } else { 9 }
     (first, last) = @runs_named(words[allowed_at..])
-    @brought.clear()
-    @do_row(Row { to: @shelf_named(to), fill_to: number(fill_to), first, last })
+    @rows.push(Row {
+      length: number(length),
+      from: @shelf_named(from),
+      to: @shelf_named(to),
+      fill_to: number(fill_to),
+      books: @runs_named(words[8..allowed_at]),
+      first,
+      last,
+    })
+  }
+}
 
+fn Staff.do_cartload(edit self) {
+  rows = replace(edit @rows, [])
+  for row in rows { @load(row) }
+  for row in rows {
+    @brought.clear()
+    @do_row(row)
     runs = @brought.map(((_, run)) => run)
-    is_as_printed = @brought.size == number(length)
-      and @brought.all(((shelf, _)) => shelf == @shelf_named(from))
-      and (runs.min() else 0, runs.max() else 0) == @runs_named(words[8..allowed_at])
+    is_as_printed = @brought.size == row.length
+      and @brought.all(((shelf, _)) => shelf == row.from)
+      and (runs.min() else 0, runs.max() else 0) == row.books
     if not is_as_printed { @surprises += 1 }
+  }
+
+  @put_back(@finish)
+}
+
+fn Staff.load(edit self, row: Row) {
+  for _ in 0..min(row.length, @shelves[row.from].size) {
+    book = @lift(row.from)
+    @cart.push((row.from, book))
+  }
+}
+
+// Returns what's on the cart to its old shelves, as far as `last`.
+fn Staff.put_back(edit self, last: Int) {
+  for at in reverse 0..@cart.size {
+    if (@cart[at].0 - last) * @ahead > 0 { continue }
+    (shelf, book) = @cart.remove(at)
+    @shelves[shelf].insert(if @ahead > 0 { 0 } else { @shelves[shelf].size }, book)
   }
 }
 
@@ -74,6 +124,7 @@ fn Staff.do_row(edit self, row: Row) {
       @bring_next(filled.to)
     }
 
+    @put_back(row.to)
     @note(filled.to, filled.fill_to)
     for passed in min(filled.to, row.to) + 1..max(filled.to, row.to) { @note(passed, 0) }
   }
@@ -103,8 +154,9 @@ fn Staff.check(edit self, first: Int, last: Int, expected: Int, tolerance: Int) 
 
 fn Staff.stop(edit self) { @stopped_in = @stopped_in else @cartload }
 
-// The nearest shelf beyond `to` that has books, within the stretch.
+// The old shelf of the book that's to go on `to` next, within the stretch.
 fn Staff.source(self, to: Int) -> Int? {
+  if @cart.first() is some((from, _)) { return from }
   var shelf = to
   while shelf != @finish {
     shelf += @ahead
@@ -115,19 +167,26 @@ fn Staff.source(self, to: Int) -> Int? {
 }
 
 fn Staff.next_run(self, to: Int) -> Int? {
-  books = @shelves[try @source(to)]
-  books[if @ahead > 0 { 0 } else { books.size - 1 }]
+  from = try @source(to)
+  if @on_cart(from) is some(at) { return @cart[at].1.run }
+  @shelves[from][@near_end(from)].run
 }
 
-// Moves one millimeter, and checks the rules that a move must keep.
+fn Staff.on_cart(self, from: Int) -> Size? { @cart.find_where(((shelf, _)) => shelf == from) }
+
+fn Staff.near_end(self, shelf: Int) -> Int { if @ahead > 0 { 0 } else { @shelves[shelf].size - 1 } }
+
+fn Staff.lift(edit self, shelf: Int) -> Book { @shelves[shelf].remove(@near_end(shelf)) }
+
+// Shelves one book, and checks the rules that a move must keep.
 fn Staff.bring_next(edit self, to: Int) {
   from = @source(to) else panic("there are books to bring")
-  run = @shelves[from].remove(if @ahead > 0 { 0 } else { @shelves[from].size - 1 })
-  @shelves[to].insert(if @ahead > 0 { @shelves[to].size } else { 0 }, run)
-  @brought.push((from, run))
+  book = if @on_cart(from) is some(at) { @cart.remove(at).1 } else { @lift(from) }
+  @shelves[to].insert(if @ahead > 0 { @shelves[to].size } else { 0 }, book)
+  @brought.push((from, book.run))
 
   shelf = @stacks.shelves[to]
-  expect @stacks.runs[run].height <= shelf.clearance
+  expect @stacks.runs[book.run].height <= shelf.clearance
   expect @shelves[to].size <= shelf.width and not shelf.is_closed
 }
 

@@ -35,7 +35,7 @@ test "a low shelf isn't topped up with the tall run that comes next" {
     [ ]  100 mm  C     B    400 mm  Art    any
     """)
   workers = shift(stacks, [540, 300, 500])
-  expect workers.shelves[0] == List.filled(540, 0)
+  expect workers.shelves[0].map(book => book.run) == List.filled(540, 0)
   expect workers.stopped_in == 1 and not workers.visits[0].is_passed
 }
 
@@ -73,6 +73,21 @@ test "a shelf that's already over its mark is noted, and counts at the checkpoin
   expect shift(stacks, [610, 610, 600, 630]).stopped_in is none
   expect shift(stacks, [610, 611, 600, 630]).stopped_in == 1
   expect shift(stacks, [570, 670, 600, 560]).stopped_in == 1
+}
+
+test "books that the survey missed aren't overtaken by those from the next shelf" {
+  stacks = stacks_of(
+    "A,900,300\nB,900,300\nC,900,300\nD,900,300",
+    "Law,250,10",
+    "B,Law,300\nC,Law,900\nD,Law,800",
+  )
+  expect write(Plan(stacks)).contains("""
+    [ ]  300 mm  B     A    300 mm  Law    any
+    [ ]  200 mm  C     A    500 mm  Law    any
+    """)
+  workers = shift(stacks, [330, 900, 800])
+  expect workers.stopped_in is none and workers.loads() == [500, 500, 500, 530]
+  expect workers.is_in_order()
 }
 
 const tolerance = 6
