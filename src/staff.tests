@@ -16,6 +16,7 @@ pub data Visit { cartload: Int, measured: Int, noted: Int, is_passed: Bool, load
 
 pub type Staff {
   stacks: Library,
+  book_count: Int,
   pub readonly shelves: List<List<Book>>,
   rows: List<Row> = [],  // The rows that have been read of this cartload.
   cart: List<(Int, Book)> = [],  // Each book's old shelf, in the order of loading.
@@ -40,13 +41,22 @@ pub fn Staff.new(stacks: Library, real: [Holding]) -> Staff {
     }
   }
 
-  Staff { stacks, shelves }
+  Staff { stacks, book_count: count, shelves }
 }
 
 pub fn Staff.loads(self) -> List<Int> { @shelves.map(books => Int(books.size)) }
 
+// Every book is on a shelf, once, and in its place in the order.
 pub fn Staff.is_in_order(self) -> Bool {
-  @shelves.flat_map(books => books.map(book => book.number)).is_sorted()
+  var next = 0
+  for books in @shelves {
+    for book in books {
+      if book.number != next { return false }
+      next += 1
+    }
+  }
+
+  next == @book_count
 }
 
 // Goes on to the end even if it's told to stop, so that tests see what the rest would do.
@@ -86,6 +96,7 @@ fn Staff.follow_line(edit self, line: Str) {
 fn Staff.do_cartload(edit self) {
   rows = replace(edit @rows, [])
   for row in rows { @load(row) }
+  expect @cart.size <= @stacks.config.get(:cart_mm)
   for row in rows {
     @brought.clear()
     @do_row(row)
@@ -97,6 +108,7 @@ fn Staff.do_cartload(edit self) {
   }
 
   @put_back(@finish)
+  expect @is_in_order()
 }
 
 fn Staff.load(edit self, row: Row) {
@@ -112,6 +124,7 @@ fn Staff.put_back(edit self, last: Int) {
     if (@cart[at].0 - last) * @ahead > 0 { continue }
     (shelf, book) = @cart.remove(at)
     @shelves[shelf].insert(if @ahead > 0 { 0 } else { @shelves[shelf].size }, book)
+    expect @shelves[shelf].size <= @stacks.shelves[shelf].width
   }
 }
 

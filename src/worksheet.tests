@@ -106,7 +106,7 @@ fn random_plan(seed: u64, margin: Int) -> Plan? {
 test "however wrong the survey is, books stay in order, and go only where they fit" (seed: u64) {
   plan = random_plan(seed, each(0, 2)) else return
 
-  // Staff checks the room and the height as it shelves each book.
+  // Staff checks the room and the height as it shelves each book, and the order after each cart.
   var workers = Staff(plan.library, staff.mismeasured(plan.library, seed, each(1, 20), 30))
   collection = workers.shelves.flat_map(books => books)
   workers.follow(write(plan))
