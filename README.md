@@ -25,7 +25,7 @@ Build it with `stet release -o out/shelfshift`, and try it on the library in exa
     out/shelfshift survey example                           # the final shelves, as CSV
     out/shelfshift survey example --after 2                 # the shelves after cartload 2
 
-No survey is exact, so staff fill each shelf to a length, with only the runs that its row allows. If they can't bring a shelf to that length, they note the difference.
+No survey is exact, so staff fill each shelf to a length, always with the next book in order, and with only the runs that its row allows. If they can't bring a shelf to that length, they note the difference.
 
 A checkpoint names some shelves. Measure all the books on them, and compare the total with the worksheet, or give it to `check`, which also says where the drift is heading. The differences noted for the stretch's other shelves count toward the tolerance, so give their total as `--noted`. To plan again partway through, copy the folder, save the output of `survey --after` as the copy's survey.csv, and correct it for the checkpoint's shelves, those that were noted and those still to be moved.
 
@@ -68,7 +68,7 @@ Proved, however wrong the survey's lengths are:
 - If the differences on a stretch's other shelves are all noted and `check` passes, then each of them is within the tolerance, and so is their total with the checkpoint's shelves. That the worksheet leads staff to note them all is only tested.
 
 Only tested:
-- The worksheet's instructions. A model of the staff follows the printed worksheet in stacks that differ from the survey. Books stay in order and go only where they fit, a shift that follows the plan is never stopped, and one that has drifted is stopped by its next checkpoint. The model divides books at any millimeter, and leaves out the second trip that a full cart may need.
+- The worksheet's instructions. A model of the staff follows the printed worksheet, cart by cart, in stacks that differ from the survey. Books stay in order and go only where they fit, a shift that follows the plan is never stopped, and one that has drifted is stopped by its next checkpoint. The model divides books at any millimeter.
 - When checkpoints are due, and the drift that `check` projects.
 - That a run is spread evenly over its share, and that slivers are avoided.
 - That the library is read as the files give it, and that what's printed matches the plan. A script replays the printed worksheet, with its checkpoints, for 300,000 shelves.

@@ -1,4 +1,5 @@
 // A model of the staff. They have only the printed worksheet, and the books that are really there.
+// They do nothing that it doesn't tell them to, however sensible that would be.
 import random
 import ./library { Holding, Library }
 
@@ -18,9 +19,11 @@ pub type Staff {
   stacks: Library,
   book_count: Int,
   pub readonly shelves: List<List<Book>>,
-  rows: List<Row> = [],  // The rows that have been read of this cartload.
+  is_told_to_load_strays: Bool = false,
+  is_told_to_keep_order: Bool = false,
+  rows: List<Row> = [],          // The rows that have been read of this cartload.
   cart: List<(Int, Book)> = [],  // Each book's old shelf, in the order of loading.
-  ahead: Int = 1,                         // The step from a shelf toward the stretch's next books.
+  ahead: Int = 1,                // The step from a shelf toward the stretch's next books.
   finish: Int = 0,
   previous: Row? = none,
   cartload: Int = 0,
@@ -61,6 +64,9 @@ pub fn Staff.is_in_order(self) -> Bool {
 
 // Goes on to the end even if it's told to stop, so that tests see what the rest would do.
 pub fn Staff.follow(edit self, worksheet: Str) {
+  prose = worksheet.cut_text("STRETCH").0.replace("\n", " ")
+  @is_told_to_load_strays = prose.contains("still has books, load those first")
+  @is_told_to_keep_order = prose.contains("next book, whether it's on the cart or still on its old")
   for line in worksheet.lines() { @follow_line(line) }
 }
 
@@ -112,9 +118,16 @@ fn Staff.do_cartload(edit self) {
 }
 
 fn Staff.load(edit self, row: Row) {
-  for _ in 0..min(row.length, @shelves[row.from].size) {
-    book = @lift(row.from)
-    @cart.push((row.from, book))
+  var shelf = if @is_told_to_load_strays { row.to + @ahead } else { row.from }
+  var wanted = row.length
+  while wanted > 0 and shelf != row.from + @ahead {
+    if @shelves[shelf].is_empty() {
+      shelf += @ahead
+    } else {
+      book = @lift(shelf)
+      @cart.push((shelf, book))
+      wanted -= 1
+    }
   }
 }
 
@@ -169,11 +182,11 @@ fn Staff.stop(edit self) { @stopped_in = @stopped_in else @cartload }
 
 // The old shelf of the book that's to go on `to` next, within the stretch.
 fn Staff.source(self, to: Int) -> Int? {
-  if @cart.first() is some((from, _)) { return from }
+  if not @is_told_to_keep_order and @cart.first() is some((from, _)) { return from }
   var shelf = to
   while shelf != @finish {
     shelf += @ahead
-    if not @shelves[shelf].is_empty() { return shelf }
+    if not @shelves[shelf].is_empty() or @on_cart(shelf) is not none { return shelf }
   }
 
   none
@@ -187,7 +200,9 @@ fn Staff.next_run(self, to: Int) -> Int? {
 
 fn Staff.on_cart(self, from: Int) -> Size? { @cart.find_where(((shelf, _)) => shelf == from) }
 
-fn Staff.near_end(self, shelf: Int) -> Int { if @ahead > 0 { 0 } else { @shelves[shelf].size - 1 } }
+fn Staff.near_end(self, shelf: Int) -> Int {
+  if @ahead > 0 { 0 } else { @shelves[shelf].size - 1 }
+}
 
 fn Staff.lift(edit self, shelf: Int) -> Book { @shelves[shelf].remove(@near_end(shelf)) }
 

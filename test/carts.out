@@ -1,13 +1,17 @@
 Do the cartloads in order. Load all of a cart's rows, and then shelve them from the first.
+If a shelf between a row's "To" and its "From" still has books, load those first, as part of "Take".
+
 "Fill to" is the length of books that the shelf then holds. Where it disagrees with "Take", go by
-"Fill to", and take more or fewer of the stretch's next books, in a second trip if the cart is full.
+"Fill to". Always shelve the stretch's next book, whether it's on the cart or still on its old shelf,
+even if that takes a second trip. Put any that you don't need back where they came from, before you
+fill that shelf, and when the cartload is done.
 
 A shelf may get only the runs under "Allowed", even if that leaves it short. If a run that should
 be finished has books left over, and the next shelf doesn't allow them, add them to the shelf that
 you've just filled, as far as it allows them and has room.
 
-If a shelf is then over or under its "Fill to", or one that you pass over isn't empty, leave it so
-and note by how much. Stop at once if that's more than 50 mm.
+If a shelf is then over or under its "Fill to", or one between it and the next "To" isn't empty,
+leave it so and note by how much. Stop at once if that's more than 50 mm.
 
 At a checkpoint, measure all the books on the shelves that it names, and see how far out the total
 is. Add all that you've noted for the stretch's other shelves, whether over or under, and stop if
