@@ -3,8 +3,8 @@
 import random
 import ./library { Holding, Library }
 
-// A millimeter of books. They're numbered in shelf order.
-pub data Book { number: Int, run: Int }
+// Books are numbered in shelf order.
+pub data Book { number: Int, run: Int, thickness: Int }
 
 // `books` is the first and the last run that the row expects. Those from `first` to `last` are
 // allowed on the shelf `to`.
@@ -29,17 +29,21 @@ pub type Staff {
   cartload: Int = 0,
   limit: Int = 0,  // A shelf that's further than this from the plan stops the work at once.
   notes: Map<Int, Int> = Map(),  // How far each of the stretch's shelves was left from the plan.
-  brought: List<(Int, Int)> = [],  // The old shelf and the run of each millimeter in this row.
+  brought: List<(Int, Book)> = [],  // The old shelf of each book in this row.
   pub readonly surprises: Int = 0,  // Rows that weren't as their "Take", "From" and "Books" said.
   pub readonly visits: List<Visit> = [],
   pub readonly stopped_in: Int? = none,  // The first cartload in which they were told to stop.
 }
 
-pub fn Staff.new(stacks: Library, real: [Holding]) -> Staff {
+// The books take their thicknesses in turn, but each holding ends with one that makes up its length.
+pub fn Staff.new(stacks: Library, real: [Holding], thicknesses: [Int] = [1]) -> Staff {
   var shelves = List.filled(stacks.shelves.size, List<Book>()), count = 0
   for holding in real {
-    for _ in 0..holding.length {
-      shelves[holding.shelf].push(Book { number: count, run: holding.run })
+    var left: Int = holding.length
+    while left > 0 {
+      thickness = min(thicknesses[count % thicknesses.size], left)
+      shelves[holding.shelf].push(Book { number: count, run: holding.run, thickness })
+      left -= thickness
       count += 1
     }
   }
@@ -47,7 +51,9 @@ pub fn Staff.new(stacks: Library, real: [Holding]) -> Staff {
   Staff { stacks, book_count: count, shelves }
 }
 
-pub fn Staff.loads(self) -> List<Int> { @shelves.map(books => Int(books.size)) }
+pub fn Staff.loads(self) -> List<Int> { List.filled_by(@shelves.size, at => @length_on(at)) }
+
+fn Staff.length_on(self, shelf: Int) -> Int { @shelves[shelf].sum(book => book.thickness) }
 
 // Every book is on a shelf, once, and in its place in the order.
 pub fn Staff.is_in_order(self) -> Bool {
@@ -102,12 +108,12 @@ fn Staff.follow_line(edit self, line: Str) {
 fn Staff.do_cartload(edit self) {
   rows = replace(edit @rows, [])
   for row in rows { @load(row) }
-  expect @cart.size <= @stacks.config.get(:cart_mm)
+  expect @cart.sum(((_, book)) => book.thickness) <= @stacks.config.get(:cart_mm)
   for row in rows {
     @brought.clear()
     @do_row(row)
-    runs = @brought.map(((_, run)) => run)
-    is_as_printed = @brought.size == row.length
+    runs = @brought.map(((_, book)) => book.run)
+    is_as_printed = @brought.sum(((_, book)) => book.thickness) == row.length
       and @brought.all(((shelf, _)) => shelf == row.from)
       and (runs.min() else 0, runs.max() else 0) == row.books
     if not is_as_printed { @surprises += 1 }
@@ -120,13 +126,14 @@ fn Staff.do_cartload(edit self) {
 fn Staff.load(edit self, row: Row) {
   var shelf = if @is_told_to_load_strays { row.to + @ahead } else { row.from }
   var wanted = row.length
-  while wanted > 0 and shelf != row.from + @ahead {
+  while shelf != row.from + @ahead {
     if @shelves[shelf].is_empty() {
       shelf += @ahead
     } else {
+      if @shelves[shelf][@near_end(shelf)].thickness > wanted { return }
       book = @lift(shelf)
+      wanted -= book.thickness
       @cart.push((shelf, book))
-      wanted -= 1
     }
   }
 }
@@ -137,16 +144,15 @@ fn Staff.put_back(edit self, last: Int) {
     if (@cart[at].0 - last) * @ahead > 0 { continue }
     (shelf, book) = @cart.remove(at)
     @shelves[shelf].insert(if @ahead > 0 { 0 } else { @shelves[shelf].size }, book)
-    expect @shelves[shelf].size <= @stacks.shelves[shelf].width
+    expect @length_on(shelf) <= @stacks.shelves[shelf].width
   }
 }
 
 fn Staff.do_row(edit self, row: Row) {
   if @previous is some(filled) and filled.to != row.to {
-    while @shelves[filled.to].size < @stacks.shelves[filled.to].width
-        and @next_run(filled.to) is some(run)
-        and filled.allows(run)
-        and (if @ahead > 0 { run < row.first } else { run > row.last }) {
+    while @next_book(filled.to) is some(book)
+        and @can_shelve(filled, book)
+        and (if @ahead > 0 { book.run < row.first } else { book.run > row.last }) {
       @bring_next(filled.to)
     }
 
@@ -155,7 +161,10 @@ fn Staff.do_row(edit self, row: Row) {
     for passed in min(filled.to, row.to) + 1..max(filled.to, row.to) { @note(passed, 0) }
   }
 
-  while @shelves[row.to].size < row.fill_to and @next_run(row.to) is some(run) and row.allows(run) {
+  // They stop at the whole volume that's nearest to the mark.
+  while @next_book(row.to) is some(book)
+      and @can_shelve(row, book)
+      and 2 * (row.fill_to - @length_on(row.to)) > book.thickness {
     @bring_next(row.to)
   }
 
@@ -163,8 +172,12 @@ fn Staff.do_row(edit self, row: Row) {
   @previous = row
 }
 
+fn Staff.can_shelve(self, row: Row, book: Book) -> Bool {
+  row.allows(book.run) and @length_on(row.to) + book.thickness <= @stacks.shelves[row.to].width
+}
+
 fn Staff.note(edit self, shelf: Int, planned: Int) {
-  difference = (@shelves[shelf].size - planned).abs()
+  difference = (@length_on(shelf) - planned).abs()
   @notes[shelf] = difference
   if difference > @limit { @stop() }
 }
@@ -192,10 +205,10 @@ fn Staff.source(self, to: Int) -> Int? {
   none
 }
 
-fn Staff.next_run(self, to: Int) -> Int? {
+fn Staff.next_book(self, to: Int) -> Book? {
   from = try @source(to)
-  if @on_cart(from) is some(at) { return @cart[at].1.run }
-  @shelves[from][@near_end(from)].run
+  if @on_cart(from) is some(at) { return @cart[at].1 }
+  @shelves[from][@near_end(from)]
 }
 
 fn Staff.on_cart(self, from: Int) -> Size? { @cart.find_where(((shelf, _)) => shelf == from) }
@@ -211,11 +224,11 @@ fn Staff.bring_next(edit self, to: Int) {
   from = @source(to) else panic("there are books to bring")
   book = if @on_cart(from) is some(at) { @cart.remove(at).1 } else { @lift(from) }
   @shelves[to].insert(if @ahead > 0 { @shelves[to].size } else { 0 }, book)
-  @brought.push((from, book.run))
+  @brought.push((from, book))
 
   shelf = @stacks.shelves[to]
   expect @stacks.runs[book.run].height <= shelf.clearance
-  expect @shelves[to].size <= shelf.width and not shelf.is_closed
+  expect @length_on(to) <= shelf.width and not shelf.is_closed
 }
 
 fn Staff.runs_named(self, cell: [Str]) -> (Int, Int) {

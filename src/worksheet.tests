@@ -90,6 +90,19 @@ test "books that the survey missed aren't overtaken by those from the next shelf
   expect workers.is_in_order()
 }
 
+test "going to the nearest whole volume doesn't stop a shift whose survey is right" {
+  // 12 full shelves of 30 mm volumes are spread over 16, at 675 mm each.
+  stacks = stacks_of(
+    List.filled_by(16, at => "S{at},900,300").join("\n"),
+    "Law,250,10",
+    List.filled_by(12, at => "S{at},Law,900").join("\n"),
+  )
+  var workers = Staff(stacks, stacks.survey, [30])
+  workers.follow(write(Plan(stacks)))
+  expect workers.stopped_in is none
+  expect workers.loads().all(load => load is 660 | 690)
+}
+
 const tolerance = 6
 
 // Returns a plan of several stretches, with moves that are both shorter and longer than the
