@@ -1,4 +1,5 @@
 // Staff follow the printed worksheet in stacks that aren't as they were surveyed.
+import random
 import ./checkpoints { Reading }
 import ./input
 import ./library { Holding, Library }
@@ -116,11 +117,17 @@ fn random_plan(seed: u64, margin: Int) -> Plan? {
   Plan(stacks) catch spacing.DoesNotFit(_) { return none }
 }
 
+fn random_volumes(seed: u64, thickest: Int) -> List<Int> {
+  var rng = random.new(seed)
+  List.filled_by(1 + rng.below(20), _ => 1 + rng.below(thickest))
+}
+
 test "however wrong the survey is, books stay in order, and go only where they fit" (seed: u64) {
   plan = random_plan(seed, each(0, 2)) else return
 
   // Staff checks the room and the height as it shelves each book, and the order after each cart.
-  var workers = Staff(plan.library, staff.mismeasured(plan.library, seed, each(1, 20), 30))
+  real = staff.mismeasured(plan.library, seed, each(1, 20), 30)
+  var workers = Staff(plan.library, real, random_volumes(seed, each(1, 15)))
   collection = workers.shelves.flat_map(books => books)
   workers.follow(write(plan))
   expect workers.shelves.flat_map(books => books) == collection
@@ -136,6 +143,24 @@ test "if the survey is right, the worksheet passes every checkpoint and ends as 
   expect workers.stopped_in is none and workers.surprises == 0
   for visit in workers.visits {
     expect visit.noted == 0 and Reading(plan, visit.cartload, visit.measured, 0).drift == 0
+  }
+}
+
+test "if the survey is right and the margin takes a volume, whole volumes never stop a shift" (
+  seed: u64,
+) {
+  thickest = tolerance * 2 / 3
+  plan = random_plan(seed, thickest) else return
+  var workers = Staff(plan.library, plan.library.survey, random_volumes(seed, thickest))
+  workers.follow(write(plan))
+  expect workers.stopped_in is none
+
+  // However long the stretch, no shelf ends more than a volume from its planned place in the order.
+  planned = plan.loads_after(plan.cartloads.size)
+  var behind = 0
+  for at, load in workers.loads() {
+    behind += load - planned[at]
+    expect behind.abs() <= thickest
   }
 }
 
