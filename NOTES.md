@@ -1,19 +1,19 @@
 # Notes
 
 ## Open questions
-- **What should staff do when a shelf can't be brought to its "Fill to"?** The spec doesn't say. Here they leave it and note the difference, since pushing books onto another shelf could overfill it or put them under one that's too low. The notes use up the stretch's tolerance, so a library with many changes of height may want a larger `tolerance_mm`.
-- **How thick is a volume?** The spec measures runs and not volumes, so a plan may divide a run at any millimeter. Staff go to the nearest whole volume, and a margin on each shelf can leave room for that.
+- **What should staff do when a shelf can't be brought to its "Fill to"?** The spec doesn't say. Here, if it's out by a volume or more, they leave it and note the difference, since pushing books onto another shelf could overfill it or put them under one that's too low. The notes use up the stretch's tolerance, so a library with many changes of height may want a larger `tolerance_mm`.
+- **How thick is a volume?** The spec measures runs and not volumes, so a plan may divide a run at any millimeter. Staff go to the nearest whole volume, and make up the difference on the next shelf. What's less than a volume is left to their judgment. The alternative is a setting for it, printed on the worksheet.
 - **Is a height needed for each volume?** Here a run has one height, that of its tallest volume, and all of the run goes on shelves that clear it. A few folios among small books are best listed as a run of their own.
 - **Where in a run does its room go?** Here it's spread through the run, which suits a subject that grows all along. A serial that grows only at its end can have its last volumes listed as a run of their own.
 
 ## Rules that must always hold
-1. The books stay in shelf order, at the end and after every cartload.
+1. The books stay in shelf order, at the end and after every cartload, even where the survey is wrong.
 2. Every millimeter of books is accounted for: none is lost, and none is counted twice.
 3. No move puts books where there isn't yet room.
 4. Tall volumes only go on shelves that clear them, even where the survey is wrong and staff go by "Fill to".
 5. Faster-growing runs get proportionally more of the spare space, wherever the shelves allow.
 6. No cartload is more than the cart holds.
-7. A shift that follows the plan passes every checkpoint, and one that has drifted past the tolerance fails the next, if it hasn't been stopped sooner. It has drifted if a shelf that the stretch has filled or passed is out by more than the tolerance, or if all the shelves that it has reached are, taken together.
+7. A shift that follows the plan passes every checkpoint, even in whole volumes if the margin and the tolerance allow for them, and one that has drifted past the tolerance fails the next, if it hasn't been stopped sooner. It has drifted if a shelf that the stretch has filled or passed is out by more than the tolerance, or if all the shelves that it has reached are, taken together. Less than one volume may go uncounted.
 
 ## Other rules
 - Where low shelves hem some runs in, the run that will fill up first is made to last as long as it can, and then the next.

@@ -25,7 +25,9 @@ Build it with `stet release -o out/shelfshift`, and try it on the library in exa
     out/shelfshift survey example                           # the final shelves, as CSV
     out/shelfshift survey example --after 2                 # the shelves after cartload 2
 
-No survey is exact, so staff fill each shelf to a length, always with the next book in order, and with only the runs that its row allows. If they can't bring a shelf to that length, they note the difference.
+No survey is exact, so staff fill each shelf to a length, always with the next book in order, and with only the runs that its row allows. They go to the nearest whole volume, and make up for it on the next shelf. If a shelf is out by a volume or more, they note the difference.
+
+Whole volumes need a little slack. Set `margin_mm` to your thickest volume, and `tolerance_mm` to at least one and a half times that. With no margin, a run that doesn't grow is planned to fill its shelves to the last millimeter, which real books won't do.
 
 A checkpoint names some shelves. Measure all the books on them, and compare the total with the worksheet, or give it to `check`, which also says where the drift is heading. The differences noted for the stretch's other shelves count toward the tolerance, so give their total as `--noted`. To plan again partway through, copy the folder, save the output of `survey --after` as the copy's survey.csv, and correct it for the checkpoint's shelves, those that were noted and those still to be moved.
 
@@ -65,10 +67,10 @@ Proved, of every plan:
 
 Proved, however wrong the survey's lengths are:
 - The runs that are allowed on a shelf all clear it. That each row of the worksheet lists them for its own shelf is only tested.
-- If the differences on a stretch's other shelves are all noted and `check` passes, then each of them is within the tolerance, and so is their total with the checkpoint's shelves. That the worksheet leads staff to note them all is only tested.
+- If the differences on a stretch's other shelves are all noted and `check` passes, then each of them is within the tolerance, and so is their total with the checkpoint's shelves. That the worksheet leads staff to note them is only tested, and what's less than a volume isn't noted, so it can come on top.
 
 Only tested:
-- The worksheet's instructions. A model of the staff follows the printed worksheet, cart by cart, in stacks that differ from the survey. Books stay in order and go only where they fit, a shift that follows the plan is never stopped, and one that has drifted is stopped by its next checkpoint. The model divides books at any millimeter.
+- The worksheet's instructions. A model of the staff follows the printed worksheet, cart by cart, in stacks that differ from the survey. Books stay in order and go only where they fit, and a shift that has drifted is stopped by its next checkpoint. If the survey is right, a shift is never stopped, given the slack for whole volumes that's described above.
 - When checkpoints are due, and the drift that `check` projects.
 - That a run is spread evenly over its share, and that slivers are avoided.
 - That the library is read as the files give it, and that what's printed matches the plan. A script replays the printed worksheet, with its checkpoints, for 300,000 shelves.

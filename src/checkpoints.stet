@@ -4,7 +4,8 @@
 // them. It gathers between the shelf being filled and the one being emptied, where one measurement
 // finds it. An error stays behind if a shelf is already too full, or the next books are too tall
 // for it. Staff note those as they go, and they count toward the tolerance too. They're added up
-// without their signs, so that one error can't hide another.
+// without their signs, so that one error can't hide another. A difference of less than a volume is
+// made up on the next shelf instead, so going to whole volumes never builds up into drift.
 import ./carts { Cartload, Stretch }
 import ./library { NonNegative, Positive }
 import ./moves { Move, is_clear_between }

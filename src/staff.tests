@@ -18,14 +18,17 @@ pub data Visit { cartload: Int, measured: Int, noted: Int, is_passed: Bool, load
 pub type Staff {
   stacks: Library,
   book_count: Int,
+  thickest: Int,
   pub readonly shelves: List<List<Book>>,
   is_told_to_load_strays: Bool = false,
   is_told_to_keep_order: Bool = false,
+  is_told_to_make_up: Bool = false,
   rows: List<Row> = [],          // The rows that have been read of this cartload.
   cart: List<(Int, Book)> = [],  // Each book's old shelf, in the order of loading.
   ahead: Int = 1,                // The step from a shelf toward the stretch's next books.
   finish: Int = 0,
   previous: Row? = none,
+  owed: Int = 0,  // What's added to this shelf's "Fill to", to make up for the last one.
   cartload: Int = 0,
   limit: Int = 0,  // A shelf that's further than this from the plan stops the work at once.
   notes: Map<Int, Int> = Map(),  // How far each of the stretch's shelves was left from the plan.
@@ -35,7 +38,8 @@ pub type Staff {
   pub readonly stopped_in: Int? = none,  // The first cartload in which they were told to stop.
 }
 
-// The books take their thicknesses in turn, but each holding ends with one that makes up its length.
+// The books take their thicknesses in turn, but each holding ends with one that makes up its
+// length.
 pub fn Staff.new(stacks: Library, real: [Holding], thicknesses: [Int] = [1]) -> Staff {
   var shelves = List.filled(stacks.shelves.size, List<Book>()), count = 0
   for holding in real {
@@ -48,7 +52,8 @@ pub fn Staff.new(stacks: Library, real: [Holding], thicknesses: [Int] = [1]) -> 
     }
   }
 
-  Staff { stacks, book_count: count, shelves }
+  thickest = thicknesses.max() else panic("books have a thickness")
+  Staff { stacks, book_count: count, thickest, shelves }
 }
 
 pub fn Staff.loads(self) -> List<Int> { List.filled_by(@shelves.size, at => @length_on(at)) }
@@ -73,6 +78,7 @@ pub fn Staff.follow(edit self, worksheet: Str) {
   prose = worksheet.cut_text("STRETCH").0.replace("\n", " ")
   @is_told_to_load_strays = prose.contains("still has books, load those first")
   @is_told_to_keep_order = prose.contains("next book, whether it's on the cart or still on its old")
+  @is_told_to_make_up = prose.contains("less than a volume, make it up on the stretch's next shelf")
   for line in worksheet.lines() { @follow_line(line) }
 }
 
@@ -83,6 +89,7 @@ fn Staff.follow_line(edit self, line: Str) {
     @ahead = if direction == "forward." { -1 } else { 1 }
     @finish = @shelf_named(finish.trim_suffix("."))
     @previous = none
+    @owed = 0
     @notes.clear()
   } else if words is ["Cartload", cartload, _, "mm"] {
     @cartload = number(cartload.trim_suffix(":"))
@@ -157,18 +164,20 @@ fn Staff.do_row(edit self, row: Row) {
     }
 
     @put_back(row.to)
-    @note(filled.to, filled.fill_to)
-    for passed in min(filled.to, row.to) + 1..max(filled.to, row.to) { @note(passed, 0) }
+    @owed = @measure(filled)
+    for passed in min(filled.to, row.to) + 1..max(filled.to, row.to) {
+      @note(passed, @length_on(passed))
+    }
   }
 
   // They stop at the whole volume that's nearest to the mark.
   while @next_book(row.to) is some(book)
       and @can_shelve(row, book)
-      and 2 * (row.fill_to - @length_on(row.to)) > book.thickness {
+      and 2 * @shortfall(row) > book.thickness {
     @bring_next(row.to)
   }
 
-  @note(row.to, row.fill_to)
+  _ = @measure(row)
   @previous = row
 }
 
@@ -176,8 +185,17 @@ fn Staff.can_shelve(self, row: Row, book: Book) -> Bool {
   row.allows(book.run) and @length_on(row.to) + book.thickness <= @stacks.shelves[row.to].width
 }
 
-fn Staff.note(edit self, shelf: Int, planned: Int) {
-  difference = (@length_on(shelf) - planned).abs()
+fn Staff.shortfall(self, row: Row) -> Int { row.fill_to + @owed - @length_on(row.to) }
+
+// Notes how far out the row's shelf is, or returns what's to be made up on the next.
+fn Staff.measure(edit self, row: Row) -> Int {
+  short = @shortfall(row)
+  to_make_up = if @is_told_to_make_up and short.abs() < @thickest { short } else { 0 }
+  @note(row.to, (short - to_make_up).abs())
+  to_make_up
+}
+
+fn Staff.note(edit self, shelf: Int, difference: Int) {
   @notes[shelf] = difference
   if difference > @limit { @stop() }
 }

@@ -22,8 +22,12 @@ fn introduction(tolerance: Int) -> Text {
     be finished has books left over, and the next shelf doesn't allow them, add them to the shelf that
     you've just filled, as far as it allows them and has room.
 
-    If a shelf is then over or under its "Fill to", or one between it and the next "To" isn't empty,
-    leave it so and note by how much. Stop at once if that's more than {mm(tolerance)}.
+    Go to the nearest whole volume that fits. If a shelf is then out by less than a volume, make it up on
+    the stretch's next shelf: after one that's 10 mm short, add 10 mm to the next one's "Fill to", and
+    after one that's 10 mm over, take 10 mm off.
+
+    If a shelf is out by a volume or more, or one between it and the next "To" isn't empty, leave it so
+    and note by how much. Stop at once if that's more than {mm(tolerance)}.
 
     At a checkpoint, measure all the books on the shelves that it names, and see how far out the total
     is. Add all that you've noted for the stretch's other shelves, whether over or under, and stop if

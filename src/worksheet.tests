@@ -192,7 +192,12 @@ test "one tall volume that the survey missed stops a shift if it bars the way" {
 test "a shift that hasn't been stopped is within the tolerance at each checkpoint" (seed: u64) {
   plan = random_plan(seed, 0) else return
   (count, most) = each((1, 40), (3, 10), (20, 4))
-  var workers = Staff(plan.library, staff.mismeasured(plan.library, seed, count, most))
+  real = staff.mismeasured(plan.library, seed, count, most)
+
+  // Less than a volume is made up and not noted, so it comes on top of the tolerance.
+  thickest = each(1, 3)
+  rounding = thickest - 1
+  var workers = Staff(plan.library, real, random_volumes(seed, thickest))
   at_first = workers.loads()
   workers.follow(write(plan))
   stretches = carts.stretches(plan.cartloads)
@@ -213,15 +218,17 @@ test "a shift that hasn't been stopped is within the tolerance at each checkpoin
       reading.checkpoint.last_shelf
     }
 
-    expect between(errors, start, cartload.last_move().to).all(error => error.abs() <= tolerance)
-    expect between(errors, start, reached).sum().abs() <= tolerance
+    expect between(errors, start, cartload.last_move().to)
+      .all(error => error.abs() <= tolerance + rounding)
+    expect between(errors, start, reached).sum().abs() <= tolerance + rounding
     expect min(start, reached) <= cartload.last_move().from <= max(start, reached)
 
     // No shortage was hidden by taking books from beyond the checkpoint.
     before = workers.visits.last_where(other => other.cartload < stretch.cartloads[0].number)?.loads
       else at_first
     (first, end) = if stretch.is_forward() { (0, reached) } else { (reached + 1, planned.size) }
-    expect visit.loads[first..end] == before[first..end]
+    taken = List.filled_by(end - first, at => (before[first + at] - visit.loads[first + at]).abs())
+    expect taken.sum() <= 2 * rounding
   }
 
   for stretch in stretches {
