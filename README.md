@@ -31,14 +31,14 @@ Whole volumes need a little slack. Set `margin_mm` to your thickest volume, and 
 
 A checkpoint names some shelves. Measure all the books on them, and compare the total with the worksheet, or give it to `check`, which also says where the drift is heading. The differences noted for the stretch's other shelves count toward the tolerance, so give their total as `--noted`. To plan again partway through, copy the folder, save the output of `survey --after` as the copy's survey.csv, and correct it for the checkpoint's shelves, those that were noted and those still to be moved.
 
-The exit code is 1 if `check` finds drift, 2 for bad input, 3 if output was lost, and 4 if the collection doesn't fit. A million shelves take about 4 seconds and 400 MB.
+The exit code is 1 if `check` finds drift, 2 for bad input, 3 if output was lost, and 4 if the collection doesn't fit. A million shelves take about 4 seconds and 400 MB. That can rise to a minute or more if tall and low shelves hem in every run, and growth or fullness rises steadily from one end of the stacks to the other.
 
 ## The files
 Each starts with a line that names its columns. Lengths and heights are whole millimeters.
 
 | File | Columns | Rows |
 |-|-|-|
-| shelves.csv | `shelf`, `width_mm`, `clearance_mm`, and optionally `closed` | Every shelf, in shelf order. One whose `closed` is `yes` will be emptied. |
+| shelves.csv | `shelf`, `width_mm`, `clearance_mm`, and optionally `closed` | Every shelf, in shelf order. The plan empties one whose `closed` is `yes`. |
 | runs.csv | `run`, `height_mm`, `growth_mm` | Every run of books, in shelf order, with its tallest volume's height and its yearly growth. |
 | survey.csv | `shelf`, `run`, `length_mm` | How much of a run is on a shelf now. Empty shelves are left out. |
 | settings.csv, if you like | `setting`, `value` | Any of the settings below. |
@@ -51,7 +51,7 @@ Each starts with a line that names its columns. Lengths and heights are whole mi
 | `tolerance_mm` | 50 | How far a checkpoint may be out. |
 
 ## What's proved, and what's tested
-The proofs start from the library as it was read, and end at the plan, before it's printed. They take the survey to be right, unless they say otherwise.
+The proofs start from the library as it was read, and end at the plan, before it's printed. They take the survey to be right, unless they say otherwise, and divide books at any millimeter.
 
 Proved, of any files that are accepted:
 - The survey is in order, adds up to each run's length, and overfills no shelf.
