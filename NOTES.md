@@ -4,10 +4,6 @@
 - **Should there be a margin by default?** It's 0 here, so that no collection that fits is refused. But a run that doesn't grow is then planned to the last millimeter, and whole volumes fall behind until a checkpoint stops the shift. A default of 25 mm would usually prevent that, and would refuse a library that's over 97% full.
 - **Must a closed shelf end up quite empty?** The plan empties it. But if it held 40 mm more than was surveyed, staff leave those books on it and the checkpoint passes, and the worksheet doesn't say that it's closed. The alternative is to mark such shelves, and stop for any book that's left on one.
 - **Should `check` project a difference that's within the tolerance?** Here it does, as an early warning. But 10 mm from going to a whole volume, at the first of a thousand cartloads, is then projected as several meters. The alternative is to project only once the shift is drifting.
-- **What should staff do when a shelf can't be brought to its "Fill to"?** The spec doesn't say. Here, if it's out by a volume or more, they leave it and note the difference, since pushing books onto another shelf could overfill it or put them under one that's too low. The notes use up the stretch's tolerance, so a library with many changes of height may want a larger `tolerance_mm`.
-- **How thick is a volume?** The spec measures runs and not volumes, so a plan may divide a run at any millimeter. Staff go to the nearest whole volume, and make up the difference on the next shelf. What's less than a volume is left to their judgment. The alternative is a setting for it, printed on the worksheet.
-- **Is a height needed for each volume?** Here a run has one height, that of its tallest volume, and all of the run goes on shelves that clear it. A few folios among small books are best listed as a run of their own.
-- **Where in a run does its room go?** Here it's spread through the run, which suits a subject that grows all along. A serial that grows only at its end can have its last volumes listed as a run of their own.
 
 ## Rules that must always hold
 1. The books stay in shelf order, at the end and after every cartload, even where the survey is wrong.
@@ -19,6 +15,10 @@
 7. A shift that follows the plan passes every checkpoint, even in whole volumes if the margin and the tolerance allow for them, and one that has drifted past the tolerance fails the next, if it hasn't been stopped sooner. It has drifted if a shelf that the stretch has filled or passed is out by more than the tolerance, or if all the shelves that it has reached are, taken together. Less than one volume may go uncounted.
 
 ## Other rules
+- A run has one height, that of its tallest volume, and all of it goes on shelves that clear that. A few folios among small books are best listed as a run of their own.
+- A run's room is spread through it. A serial that grows only at its end can have its last volumes listed as a run of their own.
+- A plan may divide a run at any millimeter. Staff go to the nearest whole volume, and what's less than a volume is left to their judgment.
+- A shelf that misses its "Fill to" by a volume or more is left so, and the difference is noted. The notes use up the stretch's tolerance, so a library with many changes of height may want a larger `tolerance_mm`.
 - Where low shelves hem some runs in, the run that will fill up first is made to last as long as it can, and then the next.
 - A run that doesn't grow gets only shelving that no growing run can use. Such runs share it by length.
 - A low shelf in the middle of a tall run stays empty.
