@@ -16,6 +16,17 @@ fn with_example(scene: fn()) {
   scenarios.run(main, autostart: false, files: files, scene)
 }
 
+// Replaces the example. Each argument has a file's rows.
+fn write_library(shelf_rows: Str, run_rows: Str, survey_rows: Str) {
+  write_file("stacks/shelves.csv", "shelf,width_mm,clearance_mm\n{shelf_rows}")
+  write_file("stacks/runs.csv", "run,height_mm,growth_mm\n{run_rows}")
+  write_file("stacks/survey.csv", "shelf,run,length_mm\n{survey_rows}")
+}
+
+fn set_margin(margin: Int) {
+  write_file("stacks/settings.csv", "setting,value\nmargin_mm,{margin}\n")
+}
+
 fn printed(output: [u8]) -> CommandResult { CommandResult { stdout: output.utf8_lossy() } }
 
 fn refused(exit_code: u8, message: Str) -> CommandResult {
@@ -56,6 +67,59 @@ test "a margin is left free on every shelf, even if the collection then doesn't 
       4,
       "the collection doesn't fit: packed tight, it runs out of shelves that clear 250 mm "
         + "with 2 mm of Law still to place",
+    )
+  })
+}
+
+test "the margin is 25 mm unless it's set" with scenarios {
+  with_example(() => {
+    write_library(
+      "A,900,300\nB,900,300\nC,900,300\nD,900,300\nE,900,300\nF,900,300",
+      "Archive,250,0\nLaw,250,100",
+      "A,Archive,720\nB,Archive,720\nC,Archive,720\nD,Archive,720\nE,Archive,720\nF,Law,400",
+    )
+    expect run_command("survey stacks") == printed(
+      "shelf,run,length_mm\nA,Archive,875\nB,Archive,875\nC,Archive,875\nD,Archive,875\n"
+        + "E,Archive,100\nE,Law,188\nF,Law,212\n"
+    )
+
+    set_margin(0)
+    expect run_command("survey stacks") == printed(
+      "shelf,run,length_mm\nA,Archive,900\nB,Archive,900\nC,Archive,900\nD,Archive,900\n"
+        + "E,Law,200\nF,Law,200\n"
+    )
+  })
+}
+
+test "only a margin that isn't set is reduced to fit, and plan says so" with scenarios {
+  with_example(() => {
+    write_library(
+      "A,900,400\nB,900,300\nC,900,300",
+      "Folios,380,10\nLaw,250,100",
+      "A,Folios,888\nB,Law,500",
+    )
+    notice = "The margin is only 12 mm, since the collection doesn't fit with 25 mm.\n"
+    overview = """
+      1,388 mm of books on 2,664 mm of usable shelving.
+      {notice}
+      Run     Begins on  After  Ends on   Books      Room  Years
+      Folios  A           0 mm  A        888 mm      0 mm    0.0
+      Law     B           0 mm  C        500 mm  1,276 mm   12.7
+
+      Stretch  Moves    Start at  Finish at   Books  Cartloads
+      1        forward  C         B          250 mm  1
+
+      """
+    expect run_command("plan stacks") == printed(overview)
+
+    set_margin(12)
+    expect run_command("plan stacks") == printed(overview.replace(notice, ""))
+
+    set_margin(25)
+    expect run_command("plan stacks") == refused(
+      4,
+      "the collection doesn't fit: packed tight, it runs out of shelves that clear 380 mm "
+        + "with 13 mm of Folios still to place",
     )
   })
 }

@@ -104,6 +104,19 @@ test "going to the nearest whole volume doesn't stop a shift whose survey is rig
   expect workers.loads().all(load => load is 660 | 690)
 }
 
+test "with no settings, whole volumes don't stop the shift of a run that doesn't grow" {
+  stacks = input.parse(input.Sheets {
+    shelves: "shelf,width_mm,clearance_mm\n" + List.filled_by(6, at => "S{at},900,300").join("\n"),
+    runs: "run,height_mm,growth_mm\nArchive,250,0\nLaw,250,100",
+    survey: "shelf,run,length_mm\nS5,Law,400\n"
+      + List.filled_by(5, at => "S{at},Archive,720").join("\n"),
+  })
+
+  var workers = Staff(stacks, stacks.survey, [each(15..=25)])
+  workers.follow(write(Plan(stacks)))
+  expect workers.stopped_in is none
+}
+
 const tolerance = 6
 
 // Returns a plan of several stretches, with moves that are both shorter and longer than the
