@@ -1,3 +1,4 @@
+import ./config { Config }
 import ./samples
 
 // The model numbers every millimeter of books, and keeps the numbers that are on each shelf.
@@ -91,4 +92,28 @@ test "a finished shift needs no more moves" (seed: u64) {
   stacks = samples.random_library(seed, each(60, 300, 900), margin: each(0, 20))
   plan = Plan(stacks) catch spacing.DoesNotFit(_) { return }
   expect Plan(Library { ..stacks, survey: plan.layout }).cartloads.is_empty()
+}
+
+test "with no margin set, a collection that fits at all gets as much of 25 mm as it can" (
+  seed: u64,
+) {
+  max_width = each(30, 100, 900)
+  unset = Library { ..samples.random_library(seed, max_width), config: Config() }
+  for margin in reverse 0..=25 {
+    set = samples.random_library(seed, max_width, margin: margin)
+    wanted = Plan(set) catch misfit {
+      if margin == 0 { expect refusal(unset) == misfit }
+      continue
+    }
+
+    plan = Plan(unset)
+    expect plan.library.shelves.all(shelf => shelf.margin == margin)
+    expect plan.layout == wanted.layout and plan.cartloads == wanted.cartloads
+    return
+  }
+}
+
+fn refusal(stacks: Library) -> spacing.DoesNotFit? {
+  _ = Plan(stacks) catch misfit { return misfit }
+  none
 }

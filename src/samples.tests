@@ -52,7 +52,9 @@ pub fn random_library(
     }
   }
 
-  Library { shelves, runs, survey }
+  var stacks = Library { shelves, runs, survey }
+  stacks.config.set(:margin_mm, margin)
+  stacks
 }
 
 // Returns the clearance above each usable millimeter of shelving.
