@@ -1,7 +1,6 @@
 # Notes
 
 ## Open questions
-- **Should there be a margin by default?** It's 0 here, so that no collection that fits is refused. But a run that doesn't grow is then planned to the last millimeter, and whole volumes fall behind until a checkpoint stops the shift. A default of 25 mm would usually prevent that, and would refuse a library that's over 97% full.
 - **Must a closed shelf end up quite empty?** The plan empties it. But if it held 40 mm more than was surveyed, staff leave those books on it and the checkpoint passes, and the worksheet doesn't say that it's closed. The alternative is to mark such shelves, and stop for any book that's left on one.
 - **Should `check` project a difference that's within the tolerance?** Here it does, as an early warning. But 10 mm from going to a whole volume, at the first of a thousand cartloads, is then projected as several meters. The alternative is to project only once the shift is drifting.
 
@@ -13,8 +12,10 @@
 5. Faster-growing runs get proportionally more of the spare space, wherever the shelves allow.
 6. No cartload is more than the cart holds.
 7. A shift that follows the plan passes every checkpoint, even in whole volumes if the margin and the tolerance allow for them, and one that has drifted past the tolerance fails the next, if it hasn't been stopped sooner. It has drifted if a shelf that the stretch has filled or passed is out by more than the tolerance, or if all the shelves that it has reached are, taken together. Less than one volume may go uncounted.
+8. If no margin is set, a collection that fits at all gets a plan, with as much of 25 mm as it can have. A margin that's set is used as given.
 
 ## Other rules
+- There's one margin for all the shelves, so one tight run reduces it everywhere. If no margin is set and the collection doesn't fit at all, the refusal says how much is left over with none.
 - A run has one height, that of its tallest volume, and all of it goes on shelves that clear that. A few folios among small books are best listed as a run of their own.
 - A run's room is spread through it. A serial that grows only at its end can have its last volumes listed as a run of their own.
 - A plan may divide a run at any millimeter. Staff go to the nearest whole volume, and what's less than a volume is left to their judgment.

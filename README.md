@@ -5,18 +5,18 @@ Plans a shift of a library's books. It respaces the collection in shelf order, l
 Build it with `stet release -o out/shelfshift`, and try it on the library in example/:
 
     $ out/shelfshift plan example
-    7,000 mm of books on 10,800 mm of usable shelving.
+    7,000 mm of books on 10,500 mm of usable shelving.
 
     Run         Begins on   After  Ends on     Books      Room  Years
-    Computing   A1           0 mm  A4       1,780 mm  1,434 mm    7.9
-    Philosophy  A4         284 mm  B1         870 mm    239 mm    7.9
-    Art         B1         567 mm  B3       1,500 mm    477 mm    7.9
-    Literature  C1           0 mm  C2       1,050 mm    450 mm   10.0
-    History     C2         420 mm  C5       1,800 mm  1,200 mm   10.0
+    Computing   A1           0 mm  A4       1,780 mm  1,317 mm    7.3
+    Philosophy  A4         271 mm  B1         870 mm    219 mm    7.3
+    Art         B1         548 mm  B3       1,500 mm    439 mm    7.3
+    Literature  C1           0 mm  C2       1,050 mm    416 mm    9.2
+    History     C2         423 mm  C5       1,800 mm  1,109 mm    9.2
 
     Stretch  Moves     Start at  Finish at     Books  Cartloads
-    1        backward  C2        C5         1,080 mm  1
-    2        forward   C2        A1         3,938 mm  2 to 3
+    1        backward  C2        C5         1,077 mm  1
+    2        forward   C2        A1         3,917 mm  2 to 3
 
 "After" is the length of other books before the run on its first shelf, and "Years" is how long its room will last. Art can't leave the tall B shelves, so it and the runs before it get fewer years than those beyond. Forward means toward the last shelf.
 
@@ -27,7 +27,7 @@ Build it with `stet release -o out/shelfshift`, and try it on the library in exa
 
 No survey is exact, so staff fill each shelf to a length, always with the next book in order, and with only the runs that its row allows. They go to the nearest whole volume, and make up for it on the next shelf. If a shelf is out by a volume or more, they note the difference.
 
-Whole volumes need a little slack. Set `margin_mm` to your thickest volume, and `tolerance_mm` to at least one and a half times that. With no margin, a run that doesn't grow is planned to fill its shelves to the last millimeter, which real books won't do.
+Whole volumes need a little slack, so 25 mm is left free on every shelf. If the collection doesn't fit with that, the margin is the most with which it does, down to 0, and `plan` says so. A `margin_mm` that you set is never reduced. If your volumes are thicker than 25 mm, set it to the thickest, and `tolerance_mm` to at least one and a half times that. With no margin, a run that doesn't grow is planned to fill its shelves to the last millimeter, which real books won't do.
 
 A checkpoint names some shelves. Measure all the books on them, and compare the total with the worksheet, or give it to `check`, which also says where the drift is heading. The differences noted for the stretch's other shelves count toward the tolerance, so give their total as `--noted`. To plan again partway through, copy the folder, save the output of `survey --after` as the copy's survey.csv, and correct it for the checkpoint's shelves, those that were noted and those still to be moved.
 
@@ -46,7 +46,7 @@ Each starts with a line that names its columns. Lengths and heights are whole mi
 | Setting | Default | Meaning |
 |-|-:|-|
 | `cart_mm` | 2400 | The length of books that a cart holds. |
-| `margin_mm` | 0 | Left free on every shelf, apart from the room for growth. |
+| `margin_mm` | 25, or as much of it as fits | Left free on every shelf, apart from the room for growth. |
 | `checkpoint_every` | 10 | Cartloads between checkpoints. |
 | `tolerance_mm` | 50 | How far a checkpoint may be out. |
 

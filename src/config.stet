@@ -3,7 +3,7 @@
 
 pub table Setting  | default: Int | least: Int {
   cart_mm          | 2400         | 1
-  margin_mm        | 0            | 0
+  margin_mm        | 25           | 0
   checkpoint_every | 10           | 1
   tolerance_mm     | 50           | 0
 }
@@ -14,6 +14,8 @@ pub type Config { chosen: Map<Setting, Int> }
 pub fn Config.new() -> Config { Config { chosen: Map() } }
 
 pub fn Config.get(self, setting: Setting) -> Int { @chosen.get(setting) else setting.default }
+
+pub fn Config.is_set(self, setting: Setting) -> Bool { @chosen.has(setting) }
 
 pub data Refusal { message: Text }
 

@@ -49,7 +49,7 @@ pub fn parse(sheets: Sheets) -> Library {
   if run_rows.is_empty() { fail Invalid { message: "{runs_file}: there are no rows" } }
 
   chosen = to_config(read_rows<SettingRow>(settings_file, sheets.settings))
-  shelves = to_shelves(shelf_rows, chosen.get(:margin_mm))
+  shelves = to_shelves(shelf_rows)
   survey = to_holdings(
     read_rows<SurveyRow>(survey_file, sheets.survey),
     positions(shelf_rows, row => row.shelf),
@@ -117,7 +117,7 @@ fn to_config(rows: [(Line, SettingRow)]) -> Config {
   chosen
 }
 
-fn to_shelves(rows: [(Line, ShelfRow)], margin: NonNegative) -> List<Shelf> {
+fn to_shelves(rows: [(Line, ShelfRow)]) -> List<Shelf> {
   claim if succeeds {
     result.size == rows.size and result.sum(shelf => shelf.width) <= Int.max_value()
   }
@@ -135,7 +135,6 @@ fn to_shelves(rows: [(Line, ShelfRow)], margin: NonNegative) -> List<Shelf> {
     name: row.shelf,
     width: row.width_mm,
     clearance: row.clearance_mm,
-    margin,
     is_closed: row.closed else false,
   })
 }

@@ -1,3 +1,5 @@
+import ./margins
+
 fn sheets(
   shelves: Str = "A,900,300\nB,800,400",
   runs: Str = "Law,250,10\nArt,380,0",
@@ -68,7 +70,9 @@ test "widths that overflow are refused" {
 }
 
 test "a margin comes off every shelf" {
-  expect parse(sheets(settings: "margin_mm,850")).shelves.map(shelf => shelf.usable()) == [50, 0]
+  var stacks = parse(sheets(settings: "margin_mm,850"))
+  expect margins.settle(edit stacks) == 850
+  expect stacks.shelves.map(shelf => shelf.usable()) == [50, 0]
 }
 
 test "a setting that's unknown, repeated or out of range is refused" {

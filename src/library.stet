@@ -5,7 +5,8 @@ import ./config { Config }
 pub type Positive = Int where it > 0, "must be more than 0"
 pub type NonNegative = Int where it >= 0, "can't be negative"
 
-// `margin` is to be left free. A closed shelf may hold books now, but has to end up empty.
+// `margin` is to be left free, and is chosen by the plan. A closed shelf may hold books now, but
+// has to end up empty.
 pub data Shelf {
   name: Text,
   width: Positive,

@@ -53,16 +53,15 @@ test "settings.csv sets the cart's size" with scenarios {
 test "a margin is left free on every shelf, even if the collection then doesn't fit"
     with scenarios {
   with_example(() => {
-    write_file(
-      "stacks/shelves.csv",
-      "shelf,width_mm,clearance_mm\nA,900,300\nB,100,300\nC,500,300\n",
+    write_library(
+      "A,900,300\nB,100,300\nC,500,300",
+      "Law,250,10",
+      "A,Law,900\nB,Law,100\nC,Law,200",
     )
-    write_file("stacks/runs.csv", "run,height_mm,growth_mm\nLaw,250,10\n")
-    write_file("stacks/survey.csv", "shelf,run,length_mm\nA,Law,900\nB,Law,100\nC,Law,200\n")
-    write_file("stacks/settings.csv", "setting,value\nmargin_mm,100\n")
+    set_margin(100)
     expect run_command("survey stacks") == printed("shelf,run,length_mm\nA,Law,800\nC,Law,400\n")
 
-    write_file("stacks/settings.csv", "setting,value\nmargin_mm,101\n")
+    set_margin(101)
     expect run_command("plan stacks") == refused(
       4,
       "the collection doesn't fit: packed tight, it runs out of shelves that clear 250 mm "
@@ -124,8 +123,29 @@ test "only a margin that isn't set is reduced to fit, and plan says so" with sce
   })
 }
 
+test "every command uses the reduced margin, and only plan mentions it" with scenarios {
+  with_example(() => {
+    margin = each(0, 1, 24)
+    write_library(
+      "A,900,400\nB,900,300\nC,900,300\nD,900,300\nE,900,100",
+      "Folios,380,10\nArchive,250,0\nLaw,250,100",
+      "A,Folios,{900 - margin}\nB,Archive,500\nC,Archive,500\nC,Law,300",
+    )
+    expect run_command("plan stacks").stdout.lines()[1..3] == [
+      "The margin is only {margin} mm, since the collection doesn't fit with 25 mm.",
+      "{900 - margin} mm of shelving is too low for the runs that pass it, and stays empty.",
+    ]
+
+    command = each("carts stacks", "survey stacks", "check stacks --after 1 --measured 300")
+    reduced = run_command(command)
+    set_margin(margin)
+    expect run_command(command) == reduced and reduced.stderr == ""
+  })
+}
+
 test "check compares a measurement with the worksheet's checkpoint" with scenarios {
   with_example(() => {
+    set_margin(0)
     expect run_command("check stacks --after 2 --measured 818") == printed(
       "B1 to B2 should hold 818 mm in all, give or take 50 mm.\nOn course: exactly as planned.\n"
     )
@@ -152,6 +172,7 @@ test "check compares a measurement with the worksheet's checkpoint" with scenari
 
 test "what staff noted on other shelves counts toward the tolerance" with scenarios {
   with_example(() => {
+    set_margin(0)
     expect run_command("check stacks --after 3 --measured 978 --noted 30").exit_code == 0
     stdout = """
       A1 to A2 should hold 998 mm in all, give or take 50 mm.
@@ -214,7 +235,7 @@ test "a collection that doesn't fit exits with 4" with scenarios {
 test "shelving that no run can use is reported" with scenarios {
   with_example(() => {
     write_file("stacks/shelves.csv", shelves + "D1,700,100\n".bytes)
-    expect run_command("plan stacks").stdout.contains("\n700 mm of shelving is too low")
+    expect run_command("plan stacks").stdout.contains("\n675 mm of shelving is too low")
   })
 }
 

@@ -7,6 +7,7 @@ import ./library {
   Holding, Library, NonNegative, Run, Shelf, is_consistent, is_in_order, is_layout,
   is_whole_collection, length_of_run, length_on_shelf, run_start,
 }
+import ./margins
 import ./moves { Move }
 import ./packing
 import ./spacing
@@ -14,6 +15,7 @@ import ./track
 
 pub type Plan {
   pub readonly library: Library,
+  pub readonly margin: NonNegative,  // What's left free on every shelf.
   pub readonly spaces: List<Int>,  // The shelving that each run gets, for its books and its room.
   pub readonly layout: List<Holding>,  // Where the books end up.
   pub readonly cartloads: List<Cartload>,
@@ -44,6 +46,7 @@ pub fn Plan.new(take library: Library) -> Plan {
   claim never panics
   claim terminates
 
+  margin = margins.settle(edit library)
   proof totals_agree(library, library.survey)
   proof survey_is_within_widths(library)
   prove every other: List<Holding> {
@@ -66,7 +69,7 @@ pub fn Plan.new(take library: Library) -> Plan {
   }
 
   cartloads = carts.load(sequence, capacity)
-  Plan { library, spaces, layout: holdings, cartloads }
+  Plan { library, margin, spaces, layout: holdings, cartloads }
 }
 
 spec fn all_moves(cartloads: [Cartload]) -> [Move] {

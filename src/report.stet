@@ -22,6 +22,13 @@ pub fn overview(plan: Plan) -> Text {
   shelving = plan.library.shelves.sum(shelf => shelf.usable())
   unused = shelving - plan.spaces.sum()
   var text = "{mm(books)} of books on {mm(shelving)} of usable shelving.\n"
+  wanted = plan.library.config.get(:margin_mm)
+  if plan.margin < wanted {
+    text.add(
+      "The margin is only {mm(plan.margin)}, since the collection doesn't fit with {mm(wanted)}.\n"
+    )
+  }
+
   if unused > 0 {
     text.add("{mm(unused)} of shelving is too low for the runs that pass it, and stays empty.\n")
   }

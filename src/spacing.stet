@@ -95,6 +95,15 @@ pub spec fn lengths(runs: [Run]) -> [Int] {
   runs.map(run => Int(run.length))
 }
 
+pub fn can_fit(shelves: [Shelf], runs: [Run]) -> Bool {
+  proved require shelving(shelves) <= Int.max_value()
+  claim result == fits(shelves, runs, lengths(runs))
+  claim never panics
+
+  check_fits(Track(shelves), runs) catch DoesNotFit(_) { return false }
+  true
+}
+
 fn check_fits(line: Track, runs: [Run]) {
   claim succeeds == fits(line.shelves, runs, lengths(runs))
   claim never panics

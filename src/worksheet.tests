@@ -7,11 +7,13 @@ import ./samples
 import ./spacing
 import ./staff { Staff, Visit }
 
+// These stacks have no margin, which keeps the lengths round.
 fn stacks_of(shelves: Str, runs: Str, survey: Str) -> Library {
   input.parse(input.Sheets {
     shelves: "shelf,width_mm,clearance_mm\n{shelves}",
     runs: "run,height_mm,growth_mm\n{runs}",
     survey: "shelf,run,length_mm\n{survey}",
+    settings: "setting,value\nmargin_mm,0",
   })
 }
 

@@ -24,30 +24,30 @@ the sum is more than 50 mm.
 STRETCH 1 moves backward. Start at C2 and finish at C5.
 Take a shelf's first books, and put them after any on the new shelf.
 
-Cartload 1: 1,080 mm
+Cartload 1: 1,077 mm
        Take  From  To  Fill to  Books    Allowed
-[ ]  180 mm  C4    C2   480 mm  History  Literature to History
-[ ]  540 mm  C4    C3   540 mm  History  Literature to History
-[ ]  360 mm  C5    C4   540 mm  History  Literature to History
-CHECKPOINT: C4 to C5 should hold 1,080 mm in all, give or take 50 mm. Measured: ______ Noted: ______
+[ ]  176 mm  C4    C2   476 mm  History  Literature to History
+[ ]  542 mm  C4    C3   542 mm  History  Literature to History
+[ ]  359 mm  C5    C4   541 mm  History  Literature to History
+CHECKPOINT: C4 to C5 should hold 1,082 mm in all, give or take 50 mm. Measured: ______ Noted: ______
 
 STRETCH 2 moves forward. Start at C2 and finish at A1.
 Take a shelf's last books, and put them before any on the new shelf.
 
-Cartload 2: 1,885 mm
+Cartload 2: 1,876 mm
        Take  From  To  Fill to  Books       Allowed
-[ ]  120 mm  C1    C2   600 mm  Literature  Literature to History
-[ ]  400 mm  B3    C1   630 mm  Literature  Literature to History
+[ ]  123 mm  C1    C2   599 mm  Literature  Literature to History
+[ ]  400 mm  B3    C1   627 mm  Literature  Literature to History
 [ ]  610 mm  B2    B3   610 mm  Art         any
-[ ]   72 mm  B1    B3   682 mm  Art         any
-[ ]  683 mm  B1    B2   683 mm  Art         any
-CHECKPOINT: B1 to B2 should hold 818 mm in all, give or take 50 mm. Measured: ______ Noted: ______
+[ ]   66 mm  B1    B3   676 mm  Art         any
+[ ]  677 mm  B1    B2   677 mm  Art         any
+CHECKPOINT: B1 to B2 should hold 824 mm in all, give or take 50 mm. Measured: ______ Noted: ______
 
-Cartload 3: 2,053 mm
+Cartload 3: 2,041 mm
        Take  From  To  Fill to  Books       Allowed
-[ ]  567 mm  A3    B1   702 mm  Philosophy  any
-[ ]  303 mm  A3    A4   303 mm  Philosophy  Computing to Philosophy
-[ ]  284 mm  A2    A4   587 mm  Computing   Computing to Philosophy
-[ ]  498 mm  A2    A3   498 mm  Computing   Computing to Philosophy
-[ ]  401 mm  A1    A2   499 mm  Computing   Computing to Philosophy
-CHECKPOINT: A1 to A2 should hold 998 mm in all, give or take 50 mm. Measured: ______ Noted: ______
+[ ]  548 mm  A3    B1   695 mm  Philosophy  any
+[ ]  322 mm  A3    A4   322 mm  Philosophy  Computing to Philosophy
+[ ]  271 mm  A2    A4   593 mm  Computing   Computing to Philosophy
+[ ]  503 mm  A2    A3   503 mm  Computing   Computing to Philosophy
+[ ]  397 mm  A1    A2   503 mm  Computing   Computing to Philosophy
+CHECKPOINT: A1 to A2 should hold 1,006 mm in all, give or take 50 mm. Measured: ______ Noted: ______

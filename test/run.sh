@@ -23,7 +23,7 @@ printf 'run,height_mm,growth_mm\nLaw,250,100\n' > runs.csv
 printf 'shelf,run,length_mm\nA,Law,800\n' > survey.csv
 
 expect_exit 0 "$PROGRAM" plan .
-expect_text out '800 mm of books on 1,800 mm of usable shelving.'
+expect_text out '800 mm of books on 1,750 mm of usable shelving.'
 
 expect_exit 2 "$PROGRAM" plan missing
 expect_text err 'no such file or folder'
