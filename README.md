@@ -55,7 +55,8 @@ The proofs start from the library as it was read, and end at the plan, before it
 
 Proved, of any files that are accepted:
 - The survey is in order, adds up to each run's length, and overfills no shelf.
-- The collection gets a plan unless there's no way at all to shelve it, in order and within the heights and margins. Planning always ends, and can't crash except by running out of memory.
+- The collection gets a plan unless there's no way at all to shelve it, in order, within the heights and with the margin that you set, if any. Planning always ends, and can't crash except by running out of memory.
+- A margin that you set is the plan's, on every shelf. Otherwise it's the most, up to 25 mm, with which there's any way to shelve the collection.
 
 Proved, of every plan:
 - The final shelves keep the runs in order, and hold every millimeter of each run.

@@ -1,10 +1,20 @@
 // Chooses the margin, which is the same on every shelf.
-import ./library { Library, NonNegative, Shelf }
+import ./library { Holding, Library, NonNegative, Shelf, is_consistent, is_layout }
+import ./packing
 import ./spacing
+import ./track { shelving }
 
 // Gives the shelves their margin, and returns it. One that isn't set is reduced as far as the
 // collection needs, which is to 0 if it doesn't fit at all.
 pub fn settle(edit library: Library) -> NonNegative {
+  proved require library.shelves.sum(shelf => shelf.width) <= Int.max_value()
+  claim identical(library, with_margin(old library, result))
+  claim least(old library) <= result <= most(old library)
+  claim result == least(old library) or fits(library)
+  claim result == most(old library) or not fits(with_margin(old library, result + 1))
+  claim never panics
+  claim terminates
+
   wanted: NonNegative = library.config.get(:margin_mm)
   set_all(edit library, wanted)
   if library.config.is_set(:margin_mm) or spacing.can_fit(library.shelves, library.runs) {
@@ -13,6 +23,15 @@ pub fn settle(edit library: Library) -> NonNegative {
 
   var margin: NonNegative = 0, too_wide = wanted
   while too_wide - margin > 1 {
+    invariant margin < too_wide <= wanted
+    invariant every other in 0..=wanted {
+      identical(with_margin(library, other), with_margin(old library, other))
+    }
+
+    invariant library.shelves.sum(shelf => shelf.width) <= Int.max_value()
+    invariant margin == 0 or fits(with_margin(old library, margin))
+    invariant not fits(with_margin(old library, too_wide))
+
     middle = margin + (too_wide - margin) / 2
     set_all(edit library, middle)
     if spacing.can_fit(library.shelves, library.runs) { margin = middle } else { too_wide = middle }
@@ -23,5 +42,24 @@ pub fn settle(edit library: Library) -> NonNegative {
 }
 
 fn set_all(edit library: Library, margin: NonNegative) {
+  claim identical(library, with_margin(old library, margin))
+
   for edit shelf in library.shelves { shelf.margin = margin }
+}
+
+pub spec fn with_margin(library: Library, margin: NonNegative) -> Library {
+  Library { ..library, shelves: library.shelves.map(shelf => Shelf { ..shelf, margin }) }
+}
+
+// The narrowest and the widest margin that a plan may have.
+pub spec fn least(library: Library) -> Int {
+  if library.config.is_set(:margin_mm) { library.config.get(:margin_mm) } else { 0 }
+}
+
+pub spec fn most(library: Library) -> Int {
+  if library.config.is_set(:margin_mm) { library.config.get(:margin_mm) } else { 25 }
+}
+
+pub spec fn fits(library: Library) -> Bool {
+  packing.fits(library.shelves, library.runs, spacing.lengths(library.runs))
 }

@@ -7,7 +7,7 @@ import ./library {
   Holding, Library, NonNegative, Run, Shelf, is_consistent, is_in_order, is_layout,
   is_whole_collection, length_of_run, length_on_shelf, run_start,
 }
-import ./margins
+import ./margins { with_margin }
 import ./moves { Move }
 import ./packing
 import ./spacing
@@ -36,11 +36,24 @@ pub type Plan {
 
 pub fn Plan.new(take library: Library) -> Plan {
   proved require is_consistent(library)
-  claim if succeeds { identical(result.library, library) }
+  claim if succeeds {
+    identical(result.library, with_margin(old library, result.margin))
+  }
 
-  // A collection is refused only if there's no way at all to shelve it.
+  // The margin is as wide as it can be, and a collection is refused only if there's no way at all
+  // to shelve it.
+  claim if succeeds {
+    margins.least(old library) <= result.margin <= margins.most(old library)
+  }
+
+  claim if succeeds {
+    every wider in result.margin + 1..=margins.most(old library) {
+      cannot_be_shelved(with_margin(old library, wider))
+    }
+  }
+
   claim if fails {
-    every other: List<Holding> { not is_layout(library, other) }
+    cannot_be_shelved(with_margin(old library, margins.least(old library)))
   }
 
   claim never panics
@@ -49,14 +62,8 @@ pub fn Plan.new(take library: Library) -> Plan {
   margin = margins.settle(edit library)
   proof totals_agree(library, library.survey)
   proof survey_is_within_widths(library)
-  prove every other: List<Holding> {
-    if is_layout(library, other) {
-      packing.fits(library.shelves, library.runs, spacing.lengths(library.runs))
-    }
-  } by {
-    any_layout_fits(library, other)
-  }
-
+  proof if not margins.fits(library) { no_wider_margin(old library, margin) }
+  proof if margin < margins.most(old library) { no_wider_margin(old library, margin + 1) }
   spaces = spacing.allot(library.shelves, library.runs)
   holdings = layout.spread(library, spaces)
   proof totals_agree(library, holdings)
@@ -70,6 +77,10 @@ pub fn Plan.new(take library: Library) -> Plan {
 
   cartloads = carts.load(sequence, capacity)
   Plan { library, margin, spaces, layout: holdings, cartloads }
+}
+
+spec fn cannot_be_shelved(library: Library) -> Bool {
+  every holdings: List<Holding> { not is_layout(library, holdings) }
 }
 
 spec fn all_moves(cartloads: [Cartload]) -> [Move] {

@@ -70,3 +70,15 @@ proof fn any_layout_fits(library: Library, holdings: [Holding]) {
 
   packs_no_further(library.shelves, library.runs, holdings)
 }
+
+// If the collection doesn't fit with `margin`, it can't be shelved with a wider one.
+proof fn no_wider_margin(library: Library, margin: NonNegative) {
+  require not margins.fits(with_margin(library, margin))
+  claim every wider in margin..=margins.most(library) {
+    every holdings: List<Holding> { not is_layout(with_margin(library, wider), holdings) }
+  } by {
+    if is_layout(with_margin(library, wider), holdings) {
+      any_layout_fits(with_margin(library, margin), holdings)
+    }
+  }
+}
