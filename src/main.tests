@@ -143,6 +143,37 @@ test "every command uses the reduced margin, and only plan mentions it" with sce
   })
 }
 
+test "the worksheet ends with the closed shelves, unless nothing moves" with scenarios {
+  with_example(() => {
+    write_library("", "Law,250,100", "A,Law,300\nB,Law,200\nC,Law,500")
+    write_file(
+      "stacks/shelves.csv",
+      "shelf,width_mm,clearance_mm,closed\nA,900,300,\nB,900,300,yes\nC,900,300,\n"
+        + "D,900,300,yes\nE,900,300,yes\nF,900,300,yes\n",
+    )
+    introduction = expected_carts.cut_bytes("STRETCH").0.utf8_lossy()
+    expect run_command("carts stacks") == printed(
+      introduction + """
+        STRETCH 1 moves backward. Start at A and finish at B.
+        Take a shelf's first books, and put them after any on the new shelf.
+
+        Cartload 1: 200 mm
+               Take  From  To  Fill to  Books  Allowed
+        [ ]  200 mm  B     A    500 mm  Law    any
+        CHECKPOINT: A to B should hold 500 mm in all, give or take 50 mm. Measured: ______ Noted: ______
+
+        The shift isn't finished until these closed shelves are quite empty. Report any book that's left on one.
+        [ ] B
+        [ ] D to F
+
+        """
+    )
+
+    write_file("stacks/survey.csv", run_command("survey stacks").stdout)
+    expect run_command("carts stacks") == printed("No books need to move.\n")
+  })
+}
+
 test "check compares a measurement with the worksheet's checkpoint" with scenarios {
   with_example(() => {
     set_margin(0)

@@ -23,6 +23,7 @@ pub type Staff {
   is_told_to_load_strays: Bool = false,
   is_told_to_keep_order: Bool = false,
   is_told_to_make_up: Bool = false,
+  is_told_to_report: Bool = false,
   rows: List<Row> = [],          // The rows that have been read of this cartload.
   cart: List<(Int, Book)> = [],  // Each book's old shelf, in the order of loading.
   ahead: Int = 1,                // The step from a shelf toward the stretch's next books.
@@ -35,7 +36,9 @@ pub type Staff {
   brought: List<(Int, Book)> = [],  // The old shelf of each book in this row.
   pub readonly surprises: Int = 0,  // Rows that weren't as their "Take", "From" and "Books" said.
   pub readonly visits: List<Visit> = [],
-  pub readonly stopped_in: Int? = none,  // The first cartload in which they were told to stop.
+  pub readonly inspected: List<Int> = [],  // The shelves that they were told to see are empty.
+  pub readonly reported: List<Int> = [],   // Those of them that still had books.
+  pub readonly stopped_in: Int? = none,    // The first cartload in which they were told to stop.
 }
 
 // The books take their thicknesses in turn, but each holding ends with one that makes up its
@@ -97,6 +100,14 @@ fn Staff.follow_line(edit self, line: Str) {
     @limit = number(limit.trim_suffix(" mm."))
   } else if words is ["CHECKPOINT:", first, "to", last, "should", "hold", expected, ..] {
     @check(@shelf_named(first), @shelf_named(last), number(expected), number(words[13]))
+  } else if line.ends_with("are quite empty. Report any book that's left on one.") {
+    @is_told_to_report = true
+  } else if @is_told_to_report {
+    match words {
+      ["[", "]", only] => @inspect(@shelf_named(only), @shelf_named(only))
+      ["[", "]", first, "to", last] => @inspect(@shelf_named(first), @shelf_named(last))
+      else => panic("not a range of shelves")
+    }
   } else if words is ["[", "]", length, "mm", from, to, fill_to, "mm", ..] {
     allowed_at = if words[9] == "to" { 11 } else { 9 }
     (first, last) = @runs_named(words[allowed_at..])
@@ -207,6 +218,13 @@ fn Staff.check(edit self, first: Int, last: Int, expected: Int, tolerance: Int) 
   is_passed = (measured - expected).abs() + noted <= tolerance
   @visits.push(Visit { cartload: @cartload, measured, noted, is_passed, loads })
   if not is_passed { @stop() }
+}
+
+fn Staff.inspect(edit self, first: Int, last: Int) {
+  for shelf in first..=last {
+    @inspected.push(shelf)
+    if not @shelves[shelf].is_empty() { @reported.push(shelf) }
+  }
 }
 
 fn Staff.stop(edit self) { @stopped_in = @stopped_in else @cartload }

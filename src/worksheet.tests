@@ -119,6 +119,19 @@ test "with no settings, whole volumes don't stop the shift of a run that doesn't
   expect workers.stopped_in is none
 }
 
+test "books that the survey missed on a closed shelf are reported" {
+  stacks = input.parse(input.Sheets {
+    shelves: "shelf,width_mm,clearance_mm,closed\nA,900,300,\nB,900,300,yes",
+    runs: "run,height_mm,growth_mm\nLaw,250,100",
+    survey: "shelf,run,length_mm\nA,Law,300\nB,Law,200",
+  })
+
+  workers = shift(stacks, [300, 240])
+  expect workers.loads() == [500, 40] and workers.stopped_in is none
+  expect workers.reported == [1]
+  expect shift(stacks, [300, 200]).reported.is_empty()
+}
+
 const tolerance = 6
 
 // Returns a plan of several stretches, with moves that are both shorter and longer than the
