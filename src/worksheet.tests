@@ -161,6 +161,26 @@ test "however wrong the survey is, books stay in order, and go only where they f
   expect workers.shelves.flat_map(books => books) == collection
 }
 
+test "however wrong the survey is, no book is left on a closed shelf unreported" (seed: u64) {
+  plan = random_plan(seed, 0) else return
+  if plan.cartloads.is_empty() { return }  // There's no shift, and so no list.
+  var workers = Staff(plan.library, staff.mismeasured(plan.library, seed, each(1, 20), 30))
+  worksheet = write(plan)
+  workers.follow(worksheet)
+
+  var closed = List<Int>()
+  for at, shelf in plan.library.shelves {
+    if shelf.is_closed { closed.push(at) }
+  }
+
+  expect workers.reported == closed.filter(at => not workers.shelves[at].is_empty())
+
+  // Each is listed once, in order, and neighbors share a line.
+  expect workers.inspected == closed
+  list = worksheet.cut_text("closed shelves").1 else ""
+  expect list.count("[ ]") == closed.count(at => not closed.has(at - 1))
+}
+
 test "if the survey is right, the worksheet passes every checkpoint and ends as planned" (
   seed: u64,
 ) {
