@@ -1,7 +1,7 @@
 # Notes
 
 ## Open questions
-- **Must a closed shelf end up quite empty?** The plan empties it. But if it held 40 mm more than was surveyed, staff leave those books on it and the checkpoint passes, and the worksheet doesn't say that it's closed. The alternative is to mark such shelves, and stop for any book that's left on one.
+- **Should the closed shelves be listed even if nothing moves?** The owner asked for only "No books need to move." then, and that's what's printed. But a book that the survey missed on a closed shelf then goes unreported, as it can after a new plan that finds nothing left to move. It's the one gap in rule 9.
 - **Should `check` project a difference that's within the tolerance?** Here it does, as an early warning. But 10 mm from going to a whole volume, at the first of a thousand cartloads, is then projected as several meters. The alternative is to project only once the shift is drifting.
 
 ## Rules that must always hold
@@ -13,6 +13,7 @@
 6. No cartload is more than the cart holds.
 7. A shift that follows the plan passes every checkpoint, even in whole volumes if the margin and the tolerance allow for them, and one that has drifted past the tolerance fails the next, if it hasn't been stopped sooner. It has drifted if a shelf that the stretch has filled or passed is out by more than the tolerance, or if all the shelves that it has reached are, taken together. Less than one volume may go uncounted.
 8. If no margin is set, a collection that fits at all gets a plan, with as much of 25 mm as it can have. A margin that's set is used as given.
+9. Staff who follow a worksheet's cartloads to its end never leave a book on a closed shelf unreported.
 
 ## Other rules
 - There's one margin for all the shelves, so one tight run reduces it everywhere. If no margin is set and the collection doesn't fit at all, the refusal says how much is left over with none.
@@ -29,7 +30,8 @@
 - A cartload belongs to one stretch, and a move is divided only if it's more than a whole cart.
 - A row allows its own runs and their neighbors, as far as the nearest run on each side that's too tall for its shelf.
 - A stretch also has checkpoints after its cartloads 1, 2, 4, 8 and so on, until the regular ones begin, and after its last. `check` takes any cartload.
-- Differences that staff note are added up without their signs, and start again with each stretch. One within the tolerance is left as it is, even if that leaves a few books on a closed or low shelf where they already stood.
+- Differences that staff note are added up without their signs, and start again with each stretch. One within the tolerance is left as it is, even if that leaves a few books on a low shelf where they already stood. Any on a closed shelf are reported at the end.
+- The worksheet lists every closed shelf, even one that was surveyed as empty or that no stretch reaches. They're in shelf order, and neighbors share a line.
 - A shift stops, however small the error, if tall books that bar the way have nowhere to go. A margin leaves room for what's left over of a run.
 - A survey is refused if it's out of the runs' order, lists a run twice on one shelf, leaves a run out, or has more on a shelf than its width. Books on the floor can be listed on a closed shelf, at their place in the order.
 - Books that are now on a shelf too low for their run are accepted, and are moved off it.

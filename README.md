@@ -25,7 +25,7 @@ Build it with `stet release -o out/shelfshift`, and try it on the library in exa
     out/shelfshift survey example                           # the final shelves, as CSV
     out/shelfshift survey example --after 2                 # the shelves after cartload 2
 
-No survey is exact, so staff fill each shelf to a length, always with the next book in order, and with only the runs that its row allows. They go to the nearest whole volume, and make up for it on the next shelf. If a shelf is out by a volume or more, they note the difference.
+No survey is exact, so staff fill each shelf to a length, always with the next book in order, and with only the runs that its row allows. They go to the nearest whole volume, and make up for it on the next shelf. If a shelf is out by a volume or more, they note the difference. The worksheet ends with a list of any closed shelves, so that staff report a book that's left on one. If nothing moves, it says only that.
 
 Whole volumes need a little slack, so 25 mm is left free on every shelf. If the collection doesn't fit with that, the margin is the most with which it does, down to 0, and `plan` says so. A `margin_mm` that you set is never reduced. If your volumes are thicker than 25 mm, set it to the thickest, and `tolerance_mm` to at least one and a half times that. With no margin, a run that doesn't grow is planned to fill its shelves to the last millimeter, which real books won't do.
 
@@ -71,7 +71,7 @@ Proved, however wrong the survey's lengths are:
 - If the differences on a stretch's other shelves are all noted and `check` passes, then each of them is within the tolerance, and so is their total with the checkpoint's shelves. That the worksheet leads staff to note them is only tested, and what's less than a volume isn't noted, so it can come on top.
 
 Only tested:
-- The worksheet's instructions. A model of the staff follows the printed worksheet, cart by cart, in stacks that differ from the survey. Books stay in order and go only where they fit, and a shift that has drifted is stopped by its next checkpoint. If the survey is right, a shift is never stopped, given the slack for whole volumes that's described above.
+- The worksheet's instructions. A model of the staff follows the printed worksheet, cart by cart, in stacks that differ from the survey. Books stay in order and go only where they fit, and a shift that has drifted is stopped by its next checkpoint. A book that's left on a closed shelf is reported. If the survey is right, a shift is never stopped, given the slack for whole volumes that's described above.
 - When checkpoints are due, and the drift that `check` projects.
 - That a run is spread evenly over its share, and that slivers are avoided.
 - That the library is read as the files give it, and that what's printed matches the plan. A script replays the printed worksheet, with its checkpoints, for 300,000 shelves.

@@ -59,7 +59,22 @@ pub fn write(plan: Plan) -> Text {
     }
   }
 
-  text
+  text + closed_shelves(shelves)
+}
+
+// A checkpoint lets a few books stay behind, and the survey may have missed some on any shelf.
+fn closed_shelves(shelves: [Shelf]) -> Text {
+  var list = ""
+  for group in shelves.chunks_by(shelf => shelf.is_closed) {
+    if not group[0].is_closed { continue }
+    first = group[0].name
+    last = group[group.size - 1].name
+    list.add(if group.size == 1 { "[ ] {first}\n" } else { "[ ] {first} to {last}\n" })
+  }
+
+  if list.is_empty() { return "" }
+  "\nThe shift isn't finished until these closed shelves are quite empty. "
+    + "Report any book that's left on one.\n{list}"
 }
 
 fn heading(stretch: Stretch, shelves: [Shelf]) -> Text {

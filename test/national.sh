@@ -3,8 +3,9 @@
 set -eu
 
 # Every seventh shelf is tall, and every tenth run needs those. Subjects are jammed or half empty.
+# A few shelves are closed, alone or in pairs.
 awk 'BEGIN {
-  print "shelf,width_mm,clearance_mm" > "shelves.csv"
+  print "shelf,width_mm,clearance_mm,closed" > "shelves.csv"
   print "run,height_mm,growth_mm" > "runs.csv"
   print "shelf,run,length_mm" > "survey.csv"
   for (shelf = 0; shelf < 300000; shelf++) {
@@ -12,7 +13,8 @@ awk 'BEGIN {
     height = run % 10 == 3 ? 420 : 250
     clearance = shelf % 7 == 6 ? 450 : 300
     if (shelf % 20 == 0) print "R" run "," height "," run * 7919 % 1000 > "runs.csv"
-    print "S" shelf ",900," clearance > "shelves.csv"
+    closed = shelf % 700 ~ /^(1|2|351)$/ ? "yes" : ""
+    print "S" shelf ",900," clearance "," closed > "shelves.csv"
     if (height <= clearance) print "S" shelf ",R" run "," (run % 800 < 400 ? 900 : 450) > "survey.csv"
   }
 }'
@@ -31,6 +33,7 @@ awk '
   }
   FNR == 1 { next }
   FILENAME == "shelves.csv" { width[$1] = $2; clearance[$1] = $3; order[$1] = FNR; shelf_at[FNR] = $1 }
+  FILENAME == "shelves.csv" && $4 == "yes" { unlisted[$1] = 1 }
   FILENAME == "runs.csv" { place[$1] = ++runs; height[runs] = $2; if ($2 > tallest) tallest = $2 }
   FILENAME == "survey.csv" { load[$1] += $3; books[$2] += $3 }
   /^STRETCH / {
@@ -52,11 +55,19 @@ awk '
     print cartload, held > "checkpoints.txt"
     unchecked = 0
   }
+  /^The shift isn.t finished/ { is_closing = 1 }
+  /^\[ \]/ && is_closing {
+    for (at = order[$3]; at <= order[$NF]; at++) {
+      if (!(shelf_at[at] in unlisted) || load[shelf_at[at]]) wrong("not a closed, empty shelf")
+      delete unlisted[shelf_at[at]]
+    }
+    next
+  }
   /^\[ \]/ {
     cart += $3; load[$5] -= $3; load[$6] += $3; from = order[$5]; to = order[$6]
     if (cart > 2400) wrong("the cart is overloaded")
     if (load[$5] < 0) wrong("the books are not there")
-    if (load[$6] > width[$6]) wrong("there is no room")
+    if (load[$6] > width[$6] - 25) wrong("there is no room, with the margin")
     if (load[$6] != $7) wrong("the shelf holds " load[$6])
     split($0, cells, /  +/)
     for (column = 6; column <= 7; column++) {  # Books, and then Allowed.
@@ -72,6 +83,7 @@ awk '
   END {
     if (failed) exit 1
     if (unchecked) wrong("the shift ended without a checkpoint")
+    for (shelf in unlisted) wrong(shelf " is closed, and is not listed")
     for (shelf in load) if (load[shelf] != 0) wrong(shelf " does not end as planned")
     for (run in books) if (books[run] != 0) wrong(run " is not all accounted for")
   }
