@@ -201,6 +201,39 @@ test "check compares a measurement with the worksheet's checkpoint" with scenari
   })
 }
 
+test "check forecasts only from a measurement that's beyond the tolerance" with scenarios {
+  with_example(() => {
+    write_library(
+      "A,900,300\nB,900,300\nC,900,300\nD,900,300",
+      "Law,250,100",
+      "A,Law,800\nB,Law,800\nC,Law,800",
+    )
+    write_file("stacks/settings.csv", "setting,value\ncart_mm,600\n")
+    expectation = "C to D should hold 800 mm in all, give or take 50 mm."
+    expect run_command("check stacks --after 1 --measured 850")
+      == printed("{expectation}\nOn course: 50 mm over the plan.\n")
+
+    beyond = """
+      {expectation}
+      Drifting: 51 mm under the plan.
+      At this rate the stretch will end about 153 mm under.
+      Stop, measure the shelves ahead again, and make a new plan.
+
+      """
+    expect run_command("check stacks --after 1 --measured 749")
+      == CommandResult { exit_code: 1, stdout: beyond }
+
+    with_notes = """
+      {expectation}
+      Drifting: 10 mm over the plan, with 45 mm noted on other shelves.
+      Stop, measure those and the shelves ahead again, and make a new plan.
+
+      """
+    expect run_command("check stacks --after 1 --measured 810 --noted 45")
+      == CommandResult { exit_code: 1, stdout: with_notes }
+  })
+}
+
 test "what staff noted on other shelves counts toward the tolerance" with scenarios {
   with_example(() => {
     set_margin(0)
