@@ -108,6 +108,11 @@ pub fn Reading.new(
       and result.is_drifting == result.checkpoint.is_drifting(measured, noted)
   }
 
+  // A forecast never contradicts "On course", and never rests on what was noted.
+  claim if succeeds and result.projected is not none {
+    result.is_drifting and result.checkpoint.is_drifting(measured, 0)
+  }
+
   loads = plan.loads_after(cartload_number)
   cartload = plan.cartloads[cartload_number - 1]
   proof after_cartload(plan, cartload_number - 1)
