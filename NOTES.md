@@ -2,7 +2,6 @@
 
 ## Open questions
 - **Should the closed shelves be listed even if nothing moves?** The owner asked for only "No books need to move." then, and that's what's printed. But a book that the survey missed on a closed shelf then goes unreported, as it can after a new plan that finds nothing left to move. It's the one gap in rule 9.
-- **Should `check` project a difference that's within the tolerance?** Here it does, as an early warning. But 10 mm from going to a whole volume, at the first of a thousand cartloads, is then projected as several meters. The alternative is to project only once the shift is drifting.
 
 ## Rules that must always hold
 1. The books stay in shelf order, at the end and after every cartload, even where the survey is wrong.

@@ -29,7 +29,7 @@ No survey is exact, so staff fill each shelf to a length, always with the next b
 
 Whole volumes need a little slack, so 25 mm is left free on every shelf. If the collection doesn't fit with that, the margin is the most with which it does, down to 0, and `plan` says so. A `margin_mm` that you set is never reduced. If your volumes are thicker than 25 mm, set it to the thickest, and `tolerance_mm` to at least one and a half times that. With no margin, a run that doesn't grow is planned to fill its shelves to the last millimeter, which real books won't do.
 
-A checkpoint names some shelves. Measure all the books on them, and compare the total with the worksheet, or give it to `check`, which also says where the drift is heading. The differences noted for the stretch's other shelves count toward the tolerance, so give their total as `--noted`. To plan again partway through, copy the folder, save the output of `survey --after` as the copy's survey.csv, and correct it for the checkpoint's shelves, those that were noted and those still to be moved.
+A checkpoint names some shelves. Measure all the books on them, and compare the total with the worksheet, or give it to `check`. The differences noted for the stretch's other shelves count toward the tolerance, so give their total as `--noted`. If the measurement itself is out by more than the tolerance, `check` also says where the drift is heading. To plan again partway through, copy the folder, save the output of `survey --after` as the copy's survey.csv, and correct it for the checkpoint's shelves, those that were noted and those still to be moved.
 
 The exit code is 1 if `check` finds drift, 2 for bad input, 3 if output was lost, and 4 if the collection doesn't fit. A million shelves take about 4 seconds and 400 MB. That can rise to a minute or more if tall and low shelves hem in every run, and growth or fullness rises steadily from one end of the stacks to the other.
 
@@ -69,6 +69,7 @@ Proved, of every plan:
 Proved, however wrong the survey's lengths are:
 - The runs that are allowed on a shelf all clear it. That each row of the worksheet lists them for its own shelf is only tested.
 - If the differences on a stretch's other shelves are all noted and `check` passes, then each of them is within the tolerance, and so is their total with the checkpoint's shelves. That the worksheet leads staff to note them is only tested, and what's less than a volume isn't noted, so it can come on top.
+- `check` makes a forecast only if the shift is drifting by the measurement alone. That it then prints one, unless the checkpoint has reached the stretch's last shelf, is only tested.
 
 Only tested:
 - The worksheet's instructions. A model of the staff follows the printed worksheet, cart by cart, in stacks that differ from the survey. Books stay in order and go only where they fit, and a shift that has drifted is stopped by its next checkpoint. A book that's left on a closed shelf is reported. If the survey is right, a shift is never stopped, given the slack for whole volumes that's described above.

@@ -88,7 +88,8 @@ pub data Reading {
   is_drifting: Bool,
   drift: Int,
   noted: Int,
-  projected: i128?,  // The drift at the end of the stretch, unless that's been reached.
+  // The drift at the stretch's end, if that's still ahead and `drift` is too much.
+  projected: i128?,
 }
 
 pub fn Reading.new(
@@ -125,7 +126,10 @@ pub fn Reading.new(
   reached = if stretch.is_forward() { checkpoint.first_shelf } else { checkpoint.last_shelf }
   seen = books_between(loads, stretch.starting_shelf(), reached)
   whole = books_between(loads, stretch.starting_shelf(), stretch.finishing_shelf())
-  projected: i128? = if seen == whole { none } else { i128(drift) * whole / seen }
+
+  // A difference within the tolerance may be just a part of one book, which doesn't build up.
+  is_out = drift.abs() > checkpoint.tolerance
+  projected: i128? = if seen == whole or not is_out { none } else { i128(drift) * whole / seen }
   Reading {
     checkpoint,
     is_drifting: checkpoint.is_drifting(measured, noted),

@@ -111,7 +111,7 @@ pub fn verdict(reading: Reading, shelves: [Shelf]) -> Text {
   }
 
   var text = "{expectation(reading.checkpoint, shelves)}\n{state}: {difference}{elsewhere}.\n"
-  if reading.drift != 0 and reading.projected is some(projected) {
+  if reading.projected is some(projected) {
     text.add(
       "At this rate the stretch will end about {"{max(projected, -projected)}".with_commas()} mm {side}.\n"
     )
