@@ -59,7 +59,8 @@ pub fn write(plan: Plan) -> Text {
     }
   }
 
-  text + closed_shelves(shelves)
+  text.add(closed_shelves(shelves))
+  text
 }
 
 // A checkpoint lets a few books stay behind, and the survey may have missed some on any shelf.
