@@ -1,8 +1,7 @@
 // Chooses the margin, which is the same on every shelf.
-import ./library { Holding, Library, NonNegative, Shelf, is_consistent, is_layout }
+import ./library { Library, NonNegative, Shelf }
 import ./packing
 import ./spacing
-import ./track { shelving }
 
 // Gives the shelves their margin, and returns it. One that isn't set is reduced as far as the
 // collection needs, which is to 0 if it doesn't fit at all.
