@@ -1,18 +1,31 @@
 # Notes
 
 ## Open questions
-- **Should the closed shelves be listed even if nothing moves?** The owner asked for only "No books need to move." then, and that's what's printed. But a book that the survey missed on a closed shelf then goes unreported, as it can after a new plan that finds nothing left to move. It's the one gap in rule 9.
+- **Does an area get the room beside books that are too tall for a shelf that it shares with a kept run?** That room isn't their run's own, since the shelf doesn't clear it, but it's between the kept runs. The area gets it, so that all the shelving is someone's.
 
 ## Rules that must always hold
 1. The books stay in shelf order, at the end and after every cartload, even where the survey is wrong.
 2. Every millimeter of books is accounted for: none is lost, and none is counted twice.
 3. No move puts books where there isn't yet room.
 4. Tall volumes only go on shelves that clear them, even where the survey is wrong and staff go by "Fill to".
-5. Faster-growing runs get proportionally more of the spare space, wherever the shelves allow.
+5. Within each area, faster-growing runs get proportionally more of the spare space, wherever the shelves allow.
 6. No cartload is more than the cart holds.
 7. A shift that follows the plan passes every checkpoint, even in whole volumes if the margin and the tolerance allow for them, and one that has drifted past the tolerance fails the next, if it hasn't been stopped sooner. It has drifted if a shelf that the stretch has filled or passed is out by more than the tolerance, or if all the shelves that it has reached are, taken together. Less than one volume may go uncounted.
-8. If no margin is set, a collection that fits at all gets a plan, with as much of 25 mm as it can have. A margin that's set is used as given.
-9. Staff who follow a worksheet's cartloads to its end never leave a book on a closed shelf unreported.
+8. If no margin is set, a collection that fits at all around its marked runs gets a plan, with as much of 25 mm as it can have. A margin that's set is used as given. Only a shelf with kept books may stay filled into its margin, and it then gets no books.
+9. Staff who follow a worksheet to its end never leave a book on a closed shelf unreported, even if nothing moves.
+10. No cartload takes a book of a kept run, which ends with the same length on each shelf.
+11. With `enough_years` set, every unmarked run ends with at least the room that it needs.
+12. With no run marked and no `enough_years`, the whole library is one area, and `plan` has no `Kept` column.
+
+## Kept runs
+- A run is kept if it's marked in the `keep` column, or if `enough_years` finds that it needn't move. Marking one that has books on a closed shelf, or on one too low for it, is bad input.
+- A run's *own room* is the free usable length on the shelves that clear it, from its first to its last. On a shared shelf it's divided in proportion to the books, in their order, with each dividing point rounded down. A kept run keeps its own room.
+- Neighboring runs that aren't kept form an *area*, which has all the shelving between the kept runs on either side. Of a shelf shared with a kept run, it has its own books' length and their own room. Each area is shared out and spread by itself.
+- The *full shift* keeps only the marked runs. It decides the margin, and whether the collection is refused. A refusal names a run in the first area that doesn't fit.
+- An unmarked run *needs* room of its growth times `enough_years`, or times the whole years that the full shift would give it, if that's fewer.
+- With `enough_years`, an unmarked run starts as kept, unless its own room is less than its need, or it has books on a shelf that's closed or too low. Then, while some area doesn't fit or leaves a run below its need, the first such area takes in one unmarked neighbor: the one with more own room beyond its need, or the earlier on a tie. Areas that meet become one.
+- The line about shelving that's too low counts only what's in areas.
+- A kept run may be slid along a shelf that it shares.
 
 ## Other rules
 - There's one margin for all the shelves, so one tight run reduces it everywhere. If no margin is set and the collection doesn't fit at all, the refusal says how much is left over with none.
@@ -27,10 +40,10 @@
 - No book is moved twice, and one that stays on its shelf is just slid along.
 - Backward stretches come first, from the first shelf on, and then forward ones, from the last shelf back.
 - A cartload belongs to one stretch, and a move is divided only if it's more than a whole cart.
-- A row allows its own runs and their neighbors, as far as the nearest run on each side that's too tall for its shelf.
+- A row allows its own runs and their neighbors, as far as the nearest run on each side that's kept, or too tall for its shelf.
 - A stretch also has checkpoints after its cartloads 1, 2, 4, 8 and so on, until the regular ones begin, and after its last. `check` takes any cartload.
 - Differences that staff note are added up without their signs, and start again with each stretch. One within the tolerance is left as it is, even if that leaves a few books on a low shelf where they already stood. Any on a closed shelf are reported at the end.
-- The worksheet lists every closed shelf, even one that was surveyed as empty or that no stretch reaches. They're in shelf order, and neighbors share a line.
+- The worksheet lists every closed shelf, even one that was surveyed as empty or that no stretch reaches, and even after "No books need to move." They're in shelf order, and neighbors share a line.
 - A shift stops, however small the error, if tall books that bar the way have nowhere to go. A margin leaves room for what's left over of a run.
 - A survey is refused if it's out of the runs' order, lists a run twice on one shelf, leaves a run out, or has more on a shelf than its width. Books on the floor can be listed on a closed shelf, at their place in the order.
 - Books that are now on a shelf too low for their run are accepted, and are moved off it.
