@@ -25,7 +25,7 @@ Build it with `stet release -o out/shelfshift`, and try it on the library in exa
     out/shelfshift survey example                           # the final shelves, as CSV
     out/shelfshift survey example --after 2                 # the shelves after cartload 2
 
-No survey is exact, so staff fill each shelf to a length, always with the next book in order, and with only the runs that its row allows. They go to the nearest whole volume, and make up for it on the next shelf. If a shelf is out by a volume or more, they note the difference. The worksheet ends with a list of any closed shelves, so that staff report a book that's left on one. If nothing moves, it says only that.
+No survey is exact, so staff fill each shelf to a length, always with the next book in order, and with only the runs that its row allows. They go to the nearest whole volume, and make up for it on the next shelf. If a shelf is out by a volume or more, they note the difference. The worksheet ends with a list of any closed shelves, so that staff report a book that's left on one, even if nothing moves.
 
 Whole volumes need a little slack, so 25 mm is left free on every shelf. If the collection doesn't fit with that, the margin is the most with which it does, down to 0, and `plan` says so. A `margin_mm` that you set is never reduced. If your volumes are thicker than 25 mm, set it to the thickest, and `tolerance_mm` to at least one and a half times that. With no margin, a run that doesn't grow is planned to fill its shelves to the last millimeter, which real books won't do.
 

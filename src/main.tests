@@ -7,6 +7,9 @@ const survey: [u8] = embed "../example/survey.csv"
 const expected_plan: [u8] = embed "../test/plan.out"
 const expected_carts: [u8] = embed "../test/carts.out"
 
+const closing = "The shift isn't finished until these closed shelves are quite empty. "
+  + "Report any book that's left on one.\n"
+
 fn with_example(scene: fn()) {
   files = [
     ("stacks/shelves.csv", shelves),
@@ -143,7 +146,7 @@ test "every command uses the reduced margin, and only plan mentions it" with sce
   })
 }
 
-test "the worksheet ends with the closed shelves, unless nothing moves" with scenarios {
+test "the worksheet ends with the closed shelves, even if nothing moves" with scenarios {
   with_example(() => {
     write_library("", "Law,250,100", "A,Law,300\nB,Law,200\nC,Law,500")
     write_file(
@@ -170,7 +173,9 @@ test "the worksheet ends with the closed shelves, unless nothing moves" with sce
     )
 
     write_file("stacks/survey.csv", run_command("survey stacks").stdout)
-    expect run_command("carts stacks") == printed("No books need to move.\n")
+    expect run_command("plan stacks").stdout.ends_with("\n\nNo books need to move.\n")
+    expect run_command("carts stacks")
+      == printed("No books need to move.\n\n{closing}[ ] B\n[ ] D to F\n")
   })
 }
 

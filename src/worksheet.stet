@@ -37,8 +37,8 @@ fn introduction(tolerance: Int) -> Text {
 }
 
 pub fn write(plan: Plan) -> Text {
-  if plan.cartloads.is_empty() { return report.nothing_to_move }
   shelves = plan.library.shelves
+  if plan.cartloads.is_empty() { return report.nothing_to_move + closed_shelves(shelves) }
   names = RunNames(plan.library.runs)
   config = plan.library.config
   tolerance = config.get(:tolerance_mm)

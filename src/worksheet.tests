@@ -163,7 +163,6 @@ test "however wrong the survey is, books stay in order, and go only where they f
 
 test "however wrong the survey is, no book is left on a closed shelf unreported" (seed: u64) {
   plan = random_plan(seed, 0) else return
-  if plan.cartloads.is_empty() { return }  // There's no shift, and so no list.
   var workers = Staff(plan.library, staff.mismeasured(plan.library, seed, each(1, 20), 30))
   worksheet = write(plan)
   workers.follow(worksheet)
