@@ -1,5 +1,5 @@
 // Decides what each shelf holds when the shift is over.
-import ./library { Holding, Library, Shelf, is_in_order, is_layout, length_of_run, length_on_shelf }
+import ./library { Holding, Run, Shelf, is_in_order, is_layout, length_of_run, length_on_shelf }
 import ./packing { fill_end, fits, pack_end }
 import ./track { shelving }
 
@@ -7,38 +7,36 @@ import ./track { shelving }
 const sliver = 25
 
 // Spreads each run evenly over its space, so that there's room on all of its shelves.
-pub fn spread(library: Library, spaces: [Int]) -> List<Holding> {
-  require spaces.size == library.runs.size
-  require every run in 0..spaces.size { spaces[run] >= library.runs[run].length }
-  proved require fits(library.shelves, library.runs, spaces)
-    and shelving(library.shelves) <= Int.max_value()
-  proved require library.survey.sum(holding => holding.length) <= Int.max_value()
-  claim is_layout(library, result)
-  claim every holding in result { is_in_its_space(library, spaces, holding) }
+pub fn spread(shelves: [Shelf], runs: [Run], survey: [Holding], spaces: [Int]) -> List<Holding> {
+  require spaces.size == runs.size
+  require every run in 0..spaces.size { spaces[run] >= runs[run].length }
+  proved require fits(shelves, runs, spaces) and shelving(shelves) <= Int.max_value()
+  proved require survey.sum(holding => holding.length) <= Int.max_value()
+  claim is_layout(shelves, runs, result)
+  claim every holding in result { is_in_its_space(shelves, runs, spaces, holding) }
   claim never panics
   claim terminates
 
-  shelves = library.shelves
-  breaks = surveyed_breaks(library.survey)
+  breaks = surveyed_breaks(survey)
   var holdings = List<Holding>(), shelf = 0, position = 0
   var allotted = 0  // How much of this shelf has been given out, as books or as room.
-  for index, run in library.runs {
+  for index, run in runs {
     invariant is_on_shelf(shelves, shelf, allotted)
       and 0 <= position <= shelving(shelves[..shelf]) + allotted
     invariant shelving(shelves[..shelf]) + allotted
-      == pack_end(shelves, library.runs[..index], spaces[..index], 0)
+      == pack_end(shelves, runs[..index], spaces[..index], 0)
 
-    proof packing.around(shelves, library.runs, spaces, index, 0)
-    spec start = pack_end(shelves, library.runs[..index], spaces[..index], 0)
-    spec end = pack_end(shelves, library.runs[..index + 1], spaces[..index + 1], 0)
+    proof packing.around(shelves, runs, spaces, index, 0)
+    spec start = pack_end(shelves, runs[..index], spaces[..index], 0)
+    spec end = pack_end(shelves, runs[..index + 1], spaces[..index + 1], 0)
     var books: Int = run.length, space = spaces[index]
     while space > 0 {
       invariant 0 <= books <= space
-      invariant is_filled_up_to(library, holdings, shelf, allotted)
-      invariant every other in 0..library.runs.size {
+      invariant is_filled_up_to(shelves, runs, holdings, shelf, allotted)
+      invariant every other in 0..runs.size {
         length_of_run(holdings, other)
           == if other < index {
-            library.runs[other].length
+            runs[other].length
           } else if other == index {
             run.length - books
           } else {
@@ -50,7 +48,7 @@ pub fn spread(library: Library, spaces: [Int]) -> List<Holding> {
         and 0 <= position <= shelving(shelves[..shelf]) + allotted
       invariant fill_end(shelves, run.height, space, shelving(shelves[..shelf]) + allotted) == end
       invariant shelving(shelves[..shelf]) + allotted >= start
-      invariant every holding in holdings { is_in_its_space(library, spaces, holding) }
+      invariant every holding in holdings { is_in_its_space(shelves, runs, spaces, holding) }
       decreases (shelves.size - shelf, space)
 
       prove shelf < shelves.size
@@ -75,8 +73,12 @@ pub fn spread(library: Library, spaces: [Int]) -> List<Holding> {
 }
 
 // The holding fits in the part of its shelf that's its run's, so it takes no other run's room.
-pub spec fn is_in_its_space(library: Library, spaces: [Int], holding: Holding) -> Bool {
-  Library { shelves, runs, .. } = library
+pub spec fn is_in_its_space(
+  shelves: [Shelf],
+  runs: [Run],
+  spaces: [Int],
+  holding: Holding,
+) -> Bool {
   Holding { shelf, run, length } = holding
   if shelf >= shelves.size or run >= runs.size or spaces.size != runs.size { return false }
   start = max(shelving(shelves[..shelf]), pack_end(shelves, runs[..run], spaces[..run], 0))
@@ -91,23 +93,26 @@ spec fn is_on_shelf(shelves: [Shelf], shelf: Int, allotted: Int) -> Bool {
   0 <= shelf <= shelves.size and 0 <= allotted <= (shelves.get(shelf)?.usable() else 0)
 }
 
-spec fn is_cleared(library: Library, holding: Holding) -> Bool {
-  holding.shelf < library.shelves.size
-    and holding.run < library.runs.size
-    and library.runs[holding.run].height <= library.shelves[holding.shelf].clearance
+spec fn is_cleared(shelves: [Shelf], runs: [Run], holding: Holding) -> Bool {
+  holding.shelf < shelves.size
+    and holding.run < runs.size
+    and runs[holding.run].height <= shelves[holding.shelf].clearance
 }
 
 // The holdings are sound so far, and reach no further than `allotted` along the shelf `current`.
 spec fn is_filled_up_to(
-  library: Library,
+  shelves: [Shelf],
+  runs: [Run],
   holdings: [Holding],
   current: Int,
   allotted: Int,
 ) -> Bool {
   is_in_order(holdings)
-    and every holding in holdings { holding.shelf <= current and is_cleared(library, holding) }
-    and every shelf in 0..library.shelves.size {
-      length_on_shelf(holdings, shelf) <= library.shelves[shelf].usable()
+    and every holding in holdings {
+      holding.shelf <= current and is_cleared(shelves, runs, holding)
+    }
+    and every shelf in 0..shelves.size {
+      length_on_shelf(holdings, shelf) <= shelves[shelf].usable()
         and (shelf != current or length_on_shelf(holdings, shelf) <= allotted)
         and (shelf <= current or length_on_shelf(holdings, shelf) == 0)
     }

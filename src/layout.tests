@@ -1,10 +1,9 @@
-import ./library { Run }
 import ./samples { run_of, shelves_of }
 
 // Returns the shelf, the run and the length of each holding.
 fn spread_over(sizes: [(Int, Int)], runs: [Run], spaces: [Int]) -> List<(Int, Int, Int)> {
-  stacks = Library { shelves: shelves_of(sizes), runs: copy runs, survey: [] }
-  spread(stacks, spaces).map(holding => (Int(holding.shelf), Int(holding.run), Int(holding.length)))
+  spread(shelves_of(sizes), runs, [], spaces)
+    .map(holding => (Int(holding.shelf), Int(holding.run), Int(holding.length)))
 }
 
 test "each of a run's shelves is equally full" {
@@ -30,11 +29,7 @@ test "shelves that are within a sliver of even are left as they are" {
     Holding { shelf: 0, run: 0, length: first },
     Holding { shelf: 1, run: 0, length: 1000 - first },
   ]
-  stacks = Library {
-    shelves: shelves_of([(900, 1), (900, 1)]),
-    runs: [run_of(1000, 1)],
-    survey: copy survey[..],
-  }
-
-  expect spread(stacks, [1800])[0].length == if first is 476 | 524 { first } else { 500 }
+  shelves = shelves_of([(900, 1), (900, 1)])
+  expect spread(shelves, [run_of(1000, 1)], survey, [1800])[0].length
+    == if first is 476 | 524 { first } else { 500 }
 }

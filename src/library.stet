@@ -52,33 +52,27 @@ pub spec fn is_in_order(holdings: [Holding]) -> Bool {
   }
 }
 
-// The holdings have all of the collection and nothing else, in order.
-pub spec fn is_whole_collection(library: Library, holdings: [Holding]) -> Bool {
+// The holdings have all of the runs and nothing else, in order.
+pub spec fn is_whole_collection(shelves: [Shelf], runs: [Run], holdings: [Holding]) -> Bool {
   is_in_order(holdings)
-    and every holding in holdings {
-      holding.shelf < library.shelves.size and holding.run < library.runs.size
-    }
-    and every run in 0..library.runs.size {
-      length_of_run(holdings, run) == library.runs[run].length
-    }
+    and every holding in holdings { holding.shelf < shelves.size and holding.run < runs.size }
+    and every run in 0..runs.size { length_of_run(holdings, run) == runs[run].length }
 }
 
 // The survey agrees with the runs and the shelves, and no total of lengths can overflow.
 pub spec fn is_consistent(library: Library) -> Bool {
-  is_whole_collection(library, library.survey)
+  is_whole_collection(library.shelves, library.runs, library.survey)
     and every at, shelf in library.shelves { length_on_shelf(library.survey, at) <= shelf.width }
     and library.shelves.sum(shelf => shelf.width) <= Int.max_value()
 }
 
-// The holdings are a way that a shift could end.
-pub spec fn is_layout(library: Library, holdings: [Holding]) -> Bool {
-  is_whole_collection(library, holdings)
-    and every shelf in 0..library.shelves.size {
-      length_on_shelf(holdings, shelf) <= library.shelves[shelf].usable()
+// The holdings are a way that a shift of these runs could end.
+pub spec fn is_layout(shelves: [Shelf], runs: [Run], holdings: [Holding]) -> Bool {
+  is_whole_collection(shelves, runs, holdings)
+    and every shelf in 0..shelves.size {
+      length_on_shelf(holdings, shelf) <= shelves[shelf].usable()
     }
-    and every holding in holdings {
-      library.runs[holding.run].height <= library.shelves[holding.shelf].clearance
-    }
+    and every holding in holdings { runs[holding.run].height <= shelves[holding.shelf].clearance }
 }
 
 // How many millimeters of the collection come before this run.

@@ -20,13 +20,15 @@ pub type Plan {
   pub readonly layout: List<Holding>,  // Where the books end up.
   pub readonly cartloads: List<Cartload>,
 }
-  claim is_consistent(@library) and is_layout(@library, @layout)
+  claim is_consistent(@library) and is_layout(@library.shelves, @library.runs, @layout)
   claim is_shift(@library, @cartloads, @layout)
 
   claim packing.are_enough(@library.runs, @spaces)
     and packing.fits(@library.shelves, @library.runs, @spaces)
   claim spacing.is_fair(@library.shelves, @library.runs, @spaces)
-  claim every holding in @layout { layout.is_in_its_space(@library, @spaces, holding) }
+  claim every holding in @layout {
+    layout.is_in_its_space(@library.shelves, @library.runs, @spaces, holding)
+  }
 
   // Staff are never sent to a shelf that can't take what they bring.
   claim every move in all_moves(@cartloads) { can_take(@library, move) }
@@ -65,7 +67,7 @@ pub fn Plan.new(take library: Library) -> Plan {
   proof if not margins.fits(library) { no_wider_margin(old library, margin) }
   proof if margin < margins.most(old library) { no_wider_margin(old library, margin + 1) }
   spaces = spacing.allot(library.shelves, library.runs)
-  holdings = layout.spread(library, spaces)
+  holdings = layout.spread(library.shelves, library.runs, library.survey, spaces)
   proof totals_agree(library, holdings)
   before = shelf_loads(library.survey, library.shelves.size)
   target = shelf_loads(holdings, library.shelves.size)
@@ -80,7 +82,7 @@ pub fn Plan.new(take library: Library) -> Plan {
 }
 
 spec fn cannot_be_shelved(library: Library) -> Bool {
-  every holdings: List<Holding> { not is_layout(library, holdings) }
+  every holdings: List<Holding> { not is_layout(library.shelves, library.runs, holdings) }
 }
 
 spec fn all_moves(cartloads: [Cartload]) -> [Move] {

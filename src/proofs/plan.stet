@@ -17,7 +17,8 @@ proof fn shelves_add_up(holdings: [Holding], count: Size, shelf: Int) {
 }
 
 proof fn runs_add_up(library: Library, holdings: [Holding], run: Int) {
-  require is_whole_collection(library, holdings), 0 <= run <= library.runs.size
+  require is_whole_collection(library.shelves, library.runs, holdings),
+    0 <= run <= library.runs.size
   claim run_start(library.runs, run) == before_run(holdings, run)
 
   if run > 0 { runs_add_up(library, holdings, run - 1) }
@@ -48,7 +49,7 @@ proof fn is_held(holdings: [Holding], position: Int, shelf: Int, run: Int) {
 }
 
 proof fn final_shelf_takes_them(library: Library, holdings: [Holding], move: Move) {
-  require is_layout(library, holdings), move.to < library.shelves.size
+  require is_layout(library.shelves, library.runs, holdings), move.to < library.shelves.size
   require 0 < move.fills_to <= length_on_shelf(holdings, move.to)
   require moves.goes_to_final_shelf(move, loads_of(holdings, library.shelves.size))
   claim can_take(library, move)
@@ -66,7 +67,7 @@ proof fn final_shelf_takes_them(library: Library, holdings: [Holding], move: Mov
 
 // Counting by shelves, by runs or by holdings gives the same length.
 proof fn totals_agree(library: Library, holdings: [Holding]) {
-  require is_whole_collection(library, holdings)
+  require is_whole_collection(library.shelves, library.runs, holdings)
 
   spec total = holdings.sum(holding => holding.length)
   claim loads_of(holdings, library.shelves.size).sum()

@@ -65,7 +65,7 @@ proof fn packs_no_further(shelves: [Shelf], runs: [Run], holdings: [Holding]) {
 }
 
 proof fn any_layout_fits(library: Library, holdings: [Holding]) {
-  require is_layout(library, holdings)
+  require is_layout(library.shelves, library.runs, holdings)
   claim packing.fits(library.shelves, library.runs, spacing.lengths(library.runs))
 
   packs_no_further(library.shelves, library.runs, holdings)
@@ -75,9 +75,11 @@ proof fn any_layout_fits(library: Library, holdings: [Holding]) {
 proof fn no_wider_margin(library: Library, margin: NonNegative) {
   require not margins.fits(with_margin(library, margin))
   claim every wider in margin..=margins.most(library) {
-    every holdings: List<Holding> { not is_layout(with_margin(library, wider), holdings) }
+    every holdings: List<Holding> {
+      not is_layout(with_margin(library, wider).shelves, library.runs, holdings)
+    }
   } by {
-    if is_layout(with_margin(library, wider), holdings) {
+    if is_layout(with_margin(library, wider).shelves, library.runs, holdings) {
       any_layout_fits(with_margin(library, margin), holdings)
     }
   }
