@@ -11,7 +11,7 @@ pub const runs_file = "runs.csv"
 pub const survey_file = "survey.csv"
 pub const settings_file = "settings.csv"
 
-const optional_column = "closed"
+const optional_columns: List<Text> = ["closed", "keep"]
 
 // The contents of each file.
 pub data Sheets { shelves: Text, runs: Text, survey: Text, settings: Text = "" }
@@ -25,7 +25,7 @@ fn is_name(text: Str) -> Bool {
 }
 
 data ShelfRow { shelf: Name, width_mm: Positive, clearance_mm: Positive, closed: Bool? }
-data RunRow { run: Name, height_mm: Positive, growth_mm: NonNegative }
+data RunRow { run: Name, height_mm: Positive, growth_mm: NonNegative, keep: Bool? }
 data SurveyRow { shelf: Name, run: Name, length_mm: Positive }
 data SettingRow { setting: Setting, value: Int }
 
@@ -58,12 +58,14 @@ pub fn parse(sheets: Sheets) -> Library {
   check_order(survey, run_rows)
   check_widths(survey, shelves)
   holdings = survey.map(((_, holding)) => holding)
-  Library { shelves, runs: to_runs(run_rows, holdings), survey: holdings, config: chosen }
+  runs = to_runs(run_rows, holdings)
+  check_marks(holdings, shelves, runs, run_rows)
+  Library { shelves, runs, survey: holdings, config: chosen }
 }
 
 fn read_rows<Row: csv.Csv + Owned>(file: Str, text: Str) -> List<(Line, Row)> {
   options = csv.RecordOptions {
-    allow_missing: [optional_column],
+    allow_missing: optional_columns.map(name => name[..]),
     trim_cells: true,
     unescape_formulas: true,
   }
@@ -92,7 +94,7 @@ MissingColumn is Shown {
 
 fn check_header(names: [Text], columns: [Text]) {
   for name in columns {
-    if name != optional_column and not names.has(name) { fail MissingColumn { name } }
+    if not optional_columns.has(name) and not names.has(name) { fail MissingColumn { name } }
   }
 }
 
@@ -213,8 +215,27 @@ fn to_runs(rows: [(Line, RunRow)], survey: [Holding]) -> List<Run> {
   for holding in survey { lengths[holding.run] += holding.length }
   for index, (line, row) in rows {
     length = Positive.of(lengths[index]) else fail line.invalid("{row.run} isn't in {survey_file}")
-    runs.push(Run { name: row.run, length, height: row.height_mm, growth: row.growth_mm })
+    runs.push(Run {
+      name: row.run,
+      length,
+      height: row.height_mm,
+      growth: row.growth_mm,
+      is_marked: row.keep else false,
+    })
   }
 
   runs
+}
+
+fn check_marks(survey: [Holding], shelves: [Shelf], runs: [Run], rows: [(Line, RunRow)]) {
+  for holding in survey {
+    shelf = shelves[holding.shelf]
+    run = runs[holding.run]
+    if run.is_marked and not shelf.suits(run) {
+      problem = if shelf.is_closed { "closed" } else { "too low for it" }
+      fail rows[holding.run].0.invalid(
+        "{run.name} can't be kept, since it has books on {shelf.name}, which is {problem}"
+      )
+    }
+  }
 }

@@ -87,3 +87,24 @@ test "a setting isn't mistaken for the header and ignored" {
   expect refusal(Sheets { ..sheets(), settings: "cart_mm,500\n" })
     == "settings.csv: the first line must name the columns, and lacks setting"
 }
+
+fn with_marks(law: Str, art: Str) -> Sheets {
+  Sheets { ..sheets(), runs: "run,height_mm,growth_mm,Keep\nLaw,250,10,{law}\nArt,380,0,{art}" }
+}
+
+test "keep is read as closed is" {
+  cell = each("yes", " Yes ", "no", "", "true", "0")
+  shelves = "shelf,width_mm,clearance_mm,closed\nA,900,300,{cell}\nB,800,400,"
+  is_closed = parse(Sheets { ..sheets(), shelves }).shelves[0].is_closed
+  expect parse(with_marks(cell, "")).marks() == [is_closed, false]
+  expect parse(with_marks("no", "yes")).marks() == [false, true]
+  expect refusal(with_marks("maybe", "")).starts_with("runs.csv: keep: ")
+}
+
+test "a run can't be marked if it has books on a shelf that's closed or too low" {
+  shelves = "shelf,width_mm,clearance_mm,closed\nA,900,300,yes\nB,800,379,"
+  expect refusal(Sheets { ..with_marks("yes", "no"), shelves })
+    == "runs.csv: line 2: Law can't be kept, since it has books on A, which is closed"
+  expect refusal(Sheets { ..with_marks("no", "yes"), shelves })
+    == "runs.csv: line 3: Art can't be kept, since it has books on B, which is too low for it"
+}

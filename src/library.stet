@@ -16,8 +16,14 @@ pub data Shelf {
 }
 
 // Books that stand together, such as a subject. `height` is the tallest volume's, and `growth` is
-// the length that's added in a year.
-pub data Run { name: Text, length: Positive, height: Positive, growth: NonNegative }
+// the length that's added in a year. A marked run is to be kept on its shelves.
+pub data Run {
+  name: Text,
+  length: Positive,
+  height: Positive,
+  growth: NonNegative,
+  is_marked: Bool = false,
+}
 
 // The part of one run that's on one shelf.
 pub data Holding { shelf: Size, run: Size, length: Positive }
@@ -37,6 +43,9 @@ pub fn Shelf.usable(self) -> NonNegative {
 
   if @is_closed or @width <= @margin { 0 } else { @width - @margin }
 }
+
+// The run's books needn't leave this shelf.
+pub fn Shelf.suits(self, run: Run) -> Bool { not @is_closed and run.height <= @clearance }
 
 pub spec fn length_of_run(holdings: [Holding], run: Int) -> Int {
   holdings.sum(holding => if holding.run == run { holding.length } else { 0 })
@@ -65,6 +74,9 @@ pub spec fn is_consistent(library: Library) -> Bool {
     and every at, shelf in library.shelves { length_on_shelf(library.survey, at) <= shelf.width }
     and library.shelves.sum(shelf => shelf.width) <= Int.max_value()
 }
+
+// Says of each run whether it's marked.
+pub fn Library.marks(self) -> List<Bool> { @runs.map(run => run.is_marked) }
 
 // The holdings are a way that a shift of these runs could end.
 pub spec fn is_layout(shelves: [Shelf], runs: [Run], holdings: [Holding]) -> Bool {

@@ -26,6 +26,18 @@ fn write_library(shelf_rows: Str, run_rows: Str, survey_rows: Str) {
   write_file("stacks/survey.csv", "shelf,run,length_mm\n{survey_rows}")
 }
 
+// Like `write_library`, but each shelf's row ends with `closed`, and each run's with `keep`.
+fn write_marked_library(shelf_rows: Str, run_rows: Str, survey_rows: Str) {
+  write_file("stacks/shelves.csv", "shelf,width_mm,clearance_mm,closed\n{shelf_rows}")
+  write_file("stacks/runs.csv", "run,height_mm,growth_mm,keep\n{run_rows}")
+  write_file("stacks/survey.csv", "shelf,run,length_mm\n{survey_rows}")
+}
+
+// Rows for `write_marked_library`, with an open shelf of 900 by 300 mm for each letter.
+fn plain_shelves(letters: Str) -> Text {
+  letters.char_list().map(letter => "{letter},900,300,").join("\n")
+}
+
 fn set_margin(margin: Int) {
   write_file("stacks/settings.csv", "setting,value\nmargin_mm,{margin}\n")
 }
@@ -313,5 +325,84 @@ test "a reader that goes away ends the tool with 141" with scenarios {
     process = start_command("plan stacks")
     process.close_output()
     expect process.wait_for_exit(1m) == 141
+  })
+}
+
+test "a marked run is kept, and the areas on either side are shared out apart" with scenarios {
+  with_example(() => {
+    write_marked_library(
+      plain_shelves("ABCDEF"),
+      "Art,250,100,no\nRare,250,10,yes\nLaw,250,100,",
+      "A,Art,850\nB,Art,300\nB,Rare,400\nC,Rare,890\nD,Rare,200\nD,Law,600\nE,Law,800",
+    )
+    expect run_command("plan stacks") == printed("""
+      4,040 mm of books on 5,250 mm of usable shelving.
+
+      Run   Begins on   After  Ends on     Books      Room  Years  Kept
+      Art   A            0 mm  B        1,150 mm    100 mm    1.0  no
+      Rare  B          345 mm  D        1,490 mm    118 mm   11.8  yes
+      Law   D          200 mm  F        1,400 mm  1,007 mm   10.0  no
+
+      Stretch  Moves    Start at  Finish at   Books  Cartloads
+      1        forward  F         D          725 mm  1
+      2        forward  B         A           45 mm  2
+
+      """)
+    expect run_command("survey stacks") == printed(
+      "shelf,run,length_mm\nA,Art,805\nB,Art,345\nB,Rare,400\nC,Rare,890\nD,Rare,200\n"
+        + "D,Law,383\nE,Law,509\nF,Law,508\n"
+    )
+  })
+}
+
+test "a keep column with no marks changes nothing" with scenarios {
+  with_example(() => {
+    rows = runs.utf8_lossy().lines()[1..].map(row => "{row},no").join("\n")
+    write_file("stacks/runs.csv", "run,height_mm,growth_mm,keep\n{rows}")
+    expect run_command("plan stacks") == printed(expected_plan)
+    expect run_command("carts stacks") == printed(expected_carts)
+  })
+}
+
+test "marking a run that has books on a closed shelf exits with 2" with scenarios {
+  with_example(() => {
+    write_marked_library(
+      "A,900,300,\nB,900,300,yes\nC,900,300,",
+      "Rare,250,10,yes\nLaw,250,100,",
+      "A,Rare,300\nB,Rare,200\nC,Law,500",
+    )
+    expect run_command("plan stacks") == refused(
+      2,
+      "runs.csv: line 2: Rare can't be kept, since it has books on B, which is closed",
+    )
+  })
+}
+
+test "an area that doesn't fit is refused, whatever is free beyond a marked run" with scenarios {
+  with_example(() => {
+    write_marked_library(
+      plain_shelves("ABCD"),
+      "Law,250,100,\nRare,250,10,yes",
+      "A,Law,888\nB,Rare,100",
+    )
+    expect run_command("plan stacks").stdout.contains("The margin is only 12 mm")
+
+    set_margin(25)
+    expect run_command("plan stacks") == refused(
+      4,
+      "the collection doesn't fit: packed tight, it runs out of shelves that clear 250 mm "
+        + "with 13 mm of Law still to place",
+    )
+  })
+}
+
+test "only shelving in an area is reported as too low" with scenarios {
+  with_example(() => {
+    write_marked_library(
+      "A,900,300,\nB,900,100,\nC,900,300,\nD,900,300,\nE,900,300,\nF,900,300,\nG,525,100,",
+      "Rare,250,10,yes\nMaps,250,10,yes\nLaw,250,100,",
+      "A,Rare,100\nC,Rare,100\nE,Maps,100\nF,Law,100",
+    )
+    expect run_command("plan stacks").stdout.contains("\n500 mm of shelving is too low")
   })
 }

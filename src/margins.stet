@@ -1,4 +1,6 @@
 // Chooses the margin, which is the same on every shelf.
+import ./areas
+import ./occupancy { Occupancy }
 import ./library { Library, NonNegative, Shelf }
 import ./packing
 import ./spacing
@@ -16,9 +18,7 @@ pub fn settle(edit library: Library) -> NonNegative {
 
   wanted: NonNegative = library.config.get(:margin_mm)
   set_all(edit library, wanted)
-  if library.config.is_set(:margin_mm) or spacing.can_fit(library.shelves, library.runs) {
-    return wanted
-  }
+  if library.config.is_set(:margin_mm) or can_fit(library) { return wanted }
 
   var margin: NonNegative = 0, too_wide = wanted
   while too_wide - margin > 1 {
@@ -33,12 +33,14 @@ pub fn settle(edit library: Library) -> NonNegative {
 
     middle = margin + (too_wide - margin) / 2
     set_all(edit library, middle)
-    if spacing.can_fit(library.shelves, library.runs) { margin = middle } else { too_wide = middle }
+    if can_fit(library) { margin = middle } else { too_wide = middle }
   }
 
   set_all(edit library, margin)
   margin
 }
+
+fn can_fit(library: Library) -> Bool { areas.can_fit(Occupancy(library), library.marks()) }
 
 fn set_all(edit library: Library, margin: NonNegative) {
   claim identical(library, with_margin(old library, margin))

@@ -52,23 +52,19 @@ pub fn Occupancy.first_shelf_for(self, first: Size) -> Size { @shelf_at(@run_sta
 // The shelving that the runs `first..end` have if those on either side are kept. It goes from the
 // last shelf of one to the first shelf of the other, and what's theirs is added to the margin.
 pub fn Occupancy.shelves_for(self, first: Size, end: Size) -> List<Shelf> {
-  first_shelf = @first_shelf_for(first)
-  List.filled_by(@shelf_at(@run_starts[end]) + 1 - first_shelf, at => {
-    shelf = @library.shelves[first_shelf + at]
-    Shelf { ..shelf, margin: shelf.width - @part_of(first_shelf + at, first, end) }
-  })
-}
-
-// How much of `shelf` is for the runs `first..end`, if those on either side are kept.
-fn Occupancy.part_of(self, shelf: Size, first: Size, end: Size) -> Int {
   start = @run_starts[first]
   stop = @run_starts[end]
-  if start <= @shelf_starts[shelf] and @shelf_starts[shelf + 1] <= stop {
-    return @library.shelves[shelf].usable()
-  }
+  first_shelf = @first_shelf_for(first)
+  List.filled_by(@shelf_at(stop) + 1 - first_shelf, at => @part_of(first_shelf + at, start, stop))
+}
 
-  (@books_before(shelf, stop) + @room_before(shelf, stop))
-    - (@books_before(shelf, start) + @room_before(shelf, start))
+// The part of a shelf that's for the books from `start` to `stop`, if the others are kept.
+fn Occupancy.part_of(self, at: Size, start: Int, stop: Int) -> Shelf {
+  shelf = @library.shelves[at]
+  if start <= @shelf_starts[at] and @shelf_starts[at + 1] <= stop { return shelf }
+  length = (@books_before(at, stop) + @room_before(at, stop))
+    - (@books_before(at, start) + @room_before(at, start))
+  Shelf { ..shelf, margin: shelf.width - length }
 }
 
 // The last shelf that starts at or before `position`, or the first shelf if none does.

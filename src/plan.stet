@@ -1,6 +1,7 @@
 // Puts the steps of planning together.
 part proofs/plan, proofs/refusal
 
+import ./areas
 import ./carts { Cartload }
 import ./layout
 import ./library {
@@ -9,6 +10,7 @@ import ./library {
 }
 import ./margins { with_margin }
 import ./moves { Move }
+import ./occupancy { Occupancy }
 import ./packing
 import ./spacing
 import ./track
@@ -16,6 +18,7 @@ import ./track
 pub type Plan {
   pub readonly library: Library,
   pub readonly margin: NonNegative,  // What's left free on every shelf.
+  pub readonly kept: List<Bool>,  // Whether each run stays on its shelves.
   pub readonly spaces: List<Int>,  // The shelving that each run gets, for its books and its room.
   pub readonly layout: List<Holding>,  // Where the books end up.
   pub readonly cartloads: List<Cartload>,
@@ -66,8 +69,10 @@ pub fn Plan.new(take library: Library) -> Plan {
   proof survey_is_within_widths(library)
   proof if not margins.fits(library) { no_wider_margin(old library, margin) }
   proof if margin < margins.most(old library) { no_wider_margin(old library, margin + 1) }
-  spaces = spacing.allot(library.shelves, library.runs)
-  holdings = layout.spread(library.shelves, library.runs, library.survey, spaces)
+  stacks = Occupancy(library)
+  kept = library.marks()
+  spaces = areas.allot(stacks, kept)
+  holdings = areas.spread(stacks, kept, spaces)
   proof totals_agree(library, holdings)
   before = shelf_loads(library.survey, library.shelves.size)
   target = shelf_loads(holdings, library.shelves.size)
@@ -78,7 +83,7 @@ pub fn Plan.new(take library: Library) -> Plan {
   }
 
   cartloads = carts.load(sequence, capacity)
-  Plan { library, margin, spaces, layout: holdings, cartloads }
+  Plan { library, margin, kept, spaces, layout: holdings, cartloads }
 }
 
 spec fn cannot_be_shelved(library: Library) -> Bool {

@@ -1,9 +1,11 @@
 // What the commands print.
 import csv
 import unicode
+import ./areas
 import ./carts { Stretch }
 import ./checkpoints { Checkpoint, Reading }
 import ./library { Shelf }
+import ./occupancy { Occupancy }
 import ./plan { Plan }
 import ./spacing { DoesNotFit }
 
@@ -20,7 +22,7 @@ pub fn misfit(problem: DoesNotFit) -> Text {
 pub fn overview(plan: Plan) -> Text {
   books = plan.library.runs.sum(run => run.length)
   shelving = plan.library.shelves.sum(shelf => shelf.usable())
-  unused = shelving - plan.spaces.sum()
+  unused = areas.unused(Occupancy(plan.library), plan.kept, plan.spaces)
   var text = "{mm(books)} of books on {mm(shelving)} of usable shelving.\n"
   wanted = plan.library.config.get(:margin_mm)
   if plan.margin < wanted {
@@ -51,6 +53,13 @@ fn run_table(plan: Plan) -> Text {
       mm(room),
       years(room, run.growth),
     ])
+  }
+
+  if plan.library.runs.any(run => run.is_marked) {
+    rows[0].push("Kept")
+    for index, is_kept in plan.kept {
+      rows[index + 1].push(if is_kept { "yes" } else { "no" })
+    }
   }
 
   unicode.format_table(rows, [:left, :left, :right, :left, :right, :right, :right])
