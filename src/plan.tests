@@ -49,6 +49,7 @@ fn place_of(run: Int, shelves: [List<Int>], runs: [Size]) -> Place {
 test "following the cartloads keeps every rule, and ends in the layout" (seed: u64) {
   margin = each(0, 2)
   var stacks = samples.random_library(seed, each(4, 30, 300), margin: margin)
+  stacks = samples.with_marks(stacks, seed, each(0, 3))
   capacity = each(3, 40, 1000)
   stacks.config.set(:cart_mm, capacity)
 
@@ -71,15 +72,20 @@ test "following the cartloads keeps every rule, and ends in the layout" (seed: u
       expect shelves[move.to].size <= shelf.width - margin and not shelf.is_closed
       for book in cart[index] {
         expect stacks.runs[runs[book]].height <= shelf.clearance
-        expect not moved.has(book)
+        expect not moved.has(book) and not plan.kept[runs[book]]
         moved.add(book)
       }
     }
   }
 
   for at, books in shelves {
-    expect books.is_empty() or books.size <= stacks.shelves[at].width - margin
+    expect books.is_empty()
+      or books.size <= stacks.shelves[at].width - margin
+      or books.any(book => plan.kept[runs[book]])
   }
+
+  expect plan.layout.filter(it => plan.kept[it.run])
+    == stacks.survey.filter(it => plan.kept[it.run])
 
   expect shelves == shelve(plan.layout, stacks.shelves.size)
   expect run_of_each_millimeter(plan.layout) == runs
@@ -98,9 +104,14 @@ test "with no margin set, a collection that fits at all gets as much of 25 mm as
   seed: u64,
 ) {
   max_width = each(30, 100, 900)
-  unset = Library { ..samples.random_library(seed, max_width), config: Config() }
+  rarity = each(0, 3)
+  unset = Library {
+    ..samples.with_marks(samples.random_library(seed, max_width), seed, rarity),
+    config: Config(),
+  }
+
   for margin in reverse 0..=25 {
-    set = samples.random_library(seed, max_width, margin: margin)
+    set = samples.with_marks(samples.random_library(seed, max_width, margin: margin), seed, rarity)
     wanted = Plan(set) catch misfit {
       if margin == 0 { expect refusal(unset) == misfit }
       continue

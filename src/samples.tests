@@ -57,6 +57,21 @@ pub fn random_library(
   stacks
 }
 
+// Marks about one in `rarity` of the runs that can be kept, or none if `rarity` is 0.
+pub fn with_marks(take stacks: Library, seed: u64, rarity: Int) -> Library {
+  if rarity == 0 { return stacks }
+  var rng = random.new(seed +% 1)
+  for edit run in stacks.runs { run.is_marked = rng.below(rarity) == 0 }
+  for holding in stacks.survey {
+    shelf = stacks.shelves[holding.shelf]
+    if shelf.is_closed or shelf.clearance < stacks.runs[holding.run].height {
+      stacks.runs[holding.run].is_marked = false
+    }
+  }
+
+  stacks
+}
+
 // Returns the clearance above each usable millimeter of shelving.
 pub fn clearances(shelves: [Shelf]) -> List<Int> {
   shelves.flat_map(shelf => {

@@ -43,7 +43,7 @@ pub fn write(plan: Plan) -> Text {
   config = plan.library.config
   tolerance = config.get(:tolerance_mm)
   var text = introduction(tolerance), loads = plan.loads_after(0)
-  var allowances = Allowances(plan.library.runs)
+  var allowances = Allowances(plan.library.runs, plan.kept)
   stretches = carts.stretches(plan.cartloads)
   for done, cartload in plan.cartloads {
     invariant loads == plan.planned(done)

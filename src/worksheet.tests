@@ -138,6 +138,7 @@ const tolerance = 6
 // tolerance, or none if the collection doesn't fit.
 fn random_plan(seed: u64, margin: Int) -> Plan? {
   var stacks = samples.random_library(seed, each(30, 200), max_shelves: 30, margin: margin)
+  stacks = samples.with_marks(stacks, seed, each(0, 4))
   (cart, interval) = each((10, 1), (100, 1), (40, 3))
   stacks.config.set(:cart_mm, cart)
   stacks.config.set(:checkpoint_every, interval)
@@ -159,6 +160,15 @@ test "however wrong the survey is, books stay in order, and go only where they f
   collection = workers.shelves.flat_map(books => books)
   workers.follow(write(plan))
   expect workers.shelves.flat_map(books => books) == collection
+}
+
+test "however wrong the survey is, the books of a kept run stay on their shelves" (seed: u64) {
+  plan = random_plan(seed, each(0, 2)) else return
+  real = staff.mismeasured(plan.library, seed, each(1, 20), 30)
+  var workers = Staff(plan.library, real, random_volumes(seed, each(1, 15)))
+  before = workers.shelves.map(books => books.filter(book => plan.kept[book.run]))
+  workers.follow(write(plan))
+  expect workers.shelves.map(books => books.filter(book => plan.kept[book.run])) == before
 }
 
 test "however wrong the survey is, no book is left on a closed shelf unreported" (seed: u64) {
@@ -215,10 +225,11 @@ test "an error within the tolerance never stops a shift with a margin" (seed: u6
   plan = random_plan(seed, tolerance) else return
   real = staff.mismeasured(plan.library, seed, 1, tolerance)
 
-  // Tall books on a shelf that's listed as empty can bar the way, as the next test shows.
+  // Tall or kept books on a shelf that's listed as empty can bar the way, as the next tests show.
   for holding in real {
     is_listed = plan.library.survey.any(listed => listed.shelf == holding.shelf)
-    if not is_listed and plan.library.runs[holding.run].height > 1 { return }
+    can_bar = plan.library.runs[holding.run].height > 1 or plan.kept[holding.run]
+    if not is_listed and can_bar { return }
   }
 
   var workers = Staff(plan.library, real)
@@ -234,6 +245,30 @@ test "one tall volume that the survey missed stops a shift if it bars the way" {
   var workers = Staff(stacks, real)
   workers.follow(write(Plan(stacks)))
   expect workers.stopped_in == 1 and workers.loads() == [820, 0, 500]
+}
+
+test "one kept volume that the survey missed stops a shift if it bars the way" {
+  var stacks = stacks_of(
+    "A,900,300\nB,900,300\nC,900,300\nD,900,300",
+    "Law,250,10\nRare,250,10",
+    "A,Law,900\nD,Rare,500",
+  )
+  stacks.runs[1].is_marked = true
+  var real = copy stacks.survey
+  real.insert(1, Holding { shelf: 1, run: 1, length: 20 })
+  var workers = Staff(stacks, real)
+  workers.follow(write(Plan(stacks)))
+  expect workers.stopped_in == 1 and workers.shelves[1].count(book => book.run == 1) == 20
+}
+
+test "a row allows nothing beyond the nearest kept run on each side" {
+  var stacks = stacks_of(
+    "A,900,300\nB,900,300\nC,900,300\nD,900,300",
+    "Art,1,1\nRare,1,1\nLaw,1,1\nMaps,1,1\nRolls,1,1\nMusic,1,1",
+    "A,Art,100\nA,Rare,100\nB,Law,400\nB,Maps,400\nD,Rolls,100\nD,Music,100",
+  )
+  for run in [1, 4] { stacks.runs[run].is_marked = true }
+  expect write(Plan(stacks)).contains("[ ]  400 mm  B     C    400 mm  Maps   Law to Maps\n")
 }
 
 test "a shift that hasn't been stopped is within the tolerance at each checkpoint" (seed: u64) {
