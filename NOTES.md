@@ -2,6 +2,7 @@
 
 ## Open questions
 - **Does an area get the room beside books that are too tall for a shelf that it shares with a kept run?** That room isn't their run's own, since the shelf doesn't clear it, but it's between the kept runs. The area gets it, so that all the shelving is someone's.
+- **Is one more line on the worksheet all right, where a stretch passes a kept run that's all on one shelf?** "Allowed" stops short of that run, so the books that stay on its other side look "left over". Staff who moved them as the introduction says would stop a shift whose survey is right, against rule 7. So that cartload says "The books that B has and doesn't allow aren't left over. Leave them there." The ticket didn't ask for the line.
 
 ## Rules that must always hold
 1. The books stay in shelf order, at the end and after every cartload, even where the survey is wrong.

@@ -8,6 +8,8 @@ import ./library { Run }
 // The runs from `first` to `last`, including both.
 pub data RunRange { first: Size, last: Size }
 
+pub fn RunRange.has(self, run: Int) -> Bool { @first <= run <= @last }
+
 // `latest` has the last answer for each clearance, since the next move nearly always has the same.
 pub type Allowances {
   pub readonly runs: [Run],
@@ -29,7 +31,7 @@ pub fn Allowances.around(edit self, run: Size, clearance: Int) -> RunRange {
   claim result.first <= run <= result.last
   claim is_all_that_may_go(@runs, @kept, result, clearance)
 
-  if @latest.get(clearance) is some(known) and known.first <= run <= known.last { return known }
+  if @latest.get(clearance) is some(known) and known.has(run) { return known }
   var range = RunRange { first: run, last: run }
   while range.first > 0 and @may_go(range.first - 1, clearance) { range.first -= 1 }
   while range.last + 1 < @runs.size and @may_go(range.last + 1, clearance) { range.last += 1 }

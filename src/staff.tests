@@ -29,6 +29,7 @@ pub type Staff {
   ahead: Int = 1,                // The step from a shelf toward the stretch's next books.
   finish: Int = 0,
   previous: Row? = none,
+  left_alone: List<Int> = [],  // Shelves whose books they've been told aren't left over.
   owed: Int = 0,  // What's added to this shelf's "Fill to", to make up for the last one.
   cartload: Int = 0,
   limit: Int = 0,  // A shelf that's further than this from the plan stops the work at once.
@@ -96,6 +97,9 @@ fn Staff.follow_line(edit self, line: Str) {
     @notes.clear()
   } else if words is ["Cartload", cartload, _, "mm"] {
     @cartload = number(cartload.trim_suffix(":"))
+    @left_alone.clear()
+  } else if line.ends_with("has and doesn't allow aren't left over. Leave them there.") {
+    @left_alone.push(@shelf_named(words[3]))
   } else if line.cut_text("Stop at once if that's more than ") is (_, some(limit)) {
     @limit = number(limit.trim_suffix(" mm."))
   } else if words is ["CHECKPOINT:", first, "to", last, "should", "hold", expected, ..] {
@@ -168,7 +172,8 @@ fn Staff.put_back(edit self, last: Int) {
 
 fn Staff.do_row(edit self, row: Row) {
   if @previous is some(filled) and filled.to != row.to {
-    while @next_book(filled.to) is some(book)
+    while not @left_alone.has(row.to)
+        and @next_book(filled.to) is some(book)
         and @can_shelve(filled, book)
         and (if @ahead > 0 { book.run < row.first } else { book.run > row.last }) {
       @bring_next(filled.to)

@@ -43,14 +43,18 @@ pub fn write(plan: Plan) -> Text {
   config = plan.library.config
   tolerance = config.get(:tolerance_mm)
   var text = introduction(tolerance), loads = plan.loads_after(0)
-  var allowances = Allowances(plan.library.runs, plan.kept)
+  var allowances = Allowances(plan.library.runs, plan.kept), previous: Row? = none
   stretches = carts.stretches(plan.cartloads)
   for done, cartload in plan.cartloads {
     invariant loads == plan.planned(done)
 
     stretch = stretches[cartload.stretch - 1]
-    if cartload.number == stretch.cartloads[0].number { text.add("\n" + heading(stretch, shelves)) }
-    text.add("\n" + instructions(cartload, shelves, names, edit allowances))
+    if cartload.number == stretch.cartloads[0].number {
+      text.add("\n" + heading(stretch, shelves))
+      previous = none
+    }
+
+    text.add("\n" + instructions(cartload, shelves, names, edit allowances, edit previous))
     proof after_cartload(plan, done)
     cartload.apply(edit loads)
     if checkpoints.is_due(stretch, cartload, config.get(:checkpoint_every)) {
@@ -86,16 +90,38 @@ fn heading(stretch: Stretch, shelves: [Shelf]) -> Text {
     + "Take a shelf's {end} books, and put them {side} any on the new shelf.\n"
 }
 
+data Row { move: Move, allowed: RunRange }
+
+// The next book after `previous` is one that it allows and `row` doesn't, though the plan leaves it
+// on the shelf that `row` fills. That happens only beside a kept run that the stretch passes.
+fn looks_left_over(previous: Row, row: Row, names: RunNames) -> Bool {
+  if previous.allowed == row.allowed { return false }
+  Move { position, length, .. } = previous.move
+  run = names.run_at(if row.move.is_forward() { position - 1 } else { position + length })
+  previous.allowed.has(run) and not row.allowed.has(run)
+}
+
+// `previous` is the stretch's latest row.
 fn instructions(
   cartload: Cartload,
   shelves: [Shelf],
   names: RunNames,
   edit allowances: Allowances,
+  edit previous: Row?,
 ) -> Text {
+  var text = "Cartload {cartload.number}: {mm(cartload.length())}\n"
   var rows: List<List<Text>> = [["", "Take", "From", "To", "Fill to", "Books", "Allowed"]]
   for move in cartload.moves {
     books = names.runs_in(move)
     allowed = allowances.around(books.first, shelves[move.to].clearance)
+    row = Row { move, allowed }
+    if previous is some(earlier) and looks_left_over(earlier, row, names) {
+      text.add(
+        "The books that {shelves[move.to].name} has and doesn't allow aren't left over. Leave them there.\n"
+      )
+    }
+
+    previous = row
     rows.push([
       "[ ]",
       mm(move.length),
@@ -107,8 +133,7 @@ fn instructions(
     ])
   }
 
-  "Cartload {cartload.number}: {mm(cartload.length())}\n"
-    + unicode.format_table(rows, [:left, :right, :left, :left, :right])
+  text + unicode.format_table(rows, [:left, :right, :left, :left, :right])
 }
 
 // `ends` has the position in the collection at which each run ends.
@@ -124,11 +149,10 @@ fn RunNames.new(runs: [Run]) -> RunNames {
   RunNames { runs, ends }
 }
 
+fn RunNames.run_at(self, position: Int) -> Size { @ends.partition_point(end => end <= position) }
+
 fn RunNames.runs_in(self, move: Move) -> RunRange {
-  RunRange {
-    first: @ends.partition_point(end => end <= move.position),
-    last: @ends.partition_point(end => end < move.position + move.length),
-  }
+  RunRange { first: @run_at(move.position), last: @run_at(move.position + move.length - 1) }
 }
 
 fn RunNames.is_every_run(self, range: RunRange) -> Bool {

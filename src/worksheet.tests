@@ -132,6 +132,36 @@ test "books that the survey missed on a closed shelf are reported" {
   expect shift(stacks, [300, 200]).reported.is_empty()
 }
 
+// The stretch goes from one area into the next, across a run that's kept on the shelf B.
+fn across_a_kept_run(survey: Str) -> Library {
+  var stacks = stacks_of("A,900,300\nB,900,300\nC,900,300", "Art,1,1\nRare,1,1\nLaw,1,1", survey)
+  stacks.runs[1].is_marked = true
+  stacks
+}
+
+test "books that stay beside a kept run aren't taken for leftovers" {
+  var stacks = across_a_kept_run(
+    each(
+      "A,Art,100\nB,Art,300\nB,Rare,100\nB,Law,100\nC,Law,900",
+      "A,Art,900\nB,Art,100\nB,Rare,100\nB,Law,300\nC,Law,100",
+    )
+  )
+  stacks.config.set(:cart_mm, each(150, 2400))
+  plan = Plan(stacks)
+  expect carts.stretches(plan.cartloads).size == 1
+  workers = shift(stacks, [])
+  expect workers.stopped_in is none and workers.surprises == 0
+  expect workers.shelves == Staff(stacks, plan.layout).shelves
+  expect write(plan).count("aren't left over") == 1
+}
+
+test "nothing is said of leftovers if none of the first area stays beside the kept run" {
+  stacks = across_a_kept_run("A,Art,100\nB,Art,20\nB,Rare,100\nB,Law,100\nC,Law,900")
+  plan = Plan(stacks)
+  expect carts.stretches(plan.cartloads).size == 1 and not write(plan).contains("aren't left over")
+  expect shift(stacks, []).shelves == Staff(stacks, plan.layout).shelves
+}
+
 const tolerance = 6
 
 // Returns a plan of several stretches, with moves that are both shorter and longer than the
@@ -198,6 +228,7 @@ test "if the survey is right, the worksheet passes every checkpoint and ends as 
   workers.follow(write(plan))
   expect workers.shelves == Staff(plan.library, plan.layout).shelves
   expect workers.stopped_in is none and workers.surprises == 0
+  expect plan.kept.has(true) or not write(plan).contains("aren't left over")
   for visit in workers.visits {
     expect visit.noted == 0 and Reading(plan, visit.cartload, visit.measured, 0).drift == 0
   }
