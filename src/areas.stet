@@ -21,6 +21,13 @@ pub fn areas_of(kept: [Bool]) -> List<Area> {
   areas
 }
 
+// The area that `run` is in.
+pub fn around(kept: [Bool], run: Size) -> Area {
+  var first = run
+  while first > 0 and not kept[first - 1] { first -= 1 }
+  Area { first, end: end_of_area(kept, run) }
+}
+
 pub fn can_fit(stacks: Occupancy, kept: [Bool]) -> Bool {
   for Area { first, end } in areas_of(kept) {
     if not spacing.can_fit(stacks.shelves_for(first, end), stacks.library.runs[first..end]) {

@@ -6,6 +6,7 @@ pub table Setting  | default: Int | least: Int {
   margin_mm        | 25           | 0
   checkpoint_every | 10           | 1
   tolerance_mm     | 50           | 0
+  enough_years     | 0            | 0  // It has no effect unless it's set.
 }
 
 pub type Config { chosen: Map<Setting, Int> }

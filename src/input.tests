@@ -81,6 +81,10 @@ test "a setting that's unknown, repeated or out of range is refused" {
     == "settings.csv: line 3: margin_mm is listed twice"
   expect refusal(sheets(settings: "margin_mm,-1"))
     == "settings.csv: line 2: margin_mm must be at least 0"
+  expect refusal(sheets(settings: "enough_years,-1"))
+    == "settings.csv: line 2: enough_years must be at least 0"
+  expect refusal(sheets(settings: "enough_years,1.5"))
+    == "settings.csv: value: must be a whole number, on line 2"
 }
 
 test "a setting isn't mistaken for the header and ignored" {

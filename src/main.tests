@@ -42,6 +42,10 @@ fn set_margin(margin: Int) {
   write_file("stacks/settings.csv", "setting,value\nmargin_mm,{margin}\n")
 }
 
+fn set_enough_years(years: Int) {
+  write_file("stacks/settings.csv", "setting,value\nenough_years,{years}\n")
+}
+
 fn printed(output: [u8]) -> CommandResult { CommandResult { stdout: output.utf8_lossy() } }
 
 fn refused(exit_code: u8, message: Str) -> CommandResult {
@@ -404,5 +408,131 @@ test "only shelving in an area is reported as too low" with scenarios {
       "A,Rare,100\nC,Rare,100\nE,Maps,100\nF,Law,100",
     )
     expect run_command("plan stacks").stdout.contains("\n500 mm of shelving is too low")
+  })
+}
+
+test "a run that's short of room takes in the neighbor with more to spare" with scenarios {
+  with_example(() => {
+    write_library(
+      "A,900,300\nB,900,300\nC,900,300\nD,900,300\nE,900,300\nF,900,300",
+      "Art,250,50\nLaw,250,100\nMaps,250,50\nMusic,250,0",
+      "A,Art,500\nB,Law,850\nC,Law,850\nD,Maps,400\nE,Maps,400\nF,Music,890",
+    )
+    set_enough_years(3)
+    expect run_command("plan stacks") == printed("""
+      3,890 mm of books on 5,250 mm of usable shelving.
+
+      Run    Begins on   After  Ends on     Books    Room  Years  Kept
+      Art    A            0 mm  A          500 mm  375 mm    7.5  yes
+      Law    B            0 mm  D        1,700 mm  667 mm    6.6  no
+      Maps   D          442 mm  E          800 mm  333 mm    6.6  no
+      Music  F            0 mm  F          890 mm    0 mm      -  yes
+
+      Stretch  Moves    Start at  Finish at   Books  Cartloads
+      1        forward  E         B          880 mm  1
+
+      """)
+  })
+}
+
+test "a run needs no more whole years than the full shift gives it, and a tie goes to the earlier"
+    with scenarios {
+  with_example(() => {
+    write_library(
+      "A,900,400\nB,900,300\nC,900,300\nD,900,300\nE,900,300\nF,900,300",
+      "Folios,380,50\nArt,250,10\nLaw,250,100\nMaps,250,10\nMusic,250,10",
+      "A,Folios,750\nB,Art,400\nC,Law,850\nD,Maps,400\nE,Music,100",
+    )
+    set_enough_years(4)
+    expect run_command("plan stacks") == printed("""
+      2,500 mm of books on 5,250 mm of usable shelving.
+
+      Run     Begins on   After  Ends on   Books    Room  Years  Kept
+      Folios  A            0 mm  A        750 mm  125 mm    2.5  yes
+      Art     B            0 mm  B        400 mm   45 mm    4.5  no
+      Law     B          400 mm  C        850 mm  455 mm    4.5  no
+      Maps    D            0 mm  D        400 mm  475 mm   47.5  yes
+      Music   E            0 mm  E        100 mm  775 mm   77.5  yes
+
+      Stretch  Moves     Start at  Finish at   Books  Cartloads
+      1        backward  B         C          281 mm  1
+
+      """)
+  })
+}
+
+test "the margin is the full shift's, even if no run then moves" with scenarios {
+  with_example(() => {
+    write_marked_library(
+      "A,900,300,\nB,900,300,\nC,900,300,\nD,900,300,",
+      "Art,250,10,yes\nLaw,250,100,\nMaps,250,10,yes",
+      "A,Art,100\nB,Law,888\nC,Maps,100",
+    )
+    set_enough_years(2)
+    expect run_command("plan stacks") == printed("""
+      1,088 mm of books on 3,552 mm of usable shelving.
+      The margin is only 12 mm, since the collection doesn't fit with 25 mm.
+
+      Run   Begins on  After  Ends on   Books    Room  Years  Kept
+      Art   A           0 mm  A        100 mm  788 mm   78.8  yes
+      Law   B           0 mm  B        888 mm    0 mm    0.0  yes
+      Maps  C           0 mm  C        100 mm  788 mm   78.8  yes
+
+      No books need to move.
+
+      """)
+  })
+}
+
+test "with 0 years, only enough moves to clear a closed shelf" with scenarios {
+  with_example(() => {
+    write_marked_library(
+      "A,900,300,\nB,900,300,\nC,900,300,yes\nD,900,300,\nE,900,300,",
+      "Art,250,100,\nLaw,250,100,\nMaps,250,100,\nMusic,250,100,",
+      "A,Art,880\nB,Law,700\nC,Law,500\nD,Maps,400\nE,Music,100",
+    )
+    set_enough_years(0)
+    introduction = expected_carts.cut_bytes("STRETCH").0.utf8_lossy()
+    expect run_command("carts stacks") == printed(
+      introduction + """
+        STRETCH 1 moves backward. Start at B and finish at C.
+        Take a shelf's first books, and put them after any on the new shelf.
+
+        Cartload 1: 124 mm
+               Take  From  To  Fill to  Books  Allowed
+        [ ]  124 mm  C     B    824 mm  Law    Law to Maps
+        CHECKPOINT: B to C should hold 1,200 mm in all, give or take 50 mm. Measured: ______ Noted: ______
+
+        STRETCH 2 moves forward. Start at D and finish at C.
+        Take a shelf's last books, and put them before any on the new shelf.
+
+        Cartload 2: 376 mm
+               Take  From  To  Fill to  Books  Allowed
+        [ ]  376 mm  C     D    776 mm  Law    Law to Maps
+        CHECKPOINT: C to D should hold 776 mm in all, give or take 50 mm. Measured: ______ Noted: ______
+
+        The shift isn't finished until these closed shelves are quite empty. Report any book that's left on one.
+        [ ] C
+
+        """
+    )
+  })
+}
+
+test "if every run is kept, the worksheet still lists the closed shelves" with scenarios {
+  with_example(() => {
+    write_marked_library(
+      "A,900,300,\nB,900,300,yes\nC,900,300,",
+      "Law,250,100,",
+      "A,Law,800\nC,Law,200",
+    )
+    set_enough_years(5)
+    expect run_command("carts stacks") == printed("""
+      No books need to move.
+
+      The shift isn't finished until these closed shelves are quite empty. Report any book that's left on one.
+      [ ] B
+
+      """)
   })
 }

@@ -3,6 +3,7 @@ part proofs/plan, proofs/refusal
 
 import ./areas
 import ./carts { Cartload }
+import ./keeping
 import ./layout
 import ./library {
   Holding, Library, NonNegative, Run, Shelf, is_consistent, is_in_order, is_layout,
@@ -70,8 +71,13 @@ pub fn Plan.new(take library: Library) -> Plan {
   proof if not margins.fits(library) { no_wider_margin(old library, margin) }
   proof if margin < margins.most(old library) { no_wider_margin(old library, margin + 1) }
   stacks = Occupancy(library)
-  kept = library.marks()
-  spaces = areas.allot(stacks, kept)
+  var kept = library.marks()
+  var spaces = areas.allot(stacks, kept)
+  if library.config.is_set(:enough_years) {
+    kept = keeping.choose(stacks, spaces, library.config.get(:enough_years))
+    spaces = areas.allot(stacks, kept)
+  }
+
   holdings = areas.spread(stacks, kept, spaces)
   proof totals_agree(library, holdings)
   before = shelf_loads(library.survey, library.shelves.size)

@@ -50,6 +50,7 @@ test "following the cartloads keeps every rule, and ends in the layout" (seed: u
   margin = each(0, 2)
   var stacks = samples.random_library(seed, each(4, 30, 300), margin: margin)
   stacks = samples.with_marks(stacks, seed, each(0, 3))
+  if each(false, true) { stacks.config.set(:enough_years, 2) }
   capacity = each(3, 40, 1000)
   stacks.config.set(:cart_mm, capacity)
 

@@ -55,7 +55,7 @@ fn run_table(plan: Plan) -> Text {
     ])
   }
 
-  if plan.library.runs.any(run => run.is_marked) {
+  if plan.library.config.is_set(:enough_years) or plan.library.runs.any(run => run.is_marked) {
     rows[0].push("Kept")
     for index, is_kept in plan.kept {
       rows[index + 1].push(if is_kept { "yes" } else { "no" })

@@ -168,7 +168,9 @@ const tolerance = 6
 // tolerance, or none if the collection doesn't fit.
 fn random_plan(seed: u64, margin: Int) -> Plan? {
   var stacks = samples.random_library(seed, each(30, 200), max_shelves: 30, margin: margin)
-  stacks = samples.with_marks(stacks, seed, each(0, 4))
+  (rarity, has_years) = each((0, false), (4, false), (0, true))
+  stacks = samples.with_marks(stacks, seed, rarity)
+  if has_years { stacks.config.set(:enough_years, 2) }
   (cart, interval) = each((10, 1), (100, 1), (40, 3))
   stacks.config.set(:cart_mm, cart)
   stacks.config.set(:checkpoint_every, interval)
