@@ -1,19 +1,21 @@
 // Chooses the runs to keep, if `enough_years` is set.
 import ./areas { Area }
+import ./estimates { Estimator }
 import ./library { NonNegative, Run }
 import ./occupancy { Occupancy }
 import ./spacing
 
-// The room that a run needs, if the full shift gives it `space`.
-fn need(run: Run, space: Int, enough_years: NonNegative) -> Int {
+// The years of room that a run needs, if the full shift gives it `space`.
+fn years_needed(run: Run, space: Int, enough_years: NonNegative) -> NonNegative {
   if run.is_marked or run.growth == 0 { return 0 }
-  run.growth * min(enough_years, (space - run.length) / run.growth)
+  min(enough_years, (space - run.length) / run.growth)
 }
 
 // Says of each run whether it's kept. `full_shift` has the spaces with only the marked runs kept.
 pub fn choose(stacks: Occupancy, full_shift: [Int], enough_years: NonNegative) -> List<Bool> {
   runs = stacks.library.runs
-  needs = List.filled_by(runs.size, run => need(runs[run], full_shift[run], enough_years))
+  years = List.filled_by(runs.size, run => years_needed(runs[run], full_shift[run], enough_years))
+  needs = List.filled_by(runs.size, run => runs[run].growth * years[run])
   surpluses = List.filled_by(runs.size, run => stacks.own_room(run) - needs[run])
   var kept = surpluses.map(surplus => surplus >= 0)
   for holding in stacks.library.survey {
@@ -21,6 +23,8 @@ pub fn choose(stacks: Occupancy, full_shift: [Int], enough_years: NonNegative) -
       kept[holding.run] = false
     }
   }
+
+  var estimator = Estimator(stacks, years)
 
   // Every area before `next` is enough.
   var next = 0
@@ -31,10 +35,11 @@ pub fn choose(stacks: Occupancy, full_shift: [Int], enough_years: NonNegative) -
     }
 
     area = areas.around(kept, next)
-    if is_enough(stacks, area, needs) {
-      next = area.end
+    if neighbor(runs, surpluses, area) is some(run)
+        and not (estimator.is_enough(area) else is_enough(stacks, area, needs)) {
+      kept[run] = false
     } else {
-      kept[neighbor(runs, surpluses, area) else panic("the full shift is enough")] = false
+      next = area.end
     }
   }
 
@@ -56,16 +61,6 @@ fn neighbor(runs: [Run], surpluses: [Int], area: Area) -> Size? {
 fn is_enough(stacks: Occupancy, area: Area, needs: [Int]) -> Bool {
   Area { first, end } = area
   runs = stacks.library.runs
-  spaces = spacing.allot(
-    stacks.shelves_for(first, end),
-    runs[first..end],
-  ) catch spacing.DoesNotFit(_) {
-    return false
-  }
-
-  for run in first..end {
-    if spaces[run - first] - runs[run].length < needs[run] { return false }
-  }
-
-  true
+  wanted = List.filled_by(end - first, at => runs[first + at].length + needs[first + at])
+  spacing.would_allot(stacks.shelves_for(first, end), runs[first..end], wanted)
 }

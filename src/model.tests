@@ -63,7 +63,7 @@ fn areas(kept: [Bool]) -> List<(Int, Int)> {
 }
 
 // The room of each run in the area, or none if it doesn't fit. spacing.tests checks the sharing.
-fn share_out(stacks: Library, first: Int, end: Int) -> List<Int>? {
+pub fn share_out(stacks: Library, first: Int, end: Int) -> List<Int>? {
   var shelves = List<Shelf>()
   for at, width in shelving(stacks, first, end) {
     if width > 0 {

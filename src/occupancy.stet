@@ -46,21 +46,23 @@ pub fn Occupancy.holdings(self, first: Size, end: Size) -> [Holding] {
   @library.survey[from..to]
 }
 
-// The first of the shelves that `shelves_for` returns.
+// The first and the last of the shelves that `shelves_for` returns.
 pub fn Occupancy.first_shelf_for(self, first: Size) -> Size { @shelf_at(@run_starts[first] - 1) }
 
+pub fn Occupancy.last_shelf_for(self, end: Size) -> Size { @shelf_at(@run_starts[end]) }
+
 // The shelving that the runs `first..end` have if those on either side are kept. It goes from the
-// last shelf of one to the first shelf of the other, and what's theirs is added to the margin.
+// last shelf of one to the first shelf of the other.
 pub fn Occupancy.shelves_for(self, first: Size, end: Size) -> List<Shelf> {
-  start = @run_starts[first]
-  stop = @run_starts[end]
-  first_shelf = @first_shelf_for(first)
-  List.filled_by(@shelf_at(stop) + 1 - first_shelf, at => @part_of(first_shelf + at, start, stop))
+  from = @first_shelf_for(first)
+  List.filled_by(@last_shelf_for(end) + 1 - from, at => @part_for(from + at, first, end))
 }
 
-// The part of a shelf that's for the books from `start` to `stop`, if the others are kept.
-fn Occupancy.part_of(self, at: Size, start: Int, stop: Int) -> Shelf {
+// One of those shelves. What belongs to other runs is added to its margin.
+pub fn Occupancy.part_for(self, at: Size, first: Size, end: Size) -> Shelf {
   shelf = @library.shelves[at]
+  start = @run_starts[first]
+  stop = @run_starts[end]
   if start <= @shelf_starts[at] and @shelf_starts[at + 1] <= stop { return shelf }
   length = (@books_before(at, stop) + @room_before(at, stop))
     - (@books_before(at, start) + @room_before(at, start))

@@ -57,6 +57,27 @@ pub fn allot(shelves: [Shelf], runs: [Run]) -> List<Int> {
   spaces
 }
 
+// Returns whether `allot` would succeed, and give each run at least what's `wanted`. It takes the
+// same steps, but only until it can tell, since no run ever gives back what it has.
+pub fn would_allot(shelves: [Shelf], runs: [Run], wanted: [Int]) -> Bool {
+  line = Track(shelves)
+  if pack_early(line, line.whole, runs, wanted) is none { return false }
+
+  var spaces = runs.map(run => Int(run.length))
+  var groups = split(line, Group { first: 0, end: runs.size, window: line.whole }, runs, spaces)
+  while groups.pop() is some(group) {
+    Group { first, end, window } = group
+    goals = List.filled_by(end - first, at => max(spaces[first + at], wanted[first + at]))
+    if pack_early(line, window, runs[first..end], goals) is none { return false }
+    if end - first > 1 and goals != spaces[first..end] {
+      grow(line, window, runs[first..end], edit spaces[first..end])
+      groups.append(split(line, group, runs, spaces))
+    }
+  }
+
+  true
+}
+
 // No run could have more, except by leaving another worse off than itself.
 pub spec fn is_fair(shelves: [Shelf], runs: [Run], spaces: [Int]) -> Bool {
   every other: List<Int> {

@@ -1,3 +1,4 @@
+import ./library { Library }
 import ./samples { run_of, shelves_of }
 
 test "room is in proportion to growth" {
@@ -69,5 +70,23 @@ test "no run could get more room, even by taking it from runs with more years of
 
     fairer[index] = spaces[index] + 1
     expect not can_shelve(cells, runs, fairer)
+  }
+}
+
+test "would_allot can tell to the millimeter what allot gives" (seed: u64) {
+  stacks = samples.random_library(seed, each(3, 12, 60), max_shelves: 20)
+  Library { shelves, runs, .. } = stacks
+  spaces = allot(shelves, runs) catch _ {
+    expect not would_allot(shelves, runs, runs.map(run => Int(run.length)))
+    return
+  }
+
+  expect would_allot(shelves, runs, spaces)
+  for at, space in spaces {
+    var wanted = runs.map(run => Int(run.length))
+    wanted[at] = space
+    expect would_allot(shelves, runs, wanted)
+    wanted[at] += 1
+    expect not would_allot(shelves, runs, wanted)
   }
 }

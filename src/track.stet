@@ -8,7 +8,7 @@ pub data Span { start: Int, end: Int }
 
 pub fn Span.length(self) -> Int { @end - @start }
 
-fn Span.overlap(self, other: Span) -> Span {
+pub fn Span.overlap(self, other: Span) -> Span {
   Span { start: max(@start, other.start), end: min(@end, other.end) }
 }
 
@@ -49,7 +49,7 @@ pub spec fn is_tight(shelves: [Shelf], height: Int, length: Int, span: Span) -> 
 }
 
 // Neighboring shelves with the same clearance are one zone, which makes long stacks quick to walk.
-type Zone { span: Span, clearance: Int }
+pub data Zone { span: Span, clearance: Int }
 
 pub type Track { pub readonly shelves: [Shelf], zones: List<Zone>, pub readonly whole: Span }
   claim @whole.start == 0 and @whole.end == shelving(@shelves)
@@ -173,7 +173,7 @@ pub fn Track.last_fit(self, window: Span, height: Int, length: Positive) -> Span
   none
 }
 
-fn Track.zones_after(self, position: Int) -> [Zone] {
+pub fn Track.zones_after(self, position: Int) -> [Zone] {
   proved require 0 <= position <= @whole.end
   claim every zone in result { position < zone.span.end }
   claim if result.first() is some(first) {
