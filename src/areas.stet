@@ -1,35 +1,80 @@
 // Plans around the runs that are kept. Neighboring runs that aren't kept form an area, which is
 // shared out and spread as if it were a whole library. `kept` says of each run whether it's kept.
+part proofs/areas
+
 import ./layout
-import ./library { Holding }
-import ./occupancy { Occupancy }
+import ./library {
+  Holding, Library, before_shelf, can_stay, held, held_by_position, is_consistent, is_in_order,
+  is_layout, is_whole_collection, length_of_run, length_on_shelf, next_shelf, overlap, run_start,
+  runs_start_in_order, survey_is_within_widths, whole_length,
+}
+import ./occupancy {
+  Occupancy, area_is_on_shelves, area_shelves, first_shelf_of, free_on, is_shared, last_shelf_of,
+  own_room_of, part_of, reach, shares_are_in_order,
+}
+import ./packing
 import ./spacing
 
 // The runs `first..end`.
 pub data Area { first: Size, end: Size }
 
-pub fn areas_of(kept: [Bool]) -> List<Area> {
-  var areas = List<Area>(), first = 0
-  for run, is_kept in kept {
-    if is_kept {
-      first = run + 1
-    } else if run + 1 == kept.size or kept[run + 1] {
-      areas.push(Area { first, end: run + 1 })
-    }
-  }
-
-  areas
-}
-
 // The area that `run` is in.
 pub fn around(kept: [Bool], run: Size) -> Area {
+  proved require run < kept.size and not kept[run]
+  claim starts_area(kept, result.first) and result.end == area_end(kept, result.first)
+  claim result.first <= run < result.end
+  claim never panics
+  claim terminates
+
   var first = run
-  while first > 0 and not kept[first - 1] { first -= 1 }
+  while first > 0 and not kept[first - 1] {
+    invariant first <= run and not kept[first] and area_end(kept, first) == area_end(kept, run)
+
+    first -= 1
+  }
+
   Area { first, end: end_of_area(kept, run) }
 }
 
+// The area that starts with the run `first`, if one does.
+fn starting_at(kept: [Bool], first: Size) -> Area? {
+  proved require first < kept.size
+  claim (result is not none) == starts_area(kept, first)
+  claim if result is some(area) { area.first == first and area.end == area_end(kept, first) }
+  claim never panics
+  claim terminates
+
+  if kept[first] or (first > 0 and not kept[first - 1]) { return none }
+  Area { first, end: end_of_area(kept, first) }
+}
+
+fn end_of_area(kept: [Bool], first: Size) -> Size {
+  claim result == area_end(kept, first)
+  claim never panics
+  claim terminates
+
+  var end = first
+  while end < kept.size and not kept[end] {
+    invariant area_end(kept, end) == area_end(kept, first)
+
+    end += 1
+  }
+
+  end
+}
+
 pub fn can_fit(stacks: Occupancy, kept: [Bool]) -> Bool {
-  for Area { first, end } in areas_of(kept) {
+  proved require kept.size == stacks.library.runs.size
+  claim result == all_fit(stacks.library, kept)
+  claim never panics
+  claim terminates
+
+  for run in 0..kept.size {
+    invariant every first in 0..run {
+      if starts_area(kept, first) { area_fits(stacks.library, first, area_end(kept, first)) }
+    }
+
+    Area { first, end } = starting_at(kept, run) else continue
     if not spacing.can_fit(stacks.shelves_for(first, end), stacks.library.runs[first..end]) {
       return false
     }
@@ -40,16 +85,34 @@ pub fn can_fit(stacks: Occupancy, kept: [Bool]) -> Bool {
 
 // Returns how much shelving each run gets, for its books and its room together.
 pub fn allot(stacks: Occupancy, kept: [Bool]) -> List<Int> {
+  proved require kept.size == stacks.library.runs.size
+  claim succeeds == all_fit(stacks.library, kept)
+  claim if succeeds { is_sharing(stacks.library, kept, result) }
+  claim never panics
+  claim terminates
+
   runs = stacks.library.runs
   var spaces = List<Int>()
   while spaces.size < runs.size {
+    invariant is_between_areas(kept, spaces.size)
+    invariant every run, space in spaces { space >= runs[run].length }
+    invariant every run in 0..spaces.size { has_its_share(stacks.library, kept, spaces, run) }
+    invariant every run in 0..spaces.size {
+      if starts_area(kept, run) { area_fits(stacks.library, run, area_end(kept, run)) }
+    }
+
+    decreases runs.size - spaces.size
+
     first = spaces.size
+    spec before = spaces
     if kept[first] {
       spaces.push(runs[first].length + stacks.own_room(first))
     } else {
       end = end_of_area(kept, first)
       spaces.append(spacing.allot(stacks.shelves_for(first, end), runs[first..end]))
     }
+
+    proof shares_stay(stacks.library, kept, before, spaces)
   }
 
   spaces
@@ -57,43 +120,181 @@ pub fn allot(stacks: Occupancy, kept: [Bool]) -> List<Int> {
 
 // Returns where the books end up.
 pub fn spread(stacks: Occupancy, kept: [Bool], spaces: [Int]) -> List<Holding> {
-  runs = stacks.library.runs
+  proved require can_stay(stacks.library, kept) and is_sharing(stacks.library, kept, spaces)
+  claim is_spread(stacks.library, kept, spaces, result)
+  claim never panics
+  claim terminates
+
   var holdings = List<Holding>(), first = 0
-  while first < runs.size {
+  while first < kept.size {
+    invariant is_spread_up_to(stacks.library, kept, spaces, holdings, first)
+    decreases kept.size - first
+
     if kept[first] {
-      holdings.extend(stacks.holdings(first, first + 1))
+      own = stacks.holdings(first, first + 1)
+      proof after_kept_run(stacks.library, kept, spaces, holdings, first, own)
+      holdings.extend(own)
       first += 1
     } else {
       end = end_of_area(kept, first)
-      holdings.append(spread_area(stacks, first, end, spaces[first..end]))
+      prove has_its_share(stacks.library, kept, spaces, first)
+      placed = spread_area(stacks, first, end, spaces[first..end])
+      proof after_area(stacks.library, kept, spaces, holdings, first, placed)
+      holdings.append(placed)
       first = end
     }
   }
 
+  proof at_the_end(stacks.library, kept, spaces, holdings)
   holdings
 }
 
 fn spread_area(stacks: Occupancy, first: Size, end: Size, spaces: [Int]) -> List<Holding> {
+  proved require is_fair_share(stacks.library, first, end, spaces)
+  claim is_area_layout(stacks.library, first, end, spaces, result)
+  claim never panics
+  claim terminates
+
+  proof survey_is_within_widths(stacks.library)
   runs = stacks.library.runs[first..end]
-  first_shelf = stacks.first_shelf_for(first)
-  layout.spread(stacks.shelves_for(first, end), runs, stacks.holdings(first, end), spaces)
-    .map(holding => Holding {
-      ..holding,
-      shelf: first_shelf + holding.shelf,
-      run: first + holding.run,
-    })
+  from = stacks.first_shelf_for(first)
+  own = layout.spread(stacks.shelves_for(first, end), runs, stacks.holdings(first, end), spaces)
+  placed =
+    own.map(holding => Holding { ..holding, shelf: from + holding.shelf, run: first + holding.run })
+  proof renumbered(stacks.library, first, end, spaces, own, placed)
+  placed
 }
 
 // The shelving in areas that no run gets, because it's too low for those that pass it.
 pub fn unused(stacks: Occupancy, kept: [Bool], spaces: [Int]) -> Int {
-  areas_of(kept).sum(area => {
-    stacks.shelves_for(area.first, area.end).sum(shelf => shelf.usable())
-      - spaces[area.first..area.end].sum()
-  })
+  require kept.size == stacks.library.runs.size
+
+  var total = 0
+  for run in 0..kept.size {
+    Area { first, end } = starting_at(kept, run) else continue
+    total += stacks.shelves_for(first, end).sum(shelf => shelf.usable()) - spaces[first..end].sum()
+  }
+
+  total
 }
 
-fn end_of_area(kept: [Bool], first: Size) -> Size {
-  var end = first
-  while end < kept.size and not kept[end] { end += 1 }
-  end
+pub spec fn starts_area(kept: [Bool], first: Int) -> Bool {
+  0 <= first < kept.size and not kept[first] and (first == 0 or kept[first - 1])
+}
+
+pub spec fn area_end(kept: [Bool], first: Int) -> Int {
+  claim result >= first
+  claim if 0 <= first <= kept.size {
+    result <= kept.size
+      and (result == kept.size or kept[result])
+      and every run in first..result { not kept[run] }
+  }
+
+  decreases max(kept.size - first, 0)
+
+  if 0 <= first < kept.size and not kept[first] { area_end(kept, first + 1) } else { first }
+}
+
+pub spec fn area_fits(library: Library, first: Int, end: Int) -> Bool {
+  if not (0 <= first < end <= library.runs.size) { return false }
+  runs = library.runs[first..end]
+  packing.fits(area_shelves(library, first, end), runs, spacing.lengths(runs))
+}
+
+pub spec fn all_fit(library: Library, kept: [Bool]) -> Bool {
+  every first in 0..kept.size {
+    if starts_area(kept, first) { area_fits(library, first, area_end(kept, first)) }
+  }
+}
+
+// The runs `first..end` have these spaces, which fit their shelving and share it fairly.
+pub spec fn is_fair_share(library: Library, first: Int, end: Int, spaces: [Int]) -> Bool {
+  opaque
+  if not (0 <= first < end <= library.runs.size) { return false }
+  shelves = area_shelves(library, first, end)
+  runs = library.runs[first..end]
+  packing.are_enough(runs, spaces)
+    and packing.fits(shelves, runs, spaces)
+    and spacing.is_fair(shelves, runs, spaces)
+}
+
+// A kept run has its own room, and an area that starts with `run` is shared fairly.
+pub spec fn has_its_share(library: Library, kept: [Bool], spaces: [Int], run: Int) -> Bool {
+  if not (0 <= run < spaces.size <= kept.size == library.runs.size) { return false }
+  if kept[run] {
+    return spaces[run] == library.runs[run].length + own_room_of(library, run)
+  }
+
+  end = area_end(kept, run)
+  not starts_area(kept, run)
+    or (end <= spaces.size and is_fair_share(library, run, end, spaces[run..end]))
+}
+
+pub spec fn is_sharing(library: Library, kept: [Bool], spaces: [Int]) -> Bool {
+  kept.size == library.runs.size
+    and packing.are_enough(library.runs, spaces)
+    and every run in 0..spaces.size { has_its_share(library, kept, spaces, run) }
+}
+
+// The holdings have all the books, in order, on shelves that clear them.
+pub spec fn is_spread(library: Library, kept: [Bool], spaces: [Int], holdings: [Holding]) -> Bool {
+  is_whole_collection(library.shelves, library.runs, holdings)
+    and every holding in holdings { layout.is_cleared(library.shelves, library.runs, holding) }
+    and every run in 0..kept.size { is_placed(library, kept, spaces, holdings, run) }
+}
+
+// A kept run has the same length on each shelf as before, and an area that starts with `run` is
+// within its shelving.
+pub spec fn is_placed(
+  library: Library,
+  kept: [Bool],
+  spaces: [Int],
+  holdings: [Holding],
+  run: Int,
+) -> Bool {
+  opaque
+  if not (0 <= run < kept.size == spaces.size) { return false }
+  if kept[run] {
+    return every shelf in 0..library.shelves.size {
+      held(holdings, shelf, run, run + 1) == held(library.survey, shelf, run, run + 1)
+    }
+  }
+
+  end = area_end(kept, run)
+  not starts_area(kept, run) or is_within_area(library, run, end, spaces[run..end], holdings)
+}
+
+// No shelf has more of the runs `first..end` than their part of it, and each keeps to its space.
+pub spec fn is_within_area(
+  library: Library,
+  first: Int,
+  end: Int,
+  spaces: [Int],
+  holdings: [Holding],
+) -> Bool {
+  every shelf in 0..library.shelves.size {
+    held(holdings, shelf, first, end) <= part_of(library, shelf, first, end).usable()
+  }
+    and every holding in holdings {
+      if first <= holding.run < end { is_in_its_space(library, first, end, spaces, holding) }
+    }
+}
+
+spec fn is_in_its_space(
+  library: Library,
+  first: Int,
+  end: Int,
+  spaces: [Int],
+  holding: Holding,
+) -> Bool {
+  opaque
+  from = first_shelf_of(library, first)
+  0 <= first <= holding.run < end <= library.runs.size
+    and from <= holding.shelf
+    and layout.is_in_its_space(
+      area_shelves(library, first, end),
+      library.runs[first..end],
+      spaces,
+      Holding { ..holding, shelf: holding.shelf - from, run: holding.run - first },
+    )
 }

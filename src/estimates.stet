@@ -6,30 +6,41 @@
 import ./areas { Area }
 import ./library { NonNegative, Shelf }
 import ./occupancy { Occupancy }
-import ./track { Span, Track }
+import ./track { Span, Track, shelving }
 
 // A level is a number of years, in these parts of a year.
 const levels_per_year = 4096
 
 // A run that needs `years` of room.
-data Demand { length: Int, height: Int, growth: NonNegative, years: NonNegative }
+data Demand { length: NonNegative, height: Int, growth: NonNegative, years: NonNegative }
 
 // `shelf_starts` has each shelf's position on `line`. `hint` is the level that last showed an area
 // to fall short, which usually does so again once that area has taken in a run.
 pub type Estimator {
-  stacks: read Occupancy,
+  pub readonly stacks: read Occupancy,
   line: Track,
   shelf_starts: List<Int>,
   demands: List<Demand>,
   hint: NonNegative = 0,
 }
+  claim @demands.size == @stacks.library.runs.size
+    and @shelf_starts.size == @stacks.library.shelves.size
+  claim every start in @shelf_starts { 0 <= start <= @line.whole.end }
 
 // `years` has the years of room that each run needs.
 pub fn Estimator.new(stacks: Occupancy, years: [NonNegative]) -> Estimator {
+  proved require years.size == stacks.library.runs.size
+  claim identical(result.stacks, stacks)
+  claim never panics
+
   shelves = stacks.library.shelves
   runs = stacks.library.runs
   var shelf_starts = List<Int>(), end = 0
-  for shelf in shelves {
+  for at, shelf in shelves {
+    invariant end == shelving(shelves[..at]) and shelf_starts.size == at
+    invariant every start in shelf_starts { 0 <= start <= shelving(shelves) }
+
+    proof track.room_on_shelf(shelves, at, 0)
     shelf_starts.push(end)
     end += shelf.usable()
   }
@@ -44,6 +55,11 @@ pub fn Estimator.new(stacks: Occupancy, years: [NonNegative]) -> Estimator {
 
 // Returns whether the area fits and its sharing meets every need, or none if only that can tell.
 pub fn Estimator.is_enough(edit self, area: Area) -> Bool? {
+  proved require area.first < area.end <= @stacks.library.runs.size
+  claim identical(@stacks, old @stacks)
+  claim never panics
+  claim terminates
+
   if not @fits_needs(area, 0) { return false }
   var most_years = 0
   for demand in @demands[area.first..area.end] { most_years = max(most_years, demand.years) }
@@ -52,6 +68,9 @@ pub fn Estimator.is_enough(edit self, area: Area) -> Bool? {
 
   var level = @hint
   while high - low > 1 {
+    invariant 0 <= low <= high
+    decreases high - low
+
     if not (low < level < high) { level = low + (high - low) / 2 }
     match (@fits_evenly(area, level), @fits_needs(area, level)) {
       (true, true) => low = level
@@ -69,24 +88,28 @@ pub fn Estimator.is_enough(edit self, area: Area) -> Bool? {
 
 // Every run can have the level's years of room, rounded up.
 fn Estimator.fits_evenly(self, area: Area, level: NonNegative) -> Bool {
-  @fits(
-    area,
-    demand => Int.of((i128(demand.growth) * level + levels_per_year - 1) / levels_per_year),
-  )
+  proved require area.first < area.end <= @stacks.library.runs.size
+
+  @fits(area, demand => (i128(demand.growth) * level + levels_per_year - 1) / levels_per_year)
 }
 
 // Every run can have the level's years of room, rounded down, or what it needs if that's more.
 fn Estimator.fits_needs(self, area: Area, level: NonNegative) -> Bool {
-  @fits(area, demand => {
-    max(
-      try Int.of(i128(demand.growth) * level / levels_per_year),
-      try demand.growth.checked_mul(demand.years),
-    )
-  })
+  proved require area.first < area.end <= @stacks.library.runs.size
+
+  @fits(
+    area,
+    demand => max(
+      i128(demand.growth) * level / levels_per_year,
+      i128(demand.growth) * demand.years,
+    ),
+  )
 }
 
-// `room` returns none for more than any stacks have.
-fn Estimator.fits(self, area: Area, room: fn(Demand) -> Int?) -> Bool {
+// Every run can have its `room`.
+fn Estimator.fits(self, area: Area, room: fn(Demand) -> i128) -> Bool {
+  proved require area.first < area.end <= @stacks.library.runs.size
+
   Area { first, end } = area
   first_shelf = @stacks.first_shelf_for(first)
   last_shelf = @stacks.last_shelf_for(end)
@@ -95,8 +118,9 @@ fn Estimator.fits(self, area: Area, room: fn(Demand) -> Int?) -> Bool {
   if first_shelf < last_shelf {
     between = Span { start: @shelf_starts[first_shelf + 1], end: @shelf_starts[last_shelf] }
     for zone in @line.zones_after(between.start) {
-      if zone.span.start >= between.end { break }
-      packer.fill(zone.span.overlap(between).length(), zone.clearance, room)
+      length = zone.span.overlap(between).length()
+      if length <= 0 { break }
+      packer.fill(length, zone.clearance, room)
     }
 
     packer.fill_shelf(@stacks.part_for(last_shelf, first, end), room)
@@ -106,15 +130,17 @@ fn Estimator.fits(self, area: Area, room: fn(Demand) -> Int?) -> Bool {
 }
 
 // Packs runs tight. `left` is still to be placed of the latest run, which is `height` tall.
-type Packer { waiting: [Demand], left: Int = 0, height: Int = 0 }
+type Packer { waiting: [Demand], left: NonNegative = 0, height: Int = 0 }
 
-fn Packer.fill_shelf(edit self, shelf: Shelf, room: fn(Demand) -> Int?) {
+fn Packer.fill_shelf(edit self, shelf: Shelf, room: fn(Demand) -> i128) {
   @fill(shelf.usable(), shelf.clearance, room)
 }
 
-inline fn Packer.fill(edit self, length: Int, clearance: Int, room: fn(Demand) -> Int?) {
+inline fn Packer.fill(edit self, length: NonNegative, clearance: Int, room: fn(Demand) -> i128) {
   var free = length
   while @height <= clearance {
+    decreases @waiting.size
+
     if @left > free {
       @left -= free
       return
@@ -123,8 +149,7 @@ inline fn Packer.fill(edit self, length: Int, clearance: Int, room: fn(Demand) -
     free -= @left
     @left = 0
     demand = @waiting.first() else return
-    spare = room(demand) else return
-    @left = demand.length.checked_add(spare) else return
+    @left = NonNegative.of(demand.length + room(demand)) else return  // No stacks are that long.
     @height = demand.height
     @waiting = @waiting[1..]
   }

@@ -228,6 +228,14 @@ fn to_runs(rows: [(Line, RunRow)], survey: [Holding]) -> List<Run> {
 }
 
 fn check_marks(survey: [Holding], shelves: [Shelf], runs: [Run], rows: [(Line, RunRow)]) {
+  claim if succeeds {
+    every holding in survey {
+      holding.shelf < shelves.size
+        and holding.run < runs.size
+        and (not runs[holding.run].is_marked or shelves[holding.shelf].suits(runs[holding.run]))
+    }
+  }
+
   for holding in survey {
     shelf = shelves[holding.shelf]
     run = runs[holding.run]

@@ -1,39 +1,104 @@
 // Chooses the runs to keep, if `enough_years` is set.
-import ./areas { Area }
+import ./areas { Area, is_sharing }
 import ./estimates { Estimator }
-import ./library { NonNegative, Run }
+import ./library { Library, NonNegative, Run, can_stay, is_consistent, marks_of }
 import ./occupancy { Occupancy }
 import ./spacing
 
-// The years of room that a run needs, if the full shift gives it `space`.
-fn years_needed(run: Run, space: Int, enough_years: NonNegative) -> NonNegative {
-  if run.is_marked or run.growth == 0 { return 0 }
-  min(enough_years, (space - run.length) / run.growth)
-}
+// Says of each run whether it's kept, and how much shelving it gets.
+pub data Sharing { kept: List<Bool>, spaces: List<Int> }
 
-// Says of each run whether it's kept. `full_shift` has the spaces with only the marked runs kept.
-pub fn choose(stacks: Occupancy, full_shift: [Int], enough_years: NonNegative) -> List<Bool> {
-  runs = stacks.library.runs
-  years = List.filled_by(runs.size, run => years_needed(runs[run], full_shift[run], enough_years))
-  needs = List.filled_by(runs.size, run => runs[run].growth * years[run])
-  surpluses = List.filled_by(runs.size, run => stacks.own_room(run) - needs[run])
-  var kept = surpluses.map(surplus => surplus >= 0)
-  for holding in stacks.library.survey {
-    if not stacks.library.shelves[holding.shelf].suits(runs[holding.run]) {
-      kept[holding.run] = false
-    }
+// `full_shift` has the spaces with only the marked runs kept.
+pub fn share_out(stacks: Occupancy, full_shift: [Int]) -> Sharing {
+  proved require is_sharing(stacks.library, marks_of(stacks.library.runs), full_shift)
+  claim may_keep(stacks.library, result.kept)
+    and is_sharing(stacks.library, result.kept, result.spaces)
+  claim if stacks.library.config.is_set(:enough_years) {
+    meets_needs(stacks.library, full_shift, result.spaces)
+  } else {
+    result.kept == marks_of(stacks.library.runs) and result.spaces == full_shift
   }
 
-  var estimator = Estimator(stacks, years)
+  claim never panics
+  claim terminates
 
-  // Every area before `next` is enough.
-  var next = 0
+  Library { runs, config, .. } = stacks.library
+  full = Sharing { kept: stacks.library.marks(), spaces: copy full_shift }
+  if not config.is_set(:enough_years) { return full }
+  needs =
+    List.filled_by(runs.size, run => Need(runs[run], full_shift[run], config.get(:enough_years)))
+  kept = choose(stacks, needs)
+
+  // The search's shortcuts are only tested, so its answer is checked. The full shift always passes.
+  spaces = areas.allot(stacks, kept) catch spacing.DoesNotFit(_) { return full }
+  for run, need in needs {
+    if spaces[run] < need.space { return full }
+  }
+
+  Sharing { kept, spaces }
+}
+
+// The kept runs include the marked ones, and can all stay where they are.
+pub spec fn may_keep(library: Library, kept: [Bool]) -> Bool {
+  can_stay(library, kept) and every at, run in library.runs { kept[at] or not run.is_marked }
+}
+
+pub spec fn meets_needs(library: Library, full_shift: [Int], spaces: [Int]) -> Bool {
+  full_shift.size == library.runs.size == spaces.size and every at, run in library.runs {
+    spaces[at] - run.length
+      >= room_needed(run, full_shift[at] - run.length, library.config.get(:enough_years))
+  }
+}
+
+// An unmarked run needs `enough_years` of room, or the whole years of its `full_room` if that's
+// fewer.
+spec fn room_needed(run: Run, full_room: Int, enough_years: Int) -> Int {
+  opaque
+  if run.is_marked or run.growth == 0 {
+    0
+  } else {
+    run.growth * min(enough_years, full_room / run.growth)
+  }
+}
+
+// A run needs `years` of room, and so `space` for that and its books.
+data Need { years: NonNegative, space: Int }
+
+fn Need.new(run: Run, full_space: Int, enough_years: NonNegative) -> Need {
+  proved require full_space >= run.length
+  claim run.length <= result.space <= full_space
+  claim result.space - run.length == room_needed(run, full_space - run.length, enough_years)
+  claim never panics
+
+  if run.is_marked or run.growth == 0 { return Need { years: 0, space: run.length } }
+  years = min(enough_years, (full_space - run.length) / run.growth)
+  Need { years, space: run.length + run.growth * years }
+}
+
+// Says of each run whether it's kept.
+fn choose(stacks: Occupancy, needs: [Need]) -> List<Bool> {
+  proved require needs.size == stacks.library.runs.size
+  proved require every at, run in stacks.library.runs { needs[at].space >= run.length }
+  claim may_keep(stacks.library, result)
+  claim never panics
+  claim terminates
+
+  runs = stacks.library.runs
+  surpluses =
+    List.filled_by(runs.size, run => stacks.own_room(run) - (needs[run].space - runs[run].length))
+  var kept = kept_at_first(stacks.library, surpluses)
+  var estimator = Estimator(stacks, needs.map(need => need.years))
+  var next = 0  // Every area that ends before this run is enough.
   while next < runs.size {
+    invariant may_keep(stacks.library, kept) and identical(estimator.stacks, stacks)
+    decreases (kept.count(is_kept => is_kept), runs.size - next)
+
     if kept[next] {
       next += 1
       continue
     }
 
+    // An area with no unmarked neighbor is one of the full shift's, which is enough.
     area = areas.around(kept, next)
     if neighbor(runs, surpluses, area) is some(run)
         and not (estimator.is_enough(area) else is_enough(stacks, area, needs)) {
@@ -46,7 +111,22 @@ pub fn choose(stacks: Occupancy, full_shift: [Int], enough_years: NonNegative) -
   kept
 }
 
-// The unmarked run beside `area` with more own room beyond its need, or the earlier on a tie.
+// A run's surplus is its own room beyond its need.
+fn kept_at_first(library: Library, surpluses: [Int]) -> List<Bool> {
+  proved require is_consistent(library) and surpluses.size == library.runs.size
+  claim may_keep(library, result)
+  claim never panics
+
+  Library { shelves, runs, survey, .. } = library
+  var kept = List.filled_by(runs.size, run => runs[run].is_marked or surpluses[run] >= 0)
+  for holding in survey {
+    if not shelves[holding.shelf].suits(runs[holding.run]) { kept[holding.run] = false }
+  }
+
+  kept
+}
+
+// The unmarked run beside `area` with the greater surplus, or the earlier on a tie.
 fn neighbor(runs: [Run], surpluses: [Int], area: Area) -> Size? {
   has_earlier = area.first > 0 and not runs[area.first - 1].is_marked
   has_later = area.end < runs.size and not runs[area.end].is_marked
@@ -58,9 +138,13 @@ fn neighbor(runs: [Run], surpluses: [Int], area: Area) -> Size? {
 }
 
 // The area fits, and once it's shared out, each of its runs has the room that it needs.
-fn is_enough(stacks: Occupancy, area: Area, needs: [Int]) -> Bool {
+fn is_enough(stacks: Occupancy, area: Area, needs: [Need]) -> Bool {
+  proved require area.first < area.end <= needs.size == stacks.library.runs.size
+  proved require every at, run in stacks.library.runs { needs[at].space >= run.length }
+  claim never panics
+  claim terminates
+
   Area { first, end } = area
-  runs = stacks.library.runs
-  wanted = List.filled_by(end - first, at => runs[first + at].length + needs[first + at])
-  spacing.would_allot(stacks.shelves_for(first, end), runs[first..end], wanted)
+  wanted = needs[first..end].map(need => need.space)
+  spacing.would_allot(stacks.shelves_for(first, end), stacks.library.runs[first..end], wanted)
 }

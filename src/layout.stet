@@ -93,7 +93,7 @@ spec fn is_on_shelf(shelves: [Shelf], shelf: Int, allotted: Int) -> Bool {
   0 <= shelf <= shelves.size and 0 <= allotted <= (shelves.get(shelf)?.usable() else 0)
 }
 
-spec fn is_cleared(shelves: [Shelf], runs: [Run], holding: Holding) -> Bool {
+pub spec fn is_cleared(shelves: [Shelf], runs: [Run], holding: Holding) -> Bool {
   holding.shelf < shelves.size
     and holding.run < runs.size
     and runs[holding.run].height <= shelves[holding.shelf].clearance

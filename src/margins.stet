@@ -1,15 +1,14 @@
 // Chooses the margin, which is the same on every shelf.
 import ./areas
 import ./occupancy { Occupancy }
-import ./library { Library, NonNegative, Shelf }
-import ./packing
-import ./spacing
+import ./library { Library, NonNegative, Shelf, is_consistent, marks_of }
 
 // Gives the shelves their margin, and returns it. One that isn't set is reduced as far as the
 // collection needs, which is to 0 if it doesn't fit at all.
 pub fn settle(edit library: Library) -> NonNegative {
-  proved require library.shelves.sum(shelf => shelf.width) <= Int.max_value()
+  proved require is_consistent(library)
   claim identical(library, with_margin(old library, result))
+  claim is_consistent(library)
   claim least(old library) <= result <= most(old library)
   claim result == least(old library) or fits(library)
   claim result == most(old library) or not fits(with_margin(old library, result + 1))
@@ -27,7 +26,7 @@ pub fn settle(edit library: Library) -> NonNegative {
       identical(with_margin(library, other), with_margin(old library, other))
     }
 
-    invariant library.shelves.sum(shelf => shelf.width) <= Int.max_value()
+    invariant is_consistent(library)
     invariant margin == 0 or fits(with_margin(old library, margin))
     invariant not fits(with_margin(old library, too_wide))
 
@@ -40,10 +39,16 @@ pub fn settle(edit library: Library) -> NonNegative {
   margin
 }
 
-fn can_fit(library: Library) -> Bool { areas.can_fit(Occupancy(library), library.marks()) }
+fn can_fit(library: Library) -> Bool {
+  proved require is_consistent(library)
+  claim result == fits(library)
+
+  areas.can_fit(Occupancy(library), library.marks())
+}
 
 fn set_all(edit library: Library, margin: NonNegative) {
-  claim identical(library, with_margin(old library, margin))
+  proved require is_consistent(library)
+  claim identical(library, with_margin(old library, margin)) and is_consistent(library)
 
   for edit shelf in library.shelves { shelf.margin = margin }
 }
@@ -61,6 +66,9 @@ pub spec fn most(library: Library) -> Int {
   if library.config.is_set(:margin_mm) { library.config.get(:margin_mm) } else { 25 }
 }
 
-pub spec fn fits(library: Library) -> Bool {
-  packing.fits(library.shelves, library.runs, spacing.lengths(library.runs))
+pub spec fn fits(library: Library) -> Bool { areas.all_fit(library, marks_of(library.runs)) }
+
+pub proof fn stays_consistent(library: Library, margin: NonNegative) {
+  require is_consistent(library)
+  claim is_consistent(with_margin(library, margin))
 }

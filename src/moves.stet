@@ -33,7 +33,9 @@ pub fn sequence(before: [Int], target: [Int], longest: Positive) -> List<Move> {
     move.to < target.size and 0 < move.fills_to <= target[move.to]
   }
 
-  claim every move in result { goes_to_final_shelf(move, target) }
+  claim every move in result {
+    goes_to_final_shelf(move, target) and is_to_new_shelf(move, before)
+  }
 
   var shift = Shift { before, target, longest, loads: copy before, moves: [] }
   shift.sweep_backward()
@@ -89,6 +91,12 @@ pub spec fn goes_to_final_shelf(move: Move, target: [Int]) -> Bool {
     and move.position + move.length <= books_before(target, move.to + 1)
 }
 
+// None of the move's books were on its shelf `to` before the shift.
+pub spec fn is_to_new_shelf(move: Move, before: [Int]) -> Bool {
+  move.position + move.length <= books_before(before, move.to)
+    or books_before(before, move.to + 1) <= move.position
+}
+
 pub spec fn books_before(loads: [Int], shelf: Int) -> Int {
   if 0 < shelf <= loads.size { books_before(loads, shelf - 1) + loads[shelf - 1] } else { 0 }
 }
@@ -100,11 +108,16 @@ type Shift { before: [Int], target: [Int], longest: Positive, loads: List<Int>, 
   claim every move in @moves {
     move.to < @target.size and 0 < move.fills_to <= @target[move.to]
   }
-  claim every move in @moves { goes_to_final_shelf(move, @target) }
+  claim every move in @moves {
+    goes_to_final_shelf(move, @target) and is_to_new_shelf(move, @before)
+  }
   claim @loads.size == @target.size and @loads.sum() == @target.sum() <= Int.max_value()
   claim @loads.all(load => load >= 0) and @target.all(load => load >= 0)
 
 fn Shift.sweep_backward(edit self) {
+  proved require @loads == @before
+  claim is_not_overshot(@before, @loads, @target)
+
   // No books are left beyond their final shelf.
   claim every shelf in 0..=@loads.size {
     books_before(@loads, shelf) >= books_before(@target, shelf)
@@ -115,6 +128,10 @@ fn Shift.sweep_backward(edit self) {
   for to in 0..@target.size {
     invariant end == books_before(@loads, to) and goal == books_before(@target, to)
     invariant from <= @loads.size and every between in to..from { @loads[between] == 0 }
+    invariant is_not_overshot(@before, @loads, @target)
+    invariant every shelf in 0..=@loads.size {
+      books_before(@loads, shelf) >= books_before(@before, shelf)
+    }
 
     proof within_the_collection(@loads)
     proof within_the_collection(@target)
@@ -127,6 +144,11 @@ fn Shift.sweep_backward(edit self) {
         books_before(@loads, shelf) >= books_before(@target, shelf)
       }
 
+      invariant is_not_overshot(@before, @loads, @target)
+      invariant every shelf in 0..=@loads.size {
+        books_before(@loads, shelf) >= books_before(@before, shelf)
+      }
+
       invariant to < from <= @loads.size and every between in to + 1..from { @loads[between] == 0 }
 
       // The books that are still to come are on a later shelf.
@@ -136,6 +158,8 @@ fn Shift.sweep_backward(edit self) {
       if length == 0 {
         from += 1
       } else {
+        proof earlier_shelves_start_earlier(@target, from)
+        proof later_shelves_start_later(@target, to + 1)
         @carry(Move { from, to, position: end, length, fills_to: @loads[to] + length })
         end += length
       }
@@ -144,6 +168,7 @@ fn Shift.sweep_backward(edit self) {
 }
 
 fn Shift.sweep_forward(edit self) {
+  proved require is_not_overshot(@before, @loads, @target)
   proved require every shelf in 0..=@loads.size {
     books_before(@loads, shelf) >= books_before(@target, shelf)
   }
@@ -160,6 +185,7 @@ fn Shift.sweep_forward(edit self) {
   for to in reverse 0..@target.size {
     invariant start == goal and goal == books_before(@target, to)
     invariant is_settled_from(@loads, @target, to)
+    invariant is_not_overshot(@before, @loads, @target)
 
     // The shelves that have been emptied lie between the two, so no books are passed.
     invariant from >= -1 and every between in from + 1..to { @loads[between] == 0 }
@@ -170,6 +196,7 @@ fn Shift.sweep_forward(edit self) {
     while start > goal {
       invariant start == books_before(@loads, to)
       invariant is_settled_from(@loads, @target, to + 1)
+      invariant is_not_overshot(@before, @loads, @target)
 
       proof across_empty_shelves(@loads, from + 1, to)
       proof within_the_collection(@target)
@@ -185,6 +212,13 @@ fn Shift.sweep_forward(edit self) {
   }
 }
 
+// No books have been carried backward past their final shelf.
+spec fn is_not_overshot(before: [Int], loads: [Int], target: [Int]) -> Bool {
+  every shelf in 0..=loads.size {
+    books_before(loads, shelf) <= max(books_before(before, shelf), books_before(target, shelf))
+  }
+}
+
 // No books are beyond their final shelf, and the shelves from `first` on are finished.
 spec fn is_settled_from(loads: [Int], target: [Int], first: Int) -> Bool {
   every shelf in 0..=loads.size {
@@ -195,6 +229,7 @@ spec fn is_settled_from(loads: [Int], target: [Int], first: Int) -> Bool {
 
 fn Shift.carry(edit self, move: Move) {
   proved require is_sound(@loads, move, @target) and move.length <= @longest
+  proved require is_to_new_shelf(move, @before)
   claim @loads == moved(old @loads, move)
   claim every shelf in 0..=@loads.size {
     books_before(@loads, shelf) == books_before(old @loads, shelf) + gain_before(move, shelf)

@@ -1,17 +1,21 @@
 // Puts the steps of planning together.
-part proofs/plan, proofs/refusal
+part proofs/plan, proofs/kept, proofs/refusal
 
-import ./areas
+import ./areas { area_end, is_placed, starts_area }
 import ./carts { Cartload }
-import ./keeping
-import ./layout
+import ./keeping { Sharing }
 import ./library {
-  Holding, Library, NonNegative, Run, Shelf, is_consistent, is_in_order, is_layout,
-  is_whole_collection, length_of_run, length_on_shelf, run_start,
+  Holding, Library, NonNegative, Run, Shelf, before_run, before_shelf, can_stay, held,
+  held_by_position, is_consistent, is_in_order, is_layout, is_whole_collection, last_is_furthest,
+  length_of_run, length_on_shelf, loads_of, marks_of, next_shelf, overlap, run_start, runs_add_up,
+  runs_start_in_order, shelf_loads, starts_in_part, survey_is_within_widths, whole_length,
 }
 import ./margins { with_margin }
 import ./moves { Move }
-import ./occupancy { Occupancy }
+import ./occupancy {
+  Occupancy, area_shelves, books_until, first_shelf_of, free_on, part_of, reach,
+  shares_are_in_order,
+}
 import ./packing
 import ./spacing
 import ./track
@@ -21,21 +25,28 @@ pub type Plan {
   pub readonly margin: NonNegative,  // What's left free on every shelf.
   pub readonly kept: List<Bool>,  // Whether each run stays on its shelves.
   pub readonly spaces: List<Int>,  // The shelving that each run gets, for its books and its room.
+  full_shift: List<Int>,  // The spaces if only the marked runs are kept.
   pub readonly layout: List<Holding>,  // Where the books end up.
   pub readonly cartloads: List<Cartload>,
 }
-  claim is_consistent(@library) and is_layout(@library.shelves, @library.runs, @layout)
+  claim is_consistent(@library) and areas.is_spread(@library, @kept, @spaces, @layout)
+  claim every shelf in 0..@library.shelves.size {
+    is_within_margin(@library, @kept, @layout, shelf)
+  }
   claim is_shift(@library, @cartloads, @layout)
 
-  claim packing.are_enough(@library.runs, @spaces)
-    and packing.fits(@library.shelves, @library.runs, @spaces)
-  claim spacing.is_fair(@library.shelves, @library.runs, @spaces)
-  claim every holding in @layout {
-    layout.is_in_its_space(@library.shelves, @library.runs, @spaces, holding)
+  claim keeping.may_keep(@library, @kept) and areas.is_sharing(@library, @kept, @spaces)
+  claim areas.is_sharing(@library, marks_of(@library.runs), @full_shift)
+  claim if @library.config.is_set(:enough_years) {
+    keeping.meets_needs(@library, @full_shift, @spaces)
+  } else {
+    @kept == marks_of(@library.runs)
   }
 
-  // Staff are never sent to a shelf that can't take what they bring.
-  claim every move in all_moves(@cartloads) { can_take(@library, move) }
+  // Staff are never sent to a shelf that can't take what they bring, nor for a kept book.
+  claim every move in all_moves(@cartloads) {
+    can_take(@library, move) and leaves_kept_runs(@library, @kept, move)
+  }
   claim every cartload in @cartloads {
     cartload.moves.sum(move => move.length) <= @library.config.get(:cart_mm)
   }
@@ -47,7 +58,7 @@ pub fn Plan.new(take library: Library) -> Plan {
   }
 
   // The margin is as wide as it can be, and a collection is refused only if there's no way at all
-  // to shelve it.
+  // to shelve one of the areas between its marked runs.
   claim if succeeds {
     margins.least(old library) <= result.margin <= margins.most(old library)
   }
@@ -71,29 +82,57 @@ pub fn Plan.new(take library: Library) -> Plan {
   proof if not margins.fits(library) { no_wider_margin(old library, margin) }
   proof if margin < margins.most(old library) { no_wider_margin(old library, margin + 1) }
   stacks = Occupancy(library)
-  var kept = library.marks()
-  var spaces = areas.allot(stacks, kept)
-  if library.config.is_set(:enough_years) {
-    kept = keeping.choose(stacks, spaces, library.config.get(:enough_years))
-    spaces = areas.allot(stacks, kept)
-  }
-
+  full_shift = areas.allot(stacks, library.marks())
+  Sharing { kept, spaces } = keeping.share_out(stacks, full_shift)
   holdings = areas.spread(stacks, kept, spaces)
   proof totals_agree(library, holdings)
   before = shelf_loads(library.survey, library.shelves.size)
   target = shelf_loads(holdings, library.shelves.size)
   capacity = library.config.get(:cart_mm)
   sequence = moves.sequence(before, target, capacity)
-  prove every move in sequence { can_take(library, move) } by {
-    final_shelf_takes_them(library, holdings, move)
+  prove every shelf in 0..library.shelves.size {
+    is_within_margin(library, kept, holdings, shelf)
+  } by {
+    stays_within_margin(library, kept, spaces, holdings, shelf)
+  }
+
+  prove every move in sequence {
+    can_take(library, move) and leaves_kept_runs(library, kept, move)
+  } by {
+    is_a_fair_move(library, kept, spaces, holdings, move)
   }
 
   cartloads = carts.load(sequence, capacity)
-  Plan { library, margin, kept, spaces, layout: holdings, cartloads }
+  Plan { library, margin, kept, spaces, full_shift, layout: holdings, cartloads }
 }
 
 spec fn cannot_be_shelved(library: Library) -> Bool {
-  every holdings: List<Holding> { not is_layout(library.shelves, library.runs, holdings) }
+  marks = marks_of(library.runs)
+  any first in 0..marks.size {
+    starts_area(marks, first) and has_no_layout(library, first, area_end(marks, first))
+  }
+}
+
+spec fn has_no_layout(library: Library, first: Int, end: Int) -> Bool {
+  0 <= first < end <= library.runs.size and every holdings: List<Holding> {
+    not is_layout(area_shelves(library, first, end), library.runs[first..end], holdings)
+  }
+}
+
+// The shelf ends with its margin free, unless it has kept books, is open and is no fuller than it
+// was.
+spec fn is_within_margin(library: Library, kept: [Bool], holdings: [Holding], at: Int) -> Bool {
+  opaque
+  shelf = library.shelves.get(at) else return false
+  load = length_on_shelf(holdings, at)
+  load <= shelf.usable()
+    or (has_kept_books(library, kept, at)
+      and not shelf.is_closed
+      and load <= length_on_shelf(library.survey, at))
+}
+
+spec fn has_kept_books(library: Library, kept: [Bool], shelf: Int) -> Bool {
+  any run in 0..kept.size { kept[run] and held(library.survey, shelf, run, run + 1) > 0 }
 }
 
 spec fn all_moves(cartloads: [Cartload]) -> [Move] {
@@ -108,13 +147,6 @@ spec fn is_shift(library: Library, cartloads: [Cartload], holdings: [Holding]) -
     and moves.loads_after(before, all_moves(cartloads)) == target
 }
 
-spec fn loads_of(holdings: [Holding], shelf_count: Size) -> [Int] {
-  claim result.size == shelf_count
-  claim every shelf in 0..shelf_count { result[shelf] == length_on_shelf(holdings, shelf) }
-
-  range_list(0, shelf_count).map(shelf => length_on_shelf(holdings, shelf))
-}
-
 // The shelf is open, keeps its margin, and clears every run that has books in the move.
 spec fn can_take(library: Library, move: Move) -> Bool {
   shelf = library.shelves.get(move.to) else return false
@@ -123,6 +155,10 @@ spec fn can_take(library: Library, move: Move) -> Bool {
     and every index, run in library.runs {
       if carries(move, library.runs, index) { run.height <= shelf.clearance }
     }
+}
+
+spec fn leaves_kept_runs(library: Library, kept: [Bool], move: Move) -> Bool {
+  every run, is_kept in kept { not (is_kept and carries(move, library.runs, run)) }
 }
 
 spec fn carries(move: Move, runs: [Run], run: Int) -> Bool {
@@ -174,22 +210,6 @@ pub fn Plan.holdings_after(self, count: NonNegative) -> List<Holding> {
   }
 
   holdings
-}
-
-fn shelf_loads(holdings: [Holding], shelf_count: Size) -> List<Int> {
-  proved require every holding in holdings { holding.shelf < shelf_count }
-  proved require holdings.sum(holding => holding.length) <= Int.max_value()
-  claim result == loads_of(holdings, shelf_count)
-  claim never panics
-
-  var loads = List.filled(shelf_count, 0)
-  for at, holding in holdings {
-    invariant every load in loads { 0 <= load <= holdings[..at].sum(earlier => earlier.length) }
-
-    loads[holding.shelf] += holding.length
-  }
-
-  loads
 }
 
 // Where a run ends up. `offset` is the length of other books before it on its first shelf.

@@ -60,18 +60,34 @@ pub fn allot(shelves: [Shelf], runs: [Run]) -> List<Int> {
 // Returns whether `allot` would succeed, and give each run at least what's `wanted`. It takes the
 // same steps, but only until it can tell, since no run ever gives back what it has.
 pub fn would_allot(shelves: [Shelf], runs: [Run], wanted: [Int]) -> Bool {
+  proved require shelving(shelves) <= Int.max_value() and are_enough(runs, wanted)
+  claim never panics
+  claim terminates
+
   line = Track(shelves)
   if pack_early(line, line.whole, runs, wanted) is none { return false }
 
   var spaces = runs.map(run => Int(run.length))
-  var groups = split(line, Group { first: 0, end: runs.size, window: line.whole }, runs, spaces)
+  proof packing.ends_later(shelves, runs, spaces, wanted, 0, 0)
+  whole = Group { first: 0, end: runs.size, window: line.whole }
+  var groups = split(line, whole, runs, spaces)
+  proof at_the_start(shelves, runs, spaces, whole, groups)
   while groups.pop() is some(group) {
+    invariant is_underway(shelves, runs, spaces, groups)
+    decreases (groups.last()?.end else 0, runs.size - (groups.last()?.first else 0))
+
+    spec before = spaces
+    proof next_group(shelves, runs, spaces, groups, group)
     Group { first, end, window } = group
     goals = List.filled_by(end - first, at => max(spaces[first + at], wanted[first + at]))
     if pack_early(line, window, runs[first..end], goals) is none { return false }
-    if end - first > 1 and goals != spaces[first..end] {
+    if end - first == 1 or goals == spaces[first..end] {
+      proof after_leaving(shelves, runs, spaces, groups, group)
+    } else {
       grow(line, window, runs[first..end], edit spaces[first..end])
-      groups.append(split(line, group, runs, spaces))
+      parts = split(line, group, runs, spaces)
+      proof after_splitting(shelves, runs, before, spaces, groups, group, parts)
+      groups.append(parts)
     }
   }
 

@@ -15,6 +15,15 @@ proof fn earlier_shelves_start_earlier(loads: [Int], last: Int) {
   if last > 0 { earlier_shelves_start_earlier(loads, last - 1) }
 }
 
+proof fn later_shelves_start_later(loads: [Int], first: Int) {
+  require 0 <= first <= loads.size, loads.all(load => load >= 0)
+  claim every shelf in first..=loads.size {
+    books_before(loads, first) <= books_before(loads, shelf)
+  } by {
+    earlier_shelves_start_earlier(loads, shelf)
+  }
+}
+
 pub proof fn all_books(loads: [Int]) { claim books_before(loads, loads.size) == loads.sum() }
 
 proof fn same_loads(loads: [Int], target: [Int]) {

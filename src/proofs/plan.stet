@@ -1,36 +1,11 @@
 // Lemmas that match the books in a move with the runs on its final shelf.
 part of plan
 
-spec fn before_shelf(holdings: [Holding], shelf: Int) -> Int {
-  holdings.sum(holding => if holding.shelf < shelf { holding.length } else { 0 })
-}
-
-spec fn before_run(holdings: [Holding], run: Int) -> Int {
-  holdings.sum(holding => if holding.run < run { holding.length } else { 0 })
-}
-
 proof fn shelves_add_up(holdings: [Holding], count: Size, shelf: Int) {
   require 0 <= shelf <= count
   claim moves.books_before(loads_of(holdings, count), shelf) == before_shelf(holdings, shelf)
 
   if shelf > 0 { shelves_add_up(holdings, count, shelf - 1) }
-}
-
-proof fn runs_add_up(library: Library, holdings: [Holding], run: Int) {
-  require is_whole_collection(library.shelves, library.runs, holdings),
-    0 <= run <= library.runs.size
-  claim run_start(library.runs, run) == before_run(holdings, run)
-
-  if run > 0 { runs_add_up(library, holdings, run - 1) }
-}
-
-proof fn last_is_furthest(holdings: [Holding], last: Int) {
-  require is_in_order(holdings), 0 <= last < holdings.size
-  claim every at in 0..=last {
-    holdings[at].shelf <= holdings[last].shelf and holdings[at].run <= holdings[last].run
-  }
-
-  if last > 0 { last_is_furthest(holdings, last - 1) }
 }
 
 // If a millimeter of the collection is on a shelf and in a run, then that shelf holds that run.
@@ -49,18 +24,25 @@ proof fn is_held(holdings: [Holding], position: Int, shelf: Int, run: Int) {
 }
 
 proof fn final_shelf_takes_them(library: Library, holdings: [Holding], move: Move) {
-  require is_layout(library.shelves, library.runs, holdings), move.to < library.shelves.size
-  require 0 < move.fills_to <= length_on_shelf(holdings, move.to)
+  require is_whole_collection(library.shelves, library.runs, holdings),
+    move.to < library.shelves.size
+  require every holding in holdings {
+    library.runs[holding.run].height <= library.shelves[holding.shelf].clearance
+  }
+
+  require 0 < move.fills_to <= library.shelves[move.to].usable()
   require moves.goes_to_final_shelf(move, loads_of(holdings, library.shelves.size))
   claim can_take(library, move)
 
+  shelves_add_up(holdings, library.shelves.size, move.to)
   shelves_add_up(holdings, library.shelves.size, move.to + 1)
   prove every run in 0..library.runs.size {
     if carries(move, library.runs, run) {
       library.runs[run].height <= library.shelves[move.to].clearance
     }
   } by {
-    runs_add_up(library, holdings, run)
+    runs_add_up(library.shelves, library.runs, holdings, run)
+    runs_add_up(library.shelves, library.runs, holdings, run + 1)
     is_held(holdings, max(move.position, run_start(library.runs, run)), move.to, run)
   }
 }
@@ -77,23 +59,7 @@ proof fn totals_agree(library: Library, holdings: [Holding]) {
 
   moves.all_books(loads_of(holdings, library.shelves.size))
   shelves_add_up(holdings, library.shelves.size, library.shelves.size)
-  runs_add_up(library, holdings, library.runs.size)
-}
-
-proof fn survey_is_within_widths(library: Library) {
-  require is_consistent(library)
-  claim library.survey.sum(holding => holding.length) <= Int.max_value()
-
-  totals_agree(library, library.survey)
-  loads_are_within_widths(loads_of(library.survey, library.shelves.size), library.shelves)
-}
-
-proof fn loads_are_within_widths(loads: [Int], shelves: [Shelf]) {
-  require loads.size == shelves.size, every at, shelf in shelves { loads[at] <= shelf.width }
-  claim loads.sum() <= shelves.sum(shelf => shelf.width)
-
-  last = shelves.size - 1
-  if last >= 0 { loads_are_within_widths(loads[..last], shelves[..last]) }
+  runs_add_up(library.shelves, library.runs, holdings, library.runs.size)
 }
 
 // One more cartload leads to the next planned loads, with no books inside its last move.

@@ -64,23 +64,113 @@ proof fn packs_no_further(shelves: [Shelf], runs: [Run], holdings: [Holding]) {
   }
 }
 
-proof fn any_layout_fits(library: Library, holdings: [Holding]) {
-  require is_layout(library.shelves, library.runs, holdings)
-  claim packing.fits(library.shelves, library.runs, spacing.lengths(library.runs))
+proof fn any_layout_fits(shelves: [Shelf], runs: [Run], holdings: [Holding]) {
+  require is_layout(shelves, runs, holdings)
+  claim packing.fits(shelves, runs, spacing.lengths(runs))
 
-  packs_no_further(library.shelves, library.runs, holdings)
+  packs_no_further(shelves, runs, holdings)
 }
 
-// If the collection doesn't fit with `margin`, it can't be shelved with a wider one.
-proof fn no_wider_margin(library: Library, margin: NonNegative) {
-  require not margins.fits(with_margin(library, margin))
-  claim every wider in margin..=margins.most(library) {
-    every holdings: List<Holding> {
-      not is_layout(with_margin(library, wider).shelves, library.runs, holdings)
+// A narrower margin leaves an area no less of a shelf, or else still enough for all its books.
+proof fn part_grows(narrow: Library, wide: Library, shelf: Int, first: Int, end: Int) {
+  require is_consistent(narrow), is_consistent(wide), is_narrower(narrow, wide)
+  require 0 <= shelf < narrow.shelves.size, 0 <= first < end <= narrow.runs.size
+
+  spec start = run_start(narrow.runs, first)
+  spec stop = run_start(narrow.runs, end)
+  claim part_of(narrow, shelf, first, end).clearance == part_of(wide, shelf, first, end).clearance
+  claim part_of(narrow, shelf, first, end).is_closed
+    or part_of(narrow, shelf, first, end).usable()
+      >= min(part_of(wide, shelf, first, end).usable(), stop - start)
+  claim part_of(narrow, shelf, first, end).is_closed == part_of(wide, shelf, first, end).is_closed
+
+  load = length_on_shelf(narrow.survey, shelf)
+  runs_start_in_order(narrow.runs, first, end)
+  shares_are_in_order(narrow, shelf, start, stop)
+  shares_are_in_order(wide, shelf, start, stop)
+  occupancy.both_shares_grow(
+    free_on(wide, shelf),
+    free_on(narrow, shelf),
+    books_until(narrow.survey, shelf, start),
+    load,
+  )
+  occupancy.both_shares_grow(
+    free_on(wide, shelf),
+    free_on(narrow, shelf),
+    books_until(narrow.survey, shelf, stop),
+    load,
+  )
+}
+
+// The libraries differ only in their margins.
+spec fn is_narrower(narrow: Library, wide: Library) -> Bool {
+  narrow.runs == wide.runs
+    and narrow.survey == wide.survey
+    and narrow.shelves.size == wide.shelves.size
+    and every at, shelf in narrow.shelves {
+      shelf.margin <= wide.shelves[at].margin
+        and shelf == Shelf { ..wide.shelves[at], margin: shelf.margin }
     }
+}
+
+proof fn suits_narrower(narrow: Library, wide: Library, first: Int, end: Int, holdings: [Holding]) {
+  require is_consistent(narrow),
+    is_consistent(wide),
+    is_narrower(narrow, wide),
+    0 <= first < end <= narrow.runs.size
+
+  spec runs = narrow.runs[first..end]
+  spec shelves = area_shelves(narrow, first, end)
+  spec tighter = area_shelves(wide, first, end)
+
+  require is_layout(tighter, runs, holdings)
+
+  claim is_layout(shelves, runs, holdings)
+
+  occupancy.area_is_on_shelves(narrow, first, end)
+  whole_length(tighter, runs, holdings)
+  starts_in_part(narrow.runs, first, end, end - first)
+  prove every at, shelf in shelves {
+    shelf.clearance == tighter[at].clearance and length_on_shelf(holdings, at) <= shelf.usable()
   } by {
-    if is_layout(with_margin(library, wider).shelves, library.runs, holdings) {
-      any_layout_fits(with_margin(library, margin), holdings)
+    part_grows(narrow, wide, first_shelf_of(narrow, first) + at, first, end)
+    prove length_on_shelf(holdings, at) <= holdings.sum(holding => holding.length)
+  }
+}
+
+// If some area doesn't fit with `margin`, it can't be shelved with a wider one.
+proof fn no_wider_margin(library: Library, margin: NonNegative) {
+  require is_consistent(library), not margins.fits(with_margin(library, margin))
+  claim every wider in margin..=margins.most(library) {
+    cannot_be_shelved(with_margin(library, wider))
+  } by {
+    margins.stays_consistent(library, margin)
+    margins.stays_consistent(library, wider)
+    no_wider_layout(with_margin(library, margin), with_margin(library, wider))
+  }
+}
+
+proof fn no_wider_layout(narrow: Library, wide: Library) {
+  require is_consistent(narrow),
+    is_consistent(wide),
+    is_narrower(narrow, wide),
+    not margins.fits(narrow)
+  claim cannot_be_shelved(wide)
+
+  marks = marks_of(narrow.runs)
+  if range_list(0, marks.size).first_where(
+    run => starts_area(marks, run) and not areas.area_fits(narrow, run, area_end(marks, run))
+  ) is some(first) {
+    end = area_end(marks, first)
+    prove every holdings: List<Holding> {
+      not is_layout(area_shelves(wide, first, end), wide.runs[first..end], holdings)
+    } by {
+      if is_layout(area_shelves(wide, first, end), wide.runs[first..end], holdings) {
+        suits_narrower(narrow, wide, first, end, holdings)
+        any_layout_fits(area_shelves(narrow, first, end), narrow.runs[first..end], holdings)
+      }
     }
+
+    prove has_no_layout(wide, first, end)
   }
 }

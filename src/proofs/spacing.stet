@@ -400,6 +400,26 @@ proof fn after_settling(
   packing.rest_ends_later(shelves, runs, spaces, end, finish, window.end)
 }
 
+proof fn after_leaving(
+  shelves: [Shelf],
+  runs: [Run],
+  spaces: [Int],
+  waiting: [Group],
+  group: Group,
+) {
+  require is_underway(shelves, runs, spaces, waiting + [group])
+  claim is_underway(shelves, runs, spaces, waiting)
+
+  Group { first, end, window } = group
+  next_group(shelves, runs, spaces, waiting, group)
+
+  limit = waiting.last()?.window.end else 0
+  joined(shelves, runs, spaces, first, end, runs.size, window.start)
+  finish = pack_end(shelves, runs[first..end], spaces[first..end], window.start)
+  packing.rest_ends_later(shelves, runs, spaces, end, finish, window.end)
+  packing.rest_ends_later(shelves, runs, spaces, first, limit, window.start)
+}
+
 proof fn after_splitting(
   shelves: [Shelf],
   runs: [Run],
