@@ -2,6 +2,7 @@
 import ./areas
 import ./occupancy { Occupancy }
 import ./library { Library, NonNegative, Shelf, is_consistent, marks_of }
+import ./spacing
 
 // Gives the shelves their margin, and returns it. One that isn't set is reduced as far as the
 // collection needs, which is to 0 if it doesn't fit at all.
@@ -42,6 +43,14 @@ pub fn settle(edit library: Library) -> NonNegative {
 fn can_fit(library: Library) -> Bool {
   proved require is_consistent(library)
   claim result == fits(library)
+
+  // With nothing marked, the one area has the library's own shelves, which needn't be copied.
+  if library.runs.size > 0 and not library.runs.any(run => run.is_marked) {
+    proof occupancy.whole_library_is_an_area(library)
+    prove areas.area_end(marks_of(library.runs), 0) == library.runs.size
+    prove areas.starts_area(marks_of(library.runs), 0)
+    return spacing.can_fit(library.shelves, library.runs)
+  }
 
   areas.can_fit(Occupancy(library), library.marks())
 }
