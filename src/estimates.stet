@@ -25,7 +25,10 @@ pub type Estimator {
 }
   claim @demands.size == @stacks.library.runs.size
     and @shelf_starts.size == @stacks.library.shelves.size
-  claim every start in @shelf_starts { 0 <= start <= @line.whole.end }
+  claim identical(@line.shelves, @stacks.library.shelves)
+  claim every at, start in @shelf_starts {
+    start == shelving(@line.shelves[..at]) <= @line.whole.end
+  }
 
 // `years` has the years of room that each run needs.
 pub fn Estimator.new(stacks: Occupancy, years: [NonNegative]) -> Estimator {
@@ -38,7 +41,9 @@ pub fn Estimator.new(stacks: Occupancy, years: [NonNegative]) -> Estimator {
   var shelf_starts = List<Int>(), end = 0
   for at, shelf in shelves {
     invariant end == shelving(shelves[..at]) and shelf_starts.size == at
-    invariant every start in shelf_starts { 0 <= start <= shelving(shelves) }
+    invariant every earlier, start in shelf_starts {
+      start == shelving(shelves[..earlier]) <= shelving(shelves)
+    }
 
     proof track.room_on_shelf(shelves, at, 0)
     shelf_starts.push(end)
@@ -127,6 +132,47 @@ fn Estimator.fits(self, area: Area, room: fn(Demand) -> i128) -> Bool {
   }
 
   packer.left == 0 and packer.waiting.is_empty()
+}
+
+// The area's shelving, with each zone as one shelf, which is much quicker to share out.
+pub fn Estimator.zones(self, area: Area) -> List<Shelf> {
+  proved require area.first < area.end <= @stacks.library.runs.size
+  claim shelving(result) <= Int.max_value()
+  claim never panics
+
+  Area { first, end } = area
+  first_shelf = @stacks.first_shelf_for(first)
+  last_shelf = @stacks.last_shelf_for(end)
+  var shelves: List<Shelf> = [@stacks.part_for(first_shelf, first, end)]
+  spec head = shelves[0]
+  if last_shelf <= first_shelf { return shelves }
+  between = Span { start: @shelf_starts[first_shelf + 1], end: @shelf_starts[last_shelf] }
+  proof ends_are_within_widths(@line.shelves, first_shelf, last_shelf)
+  var start = between.start
+  for zone in @line.zones_after(start) {
+    invariant between.start <= start <= between.end
+      and shelving(shelves) == head.usable() + start - between.start
+
+    stop = min(zone.span.end, between.end)
+    if stop <= start { break }
+    shelves.push(Shelf { name: "", width: stop - start, clearance: zone.clearance })
+    start = stop
+  }
+
+  shelves.push(@stacks.part_for(last_shelf, first, end))
+  shelves
+}
+
+proof fn ends_are_within_widths(shelves: [Shelf], first: Int, last: Int) {
+  require 0 <= first < last < shelves.size
+
+  spec between = shelving(shelves[..last]) - shelving(shelves[..first + 1])
+  claim between >= 0
+  claim shelves[first].width + between + shelves[last].width
+    <= shelves[..last + 1].sum(shelf => shelf.width)
+    <= shelves.sum(shelf => shelf.width)
+
+  if first + 1 < last { ends_are_within_widths(shelves, first, last - 1) }
 }
 
 // Packs runs tight. `left` is still to be placed of the latest run, which is `height` tall.

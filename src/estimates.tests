@@ -12,6 +12,8 @@ test "an estimate, if there is one, agrees with sharing the area out" (seed: u64
   var estimator = Estimator(occupancy, years)
   for first in 0..stacks.runs.size {
     for end in first + 1..=stacks.runs.size {
+      expect samples.clearances(estimator.zones(Area { first, end }))
+        == samples.clearances(occupancy.shelves_for(first, end))
       estimate = estimator.is_enough(Area { first, end })
       is_enough = model.share_out(stacks, first, end) is some(rooms)
         and List

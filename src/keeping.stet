@@ -101,7 +101,7 @@ fn choose(stacks: Occupancy, needs: [Need]) -> List<Bool> {
     // An area with no unmarked neighbor is one of the full shift's, which is enough.
     area = areas.around(kept, next)
     if neighbor(runs, surpluses, area) is some(run)
-        and not (estimator.is_enough(area) else is_enough(stacks, area, needs)) {
+        and not (estimator.is_enough(area) else is_enough(estimator, area, needs)) {
       kept[run] = false
     } else {
       next = area.end
@@ -138,13 +138,13 @@ fn neighbor(runs: [Run], surpluses: [Int], area: Area) -> Size? {
 }
 
 // The area fits, and once it's shared out, each of its runs has the room that it needs.
-fn is_enough(stacks: Occupancy, area: Area, needs: [Need]) -> Bool {
-  proved require area.first < area.end <= needs.size == stacks.library.runs.size
-  proved require every at, run in stacks.library.runs { needs[at].space >= run.length }
+fn is_enough(estimator: Estimator, area: Area, needs: [Need]) -> Bool {
+  proved require area.first < area.end <= needs.size == estimator.stacks.library.runs.size
+  proved require every at, run in estimator.stacks.library.runs { needs[at].space >= run.length }
   claim never panics
   claim terminates
 
   Area { first, end } = area
   wanted = needs[first..end].map(need => need.space)
-  spacing.would_allot(stacks.shelves_for(first, end), stacks.library.runs[first..end], wanted)
+  spacing.would_allot(estimator.zones(area), estimator.stacks.library.runs[first..end], wanted)
 }

@@ -5,7 +5,7 @@
 // run that will fill up first lasts as long as it can, and then the next, and so on.
 part proofs/spacing, proofs/fairness
 
-import ./library { Run, Shelf }
+import ./library { Positive, Run, Shelf }
 import ./packing { are_enough, fill_end, fits, fits_in, is_on, pack_early, pack_end, pack_late }
 import ./track { Span, Track, room, shelving }
 
@@ -81,13 +81,52 @@ pub fn would_allot(shelves: [Shelf], runs: [Run], wanted: [Int]) -> Bool {
     Group { first, end, window } = group
     goals = List.filled_by(end - first, at => max(spaces[first + at], wanted[first + at]))
     if pack_early(line, window, runs[first..end], goals) is none { return false }
-    if end - first == 1 or goals == spaces[first..end] {
+    if end - first == 1
+        or goals == spaces[first..end]
+        or are_sure_to_reach(line, window, runs[first..end], spaces[first..end], goals) {
       proof after_leaving(shelves, runs, spaces, groups, group)
     } else {
       grow(line, window, runs[first..end], edit spaces[first..end])
       parts = split(line, group, runs, spaces)
       proof after_splitting(shelves, runs, before, spaces, groups, group, parts)
       groups.append(parts)
+    }
+  }
+
+  true
+}
+
+// The `goals` fit. If each run can also have as many years as any of them asks for, or else all
+// that it could ever reach, then a fair sharing gives it no less.
+fn are_sure_to_reach(line: Track, window: Span, runs: [Run], spaces: [Int], goals: [Int]) -> Bool {
+  proved require is_on(line.shelves, window)
+    and are_enough(runs, spaces)
+    and are_enough(runs, goals)
+  proved require fits_in(line.shelves, window, runs, spaces)
+  claim never panics
+
+  var years = 0
+  for index, run in runs {
+    if goals[index] == spaces[index] { continue }
+    if run.growth == 0 { return false }
+    years = max(years, (goals[index] - run.length).ceil_div(run.growth))
+  }
+
+  earliest = pack_early(line, window, runs, spaces) else panic("a group fits its window")
+  latest = pack_late(line, window, runs, spaces) else panic("a group fits its window")
+  var start = window.start
+  for index, run in runs {
+    invariant start >= 0
+
+    space = Positive.of(i128(run.growth) * years + run.length) else return false
+    free = Span { start, end: latest[index].end }
+    if free.length() < 0 { return false }
+    if line.first_fit(free, run.height, space) is some(span) {
+      start = span.end
+    } else if start <= earliest[index].start {
+      start = free.end
+    } else {
+      return false
     }
   }
 

@@ -90,3 +90,25 @@ test "would_allot can tell to the millimeter what allot gives" (seed: u64) {
     expect not would_allot(shelves, runs, wanted)
   }
 }
+
+test "would_allot agrees with allot on whole years" (seed: u64) {
+  Library { shelves, runs, .. } = samples.random_library(seed, each(12, 60, 900), max_shelves: 20)
+  spaces = allot(shelves, runs) catch _ { return }
+  for years in [1, 2, 5, 30] {
+    // Each run wants its whole years up to that many, and then one run wants a year more.
+    wanted = List.filled_by(runs.size, at => {
+      Run { length, growth, .. } = runs[at]
+      if growth == 0 {
+        Int(length)
+      } else {
+        length + growth * min(years, (spaces[at] - length) / growth)
+      }
+    })
+
+    for at, run in runs {
+      var more = copy wanted
+      more[at] += run.growth
+      expect would_allot(shelves, runs, more) == (more[at] <= spaces[at])
+    }
+  }
+}

@@ -49,7 +49,7 @@ pub spec fn is_tight(shelves: [Shelf], height: Int, length: Int, span: Span) -> 
 }
 
 // Neighboring shelves with the same clearance are one zone, which makes long stacks quick to walk.
-pub data Zone { span: Span, clearance: Int }
+pub data Zone { span: Span, clearance: Positive }
 
 pub type Track { pub readonly shelves: [Shelf], zones: List<Zone>, pub readonly whole: Span }
   claim @whole.start == 0 and @whole.end == shelving(@shelves)
