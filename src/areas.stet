@@ -4,14 +4,10 @@ part proofs/areas
 
 import ./layout
 import ./library {
-  Holding, Library, before_shelf, can_stay, held, held_by_position, is_consistent, is_in_order,
-  is_layout, is_whole_collection, length_of_run, length_on_shelf, next_shelf, overlap, run_start,
-  runs_start_in_order, survey_is_within_widths, whole_length,
+  Holding, Library, can_stay, held, held_by_position, is_consistent, is_in_order, is_layout,
+  is_whole_collection, length_of_run, length_on_shelf, overlap, run_start, survey_is_within_widths,
 }
-import ./occupancy {
-  Occupancy, area_is_on_shelves, area_shelves, first_shelf_of, free_on, is_shared, last_shelf_of,
-  own_room_of, part_of, reach, shares_are_in_order,
-}
+import ./occupancy { Occupancy, area_shelves, first_shelf_of, last_shelf_of, own_room_of, part_of }
 import ./packing
 import ./spacing
 
@@ -27,11 +23,7 @@ pub fn around(kept: [Bool], run: Size) -> Area {
   claim terminates
 
   var first = run
-  while first > 0 and not kept[first - 1] {
-    invariant first <= run and not kept[first] and area_end(kept, first) == area_end(kept, run)
-
-    first -= 1
-  }
+  while first > 0 and not kept[first - 1] { first -= 1 }
 
   Area { first, end: end_of_area(kept, run) }
 }
@@ -54,11 +46,7 @@ fn end_of_area(kept: [Bool], first: Size) -> Size {
   claim terminates
 
   var end = first
-  while end < kept.size and not kept[end] {
-    invariant area_end(kept, end) == area_end(kept, first)
-
-    end += 1
-  }
+  while end < kept.size and not kept[end] { end += 1 }
 
   end
 }
@@ -70,10 +58,6 @@ pub fn can_fit(stacks: Occupancy, kept: [Bool]) -> Bool {
   claim terminates
 
   for run in 0..kept.size {
-    invariant every first in 0..run {
-      if starts_area(kept, first) { area_fits(stacks.library, first, area_end(kept, first)) }
-    }
-
     Area { first, end } = starting_at(kept, run) else continue
     if not spacing.can_fit(stacks.shelves_for(first, end), stacks.library.runs[first..end]) {
       return false
@@ -95,24 +79,17 @@ pub fn allot(stacks: Occupancy, kept: [Bool]) -> List<Int> {
   var spaces = List<Int>()
   while spaces.size < runs.size {
     invariant is_between_areas(kept, spaces.size)
-    invariant every run, space in spaces { space >= runs[run].length }
     invariant every run in 0..spaces.size { has_its_share(stacks.library, kept, spaces, run) }
-    invariant every run in 0..spaces.size {
-      if starts_area(kept, run) { area_fits(stacks.library, run, area_end(kept, run)) }
-    }
 
     decreases runs.size - spaces.size
 
     first = spaces.size
-    spec before = spaces
     if kept[first] {
       spaces.push(runs[first].length + stacks.own_room(first))
     } else {
       end = end_of_area(kept, first)
       spaces.append(spacing.allot(stacks.shelves_for(first, end), runs[first..end]))
     }
-
-    proof shares_stay(stacks.library, kept, before, spaces)
   }
 
   spaces
@@ -137,7 +114,6 @@ pub fn spread(stacks: Occupancy, kept: [Bool], spaces: [Int]) -> List<Holding> {
       first += 1
     } else {
       end = end_of_area(kept, first)
-      prove has_its_share(stacks.library, kept, spaces, first)
       placed = spread_area(stacks, first, end, spaces[first..end])
       proof after_area(stacks.library, kept, spaces, holdings, first, placed)
       holdings.append(placed)
@@ -145,7 +121,6 @@ pub fn spread(stacks: Occupancy, kept: [Bool], spaces: [Int]) -> List<Holding> {
     }
   }
 
-  proof at_the_end(stacks.library, kept, spaces, holdings)
   holdings
 }
 

@@ -90,7 +90,6 @@ fn choose(stacks: Occupancy, needs: [Need]) -> List<Bool> {
   var estimator = Estimator(stacks, needs.map(need => need.years))
   var next = 0  // Every area that ends before this run is enough.
   while next < runs.size {
-    invariant may_keep(stacks.library, kept) and identical(estimator.stacks, stacks)
     decreases (kept.count(is_kept => is_kept), runs.size - next)
 
     if kept[next] {

@@ -27,7 +27,6 @@ pub fn settle(edit library: Library) -> NonNegative {
       identical(with_margin(library, other), with_margin(old library, other))
     }
 
-    invariant is_consistent(library)
     invariant margin == 0 or fits(with_margin(old library, margin))
     invariant not fits(with_margin(old library, too_wide))
 
@@ -47,8 +46,6 @@ fn can_fit(library: Library) -> Bool {
   // With nothing marked, the one area has the library's own shelves, which needn't be copied.
   if library.runs.size > 0 and not library.runs.any(run => run.is_marked) {
     proof occupancy.whole_library_is_an_area(library)
-    prove areas.area_end(marks_of(library.runs), 0) == library.runs.size
-    prove areas.starts_area(marks_of(library.runs), 0)
     return spacing.can_fit(library.shelves, library.runs)
   }
 
@@ -76,8 +73,3 @@ pub spec fn most(library: Library) -> Int {
 }
 
 pub spec fn fits(library: Library) -> Bool { areas.all_fit(library, marks_of(library.runs)) }
-
-pub proof fn stays_consistent(library: Library, margin: NonNegative) {
-  require is_consistent(library)
-  claim is_consistent(with_margin(library, margin))
-}

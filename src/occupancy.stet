@@ -5,9 +5,8 @@
 part proofs/occupancy
 
 import ./library {
-  Holding, Library, Shelf, before_shelf, is_consistent, is_in_order, shelf_loads, last_is_furthest,
-  length_on_shelf, next_shelf, run_start, runs_start_in_order, survey_is_within_widths,
-  within_widths,
+  Holding, Library, Shelf, before_shelf, is_consistent, is_in_order, length_on_shelf, next_shelf,
+  run_start, runs_start_in_order, shelf_loads, survey_is_within_widths, within_widths,
 }
 import ./track { shelving }
 
@@ -34,7 +33,6 @@ pub fn Occupancy.new(library: Library) -> Occupancy {
       and every at, start in shelf_starts { start == before_shelf(library.survey, at) }
 
     proof next_shelf(library.survey, shelf)
-    proof within_widths(library, shelf + 1)
     shelf_starts.push(shelf_starts[shelf] + load)
   }
 
@@ -60,7 +58,6 @@ pub fn Occupancy.own_room(self, run: Size) -> Int {
   end = @run_starts[run + 1]
   first_shelf = @shelf_at(start)
   last_shelf = @shelf_at(end - 1)
-  proof survey_is_within_widths(@library)
   proof runs_start_in_order(@library.runs, run + 1, @library.runs.size)
   proof within_widths(@library, first_shelf)
   var room = 0
@@ -71,7 +68,6 @@ pub fn Occupancy.own_room(self, run: Size) -> Int {
       <= @library.shelves[..shelf].sum(earlier => earlier.width)
         - before_shelf(@library.survey, shelf)
 
-    proof within_widths(@library, shelf + 1)
     proof shares_are_in_order(@library, shelf, start, end)
     if @library.shelves[shelf].clearance < @library.runs[run].height { continue }
     room += if @load(shelf) == 0 {
@@ -139,7 +135,6 @@ pub fn Occupancy.part_for(self, at: Size, first: Size, end: Size) -> Shelf {
   start = @run_starts[first]
   stop = @run_starts[end]
   if start <= @shelf_starts[at] and @shelf_starts[at + 1] <= stop { return shelf }
-  proof runs_start_in_order(@library.runs, first, end)
   proof shares_are_in_order(@library, at, start, stop)
   books = @books_before(at, stop) - @books_before(at, start)
   room = if books == 0 { 0 } else { @room_before(at, stop) - @room_before(at, start) }
@@ -152,7 +147,6 @@ fn Occupancy.shelf_at(self, position: Int) -> Size {
     and result < @library.shelves.size
   claim never panics
 
-  proof survey_is_within_widths(@library)
   @shelf_starts[1..@library.shelves.size].partition_point(start => start <= position)
 }
 
@@ -161,7 +155,6 @@ fn Occupancy.load(self, shelf: Size) -> Int {
   claim result == length_on_shelf(@library.survey, shelf) and result >= 0
   claim never panics
 
-  proof next_shelf(@library.survey, shelf)
   @shelf_starts[shelf + 1] - @shelf_starts[shelf]
 }
 
@@ -280,8 +273,4 @@ pub proof fn whole_library_is_an_area(library: Library) {
   claim area_shelves(library, 0, library.runs.size) == library.shelves
 
   survey_is_within_widths(library)
-  area_is_on_shelves(library, 0, library.runs.size)
-  prove first_shelf_of(library, 0) == 0
-    and last_shelf_of(library, library.runs.size) == library.shelves.size - 1
-  prove every at, shelf in library.shelves { part_of(library, at, 0, library.runs.size) == shelf }
 }

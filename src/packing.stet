@@ -3,7 +3,7 @@
 part proofs/packing
 
 import ./library { Run, Shelf }
-import ./track { Span, Track, clears, is_tight, room, room_before, shelving }
+import ./track { Span, Track, clears, is_tight, room, shelving }
 
 // Where a run ends, if it's shelved a millimeter at a time from `start`.
 pub spec fn fill_end(shelves: [Shelf], height: Int, space: Int, start: Int) -> Int {

@@ -7,8 +7,8 @@ import ./keeping { Sharing }
 import ./library {
   Holding, Library, NonNegative, Run, Shelf, before_run, before_shelf, can_stay, held,
   held_by_position, is_consistent, is_in_order, is_layout, is_whole_collection, last_is_furthest,
-  length_of_run, length_on_shelf, loads_of, marks_of, next_shelf, overlap, run_start, runs_add_up,
-  runs_start_in_order, shelf_loads, starts_in_part, survey_is_within_widths, whole_length,
+  length_of_run, length_on_shelf, loads_of, marks_of, overlap, run_start, runs_add_up, shelf_loads,
+  starts_in_part, survey_is_within_widths, whole_length,
 }
 import ./margins { with_margin }
 import ./moves { Move }
@@ -78,7 +78,6 @@ pub fn Plan.new(take library: Library) -> Plan {
 
   margin = margins.settle(edit library)
   proof totals_agree(library, library.survey)
-  proof survey_is_within_widths(library)
   proof if not margins.fits(library) { no_wider_margin(old library, margin) }
   proof if margin < margins.most(old library) { no_wider_margin(old library, margin + 1) }
   stacks = Occupancy(library)

@@ -116,8 +116,6 @@ fn are_sure_to_reach(line: Track, window: Span, runs: [Run], spaces: [Int], goal
   latest = pack_late(line, window, runs, spaces) else panic("a group fits its window")
   var start = window.start
   for index, run in runs {
-    invariant start >= 0
-
     space = Positive.of(i128(run.growth) * years + run.length) else return false
     free = Span { start, end: latest[index].end }
     if free.length() < 0 { return false }

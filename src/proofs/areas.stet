@@ -6,15 +6,6 @@ pub spec fn is_between_areas(kept: [Bool], run: Int) -> Bool {
   0 <= run <= kept.size and (run == 0 or run == kept.size or kept[run - 1] or kept[run])
 }
 
-proof fn shares_stay(library: Library, kept: [Bool], before: [Int], spaces: [Int]) {
-  require before.size <= spaces.size <= kept.size, spaces[..before.size] == before
-  require every run in 0..before.size { has_its_share(library, kept, before, run) }
-  claim every run in 0..before.size { has_its_share(library, kept, spaces, run) } by {
-    end = area_end(kept, run)
-    if starts_area(kept, run) { prove spaces[run..end] == before[run..end] }
-  }
-}
-
 // The holdings have just the runs `first..end`, in order, on shelves that clear them.
 spec fn has_runs(library: Library, holdings: [Holding], first: Int, end: Int) -> Bool {
   is_in_order(holdings)
@@ -93,28 +84,21 @@ proof fn renumbered(
 
   claim is_area_layout(library, first, end, spaces, placed)
 
-  area_is_on_shelves(library, first, end)
   prove every at, holding in placed {
     layout.is_cleared(library.shelves, library.runs, holding)
       and is_in_its_space(library, first, end, spaces, holding)
   } by {
     prove shelves[own[at].shelf] == part_of(library, holding.shelf, first, end)
-    prove layout.is_in_its_space(shelves, library.runs[first..end], spaces, own[at])
   }
 
   prove every run in 0..library.runs.size {
     length_of_run(placed, run) == if first <= run < end { library.runs[run].length } else { 0 }
-  } by {
-    sums_renumbered(own, placed, from, first, end, 0, run)
   }
 
   prove every shelf in 0..library.shelves.size {
     held(placed, shelf, first, end) <= part_of(library, shelf, first, end).usable()
   } by {
     sums_renumbered(own, placed, from, first, end, shelf, 0)
-    if 0 <= shelf - from < shelves.size {
-      prove shelves[shelf - from] == part_of(library, shelf, first, end)
-    }
   }
 }
 
@@ -140,11 +124,6 @@ spec fn is_spread_up_to(
     and every run in 0..end { is_placed(library, kept, spaces, holdings, run) }
 }
 
-proof fn none_held(holdings: [Holding], shelf: Int, first: Int, end: Int) {
-  require every holding in holdings { holding.run < first or holding.run >= end }
-  claim held(holdings, shelf, first, end) == 0
-}
-
 // Other runs' holdings, before or after them, make no difference to a kept run or an area.
 proof fn stays_placed(
   library: Library,
@@ -160,15 +139,6 @@ proof fn stays_placed(
     every holding in later { holding.run >= cut }
   require is_placed(library, kept, spaces, if run < cut { earlier } else { later }, run)
   claim is_placed(library, kept, spaces, earlier + later, run)
-
-  end = if kept[run] { run + 1 } else { area_end(kept, run) }
-  own = if run < cut { earlier } else { later }
-  prove run >= cut or end <= cut
-  prove every shelf in 0..library.shelves.size {
-    held(earlier + later, shelf, run, end) == held(own, shelf, run, end)
-  } by {
-    none_held(if run < cut { later } else { earlier }, shelf, run, end)
-  }
 }
 
 proof fn joined(
@@ -195,9 +165,6 @@ proof fn joined(
   prove every run in 0..end { is_placed(library, kept, spaces, earlier + later, run) } by {
     stays_placed(library, kept, spaces, earlier, later, first, run)
   }
-
-  prove is_in_order(earlier + later)
-  prove has_runs(library, earlier + later, 0, end)
 }
 
 proof fn after_area(
@@ -219,8 +186,6 @@ proof fn after_area(
 
   claim is_spread_up_to(library, kept, spaces, holdings + placed, end)
 
-  area_is_on_shelves(library, first, end)
-  prove every run in first..end { is_placed(library, kept, spaces, placed, run) }
   joined(library, kept, spaces, holdings, placed, first, end)
 }
 
@@ -242,7 +207,6 @@ proof fn is_somewhere(library: Library, holding: Holding) {
     holding.run,
     holding.run + 1,
   )
-  prove held(library.survey, holding.shelf, holding.run, holding.run + 1) > 0
 }
 
 proof fn after_kept_run(
@@ -268,31 +232,5 @@ proof fn after_kept_run(
     is_somewhere(library, holding)
   }
 
-  prove every other in 0..library.runs.size {
-    length_of_run(own, other) == if other == run { library.runs[run].length } else { 0 }
-  } by {
-    sums_of_one_run(library.survey, own, run, other, 0)
-  }
-
-  prove every shelf in 0..library.shelves.size {
-    held(own, shelf, run, run + 1) == held(library.survey, shelf, run, run + 1)
-  } by {
-    sums_of_one_run(library.survey, own, run, 0, shelf)
-  }
-
-  prove is_placed(library, kept, spaces, own, run)
-
   joined(library, kept, spaces, holdings, own, run, run + 1)
-}
-
-proof fn sums_of_one_run(survey: [Holding], own: [Holding], run: Int, other: Int, shelf: Int) {
-  require own == survey.filter(holding => run <= holding.run < run + 1)
-  claim length_of_run(own, other) == if other == run { length_of_run(survey, run) } else { 0 }
-  claim held(own, shelf, run, run + 1) == held(survey, shelf, run, run + 1)
-}
-
-proof fn at_the_end(library: Library, kept: [Bool], spaces: [Int], holdings: [Holding]) {
-  require kept.size == library.runs.size,
-    is_spread_up_to(library, kept, spaces, holdings, kept.size)
-  claim is_spread(library, kept, spaces, holdings)
 }

@@ -54,7 +54,6 @@ proof fn one_step(
   }
 
   prove is_placed(library, kept, spaces, holdings, first)
-  runs_start_in_order(library.runs, first, end)
   held_by_position(library.shelves, library.runs, library.survey, shelf, first, end)
 }
 
@@ -79,30 +78,15 @@ proof fn within_reach(
   if first < end {
     next = next_boundary(kept, first)
     one_step(library, kept, spaces, holdings, shelf, first)
-    prove next <= end
     shares_are_in_order(
       library,
       shelf,
       run_start(library.runs, first),
       run_start(library.runs, next),
     )
-    if not kept[first] {
-      held_by_position(library.shelves, library.runs, library.survey, shelf, run, run + 1)
-      if run < first {
-        runs_start_in_order(library.runs, run + 1, first)
-      } else {
-        runs_start_in_order(library.runs, next, run)
-      }
 
-      prove occupancy.is_shared(library, shelf, first, next)
-    }
-
-    prove held(holdings, shelf, first, next)
-      <= reach(library, shelf, next) - reach(library, shelf, first)
     within_reach(library, kept, spaces, holdings, shelf, run, next, end)
     held_adds_up(holdings, shelf, first, next, end)
-  } else {
-    prove held(holdings, shelf, first, end) == 0
   }
 }
 
@@ -132,18 +116,15 @@ proof fn within_usable(
     shares_are_in_order(library, shelf, position, run_start(library.runs, next))
     if not kept[first] and occupancy.is_shared(library, shelf, first, next) {
       survey_is_within_widths(library)
-      whole_length(library.shelves, library.runs, library.survey)
       if first > 0 { one_step(library, kept, spaces, holdings, shelf, first - 1) }
       if next < kept.size { one_step(library, kept, spaces, holdings, shelf, next) }
-      prove books_until(library.survey, shelf, position)
-        == books_until(library.survey, shelf, run_start(library.runs, next))
+
+      // Neither neighbor has books on the shelf, so it lies beyond one, and isn't the area's.
       prove held(holdings, shelf, first, next) == 0
     }
 
     within_usable(library, kept, spaces, holdings, shelf, next)
     held_adds_up(holdings, shelf, first, next, kept.size)
-  } else {
-    prove held(holdings, shelf, first, kept.size) == 0
   }
 }
 
@@ -168,9 +149,6 @@ proof fn stays_put(
     stays_put(library, kept, spaces, holdings, shelf - 1, run)
     one_step(library, kept, spaces, holdings, shelf - 1, run)
     held_by_position(library.shelves, library.runs, holdings, shelf - 1, run, run + 1)
-  } else {
-    whole_length(library.shelves, library.runs, holdings)
-    whole_length(library.shelves, library.runs, library.survey)
   }
 }
 
@@ -192,28 +170,14 @@ proof fn stays_within_margin(
   if range_list(0, kept.size)
         .first_where(run => kept[run] and held(library.survey, shelf, run, run + 1) > 0)
       is some(run) {
-    is_open(library, kept, shelf, run)
-    survey_is_within_widths(library)
-    one_step(library, kept, spaces, holdings, shelf, run)
     shares_are_in_order(library, shelf, 0, run_start(library.runs, kept.size))
     within_reach(library, kept, spaces, holdings, shelf, run, 0, kept.size)
-    prove length_on_shelf(holdings, shelf)
-      <= length_on_shelf(library.survey, shelf) + free_on(library, shelf)
     if free_on(library, shelf) == 0 {
       has_no_new_books(library, kept, spaces, holdings, shelf, run)
     }
   } else {
     within_usable(library, kept, spaces, holdings, shelf, 0)
   }
-}
-
-proof fn is_open(library: Library, kept: [Bool], shelf: Int, run: Int) {
-  require can_stay(library, kept),
-    0 <= shelf < library.shelves.size,
-    0 <= run < kept.size,
-    kept[run]
-  require held(library.survey, shelf, run, run + 1) > 0
-  claim not library.shelves[shelf].is_closed
 }
 
 proof fn has_no_new_books(
@@ -230,18 +194,11 @@ proof fn has_no_new_books(
   claim before_shelf(library.survey, shelf) <= before_shelf(holdings, shelf)
   claim before_shelf(holdings, shelf + 1) <= before_shelf(library.survey, shelf + 1)
 
-  survey_is_within_widths(library)
   whole_length(library.shelves, library.runs, holdings)
   one_step(library, kept, spaces, holdings, shelf, run)
   stays_put(library, kept, spaces, holdings, shelf, run)
   stays_put(library, kept, spaces, holdings, shelf + 1, run)
   shares_are_in_order(library, shelf, 0, run_start(library.runs, run))
-  shares_are_in_order(
-    library,
-    shelf,
-    run_start(library.runs, run + 1),
-    run_start(library.runs, kept.size),
-  )
   within_reach(library, kept, spaces, holdings, shelf, run, 0, run)
   within_reach(library, kept, spaces, holdings, shelf, run, run + 1, kept.size)
   held_by_position(library.shelves, library.runs, holdings, shelf, 0, run)
@@ -269,7 +226,6 @@ proof fn is_a_fair_move(
   final_shelf_takes_them(library, holdings, move)
   prove every run, is_kept in kept { not (is_kept and carries(move, library.runs, run)) } by {
     if is_kept {
-      runs_start_in_order(library.runs, run, run + 1)
       stays_put(library, kept, spaces, holdings, move.to, run)
       stays_put(library, kept, spaces, holdings, move.to + 1, run)
     }

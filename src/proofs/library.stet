@@ -64,10 +64,7 @@ pub proof fn within_widths(library: Library, shelf: Int) {
     <= library.shelves[..shelf].sum(earlier => earlier.width)
     <= Int.max_value()
 
-  if shelf > 0 {
-    within_widths(library, shelf - 1)
-    next_shelf(library.survey, shelf - 1)
-  }
+  if shelf > 0 { within_widths(library, shelf - 1) }
 }
 
 pub proof fn survey_is_within_widths(library: Library) {
@@ -98,11 +95,7 @@ proof fn held_in_order(holdings: [Holding], shelf: Int, first: Int, end: Int) {
     last_is_furthest(holdings, holdings.size - 1)
     held_in_order(earlier, shelf, first, end)
     prove before_run(earlier, first) <= before_run(earlier, end) <= total
-    prove before_shelf(earlier, shelf) <= before_shelf(earlier, shelf + 1) <= total
-    prove last.run >= first or before_run(earlier, first) == total
     prove last.run >= end or before_run(earlier, end) == total
-    prove last.shelf >= shelf or before_shelf(earlier, shelf) == total
-    prove last.shelf > shelf or before_shelf(earlier, shelf + 1) == total
   }
 }
 
@@ -120,6 +113,5 @@ pub proof fn held_by_position(
     == overlap(holdings, shelf, run_start(runs, first), run_start(runs, end))
 
   runs_add_up(shelves, runs, holdings, first)
-  runs_add_up(shelves, runs, holdings, end)
   held_in_order(holdings, shelf, first, end)
 }

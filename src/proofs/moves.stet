@@ -19,8 +19,6 @@ proof fn later_shelves_start_later(loads: [Int], first: Int) {
   require 0 <= first <= loads.size, loads.all(load => load >= 0)
   claim every shelf in first..=loads.size {
     books_before(loads, first) <= books_before(loads, shelf)
-  } by {
-    earlier_shelves_start_earlier(loads, shelf)
   }
 }
 

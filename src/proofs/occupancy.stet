@@ -1,12 +1,6 @@
 // Lemmas about how a shelf is divided.
 part of occupancy
 
-proof fn share_grows(free: Int, less: Int, more: Int, load: Int) {
-  require free >= 0, 0 <= less <= more <= load
-  claim 0 <= share(free, less, load) <= share(free, more, load) <= free
-  claim share(free, 0, load) == 0 and (load == 0 or share(free, load, load) == free)
-}
-
 // More free length leaves no less on either side of a dividing point.
 pub proof fn both_shares_grow(less: Int, more: Int, books: Int, load: Int) {
   require 0 <= less <= more, 0 <= books <= load
@@ -25,22 +19,12 @@ pub proof fn shares_are_in_order(library: Library, shelf: Int, start: Int, end: 
   claim load == 0 or share(free_on(library, shelf), load, load) == free_on(library, shelf)
   claim load >= 0 and load + free_on(library, shelf) <= library.shelves[shelf].width
   claim before_shelf(library.survey, shelf + 1) == before_shelf(library.survey, shelf) + load
-
-  next_shelf(library.survey, shelf)
-  share_grows(
-    free_on(library, shelf),
-    books_until(library.survey, shelf, start),
-    books_until(library.survey, shelf, end),
-    load,
-  )
 }
 
 proof fn runs_are_sorted(holdings: [Holding]) {
   require is_in_order(holdings)
   claim every last in 0..holdings.size {
     every at in 0..=last { holdings[at].run <= holdings[last].run }
-  } by {
-    last_is_furthest(holdings, last)
   }
 }
 
@@ -70,13 +54,9 @@ pub proof fn area_is_on_shelves(library: Library, first: Int, end: Int) {
   claim first_shelf_of(library, first) <= last_shelf_of(library, end) < library.shelves.size
   claim shelving(area_shelves(library, first, end)) <= Int.max_value()
 
-  survey_is_within_widths(library)
-  runs_start_in_order(library.runs, first, end)
-  runs_start_in_order(library.runs, 0, library.runs.size)
   parts_are_within_widths(
     library.shelves,
     area_shelves(library, first, end),
     first_shelf_of(library, first),
   )
-  within_widths(library, last_shelf_of(library, end) + 1)
 }

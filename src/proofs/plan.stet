@@ -34,7 +34,6 @@ proof fn final_shelf_takes_them(library: Library, holdings: [Holding], move: Mov
   require moves.goes_to_final_shelf(move, loads_of(holdings, library.shelves.size))
   claim can_take(library, move)
 
-  shelves_add_up(holdings, library.shelves.size, move.to)
   shelves_add_up(holdings, library.shelves.size, move.to + 1)
   prove every run in 0..library.runs.size {
     if carries(move, library.runs, run) {
@@ -42,7 +41,6 @@ proof fn final_shelf_takes_them(library: Library, holdings: [Holding], move: Mov
     }
   } by {
     runs_add_up(library.shelves, library.runs, holdings, run)
-    runs_add_up(library.shelves, library.runs, holdings, run + 1)
     is_held(holdings, max(move.position, run_start(library.runs, run)), move.to, run)
   }
 }

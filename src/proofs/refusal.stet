@@ -85,9 +85,7 @@ proof fn part_grows(narrow: Library, wide: Library, shelf: Int, first: Int, end:
   claim part_of(narrow, shelf, first, end).is_closed == part_of(wide, shelf, first, end).is_closed
 
   load = length_on_shelf(narrow.survey, shelf)
-  runs_start_in_order(narrow.runs, first, end)
   shares_are_in_order(narrow, shelf, start, stop)
-  shares_are_in_order(wide, shelf, start, stop)
   occupancy.both_shares_grow(
     free_on(wide, shelf),
     free_on(narrow, shelf),
@@ -127,7 +125,6 @@ proof fn suits_narrower(narrow: Library, wide: Library, first: Int, end: Int, ho
 
   claim is_layout(shelves, runs, holdings)
 
-  occupancy.area_is_on_shelves(narrow, first, end)
   whole_length(tighter, runs, holdings)
   starts_in_part(narrow.runs, first, end, end - first)
   prove every at, shelf in shelves {
@@ -144,8 +141,6 @@ proof fn no_wider_margin(library: Library, margin: NonNegative) {
   claim every wider in margin..=margins.most(library) {
     cannot_be_shelved(with_margin(library, wider))
   } by {
-    margins.stays_consistent(library, margin)
-    margins.stays_consistent(library, wider)
     no_wider_layout(with_margin(library, margin), with_margin(library, wider))
   }
 }
@@ -170,7 +165,5 @@ proof fn no_wider_layout(narrow: Library, wide: Library) {
         any_layout_fits(area_shelves(narrow, first, end), narrow.runs[first..end], holdings)
       }
     }
-
-    prove has_no_layout(wide, first, end)
   }
 }

@@ -411,7 +411,6 @@ proof fn after_leaving(
   claim is_underway(shelves, runs, spaces, waiting)
 
   Group { first, end, window } = group
-  next_group(shelves, runs, spaces, waiting, group)
 
   limit = waiting.last()?.window.end else 0
   joined(shelves, runs, spaces, first, end, runs.size, window.start)
