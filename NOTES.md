@@ -27,6 +27,8 @@
 - With `enough_years`, an unmarked run starts as kept, unless its own room is less than its need, or it has books on a shelf that's closed or too low. Then, while some area doesn't fit or leaves a run below its need, the first such area takes in one unmarked neighbor: the one with more own room beyond its need, or the earlier on a tie. Areas that meet become one.
 - The line about shelving that's too low counts only what's in areas.
 - A kept run may be slid along a shelf that it shares.
+- Empty shelves between two kept runs are no run's room, and aren't reported.
+- Own room comes from the survey, so a new plan made partway through may keep other runs, or end on other shelves.
 
 ## Other rules
 - There's one margin for all the shelves, so one tight run reduces it everywhere. If no margin is set and the collection doesn't fit at all, the refusal says how much is left over with none.
@@ -45,7 +47,7 @@
 - A stretch also has checkpoints after its cartloads 1, 2, 4, 8 and so on, until the regular ones begin, and after its last. `check` takes any cartload.
 - Differences that staff note are added up without their signs, and start again with each stretch. One within the tolerance is left as it is, even if that leaves a few books on a low shelf where they already stood. Any on a closed shelf are reported at the end.
 - The worksheet lists every closed shelf, even one that was surveyed as empty or that no stretch reaches, and even after "No books need to move." They're in shelf order, and neighbors share a line.
-- A shift stops, however small the error, if tall books that bar the way have nowhere to go. A margin leaves room for what's left over of a run.
+- A shift stops, however small the error, if books that bar the way are kept, or are tall and have nowhere to go. A margin leaves room for what's left over of a run.
 - A survey is refused if it's out of the runs' order, lists a run twice on one shelf, leaves a run out, or has more on a shelf than its width. Books on the floor can be listed on a closed shelf, at their place in the order.
 - Books that are now on a shelf too low for their run are accepted, and are moved off it.
 - Names are matched exactly, apart from spaces around them. Other columns are ignored, and cells may be separated by semicolons or tabs.

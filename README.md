@@ -33,13 +33,29 @@ A checkpoint names some shelves. Measure all the books on them, and compare the 
 
 The exit code is 1 if `check` finds drift, 2 for bad input, 3 if output was lost, and 4 if the collection doesn't fit. A million shelves take about 4 seconds and 400 MB. That can rise to a minute or more if tall and low shelves hem in every run, and growth or fullness rises steadily from one end of the stacks to the other.
 
+## Shifting only what needs it
+Put `yes` in a run's `keep` column, and it's *kept*: it stays on its shelves, with the same length on each, and keeps the free space that it has now. The runs between kept ones form *areas*, and each area is respaced by itself, within the shelving between them. A run can't be marked if it has books on a shelf that's closed or too low for it.
+
+Set `enough_years`, and the plan also keeps the runs that have that many years of room, or as many whole years as the full shift would give them. An area that's short of room takes in neighbors, one at a time, until it has enough. With `enough_years` at 2, the example moves half as many books:
+
+    Run         Begins on   After  Ends on     Books      Room  Years  Kept
+    Computing   A1           0 mm  A3       1,780 mm    729 mm    4.0  no
+    Philosophy  A3         538 mm  A4         870 mm    121 mm    4.0  no
+    Art         B1           0 mm  B2       1,500 mm    265 mm    4.4  yes
+    Literature  B3           0 mm  C2       1,050 mm  1,575 mm   35.0  yes
+    History     C3           0 mm  C5       1,800 mm    825 mm    6.8  no
+
+A shelf with kept books may stay filled into its margin, but then gets no books. NOTES.md has the exact rules.
+
+With 15,000 runs on 300,000 shelves, planning usually takes 1 to 3 seconds, whatever the years. The slowest that we've found takes 25 seconds, where tall and low shelves alternate and `enough_years` is more than the stacks can give. If areas grow to take in most of the library, the time rises with the square of the number of runs.
+
 ## The files
 Each starts with a line that names its columns. Lengths and heights are whole millimeters.
 
 | File | Columns | Rows |
 |-|-|-|
 | shelves.csv | `shelf`, `width_mm`, `clearance_mm`, and optionally `closed` | Every shelf, in shelf order. The plan empties one whose `closed` is `yes`. |
-| runs.csv | `run`, `height_mm`, `growth_mm` | Every run of books, in shelf order, with its tallest volume's height and its yearly growth. |
+| runs.csv | `run`, `height_mm`, `growth_mm`, and optionally `keep` | Every run of books, in shelf order, with its tallest volume's height and its yearly growth. One whose `keep` is `yes` stays where it is. |
 | survey.csv | `shelf`, `run`, `length_mm` | How much of a run is on a shelf now. Empty shelves are left out. |
 | settings.csv, if you like | `setting`, `value` | Any of the settings below. |
 
@@ -49,32 +65,36 @@ Each starts with a line that names its columns. Lengths and heights are whole mi
 | `margin_mm` | 25, or as much of it as fits | Left free on every shelf, apart from the room for growth. |
 | `checkpoint_every` | 10 | Cartloads between checkpoints. |
 | `tolerance_mm` | 50 | How far a checkpoint may be out. |
+| `enough_years` | none, for a full shift | The years of room with which a run needn't move. |
 
 ## What's proved, and what's tested
 The proofs start from the library as it was read, and end at the plan, before it's printed. They take the survey to be right, unless they say otherwise, and divide books at any millimeter.
 
 Proved, of any files that are accepted:
 - The survey is in order, adds up to each run's length, and overfills no shelf.
-- The collection gets a plan unless there's no way at all to shelve it, in order, within the heights and with the margin that you set, if any. Planning always ends, and can't crash except by running out of memory.
-- A margin that you set is the plan's, on every shelf. Otherwise it's the most, up to 25 mm, with which there's any way to shelve the collection.
+- The collection gets a plan unless there's no way at all to shelve one of the areas between its marked runs, in order, within the heights and with the margin that you set, if any. Planning always ends, and can't crash except by running out of memory.
+- A margin that you set is the plan's, on every shelf. Otherwise it's the most, up to 25 mm, with which there's any way to shelve each of those areas. With no marked run, the whole library is the one area.
 
 Proved, of every plan:
 - The final shelves keep the runs in order, and hold every millimeter of each run.
-- Every shelf ends with its margin free, a closed one ends empty, and no run ends up on a shelf that's too low for it.
-- Spare space is shared fairly: no run could have a millimeter more, except by leaving another with fewer years of room than it would then have. Runs that don't grow come last, and share by length. Each run's books stay within its share.
+- Every marked run is kept, and no other unless `enough_years` is set. A kept run ends with the same length on each shelf, and no cartload takes any of its books.
+- With `enough_years`, every unmarked run is allotted the room that it needs. That's checked on every call, and the full shift, which always gives it, would be used if the check failed.
+- Every shelf ends with its margin free, unless it has kept books and gets no others. A closed one ends empty, and no run ends up on a shelf that's too low for it.
+- Each area's spare space is shared fairly: no run could have a millimeter more, except by leaving another in the area with fewer years of room than it would then have. Runs that don't grow come last, and share by length. Each run's books stay within its share.
 - Each move takes books that are there, carries them past no others, and puts them on their final shelf. That shelf is open, has room for them at that moment, and clears every run among them.
 - The cartloads, done in order, leave the planned length on every shelf. None is more than `cart_mm`.
 - A checkpoint takes in both ends of the last move, and expects just what the plan has on its shelves.
 
 Proved, however wrong the survey's lengths are:
-- The runs that are allowed on a shelf all clear it. That each row of the worksheet lists them for its own shelf is only tested.
+- The runs that are allowed on a shelf all clear it, and none is kept. That each row of the worksheet lists them for its own shelf is only tested.
 - If the differences on a stretch's other shelves are all noted and `check` passes, then each of them is within the tolerance, and so is their total with the checkpoint's shelves. That the worksheet leads staff to note them is only tested, and what's less than a volume isn't noted, so it can come on top.
 - `check` makes a forecast only if the shift is drifting by the measurement alone. That it then prints one, unless the checkpoint has reached the stretch's last shelf, is only tested.
 
 Only tested:
-- The worksheet's instructions. A model of the staff follows the printed worksheet, cart by cart, in stacks that differ from the survey. Books stay in order and go only where they fit, and a shift that has drifted is stopped by its next checkpoint. A book that's left on a closed shelf is reported. If the survey is right, a shift is never stopped, given the slack for whole volumes that's described above.
+- The worksheet's instructions. A model of the staff follows the printed worksheet, cart by cart, in stacks that differ from the survey. Books stay in order and go only where they fit, kept ones stay on their shelves, and a shift that has drifted is stopped by its next checkpoint. A book that's left on a closed shelf is reported. If the survey is right, a shift is never stopped, given the slack for whole volumes that's described above.
+- Which runs `enough_years` keeps, and that a run's own room and an area's shelving are as the owner defined them. These are compared with a slow, plain model.
 - When checkpoints are due, and the drift that `check` projects.
 - That a run is spread evenly over its share, and that slivers are avoided.
-- That the library is read as the files give it, and that what's printed matches the plan. A script replays the printed worksheet, with its checkpoints, for 300,000 shelves.
+- That the library is read as the files give it, and that what's printed matches the plan. A script replays the printed worksheet, with its checkpoints, for 300,000 shelves, with and without `enough_years`.
 
-Checked at run time: that the first run in each printed row clears its shelf, and the indexes and sums in reading and printing.
+Checked at run time: that the first run in each printed row clears its shelf and isn't kept, and the indexes and sums in reading and printing.
