@@ -1,8 +1,7 @@
 # Notes
 
 ## Open questions
-- **Does an area get the room beside books that are too tall for a shelf that it shares with a kept run?** That room isn't their run's own, since the shelf doesn't clear it, but it's between the kept runs. The area gets it, so that all the shelving is someone's.
-- **Is one more line on the worksheet all right, where a stretch passes a kept run that's all on one shelf?** "Allowed" stops short of that run, so the books that stay on its other side look "left over". Staff who moved them as the introduction says would stop a shift whose survey is right, against rule 7. So that cartload says "The books that B has and doesn't allow aren't left over. Leave them there." The ticket didn't ask for the line.
+- **May a team's sheet tell it to wait, where two stretches share a shelf?** The ticket wants all the teams at work at once, and asks for no such line. But a backward stretch and a forward one can start on the same shelf, or finish on it, and their "Fill to" and checkpoints count on the backward one getting there first. A team that didn't wait could stop a shift whose survey is right, against rule 7. So just those forward sheets have a "WAIT" line, as "Teams" describes below.
 
 ## Rules that must always hold
 1. The books stay in shelf order, at the end and after every cartload, even where the survey is wrong.
@@ -17,11 +16,22 @@
 10. No cartload takes a book of a kept run, which ends with the same length on each shelf.
 11. With `enough_years` set, every unmarked run ends with at least the room that it needs.
 12. With no run marked and no `enough_years`, the whole library is one area, and `plan` has no `Kept` column.
+13. Between them, the teams' sheets have every cartload and every closed shelf exactly once, if anything moves.
+14. A team's own sheet is enough to work from. The rules above hold with all the teams at work at once, each at its own pace.
+15. `--stretch` changes no plan. Without it, `carts` prints the whole worksheet, for one team, with no "WAIT" lines.
+
+## Teams
+- `carts --stretch N` prints the introduction, and stretch N just as it is on the whole worksheet, with the same cartload numbers. N is 1 or more, and one that the plan doesn't have is bad input. If nothing moves, the plan has 0.
+- A closed shelf is listed on the sheet of the highest-numbered stretch that reaches it, or of the last stretch if none does. A stretch reaches the shelves from its start to its finish, both included. Neighbors share a line if they're on the same sheet, and a sheet with none has no list.
+- If two stretches start on the same shelf, the forward one waits to begin until the backward one has done the cartload that goes on to another shelf, or else its last.
+- If two finish on the same shelf, the forward one waits for the whole of the backward one. It waits just before its first cartload whose checkpoint would take in that shelf, whether or not one is due.
+- A backward stretch never waits, and its sheet doesn't mention those that wait for it.
+- `survey --after N` means that cartloads 1 to N are done, and no others.
 
 ## Kept runs
 - A run is kept if it's marked in the `keep` column, or if `enough_years` finds that it needn't move. Marking one that has books on a closed shelf, or on one too low for it, is bad input.
 - A run's *own room* is the free usable length on the shelves that clear it, from its first to its last. On a shared shelf it's divided in proportion to the books, in their order, with each dividing point rounded down. A kept run keeps its own room.
-- Neighboring runs that aren't kept form an *area*, which has all the shelving between the kept runs on either side. Of a shelf shared with a kept run, it has its own books' length and their own room. Each area is shared out and spread by itself.
+- Neighboring runs that aren't kept form an *area*, which has all the shelving between the kept runs on either side. Of a shelf shared with a kept run, it has its own books' length and their own room, or the room beside them if the shelf is too low for them. Each area is shared out and spread by itself.
 - The *full shift* keeps only the marked runs. It decides the margin, and whether the collection is refused. A refusal names a run in the first area that doesn't fit.
 - An unmarked run *needs* room of its growth times `enough_years`, or times the whole years that the full shift would give it, if that's fewer.
 - With `enough_years`, an unmarked run starts as kept, unless its own room is less than its need, or it has books on a shelf that's closed or too low. Then, while some area doesn't fit or leaves a run below its need, the first such area takes in one unmarked neighbor: the one with more own room beyond its need, or the earlier on a tie. Areas that meet become one.
@@ -44,6 +54,7 @@
 - Backward stretches come first, from the first shelf on, and then forward ones, from the last shelf back.
 - A cartload belongs to one stretch, and a move is divided only if it's more than a whole cart.
 - A row allows its own runs and their neighbors, as far as the nearest run on each side that's kept, or too tall for its shelf.
+- Where a stretch passes a kept run that's all on one shelf, the books that stay on its other side would look left over. That cartload says "The books that B has and doesn't allow aren't left over. Leave them there."
 - A stretch also has checkpoints after its cartloads 1, 2, 4, 8 and so on, until the regular ones begin, and after its last. `check` takes any cartload.
 - Differences that staff note are added up without their signs, and start again with each stretch. One within the tolerance is left as it is, even if that leaves a few books on a low shelf where they already stood. Any on a closed shelf are reported at the end.
 - The worksheet lists every closed shelf, even one that was surveyed as empty or that no stretch reaches, and even after "No books need to move." They're in shelf order, and neighbors share a line.
