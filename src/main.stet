@@ -8,15 +8,20 @@ import ./library { NonNegative, Positive }
 import ./plan { NoSuchCartload, Plan }
 import ./report
 import ./spacing
+import ./teams { NoSuchStretch }
 import ./worksheet
 
 // Plans a shift of a library's books. FOLDER holds shelves.csv, runs.csv and survey.csv, and
 // may hold settings.csv.
 type Command =
   | plan(folder: cli.File)  // say where each run should begin, and which stretches move
-  | carts(folder: cli.File)  // list the cartloads and checkpoints
+  | carts(folder: cli.File, Team)  // list the cartloads and checkpoints
   | check(folder: cli.File, Measurement)  // say whether the shift is drifting
   | survey(folder: cli.File, Progress)  // write what each shelf will hold, as CSV
+
+data Team {
+  stretch: Positive?,  // print the sheet for just this stretch, numbered as in plan
+}
 
 data Measurement {
   after: Positive,         // the cartload that was just shelved
@@ -29,6 +34,8 @@ data Progress {
 }
 
 Command is cli.Cli
+
+Team is cli.Cli { stretch as "--stretch N" }
 
 Measurement is cli.Cli {
   after as "--after CARTLOAD", measured as "--measured MM", noted as "--noted MM"
@@ -58,6 +65,11 @@ fn read_plan(folder: Path) -> Plan {
 
 data Output { text: Text, exit_code: u8 = 0 }
 
+fn list_cartloads(plan: Plan, team: Team) -> Text {
+  stretch = team.stretch else return worksheet.write(plan)
+  worksheet.write_for_team(plan, stretch)
+}
+
 fn check_drift(plan: Plan, measurement: Measurement) -> Output {
   reading = Reading(plan, measurement.after, measurement.measured, measurement.noted)
   Output {
@@ -69,7 +81,7 @@ fn check_drift(plan: Plan, measurement: Measurement) -> Output {
 fn run(command: Command) -> Output {
   match command {
     :plan(folder) => Output { text: report.overview(read_plan(folder.path())) }
-    :carts(folder) => Output { text: worksheet.write(read_plan(folder.path())) }
+    :carts(folder, team) => Output { text: list_cartloads(read_plan(folder.path()), team) }
     :check(folder, measurement) => check_drift(read_plan(folder.path()), measurement)
     :survey(folder, progress) => {
       plan = read_plan(folder.path())
@@ -91,6 +103,8 @@ fn main() -> u8 {
       spacing.DoesNotFit(misfit) => report_error(exit_does_not_fit, report.misfit(misfit))
       NoSuchCartload { number, count } =>
         report_error(exit_bad_input, "there's no cartload {number}: the plan has {count}")
+      NoSuchStretch { number, count } =>
+        report_error(exit_bad_input, "there's no stretch {number}: the plan has {count}")
     }
   }
 

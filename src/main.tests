@@ -536,3 +536,81 @@ test "if every run is kept, the worksheet still lists the closed shelves" with s
       """)
   })
 }
+
+// Two stretches, on either side of a kept run.
+fn write_library_for_two_teams() {
+  write_marked_library(
+    "A1,925,300,\nA2,925,300,\nK1,925,300,\nB1,925,300,\nB2,925,300,\nB3,925,300,",
+    "Law,250,100,\nRare,250,100,yes\nArt,250,100,",
+    "A2,Law,800\nK1,Rare,500\nB1,Art,900\nB2,Art,600",
+  )
+  write_file("stacks/settings.csv", "setting,value\ncart_mm,600\n")
+}
+
+test "a team's sheet has just its stretch, numbered as on the whole worksheet" with scenarios {
+  with_example(() => {
+    write_library_for_two_teams()
+    introduction = expected_carts.cut_bytes("STRETCH").0.utf8_lossy()
+    expect run_command("carts stacks --stretch 1") == printed(
+      introduction + """
+        STRETCH 1 moves backward. Start at A1 and finish at A2.
+        Take a shelf's first books, and put them after any on the new shelf.
+
+        Cartload 1: 400 mm
+               Take  From  To  Fill to  Books  Allowed
+        [ ]  400 mm  A2    A1   400 mm  Law    Law
+        CHECKPOINT: A1 to A2 should hold 800 mm in all, give or take 50 mm. Measured: ______ Noted: ______
+
+        """
+    )
+    expect run_command("carts stacks --stretch 2") == printed(
+      introduction + """
+        STRETCH 2 moves forward. Start at B3 and finish at B1.
+        Take a shelf's last books, and put them before any on the new shelf.
+
+        Cartload 2: 500 mm
+               Take  From  To  Fill to  Books  Allowed
+        [ ]  500 mm  B2    B3   500 mm  Art    Art
+        CHECKPOINT: B2 to B3 should hold 600 mm in all, give or take 50 mm. Measured: ______ Noted: ______
+
+        Cartload 3: 400 mm
+               Take  From  To  Fill to  Books  Allowed
+        [ ]  400 mm  B1    B2   500 mm  Art    Art
+        CHECKPOINT: B1 to B2 should hold 1,000 mm in all, give or take 50 mm. Measured: ______ Noted: ______
+
+        """
+    )
+  })
+}
+
+test "a stretch that the plan doesn't have exits with 2" with scenarios {
+  with_example(() => {
+    write_library_for_two_teams()
+    number = each(3, Int.max_value())
+    expect run_command("carts stacks --stretch {number}")
+      == refused(2, "there's no stretch {number}: the plan has 2")
+
+    write_library("A1,925,300\nA2,925,300", "Law,250,100", "A1,Law,400\nA2,Law,400")
+    expect run_command("carts stacks --stretch 1")
+      == refused(2, "there's no stretch 1: the plan has 0")
+  })
+}
+
+test "--stretch takes a whole number from 1, and only carts takes it" with scenarios {
+  with_example(() => {
+    result = run_command(
+      each(
+        "carts stacks --stretch 0",
+        "carts stacks --stretch -1",
+        "carts stacks --stretch 1.5",
+        "carts stacks --stretch one",
+        "carts stacks --stretch 99999999999999999999",
+        "carts stacks --stretch",
+        "plan stacks --stretch 1",
+        "survey stacks --stretch 1",
+        "check stacks --after 1 --measured 1082 --stretch 1",
+      )
+    )
+    expect result.exit_code == 2 and result.stdout == "" and result.stderr.contains("--stretch")
+  })
+}

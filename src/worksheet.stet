@@ -3,10 +3,11 @@ import unicode
 import ./carts { Cartload, Stretch }
 import ./checkpoints { Checkpoint }
 import ./clearance { Allowances, RunRange }
-import ./library { Run, Shelf }
+import ./library { Positive, Run, Shelf }
 import ./moves { Move }
 import ./plan { Plan, after_cartload }
 import ./report { mm }
+import ./teams { Assignment }
 
 fn introduction(tolerance: Int) -> Text {
   """
@@ -39,15 +40,33 @@ fn introduction(tolerance: Int) -> Text {
 pub fn write(plan: Plan) -> Text {
   shelves = plan.library.shelves
   if plan.cartloads.is_empty() { return report.nothing_to_move + closed_shelves(shelves) }
+  var text = write_cartloads(plan, 0, plan.cartloads.size)
+  text.add(closed_shelves(shelves))
+  text
+}
+
+// The sheet for the team that has this stretch, which sees no other.
+pub fn write_for_team(plan: Plan, number: Positive) -> Text {
+  Assignment { stretch } = teams.assign(plan, number)
+  first = stretch.cartloads[0].number - 1
+  write_cartloads(plan, first, first + stretch.cartloads.size)
+}
+
+// The introduction, and the stretches that make up `plan.cartloads[first..end]`.
+fn write_cartloads(plan: Plan, first: Size, end: Size) -> Text {
+  require end <= plan.cartloads.size
+
+  shelves = plan.library.shelves
   names = RunNames(plan.library.runs)
   config = plan.library.config
   tolerance = config.get(:tolerance_mm)
-  var text = introduction(tolerance), loads = plan.loads_after(0)
+  var text = introduction(tolerance), loads = plan.loads_after(first)
   var allowances = Allowances(plan.library.runs, plan.kept), previous: Row? = none
   stretches = carts.stretches(plan.cartloads)
-  for done, cartload in plan.cartloads {
+  for done in first..end {
     invariant loads == plan.planned(done)
 
+    cartload = plan.cartloads[done]
     stretch = stretches[cartload.stretch - 1]
     if cartload.number == stretch.cartloads[0].number {
       text.add("\n" + heading(stretch, shelves))
@@ -63,7 +82,6 @@ pub fn write(plan: Plan) -> Text {
     }
   }
 
-  text.add(closed_shelves(shelves))
   text
 }
 

@@ -355,3 +355,25 @@ test "a shift that hasn't been stopped is within the tolerance at each checkpoin
 fn between(values: [Int], one_end: Int, other_end: Int) -> [Int] {
   values[min(one_end, other_end)..max(one_end, other_end) + 1]
 }
+
+fn team_sheets(plan: Plan) -> List<Text> {
+  var sheets = List<Text>()
+  for number in 1..=carts.stretches(plan.cartloads).size {
+    sheets.push(write_for_team(plan, number))
+  }
+
+  sheets
+}
+
+test "between them, the teams' sheets have the worksheet's cartloads, once each" (seed: u64) {
+  plan = random_plan(seed, each(0, 2)) else return
+  if plan.cartloads.is_empty() { return }
+  var joined = introduction(tolerance)
+  for at, sheet in team_sheets(plan) {
+    work = sheet.strip_prefix(introduction(tolerance)) else panic("there's no introduction")
+    expect work.starts_with("\nSTRETCH {at + 1} ") and work.count("STRETCH") == 1
+    joined.add(work)
+  }
+
+  expect joined == write(plan).cut_text("\nThe shift isn't finished").0
+}
