@@ -614,3 +614,78 @@ test "--stretch takes a whole number from 1, and only carts takes it" with scena
     expect result.exit_code == 2 and result.stdout == "" and result.stderr.contains("--stretch")
   })
 }
+
+test "a sheet lists the closed shelves that it reaches, and the last has the rest" with scenarios {
+  with_example(() => {
+    write_marked_library(
+      "A1,925,300,\nA2,925,300,\nA3,925,300,yes\nK1,925,300,\nK2,925,300,yes\nK3,925,300,yes\n"
+        + "K4,925,300,\nB1,925,300,yes\nB2,925,300,\nB3,925,300,\nM1,925,300,\nC1,925,300,\n"
+        + "C2,925,300,",
+      "Law,250,100,\nRare,250,100,yes\nArt,250,100,\nMaps,250,100,yes\nMusic,250,100,",
+      "A2,Law,200\nA3,Law,600\nK1,Rare,500\nK4,Rare,500\nB1,Art,900\nB2,Art,300\nM1,Maps,400\n"
+        + "C1,Music,900",
+    )
+    write_file("stacks/settings.csv", "setting,value\ntolerance_mm,40\n")
+    introduction = expected_carts.cut_bytes("STRETCH").0.utf8_lossy().replace("50 mm", "40 mm")
+    expect run_command("carts stacks --stretch 1") == printed(
+      introduction + """
+        STRETCH 1 moves backward. Start at A1 and finish at A3.
+        Take a shelf's first books, and put them after any on the new shelf.
+
+        Cartload 1: 800 mm
+               Take  From  To  Fill to  Books  Allowed
+        [ ]  200 mm  A2    A1   200 mm  Law    Law
+        [ ]  200 mm  A3    A1   400 mm  Law    Law
+        [ ]  400 mm  A3    A2   400 mm  Law    Law
+        CHECKPOINT: A2 to A3 should hold 400 mm in all, give or take 40 mm. Measured: ______ Noted: ______
+
+        The shift isn't finished until these closed shelves are quite empty. Report any book that's left on one.
+        [ ] A3
+
+        """
+    )
+    expect run_command("carts stacks --stretch 2") == printed(
+      introduction + """
+        STRETCH 2 moves forward. Start at C2 and finish at C1.
+        Take a shelf's last books, and put them before any on the new shelf.
+
+        Cartload 2: 450 mm
+               Take  From  To  Fill to  Books  Allowed
+        [ ]  450 mm  C1    C2   450 mm  Music  Music
+        CHECKPOINT: C1 to C2 should hold 900 mm in all, give or take 40 mm. Measured: ______ Noted: ______
+
+        """
+    )
+    expect run_command("carts stacks --stretch 3") == printed(
+      introduction + """
+        STRETCH 3 moves forward. Start at B3 and finish at B1.
+        Take a shelf's last books, and put them before any on the new shelf.
+
+        Cartload 3: 1,200 mm
+               Take  From  To  Fill to  Books  Allowed
+        [ ]  300 mm  B2    B3   300 mm  Art    Art
+        [ ]  300 mm  B1    B3   600 mm  Art    Art
+        [ ]  600 mm  B1    B2   600 mm  Art    Art
+        CHECKPOINT: B1 to B2 should hold 600 mm in all, give or take 40 mm. Measured: ______ Noted: ______
+
+        The shift isn't finished until these closed shelves are quite empty. Report any book that's left on one.
+        [ ] K2 to K3
+        [ ] B1
+
+        """
+    )
+  })
+}
+
+test "a closed shelf that two stretches reach is only on the later one's sheet" with scenarios {
+  with_example(() => {
+    write_marked_library(
+      "A,900,300,\nB,900,300,yes\nC,900,300,yes\nD,900,300,yes\nE,900,300,",
+      "Law,250,100,",
+      "C,Law,800",
+    )
+    expect run_command("carts stacks").stdout.ends_with("{closing}[ ] B to D\n")
+    expect run_command("carts stacks --stretch 1").stdout.ends_with("{closing}[ ] B\n")
+    expect run_command("carts stacks --stretch 2").stdout.ends_with("{closing}[ ] C to D\n")
+  })
+}

@@ -39,17 +39,20 @@ fn introduction(tolerance: Int) -> Text {
 
 pub fn write(plan: Plan) -> Text {
   shelves = plan.library.shelves
-  if plan.cartloads.is_empty() { return report.nothing_to_move + closed_shelves(shelves) }
+  closing = closed_shelves(shelves, shelves.map(shelf => shelf.is_closed))
+  if plan.cartloads.is_empty() { return report.nothing_to_move + closing }
   var text = write_cartloads(plan, 0, plan.cartloads.size)
-  text.add(closed_shelves(shelves))
+  text.add(closing)
   text
 }
 
 // The sheet for the team that has this stretch, which sees no other.
 pub fn write_for_team(plan: Plan, number: Positive) -> Text {
-  Assignment { stretch } = teams.assign(plan, number)
+  Assignment { stretch, to_inspect } = teams.assign(plan, number)
   first = stretch.cartloads[0].number - 1
-  write_cartloads(plan, first, first + stretch.cartloads.size)
+  var text = write_cartloads(plan, first, first + stretch.cartloads.size)
+  text.add(closed_shelves(plan.library.shelves, to_inspect))
+  text
 }
 
 // The introduction, and the stretches that make up `plan.cartloads[first..end]`.
@@ -86,12 +89,13 @@ fn write_cartloads(plan: Plan, first: Size, end: Size) -> Text {
 }
 
 // A checkpoint lets a few books stay behind, and the survey may have missed some on any shelf.
-fn closed_shelves(shelves: [Shelf]) -> Text {
-  var list = ""
-  for group in shelves.chunks_by(shelf => shelf.is_closed) {
-    if not group[0].is_closed { continue }
-    first = group[0].name
-    last = group[group.size - 1].name
+fn closed_shelves(shelves: [Shelf], to_inspect: [Bool]) -> Text {
+  var list = "", end = 0
+  for group in to_inspect.chunks_by(is_listed => is_listed) {
+    end += group.size
+    if not group[0] { continue }
+    first = shelves[end - group.size].name
+    last = shelves[end - 1].name
     list.add(if group.size == 1 { "[ ] {first}\n" } else { "[ ] {first} to {last}\n" })
   }
 

@@ -372,8 +372,36 @@ test "between them, the teams' sheets have the worksheet's cartloads, once each"
   for at, sheet in team_sheets(plan) {
     work = sheet.strip_prefix(introduction(tolerance)) else panic("there's no introduction")
     expect work.starts_with("\nSTRETCH {at + 1} ") and work.count("STRETCH") == 1
-    joined.add(work)
+    joined.add(without_closed_shelves(work))
   }
 
-  expect joined == write(plan).cut_text("\nThe shift isn't finished").0
+  expect joined == without_closed_shelves(write(plan))
+}
+
+fn without_closed_shelves(sheet: Str) -> Str { sheet.cut_text("\nThe shift isn't finished").0 }
+
+test "each closed shelf is on the sheet of the last stretch to reach it, or else the last" (
+  seed: u64,
+) {
+  plan = random_plan(seed, 0) else return
+  sheets = team_sheets(plan)
+  for at, sheet in sheets {
+    var expected = List<Int>()
+    for index, shelf in plan.library.shelves {
+      reaching = plan.cartloads.filter(
+        cartload => cartload.moves.any(
+          move => min(move.from, move.to) <= index <= max(move.from, move.to)
+        )
+      )
+      number = reaching.map(cartload => cartload.stretch).max() else sheets.size
+      if shelf.is_closed and number == at + 1 { expected.push(index) }
+    }
+
+    // The list ends the sheet, and neighbors share a line.
+    list = sheet[without_closed_shelves(sheet).size..]
+    var workers = Staff(plan.library, plan.layout)
+    workers.follow(list)
+    expect workers.inspected == expected and list.is_empty() == expected.is_empty()
+    expect list.count("[ ]") == expected.count(index => not expected.has(index - 1))
+  }
 }
