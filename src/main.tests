@@ -689,3 +689,37 @@ test "a closed shelf that two stretches reach is only on the later one's sheet" 
     expect run_command("carts stacks --stretch 2").stdout.ends_with("{closing}[ ] C to D\n")
   })
 }
+
+fn wait_notice(stretch: Int, shelf: Str, before: Int, until: Int) -> Text {
+  "\nWAIT: stretch {stretch} works on {shelf} first. Don't begin cartload {before}\n"
+    + "until that team has finished cartload {until} and passed its checkpoint, if it has one.\n"
+    + "\nCartload {before}: "
+}
+
+test "of two teams that start on one shelf, the later waits until the other has moved on"
+    with scenarios {
+  with_example(() => {
+    expect run_command("carts stacks --stretch 2").stdout.contains(wait_notice(1, "C2", 2, 1))
+
+    // Cartloads 1 and 2 fill C, and 3 to 6 fill D.
+    write_marked_library(plain_shelves("ABCDE"), "Law,250,100,", "A,Law,600\nB,Law,300\nE,Law,850")
+    write_file("stacks/settings.csv", "setting,value\ncart_mm,100\n")
+    expect run_command("carts stacks --stretch 2").stdout.contains(wait_notice(1, "C", 7, 3))
+    expect not run_command("carts stacks --stretch 1").stdout.contains("WAIT")
+    expect not run_command("carts stacks").stdout.contains("WAIT")
+  })
+}
+
+test "of two teams that finish on one shelf, the later waits before it could measure that"
+    with scenarios {
+  with_example(() => {
+    // Cartloads 1 and 2 fill A from B. Then 3 and 4 fill D from C, and 5 and 6 fill C from B.
+    write_marked_library(plain_shelves("ABCD"), "Law,250,100,", "B,Law,900\nC,Law,300")
+    write_file("stacks/settings.csv", "setting,value\ncart_mm,260\ntolerance_mm,39\n")
+    expect run_command("carts stacks --stretch 2").stdout.contains(wait_notice(1, "B", 4, 2))
+
+    // Cartload 3 leaves only 40 mm on C, so now its checkpoint takes in B.
+    write_file("stacks/settings.csv", "setting,value\ncart_mm,260\ntolerance_mm,40\n")
+    expect run_command("carts stacks --stretch 2").stdout.contains(wait_notice(1, "B", 3, 2))
+  })
+}

@@ -86,6 +86,49 @@ pub fn Staff.follow(edit self, worksheet: Str) {
   for line in worksheet.lines() { @follow_line(line) }
 }
 
+// `left` has the paragraphs of its sheet that the team hasn't come to, with the next one last.
+data Team { workers: Staff, left: List<Text> }
+
+// Gives each sheet to a team like this one, and returns them when they've all finished. They share
+// the shelves, and take turns at random, for one cartload or for many.
+pub fn Staff.follow_as_teams(edit self, sheets: [Text], seed: u64) -> List<Staff> {
+  var rng = random.new(seed), teams = List<Team>()
+  for sheet in sheets {
+    var team = Team { workers: self, left: [] }
+    prose = sheet.cut_text("STRETCH").0
+    team.workers.follow(prose)
+    for paragraph in sheet[prose.size..].split_text("\n\n") { team.left.insert(0, paragraph) }
+    teams.push(team)
+  }
+
+  while teams.any(team => not team.left.is_empty()) {
+    expect teams.any(team => team.can_go_on(teams))
+    at = rng.below(teams.size)
+    for _ in 0..[1, 3, 1000][rng.below(3)] {
+      if not teams[at].can_go_on(teams) { break }
+      teams[at].take_turn(edit @shelves)
+    }
+  }
+
+  teams.map(team => team.workers)
+}
+
+// All that a team learns of another is how far it has got, if the sheet says to wait for it.
+fn Team.can_go_on(self, teams: [Team]) -> Bool {
+  next = @left.last() else return false
+  if not next.starts_with("WAIT: ") { return true }
+  other = teams[number_after(next, "WAIT: stretch ") - 1]
+  other.workers.cartload >= number_after(next, "until that team has finished cartload ")
+}
+
+fn Team.take_turn(edit self, edit shelves: List<List<Book>>) {
+  paragraph = @left.pop() else panic("the team has work to do")
+  swap(edit shelves, edit @workers.shelves)
+  for line in paragraph.lines() { @workers.follow_line(line) }
+  if not @workers.rows.is_empty() { @workers.do_cartload() }
+  swap(edit shelves, edit @workers.shelves)
+}
+
 fn Staff.follow_line(edit self, line: Str) {
   words = line.words().list()
   if not line.starts_with("[ ]") and not @rows.is_empty() { @do_cartload() }
@@ -290,6 +333,11 @@ fn Staff.run_named(self, name: Str) -> Int {
 }
 
 fn number(word: Str) -> Int { word.replace(",", "").to_int() else panic("not a number") }
+
+fn number_after(text: Str, lead: Str) -> Int {
+  rest = text.cut_text(lead).1 else panic("the words are missing")
+  number(rest.words().list()[0])
+}
 
 // Returns the survey with `count` mistakes of up to `most` each. A mistake may be a whole holding,
 // or books on a shelf that was listed as empty.

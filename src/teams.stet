@@ -1,10 +1,20 @@
 // Divides a shift among teams that work at once, each on a stretch of its own.
+//
+// Stretches have no shelves in common, except that a backward one and a forward one may start on
+// the same shelf, or finish on it. The plan has the backward one use that shelf first, and the
+// "Fill to" and checkpoints of both count on it, so the forward one waits. Backward ones never do,
+// so no two teams wait for each other.
 import ./carts { Stretch }
+import ./checkpoints { Checkpoint }
 import ./library { Positive }
-import ./plan { Plan }
+import ./plan { Plan, after_cartload }
 
 // What's on one team's sheet. `to_inspect` says of each shelf whether it's listed as closed.
-pub data Assignment { stretch: Stretch, to_inspect: List<Bool> }
+pub data Assignment { stretch: Stretch, to_inspect: List<Bool>, waits: List<Wait> }
+
+// The cartload `before` can't begin until the stretch `other` is through with `shelf`, which is
+// when it has done the cartload `until`.
+pub data Wait { before: Int, other: Int, until: Int, shelf: Size }
 
 pub data NoSuchStretch { number: Int, count: Size }
 
@@ -13,9 +23,11 @@ pub fn assign(plan: Plan, number: Positive) -> Assignment {
   if number > stretches.size { fail NoSuchStretch { number, count: stretches.size } }
   shelves = plan.library.shelves
   teams = inspectors(stretches, shelves.size)
+  stretch = stretches[number - 1]
   Assignment {
-    stretch: stretches[number - 1],
+    stretch,
     to_inspect: List.filled_by(shelves.size, at => shelves[at].is_closed and teams[at] == number),
+    waits: waits(plan, stretch, stretches[..number - 1]),
   }
 }
 
@@ -29,4 +41,45 @@ fn inspectors(stretches: [Stretch], shelf_count: Size) -> List<Int> {
   }
 
   numbers
+}
+
+fn waits(plan: Plan, stretch: Stretch, earlier: [Stretch]) -> List<Wait> {
+  start = stretch.starting_shelf()
+  finish = stretch.finishing_shelf()
+  var found = List<Wait>()
+  for other in earlier {
+    last = other.cartloads[other.cartloads.size - 1]
+    if other.starting_shelf() == start {
+      // Staff may add to a shelf, or measure it, until they go on to the next.
+      until = other.cartloads.first_where(cartload => cartload.last_move().to != start) else last
+      before = stretch.cartloads[0].number
+      found.push(Wait { before, other: other.number(), until: until.number, shelf: start })
+    }
+
+    if other.finishing_shelf() == finish {
+      before = first_to_need_finish(plan, stretch)
+      found.push(Wait { before, other: other.number(), until: last.number, shelf: finish })
+    }
+  }
+
+  found
+}
+
+// The first cartload whose checkpoint takes in the stretch's finishing shelf, which can be well
+// before any books are taken from it. It needn't be due, since `check` takes any cartload.
+fn first_to_need_finish(plan: Plan, stretch: Stretch) -> Int {
+  tolerance = plan.library.config.get(:tolerance_mm)
+  first = stretch.cartloads[0].number - 1
+  var loads = plan.loads_after(first)
+  for done in first..first + stretch.cartloads.size {
+    invariant loads == plan.planned(done)
+
+    cartload = plan.cartloads[done]
+    proof after_cartload(plan, done)
+    cartload.apply(edit loads)
+    Checkpoint { first_shelf, last_shelf, .. } = Checkpoint(stretch, cartload, loads, tolerance)
+    if first_shelf <= stretch.finishing_shelf() <= last_shelf { return cartload.number }
+  }
+
+  panic("a stretch's last cartload takes books from its finishing shelf")
 }

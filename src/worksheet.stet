@@ -7,7 +7,7 @@ import ./library { Positive, Run, Shelf }
 import ./moves { Move }
 import ./plan { Plan, after_cartload }
 import ./report { mm }
-import ./teams { Assignment }
+import ./teams { Assignment, Wait }
 
 fn introduction(tolerance: Int) -> Text {
   """
@@ -41,22 +41,22 @@ pub fn write(plan: Plan) -> Text {
   shelves = plan.library.shelves
   closing = closed_shelves(shelves, shelves.map(shelf => shelf.is_closed))
   if plan.cartloads.is_empty() { return report.nothing_to_move + closing }
-  var text = write_cartloads(plan, 0, plan.cartloads.size)
+  var text = write_cartloads(plan, 0, plan.cartloads.size, [])
   text.add(closing)
   text
 }
 
 // The sheet for the team that has this stretch, which sees no other.
 pub fn write_for_team(plan: Plan, number: Positive) -> Text {
-  Assignment { stretch, to_inspect } = teams.assign(plan, number)
+  Assignment { stretch, to_inspect, waits } = teams.assign(plan, number)
   first = stretch.cartloads[0].number - 1
-  var text = write_cartloads(plan, first, first + stretch.cartloads.size)
+  var text = write_cartloads(plan, first, first + stretch.cartloads.size, waits)
   text.add(closed_shelves(plan.library.shelves, to_inspect))
   text
 }
 
 // The introduction, and the stretches that make up `plan.cartloads[first..end]`.
-fn write_cartloads(plan: Plan, first: Size, end: Size) -> Text {
+fn write_cartloads(plan: Plan, first: Size, end: Size, waits: [Wait]) -> Text {
   require end <= plan.cartloads.size
 
   shelves = plan.library.shelves
@@ -74,6 +74,10 @@ fn write_cartloads(plan: Plan, first: Size, end: Size) -> Text {
     if cartload.number == stretch.cartloads[0].number {
       text.add("\n" + heading(stretch, shelves))
       previous = none
+    }
+
+    for wait in waits {
+      if wait.before == cartload.number { text.add("\n" + waiting_notice(wait, shelves)) }
     }
 
     text.add("\n" + instructions(cartload, shelves, names, edit allowances, edit previous))
@@ -110,6 +114,12 @@ fn heading(stretch: Stretch, shelves: [Shelf]) -> Text {
   (end, side) = if stretch.is_forward() { ("last", "before") } else { ("first", "after") }
   "STRETCH {stretch.number()} moves {report.direction(stretch)}. Start at {start} and finish at {finish}.\n"
     + "Take a shelf's {end} books, and put them {side} any on the new shelf.\n"
+}
+
+fn waiting_notice(wait: Wait, shelves: [Shelf]) -> Text {
+  Wait { before, other, until, shelf } = wait
+  "WAIT: stretch {other} works on {shelves[shelf].name} first. Don't begin cartload {before}\n"
+    + "until that team has finished cartload {until} and passed its checkpoint, if it has one.\n"
 }
 
 data Row { move: Move, allowed: RunRange }

@@ -372,7 +372,8 @@ test "between them, the teams' sheets have the worksheet's cartloads, once each"
   for at, sheet in team_sheets(plan) {
     work = sheet.strip_prefix(introduction(tolerance)) else panic("there's no introduction")
     expect work.starts_with("\nSTRETCH {at + 1} ") and work.count("STRETCH") == 1
-    joined.add(without_closed_shelves(work))
+    paragraphs = without_closed_shelves(work).split_text("\n\n")
+    joined.add(paragraphs.filter(paragraph => not paragraph.starts_with("WAIT: ")).join("\n\n"))
   }
 
   expect joined == without_closed_shelves(write(plan))
@@ -403,5 +404,70 @@ test "each closed shelf is on the sheet of the last stretch to reach it, or else
     workers.follow(list)
     expect workers.inspected == expected and list.is_empty() == expected.is_empty()
     expect list.count("[ ]") == expected.count(index => not expected.has(index - 1))
+  }
+}
+
+test "if the survey is right, teams that work at once pass every checkpoint and end as planned" (
+  seed: u64,
+) {
+  plan = random_plan(seed, each(0, 2)) else return
+  var workers = Staff(plan.library, plan.library.survey)
+  for team in workers.follow_as_teams(team_sheets(plan), seed) {
+    expect team.stopped_in is none and team.surprises == 0 and team.reported.is_empty()
+    for visit in team.visits {
+      expect visit.noted == 0 and Reading(plan, visit.cartload, visit.measured, 0).drift == 0
+    }
+  }
+
+  expect workers.shelves == Staff(plan.library, plan.layout).shelves
+}
+
+test "teams that work at once find just what one team would, if any error is small" (seed: u64) {
+  plan = random_plan(seed, tolerance) else return
+  (errors, thickest) = each((0, tolerance * 2 / 3), (1, 1))
+  real = staff.mismeasured(plan.library, seed, errors, tolerance)
+  var alone = Staff(plan.library, real, random_volumes(seed, thickest))
+  var together = copy alone
+  alone.follow(write(plan))
+  workers = together.follow_as_teams(team_sheets(plan), seed)
+  expect together.shelves == alone.shelves
+  expect findings(workers.flat_map(team => team.visits)) == findings(alone.visits)
+  expect workers.filter_map(team => team.stopped_in).min() == alone.stopped_in
+}
+
+fn findings(visits: [Visit]) -> List<(Int, Int, Int)> {
+  visits.map(visit => (visit.cartload, visit.measured, visit.noted))
+}
+
+test "however wrong the survey is, teams keep the order, and report the closed shelves" (
+  seed: u64,
+) {
+  plan = random_plan(seed, each(0, 2)) else return
+  if plan.cartloads.is_empty() { return }
+
+  // Each team checks the room and the height as it shelves a book, and the order after each cart.
+  real = staff.mismeasured(plan.library, seed, each(1, 20), 30)
+  var workers = Staff(plan.library, real, random_volumes(seed, each(1, 15)))
+  kept = workers.shelves.map(books => books.filter(book => plan.kept[book.run]))
+  reported = workers.follow_as_teams(team_sheets(plan), seed).flat_map(team => team.reported)
+  expect workers.is_in_order()
+  expect workers.shelves.map(books => books.filter(book => plan.kept[book.run])) == kept
+  for at, shelf in plan.library.shelves {
+    expect reported.has(at) == (shelf.is_closed and not workers.shelves[at].is_empty())
+  }
+}
+
+test "a sheet says to wait once for each earlier stretch that shares a shelf, and no more" (
+  seed: u64,
+) {
+  plan = random_plan(seed, 0) else return
+  ends = carts.stretches(plan.cartloads)
+    .map(stretch => [stretch.starting_shelf(), stretch.finishing_shelf()].sorted())
+  for at, sheet in team_sheets(plan) {
+    for other in 0..ends.size {
+      is_shared = max(ends[at][0], ends[other][0]) <= min(ends[at][1], ends[other][1])
+      expect sheet.count("WAIT: stretch {other + 1} ")
+        == if is_shared and other < at { 1 } else { 0 }
+    }
   }
 }
