@@ -58,7 +58,12 @@ fn starts_stretch(moves: [Move], index: Int) -> Bool {
 pub data Stretch { cartloads: [Cartload] } where cartloads.size > 0
 
 pub fn stretches(cartloads: [Cartload]) -> List<Stretch> {
-  cartloads.chunks_by(cartload => cartload.stretch).map(chunk => Stretch { cartloads: chunk })
+  claim result.flat_map(stretch => stretch.cartloads) == cartloads
+
+  chunks = cartloads.chunks_by(cartload => cartload.stretch)
+  all = chunks.map(chunk => Stretch { cartloads: chunk })
+  proof flat_map_same(all, stretch => stretch.cartloads, chunks, chunk => chunk)
+  all
 }
 
 pub fn Stretch.number(self) -> Int { @cartloads[0].stretch }

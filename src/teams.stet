@@ -19,6 +19,16 @@ pub data Wait { before: Int, other: Int, until: Int, shelf: Size }
 pub data NoSuchStretch { number: Int, count: Size }
 
 pub fn assign(plan: Plan, number: Positive) -> Assignment {
+  spec all = carts.stretches(plan.cartloads)
+  claim succeeds == (number <= all.size)
+  claim if succeeds { result.stretch.cartloads == all[number - 1].cartloads }
+  claim if succeeds {
+    result.to_inspect.size == plan.library.shelves.size
+      and every at, shelf in plan.library.shelves {
+        result.to_inspect[at] == (shelf.is_closed and inspector(all, at) == number)
+      }
+  }
+
   stretches = carts.stretches(plan.cartloads)
   if number > stretches.size { fail NoSuchStretch { number, count: stretches.size } }
   shelves = plan.library.shelves
@@ -31,10 +41,36 @@ pub fn assign(plan: Plan, number: Positive) -> Assignment {
   }
 }
 
-// For each shelf, the number of the last stretch that reaches it, or of the very last if none does.
+// The stretch whose sheet lists this shelf, if it's closed. There's always just one.
+spec fn inspector(stretches: [Stretch], shelf: Int) -> Int {
+  claim stretches.size == 0 or 1 <= result <= stretches.size
+
+  number = last_to_reach(stretches, shelf)
+  if number == 0 { stretches.size } else { number }
+}
+
+// It's 0 if no stretch reaches the shelf.
+spec fn last_to_reach(stretches: [Stretch], shelf: Int) -> Int {
+  claim 0 <= result <= stretches.size
+
+  last = stretches.last() else return 0
+  start = last.starting_shelf()
+  finish = last.finishing_shelf()
+  if start <= shelf <= finish or finish <= shelf <= start { return stretches.size }
+  last_to_reach(stretches[..stretches.size - 1], shelf)
+}
+
 fn inspectors(stretches: [Stretch], shelf_count: Size) -> List<Int> {
+  claim result.size == shelf_count
+  claim every shelf, number in result { number == inspector(stretches, shelf) }
+
   var numbers: List<Int> = List.filled(shelf_count, stretches.size)
   for at, stretch in stretches {
+    invariant every shelf, number in numbers {
+      last = last_to_reach(stretches[..at], shelf)
+      number == if last == 0 { stretches.size } else { last }
+    }
+
     start = stretch.starting_shelf()
     finish = stretch.finishing_shelf()
     for shelf in min(start, finish)..max(start, finish) + 1 { numbers[shelf] = at + 1 }
@@ -69,14 +105,13 @@ fn waits(plan: Plan, stretch: Stretch, earlier: [Stretch]) -> List<Wait> {
 // before any books are taken from it. It needn't be due, since `check` takes any cartload.
 fn first_to_need_finish(plan: Plan, stretch: Stretch) -> Int {
   tolerance = plan.library.config.get(:tolerance_mm)
-  first = stretch.cartloads[0].number - 1
-  var loads = plan.loads_after(first)
-  for done in first..first + stretch.cartloads.size {
+  var loads = plan.loads_after(0)
+  for done, cartload in plan.cartloads {
     invariant loads == plan.planned(done)
 
-    cartload = plan.cartloads[done]
     proof after_cartload(plan, done)
     cartload.apply(edit loads)
+    if cartload.stretch != stretch.number() { continue }
     Checkpoint { first_shelf, last_shelf, .. } = Checkpoint(stretch, cartload, loads, tolerance)
     if first_shelf <= stretch.finishing_shelf() <= last_shelf { return cartload.number }
   }
