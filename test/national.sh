@@ -105,6 +105,18 @@ code=0
 "$PROGRAM" check . --after "$1" --measured $(($2 + 51)) > verdict.txt || code=$?
 [ "$code" = 1 ] || { echo "expected drift, but got exit code $code: $(cat verdict.txt)"; exit 1; }
 
+# A team's sheet has its stretch as the whole worksheet does, even at the far end of the shift.
+stretch_in() {
+  awk -v wanted="$1" 'BEGIN { RS = "" } /^The shift isn.t finished/ { exit } /^STRETCH / { number = $2 }
+    (number == "" || number == wanted) && !/^WAIT: /' "$2"
+}
+for stretch in 1 "$(grep -c '^STRETCH ' carts.txt)"; do
+  "$PROGRAM" carts . --stretch "$stretch" > sheet.txt
+  stretch_in "$stretch" carts.txt > expected.txt
+  stretch_in "$stretch" sheet.txt | cmp - expected.txt
+  [ "$(grep '^STRETCH ' sheet.txt | cut -d ' ' -f 2)" = "$stretch" ]
+done
+
 # With enough_years, planning still takes seconds. Sharing out each area again for every run that
 # it takes in would take many minutes, most of all where the years are more than anyone can have.
 for years in 0 5 1000; do
