@@ -79,6 +79,8 @@ pub fn allot(stacks: Occupancy, kept: [Bool]) -> List<Int> {
   var spaces = List<Int>()
   while spaces.size < runs.size {
     invariant is_between_areas(kept, spaces.size)
+
+    // The runs that have been reached have their final shares.
     invariant every run in 0..spaces.size { has_its_share(stacks.library, kept, spaces, run) }
 
     decreases runs.size - spaces.size

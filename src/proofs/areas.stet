@@ -91,10 +91,6 @@ proof fn renumbered(
     prove shelves[own[at].shelf] == part_of(library, holding.shelf, first, end)
   }
 
-  prove every run in 0..library.runs.size {
-    length_of_run(placed, run) == if first <= run < end { library.runs[run].length } else { 0 }
-  }
-
   prove every shelf in 0..library.shelves.size {
     held(placed, shelf, first, end) <= part_of(library, shelf, first, end).usable()
   } by {

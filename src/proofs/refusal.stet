@@ -131,7 +131,6 @@ proof fn suits_narrower(narrow: Library, wide: Library, first: Int, end: Int, ho
     shelf.clearance == tighter[at].clearance and length_on_shelf(holdings, at) <= shelf.usable()
   } by {
     part_grows(narrow, wide, first_shelf_of(narrow, first) + at, first, end)
-    prove length_on_shelf(holdings, at) <= holdings.sum(holding => holding.length)
   }
 }
 
