@@ -21,9 +21,10 @@ Build it with `stet release -o out/shelfshift`, and try it on the library in exa
 "After" is the length of other books before the run on its first shelf, and "Years" is how long its room will last. Art can't leave the tall B shelves, so it and the runs before it get fewer years than those beyond. Forward means toward the last shelf.
 
     out/shelfshift carts example                            # the staff's worksheet
+    out/shelfshift carts example --stretch 2                # the sheet for stretch 2's team
     out/shelfshift check example --after 2 --measured 900   # is it drifting after cartload 2?
     out/shelfshift survey example                           # the final shelves, as CSV
-    out/shelfshift survey example --after 2                 # the shelves after cartload 2
+    out/shelfshift survey example --after 2                 # the shelves after cartloads 1 and 2
 
 No survey is exact, so staff fill each shelf to a length, always with the next book in order, and with only the runs that its row allows. They go to the nearest whole volume, and make up for it on the next shelf. If a shelf is out by a volume or more, they note the difference. The worksheet ends with a list of any closed shelves, so that staff report a book that's left on one, even if nothing moves.
 
@@ -32,6 +33,18 @@ Whole volumes need a little slack, so 25 mm is left free on every shelf. If the 
 A checkpoint names some shelves. Measure all the books on them, and compare the total with the worksheet, or give it to `check`. The differences noted for the stretch's other shelves count toward the tolerance, so give their total as `--noted`. If the measurement itself is out by more than the tolerance, `check` also says where the drift is heading. To plan again partway through, copy the folder, save the output of `survey --after` as the copy's survey.csv, and correct it for the checkpoint's shelves, those that were noted and those still to be moved.
 
 The exit code is 1 if `check` finds drift, 2 for bad input, 3 if output was lost, and 4 if the collection doesn't fit. A million shelves take about 4 seconds and 400 MB. That can rise to a minute or more if tall and low shelves hem in every run, and growth or fullness rises steadily from one end of the stacks to the other.
+
+## A sheet for each team
+To have several teams at work at once, give each a stretch. `carts example --stretch 2` prints the sheet for stretch 2, as `plan` numbers them. It has the introduction, and that stretch's cartloads and checkpoints. The cartloads keep their numbers from the whole worksheet, so the team can give them to `check`. Each closed shelf is listed on one sheet: that of the highest-numbered stretch that reaches it, or of the last stretch if none does. If nothing moves there are no stretches, and only the whole worksheet lists them.
+
+A backward stretch and a forward one may start on the same shelf, or finish on it. The backward one has to use it first, so the other's sheet says where to wait, and for what:
+
+    WAIT: stretch 1 works on C2 first. Don't begin cartload 2
+    until that team has finished cartload 1 and passed its checkpoint, if it has one.
+
+If they start on the shelf, the wait lasts until the first team has moved on from it. If they finish on it, the wait comes when the second team gets near that shelf, and lasts until the first has done its whole stretch.
+
+`survey --after N` still means that cartloads 1 to N are done, and no others. It knows nothing of teams that are further on. To plan again partway through, stop every team, choose an N up to which all the cartloads are done, and also correct the survey for every shelf that a later cartload has touched. Then replace all the sheets, since the numbers change.
 
 ## Shifting only what needs it
 Put `yes` in a run's `keep` column, and it's *kept*: it stays on its shelves, with the same length on each, and keeps the free space that it has now. The runs between kept ones form *areas*, and each area is respaced by itself, within the shelving between them. A run can't be marked if it has books on a shelf that's closed or too low for it.
@@ -84,6 +97,7 @@ Proved, of every plan:
 - Each move takes books that are there, carries them past no others, and puts them on their final shelf. That shelf is open, has room for them at that moment, and clears every run among them.
 - The cartloads, done in order, leave the planned length on every shelf. None is more than `cart_mm`.
 - A checkpoint takes in both ends of the last move, and expects just what the plan has on its shelves.
+- Between them, the stretches have every cartload exactly once. If anything moves, each closed shelf is assigned to just one of them, by the rule above, and no open shelf is. `--stretch` refuses a number from 1 up only if there's no such stretch. That a team's sheet prints just what it's assigned is only tested.
 
 Proved, however wrong the survey's lengths are:
 - The runs that are allowed on a shelf all clear it, and none is kept. That each row of the worksheet lists them for its own shelf is only tested.
@@ -92,6 +106,7 @@ Proved, however wrong the survey's lengths are:
 
 Only tested:
 - The worksheet's instructions. A model of the staff follows the printed worksheet, cart by cart, in stacks that differ from the survey. Books stay in order and go only where they fit, kept ones stay on their shelves, and a shift that has drifted is stopped by its next checkpoint. A book that's left on a closed shelf is reported. If the survey is right, a shift is never stopped, given the slack for whole volumes that's described above.
+- That teams can work at once, and where they must wait. Several teams of that model share the stacks, each with only its own sheet, and take turns at random, a whole cartload at a time. If the survey is right, or has one error within the tolerance and the margin, they measure just what one team would, and leave the same shelves. However wrong it is, books stay in order and go only where they fit, kept ones stay, and one that's left on a closed shelf is reported.
 - Which runs `enough_years` keeps, and that a run's own room and an area's shelving are as the owner defined them. These are compared with a slow, plain model.
 - When checkpoints are due, and the drift that `check` projects.
 - That a run is spread evenly over its share, and that slivers are avoided.
