@@ -81,7 +81,9 @@ Each starts with a line that names its columns. Lengths and heights are whole mi
 | `enough_years` | none, for a full shift | The years of room with which a run needn't move. |
 
 ## What's proved, and what's tested
-The proofs start from the library as it was read, and end at the plan, before it's printed. They take the survey to be right, unless they say otherwise, and divide books at any millimeter.
+The proofs start from the library as it was read, and end at the plan, before it's printed. They take the survey to be right, unless they say otherwise. They also take the cartloads to be done one at a time, in order, and books to be divided at any millimeter.
+
+So they're about the plan, and not the real shelves. Whole volumes, or an error within the tolerance, can leave a few books on a shelf that they should have left. Staff are told to report those on a closed shelf, but not those on a shelf that's too low.
 
 Proved, of any files that are accepted:
 - The survey is in order, adds up to each run's length, and overfills no shelf.
@@ -91,23 +93,23 @@ Proved, of any files that are accepted:
 Proved, of every plan:
 - The final shelves keep the runs in order, and hold every millimeter of each run.
 - Every marked run is kept, and no other unless `enough_years` is set. A kept run ends with the same length on each shelf, and no cartload takes any of its books.
-- With `enough_years`, every unmarked run is allotted the room that it needs. That's checked on every call, and the full shift, which always gives it, would be used if the check failed.
+- With `enough_years`, every unmarked run is allotted that many years of room, or the whole years that a full shift would give it, if that's fewer. That's checked on every call, and the full shift would be used if the check failed. A later plan measures room from where the books stand, so it may find less, and move some again.
 - Every shelf ends with its margin free, unless it has kept books and gets no others. A closed one ends empty, and no run ends up on a shelf that's too low for it.
 - Each area's spare space is shared fairly: no run could have a millimeter more, except by leaving another in the area with fewer years of room than it would then have. Runs that don't grow come last, and share by length. Each run's books stay within its share.
 - Each move takes books that are there, carries them past no others, and puts them on their final shelf. That shelf is open, has room for them at that moment, and clears every run among them.
 - The cartloads, done in order, leave the planned length on every shelf. None is more than `cart_mm`.
 - A checkpoint takes in both ends of the last move, and expects just what the plan has on its shelves.
-- Between them, the stretches have every cartload exactly once. If anything moves, each closed shelf is assigned to just one of them, by the rule above, and no open shelf is. `--stretch` refuses a number from 1 up only if there's no such stretch. That a team's sheet prints just what it's assigned is only tested.
+- Every cartload is in just one stretch, and `--stretch` accepts every stretch's number. If anything moves, each closed shelf is assigned to just one stretch, as "A sheet for each team" says, and no open shelf is. That a team's sheet prints just what it's assigned is only tested.
 
 Proved, however wrong the survey's lengths are:
 - The runs that are allowed on a shelf all clear it, and none is kept. That each row of the worksheet lists them for its own shelf is only tested.
-- If the differences on a stretch's other shelves are all noted and `check` passes, then each of them is within the tolerance, and so is their total with the checkpoint's shelves. That the worksheet leads staff to note them is only tested, and what's less than a volume isn't noted, so it can come on top.
+- If `check` passes, then each difference counted in `--noted` is within the tolerance, and so is their total with the difference that was measured. That staff are led to note every difference is only tested. One of less than a volume isn't noted, so it can come on top.
 - `check` makes a forecast only if the shift is drifting by the measurement alone. That it then prints one, unless the checkpoint has reached the stretch's last shelf, is only tested.
 
 Only tested:
 - The worksheet's instructions. A model of the staff follows the printed worksheet, cart by cart, in stacks that differ from the survey. Books stay in order and go only where they fit, kept ones stay on their shelves, and a shift that has drifted is stopped by its next checkpoint. A book that's left on a closed shelf is reported. If the survey is right, a shift is never stopped, given the slack for whole volumes that's described above.
-- That teams can work at once, and where they must wait. Several teams of that model share the stacks, each with only its own sheet, and take turns at random, a whole cartload at a time. If the survey is right, or has one error within the tolerance and the margin, they measure just what one team would, and leave the same shelves. However wrong it is, books stay in order and go only where they fit, kept ones stay, and one that's left on a closed shelf is reported.
-- Which runs `enough_years` keeps, and that a run's own room and an area's shelving are as the owner defined them. These are compared with a slow, plain model.
+- That teams can work at once: where each stretch starts and finishes, and where a team must wait. Several teams of that model share the stacks, each with only its own sheet, and take turns at random, a whole cartload at a time. If the survey is right, or has one error within the tolerance and the margin, they measure just what one team would, and leave the same shelves. However wrong it is, books stay in order and go only where they fit, kept ones stay, and one that's left on a closed shelf is reported.
+- Which runs `enough_years` keeps, and that a kept run's room and an area's shelving are as NOTES.md defines them. These are compared with a slow, plain model.
 - When checkpoints are due, and the drift that `check` projects.
 - That a run is spread evenly over its share, and that slivers are avoided.
 - That the library is read as the files give it, and that what's printed matches the plan. A script replays the printed worksheet, with its checkpoints, for 300,000 shelves, with and without `enough_years`.
