@@ -112,3 +112,13 @@ test "a run can't be marked if it has books on a shelf that's closed or too low"
   expect refusal(Sheets { ..with_marks("no", "yes"), shelves })
     == "runs.csv: line 3: Art can't be kept, since it has books on B, which is too low for it"
 }
+
+test "a misnamed closed or keep column is refused" {
+  shelves = "shelf,width_mm,clearance_mm,closed?\nA,900,300,\nB,900,300,yes\n"
+  runs = "run,height_mm,growth_mm,Kept\nLaw,250,10,yes\n"
+  plain = sheets("A,900,300\nB,900,300", "Law,250,10", "A,Law,600")
+  expect refusal(Sheets { ..plain, shelves })
+    == "shelves.csv: the column \"closed?\" must be named \"closed\", or else given a name that's less like it"
+  expect refusal(Sheets { ..plain, runs })
+    == "runs.csv: the column \"Kept\" must be named \"keep\", or else given a name that's less like it"
+}
