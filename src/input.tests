@@ -122,3 +122,46 @@ test "a misnamed closed or keep column is refused" {
   expect refusal(Sheets { ..plain, runs })
     == "runs.csv: the column \"Kept\" must be named \"keep\", or else given a name that's less like it"
 }
+
+// Adds a column, with the same cell in every row.
+fn with_column(sheet: Str, name: Str, cell: Str) -> Text {
+  lines = sheet.lines()
+  "{name},{lines[0]}\n" + lines[1..].map(row => "{cell},{row}").join("\n")
+}
+
+test "a column that looks like closed or keep is obeyed or refused, unless the real one is there" {
+  word = each("close", "closed", "CLOSED", "keep", "Keep", "kept", "KePt", "shut", "keap")
+  name = each("", "is_", "en") + word + each("", "?", " for now")
+  is_like_closed = word is "close" | "closed" | "CLOSED"
+  is_like_keep = word is "keep" | "Keep" | "kept" | "KePt"
+  plain = sheets(settings: "cart_mm,500")
+
+  var given = Sheets { ..plain, shelves: with_column(plain.shelves, name, "yes") }
+  if is_like_closed and name.lower_ascii() != "closed" {
+    expect refusal(given).starts_with("shelves.csv: the column \"{name}\" must be named \"closed\"")
+  } else {
+    expect parse(given).shelves[0].is_closed == is_like_closed
+  }
+
+  if name.lower_ascii() != "closed" {
+    given.shelves = with_column(given.shelves, " Closed", "")
+    expect parse(given) == parse(plain)
+  }
+
+  given = Sheets { ..plain, runs: with_column(plain.runs, name, "yes") }
+  if is_like_keep and name.lower_ascii() != "keep" {
+    expect refusal(given).starts_with("runs.csv: the column \"{name}\" must be named \"keep\"")
+  } else {
+    expect parse(given).runs[0].is_marked == is_like_keep
+  }
+
+  if name.lower_ascii() != "keep" {
+    given.runs = with_column(given.runs, "KEEP ", "")
+    expect parse(given) == parse(plain)
+  }
+
+  // The other files have no such columns to misname.
+  survey = with_column(plain.survey, name, "yes")
+  settings = with_column(plain.settings, name, "yes")
+  expect parse(Sheets { ..plain, survey, settings }) == parse(plain)
+}
