@@ -61,5 +61,5 @@
 - A shift stops, however small the error, if books that bar the way are kept, or are tall and have nowhere to go. A margin leaves room for what's left over of a run.
 - A survey is refused if it's out of the runs' order, lists a run twice on one shelf, leaves a run out, or has more on a shelf than its width. Books on the floor can be listed on a closed shelf, at their place in the order.
 - Books that are now on a shelf too low for their run are accepted, and are moved off it.
-- Names are matched exactly, apart from spaces around them. Other columns are ignored, and cells may be separated by semicolons or tabs.
+- Names are matched exactly, apart from spaces around them. Cells may be separated by semicolons or tabs.
 - `survey` puts a ' before a name that a spreadsheet would change, such as 004, and it's dropped when that's read back.

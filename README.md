@@ -72,6 +72,8 @@ Each starts with a line that names its columns. Lengths and heights are whole mi
 | survey.csv | `shelf`, `run`, `length_mm` | How much of a run is on a shelf now. Empty shelves are left out. |
 | settings.csv, if you like | `setting`, `value` | Any of the settings below. |
 
+Other columns are ignored, unless they look like a misnamed one. If the shelves have no `closed` column, one whose name contains "close" is bad input. So is one that contains "keep" or "kept", if the runs have no `keep` column. Capitals don't matter. Other misspellings, such as `clsoed`, are still ignored.
+
 | Setting | Default | Meaning |
 |-|-:|-|
 | `cart_mm` | 2400 | The length of books that a cart holds. |

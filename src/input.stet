@@ -11,7 +11,16 @@ pub const runs_file = "runs.csv"
 pub const survey_file = "survey.csv"
 pub const settings_file = "settings.csv"
 
-const optional_columns: List<Text> = ["closed", "keep"]
+type OptionalColumn = closed | keep
+
+// A column of this name was probably meant to be this one.
+fn OptionalColumn.resembles(self, name: Str) -> Bool {
+  lower = name.lower_ascii()
+  match self {
+    :closed => lower.contains("close")
+    :keep => lower.contains("keep") or lower.contains("kept")
+  }
+}
 
 // The contents of each file.
 pub data Sheets { shelves: Text, runs: Text, survey: Text, settings: Text = "" }
@@ -65,7 +74,7 @@ pub fn parse(sheets: Sheets) -> Library {
 
 fn read_rows<Row: csv.Csv + Owned>(file: Str, text: Str) -> List<(Line, Row)> {
   options = csv.RecordOptions {
-    allow_missing: optional_columns.map(name => name[..]),
+    allow_missing: OptionalColumn.all.map(column => column.name[..]),
     trim_cells: true,
     unescape_formulas: true,
   }
@@ -73,8 +82,9 @@ fn read_rows<Row: csv.Csv + Owned>(file: Str, text: Str) -> List<(Line, Row)> {
   var rows = List<(Line, Row)>()
   {
     var reader = csv.named_reader(text, csv.guess_separator(text))
+    header = reader.names.map(name => "{name.trim()}")
     reader.rename_columns(name => name.trim().lower_ascii())
-    if not text.is_blank() { check_header(reader.names, csv.column_names<Row>()) }
+    if not text.is_blank() { check_header(header, csv.column_names<Row>()) }
     while reader.next() {
       if reader.row.all(cell => cell.is_blank()) { continue }
       rows.push((Line { file, number: reader.line }, reader.decode<Row>(options)))
@@ -92,9 +102,21 @@ MissingColumn is Shown {
   fn text(self) -> Text { "the first line must name the columns, and lacks {@name}" }
 }
 
-fn check_header(names: [Text], columns: [Text]) {
+data MisnamedColumn { written: Text, name: Text }
+
+MisnamedColumn is Shown {
+  fn text(self) -> Text {
+    "the column \"{@written}\" must be named \"{@name}\", or else given a name that's less like it"
+  }
+}
+
+fn check_header(header: [Text], columns: [Text]) {
   for name in columns {
-    if not optional_columns.has(name) and not names.has(name) { fail MissingColumn { name } }
+    if header.any(written => written.equals_no_case_ascii(name)) { continue }
+    optional = OptionalColumn.from_name(name) else fail MissingColumn { name }
+    for written in header {
+      if optional.resembles(written) { fail MisnamedColumn { written, name } }
+    }
   }
 }
 
