@@ -547,38 +547,59 @@ fn write_library_for_two_teams() {
   write_file("stacks/settings.csv", "setting,value\ncart_mm,600\n")
 }
 
+const same_totals = "Don't begin unless every team's sheet has these same totals.\n\n"
+
+test "sheets from different plans begin differently" with scenarios {
+  with_example(() => {
+    expect run_command("carts stacks --stretch 1").stdout
+      .starts_with("Sheet 1 of 2, for a plan that moves 4,994 mm in 3 cartloads.\n{same_totals}")
+
+    write_file("stacks/runs.csv", runs.replace("History,260,120", "History,260,20"))
+    title = run_command("carts stacks --stretch 2").stdout.lines()[0]
+    expect title.starts_with("Sheet 2 of ") and not title.contains("4,994 mm")
+
+    write_library("A,900,300\nB,900,300", "Law,250,10", "A,Law,600")
+    expect run_command("carts stacks --stretch 1") == printed(
+      "Sheet 1 of 1, for a plan that moves 300 mm in 1 cartload.\n{same_totals}"
+        + run_command("carts stacks").stdout
+    )
+  })
+}
+
 test "a team's sheet has just its stretch, numbered as on the whole worksheet" with scenarios {
   with_example(() => {
     write_library_for_two_teams()
     introduction = expected_carts.cut_bytes("STRETCH").0.utf8_lossy()
     expect run_command("carts stacks --stretch 1") == printed(
-      introduction + """
-        STRETCH 1 moves backward. Start at A1 and finish at A2.
-        Take a shelf's first books, and put them after any on the new shelf.
+      "Sheet 1 of 2, for a plan that moves 1,300 mm in 3 cartloads.\n{same_totals}{introduction}"
+        + """
+          STRETCH 1 moves backward. Start at A1 and finish at A2.
+          Take a shelf's first books, and put them after any on the new shelf.
 
-        Cartload 1: 400 mm
-               Take  From  To  Fill to  Books  Allowed
-        [ ]  400 mm  A2    A1   400 mm  Law    Law
-        CHECKPOINT: A1 to A2 should hold 800 mm in all, give or take 50 mm. Measured: ______ Noted: ______
+          Cartload 1: 400 mm
+                 Take  From  To  Fill to  Books  Allowed
+          [ ]  400 mm  A2    A1   400 mm  Law    Law
+          CHECKPOINT: A1 to A2 should hold 800 mm in all, give or take 50 mm. Measured: ______ Noted: ______
 
-        """
+          """
     )
     expect run_command("carts stacks --stretch 2") == printed(
-      introduction + """
-        STRETCH 2 moves forward. Start at B3 and finish at B1.
-        Take a shelf's last books, and put them before any on the new shelf.
+      "Sheet 2 of 2, for a plan that moves 1,300 mm in 3 cartloads.\n{same_totals}{introduction}"
+        + """
+          STRETCH 2 moves forward. Start at B3 and finish at B1.
+          Take a shelf's last books, and put them before any on the new shelf.
 
-        Cartload 2: 500 mm
-               Take  From  To  Fill to  Books  Allowed
-        [ ]  500 mm  B2    B3   500 mm  Art    Art
-        CHECKPOINT: B2 to B3 should hold 600 mm in all, give or take 50 mm. Measured: ______ Noted: ______
+          Cartload 2: 500 mm
+                 Take  From  To  Fill to  Books  Allowed
+          [ ]  500 mm  B2    B3   500 mm  Art    Art
+          CHECKPOINT: B2 to B3 should hold 600 mm in all, give or take 50 mm. Measured: ______ Noted: ______
 
-        Cartload 3: 400 mm
-               Take  From  To  Fill to  Books  Allowed
-        [ ]  400 mm  B1    B2   500 mm  Art    Art
-        CHECKPOINT: B1 to B2 should hold 1,000 mm in all, give or take 50 mm. Measured: ______ Noted: ______
+          Cartload 3: 400 mm
+                 Take  From  To  Fill to  Books  Allowed
+          [ ]  400 mm  B1    B2   500 mm  Art    Art
+          CHECKPOINT: B1 to B2 should hold 1,000 mm in all, give or take 50 mm. Measured: ______ Noted: ______
 
-        """
+          """
     )
   })
 }
@@ -628,51 +649,54 @@ test "a sheet lists the closed shelves that it reaches, and the last has the res
     write_file("stacks/settings.csv", "setting,value\ntolerance_mm,40\n")
     introduction = expected_carts.cut_bytes("STRETCH").0.utf8_lossy().replace("50 mm", "40 mm")
     expect run_command("carts stacks --stretch 1") == printed(
-      introduction + """
-        STRETCH 1 moves backward. Start at A1 and finish at A3.
-        Take a shelf's first books, and put them after any on the new shelf.
+      "Sheet 1 of 3, for a plan that moves 2,450 mm in 3 cartloads.\n{same_totals}{introduction}"
+        + """
+          STRETCH 1 moves backward. Start at A1 and finish at A3.
+          Take a shelf's first books, and put them after any on the new shelf.
 
-        Cartload 1: 800 mm
-               Take  From  To  Fill to  Books  Allowed
-        [ ]  200 mm  A2    A1   200 mm  Law    Law
-        [ ]  200 mm  A3    A1   400 mm  Law    Law
-        [ ]  400 mm  A3    A2   400 mm  Law    Law
-        CHECKPOINT: A2 to A3 should hold 400 mm in all, give or take 40 mm. Measured: ______ Noted: ______
+          Cartload 1: 800 mm
+                 Take  From  To  Fill to  Books  Allowed
+          [ ]  200 mm  A2    A1   200 mm  Law    Law
+          [ ]  200 mm  A3    A1   400 mm  Law    Law
+          [ ]  400 mm  A3    A2   400 mm  Law    Law
+          CHECKPOINT: A2 to A3 should hold 400 mm in all, give or take 40 mm. Measured: ______ Noted: ______
 
-        The shift isn't finished until these closed shelves are quite empty. Report any book that's left on one.
-        [ ] A3
+          The shift isn't finished until these closed shelves are quite empty. Report any book that's left on one.
+          [ ] A3
 
-        """
+          """
     )
     expect run_command("carts stacks --stretch 2") == printed(
-      introduction + """
-        STRETCH 2 moves forward. Start at C2 and finish at C1.
-        Take a shelf's last books, and put them before any on the new shelf.
+      "Sheet 2 of 3, for a plan that moves 2,450 mm in 3 cartloads.\n{same_totals}{introduction}"
+        + """
+          STRETCH 2 moves forward. Start at C2 and finish at C1.
+          Take a shelf's last books, and put them before any on the new shelf.
 
-        Cartload 2: 450 mm
-               Take  From  To  Fill to  Books  Allowed
-        [ ]  450 mm  C1    C2   450 mm  Music  Music
-        CHECKPOINT: C1 to C2 should hold 900 mm in all, give or take 40 mm. Measured: ______ Noted: ______
+          Cartload 2: 450 mm
+                 Take  From  To  Fill to  Books  Allowed
+          [ ]  450 mm  C1    C2   450 mm  Music  Music
+          CHECKPOINT: C1 to C2 should hold 900 mm in all, give or take 40 mm. Measured: ______ Noted: ______
 
-        """
+          """
     )
     expect run_command("carts stacks --stretch 3") == printed(
-      introduction + """
-        STRETCH 3 moves forward. Start at B3 and finish at B1.
-        Take a shelf's last books, and put them before any on the new shelf.
+      "Sheet 3 of 3, for a plan that moves 2,450 mm in 3 cartloads.\n{same_totals}{introduction}"
+        + """
+          STRETCH 3 moves forward. Start at B3 and finish at B1.
+          Take a shelf's last books, and put them before any on the new shelf.
 
-        Cartload 3: 1,200 mm
-               Take  From  To  Fill to  Books  Allowed
-        [ ]  300 mm  B2    B3   300 mm  Art    Art
-        [ ]  300 mm  B1    B3   600 mm  Art    Art
-        [ ]  600 mm  B1    B2   600 mm  Art    Art
-        CHECKPOINT: B1 to B2 should hold 600 mm in all, give or take 40 mm. Measured: ______ Noted: ______
+          Cartload 3: 1,200 mm
+                 Take  From  To  Fill to  Books  Allowed
+          [ ]  300 mm  B2    B3   300 mm  Art    Art
+          [ ]  300 mm  B1    B3   600 mm  Art    Art
+          [ ]  600 mm  B1    B2   600 mm  Art    Art
+          CHECKPOINT: B1 to B2 should hold 600 mm in all, give or take 40 mm. Measured: ______ Noted: ______
 
-        The shift isn't finished until these closed shelves are quite empty. Report any book that's left on one.
-        [ ] K2 to K3
-        [ ] B1
+          The shift isn't finished until these closed shelves are quite empty. Report any book that's left on one.
+          [ ] K2 to K3
+          [ ] B1
 
-        """
+          """
     )
   })
 }
