@@ -365,12 +365,37 @@ fn team_sheets(plan: Plan) -> List<Text> {
   sheets
 }
 
+test "every sheet begins with the totals of the rows and cartloads on all the sheets" (seed: u64) {
+  plan = random_plan(seed, each(0, 2)) else return
+  sheets = team_sheets(plan)
+  var length = 0, count = 0
+  for sheet in sheets {
+    count += sheet.count("\nCartload ")
+    for line in sheet.lines() {
+      if line.words().list() is ["[", "]", taken, "mm", ..] {
+        length += taken.to_int() else panic("a row starts with its length")
+      }
+    }
+  }
+
+  noun = if count == 1 { "cartload" } else { "cartloads" }
+  totals = "{length.with_commas()} mm in {count.with_commas()} {noun}"
+  for at, sheet in sheets {
+    expect sheet.lines()[..3] == [
+      "Sheet {at + 1} of {sheets.size}, for a plan that moves {totals}.",
+      "Don't begin unless every team's sheet has these same totals.",
+      "",
+    ]
+  }
+}
+
 test "between them, the teams' sheets have the worksheet's cartloads, once each" (seed: u64) {
   plan = random_plan(seed, each(0, 2)) else return
   if plan.cartloads.is_empty() { return }
   var joined = introduction(tolerance)
   for at, sheet in team_sheets(plan) {
-    work = sheet.strip_prefix(introduction(tolerance)) else panic("there's no introduction")
+    below_totals = sheet.cut_text("\n\n").1 else panic("there's only one paragraph")
+    work = below_totals.strip_prefix(introduction(tolerance)) else panic("there's no introduction")
     expect work.starts_with("\nSTRETCH {at + 1} ") and work.count("STRETCH") == 1
     paragraphs = without_closed_shelves(work).split_text("\n\n")
     joined.add(paragraphs.filter(paragraph => not paragraph.starts_with("WAIT: ")).join("\n\n"))
