@@ -1,7 +1,7 @@
 # Notes
 
 ## Open questions
-- **May a team's sheet tell it to wait, where two stretches share a shelf?** The ticket wants all the teams at work at once, and asks for no such line. But a backward stretch and a forward one can start on the same shelf, or finish on it, and their "Fill to" and checkpoints count on the backward one getting there first. A team that didn't wait could stop a shift whose survey is right, against rule 7. So just those forward sheets have a "WAIT" line, as "Teams" describes below.
+None.
 
 ## Rules that must always hold
 1. The books stay in shelf order, at the end and after every cartload, even where the survey is wrong.
@@ -19,9 +19,10 @@
 13. Between them, the teams' sheets have every cartload and every closed shelf exactly once, if anything moves.
 14. A team's own sheet is enough to work from. The rules above hold with all the teams at work at once, each at its own pace.
 15. `--stretch` changes no plan. Without it, `carts` prints the whole worksheet, for one team, with no "WAIT" lines.
+16. All of one plan's sheets give that plan's totals.
 
 ## Teams
-- `carts --stretch N` prints the introduction, and stretch N just as it is on the whole worksheet, with the same cartload numbers. N is 1 or more, and one that the plan doesn't have is bad input. If nothing moves, the plan has 0.
+- `carts --stretch N` prints the plan's totals, the introduction, and stretch N just as it is on the whole worksheet, with the same cartload numbers. N is 1 or more, and one that the plan doesn't have is bad input. If nothing moves, the plan has 0.
 - A closed shelf is listed on the sheet of the highest-numbered stretch that reaches it, or of the last stretch if none does. A stretch reaches the shelves from its start to its finish, both included. Neighbors share a line if they're on the same sheet, and a sheet with none has no list.
 - If two stretches start on the same shelf, the forward one waits to begin until the backward one has done the cartload that goes on to another shelf, or else its last.
 - If two finish on the same shelf, the forward one waits for the whole of the backward one. It waits just before its first cartload whose checkpoint would take in that shelf, whether or not one is due.

@@ -37,6 +37,13 @@ The exit code is 1 if `check` finds drift, 2 for bad input, 3 if output was lost
 ## A sheet for each team
 To have several teams at work at once, give each a stretch. `carts example --stretch 2` prints the sheet for stretch 2, as `plan` numbers them. It has the introduction, and that stretch's cartloads and checkpoints. The cartloads keep their numbers from the whole worksheet, so the team can give them to `check`. Each closed shelf is listed on one sheet: that of the highest-numbered stretch that reaches it, or of the last stretch if none does. If nothing moves there are no stretches, and only the whole worksheet lists them.
 
+Sheets from different plans mustn't be mixed, so each begins with the whole plan's totals:
+
+    Sheet 2 of 2, for a plan that moves 4,994 mm in 3 cartloads.
+    Don't begin unless every team's sheet has these same totals.
+
+Two plans can have the same totals, so print all the sheets again whenever you change a file.
+
 A backward stretch and a forward one may start on the same shelf, or finish on it. The backward one has to use it first, so the other's sheet says where to wait, and for what:
 
     WAIT: stretch 1 works on C2 first. Don't begin cartload 2

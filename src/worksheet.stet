@@ -50,9 +50,19 @@ pub fn write(plan: Plan) -> Text {
 pub fn write_for_team(plan: Plan, number: Positive) -> Text {
   Assignment { stretch, to_inspect, waits } = teams.assign(plan, number)
   first = stretch.cartloads[0].number - 1
-  var text = write_cartloads(plan, first, first + stretch.cartloads.size, waits)
+  var text = title(plan, number)
+  text.add(write_cartloads(plan, first, first + stretch.cartloads.size, waits))
   text.add(closed_shelves(plan.library.shelves, to_inspect))
   text
+}
+
+// The whole plan's totals let teams notice that their sheets are from different plans.
+fn title(plan: Plan, number: Positive) -> Text {
+  sheets = carts.stretches(plan.cartloads).size
+  length = plan.cartloads.sum(cartload => cartload.length())
+  cartloads = plan.cartloads.size.with_noun("cartload")
+  "Sheet {number} of {sheets}, for a plan that moves {mm(length)} in {cartloads}.\n"
+    + "Don't begin unless every team's sheet has these same totals.\n\n"
 }
 
 // The introduction, and the stretches that make up `plan.cartloads[first..end]`.
