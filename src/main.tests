@@ -222,14 +222,19 @@ test "check compares a measurement with the worksheet's checkpoint" with scenari
   })
 }
 
+// After cartload 1, C and D should hold 800 mm.
+fn write_library_to_check() {
+  write_library(
+    "A,900,300\nB,900,300\nC,900,300\nD,900,300",
+    "Law,250,100",
+    "A,Law,800\nB,Law,800\nC,Law,800",
+  )
+  write_file("stacks/settings.csv", "setting,value\ncart_mm,600\n")
+}
+
 test "check forecasts only from a measurement that's beyond the tolerance" with scenarios {
   with_example(() => {
-    write_library(
-      "A,900,300\nB,900,300\nC,900,300\nD,900,300",
-      "Law,250,100",
-      "A,Law,800\nB,Law,800\nC,Law,800",
-    )
-    write_file("stacks/settings.csv", "setting,value\ncart_mm,600\n")
+    write_library_to_check()
     expectation = "C to D should hold 800 mm in all, give or take 50 mm."
     expect run_command("check stacks --after 1 --measured 850")
       == printed("{expectation}\nOn course: 50 mm over the plan.\n")
@@ -270,6 +275,23 @@ test "what staff noted on other shelves counts toward the tolerance" with scenar
     expect run_command("check stacks --after 3 --measured 998 --noted -1").exit_code == 2
     most = Int.max_value()
     expect run_command("check stacks --after 3 --measured {most} --noted {most}").exit_code == 1
+  })
+}
+
+test "two notes that are each within the tolerance can add up to drift" with scenarios {
+  with_example(() => {
+    write_library_to_check()
+    stdout = """
+      C to D should hold 800 mm in all, give or take 50 mm.
+      Drifting: these shelves are as planned, but 80 mm is noted on other shelves.
+      Stop, measure those and the shelves ahead again, and make a new plan.
+
+      """
+    notes = each("--noted 40 --noted 40", "--noted 80")
+    expect run_command("check stacks --after 1 --measured 800 {notes}")
+      == CommandResult { exit_code: 1, stdout }
+    expect run_command("check stacks --after 1 --measured 800 --noted 40").stdout
+      .ends_with("\nOn course: exactly as planned, with 40 mm noted on other shelves.\n")
   })
 }
 
