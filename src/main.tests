@@ -295,6 +295,40 @@ test "two notes that are each within the tolerance can add up to drift" with sce
   })
 }
 
+test "any notes count as their total does" (notes: List<u8>) with scenarios {
+  with_example(() => {
+    write_library_to_check()
+    command = "check stacks --after 1 --measured {each(800, 810)}"
+    expect run_command(command + notes.map(note => " --noted {note}").join(""))
+      == run_command("{command} --noted {notes.sum(note => Int(note))}")
+  })
+}
+
+test "notes can't cancel out, or be too large to add up" with scenarios {
+  with_example(() => {
+    command = "check stacks --after 1 --measured 800 --noted {Int.max_value() - 1}"
+    expect run_command("{command} --noted 1").exit_code == 1
+    expect run_command("{command} --noted 2")
+      == refused(2, "the --noted differences are too large to add up")
+    expect run_command("{command} --noted -1 --noted 1").exit_code == 2
+  })
+}
+
+test "any other option that's repeated exits with 2" with scenarios {
+  with_example(() => {
+    write_library_to_check()
+    (command, option) = each(
+      ("check stacks --after 1 --measured 400", "--after"),
+      ("check stacks --after 1 --measured 400", "--measured"),
+      ("survey stacks --after 1", "--after"),
+      ("carts stacks --stretch 1", "--stretch"),
+    )
+    result = run_command("{command} {option}{each(" ", "=")}{each(1, 800)}")
+    expect result.exit_code == 2 and result.stdout == ""
+    expect result.stderr.contains("{option} was given twice")
+  })
+}
+
 test "a new plan made partway through ends on the same shelves" with scenarios {
   with_example(() => {
     expect run_command("survey stacks --after 0") == printed(survey)
