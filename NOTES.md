@@ -20,6 +20,7 @@ None.
 14. A team's own sheet is enough to work from. The rules above hold with all the teams at work at once, each at its own pace.
 15. `--stretch` changes no plan. Without it, `carts` prints the whole worksheet, for one team, with no "WAIT" lines.
 16. All of one plan's sheets give that plan's totals.
+17. No option is silently dropped, and `check` counts every difference that it's given.
 
 ## Teams
 - `carts --stretch N` prints the plan's totals, the introduction, and stretch N just as it is on the whole worksheet, with the same cartload numbers. N is 1 or more, and one that the plan doesn't have is bad input. If nothing moves, the plan has 0.

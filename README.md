@@ -30,7 +30,7 @@ No survey is exact, so staff fill each shelf to a length, always with the next b
 
 Whole volumes need a little slack, so 25 mm is left free on every shelf. If the collection doesn't fit with that, the margin is the most with which it does, down to 0, and `plan` says so. A `margin_mm` that you set is never reduced. If your volumes are thicker than 25 mm, set it to the thickest, and `tolerance_mm` to at least one and a half times that. With no margin, a run that doesn't grow is planned to fill its shelves to the last millimeter, which real books won't do.
 
-A checkpoint names some shelves. Measure all the books on them, and compare the total with the worksheet, or give it to `check`. The differences noted for the stretch's other shelves count toward the tolerance, so give their total as `--noted`. If the measurement itself is out by more than the tolerance, `check` also says where the drift is heading. To plan again partway through, copy the folder, save the output of `survey --after` as the copy's survey.csv, and correct it for the checkpoint's shelves, those that were noted and those still to be moved.
+A checkpoint names some shelves. Measure all the books on them, and compare the total with the worksheet, or give it to `check`. The differences noted for the stretch's other shelves count toward the tolerance, so give each as a `--noted`, without its sign, or give their total. No other option may be repeated. If the measurement itself is out by more than the tolerance, `check` also says where the drift is heading. To plan again partway through, copy the folder, save the output of `survey --after` as the copy's survey.csv, and correct it for the checkpoint's shelves, those that were noted and those still to be moved.
 
 The exit code is 1 if `check` finds drift, 2 for bad input, 3 if output was lost, and 4 if the collection doesn't fit. A million shelves take about 4 seconds and 400 MB. That can rise to a minute or more if tall and low shelves hem in every run, and growth or fullness rises steadily from one end of the stacks to the other.
 
@@ -112,6 +112,7 @@ Proved, of every plan:
 
 Proved, however wrong the survey's lengths are:
 - The runs that are allowed on a shelf all clear it, and none is kept. That each row of the worksheet lists them for its own shelf is only tested.
+- The `--noted` differences are added up exactly, or refused if their total is too large. That each one is read from the command line is only tested.
 - If `check` passes, then each difference counted in `--noted` is within the tolerance, and so is their total with the difference that was measured. That staff are led to note every difference is only tested. One of less than a volume isn't noted, so it can come on top.
 - `check` makes a forecast only if the shift is drifting by the measurement alone. That it then prints one, unless the checkpoint has reached the stretch's last shelf, is only tested.
 

@@ -57,6 +57,18 @@ spec fn is_true_of(checkpoint: Checkpoint, cartload: Cartload, loads: [Int]) -> 
     and expected == loads[first_shelf..last_shelf + 1].sum()
 }
 
+pub data TooMuchNoted {}
+
+// The total of the differences that staff noted.
+pub fn add_up(notes: [NonNegative]) -> NonNegative {
+  claim succeeds == (notes.sum() <= Int.max_value())
+  claim if succeeds { result == notes.sum() }
+
+  var total: NonNegative = 0
+  for note in notes { total = total.checked_add(note) else fail TooMuchNoted {} }
+  total
+}
+
 // `noted` is how far the stretch's other shelves were left from the plan, in all.
 pub fn Checkpoint.is_drifting(self, measured: Int, noted: NonNegative) -> Bool {
   claim result == not (@expected - @tolerance + noted <= measured <= @expected + @tolerance - noted)

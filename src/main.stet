@@ -24,9 +24,9 @@ data Team {
 }
 
 data Measurement {
-  after: Positive,         // the cartload that was just shelved
-  measured: NonNegative,   // the length of books on the checkpoint's shelves
-  noted: NonNegative = 0,  // the total of the differences noted for the stretch's other shelves
+  after: Positive,           // the cartload that was just shelved
+  measured: NonNegative,     // the length of books on the checkpoint's shelves
+  noted: List<NonNegative>,  // a difference noted for the stretch's other shelves
 }
 
 data Progress {
@@ -71,7 +71,8 @@ fn list_cartloads(plan: Plan, team: Team) -> Text {
 }
 
 fn check_drift(plan: Plan, measurement: Measurement) -> Output {
-  reading = Reading(plan, measurement.after, measurement.measured, measurement.noted)
+  noted = checkpoints.add_up(measurement.noted)
+  reading = Reading(plan, measurement.after, measurement.measured, noted)
   Output {
     text: report.verdict(reading, plan.library.shelves),
     exit_code: if reading.is_drifting { exit_drifting } else { 0 },
@@ -95,12 +96,14 @@ fn report_error(exit_code: u8, message: Str) -> u8 {
 }
 
 fn main() -> u8 {
-  command = cli.read<Command>("shelfshift") catch e { return cli.report(e) }
+  command = cli.read<Command>("shelfshift", reject_repeats: true) catch e { return cli.report(e) }
   output = run(command) catch e {
     return match e {
       io.Error(reason) => report_error(exit_bad_input, "{reason}")
       input.Invalid(invalid) => report_error(exit_bad_input, invalid.message)
       spacing.DoesNotFit(misfit) => report_error(exit_does_not_fit, report.misfit(misfit))
+      checkpoints.TooMuchNoted(_) =>
+        report_error(exit_bad_input, "the --noted differences are too large to add up")
       NoSuchCartload { number, count } =>
         report_error(exit_bad_input, "there's no cartload {number}: the plan has {count}")
       NoSuchStretch { number, count } =>

@@ -119,7 +119,13 @@ pub fn verdict(reading: Reading, shelves: [Shelf]) -> Text {
     ", with {mm(reading.noted)} noted on other shelves"
   }
 
-  var text = "{expectation(reading.checkpoint, shelves)}\n{state}: {difference}{elsewhere}.\n"
+  finding = if reading.is_drifting and reading.drift == 0 {
+    "these shelves are as planned, but {mm(reading.noted)} is noted on other shelves"
+  } else {
+    difference + elsewhere
+  }
+
+  var text = "{expectation(reading.checkpoint, shelves)}\n{state}: {finding}.\n"
   if reading.projected is some(projected) {
     text.add(
       "At this rate the stretch will end about {"{max(projected, -projected)}".with_commas()} mm {side}.\n"
