@@ -593,6 +593,44 @@ test "if every run is kept, the worksheet still lists the closed shelves" with s
   })
 }
 
+test "nothing moves if a run can make up its need on a neighbor's shelf" with scenarios {
+  with_example(() => {
+    write_marked_library(
+      plain_shelves("ABC"),
+      "X,250,200,\nY,250,400,\nZ,250,10,",
+      "A,X,500\nB,Y,100\nC,Z,500",
+    )
+    set_enough_years(2)
+    expect run_command("plan stacks") == printed("""
+      1,100 mm of books on 2,625 mm of usable shelving.
+
+      Run  Begins on  After  Ends on   Books    Room  Years  Kept
+      X    A           0 mm  A        500 mm  375 mm    1.8  yes
+      Y    B           0 mm  B        100 mm  775 mm    1.9  yes
+      Z    C           0 mm  C        500 mm  375 mm   37.5  yes
+
+      No books need to move.
+
+      """)
+  })
+}
+
+test "two runs can't both count the room on the shelf between them" with scenarios {
+  with_example(() => {
+    write_marked_library(
+      plain_shelves("ABCD"),
+      "X,250,200,\nY,250,0,\nZ,250,200,",
+      "A,X,500\nB,Y,835\nC,Z,500",
+    )
+    set_enough_years(2)
+    expect run_command("survey stacks")
+      == printed("shelf,run,length_mm\nA,X,329\nB,X,171\nB,Y,417\nC,Y,418\nC,Z,172\nD,Z,328\n")
+
+    write_file("stacks/survey.csv", "shelf,run,length_mm\nA,X,500\nB,Y,825\nC,Z,500")
+    expect run_command("carts stacks") == printed("No books need to move.\n")
+  })
+}
+
 // Two stretches, on either side of a kept run.
 fn write_library_for_two_teams() {
   write_marked_library(
