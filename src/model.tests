@@ -102,15 +102,81 @@ fn falls_short(stacks: Library, first: Int, end: Int, needed: [Int]) -> Bool {
   List.filled_by(end - first, at => shares[at] < needed[first + at]).has(true)
 }
 
+fn must_move(stacks: Library, run: Int) -> Bool {
+  stacks.survey.any(holding => {
+    shelf = stacks.shelves[holding.shelf]
+    holding.run == run and (shelf.is_closed or shelf.clearance < stacks.runs[run].height)
+  })
+}
+
+fn may_count(stacks: Library, run: Int, shelf: Int) -> Bool {
+  is_near = first_shelf(stacks, run) <= shelf <= last_shelf(stacks, run)
+    or (run > 0 and shelf == last_shelf(stacks, run - 1))
+    or (run + 1 < stacks.runs.size and shelf == first_shelf(stacks, run + 1))
+  is_near and stacks.runs[run].height <= stacks.shelves[shelf].clearance
+}
+
+// `pipes[from][to]` is how much can pass. Returns the most that can get from the first to the last.
+fn max_flow(take pipes: List<List<Int>>) -> Int {
+  var total = 0
+  loop {
+    var paths: List<List<Int>> = [[0]], is_reached = List.filled(pipes.size, false), next = 0
+    while next < paths.size {
+      from = paths[next][paths[next].size - 1]
+      for to in 1..pipes.size {
+        if pipes[from][to] == 0 or is_reached[to] { continue }
+        is_reached[to] = true
+        paths.push(paths[next] + [to])
+      }
+
+      next += 1
+    }
+
+    path = paths.first_where(found => found.has(pipes.size - 1)) else return total
+    steps = List.filled_by(path.size - 1, at => (path[at], path[at + 1]))
+    amount = steps.map(((from, to)) => pipes[from][to]).min() else panic("a path has steps")
+    total += amount
+    for (from, to) in steps {
+      pipes[from][to] -= amount
+      pipes[to][from] += amount
+    }
+  }
+}
+
+// The free space flows from a source to the shelves, on to the runs that may count it, and then to
+// a sink, as far as they need it.
+fn can_divide(stacks: Library, needed: [Int]) -> Bool {
+  first_run = 1 + stacks.shelves.size
+  sink = first_run + stacks.runs.size
+  var pipes = List.filled(sink + 1, List.filled(sink + 1, 0))
+  for at, shelf in stacks.shelves {
+    holdings = on_shelf(stacks, at)
+    marked = holdings.filter(holding => stacks.runs[holding.run].is_marked)
+    pipes[0][1 + at] = max(shelf.usable() - holdings.sum(holding => holding.length), 0)
+      - marked.sum(holding => share(stacks, holding))
+    for run, need in needed {
+      if may_count(stacks, run, at) { pipes[1 + at][first_run + run] = need }
+    }
+  }
+
+  for run, need in needed { pipes[first_run + run][sink] = need }
+  max_flow(pipes) == needed.sum()
+}
+
+// A marked run needs nothing.
+pub fn has_enough_room(stacks: Library, needed: [Int]) -> Bool {
+  for run, need in needed {
+    if must_move(stacks, run) or 2 * own_room(stacks, run) < need { return false }
+  }
+
+  can_divide(stacks, needed)
+}
+
 pub fn kept_runs(stacks: Library, years: Int) -> List<Bool> {
   needed = needs(stacks, years)
+  if has_enough_room(stacks, needed) { return List.filled(stacks.runs.size, true) }
   var kept = List.filled_by(stacks.runs.size, run => {
-    must_move = stacks.survey.any(holding => {
-      shelf = stacks.shelves[holding.shelf]
-      holding.run == run and (shelf.is_closed or shelf.clearance < stacks.runs[run].height)
-    })
-
-    stacks.runs[run].is_marked or not (own_room(stacks, run) < needed[run] or must_move)
+    stacks.runs[run].is_marked or not (own_room(stacks, run) < needed[run] or must_move(stacks, run))
   })
 
   while areas(kept).first_where(((first, end)) => falls_short(stacks, first, end, needed))
