@@ -14,7 +14,7 @@ None.
 8. If no margin is set, a collection that fits at all around its marked runs gets a plan, with as much of 25 mm as it can have. A margin that's set is used as given. Only a shelf with kept books may stay filled into its margin, and it then gets no books.
 9. Staff who follow a worksheet to its end never leave a book on a closed shelf unreported, even if nothing moves.
 10. No cartload takes a book of a kept run, which ends with the same length on each shelf.
-11. With `enough_years` set, every unmarked run ends with at least the room that it needs.
+11. With `enough_years` set, every unmarked run ends with at least the room that it needs, either allotted to it or counted as for *enough room*, below. If the stacks already have enough room, nothing moves.
 12. With no run marked and no `enough_years`, the whole library is one area, and `plan` has no `Kept` column.
 13. Between them, the teams' sheets have every cartload and every closed shelf exactly once, if anything moves.
 14. A team's own sheet is enough to work from. The rules above hold with all the teams at work at once, each at its own pace.
@@ -36,7 +36,11 @@ None.
 - Neighboring runs that aren't kept form an *area*, which has all the shelving between the kept runs on either side. Of a shelf shared with a kept run, it has its own books' length and their own room, or the room beside them if the shelf is too low for them. Each area is shared out and spread by itself.
 - The *full shift* keeps only the marked runs. It decides the margin, and whether the collection is refused. A refusal names a run in the first area that doesn't fit.
 - An unmarked run *needs* room of its growth times `enough_years`, or times the whole years that the full shift would give it, if that's fewer.
-- With `enough_years`, an unmarked run starts as kept, unless its own room is less than its need, or it has books on a shelf that's closed or too low. Then, while some area doesn't fit or leaves a run below its need, the first such area takes in one unmarked neighbor: the one with more own room beyond its need, or the earlier on a tie. Areas that meet become one.
+- With `enough_years`, every run is kept if the stacks have *enough room*, which takes all three of these. "Room" and "Years" still show own room.
+  - No books are on a shelf that's closed or too low for them.
+  - Each unmarked run's own room is at least half of its need, with no rounding down.
+  - The free usable space can be divided so that each unmarked run has its whole need, with no millimeter counted twice. A run may count the shelves from its first to its last, the previous run's last shelf and the next run's first, but only those that clear it. It may not count a marked run's own room.
+- If they don't, an unmarked run starts as kept, unless its own room is less than its need, or it has books on a shelf that's closed or too low. Then, while some area doesn't fit or leaves a run below its need, the first such area takes in one unmarked neighbor: the one with more own room beyond its need, or the earlier on a tie. Areas that meet become one.
 - The line about shelving that's too low counts only what's in areas.
 - A kept run may be slid along a shelf that it shares.
 - Empty shelves between two kept runs are no run's room, and aren't reported.

@@ -65,6 +65,8 @@ Set `enough_years`, and the plan also keeps the runs that have that many years o
     Literature  B3           0 mm  C2       1,050 mm  1,575 mm   35.0  yes
     History     C3           0 mm  C5       1,800 mm    825 mm    6.8  no
 
+With `enough_years`, nothing moves if the stacks already have enough room. For that, no books may be on a shelf that's closed or too low, and each run must have at least half of the room that it needs as its own. It can make up the rest on its own shelves, the previous run's last and the next run's first, from space that no other run counts. "Room" and "Years" show only its own room, so they can be less than you asked for. A finished shift usually has enough, but one with very small or marked runs may still ask for another.
+
 A shelf with kept books may stay filled into its margin, but then gets no books. NOTES.md has the exact rules.
 
 With 15,000 runs on 300,000 shelves, planning usually takes 1 to 3 seconds, whatever the years. The slowest that we've found takes 25 seconds, where tall and low shelves alternate and `enough_years` is more than the stacks can give. If areas grow to take in most of the library, the time rises with the square of the number of runs.
@@ -102,7 +104,7 @@ Proved, of any files that are accepted:
 Proved, of every plan:
 - The final shelves keep the runs in order, and hold every millimeter of each run.
 - Every marked run is kept, and no other unless `enough_years` is set. A kept run ends with the same length on each shelf, and no cartload takes any of its books.
-- With `enough_years`, every unmarked run is allotted that many years of room, or the whole years that a full shift would give it, if that's fewer. That's checked on every call, and the full shift would be used if the check failed. A later plan measures room from where the books stand, so it may find less, and move some again.
+- With `enough_years`, every unmarked run is allotted that many years of room, or the whole years that a full shift would give it, if that's fewer. That's checked on every call, and the full shift would be used if the check failed. The one exception is a plan that keeps every run. There, it may be that each has at least half of that room as its own, and that the free space can be divided to give each all of it, as NOTES.md says, with no millimeter counted twice or taken from a marked run.
 - Every shelf ends with its margin free, unless it has kept books and gets no others. A closed one ends empty, and no run ends up on a shelf that's too low for it.
 - Each area's spare space is shared fairly: no run could have a millimeter more, except by leaving another in the area with fewer years of room than it would then have. Runs that don't grow come last, and share by length. Each run's books stay within its share.
 - Each move takes books that are there, carries them past no others, and puts them on their final shelf. That shelf is open, has room for them at that moment, and clears every run among them.
@@ -119,7 +121,7 @@ Proved, however wrong the survey's lengths are:
 Only tested:
 - The worksheet's instructions. A model of the staff follows the printed worksheet, cart by cart, in stacks that differ from the survey. Books stay in order and go only where they fit, kept ones stay on their shelves, and a shift that has drifted is stopped by its next checkpoint. A book that's left on a closed shelf is reported. If the survey is right, a shift is never stopped, given the slack for whole volumes that's described above.
 - That teams can work at once: where each stretch starts and finishes, and where a team must wait. Several teams of that model share the stacks, each with only its own sheet, and take turns at random, a whole cartload at a time. If the survey is right, or has one error within the tolerance and the margin, they measure just what one team would, and leave the same shelves. However wrong it is, books stay in order and go only where they fit, kept ones stay, and one that's left on a closed shelf is reported.
-- Which runs `enough_years` keeps, and that a kept run's room and an area's shelving are as NOTES.md defines them. These are compared with a slow, plain model.
+- Which runs `enough_years` keeps, that it keeps them all whenever the stacks have enough room, and that a kept run's room and an area's shelving are as NOTES.md defines them. These are compared with a slow, plain model.
 - When checkpoints are due, and the drift that `check` projects.
 - That a run is spread evenly over its share, and that slivers are avoided.
 - That the library is read as the files give it, and that what's printed matches the plan. A script replays the printed worksheet, with its checkpoints, for 300,000 shelves, with and without `enough_years`.

@@ -4,6 +4,7 @@ import ./estimates { Estimator }
 import ./library { Library, NonNegative, Run, can_stay, is_consistent, marks_of }
 import ./occupancy { Occupancy }
 import ./spacing
+import ./sufficiency
 
 // Says of each run whether it's kept, and how much shelving it gets.
 pub data Sharing { kept: List<Bool>, spaces: List<Int> }
@@ -14,7 +15,7 @@ pub fn share_out(stacks: Occupancy, full_shift: [Int]) -> Sharing {
   claim may_keep(stacks.library, result.kept)
     and is_sharing(stacks.library, result.kept, result.spaces)
   claim if stacks.library.config.is_set(:enough_years) {
-    meets_needs(stacks.library, full_shift, result.spaces)
+    meets_needs(stacks.library, full_shift, result.kept, result.spaces)
   } else {
     result.kept == marks_of(stacks.library.runs) and result.spaces == full_shift
   }
@@ -27,6 +28,15 @@ pub fn share_out(stacks: Occupancy, full_shift: [Int]) -> Sharing {
   if not config.is_set(:enough_years) { return full }
   needs =
     List.filled_by(runs.size, run => Need(runs[run], full_shift[run], config.get(:enough_years)))
+  rooms = List.filled_by(runs.size, run => needs[run].space - runs[run].length)
+  prove rooms == rooms_needed(stacks.library, full_shift)
+  if sufficiency.can_keep_all(stacks, rooms) {
+    return Sharing {
+      kept: List.filled(runs.size, true),
+      spaces: List.filled_by(runs.size, run => runs[run].length + stacks.own_room(run)),
+    }
+  }
+
   kept = choose(stacks, needs)
 
   // The search's shortcuts are only tested, so its answer is checked. The full shift always passes.
@@ -43,11 +53,19 @@ pub spec fn may_keep(library: Library, kept: [Bool]) -> Bool {
   can_stay(library, kept) and every at, run in library.runs { kept[at] or not run.is_marked }
 }
 
-pub spec fn meets_needs(library: Library, full_shift: [Int], spaces: [Int]) -> Bool {
-  full_shift.size == library.runs.size == spaces.size and every at, run in library.runs {
-    spaces[at] - run.length
-      >= room_needed(run, full_shift[at] - run.length, library.config.get(:enough_years))
-  }
+// Each run's space has the room that it needs, or else all are kept where they have enough.
+pub spec fn meets_needs(library: Library, full_shift: [Int], kept: [Bool], spaces: [Int]) -> Bool {
+  if not (full_shift.size == library.runs.size == spaces.size) { return false }
+  needs = rooms_needed(library, full_shift)
+  every at, run in library.runs { spaces[at] - run.length >= needs[at] }
+    or (every is_kept in kept { is_kept } and sufficiency.has_enough_room(library, needs))
+}
+
+spec fn rooms_needed(library: Library, full_shift: [Int]) -> [Int] {
+  Library { runs, config, .. } = library
+  if full_shift.size != runs.size { return [] }
+  range_list(0, runs.size)
+    .map(at => room_needed(runs[at], full_shift[at] - runs[at].length, config.get(:enough_years)))
 }
 
 // An unmarked run needs `enough_years` of room, or the whole years of its `full_room` if that's

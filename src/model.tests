@@ -176,7 +176,8 @@ pub fn kept_runs(stacks: Library, years: Int) -> List<Bool> {
   needed = needs(stacks, years)
   if has_enough_room(stacks, needed) { return List.filled(stacks.runs.size, true) }
   var kept = List.filled_by(stacks.runs.size, run => {
-    stacks.runs[run].is_marked or not (own_room(stacks, run) < needed[run] or must_move(stacks, run))
+    stacks.runs[run].is_marked
+      or not (own_room(stacks, run) < needed[run] or must_move(stacks, run))
   })
 
   while areas(kept).first_where(((first, end)) => falls_short(stacks, first, end, needed))

@@ -54,10 +54,8 @@ pub fn Occupancy.own_room(self, run: Size) -> Int {
   claim 0 <= result <= Int.max_value() - @library.runs[run].length
   claim never panics
 
-  start = @run_starts[run]
-  end = @run_starts[run + 1]
-  first_shelf = @shelf_at(start)
-  last_shelf = @shelf_at(end - 1)
+  first_shelf = @first_shelf(run)
+  last_shelf = @last_shelf(run)
   proof runs_start_in_order(@library.runs, run + 1, @library.runs.size)
   proof within_widths(@library, first_shelf)
   var room = 0
@@ -68,17 +66,44 @@ pub fn Occupancy.own_room(self, run: Size) -> Int {
       <= @library.shelves[..shelf].sum(earlier => earlier.width)
         - before_shelf(@library.survey, shelf)
 
-    proof shares_are_in_order(@library, shelf, start, end)
-    if @library.shelves[shelf].clearance < @library.runs[run].height { continue }
-    room += if @load(shelf) == 0 {
-      @library.shelves[shelf].usable()
-    } else {
-      @room_before(shelf, end) - @room_before(shelf, start)
-    }
+    proof shares_are_in_order(@library, shelf, @run_starts[run], @run_starts[run + 1])
+    room += @room_on(run, shelf)
   }
 
   proof within_widths(@library, last_shelf + 1)
   room
+}
+
+// The run's own room on one of the shelves from its first to its last.
+pub fn Occupancy.room_on(self, run: Size, shelf: Size) -> Int {
+  proved require run < @library.runs.size and shelf < @library.shelves.size
+  claim result == own_room_on(@library, run, shelf) and result >= 0
+  claim never panics
+
+  if @library.shelves[shelf].clearance < @library.runs[run].height { return 0 }
+  if @load(shelf) == 0 { return @library.shelves[shelf].usable() }
+  proof shares_are_in_order(@library, shelf, @run_starts[run], @run_starts[run + 1])
+  @room_before(shelf, @run_starts[run + 1]) - @room_before(shelf, @run_starts[run])
+}
+
+// The shelf's free usable length.
+pub fn Occupancy.free(self, shelf: Size) -> Int {
+  proved require shelf < @library.shelves.size
+
+  max(@library.shelves[shelf].usable() - @load(shelf), 0)
+}
+
+// The first and the last shelf that have some of the run's books.
+pub fn Occupancy.first_shelf(self, run: Size) -> Size {
+  proved require run < @library.runs.size
+
+  @shelf_at(@run_starts[run])
+}
+
+pub fn Occupancy.last_shelf(self, run: Size) -> Size {
+  proved require run < @library.runs.size
+
+  @shelf_at(@run_starts[run + 1] - 1)
 }
 
 // The surveyed holdings of the runs `first..end`.
@@ -172,9 +197,7 @@ fn Occupancy.room_before(self, shelf: Size, position: Int) -> Int {
   claim result == room_until(@library, shelf, position)
   claim never panics
 
-  load = @load(shelf)
-  free = max(@library.shelves[shelf].usable() - load, 0)
-  free.mul_div(@books_before(shelf, position), load, :floor)
+  @free(shelf).mul_div(@books_before(shelf, position), @load(shelf), :floor)
     else panic("a share is within the whole")
 }
 
@@ -212,7 +235,7 @@ pub spec fn share(free: Int, books: Int, load: Int) -> Int {
   if load > 0 { free * books / load } else { 0 }
 }
 
-spec fn own_room_on(library: Library, run: Int, at: Int) -> Int {
+pub spec fn own_room_on(library: Library, run: Int, at: Int) -> Int {
   Library { shelves, runs, survey, .. } = library
   if not (0 <= at < shelves.size and 0 <= run < runs.size) { return 0 }
   if shelves[at].clearance < runs[run].height { return 0 }
@@ -222,10 +245,16 @@ spec fn own_room_on(library: Library, run: Int, at: Int) -> Int {
 
 pub spec fn own_room_of(library: Library, run: Int) -> Int {
   opaque
-  Library { shelves, runs, survey, .. } = library
-  first = shelf_with(survey, shelves.size, run_start(runs, run))
-  last = shelf_with(survey, shelves.size, run_start(runs, run + 1) - 1)
-  range_list(first, last + 1).sum(at => own_room_on(library, run, at))
+  range_list(begins_on(library, run), ends_on(library, run) + 1)
+    .sum(at => own_room_on(library, run, at))
+}
+
+pub spec fn begins_on(library: Library, run: Int) -> Int {
+  shelf_with(library.survey, library.shelves.size, run_start(library.runs, run))
+}
+
+pub spec fn ends_on(library: Library, run: Int) -> Int {
+  shelf_with(library.survey, library.shelves.size, run_start(library.runs, run + 1) - 1)
 }
 
 pub spec fn first_shelf_of(library: Library, first: Int) -> Int {

@@ -38,7 +38,7 @@ pub type Plan {
   claim keeping.may_keep(@library, @kept) and areas.is_sharing(@library, @kept, @spaces)
   claim areas.is_sharing(@library, marks_of(@library.runs), @full_shift)
   claim if @library.config.is_set(:enough_years) {
-    keeping.meets_needs(@library, @full_shift, @spaces)
+    keeping.meets_needs(@library, @full_shift, @kept, @spaces)
   } else {
     @kept == marks_of(@library.runs)
   }

@@ -1,0 +1,179 @@
+// Says whether the stacks already have enough room, with the books where they stand.
+//
+// A plan allots room along the shelving, so a run's can end up on a neighbor's shelf, or be more
+// than its share of one that they both use. Own room alone would then have a finished shift ask for
+// another. `needs` has the room that each run needs, which is 0 for a marked one.
+import ./library {
+  Holding, Library, NonNegative, before_shelf, can_stay, is_consistent, length_of_run,
+  length_on_shelf, run_start, runs_start_in_order, survey_is_within_widths,
+}
+import ./occupancy {
+  Occupancy, begins_on, ends_on, free_on, own_room_of, own_room_on, room_until, shares_are_in_order,
+}
+
+pub spec fn has_enough_room(library: Library, needs: [Int]) -> Bool {
+  opaque
+  every run, need in needs { 2 * own_room_of(library, run) >= need }
+    and any division: Division { is_enough(library, needs, division) }
+}
+
+// Each part is some of a shelf's free space, counted for one run.
+spec data Division { parts: List<Holding> }
+
+// Every run has its need, and no millimeter is counted twice, or is a marked run's.
+spec fn is_enough(library: Library, needs: [Int], division: Division) -> Bool {
+  parts = division.parts
+  every piece in parts { may_count(library, piece.run, piece.shelf) }
+    and every run, need in needs { length_of_run(parts, run) >= need }
+    and every shelf in 0..library.shelves.size {
+      length_on_shelf(parts, shelf) + marked_room(library, shelf, library.runs.size)
+        <= free_on(library, shelf)
+    }
+}
+
+spec fn may_count(library: Library, run: Int, shelf: Int) -> Bool {
+  Library { shelves, runs, .. } = library
+  0 <= run < runs.size
+    and 0 <= shelf < shelves.size
+    and runs[run].height <= shelves[shelf].clearance
+    and (begins_on(library, run) <= shelf <= ends_on(library, run)
+      or (run > 0 and shelf == ends_on(library, run - 1))
+      or (run + 1 < runs.size and shelf == begins_on(library, run + 1)))
+}
+
+// The own room on this shelf of the marked runs before `end`.
+spec fn marked_room(library: Library, shelf: Int, end: Int) -> Int {
+  if not (0 < end <= library.runs.size) { return 0 }
+  run = end - 1
+  is_here =
+    library.runs[run].is_marked and begins_on(library, run) <= shelf <= ends_on(library, run)
+  marked_room(library, shelf, run) + if is_here { own_room_on(library, run, shelf) } else { 0 }
+}
+
+pub fn can_keep_all(stacks: Occupancy, needs: [Int]) -> Bool {
+  proved require needs.size == stacks.library.runs.size and every need in needs { need >= 0 }
+  claim if result {
+    can_stay(stacks.library, needs.map(_ => true)) and has_enough_room(stacks.library, needs)
+  }
+
+  claim never panics
+  claim terminates
+
+  Library { shelves, runs, survey, .. } = stacks.library
+  for holding in survey {
+    if not shelves[holding.shelf].suits(runs[holding.run]) { return false }
+  }
+
+  for run, need in needs {
+    if stacks.own_room(run) < need.ceil_div(2) { return false }
+  }
+
+  can_divide(stacks, needs)
+}
+
+// Each run in turn takes the earliest space that it may count. No other division leaves the later
+// runs better off, since any that could use that space can also use what this run has left instead.
+fn can_divide(stacks: Occupancy, needs: [Int]) -> Bool {
+  proved require needs.size == stacks.library.runs.size and every need in needs { need >= 0 }
+  claim if result {
+    any division: Division { is_enough(stacks.library, needs, division) }
+  }
+
+  claim never panics
+  claim terminates
+
+  var free = unmarked_room(stacks)
+  spec at_first = free
+  spec var parts = List<Holding>()
+  for run, need in needs {
+    invariant free.size == at_first.size
+      and every at, room in free { 0 <= room == at_first[at] - length_on_shelf(parts, at) }
+    invariant every piece in parts { may_count(stacks.library, piece.run, piece.shelf) }
+    invariant every earlier in 0..run { length_of_run(parts, earlier) >= needs[earlier] }
+
+    var left = need
+    for shelf in countable_shelves(stacks, run) {
+      invariant free.size == at_first.size
+        and every at, room in free { 0 <= room == at_first[at] - length_on_shelf(parts, at) }
+      invariant every piece in parts { may_count(stacks.library, piece.run, piece.shelf) }
+      invariant every earlier in 0..run { length_of_run(parts, earlier) >= needs[earlier] }
+      invariant left >= 0 and length_of_run(parts, run) + left >= need
+
+      length = min(left, free[shelf])
+      if length == 0 { continue }
+      free[shelf] -= length
+      left -= length
+      spec parts = parts + [Holding { shelf, run, length }]
+    }
+
+    if left > 0 { return false }
+  }
+
+  prove is_enough(stacks.library, needs, Division { parts })
+  true
+}
+
+// They're in shelf order.
+fn countable_shelves(stacks: Occupancy, run: Size) -> List<Size> {
+  proved require run < stacks.library.runs.size
+  claim every shelf in result { may_count(stacks.library, run, shelf) }
+  claim never panics
+
+  Library { shelves, runs, .. } = stacks.library
+  var near = List<Size>()
+  if run > 0 { near.push(stacks.last_shelf(run - 1)) }
+  for shelf in stacks.first_shelf(run)..stacks.last_shelf(run) + 1 { near.push(shelf) }
+  if run + 1 < runs.size { near.push(stacks.first_shelf(run + 1)) }
+  near.filter(shelf => runs[run].height <= shelves[shelf].clearance)
+}
+
+// The free usable length of each shelf, without what's a marked run's own room.
+fn unmarked_room(stacks: Occupancy) -> List<Int> {
+  spec library = stacks.library
+  claim result.size == library.shelves.size and every shelf, room in result {
+    0 <= room == free_on(library, shelf) - marked_room(library, shelf, library.runs.size)
+  }
+
+  claim never panics
+
+  var free = List.filled_by(stacks.library.shelves.size, shelf => stacks.free(shelf))
+  for index, run in stacks.library.runs {
+    invariant free.size == library.shelves.size and every at, room in free {
+      0 <= room == free_on(library, at) - marked_room(library, at, index)
+    }
+
+    if not run.is_marked { continue }
+    for shelf in stacks.first_shelf(index)..stacks.last_shelf(index) + 1 {
+      invariant free.size == library.shelves.size and every at, room in free {
+        0
+          <= room
+          == free_on(library, at)
+            - marked_room(library, at, if at < shelf { index + 1 } else { index })
+      }
+
+      proof marked_room_is_free(library, shelf, index + 1)
+      free[shelf] -= stacks.room_on(index, shelf)
+    }
+  }
+
+  free
+}
+
+// Runs have separate shares of a shelf with books, and an empty shelf is inside one run at most.
+proof fn marked_room_is_free(library: Library, shelf: Int, end: Int) {
+  require is_consistent(library), 0 <= shelf < library.shelves.size, 0 <= end <= library.runs.size
+
+  spec room = marked_room(library, shelf, end)
+  spec position = run_start(library.runs, end)
+  claim room <= free_on(library, shelf)
+  claim if length_on_shelf(library.survey, shelf) > 0 {
+    room <= room_until(library, shelf, position)
+  } else {
+    room == 0 or before_shelf(library.survey, shelf) < position
+  }
+
+  survey_is_within_widths(library)
+  runs_start_in_order(library.runs, end, library.runs.size)
+  shares_are_in_order(library, shelf, run_start(library.runs, end - 1), position)
+  if end > 0 { marked_room_is_free(library, shelf, end - 1) }
+}
