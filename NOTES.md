@@ -41,6 +41,7 @@ None.
   - Each unmarked run's own room is at least half of its need, with no rounding down.
   - The free usable space can be divided so that each unmarked run has its whole need, with no millimeter counted twice. A run may count the shelves from its first to its last, the previous run's last shelf and the next run's first, but only those that clear it. It may not count a marked run's own room.
 - If they don't, an unmarked run starts as kept, unless its own room is less than its need, or it has books on a shelf that's closed or too low. Then, while some area doesn't fit or leaves a run below its need, the first such area takes in one unmarked neighbor: the one with more own room beyond its need, or the earlier on a tie. Areas that meet become one.
+- If that neighbor is beside an area of more than 200 runs, on either side, several are taken in at once: one for every whole 50 runs of that area, or of the larger if there are two. That counts the first. The others are chosen one after another in the same way, from beside the area as it has grown, while there are any. Only then is it judged again.
 - The line about shelving that's too low counts only what's in areas.
 - A kept run may be slid along a shelf that it shares.
 - Empty shelves between two kept runs are no run's room, and aren't reported.

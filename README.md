@@ -56,7 +56,7 @@ If they start on the shelf, the wait lasts until the first team has moved on fro
 ## Shifting only what needs it
 Put `yes` in a run's `keep` column, and it's *kept*: it stays on its shelves, with the same length on each, and keeps the free space that it has now. The runs between kept ones form *areas*, and each area is respaced by itself, within the shelving between them. A run can't be marked if it has books on a shelf that's closed or too low for it.
 
-Set `enough_years`, and the plan also keeps the runs that have that many years of room, or as many whole years as the full shift would give them. An area that's short of room takes in neighbors, one at a time, until it has enough. With `enough_years` at 2, the example moves half as many books:
+Set `enough_years`, and the plan also keeps the runs that have that many years of room, or as many whole years as the full shift would give them. An area that's short of room takes in neighbors, one at a time, until it has enough. One of more than 200 runs takes in a neighbor for every 50 at once, whenever it grows, so it may move more runs than it has to. With `enough_years` at 2, the example moves half as many books:
 
     Run         Begins on   After  Ends on     Books      Room  Years  Kept
     Computing   A1           0 mm  A3       1,780 mm    729 mm    4.0  no
@@ -69,7 +69,7 @@ With `enough_years`, nothing moves if the stacks already have enough room. For t
 
 A shelf with kept books may stay filled into its margin, but then gets no books. NOTES.md has the exact rules.
 
-With 15,000 runs on 300,000 shelves, planning usually takes 1 to 3 seconds, whatever the years. The slowest that we've found takes 25 seconds, where tall and low shelves alternate and `enough_years` is more than the stacks can give. If areas grow to take in most of the library, the time rises with the square of the number of runs.
+With 15,000 runs on 300,000 shelves, planning usually takes 1 to 3 seconds, whatever the years. The slowest that we've found takes about 6.
 
 ## The files
 Each starts with a line that names its columns. Lengths and heights are whole millimeters.
@@ -125,5 +125,6 @@ Only tested:
 - When checkpoints are due, and the drift that `check` projects.
 - That a run is spread evenly over its share, and that slivers are avoided.
 - That the library is read as the files give it, and that what's printed matches the plan. A script replays the printed worksheet, with its checkpoints, for 300,000 shelves, with and without `enough_years`.
+- That planning with `enough_years` takes seconds. A script times three kinds of library of that size.
 
 Checked at run time: that the first run in each printed row clears its shelf and isn't kept, and the indexes and sums in reading and printing.

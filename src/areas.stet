@@ -22,10 +22,17 @@ pub fn around(kept: [Bool], run: Size) -> Area {
   claim never panics
   claim terminates
 
-  var first = run
+  Area { first: run, end: run }.widened(kept)
+}
+
+// These runs, and those on each side as far as the nearest that's kept.
+pub fn Area.widened(self, kept: [Bool]) -> Area {
+  proved require @first <= kept.size
+
+  var first = @first
   while first > 0 and not kept[first - 1] { first -= 1 }
 
-  Area { first, end: end_of_area(kept, run) }
+  Area { first, end: end_of_area(kept, @end) }
 }
 
 // The area that starts with the run `first`, if one does.

@@ -1,7 +1,7 @@
 // Chooses the runs to keep, if `enough_years` is set.
 import ./areas { Area, is_sharing }
 import ./estimates { Estimator }
-import ./library { Library, NonNegative, Run, can_stay, is_consistent, marks_of }
+import ./library { Library, NonNegative, Positive, Run, can_stay, is_consistent, marks_of }
 import ./occupancy { Occupancy }
 import ./spacing
 import ./sufficiency
@@ -93,8 +93,12 @@ fn Need.new(run: Run, full_space: Int, enough_years: NonNegative) -> Need {
   Need { years, space: run.length + run.growth * years }
 }
 
+// Judging an area takes time for each of its runs, so a large one grows by a share of its size
+// before it's judged again.
+data Pace { large_above: Size = 200, runs_per_neighbor: Positive = 50 }
+
 // Says of each run whether it's kept.
-fn choose(stacks: Occupancy, needs: [Need]) -> List<Bool> {
+fn choose(stacks: Occupancy, needs: [Need], pace: Pace = Pace {}) -> List<Bool> {
   proved require needs.size == stacks.library.runs.size
   proved require every at, run in stacks.library.runs { needs[at].space >= run.length }
   claim may_keep(stacks.library, result)
@@ -119,13 +123,36 @@ fn choose(stacks: Occupancy, needs: [Need]) -> List<Bool> {
     area = areas.around(kept, next)
     if neighbor(runs, surpluses, area) is some(run)
         and not (estimator.is_enough(area) else is_enough(estimator, area, needs)) {
-      kept[run] = false
+      take_in(edit kept, run, runs, surpluses, pace)
     } else {
       next = area.end
     }
   }
 
   kept
+}
+
+// An area takes in its neighbor `run`, and then some more if that was beside a large area.
+fn take_in(edit kept: [Bool], run: Size, runs: [Run], surpluses: [Int], pace: Pace) {
+  proved require run < kept.size and kept.size == runs.size == surpluses.size
+  proved require kept[run] and not runs[run].is_marked
+  claim every at, was_kept in old kept {
+    kept[at] == was_kept or (was_kept and not runs[at].is_marked)
+  }
+
+  claim kept.count(is_kept => is_kept) < (old kept).count(is_kept => is_kept)
+  claim never panics
+  claim terminates
+
+  kept[run] = false
+  var area = areas.around(kept, run)
+  larger_side = max(run - area.first, area.end - run - 1)
+  if larger_side <= pace.large_above { return }
+  for _ in 1..larger_side / pace.runs_per_neighbor {
+    another = neighbor(runs, surpluses, area) else return
+    kept[another] = false
+    area = area.widened(kept)
+  }
 }
 
 // A run's surplus is its own room beyond its need.

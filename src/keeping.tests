@@ -1,3 +1,4 @@
+import ./library { Holding }
 import ./model
 import ./plan { Plan }
 import ./samples
@@ -37,4 +38,49 @@ fn expect_as_modeled(stacks: Library, years: Int) {
   } else {
     for run, needed in needs { expect rooms[run] >= needed }
   }
+}
+
+test "large areas grow as in the model, and leave no run short of its need" (seed: u64) {
+  var stacks = samples.random_library(seed, each(40, 900), max_shelves: 30)
+  stacks = samples.with_marks(stacks, seed, each(0, 12))
+  years = each(1, Int.max_value())
+  occupancy = Occupancy(stacks)
+  full_shift = areas.allot(occupancy, stacks.marks()) catch spacing.DoesNotFit(_) { return }
+  needed = model.needs(stacks, years)
+  if model.has_enough_room(stacks, needed) { return }
+
+  needs = List.filled_by(needed.size, run => Need(stacks.runs[run], full_shift[run], years))
+  (large_above, runs_per_neighbor) = each((2, 1), (4, 2))
+  kept = choose(occupancy, needs, Pace { large_above, runs_per_neighbor })
+  expect kept == model.kept_runs(stacks, years, large_above, runs_per_neighbor)
+  rooms = model.rooms(stacks, kept) else panic("an area doesn't fit")
+  for run, room in rooms { expect room >= needed[run] }
+}
+
+// Each run has 100 mm of books on a shelf of its own, and needs 1 mm of room.
+fn runs_in_areas(rooms: [Int]) -> Int {
+  var stacks = Library {
+    shelves: samples.shelves_of(rooms.map(room => (100 + room, 1))),
+    runs: rooms.map(_ => samples.run_of(100, 1)),
+    survey: List.filled_by(rooms.size, at => Holding { shelf: at, run: at, length: 100 }),
+  }
+
+  stacks.config.set(:margin_mm, 0)
+  stacks.config.set(:enough_years, 1)
+  Plan(stacks).kept.count(is_kept => not is_kept)
+}
+
+test "an area of more than 200 runs takes in a neighbor for every 50, though one would do" {
+  (size, taken) = each((200, 1), (201, 4), (249, 4), (250, 5))
+  roomy = List.filled(10, 1000)
+  expect runs_in_areas(List.filled(size, 0) + roomy) == size + taken
+  expect runs_in_areas(roomy + List.filled(size, 0)) == size + taken
+}
+
+test "areas that meet take in more only if one of them was already large" {
+  roomy = List.filled(10, 1000)
+  expect runs_in_areas(List.filled(200, 0) + [1000] + List.filled(200, 0) + roomy) == 401
+
+  // The first area has enough with 201 runs, and then one of a single run joins it.
+  expect runs_in_areas([3000] + List.filled(200, 0) + [2000, 0] + roomy) == 201 + 1 + 4
 }

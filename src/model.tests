@@ -172,7 +172,12 @@ pub fn has_enough_room(stacks: Library, needed: [Int]) -> Bool {
   can_divide(stacks, needed)
 }
 
-pub fn kept_runs(stacks: Library, years: Int) -> List<Bool> {
+pub fn kept_runs(
+  stacks: Library,
+  years: Int,
+  large_above: Int = 200,
+  runs_per_neighbor: Int = 50,
+) -> List<Bool> {
   needed = needs(stacks, years)
   if has_enough_room(stacks, needed) { return List.filled(stacks.runs.size, true) }
   var kept = List.filled_by(stacks.runs.size, run => {
@@ -182,12 +187,25 @@ pub fn kept_runs(stacks: Library, years: Int) -> List<Bool> {
 
   while areas(kept).first_where(((first, end)) => falls_short(stacks, first, end, needed))
       is some((first, end)) {
-    taken = [first - 1, end]
-        .filter(run => 0 <= run < kept.size and not stacks.runs[run].is_marked)
-        .min_by(run => (needed[run] - own_room(stacks, run), run))
-      else panic("the full shift is enough")
-    kept[taken] = false
+    taken = neighbor(stacks, first, end, needed) else panic("the full shift is enough")
+    var count = 1
+    for (from, to) in areas(kept) {
+      if (to == taken or from == taken + 1) and to - from > large_above {
+        count = max(count, (to - from) / runs_per_neighbor)
+      }
+    }
+
+    for _ in 0..count {
+      (from, to) = areas(kept).first_where(((_, stop)) => stop >= end) else panic("it's an area")
+      if neighbor(stacks, from, to, needed) is some(run) { kept[run] = false }
+    }
   }
 
   kept
+}
+
+fn neighbor(stacks: Library, first: Int, end: Int, needed: [Int]) -> Int? {
+  [first - 1, end]
+    .filter(run => 0 <= run < needed.size and not stacks.runs[run].is_marked)
+    .min_by(run => (needed[run] - own_room(stacks, run), run))
 }
