@@ -4,8 +4,8 @@
 // than its share of one that they both use. Own room alone would then have a finished shift ask for
 // another. `needs` has the room that each run needs, which is 0 for a marked one.
 import ./library {
-  Holding, Library, NonNegative, before_shelf, can_stay, is_consistent, length_of_run,
-  length_on_shelf, run_start, runs_start_in_order, survey_is_within_widths,
+  Holding, Library, before_shelf, can_stay, is_consistent, length_of_run, length_on_shelf,
+  run_start, survey_is_within_widths,
 }
 import ./occupancy {
   Occupancy, begins_on, ends_on, free_on, own_room_of, own_room_on, room_until, shares_are_in_order,
@@ -88,8 +88,6 @@ fn can_divide(stacks: Occupancy, needs: [Int]) -> Bool {
   for run, need in needs {
     invariant free.size == at_first.size
       and every at, room in free { 0 <= room == at_first[at] - length_on_shelf(parts, at) }
-    invariant every piece in parts { may_count(stacks.library, piece.run, piece.shelf) }
-    invariant every earlier in 0..run { length_of_run(parts, earlier) >= needs[earlier] }
 
     var left = need
     for shelf in countable_shelves(stacks, run) {
@@ -173,7 +171,6 @@ proof fn marked_room_is_free(library: Library, shelf: Int, end: Int) {
   }
 
   survey_is_within_widths(library)
-  runs_start_in_order(library.runs, end, library.runs.size)
   shares_are_in_order(library, shelf, run_start(library.runs, end - 1), position)
   if end > 0 { marked_room_is_free(library, shelf, end - 1) }
 }
