@@ -69,7 +69,7 @@ With `enough_years`, nothing moves if the stacks already have enough room. For t
 
 A shelf with kept books may stay filled into its margin, but then gets no books. NOTES.md has the exact rules.
 
-With 15,000 runs on 300,000 shelves, planning usually takes 1 to 3 seconds, whatever the years. The slowest that we've found takes about 6.
+With 15,000 runs on 300,000 shelves, planning usually takes 1 to 3 seconds, whatever the years. The slowest of 300 plans with random growth took 7. It can still take 40 seconds or more if tall and low shelves hem in every run and growth rises steadily from one end of the stacks to the other, since each sharing is then slow.
 
 ## The files
 Each starts with a line that names its columns. Lengths and heights are whole millimeters.

@@ -1,4 +1,5 @@
 # Reviews
+Since these were written, bug 1 and items 2, 3, 4, 7 and 10 have been dealt with, within the limits that README.md gives. The owner has chosen to leave the rest as they are.
 
 ## 2027-01-08, of commit 846dc52
 Two bugs: one slow plan, and one file that's wrongly refused. I found no wrong plan, lost book or panic.
