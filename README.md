@@ -104,7 +104,7 @@ Proved, of any files that are accepted:
 Proved, of every plan:
 - The final shelves keep the runs in order, and hold every millimeter of each run.
 - Every marked run is kept, and no other unless `enough_years` is set. A kept run ends with the same length on each shelf, and no cartload takes any of its books.
-- With `enough_years`, every unmarked run is allotted that many years of room, or the whole years that a full shift would give it, if that's fewer. That's checked on every call, and the full shift would be used if the check failed. The one exception is a plan that keeps every run. There, it may be that each has at least half of that room as its own, and that the free space can be divided to give each all of it, as NOTES.md says, with no millimeter counted twice or taken from a marked run.
+- With `enough_years`, every unmarked run is allotted that many years of room, or the whole years that a full shift would give it, if that's fewer. That's checked on every call, and the full shift would be used if the check failed. A run is allotted less only if every run is kept. Then each has at least half of that room as its own, and the free space can be divided to give each all of it, as NOTES.md says, with no millimeter counted twice or taken from a marked run.
 - Every shelf ends with its margin free, unless it has kept books and gets no others. A closed one ends empty, and no run ends up on a shelf that's too low for it.
 - Each area's spare space is shared fairly: no run could have a millimeter more, except by leaving another in the area with fewer years of room than it would then have. Runs that don't grow come last, and share by length. Each run's books stay within its share.
 - Each move takes books that are there, carries them past no others, and puts them on their final shelf. That shelf is open, has room for them at that moment, and clears every run among them.
