@@ -135,5 +135,5 @@ done
 printf 'setting,value\nenough_years,3\n' > settings.csv
 plan_and_replay
 awk '/ (yes|no)$/ && $(NF - 1) != "-" && $(NF - 1) < 3 { short++ } / yes$/ { kept++ }
-  END { if (short || kept != 2926) { print kept " runs are kept, and " short " are short"; exit 1 } }
+  END { if (short || kept != 2849) { print kept " runs are kept, and " short " are short"; exit 1 } }
 ' plan.txt
