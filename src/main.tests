@@ -46,6 +46,9 @@ fn set_enough_years(years: Int) {
   write_file("stacks/settings.csv", "setting,value\nenough_years,{years}\n")
 }
 
+// The example's sheet begins like any other that has the default tolerance.
+fn introduction() -> Text { expected_carts.cut_bytes("STRETCH").0.utf8_lossy() }
+
 fn printed(output: [u8]) -> CommandResult { CommandResult { stdout: output.utf8_lossy() } }
 
 fn refused(exit_code: u8, message: Str) -> CommandResult {
@@ -170,9 +173,8 @@ test "the worksheet ends with the closed shelves, even if nothing moves" with sc
       "shelf,width_mm,clearance_mm,closed\nA,900,300,\nB,900,300,yes\nC,900,300,\n"
         + "D,900,300,yes\nE,900,300,yes\nF,900,300,yes\n",
     )
-    introduction = expected_carts.cut_bytes("STRETCH").0.utf8_lossy()
     expect run_command("carts stacks") == printed(
-      introduction + """
+      introduction() + """
         STRETCH 1 moves backward. Start at A and finish at B.
         Take a shelf's first books, and put them after any on the new shelf.
 
@@ -548,9 +550,8 @@ test "with 0 years, only enough moves to clear a closed shelf" with scenarios {
       "A,Art,880\nB,Law,700\nC,Law,500\nD,Maps,400\nE,Music,100",
     )
     set_enough_years(0)
-    introduction = expected_carts.cut_bytes("STRETCH").0.utf8_lossy()
     expect run_command("carts stacks") == printed(
-      introduction + """
+      introduction() + """
         STRETCH 1 moves backward. Start at B and finish at C.
         Take a shelf's first books, and put them after any on the new shelf.
 
@@ -663,9 +664,8 @@ test "sheets from different plans begin differently" with scenarios {
 test "a team's sheet has just its stretch, numbered as on the whole worksheet" with scenarios {
   with_example(() => {
     write_library_for_two_teams()
-    introduction = expected_carts.cut_bytes("STRETCH").0.utf8_lossy()
     expect run_command("carts stacks --stretch 1") == printed(
-      "Sheet 1 of 2, for a plan that moves 1,300 mm in 3 cartloads.\n{same_totals}{introduction}"
+      "Sheet 1 of 2, for a plan that moves 1,300 mm in 3 cartloads.\n{same_totals}{introduction()}"
         + """
           STRETCH 1 moves backward. Start at A1 and finish at A2.
           Take a shelf's first books, and put them after any on the new shelf.
@@ -678,7 +678,7 @@ test "a team's sheet has just its stretch, numbered as on the whole worksheet" w
           """
     )
     expect run_command("carts stacks --stretch 2") == printed(
-      "Sheet 2 of 2, for a plan that moves 1,300 mm in 3 cartloads.\n{same_totals}{introduction}"
+      "Sheet 2 of 2, for a plan that moves 1,300 mm in 3 cartloads.\n{same_totals}{introduction()}"
         + """
           STRETCH 2 moves forward. Start at B3 and finish at B1.
           Take a shelf's last books, and put them before any on the new shelf.
@@ -741,56 +741,53 @@ test "a sheet lists the closed shelves that it reaches, and the last has the res
         + "C1,Music,900",
     )
     write_file("stacks/settings.csv", "setting,value\ntolerance_mm,40\n")
-    introduction = expected_carts.cut_bytes("STRETCH").0.utf8_lossy().replace("50 mm", "40 mm")
+    opening = same_totals + introduction().replace("50 mm", "40 mm")
     expect run_command("carts stacks --stretch 1") == printed(
-      "Sheet 1 of 3, for a plan that moves 2,450 mm in 3 cartloads.\n{same_totals}{introduction}"
-        + """
-          STRETCH 1 moves backward. Start at A1 and finish at A3.
-          Take a shelf's first books, and put them after any on the new shelf.
+      "Sheet 1 of 3, for a plan that moves 2,450 mm in 3 cartloads.\n{opening}" + """
+        STRETCH 1 moves backward. Start at A1 and finish at A3.
+        Take a shelf's first books, and put them after any on the new shelf.
 
-          Cartload 1: 800 mm
-                 Take  From  To  Fill to  Books  Allowed
-          [ ]  200 mm  A2    A1   200 mm  Law    Law
-          [ ]  200 mm  A3    A1   400 mm  Law    Law
-          [ ]  400 mm  A3    A2   400 mm  Law    Law
-          CHECKPOINT: A2 to A3 should hold 400 mm in all, give or take 40 mm. Measured: ______ Noted: ______
+        Cartload 1: 800 mm
+               Take  From  To  Fill to  Books  Allowed
+        [ ]  200 mm  A2    A1   200 mm  Law    Law
+        [ ]  200 mm  A3    A1   400 mm  Law    Law
+        [ ]  400 mm  A3    A2   400 mm  Law    Law
+        CHECKPOINT: A2 to A3 should hold 400 mm in all, give or take 40 mm. Measured: ______ Noted: ______
 
-          The shift isn't finished until these closed shelves are quite empty. Report any book that's left on one.
-          [ ] A3
+        The shift isn't finished until these closed shelves are quite empty. Report any book that's left on one.
+        [ ] A3
 
-          """
+        """
     )
     expect run_command("carts stacks --stretch 2") == printed(
-      "Sheet 2 of 3, for a plan that moves 2,450 mm in 3 cartloads.\n{same_totals}{introduction}"
-        + """
-          STRETCH 2 moves forward. Start at C2 and finish at C1.
-          Take a shelf's last books, and put them before any on the new shelf.
+      "Sheet 2 of 3, for a plan that moves 2,450 mm in 3 cartloads.\n{opening}" + """
+        STRETCH 2 moves forward. Start at C2 and finish at C1.
+        Take a shelf's last books, and put them before any on the new shelf.
 
-          Cartload 2: 450 mm
-                 Take  From  To  Fill to  Books  Allowed
-          [ ]  450 mm  C1    C2   450 mm  Music  Music
-          CHECKPOINT: C1 to C2 should hold 900 mm in all, give or take 40 mm. Measured: ______ Noted: ______
+        Cartload 2: 450 mm
+               Take  From  To  Fill to  Books  Allowed
+        [ ]  450 mm  C1    C2   450 mm  Music  Music
+        CHECKPOINT: C1 to C2 should hold 900 mm in all, give or take 40 mm. Measured: ______ Noted: ______
 
-          """
+        """
     )
     expect run_command("carts stacks --stretch 3") == printed(
-      "Sheet 3 of 3, for a plan that moves 2,450 mm in 3 cartloads.\n{same_totals}{introduction}"
-        + """
-          STRETCH 3 moves forward. Start at B3 and finish at B1.
-          Take a shelf's last books, and put them before any on the new shelf.
+      "Sheet 3 of 3, for a plan that moves 2,450 mm in 3 cartloads.\n{opening}" + """
+        STRETCH 3 moves forward. Start at B3 and finish at B1.
+        Take a shelf's last books, and put them before any on the new shelf.
 
-          Cartload 3: 1,200 mm
-                 Take  From  To  Fill to  Books  Allowed
-          [ ]  300 mm  B2    B3   300 mm  Art    Art
-          [ ]  300 mm  B1    B3   600 mm  Art    Art
-          [ ]  600 mm  B1    B2   600 mm  Art    Art
-          CHECKPOINT: B1 to B2 should hold 600 mm in all, give or take 40 mm. Measured: ______ Noted: ______
+        Cartload 3: 1,200 mm
+               Take  From  To  Fill to  Books  Allowed
+        [ ]  300 mm  B2    B3   300 mm  Art    Art
+        [ ]  300 mm  B1    B3   600 mm  Art    Art
+        [ ]  600 mm  B1    B2   600 mm  Art    Art
+        CHECKPOINT: B1 to B2 should hold 600 mm in all, give or take 40 mm. Measured: ______ Noted: ______
 
-          The shift isn't finished until these closed shelves are quite empty. Report any book that's left on one.
-          [ ] K2 to K3
-          [ ] B1
+        The shift isn't finished until these closed shelves are quite empty. Report any book that's left on one.
+        [ ] K2 to K3
+        [ ] B1
 
-          """
+        """
     )
   })
 }
@@ -839,5 +836,170 @@ test "of two teams that finish on one shelf, the later waits before it could mea
     // Cartload 3 leaves only 40 mm on C, so now its checkpoint takes in B.
     write_file("stacks/settings.csv", "setting,value\ncart_mm,260\ntolerance_mm,40\n")
     expect run_command("carts stacks --stretch 2").stdout.contains(wait_notice(1, "B", 3, 2))
+  })
+}
+
+test "a sheet has its wait below the heading, if another team starts on the same shelf"
+    with scenarios {
+  with_example(() => {
+    write_library("A,900,300\nB,900,300\nC,900,300", "Law,250,100", "A,Law,450\nC,Law,450")
+    expect run_command("carts stacks --stretch 2") == printed(
+      "Sheet 2 of 2, for a plan that moves 300 mm in 2 cartloads.\n{same_totals}{introduction()}"
+        + """
+          STRETCH 2 moves forward. Start at B and finish at A.
+          Take a shelf's last books, and put them before any on the new shelf.
+
+          WAIT: stretch 1 works on B first. Don't begin cartload 2
+          until that team has finished cartload 1 and passed its checkpoint, if it has one.
+
+          Cartload 2: 150 mm
+                 Take  From  To  Fill to  Books  Allowed
+          [ ]  150 mm  A     B    300 mm  Law    any
+          CHECKPOINT: A to B should hold 600 mm in all, give or take 50 mm. Measured: ______ Noted: ______
+
+          """
+    )
+  })
+}
+
+test "a team with one cartload waits to begin, if another finishes on the same shelf"
+    with scenarios {
+  with_example(() => {
+    write_library("A,900,300\nB,900,300\nC,900,300", "Law,250,100", "B,Law,900")
+    expect run_command("carts stacks --stretch 2") == printed(
+      "Sheet 2 of 2, for a plan that moves 600 mm in 2 cartloads.\n{same_totals}{introduction()}"
+        + """
+          STRETCH 2 moves forward. Start at C and finish at B.
+          Take a shelf's last books, and put them before any on the new shelf.
+
+          WAIT: stretch 1 works on B first. Don't begin cartload 2
+          until that team has finished cartload 1 and passed its checkpoint, if it has one.
+
+          Cartload 2: 300 mm
+                 Take  From  To  Fill to  Books  Allowed
+          [ ]  300 mm  B     C    300 mm  Law    any
+          CHECKPOINT: B to C should hold 600 mm in all, give or take 50 mm. Measured: ______ Noted: ______
+
+          """
+    )
+  })
+}
+
+test "a cartload that passes a kept run says which books aren't left over" with scenarios {
+  with_example(() => {
+    write_marked_library(
+      plain_shelves("ABC"),
+      "Art,250,10,\nRare,250,10,yes\nLaw,250,10,",
+      "A,Art,100\nB,Art,300\nB,Rare,100\nB,Law,100\nC,Law,900",
+    )
+    set_margin(0)
+    expect run_command("carts stacks") == printed(
+      introduction() + """
+        STRETCH 1 moves backward. Start at A and finish at C.
+        Take a shelf's first books, and put them after any on the new shelf.
+
+        Cartload 1: 217 mm
+        The books that B has and doesn't allow aren't left over. Leave them there.
+               Take  From  To  Fill to  Books  Allowed
+        [ ]  150 mm  B     A    250 mm  Art    Art
+        [ ]   67 mm  C     B    417 mm  Law    Law
+        CHECKPOINT: B to C should hold 1,250 mm in all, give or take 50 mm. Measured: ______ Noted: ______
+
+        """
+    )
+  })
+}
+
+test "survey writes commas, even if the files have semicolons" with scenarios {
+  with_example(() => {
+    write_file(
+      "stacks/shelves.csv",
+      "shelf;width_mm;clearance_mm\nA;900;300\nB;900;300\nC;900;300\n",
+    )
+    write_file("stacks/runs.csv", "run;height_mm;growth_mm\nLaw;250;100\n")
+    write_file("stacks/survey.csv", "shelf;run;length_mm\nB;Law;900\n")
+    expect run_command("survey stacks --after 1")
+      == printed("shelf,run,length_mm\nA,Law,300\nB,Law,600\n")
+  })
+}
+
+test "a low shelf in the middle of a tall run stays empty, and plan says so" with scenarios {
+  with_example(() => {
+    write_library("A,900,400\nB,900,300\nC,900,400", "Folios,380,100", "A,Folios,800")
+    expect run_command("plan stacks") == printed("""
+      800 mm of books on 2,625 mm of usable shelving.
+      875 mm of shelving is too low for the runs that pass it, and stays empty.
+
+      Run     Begins on  After  Ends on   Books    Room  Years
+      Folios  A           0 mm  C        800 mm  950 mm    9.5
+
+      Stretch  Moves    Start at  Finish at   Books  Cartloads
+      1        forward  C         A          400 mm  1
+
+      """)
+  })
+}
+
+test "notes that add up to just the tolerance are on course" with scenarios {
+  with_example(() => {
+    write_library_to_check()
+    expect run_command("check stacks --after 1 --measured 800 --noted 20 --noted 30") == printed("""
+      C to D should hold 800 mm in all, give or take 50 mm.
+      On course: exactly as planned, with 50 mm noted on other shelves.
+
+      """)
+  })
+}
+
+test "a forecast has commas, and leaves out what was noted" with scenarios {
+  with_example(() => {
+    write_library_to_check()
+    stdout = """
+      C to D should hold 800 mm in all, give or take 50 mm.
+      Drifting: 400 mm over the plan, with 5 mm noted on other shelves.
+      At this rate the stretch will end about 1,200 mm over.
+      Stop, measure those and the shelves ahead again, and make a new plan.
+
+      """
+    expect run_command("check stacks --after 1 --measured 1200 --noted 5")
+      == CommandResult { exit_code: 1, stdout }
+  })
+}
+
+test "an area of 201 runs that doesn't fit takes in four neighbors, though one would do"
+    with scenarios {
+  with_example(() => {
+    // R1 to R201 have to leave the closed shelf A. K1 to K5 each have a shelf of their own.
+    small = List.filled_by(200, at => "R{at + 1}")
+    write_marked_library(
+      "A,900,300,yes\n" + plain_shelves("BCDEF"),
+      small.map(run => "{run},250,0,\n").join("")
+        + "R201,250,0,\nK1,250,10,\nK2,250,10,\nK3,250,10,\nK4,250,10,\nK5,250,10,",
+      small.map(run => "A,{run},1\n").join("")
+        + "A,R201,100\nB,K1,100\nC,K2,100\nD,K3,100\nE,K4,100\nF,K5,100",
+    )
+    set_enough_years(0)
+    small_rows = List.filled_by(200, at => {
+      after = "{at} mm".pad_start(6)
+      "{small[at].pad_end(4)}  B          {after}  B          1 mm    0 mm      -  no\n"
+    })
+
+    expect run_command("plan stacks") == printed(
+      "800 mm of books on 4,375 mm of usable shelving.\n\n"
+        + "Run   Begins on   After  Ends on   Books    Room  Years  Kept\n"
+        + small_rows.join("")
+        + """
+          R201  B          200 mm  B        100 mm    0 mm      -  no
+          K1    B          300 mm  C        100 mm  700 mm   70.0  no
+          K2    C           28 mm  C        100 mm  700 mm   70.0  no
+          K3    D            0 mm  D        100 mm  700 mm   70.0  no
+          K4    E            0 mm  E        100 mm  700 mm   70.0  no
+          K5    F            0 mm  F        100 mm  775 mm   77.5  yes
+
+          Stretch  Moves    Start at  Finish at   Books  Cartloads
+          1        forward  C         A          328 mm  1
+
+          """
+    )
   })
 }
