@@ -1,47 +1,45 @@
 import random
+import ./areas { Area }
 import ./model
-import ./samples { run_of, shelves_of }
-import ./library { Holding, Library }
+import ./occupancy { Occupancy }
+import ./samples { run_of }
+import ./zones { Zones }
 
 test "an estimate, if there is one, agrees with sharing the area out" (seed: u64) {
   stacks = samples.random_library(seed, each(5, 40, 900), margin: each(0, 3))
   var rng = random.new(seed)
   (least, spread) = each((0, 3), (2, 1), (0, 40), (Int.max_value(), 1))
-  years = stacks.runs.map(_ => NonNegative(least + rng.below(spread)))
+
+  // Where the years are too many to multiply out, the need is the largest that there can be.
+  needs = stacks.runs.map(
+    run => NonNegative(run.growth.checked_mul(least + rng.below(spread)) else Int.max_value())
+  )
   occupancy = Occupancy(stacks)
-  var estimator = Estimator(occupancy, years)
+  zones = Zones(occupancy)
+  var estimator = Estimator()
   for first in 0..stacks.runs.size {
     for end in first + 1..=stacks.runs.size {
-      expect samples.clearances(estimator.zones(Area { first, end }))
-        == samples.clearances(occupancy.shelves_for(first, end))
-      estimate = estimator.is_enough(Area { first, end })
+      pieces = zones.pieces_for(Area { first, end })
+      estimate = estimator.estimate(pieces, stacks.runs[first..end], needs[first..end])
       is_enough = model.share_out(stacks, first, end) is some(rooms)
-        and List
-          .filled_by(
-            end - first,
-            at => rooms[at] >= i128(stacks.runs[first + at].growth) * years[first + at],
-          )
-          .all(is_met => is_met)
+        and List.filled_by(rooms.size, at => rooms[at] >= needs[first + at]).all(is_met => is_met)
       expect estimate is none or estimate == is_enough
     }
   }
 }
 
 // Two runs that grow by 10 mm a year have 100 mm to share.
-fn estimate_for(years: [NonNegative]) -> Bool? {
-  stacks = Library {
-    shelves: shelves_of([(300, 1)]),
-    runs: [run_of(100, 10), run_of(100, 10)],
-    survey: [Holding { shelf: 0, run: 0, length: 100 }, Holding { shelf: 0, run: 1, length: 100 }],
-  }
-
-  occupancy = Occupancy(stacks)
-  var estimator = Estimator(occupancy, years)
-  estimator.is_enough(Area { first: 0, end: 2 })
+fn estimate_for(needs: [NonNegative]) -> Bool? {
+  var estimator = Estimator()
+  estimator.estimate(
+    [Piece { length: 300, clearance: 1 }],
+    [run_of(100, 10), run_of(100, 10)],
+    needs,
+  )
 }
 
 test "needs that fit aren't enough if the sharing goes another way" {
-  expect estimate_for([5, 5]) == true and estimate_for([0, 5]) == true
-  expect estimate_for([5, 6]) == false
-  expect estimate_for([1, 6]) == false
+  expect estimate_for([50, 50]) == true and estimate_for([0, 50]) == true
+  expect estimate_for([50, 60]) == false
+  expect estimate_for([10, 60]) == false
 }

@@ -5,6 +5,7 @@ import ./library { Library, NonNegative, Positive, Run, can_stay, is_consistent,
 import ./occupancy { Occupancy }
 import ./spacing
 import ./sufficiency
+import ./zones { Zones }
 
 // Says of each run whether it's kept, and how much shelving it gets.
 pub data Sharing { kept: List<Bool>, spaces: List<Int> }
@@ -109,7 +110,9 @@ fn choose(stacks: Occupancy, needs: [Need], pace: Pace = Pace {}) -> List<Bool> 
   surpluses =
     List.filled_by(runs.size, run => stacks.own_room(run) - (needs[run].space - runs[run].length))
   var kept = kept_at_first(stacks.library, surpluses)
-  var estimator = Estimator(stacks, needs.map(need => need.years))
+  rooms = List.filled_by(runs.size, run => NonNegative(needs[run].space - runs[run].length))
+  shelving = Zones(stacks)
+  var estimator = Estimator()
   var next = 0  // Every area that ends before this run is enough.
   while next < runs.size {
     decreases (kept.count(is_kept => is_kept), runs.size - next)
@@ -122,7 +125,7 @@ fn choose(stacks: Occupancy, needs: [Need], pace: Pace = Pace {}) -> List<Bool> 
     // An area with no unmarked neighbor is one of the full shift's, which is enough.
     area = areas.around(kept, next)
     if neighbor(runs, surpluses, area) is some(run)
-        and not (estimator.is_enough(area) else is_enough(estimator, area, needs)) {
+        and not is_enough(area, shelving, rooms, edit estimator) {
       take_in(edit kept, run, runs, surpluses, pace)
     } else {
       next = area.end
@@ -182,13 +185,17 @@ fn neighbor(runs: [Run], surpluses: [Int], area: Area) -> Size? {
 }
 
 // The area fits, and once it's shared out, each of its runs has the room that it needs.
-fn is_enough(estimator: Estimator, area: Area, needs: [Need]) -> Bool {
-  proved require area.first < area.end <= needs.size == estimator.stacks.library.runs.size
-  proved require every at, run in estimator.stacks.library.runs { needs[at].space >= run.length }
+fn is_enough(area: Area, shelving: Zones, rooms: [NonNegative], edit estimator: Estimator) -> Bool {
+  proved require area.first < area.end <= rooms.size == shelving.stacks.library.runs.size
   claim never panics
   claim terminates
 
-  Area { first, end } = area
-  wanted = needs[first..end].map(need => need.space)
-  spacing.would_allot(estimator.zones(area), estimator.stacks.library.runs[first..end], wanted)
+  pieces = shelving.pieces_for(area)
+  runs = shelving.stacks.library.runs[area.first..area.end]
+  needs = rooms[area.first..area.end]
+
+  // Sharing an area out is slow, so that's left for when there's no estimate.
+  if estimator.estimate(pieces, runs, needs) is some(answer) { return answer }
+  spaces = List.filled_by(runs.size, at => runs[at].length + needs[at])
+  spacing.would_allot(zones.as_shelves(pieces), runs, spaces)
 }
