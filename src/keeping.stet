@@ -1,8 +1,11 @@
 // Chooses the runs to keep, if `enough_years` is set.
+//
+// A run's *need* is a length of room, and never includes its books. Its *space* includes both.
 import ./areas { Area, is_sharing }
 import ./estimates { Estimator }
 import ./library { Library, NonNegative, Positive, Run, can_stay, is_consistent, marks_of }
 import ./occupancy { Occupancy }
+import ./packing
 import ./spacing
 import ./sufficiency
 import ./zones { Zones }
@@ -27,11 +30,8 @@ pub fn share_out(stacks: Occupancy, full_shift: [Int]) -> Sharing {
   Library { runs, config, .. } = stacks.library
   full = Sharing { kept: stacks.library.marks(), spaces: copy full_shift }
   if not config.is_set(:enough_years) { return full }
-  needs =
-    List.filled_by(runs.size, run => Need(runs[run], full_shift[run], config.get(:enough_years)))
-  rooms = List.filled_by(runs.size, run => needs[run].space - runs[run].length)
-  prove rooms == rooms_needed(stacks.library, full_shift)
-  if sufficiency.can_keep_all(stacks, rooms) {
+  needs = needs_of(stacks.library, full_shift)
+  if sufficiency.can_keep_all(stacks, needs) {
     return Sharing {
       kept: List.filled(runs.size, true),
       spaces: List.filled_by(runs.size, run => runs[run].length + stacks.own_room(run)),
@@ -43,7 +43,7 @@ pub fn share_out(stacks: Occupancy, full_shift: [Int]) -> Sharing {
   // The search's shortcuts are only tested, so its answer is checked. The full shift always passes.
   spaces = areas.allot(stacks, kept) catch spacing.DoesNotFit(_) { return full }
   for run, need in needs {
-    if spaces[run] < need.space { return full }
+    if spaces[run] - runs[run].length < need { return full }
   }
 
   Sharing { kept, spaces }
@@ -80,18 +80,25 @@ spec fn room_needed(run: Run, full_room: Int, enough_years: Int) -> Int {
   }
 }
 
-// A run needs `years` of room, and so `space` for that and its books.
-data Need { years: NonNegative, space: Int }
-
-fn Need.new(run: Run, full_space: Int, enough_years: NonNegative) -> Need {
-  proved require full_space >= run.length
-  claim run.length <= result.space <= full_space
-  claim result.space - run.length == room_needed(run, full_space - run.length, enough_years)
+fn needs_of(library: Library, full_shift: [Int]) -> List<NonNegative> {
+  proved require packing.are_enough(library.runs, full_shift)
+  claim result == rooms_needed(library, full_shift)
+  claim every at, run in library.runs { run.length + result[at] <= full_shift[at] }
   claim never panics
 
-  if run.is_marked or run.growth == 0 { return Need { years: 0, space: run.length } }
-  years = min(enough_years, (full_space - run.length) / run.growth)
-  Need { years, space: run.length + run.growth * years }
+  Library { runs, config, .. } = library
+  List.filled_by(
+    runs.size,
+    at => need_of(runs[at], full_shift[at] - runs[at].length, config.get(:enough_years)),
+  )
+}
+
+fn need_of(run: Run, full_room: NonNegative, enough_years: NonNegative) -> NonNegative {
+  claim result == room_needed(run, full_room, enough_years) and result <= full_room
+  claim never panics
+
+  if run.is_marked or run.growth == 0 { return 0 }
+  run.growth * min(enough_years, full_room / run.growth)
 }
 
 // Judging an area takes time for each of its runs, so a large one grows by a share of its size
@@ -99,18 +106,15 @@ fn Need.new(run: Run, full_space: Int, enough_years: NonNegative) -> Need {
 data Pace { large_above: Size = 200, runs_per_neighbor: Positive = 50 }
 
 // Says of each run whether it's kept.
-fn choose(stacks: Occupancy, needs: [Need], pace: Pace = Pace {}) -> List<Bool> {
-  proved require needs.size == stacks.library.runs.size
-  proved require every at, run in stacks.library.runs { needs[at].space >= run.length }
+fn choose(stacks: Occupancy, needs: [NonNegative], pace: Pace = Pace {}) -> List<Bool> {
+  proved require spacing.are_needs(stacks.library.runs, needs)
   claim may_keep(stacks.library, result)
   claim never panics
   claim terminates
 
   runs = stacks.library.runs
-  surpluses =
-    List.filled_by(runs.size, run => stacks.own_room(run) - (needs[run].space - runs[run].length))
+  surpluses = List.filled_by(runs.size, run => stacks.own_room(run) - needs[run])
   var kept = kept_at_first(stacks.library, surpluses)
-  rooms = List.filled_by(runs.size, run => NonNegative(needs[run].space - runs[run].length))
   shelving = Zones(stacks)
   var estimator = Estimator()
   var next = 0  // Every area that ends before this run is enough.
@@ -125,7 +129,7 @@ fn choose(stacks: Occupancy, needs: [Need], pace: Pace = Pace {}) -> List<Bool> 
     // An area with no unmarked neighbor is one of the full shift's, which is enough.
     area = areas.around(kept, next)
     if neighbor(runs, surpluses, area) is some(run)
-        and not is_enough(area, shelving, rooms, edit estimator) {
+        and not is_enough(area, shelving, needs, edit estimator) {
       take_in(edit kept, run, runs, surpluses, pace)
     } else {
       next = area.end
@@ -185,17 +189,17 @@ fn neighbor(runs: [Run], surpluses: [Int], area: Area) -> Size? {
 }
 
 // The area fits, and once it's shared out, each of its runs has the room that it needs.
-fn is_enough(area: Area, shelving: Zones, rooms: [NonNegative], edit estimator: Estimator) -> Bool {
-  proved require area.first < area.end <= rooms.size == shelving.stacks.library.runs.size
+fn is_enough(area: Area, shelving: Zones, needs: [NonNegative], edit estimator: Estimator) -> Bool {
+  proved require area.first < area.end <= needs.size
+  proved require spacing.are_needs(shelving.stacks.library.runs, needs)
   claim never panics
   claim terminates
 
+  Area { first, end } = area
   pieces = shelving.pieces_for(area)
-  runs = shelving.stacks.library.runs[area.first..area.end]
-  needs = rooms[area.first..area.end]
+  runs = shelving.stacks.library.runs[first..end]
 
   // Sharing an area out is slow, so that's left for when there's no estimate.
-  if estimator.estimate(pieces, runs, needs) is some(answer) { return answer }
-  spaces = List.filled_by(runs.size, at => runs[at].length + needs[at])
-  spacing.would_allot(zones.as_shelves(pieces), runs, spaces)
+  if estimator.estimate(pieces, runs, needs[first..end]) is some(answer) { return answer }
+  spacing.would_meet(zones.as_shelves(pieces), runs, needs[first..end])
 }

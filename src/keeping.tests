@@ -44,12 +44,13 @@ test "large areas grow as in the model, and leave no run short of its need" (see
   var stacks = samples.random_library(seed, each(40, 900), max_shelves: 30)
   stacks = samples.with_marks(stacks, seed, each(0, 12))
   years = each(1, Int.max_value())
+  stacks.config.set(:enough_years, years)
   occupancy = Occupancy(stacks)
   full_shift = areas.allot(occupancy, stacks.marks()) catch spacing.DoesNotFit(_) { return }
   needed = model.needs(stacks, years)
   if model.has_enough_room(stacks, needed) { return }
 
-  needs = List.filled_by(needed.size, run => Need(stacks.runs[run], full_shift[run], years))
+  needs = needs_of(stacks, full_shift)
   (large_above, runs_per_neighbor) = each((2, 1), (4, 2))
   kept = choose(occupancy, needs, Pace { large_above, runs_per_neighbor })
   expect kept == model.kept_runs(stacks, years, large_above, runs_per_neighbor)

@@ -5,7 +5,7 @@
 // run that will fill up first lasts as long as it can, and then the next, and so on.
 part proofs/spacing, proofs/fairness
 
-import ./library { Positive, Run, Shelf }
+import ./library { NonNegative, Positive, Run, Shelf }
 import ./packing { are_enough, fill_end, fits, fits_in, is_on, pack_early, pack_end, pack_late }
 import ./track { Span, Track, room, shelving }
 
@@ -57,18 +57,24 @@ pub fn allot(shelves: [Shelf], runs: [Run]) -> List<Int> {
   spaces
 }
 
-// Returns whether `allot` would succeed, and give each run at least what's `wanted`. It takes the
-// same steps, but only until it can tell, since no run ever gives back what it has.
-pub fn would_allot(shelves: [Shelf], runs: [Run], wanted: [Int]) -> Bool {
-  proved require shelving(shelves) <= Int.max_value() and are_enough(runs, wanted)
+// Each run has a length of room that it needs, which can be added to its books without overflow.
+pub spec fn are_needs(runs: [Run], needs: [NonNegative]) -> Bool {
+  needs.size == runs.size and every at, run in runs { run.length + needs[at] <= Int.max_value() }
+}
+
+// Returns whether `allot` would succeed, and give each run at least the room that it needs. It
+// takes the same steps, but only until it can tell, since no run ever gives back what it has.
+pub fn would_meet(shelves: [Shelf], runs: [Run], needs: [NonNegative]) -> Bool {
+  proved require shelving(shelves) <= Int.max_value() and are_needs(runs, needs)
   claim never panics
   claim terminates
 
   line = Track(shelves)
-  if pack_early(line, line.whole, runs, wanted) is none { return false }
+  least_spaces = List.filled_by(runs.size, at => runs[at].length + needs[at])
+  if pack_early(line, line.whole, runs, least_spaces) is none { return false }
 
   var spaces = runs.map(run => Int(run.length))
-  proof packing.ends_later(shelves, runs, spaces, wanted, 0, 0)
+  proof packing.ends_later(shelves, runs, spaces, least_spaces, 0, 0)
   whole = Group { first: 0, end: runs.size, window: line.whole }
   var groups = split(line, whole, runs, spaces)
   proof at_the_start(shelves, runs, spaces, whole, groups)
@@ -79,7 +85,7 @@ pub fn would_allot(shelves: [Shelf], runs: [Run], wanted: [Int]) -> Bool {
     spec before = spaces
     proof next_group(shelves, runs, spaces, groups, group)
     Group { first, end, window } = group
-    goals = List.filled_by(end - first, at => max(spaces[first + at], wanted[first + at]))
+    goals = List.filled_by(end - first, at => max(spaces[first + at], least_spaces[first + at]))
     if pack_early(line, window, runs[first..end], goals) is none { return false }
     if end - first == 1
         or goals == spaces[first..end]

@@ -73,42 +73,44 @@ test "no run could get more room, even by taking it from runs with more years of
   }
 }
 
-test "would_allot can tell to the millimeter what allot gives" (seed: u64) {
-  stacks = samples.random_library(seed, each(3, 12, 60), max_shelves: 20)
-  Library { shelves, runs, .. } = stacks
-  spaces = allot(shelves, runs) catch _ {
-    expect not would_allot(shelves, runs, runs.map(run => Int(run.length)))
+// The room that `allot` gives each run, or none if they don't fit.
+fn rooms_allotted(shelves: [Shelf], runs: [Run]) -> List<NonNegative>? {
+  spaces = allot(shelves, runs) catch _ { return none }
+  List.filled_by(runs.size, at => NonNegative(spaces[at] - runs[at].length))
+}
+
+test "would_meet can tell to the millimeter what allot gives" (seed: u64) {
+  Library { shelves, runs, .. } = samples.random_library(seed, each(3, 12, 60), max_shelves: 20)
+  no_needs = runs.map(_ => NonNegative(0))
+  rooms = rooms_allotted(shelves, runs) else {
+    expect not would_meet(shelves, runs, no_needs)
     return
   }
 
-  expect would_allot(shelves, runs, spaces)
-  for at, space in spaces {
-    var wanted = runs.map(run => Int(run.length))
-    wanted[at] = space
-    expect would_allot(shelves, runs, wanted)
-    wanted[at] += 1
-    expect not would_allot(shelves, runs, wanted)
+  expect would_meet(shelves, runs, rooms)
+  for at, given in rooms {
+    var needs = copy no_needs
+    needs[at] = given
+    expect would_meet(shelves, runs, needs)
+    needs[at] += 1
+    expect not would_meet(shelves, runs, needs)
   }
 }
 
-test "would_allot agrees with allot on whole years" (seed: u64) {
+test "would_meet agrees with allot on whole years" (seed: u64) {
   Library { shelves, runs, .. } = samples.random_library(seed, each(12, 60, 900), max_shelves: 20)
-  spaces = allot(shelves, runs) catch _ { return }
+  rooms = rooms_allotted(shelves, runs) else return
   for years in [1, 2, 5, 30] {
-    // Each run wants its whole years up to that many, and then one run wants a year more.
-    wanted = List.filled_by(runs.size, at => {
-      Run { length, growth, .. } = runs[at]
-      if growth == 0 {
-        Int(length)
-      } else {
-        length + growth * min(years, (spaces[at] - length) / growth)
-      }
+    // Each run needs its whole years up to that many, and then one run needs a year more.
+    needs = List.filled_by(runs.size, at => {
+      growth = runs[at].growth
+      NonNegative(if growth == 0 { 0 } else { growth * min(years, rooms[at] / growth) })
     })
 
     for at, run in runs {
-      var more = copy wanted
+      var more = copy needs
       more[at] += run.growth
-      expect would_allot(shelves, runs, more) == (more[at] <= spaces[at])
+      expect would_meet(shelves, runs, more) == (more[at] <= rooms[at])
     }
   }
 }

@@ -4,14 +4,14 @@
 // than its share of one that they both use. Own room alone would then have a finished shift ask for
 // another. `needs` has the room that each run needs, which is 0 for a marked one.
 import ./library {
-  Holding, Library, before_shelf, can_stay, is_consistent, length_of_run, length_on_shelf,
-  run_start, survey_is_within_widths,
+  Holding, Library, NonNegative, before_shelf, can_stay, is_consistent, length_of_run,
+  length_on_shelf, run_start, survey_is_within_widths,
 }
 import ./occupancy {
   Occupancy, begins_on, ends_on, free_on, own_room_of, own_room_on, room_until, shares_are_in_order,
 }
 
-pub spec fn has_enough_room(library: Library, needs: [Int]) -> Bool {
+pub spec fn has_enough_room(library: Library, needs: [NonNegative]) -> Bool {
   opaque
   every run, need in needs { 2 * own_room_of(library, run) >= need }
     and any division: Division { is_enough(library, needs, division) }
@@ -21,7 +21,7 @@ pub spec fn has_enough_room(library: Library, needs: [Int]) -> Bool {
 spec data Division { parts: List<Holding> }
 
 // Every run has its need, and no millimeter is counted twice, or is a marked run's.
-spec fn is_enough(library: Library, needs: [Int], division: Division) -> Bool {
+spec fn is_enough(library: Library, needs: [NonNegative], division: Division) -> Bool {
   parts = division.parts
   every piece in parts { may_count(library, piece.run, piece.shelf) }
     and every run, need in needs { length_of_run(parts, run) >= need }
@@ -50,8 +50,8 @@ spec fn marked_room(library: Library, shelf: Int, end: Int) -> Int {
   marked_room(library, shelf, run) + if is_here { own_room_on(library, run, shelf) } else { 0 }
 }
 
-pub fn can_keep_all(stacks: Occupancy, needs: [Int]) -> Bool {
-  proved require needs.size == stacks.library.runs.size and every need in needs { need >= 0 }
+pub fn can_keep_all(stacks: Occupancy, needs: [NonNegative]) -> Bool {
+  proved require needs.size == stacks.library.runs.size
   claim if result {
     can_stay(stacks.library, needs.map(_ => true)) and has_enough_room(stacks.library, needs)
   }
@@ -73,8 +73,8 @@ pub fn can_keep_all(stacks: Occupancy, needs: [Int]) -> Bool {
 
 // Each run in turn takes the earliest space that it may count. No other division leaves the later
 // runs better off, since any that could use that space can also use what this run has left instead.
-fn can_divide(stacks: Occupancy, needs: [Int]) -> Bool {
-  proved require needs.size == stacks.library.runs.size and every need in needs { need >= 0 }
+fn can_divide(stacks: Occupancy, needs: [NonNegative]) -> Bool {
+  proved require needs.size == stacks.library.runs.size
   claim if result {
     any division: Division { is_enough(stacks.library, needs, division) }
   }

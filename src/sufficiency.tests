@@ -5,7 +5,7 @@ import ./samples
 test "the answer is the model's, as needs rise until there's no more room" (seed: u64) {
   var stacks = samples.random_library(seed, each(4, 12), max_shelves: 8, margin: each(0, 1))
   if stacks.runs.is_empty() { return }
-  var needs = List.filled(stacks.runs.size, 0), rng = random.new(seed)
+  var needs = List.filled(stacks.runs.size, NonNegative(0)), rng = random.new(seed)
   expect can_keep_all(Occupancy(stacks), needs) == model.has_enough_room(stacks, needs)
 
   // From here on every book can stay, and most shelves have some room.
