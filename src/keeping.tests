@@ -50,9 +50,9 @@ test "large areas grow as in the model, and leave no run short of its need" (see
   needed = model.needs(stacks, years)
   if model.has_enough_room(stacks, needed) { return }
 
-  needs = needs_of(stacks, full_shift)
+  needs = work_out_needs(stacks, full_shift)
   (large_above, runs_per_neighbor) = each((2, 1), (4, 2))
-  kept = choose(occupancy, needs, Pace { large_above, runs_per_neighbor })
+  kept = search.choose(occupancy, needs, search.Pace { large_above, runs_per_neighbor })
   expect kept == model.kept_runs(stacks, years, large_above, runs_per_neighbor)
   rooms = model.rooms(stacks, kept) else panic("an area doesn't fit")
   for run, room in rooms { expect room >= needed[run] }

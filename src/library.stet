@@ -108,6 +108,11 @@ pub spec fn can_stay(library: Library, kept: [Bool]) -> Bool {
   }
 }
 
+// The kept runs include the marked ones, and can all stay where they are.
+pub spec fn may_keep(library: Library, kept: [Bool]) -> Bool {
+  can_stay(library, kept) and every at, run in library.runs { kept[at] or not run.is_marked }
+}
+
 pub spec fn marks_of(runs: [Run]) -> [Bool] {
   claim result.size == runs.size and every at, run in runs { result[at] == run.is_marked }
 

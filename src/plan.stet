@@ -7,8 +7,8 @@ import ./keeping { Sharing }
 import ./library {
   Holding, Library, NonNegative, Run, Shelf, before_run, before_shelf, can_stay, held,
   held_by_position, is_consistent, is_in_order, is_layout, is_whole_collection, last_is_furthest,
-  length_of_run, length_on_shelf, loads_of, marks_of, overlap, run_start, runs_add_up, shelf_loads,
-  starts_in_part, survey_is_within_widths, whole_length,
+  length_of_run, length_on_shelf, loads_of, marks_of, may_keep, overlap, run_start, runs_add_up,
+  shelf_loads, starts_in_part, survey_is_within_widths, whole_length,
 }
 import ./margins { with_margin }
 import ./moves { Move }
@@ -35,7 +35,7 @@ pub type Plan {
   }
   claim is_shift(@library, @cartloads, @layout)
 
-  claim keeping.may_keep(@library, @kept) and areas.is_sharing(@library, @kept, @spaces)
+  claim may_keep(@library, @kept) and areas.is_sharing(@library, @kept, @spaces)
   claim areas.is_sharing(@library, marks_of(@library.runs), @full_shift)
   claim if @library.config.is_set(:enough_years) {
     keeping.meets_needs(@library, @full_shift, @kept, @spaces)

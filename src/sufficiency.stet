@@ -14,14 +14,14 @@ import ./occupancy {
 pub spec fn has_enough_room(library: Library, needs: [NonNegative]) -> Bool {
   opaque
   every run, need in needs { 2 * own_room_of(library, run) >= need }
-    and any division: Division { is_enough(library, needs, division) }
+    and any division: Division { covers_needs(library, needs, division) }
 }
 
 // Each part is some of a shelf's free space, counted for one run.
 spec data Division { parts: List<Holding> }
 
 // Every run has its need, and no millimeter is counted twice, or is a marked run's.
-spec fn is_enough(library: Library, needs: [NonNegative], division: Division) -> Bool {
+spec fn covers_needs(library: Library, needs: [NonNegative], division: Division) -> Bool {
   parts = division.parts
   every piece in parts { may_count(library, piece.run, piece.shelf) }
     and every run, need in needs { length_of_run(parts, run) >= need }
@@ -76,7 +76,7 @@ pub fn can_keep_all(stacks: Occupancy, needs: [NonNegative]) -> Bool {
 fn can_divide(stacks: Occupancy, needs: [NonNegative]) -> Bool {
   proved require needs.size == stacks.library.runs.size
   claim if result {
-    any division: Division { is_enough(stacks.library, needs, division) }
+    any division: Division { covers_needs(stacks.library, needs, division) }
   }
 
   claim never panics
@@ -107,7 +107,7 @@ fn can_divide(stacks: Occupancy, needs: [NonNegative]) -> Bool {
     if left > 0 { return false }
   }
 
-  prove is_enough(stacks.library, needs, Division { parts })
+  prove covers_needs(stacks.library, needs, Division { parts })
   true
 }
 
