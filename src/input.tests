@@ -1,18 +1,5 @@
 import ./margins
-
-fn sheets(
-  shelves: Str = "A,900,300\nB,800,400",
-  runs: Str = "Law,250,10\nArt,380,0",
-  survey: Str = "A,Law,900\nB,Law,100\nB,Art,200",
-  settings: Str = "",
-) -> Sheets {
-  Sheets {
-    shelves: "shelf,width_mm,clearance_mm\n{shelves}",
-    runs: "run,height_mm,growth_mm\n{runs}",
-    survey: "shelf,run,length_mm\n{survey}",
-    settings: "setting,value\n{settings}",
-  }
-}
+import ./samples { sheets }
 
 fn refusal(given: Sheets) -> Text {
   _ = parse(given) catch e { return e.message }
@@ -85,6 +72,10 @@ test "a setting that's unknown, repeated or out of range is refused" {
     == "settings.csv: line 2: enough_years must be at least 0"
   expect refusal(sheets(settings: "enough_years,1.5"))
     == "settings.csv: value: must be a whole number, on line 2"
+}
+
+test "a settings file may have no rows" {
+  expect parse(Sheets { ..sheets(), settings: "setting,value\n" }) == parse(sheets())
 }
 
 test "a setting isn't mistaken for the header and ignored" {

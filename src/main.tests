@@ -1,5 +1,6 @@
 // These tests run the real main on a simulated machine that has the example library in stacks/.
 import server/scenarios { CommandResult, run_command, start_command, write_file }
+import ./samples { plain_shelves }
 
 const shelves: [u8] = embed "../example/shelves.csv"
 const runs: [u8] = embed "../example/runs.csv"
@@ -21,21 +22,10 @@ fn with_example(scene: fn()) {
 
 // Replaces the example. Each argument has a file's rows.
 fn write_library(shelf_rows: Str, run_rows: Str, survey_rows: Str) {
-  write_file("stacks/shelves.csv", "shelf,width_mm,clearance_mm\n{shelf_rows}")
-  write_file("stacks/runs.csv", "run,height_mm,growth_mm\n{run_rows}")
-  write_file("stacks/survey.csv", "shelf,run,length_mm\n{survey_rows}")
-}
-
-// Like `write_library`, but each shelf's row ends with `closed`, and each run's with `keep`.
-fn write_marked_library(shelf_rows: Str, run_rows: Str, survey_rows: Str) {
-  write_file("stacks/shelves.csv", "shelf,width_mm,clearance_mm,closed\n{shelf_rows}")
-  write_file("stacks/runs.csv", "run,height_mm,growth_mm,keep\n{run_rows}")
-  write_file("stacks/survey.csv", "shelf,run,length_mm\n{survey_rows}")
-}
-
-// Rows for `write_marked_library`, with an open shelf of 900 by 300 mm for each letter.
-fn plain_shelves(letters: Str) -> Text {
-  letters.char_list().map(letter => "{letter},900,300,").join("\n")
+  given = samples.sheets(shelf_rows, run_rows, survey_rows)
+  write_file("stacks/shelves.csv", given.shelves)
+  write_file("stacks/runs.csv", given.runs)
+  write_file("stacks/survey.csv", given.survey)
 }
 
 fn set_margin(margin: Int) {
@@ -95,7 +85,7 @@ test "a margin is left free on every shelf, even if the collection then doesn't 
 test "the margin is 25 mm unless it's set" with scenarios {
   with_example(() => {
     write_library(
-      "A,900,300\nB,900,300\nC,900,300\nD,900,300\nE,900,300\nF,900,300",
+      plain_shelves("ABCDEF"),
       "Archive,250,0\nLaw,250,100",
       "A,Archive,720\nB,Archive,720\nC,Archive,720\nD,Archive,720\nE,Archive,720\nF,Law,400",
     )
@@ -226,11 +216,7 @@ test "check compares a measurement with the worksheet's checkpoint" with scenari
 
 // After cartload 1, C and D should hold 800 mm.
 fn write_library_to_check() {
-  write_library(
-    "A,900,300\nB,900,300\nC,900,300\nD,900,300",
-    "Law,250,100",
-    "A,Law,800\nB,Law,800\nC,Law,800",
-  )
+  write_library(plain_shelves("ABCD"), "Law,250,100", "A,Law,800\nB,Law,800\nC,Law,800")
   write_file("stacks/settings.csv", "setting,value\ncart_mm,600\n")
 }
 
@@ -392,7 +378,7 @@ test "a reader that goes away ends the tool with 141" with scenarios {
 
 test "a marked run is kept, and the areas on either side are shared out apart" with scenarios {
   with_example(() => {
-    write_marked_library(
+    write_library(
       plain_shelves("ABCDEF"),
       "Art,250,100,no\nRare,250,10,yes\nLaw,250,100,",
       "A,Art,850\nB,Art,300\nB,Rare,400\nC,Rare,890\nD,Rare,200\nD,Law,600\nE,Law,800",
@@ -428,7 +414,7 @@ test "a keep column with no marks changes nothing" with scenarios {
 
 test "marking a run that has books on a closed shelf exits with 2" with scenarios {
   with_example(() => {
-    write_marked_library(
+    write_library(
       "A,900,300,\nB,900,300,yes\nC,900,300,",
       "Rare,250,10,yes\nLaw,250,100,",
       "A,Rare,300\nB,Rare,200\nC,Law,500",
@@ -442,11 +428,7 @@ test "marking a run that has books on a closed shelf exits with 2" with scenario
 
 test "an area that doesn't fit is refused, whatever is free beyond a marked run" with scenarios {
   with_example(() => {
-    write_marked_library(
-      plain_shelves("ABCD"),
-      "Law,250,100,\nRare,250,10,yes",
-      "A,Law,888\nB,Rare,100",
-    )
+    write_library(plain_shelves("ABCD"), "Law,250,100,\nRare,250,10,yes", "A,Law,888\nB,Rare,100")
     expect run_command("plan stacks").stdout.contains("The margin is only 12 mm")
 
     set_margin(25)
@@ -460,7 +442,7 @@ test "an area that doesn't fit is refused, whatever is free beyond a marked run"
 
 test "only shelving in an area is reported as too low" with scenarios {
   with_example(() => {
-    write_marked_library(
+    write_library(
       "A,900,300,\nB,900,100,\nC,900,300,\nD,900,300,\nE,900,300,\nF,900,300,\nG,525,100,",
       "Rare,250,10,yes\nMaps,250,10,yes\nLaw,250,100,",
       "A,Rare,100\nC,Rare,100\nE,Maps,100\nF,Law,100",
@@ -472,7 +454,7 @@ test "only shelving in an area is reported as too low" with scenarios {
 test "a run that's short of room takes in the neighbor with more to spare" with scenarios {
   with_example(() => {
     write_library(
-      "A,900,300\nB,900,300\nC,900,300\nD,900,300\nE,900,300\nF,900,300",
+      plain_shelves("ABCDEF"),
       "Art,250,50\nLaw,250,100\nMaps,250,50\nMusic,250,0",
       "A,Art,500\nB,Law,850\nC,Law,850\nD,Maps,400\nE,Maps,400\nF,Music,890",
     )
@@ -521,8 +503,8 @@ test "a run needs no more whole years than the full shift gives it, and a tie go
 
 test "the margin is the full shift's, even if no run then moves" with scenarios {
   with_example(() => {
-    write_marked_library(
-      "A,900,300,\nB,900,300,\nC,900,300,\nD,900,300,",
+    write_library(
+      plain_shelves("ABCD"),
       "Art,250,10,yes\nLaw,250,100,\nMaps,250,10,yes",
       "A,Art,100\nB,Law,888\nC,Maps,100",
     )
@@ -544,7 +526,7 @@ test "the margin is the full shift's, even if no run then moves" with scenarios 
 
 test "with 0 years, only enough moves to clear a closed shelf" with scenarios {
   with_example(() => {
-    write_marked_library(
+    write_library(
       "A,900,300,\nB,900,300,\nC,900,300,yes\nD,900,300,\nE,900,300,",
       "Art,250,100,\nLaw,250,100,\nMaps,250,100,\nMusic,250,100,",
       "A,Art,880\nB,Law,700\nC,Law,500\nD,Maps,400\nE,Music,100",
@@ -578,11 +560,7 @@ test "with 0 years, only enough moves to clear a closed shelf" with scenarios {
 
 test "if every run is kept, the worksheet still lists the closed shelves" with scenarios {
   with_example(() => {
-    write_marked_library(
-      "A,900,300,\nB,900,300,yes\nC,900,300,",
-      "Law,250,100,",
-      "A,Law,800\nC,Law,200",
-    )
+    write_library("A,900,300,\nB,900,300,yes\nC,900,300,", "Law,250,100,", "A,Law,800\nC,Law,200")
     set_enough_years(5)
     expect run_command("carts stacks") == printed("""
       No books need to move.
@@ -596,7 +574,7 @@ test "if every run is kept, the worksheet still lists the closed shelves" with s
 
 test "nothing moves if a run can make up its need on a neighbor's shelf" with scenarios {
   with_example(() => {
-    write_marked_library(
+    write_library(
       plain_shelves("ABC"),
       "X,250,200,\nY,250,400,\nZ,250,10,",
       "A,X,500\nB,Y,100\nC,Z,500",
@@ -618,7 +596,7 @@ test "nothing moves if a run can make up its need on a neighbor's shelf" with sc
 
 test "two runs can't both count the room on the shelf between them" with scenarios {
   with_example(() => {
-    write_marked_library(
+    write_library(
       plain_shelves("ABCD"),
       "X,250,200,\nY,250,0,\nZ,250,200,",
       "A,X,500\nB,Y,835\nC,Z,500",
@@ -634,7 +612,7 @@ test "two runs can't both count the room on the shelf between them" with scenari
 
 // Two stretches, on either side of a kept run.
 fn write_library_for_two_teams() {
-  write_marked_library(
+  write_library(
     "A1,925,300,\nA2,925,300,\nK1,925,300,\nB1,925,300,\nB2,925,300,\nB3,925,300,",
     "Law,250,100,\nRare,250,100,yes\nArt,250,100,",
     "A2,Law,800\nK1,Rare,500\nB1,Art,900\nB2,Art,600",
@@ -732,7 +710,7 @@ test "--stretch takes a whole number from 1, and only carts takes it" with scena
 
 test "a sheet lists the closed shelves that it reaches, and the last has the rest" with scenarios {
   with_example(() => {
-    write_marked_library(
+    write_library(
       "A1,925,300,\nA2,925,300,\nA3,925,300,yes\nK1,925,300,\nK2,925,300,yes\nK3,925,300,yes\n"
         + "K4,925,300,\nB1,925,300,yes\nB2,925,300,\nB3,925,300,\nM1,925,300,\nC1,925,300,\n"
         + "C2,925,300,",
@@ -794,7 +772,7 @@ test "a sheet lists the closed shelves that it reaches, and the last has the res
 
 test "a closed shelf that two stretches reach is only on the later one's sheet" with scenarios {
   with_example(() => {
-    write_marked_library(
+    write_library(
       "A,900,300,\nB,900,300,yes\nC,900,300,yes\nD,900,300,yes\nE,900,300,",
       "Law,250,100,",
       "C,Law,800",
@@ -817,7 +795,7 @@ test "of two teams that start on one shelf, the later waits until the other has 
     expect run_command("carts stacks --stretch 2").stdout.contains(wait_notice(1, "C2", 2, 1))
 
     // Cartloads 1 and 2 fill C, and 3 to 6 fill D.
-    write_marked_library(plain_shelves("ABCDE"), "Law,250,100,", "A,Law,600\nB,Law,300\nE,Law,850")
+    write_library(plain_shelves("ABCDE"), "Law,250,100,", "A,Law,600\nB,Law,300\nE,Law,850")
     write_file("stacks/settings.csv", "setting,value\ncart_mm,100\n")
     expect run_command("carts stacks --stretch 2").stdout.contains(wait_notice(1, "C", 7, 3))
     expect not run_command("carts stacks --stretch 1").stdout.contains("WAIT")
@@ -829,7 +807,7 @@ test "of two teams that finish on one shelf, the later waits before it could mea
     with scenarios {
   with_example(() => {
     // Cartloads 1 and 2 fill A from B. Then 3 and 4 fill D from C, and 5 and 6 fill C from B.
-    write_marked_library(plain_shelves("ABCD"), "Law,250,100,", "B,Law,900\nC,Law,300")
+    write_library(plain_shelves("ABCD"), "Law,250,100,", "B,Law,900\nC,Law,300")
     write_file("stacks/settings.csv", "setting,value\ncart_mm,260\ntolerance_mm,39\n")
     expect run_command("carts stacks --stretch 2").stdout.contains(wait_notice(1, "B", 4, 2))
 
@@ -842,7 +820,7 @@ test "of two teams that finish on one shelf, the later waits before it could mea
 test "a sheet has its wait below the heading, if another team starts on the same shelf"
     with scenarios {
   with_example(() => {
-    write_library("A,900,300\nB,900,300\nC,900,300", "Law,250,100", "A,Law,450\nC,Law,450")
+    write_library(plain_shelves("ABC"), "Law,250,100", "A,Law,450\nC,Law,450")
     expect run_command("carts stacks --stretch 2") == printed(
       "Sheet 2 of 2, for a plan that moves 300 mm in 2 cartloads.\n{same_totals}{introduction()}"
         + """
@@ -865,7 +843,7 @@ test "a sheet has its wait below the heading, if another team starts on the same
 test "a team with one cartload waits to begin, if another finishes on the same shelf"
     with scenarios {
   with_example(() => {
-    write_library("A,900,300\nB,900,300\nC,900,300", "Law,250,100", "B,Law,900")
+    write_library(plain_shelves("ABC"), "Law,250,100", "B,Law,900")
     expect run_command("carts stacks --stretch 2") == printed(
       "Sheet 2 of 2, for a plan that moves 600 mm in 2 cartloads.\n{same_totals}{introduction()}"
         + """
@@ -887,7 +865,7 @@ test "a team with one cartload waits to begin, if another finishes on the same s
 
 test "a cartload that passes a kept run says which books aren't left over" with scenarios {
   with_example(() => {
-    write_marked_library(
+    write_library(
       plain_shelves("ABC"),
       "Art,250,10,\nRare,250,10,yes\nLaw,250,10,",
       "A,Art,100\nB,Art,300\nB,Rare,100\nB,Law,100\nC,Law,900",
@@ -971,8 +949,8 @@ test "an area of 201 runs that doesn't fit takes in four neighbors, though one w
   with_example(() => {
     // R1 to R201 have to leave the closed shelf A. K1 to K5 each have a shelf of their own.
     small = List.filled_by(200, at => "R{at + 1}")
-    write_marked_library(
-      "A,900,300,yes\n" + plain_shelves("BCDEF"),
+    write_library(
+      "A,900,300,yes\nB,900,300,\nC,900,300,\nD,900,300,\nE,900,300,\nF,900,300,",
       small.map(run => "{run},250,0,\n").join("")
         + "R201,250,0,\nK1,250,10,\nK2,250,10,\nK3,250,10,\nK4,250,10,\nK5,250,10,",
       small.map(run => "A,{run},1\n").join("")

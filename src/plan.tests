@@ -95,7 +95,7 @@ test "following the cartloads keeps every rule, and ends in the layout" (seed: u
   expect plan.holdings_after(plan.cartloads.size) == plan.layout
 }
 
-test "a finished shift needs no more moves" (seed: u64) {
+test "with no marks or enough_years, a finished shift needs no more moves" (seed: u64) {
   stacks = samples.random_library(seed, each(60, 300, 900), margin: each(0, 20))
   plan = Plan(stacks) catch spacing.DoesNotFit(_) { return }
   expect Plan(Library { ..stacks, survey: plan.layout }).cartloads.is_empty()

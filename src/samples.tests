@@ -1,6 +1,33 @@
 // Libraries for tests to work on.
 import random
+import ./input { Sheets }
 import ./library { Holding, Library, Run, Shelf }
+
+// A library's files, from their rows. A fourth cell in the shelves' rows is `closed`, and in the
+// runs' it's `keep`. The defaults are a small library that's valid.
+pub fn sheets(
+  shelves: Str = "A,900,300\nB,800,400",
+  runs: Str = "Law,250,10\nArt,380,0",
+  survey: Str = "A,Law,900\nB,Law,100\nB,Art,200",
+  settings: Str = "",
+) -> Sheets {
+  Sheets {
+    shelves: with_header("shelf,width_mm,clearance_mm", shelves, optional: "closed"),
+    runs: with_header("run,height_mm,growth_mm", runs, optional: "keep"),
+    survey: with_header("shelf,run,length_mm", survey),
+    settings: if settings.is_empty() { "" } else { with_header("setting,value", settings) },
+  }
+}
+
+fn with_header(columns: Str, rows: Str, optional: Str = "") -> Text {
+  has_optional = rows.cut('\n').0.count(",") > columns.count(",")
+  if has_optional { "{columns},{optional}\n{rows}" } else { "{columns}\n{rows}" }
+}
+
+// Rows for `sheets`, with a shelf of 900 by 300 mm for each letter.
+pub fn plain_shelves(letters: Str) -> Text {
+  letters.char_list().map(letter => "{letter},900,300").join("\n")
+}
 
 // Each pair is a width and a clearance.
 pub fn shelves_of(sizes: [(Int, Int)]) -> List<Shelf> {

@@ -3,18 +3,13 @@ import random
 import ./checkpoints { Reading }
 import ./input
 import ./library { Holding, Library }
-import ./samples
+import ./samples { plain_shelves }
 import ./spacing
 import ./staff { Staff, Visit }
 
-// These stacks have no margin, which keeps the lengths round.
-fn stacks_of(shelves: Str, runs: Str, survey: Str) -> Library {
-  input.parse(input.Sheets {
-    shelves: "shelf,width_mm,clearance_mm\n{shelves}",
-    runs: "run,height_mm,growth_mm\n{runs}",
-    survey: "shelf,run,length_mm\n{survey}",
-    settings: "setting,value\nmargin_mm,0",
-  })
+// Having no margin keeps the lengths round.
+fn without_margin(shelves: Str, runs: Str, survey: Str) -> Library {
+  input.parse(samples.sheets(shelves, runs, survey, settings: "margin_mm,0"))
 }
 
 // `real` has the true length of each row of the survey.
@@ -27,7 +22,7 @@ fn shift(stacks: Library, real: [Int]) -> Staff {
 }
 
 test "a low shelf isn't topped up with the tall run that comes next" {
-  stacks = stacks_of(
+  stacks = without_margin(
     "A,900,280\nB,900,400\nC,900,400",
     "Law,250,10\nArt,380,100",
     "B,Law,600\nB,Art,300\nC,Art,500",
@@ -43,14 +38,17 @@ test "a low shelf isn't topped up with the tall run that comes next" {
 }
 
 test "what's left over of a tall run joins the rest, and doesn't go on the next low shelf" {
-  stacks =
-    stacks_of("A,900,400\nB,900,280\nC,900,280", "Art,380,100\nLaw,250,10", "C,Art,300\nC,Law,500")
+  stacks = without_margin(
+    "A,900,400\nB,900,280\nC,900,280",
+    "Art,380,100\nLaw,250,10",
+    "C,Art,300\nC,Law,500",
+  )
   expect shift(stacks, [300, 500]).loads() == [300, 250, 250]
   expect shift(stacks, [330, 500]).loads() == [330, 250, 250]
 }
 
 test "a tall run that comes up early isn't taken for a leftover" {
-  stacks = stacks_of(
+  stacks = without_margin(
     "A,900,400\nB,100,280\nC,900,400\nD,900,400",
     "Law,250,100\nArt,380,180",
     "C,Law,450\nD,Art,900",
@@ -62,8 +60,8 @@ test "a tall run that comes up early isn't taken for a leftover" {
 }
 
 test "a shelf that's already over its mark is noted, and counts at the checkpoint" {
-  stacks = stacks_of(
-    "A,900,300\nB,900,300\nC,900,300\nD,900,300",
+  stacks = without_margin(
+    plain_shelves("ABCD"),
     "Law,250,10",
     "A,Law,570\nB,Law,600\nC,Law,600\nD,Law,630",
   )
@@ -79,11 +77,7 @@ test "a shelf that's already over its mark is noted, and counts at the checkpoin
 }
 
 test "books that the survey missed aren't overtaken by those from the next shelf" {
-  stacks = stacks_of(
-    "A,900,300\nB,900,300\nC,900,300\nD,900,300",
-    "Law,250,10",
-    "B,Law,300\nC,Law,900\nD,Law,800",
-  )
+  stacks = without_margin(plain_shelves("ABCD"), "Law,250,10", "B,Law,300\nC,Law,900\nD,Law,800")
   expect write(Plan(stacks)).contains("""
     [ ]  300 mm  B     A    300 mm  Law    any
     [ ]  200 mm  C     A    500 mm  Law    any
@@ -95,7 +89,7 @@ test "books that the survey missed aren't overtaken by those from the next shelf
 
 test "going to the nearest whole volume doesn't stop a shift whose survey is right" {
   // 12 full shelves of 30 mm volumes are spread over 16, at 675 mm each.
-  stacks = stacks_of(
+  stacks = without_margin(
     List.filled_by(16, at => "S{at},900,300").join("\n"),
     "Law,250,10",
     List.filled_by(12, at => "S{at},Law,900").join("\n"),
@@ -107,25 +101,21 @@ test "going to the nearest whole volume doesn't stop a shift whose survey is rig
 }
 
 test "with no settings, whole volumes don't stop the shift of a run that doesn't grow" {
-  stacks = input.parse(input.Sheets {
-    shelves: "shelf,width_mm,clearance_mm\n" + List.filled_by(6, at => "S{at},900,300").join("\n"),
-    runs: "run,height_mm,growth_mm\nArchive,250,0\nLaw,250,100",
-    survey: "shelf,run,length_mm\nS5,Law,400\n"
-      + List.filled_by(5, at => "S{at},Archive,720").join("\n"),
-  })
-
+  stacks = input.parse(
+    samples.sheets(
+      List.filled_by(6, at => "S{at},900,300").join("\n"),
+      "Archive,250,0\nLaw,250,100",
+      "S5,Law,400\n" + List.filled_by(5, at => "S{at},Archive,720").join("\n"),
+    )
+  )
   var workers = Staff(stacks, stacks.survey, [each(15..=25)])
   workers.follow(write(Plan(stacks)))
   expect workers.stopped_in is none
 }
 
 test "books that the survey missed on a closed shelf are reported" {
-  stacks = input.parse(input.Sheets {
-    shelves: "shelf,width_mm,clearance_mm,closed\nA,900,300,\nB,900,300,yes",
-    runs: "run,height_mm,growth_mm\nLaw,250,100",
-    survey: "shelf,run,length_mm\nA,Law,300\nB,Law,200",
-  })
-
+  stacks =
+    input.parse(samples.sheets("A,900,300,\nB,900,300,yes", "Law,250,100", "A,Law,300\nB,Law,200"))
   workers = shift(stacks, [300, 240])
   expect workers.loads() == [500, 40] and workers.stopped_in is none
   expect workers.reported == [1]
@@ -134,7 +124,7 @@ test "books that the survey missed on a closed shelf are reported" {
 
 // The stretch goes from one area into the next, across a run that's kept on the shelf B.
 fn across_a_kept_run(survey: Str) -> Library {
-  var stacks = stacks_of("A,900,300\nB,900,300\nC,900,300", "Art,1,1\nRare,1,1\nLaw,1,1", survey)
+  var stacks = without_margin(plain_shelves("ABC"), "Art,1,1\nRare,1,1\nLaw,1,1", survey)
   stacks.runs[1].is_marked = true
   stacks
 }
@@ -271,8 +261,11 @@ test "an error within the tolerance never stops a shift with a margin" (seed: u6
 }
 
 test "one tall volume that the survey missed stops a shift if it bars the way" {
-  stacks =
-    stacks_of("A,900,280\nB,900,280\nC,900,400", "Law,250,10\nArt,380,100", "A,Law,800\nC,Art,500")
+  stacks = without_margin(
+    "A,900,280\nB,900,280\nC,900,400",
+    "Law,250,10\nArt,380,100",
+    "A,Law,800\nC,Art,500",
+  )
   var real = copy stacks.survey
   real.insert(1, Holding { shelf: 0, run: 1, length: 20 })
   var workers = Staff(stacks, real)
@@ -281,11 +274,8 @@ test "one tall volume that the survey missed stops a shift if it bars the way" {
 }
 
 test "one kept volume that the survey missed stops a shift if it bars the way" {
-  var stacks = stacks_of(
-    "A,900,300\nB,900,300\nC,900,300\nD,900,300",
-    "Law,250,10\nRare,250,10",
-    "A,Law,900\nD,Rare,500",
-  )
+  var stacks =
+    without_margin(plain_shelves("ABCD"), "Law,250,10\nRare,250,10", "A,Law,900\nD,Rare,500")
   stacks.runs[1].is_marked = true
   var real = copy stacks.survey
   real.insert(1, Holding { shelf: 1, run: 1, length: 20 })
@@ -295,8 +285,8 @@ test "one kept volume that the survey missed stops a shift if it bars the way" {
 }
 
 test "a row allows nothing beyond the nearest kept run on each side" {
-  var stacks = stacks_of(
-    "A,900,300\nB,900,300\nC,900,300\nD,900,300",
+  var stacks = without_margin(
+    plain_shelves("ABCD"),
     "Art,1,1\nRare,1,1\nLaw,1,1\nMaps,1,1\nRolls,1,1\nMusic,1,1",
     "A,Art,100\nA,Rare,100\nB,Law,400\nB,Maps,400\nD,Rolls,100\nD,Music,100",
   )
