@@ -1,79 +1,71 @@
-// These tests run the real main on a simulated machine that has the example library in stacks/.
+// These tests run the real main on a simulated machine that has a library's files in stacks/.
 import server/scenarios { CommandResult, run_command, start_command, write_file }
-import ./samples { plain_shelves }
+import ./input { Sheets }
+import ./samples { plain_shelves, sheets }
 
-const shelves: [u8] = embed "../example/shelves.csv"
-const runs: [u8] = embed "../example/runs.csv"
-const survey: [u8] = embed "../example/survey.csv"
-const expected_plan: [u8] = embed "../test/plan.out"
-const expected_carts: [u8] = embed "../test/carts.out"
+const example_shelves: Str = embed "../example/shelves.csv"
+const example_runs: Str = embed "../example/runs.csv"
+const example_survey: Str = embed "../example/survey.csv"
+const example = Sheets { shelves: example_shelves, runs: example_runs, survey: example_survey }
+
+const expected_plan: Str = embed "../test/plan.out"
+const expected_carts: Str = embed "../test/carts.out"
 
 const closing = "The shift isn't finished until these closed shelves are quite empty. "
   + "Report any book that's left on one.\n"
 
-fn with_example(scene: fn()) {
-  files = [
-    ("stacks/shelves.csv", shelves),
-    ("stacks/runs.csv", runs),
-    ("stacks/survey.csv", survey),
+fn with_files(given: Sheets, scene: fn()) {
+  var files: List<(Str, [u8])> = [
+    ("stacks/shelves.csv", given.shelves.bytes),
+    ("stacks/runs.csv", given.runs.bytes),
+    ("stacks/survey.csv", given.survey.bytes),
   ]
+  if not given.settings.is_empty() { files.push(("stacks/settings.csv", given.settings.bytes)) }
   scenarios.run(main, autostart: false, files: files, scene)
 }
 
-// Replaces the example. Each argument has a file's rows.
-fn write_library(shelf_rows: Str, run_rows: Str, survey_rows: Str) {
-  given = samples.sheets(shelf_rows, run_rows, survey_rows)
-  write_file("stacks/shelves.csv", given.shelves)
-  write_file("stacks/runs.csv", given.runs)
-  write_file("stacks/survey.csv", given.survey)
-}
-
-fn set_margin(margin: Int) {
-  write_file("stacks/settings.csv", "setting,value\nmargin_mm,{margin}\n")
-}
-
-fn set_enough_years(years: Int) {
-  write_file("stacks/settings.csv", "setting,value\nenough_years,{years}\n")
+fn write_settings(rows: Str) {
+  write_file("stacks/settings.csv", sheets(settings: rows).settings)
 }
 
 // The example's sheet begins like any other that has the default tolerance.
-fn introduction() -> Text { expected_carts.cut_bytes("STRETCH").0.utf8_lossy() }
+fn introduction() -> Text { expected_carts.cut_text("STRETCH").0 }
 
-fn printed(output: [u8]) -> CommandResult { CommandResult { stdout: output.utf8_lossy() } }
+fn printed(output: Str) -> CommandResult { CommandResult { stdout: output } }
 
 fn refused(exit_code: u8, message: Str) -> CommandResult {
   CommandResult { exit_code, stderr: "shelfshift: {message}\n" }
 }
 
 test "plan describes the example" with scenarios {
-  with_example(() => { expect run_command("plan stacks") == printed(expected_plan) })
+  with_files(example, () => { expect run_command("plan stacks") == printed(expected_plan) })
 }
 
 test "carts lists the example's cartloads" with scenarios {
-  with_example(() => {
+  with_files(example, () => {
     expect run_command("carts stacks") == printed(expected_carts)
   })
 }
 
 test "settings.csv sets the cart's size" with scenarios {
-  with_example(() => {
-    write_file("stacks/settings.csv", "setting,value\ncart_mm,9000\n")
+  with_files(example, () => {
+    write_settings("cart_mm,9000")
     expect run_command("carts stacks").stdout.count("\nCartload ") == 2
   })
 }
 
 test "a margin is left free on every shelf, even if the collection then doesn't fit"
     with scenarios {
-  with_example(() => {
-    write_library(
-      "A,900,300\nB,100,300\nC,500,300",
-      "Law,250,10",
-      "A,Law,900\nB,Law,100\nC,Law,200",
-    )
-    set_margin(100)
+  given = sheets(
+    "A,900,300\nB,100,300\nC,500,300",
+    "Law,250,10",
+    "A,Law,900\nB,Law,100\nC,Law,200",
+    settings: "margin_mm,100",
+  )
+  with_files(given, () => {
     expect run_command("survey stacks") == printed("shelf,run,length_mm\nA,Law,800\nC,Law,400\n")
 
-    set_margin(101)
+    write_settings("margin_mm,101")
     expect run_command("plan stacks") == refused(
       4,
       "the collection doesn't fit: packed tight, it runs out of shelves that clear 250 mm "
@@ -83,18 +75,18 @@ test "a margin is left free on every shelf, even if the collection then doesn't 
 }
 
 test "the margin is 25 mm unless it's set" with scenarios {
-  with_example(() => {
-    write_library(
-      plain_shelves("ABCDEF"),
-      "Archive,250,0\nLaw,250,100",
-      "A,Archive,720\nB,Archive,720\nC,Archive,720\nD,Archive,720\nE,Archive,720\nF,Law,400",
-    )
+  given = sheets(
+    plain_shelves("ABCDEF"),
+    "Archive,250,0\nLaw,250,100",
+    "A,Archive,720\nB,Archive,720\nC,Archive,720\nD,Archive,720\nE,Archive,720\nF,Law,400",
+  )
+  with_files(given, () => {
     expect run_command("survey stacks") == printed(
       "shelf,run,length_mm\nA,Archive,875\nB,Archive,875\nC,Archive,875\nD,Archive,875\n"
         + "E,Archive,100\nE,Law,188\nF,Law,212\n"
     )
 
-    set_margin(0)
+    write_settings("margin_mm,0")
     expect run_command("survey stacks") == printed(
       "shelf,run,length_mm\nA,Archive,900\nB,Archive,900\nC,Archive,900\nD,Archive,900\n"
         + "E,Law,200\nF,Law,200\n"
@@ -103,12 +95,12 @@ test "the margin is 25 mm unless it's set" with scenarios {
 }
 
 test "only a margin that isn't set is reduced to fit, and plan says so" with scenarios {
-  with_example(() => {
-    write_library(
-      "A,900,400\nB,900,300\nC,900,300",
-      "Folios,380,10\nLaw,250,100",
-      "A,Folios,888\nB,Law,500",
-    )
+  given = sheets(
+    "A,900,400\nB,900,300\nC,900,300",
+    "Folios,380,10\nLaw,250,100",
+    "A,Folios,888\nB,Law,500",
+  )
+  with_files(given, () => {
     notice = "The margin is only 12 mm, since the collection doesn't fit with 25 mm.\n"
     overview = """
       1,388 mm of books on 2,664 mm of usable shelving.
@@ -123,10 +115,10 @@ test "only a margin that isn't set is reduced to fit, and plan says so" with sce
       """
     expect run_command("plan stacks") == printed(overview)
 
-    set_margin(12)
+    write_settings("margin_mm,12")
     expect run_command("plan stacks") == printed(overview.replace(notice, ""))
 
-    set_margin(25)
+    write_settings("margin_mm,25")
     expect run_command("plan stacks") == refused(
       4,
       "the collection doesn't fit: packed tight, it runs out of shelves that clear 380 mm "
@@ -136,13 +128,13 @@ test "only a margin that isn't set is reduced to fit, and plan says so" with sce
 }
 
 test "every command uses the reduced margin, and only plan mentions it" with scenarios {
-  with_example(() => {
-    margin = each(0, 1, 24)
-    write_library(
-      "A,900,400\nB,900,300\nC,900,300\nD,900,300\nE,900,100",
-      "Folios,380,10\nArchive,250,0\nLaw,250,100",
-      "A,Folios,{900 - margin}\nB,Archive,500\nC,Archive,500\nC,Law,300",
-    )
+  margin = each(0, 1, 24)
+  given = sheets(
+    "A,900,400\nB,900,300\nC,900,300\nD,900,300\nE,900,100",
+    "Folios,380,10\nArchive,250,0\nLaw,250,100",
+    "A,Folios,{900 - margin}\nB,Archive,500\nC,Archive,500\nC,Law,300",
+  )
+  with_files(given, () => {
     expect run_command("plan stacks").stdout.lines()[1..3] == [
       "The margin is only {margin} mm, since the collection doesn't fit with 25 mm.",
       "{900 - margin} mm of shelving is too low for the runs that pass it, and stays empty.",
@@ -150,19 +142,18 @@ test "every command uses the reduced margin, and only plan mentions it" with sce
 
     command = each("carts stacks", "survey stacks", "check stacks --after 1 --measured 300")
     reduced = run_command(command)
-    set_margin(margin)
+    write_settings("margin_mm,{margin}")
     expect run_command(command) == reduced and reduced.stderr == ""
   })
 }
 
 test "the worksheet ends with the closed shelves, even if nothing moves" with scenarios {
-  with_example(() => {
-    write_library("", "Law,250,100", "A,Law,300\nB,Law,200\nC,Law,500")
-    write_file(
-      "stacks/shelves.csv",
-      "shelf,width_mm,clearance_mm,closed\nA,900,300,\nB,900,300,yes\nC,900,300,\n"
-        + "D,900,300,yes\nE,900,300,yes\nF,900,300,yes\n",
-    )
+  given = sheets(
+    "A,900,300,\nB,900,300,yes\nC,900,300,\nD,900,300,yes\nE,900,300,yes\nF,900,300,yes",
+    "Law,250,100",
+    "A,Law,300\nB,Law,200\nC,Law,500",
+  )
+  with_files(given, () => {
     expect run_command("carts stacks") == printed(
       introduction() + """
         STRETCH 1 moves backward. Start at A and finish at B.
@@ -188,8 +179,8 @@ test "the worksheet ends with the closed shelves, even if nothing moves" with sc
 }
 
 test "check compares a measurement with the worksheet's checkpoint" with scenarios {
-  with_example(() => {
-    set_margin(0)
+  with_files(example, () => {
+    write_settings("margin_mm,0")
     expect run_command("check stacks --after 2 --measured 818") == printed(
       "B1 to B2 should hold 818 mm in all, give or take 50 mm.\nOn course: exactly as planned.\n"
     )
@@ -215,14 +206,17 @@ test "check compares a measurement with the worksheet's checkpoint" with scenari
 }
 
 // After cartload 1, C and D should hold 800 mm.
-fn write_library_to_check() {
-  write_library(plain_shelves("ABCD"), "Law,250,100", "A,Law,800\nB,Law,800\nC,Law,800")
-  write_file("stacks/settings.csv", "setting,value\ncart_mm,600\n")
+fn library_to_check() -> Sheets {
+  sheets(
+    plain_shelves("ABCD"),
+    "Law,250,100",
+    "A,Law,800\nB,Law,800\nC,Law,800",
+    settings: "cart_mm,600",
+  )
 }
 
 test "check forecasts only from a measurement that's beyond the tolerance" with scenarios {
-  with_example(() => {
-    write_library_to_check()
+  with_files(library_to_check(), () => {
     expectation = "C to D should hold 800 mm in all, give or take 50 mm."
     expect run_command("check stacks --after 1 --measured 850")
       == printed("{expectation}\nOn course: 50 mm over the plan.\n")
@@ -249,8 +243,8 @@ test "check forecasts only from a measurement that's beyond the tolerance" with 
 }
 
 test "what staff noted on other shelves counts toward the tolerance" with scenarios {
-  with_example(() => {
-    set_margin(0)
+  with_files(example, () => {
+    write_settings("margin_mm,0")
     expect run_command("check stacks --after 3 --measured 978 --noted 30").exit_code == 0
     stdout = """
       A1 to A2 should hold 998 mm in all, give or take 50 mm.
@@ -267,8 +261,7 @@ test "what staff noted on other shelves counts toward the tolerance" with scenar
 }
 
 test "two notes that are each within the tolerance can add up to drift" with scenarios {
-  with_example(() => {
-    write_library_to_check()
+  with_files(library_to_check(), () => {
     stdout = """
       C to D should hold 800 mm in all, give or take 50 mm.
       Drifting: these shelves are as planned, but 80 mm is noted on other shelves.
@@ -284,8 +277,7 @@ test "two notes that are each within the tolerance can add up to drift" with sce
 }
 
 test "any notes count as their total does" (notes: List<u8>) with scenarios {
-  with_example(() => {
-    write_library_to_check()
+  with_files(library_to_check(), () => {
     command = "check stacks --after 1 --measured {each(800, 810)}"
     expect run_command(command + notes.map(note => " --noted {note}").join(""))
       == run_command("{command} --noted {notes.sum(note => Int(note))}")
@@ -293,7 +285,7 @@ test "any notes count as their total does" (notes: List<u8>) with scenarios {
 }
 
 test "notes can't cancel out, or be too large to add up" with scenarios {
-  with_example(() => {
+  with_files(example, () => {
     command = "check stacks --after 1 --measured 800 --noted {Int.max_value() - 1}"
     expect run_command("{command} --noted 1").exit_code == 1
     expect run_command("{command} --noted 2")
@@ -303,8 +295,7 @@ test "notes can't cancel out, or be too large to add up" with scenarios {
 }
 
 test "any other option that's repeated exits with 2" with scenarios {
-  with_example(() => {
-    write_library_to_check()
+  with_files(library_to_check(), () => {
     (command, option) = each(
       ("check stacks --after 1 --measured 400", "--after"),
       ("check stacks --after 1 --measured 400", "--measured"),
@@ -318,8 +309,8 @@ test "any other option that's repeated exits with 2" with scenarios {
 }
 
 test "a new plan made partway through ends on the same shelves" with scenarios {
-  with_example(() => {
-    expect run_command("survey stacks --after 0") == printed(survey)
+  with_files(example, () => {
+    expect run_command("survey stacks --after 0") == printed(example.survey)
     finished = run_command("survey stacks")
     write_file("stacks/survey.csv", run_command("survey stacks --after 2").stdout)
     expect run_command("carts stacks").stdout.count("\nCartload ") == 1
@@ -331,10 +322,8 @@ test "a new plan made partway through ends on the same shelves" with scenarios {
 }
 
 test "names that a spreadsheet would misread survive a survey" with scenarios {
-  with_example(() => {
-    write_file("stacks/shelves.csv", "shelf,width_mm,clearance_mm\n3-4,900,300\n")
-    write_file("stacks/runs.csv", "run,height_mm,growth_mm\n004,1,1\n\"=a, é\",1,1\n")
-    write_file("stacks/survey.csv", "shelf,run,length_mm\n3-4,004,100\n3-4,\"=a, é\",100\n")
+  given = sheets("3-4,900,300", "004,1,1\n\"=a, é\",1,1", "3-4,004,100\n3-4,\"=a, é\",100")
+  with_files(given, () => {
     written = run_command("survey stacks").stdout
     write_file("stacks/survey.csv", written)
     expect run_command("survey stacks") == printed(written)
@@ -342,7 +331,7 @@ test "names that a spreadsheet would misread survive a survey" with scenarios {
 }
 
 test "input that's missing or invalid exits with 2" with scenarios {
-  with_example(() => {
+  with_files(example, () => {
     expect run_command("plan annex") == refused(2, "\"annex/shelves.csv\": no such file or folder")
     write_file("stacks/runs.csv", "")
     expect run_command("plan stacks") == refused(2, "runs.csv: there are no rows")
@@ -351,8 +340,8 @@ test "input that's missing or invalid exits with 2" with scenarios {
 }
 
 test "a collection that doesn't fit exits with 4" with scenarios {
-  with_example(() => {
-    write_file("stacks/runs.csv", runs.replace("History,260", "History,300"))
+  given = Sheets { ..example, runs: example.runs.replace("History,260", "History,300") }
+  with_files(given, () => {
     expect run_command("plan stacks") == refused(
       4,
       "the collection doesn't fit: packed tight, it runs out of shelves that clear 300 mm "
@@ -362,14 +351,14 @@ test "a collection that doesn't fit exits with 4" with scenarios {
 }
 
 test "shelving that no run can use is reported" with scenarios {
-  with_example(() => {
-    write_file("stacks/shelves.csv", shelves + "D1,700,100\n".bytes)
+  given = Sheets { ..example, shelves: example.shelves + "D1,700,100\n" }
+  with_files(given, () => {
     expect run_command("plan stacks").stdout.contains("\n675 mm of shelving is too low")
   })
 }
 
 test "a reader that goes away ends the tool with 141" with scenarios {
-  with_example(() => {
+  with_files(example, () => {
     process = start_command("plan stacks")
     process.close_output()
     expect process.wait_for_exit(1m) == 141
@@ -377,12 +366,12 @@ test "a reader that goes away ends the tool with 141" with scenarios {
 }
 
 test "a marked run is kept, and the areas on either side are shared out apart" with scenarios {
-  with_example(() => {
-    write_library(
-      plain_shelves("ABCDEF"),
-      "Art,250,100,no\nRare,250,10,yes\nLaw,250,100,",
-      "A,Art,850\nB,Art,300\nB,Rare,400\nC,Rare,890\nD,Rare,200\nD,Law,600\nE,Law,800",
-    )
+  given = sheets(
+    plain_shelves("ABCDEF"),
+    "Art,250,100,no\nRare,250,10,yes\nLaw,250,100,",
+    "A,Art,850\nB,Art,300\nB,Rare,400\nC,Rare,890\nD,Rare,200\nD,Law,600\nE,Law,800",
+  )
+  with_files(given, () => {
     expect run_command("plan stacks") == printed("""
       4,040 mm of books on 5,250 mm of usable shelving.
 
@@ -404,21 +393,21 @@ test "a marked run is kept, and the areas on either side are shared out apart" w
 }
 
 test "a keep column with no marks changes nothing" with scenarios {
-  with_example(() => {
-    rows = runs.utf8_lossy().lines()[1..].map(row => "{row},no").join("\n")
-    write_file("stacks/runs.csv", "run,height_mm,growth_mm,keep\n{rows}")
+  rows = example.runs.lines()[1..].map(row => "{row},no").join("\n")
+  given = Sheets { ..example, runs: "run,height_mm,growth_mm,keep\n{rows}" }
+  with_files(given, () => {
     expect run_command("plan stacks") == printed(expected_plan)
     expect run_command("carts stacks") == printed(expected_carts)
   })
 }
 
 test "marking a run that has books on a closed shelf exits with 2" with scenarios {
-  with_example(() => {
-    write_library(
-      "A,900,300,\nB,900,300,yes\nC,900,300,",
-      "Rare,250,10,yes\nLaw,250,100,",
-      "A,Rare,300\nB,Rare,200\nC,Law,500",
-    )
+  given = sheets(
+    "A,900,300,\nB,900,300,yes\nC,900,300,",
+    "Rare,250,10,yes\nLaw,250,100,",
+    "A,Rare,300\nB,Rare,200\nC,Law,500",
+  )
+  with_files(given, () => {
     expect run_command("plan stacks") == refused(
       2,
       "runs.csv: line 2: Rare can't be kept, since it has books on B, which is closed",
@@ -427,11 +416,11 @@ test "marking a run that has books on a closed shelf exits with 2" with scenario
 }
 
 test "an area that doesn't fit is refused, whatever is free beyond a marked run" with scenarios {
-  with_example(() => {
-    write_library(plain_shelves("ABCD"), "Law,250,100,\nRare,250,10,yes", "A,Law,888\nB,Rare,100")
+  given = sheets(plain_shelves("ABCD"), "Law,250,100,\nRare,250,10,yes", "A,Law,888\nB,Rare,100")
+  with_files(given, () => {
     expect run_command("plan stacks").stdout.contains("The margin is only 12 mm")
 
-    set_margin(25)
+    write_settings("margin_mm,25")
     expect run_command("plan stacks") == refused(
       4,
       "the collection doesn't fit: packed tight, it runs out of shelves that clear 250 mm "
@@ -441,24 +430,24 @@ test "an area that doesn't fit is refused, whatever is free beyond a marked run"
 }
 
 test "only shelving in an area is reported as too low" with scenarios {
-  with_example(() => {
-    write_library(
-      "A,900,300,\nB,900,100,\nC,900,300,\nD,900,300,\nE,900,300,\nF,900,300,\nG,525,100,",
-      "Rare,250,10,yes\nMaps,250,10,yes\nLaw,250,100,",
-      "A,Rare,100\nC,Rare,100\nE,Maps,100\nF,Law,100",
-    )
+  given = sheets(
+    "A,900,300,\nB,900,100,\nC,900,300,\nD,900,300,\nE,900,300,\nF,900,300,\nG,525,100,",
+    "Rare,250,10,yes\nMaps,250,10,yes\nLaw,250,100,",
+    "A,Rare,100\nC,Rare,100\nE,Maps,100\nF,Law,100",
+  )
+  with_files(given, () => {
     expect run_command("plan stacks").stdout.contains("\n500 mm of shelving is too low")
   })
 }
 
 test "a run that's short of room takes in the neighbor with more to spare" with scenarios {
-  with_example(() => {
-    write_library(
-      plain_shelves("ABCDEF"),
-      "Art,250,50\nLaw,250,100\nMaps,250,50\nMusic,250,0",
-      "A,Art,500\nB,Law,850\nC,Law,850\nD,Maps,400\nE,Maps,400\nF,Music,890",
-    )
-    set_enough_years(3)
+  given = sheets(
+    plain_shelves("ABCDEF"),
+    "Art,250,50\nLaw,250,100\nMaps,250,50\nMusic,250,0",
+    "A,Art,500\nB,Law,850\nC,Law,850\nD,Maps,400\nE,Maps,400\nF,Music,890",
+    settings: "enough_years,3",
+  )
+  with_files(given, () => {
     expect run_command("plan stacks") == printed("""
       3,890 mm of books on 5,250 mm of usable shelving.
 
@@ -477,13 +466,13 @@ test "a run that's short of room takes in the neighbor with more to spare" with 
 
 test "a run needs no more whole years than the full shift gives it, and a tie goes to the earlier"
     with scenarios {
-  with_example(() => {
-    write_library(
-      "A,900,400\nB,900,300\nC,900,300\nD,900,300\nE,900,300\nF,900,300",
-      "Folios,380,50\nArt,250,10\nLaw,250,100\nMaps,250,10\nMusic,250,10",
-      "A,Folios,750\nB,Art,400\nC,Law,850\nD,Maps,400\nE,Music,100",
-    )
-    set_enough_years(4)
+  given = sheets(
+    "A,900,400\nB,900,300\nC,900,300\nD,900,300\nE,900,300\nF,900,300",
+    "Folios,380,50\nArt,250,10\nLaw,250,100\nMaps,250,10\nMusic,250,10",
+    "A,Folios,750\nB,Art,400\nC,Law,850\nD,Maps,400\nE,Music,100",
+    settings: "enough_years,4",
+  )
+  with_files(given, () => {
     expect run_command("plan stacks") == printed("""
       2,500 mm of books on 5,250 mm of usable shelving.
 
@@ -502,13 +491,13 @@ test "a run needs no more whole years than the full shift gives it, and a tie go
 }
 
 test "the margin is the full shift's, even if no run then moves" with scenarios {
-  with_example(() => {
-    write_library(
-      plain_shelves("ABCD"),
-      "Art,250,10,yes\nLaw,250,100,\nMaps,250,10,yes",
-      "A,Art,100\nB,Law,888\nC,Maps,100",
-    )
-    set_enough_years(2)
+  given = sheets(
+    plain_shelves("ABCD"),
+    "Art,250,10,yes\nLaw,250,100,\nMaps,250,10,yes",
+    "A,Art,100\nB,Law,888\nC,Maps,100",
+    settings: "enough_years,2",
+  )
+  with_files(given, () => {
     expect run_command("plan stacks") == printed("""
       1,088 mm of books on 3,552 mm of usable shelving.
       The margin is only 12 mm, since the collection doesn't fit with 25 mm.
@@ -525,13 +514,13 @@ test "the margin is the full shift's, even if no run then moves" with scenarios 
 }
 
 test "with 0 years, only enough moves to clear a closed shelf" with scenarios {
-  with_example(() => {
-    write_library(
-      "A,900,300,\nB,900,300,\nC,900,300,yes\nD,900,300,\nE,900,300,",
-      "Art,250,100,\nLaw,250,100,\nMaps,250,100,\nMusic,250,100,",
-      "A,Art,880\nB,Law,700\nC,Law,500\nD,Maps,400\nE,Music,100",
-    )
-    set_enough_years(0)
+  given = sheets(
+    "A,900,300,\nB,900,300,\nC,900,300,yes\nD,900,300,\nE,900,300,",
+    "Art,250,100,\nLaw,250,100,\nMaps,250,100,\nMusic,250,100,",
+    "A,Art,880\nB,Law,700\nC,Law,500\nD,Maps,400\nE,Music,100",
+    settings: "enough_years,0",
+  )
+  with_files(given, () => {
     expect run_command("carts stacks") == printed(
       introduction() + """
         STRETCH 1 moves backward. Start at B and finish at C.
@@ -559,9 +548,13 @@ test "with 0 years, only enough moves to clear a closed shelf" with scenarios {
 }
 
 test "if every run is kept, the worksheet still lists the closed shelves" with scenarios {
-  with_example(() => {
-    write_library("A,900,300,\nB,900,300,yes\nC,900,300,", "Law,250,100,", "A,Law,800\nC,Law,200")
-    set_enough_years(5)
+  given = sheets(
+    "A,900,300,\nB,900,300,yes\nC,900,300,",
+    "Law,250,100,",
+    "A,Law,800\nC,Law,200",
+    settings: "enough_years,5",
+  )
+  with_files(given, () => {
     expect run_command("carts stacks") == printed("""
       No books need to move.
 
@@ -573,13 +566,13 @@ test "if every run is kept, the worksheet still lists the closed shelves" with s
 }
 
 test "nothing moves if a run can make up its need on a neighbor's shelf" with scenarios {
-  with_example(() => {
-    write_library(
-      plain_shelves("ABC"),
-      "X,250,200,\nY,250,400,\nZ,250,10,",
-      "A,X,500\nB,Y,100\nC,Z,500",
-    )
-    set_enough_years(2)
+  given = sheets(
+    plain_shelves("ABC"),
+    "X,250,200,\nY,250,400,\nZ,250,10,",
+    "A,X,500\nB,Y,100\nC,Z,500",
+    settings: "enough_years,2",
+  )
+  with_files(given, () => {
     expect run_command("plan stacks") == printed("""
       1,100 mm of books on 2,625 mm of usable shelving.
 
@@ -595,13 +588,13 @@ test "nothing moves if a run can make up its need on a neighbor's shelf" with sc
 }
 
 test "two runs can't both count the room on the shelf between them" with scenarios {
-  with_example(() => {
-    write_library(
-      plain_shelves("ABCD"),
-      "X,250,200,\nY,250,0,\nZ,250,200,",
-      "A,X,500\nB,Y,835\nC,Z,500",
-    )
-    set_enough_years(2)
+  given = sheets(
+    plain_shelves("ABCD"),
+    "X,250,200,\nY,250,0,\nZ,250,200,",
+    "A,X,500\nB,Y,835\nC,Z,500",
+    settings: "enough_years,2",
+  )
+  with_files(given, () => {
     expect run_command("survey stacks")
       == printed("shelf,run,length_mm\nA,X,329\nB,X,171\nB,Y,417\nC,Y,418\nC,Z,172\nD,Z,328\n")
 
@@ -611,27 +604,31 @@ test "two runs can't both count the room on the shelf between them" with scenari
 }
 
 // Two stretches, on either side of a kept run.
-fn write_library_for_two_teams() {
-  write_library(
+fn library_for_two_teams() -> Sheets {
+  sheets(
     "A1,925,300,\nA2,925,300,\nK1,925,300,\nB1,925,300,\nB2,925,300,\nB3,925,300,",
     "Law,250,100,\nRare,250,100,yes\nArt,250,100,",
     "A2,Law,800\nK1,Rare,500\nB1,Art,900\nB2,Art,600",
+    settings: "cart_mm,600",
   )
-  write_file("stacks/settings.csv", "setting,value\ncart_mm,600\n")
 }
 
 const same_totals = "Don't begin unless every team's sheet has these same totals.\n\n"
 
 test "sheets from different plans begin differently" with scenarios {
-  with_example(() => {
+  with_files(example, () => {
     expect run_command("carts stacks --stretch 1").stdout
       .starts_with("Sheet 1 of 2, for a plan that moves 4,994 mm in 3 cartloads.\n{same_totals}")
 
-    write_file("stacks/runs.csv", runs.replace("History,260,120", "History,260,20"))
+    write_file("stacks/runs.csv", example.runs.replace("History,260,120", "History,260,20"))
     title = run_command("carts stacks --stretch 2").stdout.lines()[0]
     expect title.starts_with("Sheet 2 of ") and not title.contains("4,994 mm")
+  })
+}
 
-    write_library("A,900,300\nB,900,300", "Law,250,10", "A,Law,600")
+test "the sheet for the only stretch is the whole worksheet, below the totals" with scenarios {
+  given = sheets("A,900,300\nB,900,300", "Law,250,10", "A,Law,600")
+  with_files(given, () => {
     expect run_command("carts stacks --stretch 1") == printed(
       "Sheet 1 of 1, for a plan that moves 300 mm in 1 cartload.\n{same_totals}"
         + run_command("carts stacks").stdout
@@ -640,8 +637,7 @@ test "sheets from different plans begin differently" with scenarios {
 }
 
 test "a team's sheet has just its stretch, numbered as on the whole worksheet" with scenarios {
-  with_example(() => {
-    write_library_for_two_teams()
+  with_files(library_for_two_teams(), () => {
     expect run_command("carts stacks --stretch 1") == printed(
       "Sheet 1 of 2, for a plan that moves 1,300 mm in 3 cartloads.\n{same_totals}{introduction()}"
         + """
@@ -677,20 +673,23 @@ test "a team's sheet has just its stretch, numbered as on the whole worksheet" w
 }
 
 test "a stretch that the plan doesn't have exits with 2" with scenarios {
-  with_example(() => {
-    write_library_for_two_teams()
+  with_files(library_for_two_teams(), () => {
     number = each(3, Int.max_value())
     expect run_command("carts stacks --stretch {number}")
       == refused(2, "there's no stretch {number}: the plan has 2")
+  })
+}
 
-    write_library("A1,925,300\nA2,925,300", "Law,250,100", "A1,Law,400\nA2,Law,400")
+test "if nothing moves, the plan has no stretches" with scenarios {
+  given = sheets("A1,925,300\nA2,925,300", "Law,250,100", "A1,Law,400\nA2,Law,400")
+  with_files(given, () => {
     expect run_command("carts stacks --stretch 1")
       == refused(2, "there's no stretch 1: the plan has 0")
   })
 }
 
 test "--stretch takes a whole number from 1, and only carts takes it" with scenarios {
-  with_example(() => {
+  with_files(example, () => {
     result = run_command(
       each(
         "carts stacks --stretch 0",
@@ -709,16 +708,16 @@ test "--stretch takes a whole number from 1, and only carts takes it" with scena
 }
 
 test "a sheet lists the closed shelves that it reaches, and the last has the rest" with scenarios {
-  with_example(() => {
-    write_library(
-      "A1,925,300,\nA2,925,300,\nA3,925,300,yes\nK1,925,300,\nK2,925,300,yes\nK3,925,300,yes\n"
-        + "K4,925,300,\nB1,925,300,yes\nB2,925,300,\nB3,925,300,\nM1,925,300,\nC1,925,300,\n"
-        + "C2,925,300,",
-      "Law,250,100,\nRare,250,100,yes\nArt,250,100,\nMaps,250,100,yes\nMusic,250,100,",
-      "A2,Law,200\nA3,Law,600\nK1,Rare,500\nK4,Rare,500\nB1,Art,900\nB2,Art,300\nM1,Maps,400\n"
-        + "C1,Music,900",
-    )
-    write_file("stacks/settings.csv", "setting,value\ntolerance_mm,40\n")
+  given = sheets(
+    "A1,925,300,\nA2,925,300,\nA3,925,300,yes\nK1,925,300,\nK2,925,300,yes\nK3,925,300,yes\n"
+      + "K4,925,300,\nB1,925,300,yes\nB2,925,300,\nB3,925,300,\nM1,925,300,\nC1,925,300,\n"
+      + "C2,925,300,",
+    "Law,250,100,\nRare,250,100,yes\nArt,250,100,\nMaps,250,100,yes\nMusic,250,100,",
+    "A2,Law,200\nA3,Law,600\nK1,Rare,500\nK4,Rare,500\nB1,Art,900\nB2,Art,300\nM1,Maps,400\n"
+      + "C1,Music,900",
+    settings: "tolerance_mm,40",
+  )
+  with_files(given, () => {
     opening = same_totals + introduction().replace("50 mm", "40 mm")
     expect run_command("carts stacks --stretch 1") == printed(
       "Sheet 1 of 3, for a plan that moves 2,450 mm in 3 cartloads.\n{opening}" + """
@@ -771,12 +770,12 @@ test "a sheet lists the closed shelves that it reaches, and the last has the res
 }
 
 test "a closed shelf that two stretches reach is only on the later one's sheet" with scenarios {
-  with_example(() => {
-    write_library(
-      "A,900,300,\nB,900,300,yes\nC,900,300,yes\nD,900,300,yes\nE,900,300,",
-      "Law,250,100,",
-      "C,Law,800",
-    )
+  given = sheets(
+    "A,900,300,\nB,900,300,yes\nC,900,300,yes\nD,900,300,yes\nE,900,300,",
+    "Law,250,100,",
+    "C,Law,800",
+  )
+  with_files(given, () => {
     expect run_command("carts stacks").stdout.ends_with("{closing}[ ] B to D\n")
     expect run_command("carts stacks --stretch 1").stdout.ends_with("{closing}[ ] B\n")
     expect run_command("carts stacks --stretch 2").stdout.ends_with("{closing}[ ] C to D\n")
@@ -789,14 +788,22 @@ fn wait_notice(stretch: Int, shelf: Str, before: Int, until: Int) -> Text {
     + "\nCartload {before}: "
 }
 
+test "the example's second team waits for the first" with scenarios {
+  with_files(example, () => {
+    expect run_command("carts stacks --stretch 2").stdout.contains(wait_notice(1, "C2", 2, 1))
+  })
+}
+
 test "of two teams that start on one shelf, the later waits until the other has moved on"
     with scenarios {
-  with_example(() => {
-    expect run_command("carts stacks --stretch 2").stdout.contains(wait_notice(1, "C2", 2, 1))
-
-    // Cartloads 1 and 2 fill C, and 3 to 6 fill D.
-    write_library(plain_shelves("ABCDE"), "Law,250,100,", "A,Law,600\nB,Law,300\nE,Law,850")
-    write_file("stacks/settings.csv", "setting,value\ncart_mm,100\n")
+  // Cartloads 1 and 2 fill C, and 3 to 6 fill D.
+  given = sheets(
+    plain_shelves("ABCDE"),
+    "Law,250,100,",
+    "A,Law,600\nB,Law,300\nE,Law,850",
+    settings: "cart_mm,100",
+  )
+  with_files(given, () => {
     expect run_command("carts stacks --stretch 2").stdout.contains(wait_notice(1, "C", 7, 3))
     expect not run_command("carts stacks --stretch 1").stdout.contains("WAIT")
     expect not run_command("carts stacks").stdout.contains("WAIT")
@@ -805,22 +812,26 @@ test "of two teams that start on one shelf, the later waits until the other has 
 
 test "of two teams that finish on one shelf, the later waits before it could measure that"
     with scenarios {
-  with_example(() => {
-    // Cartloads 1 and 2 fill A from B. Then 3 and 4 fill D from C, and 5 and 6 fill C from B.
-    write_library(plain_shelves("ABCD"), "Law,250,100,", "B,Law,900\nC,Law,300")
-    write_file("stacks/settings.csv", "setting,value\ncart_mm,260\ntolerance_mm,39\n")
+  // Cartloads 1 and 2 fill A from B. Then 3 and 4 fill D from C, and 5 and 6 fill C from B.
+  given = sheets(
+    plain_shelves("ABCD"),
+    "Law,250,100,",
+    "B,Law,900\nC,Law,300",
+    settings: "cart_mm,260\ntolerance_mm,39",
+  )
+  with_files(given, () => {
     expect run_command("carts stacks --stretch 2").stdout.contains(wait_notice(1, "B", 4, 2))
 
     // Cartload 3 leaves only 40 mm on C, so now its checkpoint takes in B.
-    write_file("stacks/settings.csv", "setting,value\ncart_mm,260\ntolerance_mm,40\n")
+    write_settings("cart_mm,260\ntolerance_mm,40")
     expect run_command("carts stacks --stretch 2").stdout.contains(wait_notice(1, "B", 3, 2))
   })
 }
 
 test "a sheet has its wait below the heading, if another team starts on the same shelf"
     with scenarios {
-  with_example(() => {
-    write_library(plain_shelves("ABC"), "Law,250,100", "A,Law,450\nC,Law,450")
+  given = sheets(plain_shelves("ABC"), "Law,250,100", "A,Law,450\nC,Law,450")
+  with_files(given, () => {
     expect run_command("carts stacks --stretch 2") == printed(
       "Sheet 2 of 2, for a plan that moves 300 mm in 2 cartloads.\n{same_totals}{introduction()}"
         + """
@@ -842,8 +853,8 @@ test "a sheet has its wait below the heading, if another team starts on the same
 
 test "a team with one cartload waits to begin, if another finishes on the same shelf"
     with scenarios {
-  with_example(() => {
-    write_library(plain_shelves("ABC"), "Law,250,100", "B,Law,900")
+  given = sheets(plain_shelves("ABC"), "Law,250,100", "B,Law,900")
+  with_files(given, () => {
     expect run_command("carts stacks --stretch 2") == printed(
       "Sheet 2 of 2, for a plan that moves 600 mm in 2 cartloads.\n{same_totals}{introduction()}"
         + """
@@ -864,13 +875,13 @@ test "a team with one cartload waits to begin, if another finishes on the same s
 }
 
 test "a cartload that passes a kept run says which books aren't left over" with scenarios {
-  with_example(() => {
-    write_library(
-      plain_shelves("ABC"),
-      "Art,250,10,\nRare,250,10,yes\nLaw,250,10,",
-      "A,Art,100\nB,Art,300\nB,Rare,100\nB,Law,100\nC,Law,900",
-    )
-    set_margin(0)
+  given = sheets(
+    plain_shelves("ABC"),
+    "Art,250,10,\nRare,250,10,yes\nLaw,250,10,",
+    "A,Art,100\nB,Art,300\nB,Rare,100\nB,Law,100\nC,Law,900",
+    settings: "margin_mm,0",
+  )
+  with_files(given, () => {
     expect run_command("carts stacks") == printed(
       introduction() + """
         STRETCH 1 moves backward. Start at A and finish at C.
@@ -889,21 +900,21 @@ test "a cartload that passes a kept run says which books aren't left over" with 
 }
 
 test "survey writes commas, even if the files have semicolons" with scenarios {
-  with_example(() => {
-    write_file(
-      "stacks/shelves.csv",
-      "shelf;width_mm;clearance_mm\nA;900;300\nB;900;300\nC;900;300\n",
-    )
-    write_file("stacks/runs.csv", "run;height_mm;growth_mm\nLaw;250;100\n")
-    write_file("stacks/survey.csv", "shelf;run;length_mm\nB;Law;900\n")
+  given = Sheets {
+    shelves: "shelf;width_mm;clearance_mm\nA;900;300\nB;900;300\nC;900;300\n",
+    runs: "run;height_mm;growth_mm\nLaw;250;100\n",
+    survey: "shelf;run;length_mm\nB;Law;900\n",
+  }
+
+  with_files(given, () => {
     expect run_command("survey stacks --after 1")
       == printed("shelf,run,length_mm\nA,Law,300\nB,Law,600\n")
   })
 }
 
 test "a low shelf in the middle of a tall run stays empty, and plan says so" with scenarios {
-  with_example(() => {
-    write_library("A,900,400\nB,900,300\nC,900,400", "Folios,380,100", "A,Folios,800")
+  given = sheets("A,900,400\nB,900,300\nC,900,400", "Folios,380,100", "A,Folios,800")
+  with_files(given, () => {
     expect run_command("plan stacks") == printed("""
       800 mm of books on 2,625 mm of usable shelving.
       875 mm of shelving is too low for the runs that pass it, and stays empty.
@@ -919,8 +930,7 @@ test "a low shelf in the middle of a tall run stays empty, and plan says so" wit
 }
 
 test "notes that add up to just the tolerance are on course" with scenarios {
-  with_example(() => {
-    write_library_to_check()
+  with_files(library_to_check(), () => {
     expect run_command("check stacks --after 1 --measured 800 --noted 20 --noted 30") == printed("""
       C to D should hold 800 mm in all, give or take 50 mm.
       On course: exactly as planned, with 50 mm noted on other shelves.
@@ -930,8 +940,7 @@ test "notes that add up to just the tolerance are on course" with scenarios {
 }
 
 test "a forecast has commas, and leaves out what was noted" with scenarios {
-  with_example(() => {
-    write_library_to_check()
+  with_files(library_to_check(), () => {
     stdout = """
       C to D should hold 800 mm in all, give or take 50 mm.
       Drifting: 400 mm over the plan, with 5 mm noted on other shelves.
@@ -946,17 +955,17 @@ test "a forecast has commas, and leaves out what was noted" with scenarios {
 
 test "an area of 201 runs that doesn't fit takes in four neighbors, though one would do"
     with scenarios {
-  with_example(() => {
-    // R1 to R201 have to leave the closed shelf A. K1 to K5 each have a shelf of their own.
-    small = List.filled_by(200, at => "R{at + 1}")
-    write_library(
-      "A,900,300,yes\nB,900,300,\nC,900,300,\nD,900,300,\nE,900,300,\nF,900,300,",
-      small.map(run => "{run},250,0,\n").join("")
-        + "R201,250,0,\nK1,250,10,\nK2,250,10,\nK3,250,10,\nK4,250,10,\nK5,250,10,",
-      small.map(run => "A,{run},1\n").join("")
-        + "A,R201,100\nB,K1,100\nC,K2,100\nD,K3,100\nE,K4,100\nF,K5,100",
-    )
-    set_enough_years(0)
+  // R1 to R201 have to leave the closed shelf A. K1 to K5 each have a shelf of their own.
+  small = List.filled_by(200, at => "R{at + 1}")
+  given = sheets(
+    "A,900,300,yes\nB,900,300,\nC,900,300,\nD,900,300,\nE,900,300,\nF,900,300,",
+    small.map(run => "{run},250,0,\n").join("")
+      + "R201,250,0,\nK1,250,10,\nK2,250,10,\nK3,250,10,\nK4,250,10,\nK5,250,10,",
+    small.map(run => "A,{run},1\n").join("")
+      + "A,R201,100\nB,K1,100\nC,K2,100\nD,K3,100\nE,K4,100\nF,K5,100",
+    settings: "enough_years,0",
+  )
+  with_files(given, () => {
     small_rows = List.filled_by(200, at => {
       after = "{at} mm".pad_start(6)
       "{small[at].pad_end(4)}  B          {after}  B          1 mm    0 mm      -  no\n"
