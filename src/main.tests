@@ -6,15 +6,15 @@ import ./samples { plain_shelves, sheets }
 const example_shelves: Str = embed "../example/shelves.csv"
 const example_runs: Str = embed "../example/runs.csv"
 const example_survey: Str = embed "../example/survey.csv"
-const example = Sheets { shelves: example_shelves, runs: example_runs, survey: example_survey }
+pub const example = Sheets { shelves: example_shelves, runs: example_runs, survey: example_survey }
 
-const expected_plan: Str = embed "../test/plan.out"
-const expected_carts: Str = embed "../test/carts.out"
+pub const expected_plan: Str = embed "../test/plan.out"
+pub const expected_carts: Str = embed "../test/carts.out"
 
-const closing = "The shift isn't finished until these closed shelves are quite empty. "
+pub const closing = "The shift isn't finished until these closed shelves are quite empty. "
   + "Report any book that's left on one.\n"
 
-fn with_files(given: Sheets, scene: fn()) {
+pub fn with_files(given: Sheets, scene: fn()) {
   var files: List<(Str, [u8])> = [
     ("stacks/shelves.csv", given.shelves.bytes),
     ("stacks/runs.csv", given.runs.bytes),
@@ -24,34 +24,17 @@ fn with_files(given: Sheets, scene: fn()) {
   scenarios.run(main, autostart: false, files: files, scene)
 }
 
-fn write_settings(rows: Str) {
+pub fn write_settings(rows: Str) {
   write_file("stacks/settings.csv", sheets(settings: rows).settings)
 }
 
 // The example's sheet begins like any other that has the default tolerance.
-fn introduction() -> Text { expected_carts.cut_text("STRETCH").0 }
+pub fn introduction() -> Text { expected_carts.cut_text("STRETCH").0 }
 
-fn printed(output: Str) -> CommandResult { CommandResult { stdout: output } }
+pub fn printed(output: Str) -> CommandResult { CommandResult { stdout: output } }
 
-fn refused(exit_code: u8, message: Str) -> CommandResult {
+pub fn refused(exit_code: u8, message: Str) -> CommandResult {
   CommandResult { exit_code, stderr: "shelfshift: {message}\n" }
-}
-
-test "plan describes the example" with scenarios {
-  with_files(example, () => { expect run_command("plan stacks") == printed(expected_plan) })
-}
-
-test "carts lists the example's cartloads" with scenarios {
-  with_files(example, () => {
-    expect run_command("carts stacks") == printed(expected_carts)
-  })
-}
-
-test "settings.csv sets the cart's size" with scenarios {
-  with_files(example, () => {
-    write_settings("cart_mm,9000")
-    expect run_command("carts stacks").stdout.count("\nCartload ") == 2
-  })
 }
 
 test "a margin is left free on every shelf, even if the collection then doesn't fit"
@@ -147,151 +130,14 @@ test "every command uses the reduced margin, and only plan mentions it" with sce
   })
 }
 
-test "the worksheet ends with the closed shelves, even if nothing moves" with scenarios {
-  given = sheets(
-    "A,900,300,\nB,900,300,yes\nC,900,300,\nD,900,300,yes\nE,900,300,yes\nF,900,300,yes",
-    "Law,250,100",
-    "A,Law,300\nB,Law,200\nC,Law,500",
-  )
-  with_files(given, () => {
-    expect run_command("carts stacks") == printed(
-      introduction() + """
-        STRETCH 1 moves backward. Start at A and finish at B.
-        Take a shelf's first books, and put them after any on the new shelf.
-
-        Cartload 1: 200 mm
-               Take  From  To  Fill to  Books  Allowed
-        [ ]  200 mm  B     A    500 mm  Law    any
-        CHECKPOINT: A to B should hold 500 mm in all, give or take 50 mm. Measured: ______ Noted: ______
-
-        The shift isn't finished until these closed shelves are quite empty. Report any book that's left on one.
-        [ ] B
-        [ ] D to F
-
-        """
-    )
-
-    write_file("stacks/survey.csv", run_command("survey stacks").stdout)
-    expect run_command("plan stacks").stdout.ends_with("\n\nNo books need to move.\n")
-    expect run_command("carts stacks")
-      == printed("No books need to move.\n\n{closing}[ ] B\n[ ] D to F\n")
-  })
-}
-
-test "check compares a measurement with the worksheet's checkpoint" with scenarios {
-  with_files(example, () => {
-    write_settings("margin_mm,0")
-    expect run_command("check stacks --after 2 --measured 818") == printed(
-      "B1 to B2 should hold 818 mm in all, give or take 50 mm.\nOn course: exactly as planned.\n"
-    )
-    expect run_command("check stacks --after 3 --measured 948") == printed(
-      "A1 to A2 should hold 998 mm in all, give or take 50 mm.\nOn course: 50 mm under the plan.\n"
-    )
-
-    // B1 to C2 hold 2,730 mm of the stretch's 5,380.
-    stdout = """
-      B1 to B2 should hold 818 mm in all, give or take 50 mm.
-      Drifting: 82 mm over the plan.
-      At this rate the stretch will end about 161 mm over.
-      Stop, measure the shelves ahead again, and make a new plan.
-
-      """
-    expect run_command("check stacks --after 2 --measured 900")
-      == CommandResult { exit_code: 1, stdout }
-    expect run_command("check stacks --after 4 --measured 1")
-      == refused(2, "there's no cartload 4: the plan has 3")
-    expect run_command("check stacks --after 0 --measured 1").exit_code == 2
-    expect run_command("check stacks --after 2 --measured {Int.max_value()}").exit_code == 1
-  })
-}
-
 // After cartload 1, C and D should hold 800 mm.
-fn library_to_check() -> Sheets {
+pub fn library_to_check() -> Sheets {
   sheets(
     plain_shelves("ABCD"),
     "Law,250,100",
     "A,Law,800\nB,Law,800\nC,Law,800",
     settings: "cart_mm,600",
   )
-}
-
-test "check forecasts only from a measurement that's beyond the tolerance" with scenarios {
-  with_files(library_to_check(), () => {
-    expectation = "C to D should hold 800 mm in all, give or take 50 mm."
-    expect run_command("check stacks --after 1 --measured 850")
-      == printed("{expectation}\nOn course: 50 mm over the plan.\n")
-
-    beyond = """
-      {expectation}
-      Drifting: 51 mm under the plan.
-      At this rate the stretch will end about 153 mm under.
-      Stop, measure the shelves ahead again, and make a new plan.
-
-      """
-    expect run_command("check stacks --after 1 --measured 749")
-      == CommandResult { exit_code: 1, stdout: beyond }
-
-    with_notes = """
-      {expectation}
-      Drifting: 10 mm over the plan, with 45 mm noted on other shelves.
-      Stop, measure those and the shelves ahead again, and make a new plan.
-
-      """
-    expect run_command("check stacks --after 1 --measured 810 --noted 45")
-      == CommandResult { exit_code: 1, stdout: with_notes }
-  })
-}
-
-test "what staff noted on other shelves counts toward the tolerance" with scenarios {
-  with_files(example, () => {
-    write_settings("margin_mm,0")
-    expect run_command("check stacks --after 3 --measured 978 --noted 30").exit_code == 0
-    stdout = """
-      A1 to A2 should hold 998 mm in all, give or take 50 mm.
-      Drifting: 20 mm under the plan, with 31 mm noted on other shelves.
-      Stop, measure those and the shelves ahead again, and make a new plan.
-
-      """
-    expect run_command("check stacks --after 3 --measured 978 --noted 31")
-      == CommandResult { exit_code: 1, stdout }
-    expect run_command("check stacks --after 3 --measured 998 --noted -1").exit_code == 2
-    most = Int.max_value()
-    expect run_command("check stacks --after 3 --measured {most} --noted {most}").exit_code == 1
-  })
-}
-
-test "two notes that are each within the tolerance can add up to drift" with scenarios {
-  with_files(library_to_check(), () => {
-    stdout = """
-      C to D should hold 800 mm in all, give or take 50 mm.
-      Drifting: these shelves are as planned, but 80 mm is noted on other shelves.
-      Stop, measure those and the shelves ahead again, and make a new plan.
-
-      """
-    notes = each("--noted 40 --noted 40", "--noted 80")
-    expect run_command("check stacks --after 1 --measured 800 {notes}")
-      == CommandResult { exit_code: 1, stdout }
-    expect run_command("check stacks --after 1 --measured 800 --noted 40").stdout
-      .ends_with("\nOn course: exactly as planned, with 40 mm noted on other shelves.\n")
-  })
-}
-
-test "any notes count as their total does" (notes: List<u8>) with scenarios {
-  with_files(library_to_check(), () => {
-    command = "check stacks --after 1 --measured {each(800, 810)}"
-    expect run_command(command + notes.map(note => " --noted {note}").join(""))
-      == run_command("{command} --noted {notes.sum(note => Int(note))}")
-  })
-}
-
-test "notes can't cancel out, or be too large to add up" with scenarios {
-  with_files(example, () => {
-    command = "check stacks --after 1 --measured 800 --noted {Int.max_value() - 1}"
-    expect run_command("{command} --noted 1").exit_code == 1
-    expect run_command("{command} --noted 2")
-      == refused(2, "the --noted differences are too large to add up")
-    expect run_command("{command} --noted -1 --noted 1").exit_code == 2
-  })
 }
 
 test "any other option that's repeated exits with 2" with scenarios {
@@ -308,52 +154,12 @@ test "any other option that's repeated exits with 2" with scenarios {
   })
 }
 
-test "a new plan made partway through ends on the same shelves" with scenarios {
-  with_files(example, () => {
-    expect run_command("survey stacks --after 0") == printed(example.survey)
-    finished = run_command("survey stacks")
-    write_file("stacks/survey.csv", run_command("survey stacks --after 2").stdout)
-    expect run_command("carts stacks").stdout.count("\nCartload ") == 1
-    expect run_command("survey stacks") == finished
-
-    write_file("stacks/survey.csv", finished.stdout)
-    expect run_command("carts stacks") == printed("No books need to move.\n")
-  })
-}
-
-test "names that a spreadsheet would misread survive a survey" with scenarios {
-  given = sheets("3-4,900,300", "004,1,1\n\"=a, é\",1,1", "3-4,004,100\n3-4,\"=a, é\",100")
-  with_files(given, () => {
-    written = run_command("survey stacks").stdout
-    write_file("stacks/survey.csv", written)
-    expect run_command("survey stacks") == printed(written)
-  })
-}
-
 test "input that's missing or invalid exits with 2" with scenarios {
   with_files(example, () => {
     expect run_command("plan annex") == refused(2, "\"annex/shelves.csv\": no such file or folder")
     write_file("stacks/runs.csv", "")
     expect run_command("plan stacks") == refused(2, "runs.csv: there are no rows")
     expect run_command("plan").exit_code == 2
-  })
-}
-
-test "a collection that doesn't fit exits with 4" with scenarios {
-  given = Sheets { ..example, runs: example.runs.replace("History,260", "History,300") }
-  with_files(given, () => {
-    expect run_command("plan stacks") == refused(
-      4,
-      "the collection doesn't fit: packed tight, it runs out of shelves that clear 300 mm "
-        + "with 1,650 mm of History still to place",
-    )
-  })
-}
-
-test "shelving that no run can use is reported" with scenarios {
-  given = Sheets { ..example, shelves: example.shelves + "D1,700,100\n" }
-  with_files(given, () => {
-    expect run_command("plan stacks").stdout.contains("\n675 mm of shelving is too low")
   })
 }
 
@@ -896,60 +702,6 @@ test "a cartload that passes a kept run says which books aren't left over" with 
 
         """
     )
-  })
-}
-
-test "survey writes commas, even if the files have semicolons" with scenarios {
-  given = Sheets {
-    shelves: "shelf;width_mm;clearance_mm\nA;900;300\nB;900;300\nC;900;300\n",
-    runs: "run;height_mm;growth_mm\nLaw;250;100\n",
-    survey: "shelf;run;length_mm\nB;Law;900\n",
-  }
-
-  with_files(given, () => {
-    expect run_command("survey stacks --after 1")
-      == printed("shelf,run,length_mm\nA,Law,300\nB,Law,600\n")
-  })
-}
-
-test "a low shelf in the middle of a tall run stays empty, and plan says so" with scenarios {
-  given = sheets("A,900,400\nB,900,300\nC,900,400", "Folios,380,100", "A,Folios,800")
-  with_files(given, () => {
-    expect run_command("plan stacks") == printed("""
-      800 mm of books on 2,625 mm of usable shelving.
-      875 mm of shelving is too low for the runs that pass it, and stays empty.
-
-      Run     Begins on  After  Ends on   Books    Room  Years
-      Folios  A           0 mm  C        800 mm  950 mm    9.5
-
-      Stretch  Moves    Start at  Finish at   Books  Cartloads
-      1        forward  C         A          400 mm  1
-
-      """)
-  })
-}
-
-test "notes that add up to just the tolerance are on course" with scenarios {
-  with_files(library_to_check(), () => {
-    expect run_command("check stacks --after 1 --measured 800 --noted 20 --noted 30") == printed("""
-      C to D should hold 800 mm in all, give or take 50 mm.
-      On course: exactly as planned, with 50 mm noted on other shelves.
-
-      """)
-  })
-}
-
-test "a forecast has commas, and leaves out what was noted" with scenarios {
-  with_files(library_to_check(), () => {
-    stdout = """
-      C to D should hold 800 mm in all, give or take 50 mm.
-      Drifting: 400 mm over the plan, with 5 mm noted on other shelves.
-      At this rate the stretch will end about 1,200 mm over.
-      Stop, measure those and the shelves ahead again, and make a new plan.
-
-      """
-    expect run_command("check stacks --after 1 --measured 1200 --noted 5")
-      == CommandResult { exit_code: 1, stdout }
   })
 }
 
