@@ -2,6 +2,8 @@
 import random
 import ./input { Sheets }
 import ./library { Holding, Library, Run, Shelf }
+import ./plan { Plan }
+import ./spacing
 
 // A library's files, from their rows. A fourth cell in the shelves' rows is `closed`, and in the
 // runs' it's `keep`. The defaults are a small library that's valid.
@@ -105,4 +107,26 @@ pub fn clearances(shelves: [Shelf]) -> List<Int> {
     usable = if shelf.is_closed { 0 } else { max(shelf.width - shelf.margin, 0) }
     List.filled(usable, Int(shelf.clearance))
   })
+}
+
+// The `tolerance_mm` of a `random_plan`.
+pub const tolerance = 6
+
+// Returns a plan of several stretches, with moves that are both shorter and longer than the
+// tolerance, or none if the collection doesn't fit.
+pub fn random_plan(seed: u64, margin: Int) -> Plan? {
+  var stacks = random_library(seed, each(30, 200), max_shelves: 30, margin: margin)
+  (rarity, has_years) = each((0, false), (4, false), (0, true))
+  stacks = with_marks(stacks, seed, rarity)
+  if has_years { stacks.config.set(:enough_years, 2) }
+  (cart, interval) = each((10, 1), (100, 1), (40, 3))
+  stacks.config.set(:cart_mm, cart)
+  stacks.config.set(:checkpoint_every, interval)
+  stacks.config.set(:tolerance_mm, tolerance)
+  Plan(stacks) catch spacing.DoesNotFit(_) { return none }
+}
+
+pub fn random_volumes(seed: u64, thickest: Int) -> List<Int> {
+  var rng = random.new(seed)
+  List.filled_by(1 + rng.below(20), _ => 1 + rng.below(thickest))
 }
