@@ -68,6 +68,10 @@ pub fn stretches(cartloads: [Cartload]) -> List<Stretch> {
 
 pub fn Stretch.number(self) -> Int { @cartloads[0].stretch }
 
+pub fn Stretch.first_cartload_number(self) -> Int { @cartloads[0].number }
+
+pub fn Stretch.last_cartload_number(self) -> Int { @cartloads[@cartloads.size - 1].number }
+
 pub fn Stretch.is_forward(self) -> Bool { @cartloads[0].moves[0].is_forward() }
 
 pub fn Stretch.length(self) -> Int { @cartloads.sum(cartload => cartload.length()) }

@@ -16,7 +16,7 @@ pub data Checkpoint { first_shelf: Size, last_shelf: Size, expected: Int, tolera
 
 // Checkpoints are closest at the start of a stretch, when a mistake is cheapest to put right.
 pub fn is_due(stretch: Stretch, cartload: Cartload, interval: Positive) -> Bool {
-  done = cartload.number - stretch.cartloads[0].number + 1
+  done = cartload.number - stretch.first_cartload_number() + 1
   is_early = done < interval and (done & (done - 1)) == 0  // 1, 2, 4, 8 and so on.
   is_early or done % interval == 0 or done == stretch.cartloads.size
 }
@@ -55,6 +55,30 @@ spec fn is_true_of(checkpoint: Checkpoint, cartload: Cartload, loads: [Int]) -> 
   first_shelf <= min(from, to)
     and max(from, to) <= last_shelf < loads.size
     and expected == loads[first_shelf..last_shelf + 1].sum()
+}
+
+// Follows a plan from its start, to find checkpoints in the order of their cartloads.
+pub type Replay { pub readonly plan: read Plan, pub readonly done: Size, loads: List<Int> }
+  claim @done <= @plan.cartloads.size and @loads == @plan.planned(@done)
+
+pub fn Replay.new(plan: Plan) -> Replay { Replay { plan, done: 0, loads: plan.loads_after(0) } }
+
+// Goes on to the cartload with this number, which is in `stretch`, and returns its checkpoint.
+pub fn Replay.checkpoint_after(edit self, stretch: Stretch, number: Int) -> Checkpoint {
+  require @done < number <= @plan.cartloads.size
+  claim is_true_of(result, @plan.cartloads[number - 1], @plan.planned(number))
+  claim result.tolerance == @plan.library.config.get(:tolerance_mm)
+
+  while @done < number {
+    invariant @done <= number and @loads == @plan.planned(@done)
+
+    proof after_cartload(@plan, @done)
+    @plan.cartloads[@done].apply(edit @loads)
+    @done += 1
+  }
+
+  proof after_cartload(@plan, number - 1)
+  Checkpoint(stretch, @plan.cartloads[number - 1], @loads, @plan.library.config.get(:tolerance_mm))
 }
 
 pub data TooMuchNoted {}

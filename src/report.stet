@@ -79,8 +79,8 @@ fn stretch_table(plan: Plan) -> Text {
   shelves = plan.library.shelves
   var rows: List<List<Text>> = [["Stretch", "Moves", "Start at", "Finish at", "Books", "Cartloads"]]
   for stretch in carts.stretches(plan.cartloads) {
-    first = stretch.cartloads[0].number
-    last = first + stretch.cartloads.size - 1
+    first = stretch.first_cartload_number()
+    last = stretch.last_cartload_number()
     rows.push([
       "{stretch.number()}",
       direction(stretch),

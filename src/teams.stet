@@ -5,12 +5,17 @@
 // "Fill to" and checkpoints of both count on it, so the forward one waits. Backward ones never do,
 // so no two teams wait for each other.
 import ./carts { Stretch }
-import ./checkpoints { Checkpoint }
+import ./checkpoints { Checkpoint, Replay }
 import ./library { Positive }
-import ./plan { Plan, after_cartload }
+import ./plan { Plan }
 
 // What's on one team's sheet. `to_inspect` says of each shelf whether it's listed as closed.
-pub data Assignment { stretch: Stretch, to_inspect: List<Bool>, waits: List<Wait> }
+pub data Assignment {
+  stretch: Stretch,
+  team_count: Size,
+  to_inspect: List<Bool>,
+  waits: List<Wait>,
+}
 
 // The cartload `before` can't begin until the stretch `other` is through with `shelf`, which is
 // when it has done the cartload `until`.
@@ -22,6 +27,7 @@ pub fn assign(plan: Plan, number: Positive) -> Assignment {
   spec all = carts.stretches(plan.cartloads)
   claim succeeds == (number <= all.size)
   claim if succeeds { result.stretch.cartloads == all[number - 1].cartloads }
+  claim if succeeds { result.team_count == all.size }
   claim if succeeds {
     result.to_inspect.size == plan.library.shelves.size
       and every at, shelf in plan.library.shelves {
@@ -36,6 +42,7 @@ pub fn assign(plan: Plan, number: Positive) -> Assignment {
   stretch = stretches[number - 1]
   Assignment {
     stretch,
+    team_count: stretches.size,
     to_inspect: List.filled_by(shelves.size, at => shelves[at].is_closed and teams[at] == number),
     waits: waits(plan, stretch, stretches[..number - 1]),
   }
@@ -84,17 +91,18 @@ fn waits(plan: Plan, stretch: Stretch, earlier: [Stretch]) -> List<Wait> {
   finish = stretch.finishing_shelf()
   var found = List<Wait>()
   for other in earlier {
-    last = other.cartloads[other.cartloads.size - 1]
     if other.starting_shelf() == start {
       // Staff may add to a shelf, or measure it, until they go on to the next.
-      until = other.cartloads.first_where(cartload => cartload.last_move().to != start) else last
-      before = stretch.cartloads[0].number
-      found.push(Wait { before, other: other.number(), until: until.number, shelf: start })
+      until = other.cartloads.first_where(cartload => cartload.last_move().to != start)?.number
+        else other.last_cartload_number()
+      before = stretch.first_cartload_number()
+      found.push(Wait { before, other: other.number(), until, shelf: start })
     }
 
     if other.finishing_shelf() == finish {
       before = first_to_need_finish(plan, stretch)
-      found.push(Wait { before, other: other.number(), until: last.number, shelf: finish })
+      until = other.last_cartload_number()
+      found.push(Wait { before, other: other.number(), until, shelf: finish })
     }
   }
 
@@ -104,15 +112,9 @@ fn waits(plan: Plan, stretch: Stretch, earlier: [Stretch]) -> List<Wait> {
 // The first cartload whose checkpoint takes in the stretch's finishing shelf, which can be well
 // before any books are taken from it. It needn't be due, since `check` takes any cartload.
 fn first_to_need_finish(plan: Plan, stretch: Stretch) -> Int {
-  tolerance = plan.library.config.get(:tolerance_mm)
-  var loads = plan.loads_after(0)
-  for done, cartload in plan.cartloads {
-    invariant loads == plan.planned(done)
-
-    proof after_cartload(plan, done)
-    cartload.apply(edit loads)
-    if cartload.stretch != stretch.number() { continue }
-    Checkpoint { first_shelf, last_shelf, .. } = Checkpoint(stretch, cartload, loads, tolerance)
+  var replay = Replay(plan)
+  for cartload in stretch.cartloads {
+    Checkpoint { first_shelf, last_shelf, .. } = replay.checkpoint_after(stretch, cartload.number)
     if first_shelf <= stretch.finishing_shelf() <= last_shelf { return cartload.number }
   }
 

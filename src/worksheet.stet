@@ -1,11 +1,11 @@
 // The instructions that staff take into the stacks.
 import unicode
 import ./carts { Cartload, Stretch }
-import ./checkpoints { Checkpoint }
+import ./checkpoints { Replay }
 import ./clearance { Allowances, RunRange }
-import ./library { Positive, Run, Shelf }
+import ./library { Library, Positive, Run, Shelf }
 import ./moves { Move }
-import ./plan { Plan, after_cartload }
+import ./plan { Plan }
 import ./report { mm }
 import ./teams { Assignment, Wait }
 
@@ -41,61 +41,47 @@ pub fn write(plan: Plan) -> Text {
   shelves = plan.library.shelves
   closing = closed_shelves(shelves, shelves.map(shelf => shelf.is_closed))
   if plan.cartloads.is_empty() { return report.nothing_to_move + closing }
-  var text = write_cartloads(plan, 0, plan.cartloads.size, [])
+  var text = write_stretches(plan, carts.stretches(plan.cartloads), [])
   text.add(closing)
   text
 }
 
 // The sheet for the team that has this stretch, which sees no other.
 pub fn write_for_team(plan: Plan, number: Positive) -> Text {
-  Assignment { stretch, to_inspect, waits } = teams.assign(plan, number)
-  first = stretch.cartloads[0].number - 1
-  var text = title(plan, number)
-  text.add(write_cartloads(plan, first, first + stretch.cartloads.size, waits))
+  Assignment { stretch, team_count, to_inspect, waits } = teams.assign(plan, number)
+  var text = title(plan, number, team_count)
+  text.add(write_stretches(plan, [stretch], waits))
   text.add(closed_shelves(plan.library.shelves, to_inspect))
   text
 }
 
 // The whole plan's totals let teams notice that their sheets are from different plans.
-fn title(plan: Plan, number: Positive) -> Text {
-  sheets = carts.stretches(plan.cartloads).size
+fn title(plan: Plan, number: Positive, sheets: Size) -> Text {
   length = plan.cartloads.sum(cartload => cartload.length())
   cartloads = plan.cartloads.size.with_noun("cartload")
   "Sheet {number} of {sheets}, for a plan that moves {mm(length)} in {cartloads}.\n"
     + "Don't begin unless every team's sheet has these same totals.\n\n"
 }
 
-// The introduction, and the stretches that make up `plan.cartloads[first..end]`.
-fn write_cartloads(plan: Plan, first: Size, end: Size, waits: [Wait]) -> Text {
-  require end <= plan.cartloads.size
+// The introduction, and these stretches of the plan, which are in order.
+fn write_stretches(plan: Plan, stretches: [Stretch], waits: [Wait]) -> Text {
+  Library { shelves, runs, config, .. } = plan.library
+  names = RunNames(runs)
+  var allowances = Allowances(runs, plan.kept), replay = Replay(plan)
+  var text = introduction(config.get(:tolerance_mm))
+  for stretch in stretches {
+    text.add("\n" + heading(stretch, shelves))
+    var previous: Row? = none
+    for cartload in stretch.cartloads {
+      for wait in waits {
+        if wait.before == cartload.number { text.add("\n" + waiting_notice(wait, shelves)) }
+      }
 
-  shelves = plan.library.shelves
-  names = RunNames(plan.library.runs)
-  config = plan.library.config
-  tolerance = config.get(:tolerance_mm)
-  var text = introduction(tolerance), loads = plan.loads_after(first)
-  var allowances = Allowances(plan.library.runs, plan.kept), previous: Row? = none
-  stretches = carts.stretches(plan.cartloads)
-  for done in first..end {
-    invariant loads == plan.planned(done)
-
-    cartload = plan.cartloads[done]
-    stretch = stretches[cartload.stretch - 1]
-    if cartload.number == stretch.cartloads[0].number {
-      text.add("\n" + heading(stretch, shelves))
-      previous = none
-    }
-
-    for wait in waits {
-      if wait.before == cartload.number { text.add("\n" + waiting_notice(wait, shelves)) }
-    }
-
-    text.add("\n" + instructions(cartload, shelves, names, edit allowances, edit previous))
-    proof after_cartload(plan, done)
-    cartload.apply(edit loads)
-    if checkpoints.is_due(stretch, cartload, config.get(:checkpoint_every)) {
-      expectation = report.expectation(Checkpoint(stretch, cartload, loads, tolerance), shelves)
-      text.add("CHECKPOINT: {expectation} Measured: ______ Noted: ______\n")
+      text.add("\n" + instructions(cartload, shelves, names, edit allowances, edit previous))
+      if checkpoints.is_due(stretch, cartload, config.get(:checkpoint_every)) {
+        expectation = report.expectation(replay.checkpoint_after(stretch, cartload.number), shelves)
+        text.add("CHECKPOINT: {expectation} Measured: ______ Noted: ______\n")
+      }
     }
   }
 
