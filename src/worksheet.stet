@@ -1,12 +1,12 @@
 // The instructions that staff take into the stacks.
 import unicode
+import ./allowances { RunRange }
 import ./carts { Cartload, Stretch }
 import ./checkpoints { Replay }
-import ./clearance { Allowances, RunRange }
 import ./library { Library, Positive, Run, Shelf }
-import ./moves { Move }
 import ./plan { Plan }
 import ./report { mm }
+import ./rows { Row, RowMaker }
 import ./teams { Assignment, Wait }
 
 fn introduction(tolerance: Int) -> Text {
@@ -65,10 +65,8 @@ fn title(plan: Plan, number: Positive, sheets: Size) -> Text {
 
 // The introduction, and these stretches of the plan, which are in order.
 fn write_stretches(plan: Plan, stretches: [Stretch], waits: [Wait]) -> Text {
-  Library { shelves, runs, config, .. } = plan.library
-  names = RunNames(runs)
-  var allowances = Allowances(runs, plan.kept), replay = Replay(plan)
-  var text = introduction(config.get(:tolerance_mm))
+  Library { shelves, config, .. } = plan.library
+  var text = introduction(config.get(:tolerance_mm)), maker = RowMaker(plan), replay = Replay(plan)
   for stretch in stretches {
     text.add("\n" + heading(stretch, shelves))
     var previous: Row? = none
@@ -77,7 +75,9 @@ fn write_stretches(plan: Plan, stretches: [Stretch], waits: [Wait]) -> Text {
         if wait.before == cartload.number { text.add("\n" + waiting_notice(wait, shelves)) }
       }
 
-      text.add("\n" + instructions(cartload, shelves, names, edit allowances, edit previous))
+      rows = maker.rows_for(cartload, previous)
+      previous = rows.last()
+      text.add("\n" + instructions(cartload, rows, plan.library))
       if checkpoints.is_due(stretch, cartload, config.get(:checkpoint_every)) {
         expectation = report.expectation(replay.checkpoint_after(stretch, cartload.number), shelves)
         text.add("CHECKPOINT: {expectation} Measured: ______ Noted: ______\n")
@@ -118,76 +118,32 @@ fn waiting_notice(wait: Wait, shelves: [Shelf]) -> Text {
     + "until that team has finished cartload {until} and passed its checkpoint, if it has one.\n"
 }
 
-data Row { move: Move, allowed: RunRange }
-
-// The next book after `previous` is one that it allows and `row` doesn't, though the plan leaves it
-// on the shelf that `row` fills. That happens only beside a kept run that the stretch passes.
-fn looks_left_over(previous: Row, row: Row, names: RunNames) -> Bool {
-  if previous.allowed == row.allowed { return false }
-  Move { position, length, .. } = previous.move
-  run = names.run_at(if row.move.is_forward() { position - 1 } else { position + length })
-  previous.allowed.has(run) and not row.allowed.has(run)
-}
-
-// `previous` is the stretch's latest row.
-fn instructions(
-  cartload: Cartload,
-  shelves: [Shelf],
-  names: RunNames,
-  edit allowances: Allowances,
-  edit previous: Row?,
-) -> Text {
+fn instructions(cartload: Cartload, rows: [Row], library: Library) -> Text {
+  Library { shelves, runs, .. } = library
   var text = "Cartload {cartload.number}: {mm(cartload.length())}\n"
-  var rows: List<List<Text>> = [["", "Take", "From", "To", "Fill to", "Books", "Allowed"]]
-  for move in cartload.moves {
-    books = names.runs_in(move)
-    allowed = allowances.around(books.first, shelves[move.to].clearance)
-    row = Row { move, allowed }
-    if previous is some(earlier) and looks_left_over(earlier, row, names) {
-      text.add(
-        "The books that {shelves[move.to].name} has and doesn't allow aren't left over. Leave them there.\n"
-      )
-    }
-
-    previous = row
-    rows.push([
+  var cells: List<List<Text>> = [["", "Take", "From", "To", "Fill to", "Books", "Allowed"]]
+  for Row { move, books, allowed, has_false_leftovers } in rows {
+    if has_false_leftovers { text.add(leftovers_notice(shelves[move.to])) }
+    is_any_allowed = allowed.first == 0 and allowed.last == runs.size - 1
+    cells.push([
       "[ ]",
       mm(move.length),
       shelves[move.from].name,
       shelves[move.to].name,
       mm(move.fills_to),
-      names.of(books),
-      if names.is_every_run(allowed) { "any" } else { names.of(allowed) },
+      run_names(runs, books),
+      if is_any_allowed { "any" } else { run_names(runs, allowed) },
     ])
   }
 
-  text + unicode.format_table(rows, [:left, :right, :left, :left, :right])
+  text + unicode.format_table(cells, [:left, :right, :left, :left, :right])
 }
 
-// `ends` has the position in the collection at which each run ends.
-type RunNames { runs: [Run], ends: List<Int> }
-
-fn RunNames.new(runs: [Run]) -> RunNames {
-  var ends = List<Int>(), end = 0
-  for run in runs {
-    end += run.length
-    ends.push(end)
-  }
-
-  RunNames { runs, ends }
+fn leftovers_notice(shelf: Shelf) -> Text {
+  "The books that {shelf.name} has and doesn't allow aren't left over. Leave them there.\n"
 }
 
-fn RunNames.run_at(self, position: Int) -> Size { @ends.partition_point(end => end <= position) }
-
-fn RunNames.runs_in(self, move: Move) -> RunRange {
-  RunRange { first: @run_at(move.position), last: @run_at(move.position + move.length - 1) }
-}
-
-fn RunNames.is_every_run(self, range: RunRange) -> Bool {
-  range.first == 0 and range.last == @runs.size - 1
-}
-
-fn RunNames.of(self, range: RunRange) -> Text {
+fn run_names(runs: [Run], range: RunRange) -> Text {
   RunRange { first, last } = range
-  if first == last { @runs[first].name } else { "{@runs[first].name} to {@runs[last].name}" }
+  if first == last { runs[first].name } else { "{runs[first].name} to {runs[last].name}" }
 }
