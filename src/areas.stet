@@ -7,7 +7,9 @@ import ./library {
   Holding, Library, can_stay, held, held_by_position, is_consistent, is_in_order, is_layout,
   is_whole_collection, length_of_run, length_on_shelf, overlap, run_start, survey_is_within_widths,
 }
-import ./occupancy { Occupancy, area_shelves, first_shelf_of, last_shelf_of, own_room_of, part_of }
+import ./occupancy {
+  Occupancy, area_shelves, first_area_shelf_of, last_area_shelf_of, own_room_of, part_of,
+}
 import ./packing
 import ./spacing
 
@@ -58,15 +60,15 @@ fn end_of_area(kept: [Bool], first: Size) -> Size {
   end
 }
 
-pub fn can_fit(stacks: Occupancy, kept: [Bool]) -> Bool {
-  proved require kept.size == stacks.library.runs.size
-  claim result == all_fit(stacks.library, kept)
+pub fn can_fit(occupancy: Occupancy, kept: [Bool]) -> Bool {
+  proved require kept.size == occupancy.library.runs.size
+  claim result == all_fit(occupancy.library, kept)
   claim never panics
   claim terminates
 
   for run in 0..kept.size {
     Area { first, end } = starting_at(kept, run) else continue
-    if not spacing.can_fit(stacks.shelves_for(first, end), stacks.library.runs[first..end]) {
+    if not spacing.can_fit(occupancy.shelves_for(first, end), occupancy.library.runs[first..end]) {
       return false
     }
   }
@@ -75,29 +77,29 @@ pub fn can_fit(stacks: Occupancy, kept: [Bool]) -> Bool {
 }
 
 // Returns how much shelving each run gets, for its books and its room together.
-pub fn allot(stacks: Occupancy, kept: [Bool]) -> List<Int> {
-  proved require kept.size == stacks.library.runs.size
-  claim succeeds == all_fit(stacks.library, kept)
-  claim if succeeds { is_sharing(stacks.library, kept, result) }
+pub fn allot(occupancy: Occupancy, kept: [Bool]) -> List<Int> {
+  proved require kept.size == occupancy.library.runs.size
+  claim succeeds == all_fit(occupancy.library, kept)
+  claim if succeeds { is_sharing(occupancy.library, kept, result) }
   claim never panics
   claim terminates
 
-  runs = stacks.library.runs
+  runs = occupancy.library.runs
   var spaces = List<Int>()
   while spaces.size < runs.size {
     invariant is_between_areas(kept, spaces.size)
 
     // The runs that have been reached have their final shares.
-    invariant every run in 0..spaces.size { has_its_share(stacks.library, kept, spaces, run) }
+    invariant every run in 0..spaces.size { has_its_share(occupancy.library, kept, spaces, run) }
 
     decreases runs.size - spaces.size
 
     first = spaces.size
     if kept[first] {
-      spaces.push(runs[first].length + stacks.own_room(first))
+      spaces.push(runs[first].length + occupancy.own_room(first))
     } else {
       end = end_of_area(kept, first)
-      spaces.append(spacing.allot(stacks.shelves_for(first, end), runs[first..end]))
+      spaces.append(spacing.allot(occupancy.shelves_for(first, end), runs[first..end]))
     }
   }
 
@@ -105,26 +107,26 @@ pub fn allot(stacks: Occupancy, kept: [Bool]) -> List<Int> {
 }
 
 // Returns where the books end up.
-pub fn spread(stacks: Occupancy, kept: [Bool], spaces: [Int]) -> List<Holding> {
-  proved require can_stay(stacks.library, kept) and is_sharing(stacks.library, kept, spaces)
-  claim is_spread(stacks.library, kept, spaces, result)
+pub fn spread(occupancy: Occupancy, kept: [Bool], spaces: [Int]) -> List<Holding> {
+  proved require can_stay(occupancy.library, kept) and is_sharing(occupancy.library, kept, spaces)
+  claim is_spread(occupancy.library, kept, spaces, result)
   claim never panics
   claim terminates
 
   var holdings = List<Holding>(), first = 0
   while first < kept.size {
-    invariant is_spread_up_to(stacks.library, kept, spaces, holdings, first)
+    invariant is_spread_up_to(occupancy.library, kept, spaces, holdings, first)
     decreases kept.size - first
 
     if kept[first] {
-      own = stacks.holdings(first, first + 1)
-      proof after_kept_run(stacks.library, kept, spaces, holdings, first, own)
+      own = occupancy.holdings(first, first + 1)
+      proof after_kept_run(occupancy.library, kept, spaces, holdings, first, own)
       holdings.extend(own)
       first += 1
     } else {
       end = end_of_area(kept, first)
-      placed = spread_area(stacks, first, end, spaces[first..end])
-      proof after_area(stacks.library, kept, spaces, holdings, first, placed)
+      placed = spread_area(occupancy, first, end, spaces[first..end])
+      proof after_area(occupancy.library, kept, spaces, holdings, first, placed)
       holdings.append(placed)
       first = end
     }
@@ -133,30 +135,36 @@ pub fn spread(stacks: Occupancy, kept: [Bool], spaces: [Int]) -> List<Holding> {
   holdings
 }
 
-fn spread_area(stacks: Occupancy, first: Size, end: Size, spaces: [Int]) -> List<Holding> {
-  proved require is_fair_share(stacks.library, first, end, spaces)
-  claim is_area_layout(stacks.library, first, end, spaces, result)
+fn spread_area(occupancy: Occupancy, first: Size, end: Size, spaces: [Int]) -> List<Holding> {
+  proved require is_fair_share(occupancy.library, first, end, spaces)
+  claim is_area_layout(occupancy.library, first, end, spaces, result)
   claim never panics
   claim terminates
 
-  proof survey_is_within_widths(stacks.library)
-  runs = stacks.library.runs[first..end]
-  from = stacks.first_shelf_for(first)
-  own = layout.spread(stacks.shelves_for(first, end), runs, stacks.holdings(first, end), spaces)
+  proof survey_is_within_widths(occupancy.library)
+  runs = occupancy.library.runs[first..end]
+  from = occupancy.first_area_shelf(first)
+  own = layout.spread(
+    occupancy.shelves_for(first, end),
+    runs,
+    occupancy.holdings(first, end),
+    spaces,
+  )
   placed =
     own.map(holding => Holding { ..holding, shelf: from + holding.shelf, run: first + holding.run })
-  proof renumbered(stacks.library, first, end, spaces, own, placed)
+  proof renumbered(occupancy.library, first, end, spaces, own, placed)
   placed
 }
 
 // The shelving in areas that no run gets, because it's too low for those that pass it.
-pub fn unused(stacks: Occupancy, kept: [Bool], spaces: [Int]) -> Int {
-  require kept.size == stacks.library.runs.size
+pub fn unused(occupancy: Occupancy, kept: [Bool], spaces: [Int]) -> Int {
+  require kept.size == occupancy.library.runs.size
 
   var total = 0
   for run in 0..kept.size {
     Area { first, end } = starting_at(kept, run) else continue
-    total += stacks.shelves_for(first, end).sum(shelf => shelf.usable()) - spaces[first..end].sum()
+    total += occupancy.shelves_for(first, end).sum(shelf => shelf.usable())
+      - spaces[first..end].sum()
   }
 
   total
@@ -272,7 +280,7 @@ spec fn is_in_its_space(
   holding: Holding,
 ) -> Bool {
   opaque
-  from = first_shelf_of(library, first)
+  from = first_area_shelf_of(library, first)
   0 <= first <= holding.run < end <= library.runs.size
     and from <= holding.shelf
     and layout.is_in_its_space(

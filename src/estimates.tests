@@ -6,22 +6,22 @@ import ./samples { run_of }
 import ./zones { Zones }
 
 test "an estimate, if there is one, agrees with sharing the area out" (seed: u64) {
-  stacks = samples.random_library(seed, each(5, 40, 900), margin: each(0, 3))
+  library = samples.random_library(seed, each(5, 40, 900), margin: each(0, 3))
   var rng = random.new(seed)
   (least, spread) = each((0, 3), (2, 1), (0, 40), (Int.max_value(), 1))
 
   // Where the years are too many to multiply out, the need is the largest that there can be.
-  needs = stacks.runs.map(
+  needs = library.runs.map(
     run => NonNegative(run.growth.checked_mul(least + rng.below(spread)) else Int.max_value())
   )
-  occupancy = Occupancy(stacks)
+  occupancy = Occupancy(library)
   zones = Zones(occupancy)
   var estimator = Estimator()
-  for first in 0..stacks.runs.size {
-    for end in first + 1..=stacks.runs.size {
+  for first in 0..library.runs.size {
+    for end in first + 1..=library.runs.size {
       pieces = zones.pieces_for(Area { first, end })
-      estimate = estimator.estimate(pieces, stacks.runs[first..end], needs[first..end])
-      is_enough = model.share_out(stacks, first, end) is some(rooms)
+      estimate = estimator.estimate(pieces, library.runs[first..end], needs[first..end])
+      is_enough = model.share_out(library, first, end) is some(rooms)
         and List.filled_by(rooms.size, at => rooms[at] >= needs[first + at]).all(is_met => is_met)
       expect estimate is none or estimate == is_enough
     }

@@ -57,9 +57,9 @@ test "widths that overflow are refused" {
 }
 
 test "a margin comes off every shelf" {
-  var stacks = parse(sheets(settings: "margin_mm,850"))
-  expect margins.settle(edit stacks) == 850
-  expect stacks.shelves.map(shelf => shelf.usable()) == [50, 0]
+  var library = parse(sheets(settings: "margin_mm,850"))
+  expect margins.settle(edit library) == 850
+  expect library.shelves.map(shelf => shelf.usable()) == [50, 0]
 }
 
 test "a setting that's unknown, repeated or out of range is refused" {

@@ -13,55 +13,55 @@ import ./sufficiency
 pub data Sharing { kept: List<Bool>, spaces: List<Int> }
 
 // `full_shift` has the spaces with only the marked runs kept.
-pub fn share_out(stacks: Occupancy, full_shift: [Int]) -> Sharing {
-  proved require is_sharing(stacks.library, marks_of(stacks.library.runs), full_shift)
-  claim may_keep(stacks.library, result.kept)
-    and is_sharing(stacks.library, result.kept, result.spaces)
-  claim if stacks.library.config.is_set(:enough_years) {
-    meets_needs(stacks.library, full_shift, result.kept, result.spaces)
+pub fn share_out(occupancy: Occupancy, full_shift: [Int]) -> Sharing {
+  proved require is_sharing(occupancy.library, marks_of(occupancy.library.runs), full_shift)
+  claim may_keep(occupancy.library, result.kept)
+    and is_sharing(occupancy.library, result.kept, result.spaces)
+  claim if occupancy.library.config.is_set(:enough_years) {
+    meets_needs(occupancy.library, full_shift, result.kept, result.spaces)
   } else {
-    result.kept == marks_of(stacks.library.runs) and result.spaces == full_shift
+    result.kept == marks_of(occupancy.library.runs) and result.spaces == full_shift
   }
 
   claim never panics
   claim terminates
 
-  full = Sharing { kept: stacks.library.marks(), spaces: copy full_shift }
-  if not stacks.library.config.is_set(:enough_years) { return full }
-  needs = work_out_needs(stacks.library, full_shift)
-  if sufficiency.can_keep_all(stacks, needs) { return keep_all(stacks) }
+  full = Sharing { kept: occupancy.library.marks(), spaces: copy full_shift }
+  if not occupancy.library.config.is_set(:enough_years) { return full }
+  needs = work_out_needs(occupancy.library, full_shift)
+  if sufficiency.can_keep_all(occupancy, needs) { return keep_all(occupancy) }
 
   // The search's shortcuts are only tested, so its answer is checked. The full shift always passes.
-  checked_sharing(stacks, search.choose(stacks, needs), needs) else full
+  checked_sharing(occupancy, search.choose(occupancy, needs), needs) else full
 }
 
 // Every run stays where it is, with its own room.
-fn keep_all(stacks: Occupancy) -> Sharing {
-  claim result.kept == stacks.library.runs.map(_ => true)
-  claim is_sharing(stacks.library, result.kept, result.spaces)
+fn keep_all(occupancy: Occupancy) -> Sharing {
+  claim result.kept == occupancy.library.runs.map(_ => true)
+  claim is_sharing(occupancy.library, result.kept, result.spaces)
   claim never panics
 
-  runs = stacks.library.runs
+  runs = occupancy.library.runs
   Sharing {
     kept: List.filled(runs.size, true),
-    spaces: List.filled_by(runs.size, run => runs[run].length + stacks.own_room(run)),
+    spaces: List.filled_by(runs.size, run => runs[run].length + occupancy.own_room(run)),
   }
 }
 
 // Shares out the areas between the `kept` runs, or returns none if that doesn't meet every need.
-fn checked_sharing(stacks: Occupancy, take kept: List<Bool>, needs: [NonNegative]) -> Sharing? {
-  proved require kept.size == needs.size == stacks.library.runs.size
+fn checked_sharing(occupancy: Occupancy, take kept: List<Bool>, needs: [NonNegative]) -> Sharing? {
+  proved require kept.size == needs.size == occupancy.library.runs.size
   claim if result is some(sharing) {
     sharing.kept == old kept
-      and is_sharing(stacks.library, sharing.kept, sharing.spaces)
-      and every at, run in stacks.library.runs { sharing.spaces[at] - run.length >= needs[at] }
+      and is_sharing(occupancy.library, sharing.kept, sharing.spaces)
+      and every at, run in occupancy.library.runs { sharing.spaces[at] - run.length >= needs[at] }
   }
 
   claim never panics
   claim terminates
 
-  spaces = areas.allot(stacks, kept) catch spacing.DoesNotFit(_) { return none }
-  for at, run in stacks.library.runs {
+  spaces = areas.allot(occupancy, kept) catch spacing.DoesNotFit(_) { return none }
+  for at, run in occupancy.library.runs {
     if spaces[at] - run.length < needs[at] { return none }
   }
 

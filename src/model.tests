@@ -2,34 +2,34 @@
 import ./library { Holding, Library, Shelf }
 import ./spacing
 
-fn on_shelf(stacks: Library, shelf: Int) -> List<Holding> {
-  stacks.survey.filter(holding => holding.shelf == shelf)
+fn on_shelf(library: Library, shelf: Int) -> List<Holding> {
+  library.survey.filter(holding => holding.shelf == shelf)
 }
 
-fn first_shelf(stacks: Library, run: Int) -> Int {
-  stacks.survey.first_where(holding => holding.run == run)?.shelf else panic("not surveyed")
+fn first_shelf(library: Library, run: Int) -> Int {
+  library.survey.first_where(holding => holding.run == run)?.shelf else panic("not surveyed")
 }
 
-fn last_shelf(stacks: Library, run: Int) -> Int {
-  stacks.survey.last_where(holding => holding.run == run)?.shelf else panic("not surveyed")
+fn last_shelf(library: Library, run: Int) -> Int {
+  library.survey.last_where(holding => holding.run == run)?.shelf else panic("not surveyed")
 }
 
 // The holding's share of what's free on its shelf.
-fn share(stacks: Library, holding: Holding) -> Int {
-  neighbors = on_shelf(stacks, holding.shelf)
+fn share(library: Library, holding: Holding) -> Int {
+  neighbors = on_shelf(library, holding.shelf)
   load = neighbors.sum(other => other.length)
-  free = max(stacks.shelves[holding.shelf].usable() - load, 0)
+  free = max(library.shelves[holding.shelf].usable() - load, 0)
   before = neighbors.filter(other => other.run < holding.run).sum(other => other.length)
   free * (before + holding.length) / load - free * before / load
 }
 
-pub fn own_room(stacks: Library, run: Int) -> Int {
+pub fn own_room(library: Library, run: Int) -> Int {
   var room = 0
-  for shelf in first_shelf(stacks, run)..=last_shelf(stacks, run) {
-    if stacks.shelves[shelf].clearance < stacks.runs[run].height { continue }
-    room += match on_shelf(stacks, shelf).first_where(holding => holding.run == run) {
-      some(holding) => share(stacks, holding)
-      none => stacks.shelves[shelf].usable()
+  for shelf in first_shelf(library, run)..=last_shelf(library, run) {
+    if library.shelves[shelf].clearance < library.runs[run].height { continue }
+    room += match on_shelf(library, shelf).first_where(holding => holding.run == run) {
+      some(holding) => share(library, holding)
+      none => library.shelves[shelf].usable()
     }
   }
 
@@ -37,16 +37,16 @@ pub fn own_room(stacks: Library, run: Int) -> Int {
 }
 
 // How much of each of the library's shelves belongs to the area of the runs `first..end`.
-pub fn shelving(stacks: Library, first: Int, end: Int) -> List<Int> {
-  List.filled_by(stacks.shelves.size, shelf => {
-    holdings = on_shelf(stacks, shelf)
+pub fn shelving(library: Library, first: Int, end: Int) -> List<Int> {
+  List.filled_by(library.shelves.size, shelf => {
+    holdings = on_shelf(library, shelf)
     own = holdings.filter(holding => first <= holding.run < end)
-    is_between = (first == 0 or last_shelf(stacks, first - 1) < shelf)
-      and (end == stacks.runs.size or shelf < first_shelf(stacks, end))
-    if is_between or stacks.shelves[shelf].is_closed {
-      Int(stacks.shelves[shelf].usable())
+    is_between = (first == 0 or last_shelf(library, first - 1) < shelf)
+      and (end == library.runs.size or shelf < first_shelf(library, end))
+    if is_between or library.shelves[shelf].is_closed {
+      Int(library.shelves[shelf].usable())
     } else {
-      own.sum(holding => holding.length + share(stacks, holding))
+      own.sum(holding => holding.length + share(library, holding))
     }
   })
 }
@@ -63,32 +63,32 @@ fn areas(kept: [Bool]) -> List<(Int, Int)> {
 }
 
 // The room of each run in the area, or none if it doesn't fit. spacing.tests checks the sharing.
-pub fn share_out(stacks: Library, first: Int, end: Int) -> List<Int>? {
+pub fn share_out(library: Library, first: Int, end: Int) -> List<Int>? {
   var shelves = List<Shelf>()
-  for at, width in shelving(stacks, first, end) {
+  for at, width in shelving(library, first, end) {
     if width > 0 {
-      shelves.push(Shelf { name: "S", width, clearance: stacks.shelves[at].clearance })
+      shelves.push(Shelf { name: "S", width, clearance: library.shelves[at].clearance })
     }
   }
 
-  spaces = spacing.allot(shelves, stacks.runs[first..end]) catch _ { return none }
-  List.filled_by(end - first, at => spaces[at] - stacks.runs[first + at].length)
+  spaces = spacing.allot(shelves, library.runs[first..end]) catch _ { return none }
+  List.filled_by(end - first, at => spaces[at] - library.runs[first + at].length)
 }
 
 // The room of every run, or none if some area doesn't fit.
-pub fn rooms(stacks: Library, kept: [Bool]) -> List<Int>? {
-  var all = List.filled_by(kept.size, run => own_room(stacks, run))
+pub fn rooms(library: Library, kept: [Bool]) -> List<Int>? {
+  var all = List.filled_by(kept.size, run => own_room(library, run))
   for (first, end) in areas(kept) {
-    for at, room in try share_out(stacks, first, end) { all[first + at] = room }
+    for at, room in try share_out(library, first, end) { all[first + at] = room }
   }
 
   all
 }
 
-pub fn needs(stacks: Library, years: Int) -> List<Int> {
-  full_shift = rooms(stacks, stacks.runs.map(run => run.is_marked)) else panic("it fits")
+pub fn needs(library: Library, years: Int) -> List<Int> {
+  full_shift = rooms(library, library.runs.map(run => run.is_marked)) else panic("it fits")
   List.filled_by(full_shift.size, at => {
-    run = stacks.runs[at]
+    run = library.runs[at]
     if run.is_marked or run.growth == 0 {
       0
     } else {
@@ -97,23 +97,23 @@ pub fn needs(stacks: Library, years: Int) -> List<Int> {
   })
 }
 
-fn falls_short(stacks: Library, first: Int, end: Int, needed: [Int]) -> Bool {
-  shares = share_out(stacks, first, end) else return true
+fn falls_short(library: Library, first: Int, end: Int, needed: [Int]) -> Bool {
+  shares = share_out(library, first, end) else return true
   List.filled_by(end - first, at => shares[at] < needed[first + at]).has(true)
 }
 
-fn must_move(stacks: Library, run: Int) -> Bool {
-  stacks.survey.any(holding => {
-    shelf = stacks.shelves[holding.shelf]
-    holding.run == run and (shelf.is_closed or shelf.clearance < stacks.runs[run].height)
+fn must_move(library: Library, run: Int) -> Bool {
+  library.survey.any(holding => {
+    shelf = library.shelves[holding.shelf]
+    holding.run == run and (shelf.is_closed or shelf.clearance < library.runs[run].height)
   })
 }
 
-fn may_count(stacks: Library, run: Int, shelf: Int) -> Bool {
-  is_near = first_shelf(stacks, run) <= shelf <= last_shelf(stacks, run)
-    or (run > 0 and shelf == last_shelf(stacks, run - 1))
-    or (run + 1 < stacks.runs.size and shelf == first_shelf(stacks, run + 1))
-  is_near and stacks.runs[run].height <= stacks.shelves[shelf].clearance
+fn may_count(library: Library, run: Int, shelf: Int) -> Bool {
+  is_near = first_shelf(library, run) <= shelf <= last_shelf(library, run)
+    or (run > 0 and shelf == last_shelf(library, run - 1))
+    or (run + 1 < library.runs.size and shelf == first_shelf(library, run + 1))
+  is_near and library.runs[run].height <= library.shelves[shelf].clearance
 }
 
 // `pipes[from][to]` is how much can pass. Returns the most that can get from the first to the last.
@@ -145,17 +145,17 @@ fn max_flow(take pipes: List<List<Int>>) -> Int {
 
 // The free space flows from a source to the shelves, on to the runs that may count it, and then to
 // a sink, as far as they need it.
-fn can_divide(stacks: Library, needed: [Int]) -> Bool {
-  first_run = 1 + stacks.shelves.size
-  sink = first_run + stacks.runs.size
+fn can_divide(library: Library, needed: [Int]) -> Bool {
+  first_run = 1 + library.shelves.size
+  sink = first_run + library.runs.size
   var pipes = List.filled(sink + 1, List.filled(sink + 1, 0))
-  for at, shelf in stacks.shelves {
-    holdings = on_shelf(stacks, at)
-    marked = holdings.filter(holding => stacks.runs[holding.run].is_marked)
+  for at, shelf in library.shelves {
+    holdings = on_shelf(library, at)
+    marked = holdings.filter(holding => library.runs[holding.run].is_marked)
     pipes[0][1 + at] = max(shelf.usable() - holdings.sum(holding => holding.length), 0)
-      - marked.sum(holding => share(stacks, holding))
+      - marked.sum(holding => share(library, holding))
     for run, need in needed {
-      if may_count(stacks, run, at) { pipes[1 + at][first_run + run] = need }
+      if may_count(library, run, at) { pipes[1 + at][first_run + run] = need }
     }
   }
 
@@ -164,30 +164,30 @@ fn can_divide(stacks: Library, needed: [Int]) -> Bool {
 }
 
 // A marked run needs nothing.
-pub fn has_enough_room(stacks: Library, needed: [Int]) -> Bool {
+pub fn has_enough_room(library: Library, needed: [Int]) -> Bool {
   for run, need in needed {
-    if must_move(stacks, run) or 2 * own_room(stacks, run) < need { return false }
+    if must_move(library, run) or 2 * own_room(library, run) < need { return false }
   }
 
-  can_divide(stacks, needed)
+  can_divide(library, needed)
 }
 
 pub fn kept_runs(
-  stacks: Library,
+  library: Library,
   years: Int,
   large_above: Int = 200,
   runs_per_neighbor: Int = 50,
 ) -> List<Bool> {
-  needed = needs(stacks, years)
-  if has_enough_room(stacks, needed) { return List.filled(stacks.runs.size, true) }
-  var kept = List.filled_by(stacks.runs.size, run => {
-    stacks.runs[run].is_marked
-      or not (own_room(stacks, run) < needed[run] or must_move(stacks, run))
+  needed = needs(library, years)
+  if has_enough_room(library, needed) { return List.filled(library.runs.size, true) }
+  var kept = List.filled_by(library.runs.size, run => {
+    library.runs[run].is_marked
+      or not (own_room(library, run) < needed[run] or must_move(library, run))
   })
 
-  while areas(kept).first_where(((first, end)) => falls_short(stacks, first, end, needed))
+  while areas(kept).first_where(((first, end)) => falls_short(library, first, end, needed))
       is some((first, end)) {
-    taken = neighbor(stacks, first, end, needed) else panic("the full shift is enough")
+    taken = neighbor(library, first, end, needed) else panic("the full shift is enough")
     var count = 1
     for (from, to) in areas(kept) {
       if (to == taken or from == taken + 1) and to - from > large_above {
@@ -197,15 +197,15 @@ pub fn kept_runs(
 
     for _ in 0..count {
       (from, to) = areas(kept).first_where(((_, stop)) => stop >= end) else panic("it's an area")
-      if neighbor(stacks, from, to, needed) is some(run) { kept[run] = false }
+      if neighbor(library, from, to, needed) is some(run) { kept[run] = false }
     }
   }
 
   kept
 }
 
-fn neighbor(stacks: Library, first: Int, end: Int, needed: [Int]) -> Int? {
+fn neighbor(library: Library, first: Int, end: Int, needed: [Int]) -> Int? {
   [first - 1, end]
-    .filter(run => 0 <= run < needed.size and not stacks.runs[run].is_marked)
-    .min_by(run => (needed[run] - own_room(stacks, run), run))
+    .filter(run => 0 <= run < needed.size and not library.runs[run].is_marked)
+    .min_by(run => (needed[run] - own_room(library, run), run))
 }

@@ -96,12 +96,14 @@ pub fn Occupancy.free(self, shelf: Size) -> Int {
 // The first and the last shelf that have some of the run's books.
 pub fn Occupancy.first_shelf(self, run: Size) -> Size {
   proved require run < @library.runs.size
+  claim result == first_shelf_of(@library, run)
 
   @shelf_at(@run_starts[run])
 }
 
 pub fn Occupancy.last_shelf(self, run: Size) -> Size {
   proved require run < @library.runs.size
+  claim result == last_shelf_of(@library, run)
 
   @shelf_at(@run_starts[run + 1] - 1)
 }
@@ -121,17 +123,17 @@ pub fn Occupancy.holdings(self, first: Size, end: Size) -> [Holding] {
 }
 
 // The first and the last of the shelves that `shelves_for` returns.
-pub fn Occupancy.first_shelf_for(self, first: Size) -> Size {
+pub fn Occupancy.first_area_shelf(self, first: Size) -> Size {
   proved require first < @library.runs.size
-  claim result == first_shelf_of(@library, first) and result < @library.shelves.size
+  claim result == first_area_shelf_of(@library, first) and result < @library.shelves.size
   claim never panics
 
   @shelf_at(@run_starts[first] - 1)
 }
 
-pub fn Occupancy.last_shelf_for(self, end: Size) -> Size {
+pub fn Occupancy.last_area_shelf(self, end: Size) -> Size {
   proved require 0 < end <= @library.runs.size
-  claim result == last_shelf_of(@library, end) and result < @library.shelves.size
+  claim result == last_area_shelf_of(@library, end) and result < @library.shelves.size
   claim never panics
 
   @shelf_at(@run_starts[end])
@@ -146,8 +148,8 @@ pub fn Occupancy.shelves_for(self, first: Size, end: Size) -> List<Shelf> {
   claim never panics
 
   proof area_is_on_shelves(@library, first, end)
-  from = @first_shelf_for(first)
-  List.filled_by(@last_shelf_for(end) + 1 - from, at => @part_for(from + at, first, end))
+  from = @first_area_shelf(first)
+  List.filled_by(@last_area_shelf(end) + 1 - from, at => @part_for(from + at, first, end))
 }
 
 // One of those shelves. What belongs to other runs is added to its margin.
@@ -245,23 +247,25 @@ pub spec fn own_room_on(library: Library, run: Int, at: Int) -> Int {
 
 pub spec fn own_room_of(library: Library, run: Int) -> Int {
   opaque
-  range_list(begins_on(library, run), ends_on(library, run) + 1)
+  range_list(first_shelf_of(library, run), last_shelf_of(library, run) + 1)
     .sum(at => own_room_on(library, run, at))
 }
 
-pub spec fn begins_on(library: Library, run: Int) -> Int {
+// The first and the last shelf of one run.
+pub spec fn first_shelf_of(library: Library, run: Int) -> Int {
   shelf_with(library.survey, library.shelves.size, run_start(library.runs, run))
 }
 
-pub spec fn ends_on(library: Library, run: Int) -> Int {
+pub spec fn last_shelf_of(library: Library, run: Int) -> Int {
   shelf_with(library.survey, library.shelves.size, run_start(library.runs, run + 1) - 1)
 }
 
-pub spec fn first_shelf_of(library: Library, first: Int) -> Int {
+// An area's shelves go from the last of the run before it to the first of the run after it.
+pub spec fn first_area_shelf_of(library: Library, first: Int) -> Int {
   shelf_with(library.survey, library.shelves.size, run_start(library.runs, first) - 1)
 }
 
-pub spec fn last_shelf_of(library: Library, end: Int) -> Int {
+pub spec fn last_area_shelf_of(library: Library, end: Int) -> Int {
   shelf_with(library.survey, library.shelves.size, run_start(library.runs, end))
 }
 
@@ -287,12 +291,13 @@ pub spec fn part_of(library: Library, at: Int, first: Int, end: Int) -> Shelf {
 pub spec fn area_shelves(library: Library, first: Int, end: Int) -> [Shelf] {
   opaque
 
-  claim result.size == max(last_shelf_of(library, end) + 1 - first_shelf_of(library, first), 0)
+  claim result.size
+    == max(last_area_shelf_of(library, end) + 1 - first_area_shelf_of(library, first), 0)
   claim every at, shelf in result {
-    shelf == part_of(library, first_shelf_of(library, first) + at, first, end)
+    shelf == part_of(library, first_area_shelf_of(library, first) + at, first, end)
   }
 
-  range_list(first_shelf_of(library, first), last_shelf_of(library, end) + 1)
+  range_list(first_area_shelf_of(library, first), last_area_shelf_of(library, end) + 1)
     .map(at => part_of(library, at, first, end))
 }
 

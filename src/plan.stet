@@ -13,7 +13,7 @@ import ./library {
 import ./margins { with_margin }
 import ./moves { Move }
 import ./occupancy {
-  Occupancy, area_shelves, books_until, first_shelf_of, free_on, part_of, reach,
+  Occupancy, area_shelves, books_until, first_area_shelf_of, free_on, part_of, reach,
   shares_are_in_order,
 }
 import ./packing
@@ -80,10 +80,10 @@ pub fn Plan.new(take library: Library) -> Plan {
   proof totals_agree(library, library.survey)
   proof if not margins.fits(library) { no_wider_margin(old library, margin) }
   proof if margin < margins.most(old library) { no_wider_margin(old library, margin + 1) }
-  stacks = Occupancy(library)
-  full_shift = areas.allot(stacks, library.marks())
-  Sharing { kept, spaces } = keeping.share_out(stacks, full_shift)
-  holdings = areas.spread(stacks, kept, spaces)
+  occupancy = Occupancy(library)
+  full_shift = areas.allot(occupancy, library.marks())
+  Sharing { kept, spaces } = keeping.share_out(occupancy, full_shift)
+  holdings = areas.spread(occupancy, kept, spaces)
   proof totals_agree(library, holdings)
   before = shelf_loads(library.survey, library.shelves.size)
   target = shelf_loads(holdings, library.shelves.size)

@@ -48,18 +48,18 @@ fn place_of(run: Int, shelves: [List<Int>], runs: [Size]) -> Place {
 
 test "following the cartloads keeps every rule, and ends in the layout" (seed: u64) {
   margin = each(0, 2)
-  var stacks = samples.random_library(seed, each(4, 30, 300), margin: margin)
-  stacks = samples.with_marks(stacks, seed, each(0, 3))
-  if each(false, true) { stacks.config.set(:enough_years, 2) }
+  var library = samples.random_library(seed, each(4, 30, 300), margin: margin)
+  library = samples.with_marks(library, seed, each(0, 3))
+  if each(false, true) { library.config.set(:enough_years, 2) }
   capacity = each(3, 40, 1000)
-  stacks.config.set(:cart_mm, capacity)
+  library.config.set(:cart_mm, capacity)
 
   // spacing.tests checks which collections are refused.
-  plan = Plan(stacks) catch spacing.DoesNotFit(_) { return }
+  plan = Plan(library) catch spacing.DoesNotFit(_) { return }
 
-  runs = run_of_each_millimeter(stacks.survey)
+  runs = run_of_each_millimeter(library.survey)
   collection = List.filled_by(runs.size, position => Int(position))
-  var shelves = shelve(stacks.survey, stacks.shelves.size), moved = Set<Int>()
+  var shelves = shelve(library.survey, library.shelves.size), moved = Set<Int>()
   for cartload in plan.cartloads {
     cart = wheel(edit shelves, cartload)
     expect cart.sum(books => books.size) <= capacity
@@ -67,12 +67,13 @@ test "following the cartloads keeps every rule, and ends in the layout" (seed: u
 
     // This is what `survey --after` prints.
     so_far = plan.holdings_after(cartload.number)
-    expect shelve(so_far, stacks.shelves.size) == shelves and run_of_each_millimeter(so_far) == runs
+    expect shelve(so_far, library.shelves.size) == shelves
+      and run_of_each_millimeter(so_far) == runs
     for index, move in cartload.moves {
-      shelf = stacks.shelves[move.to]
+      shelf = library.shelves[move.to]
       expect shelves[move.to].size <= shelf.width - margin and not shelf.is_closed
       for book in cart[index] {
-        expect stacks.runs[runs[book]].height <= shelf.clearance
+        expect library.runs[runs[book]].height <= shelf.clearance
         expect not moved.has(book) and not plan.kept[runs[book]]
         moved.add(book)
       }
@@ -81,24 +82,24 @@ test "following the cartloads keeps every rule, and ends in the layout" (seed: u
 
   for at, books in shelves {
     expect books.is_empty()
-      or books.size <= stacks.shelves[at].width - margin
+      or books.size <= library.shelves[at].width - margin
       or books.any(book => plan.kept[runs[book]])
   }
 
   expect plan.layout.filter(it => plan.kept[it.run])
-    == stacks.survey.filter(it => plan.kept[it.run])
+    == library.survey.filter(it => plan.kept[it.run])
 
-  expect shelves == shelve(plan.layout, stacks.shelves.size)
+  expect shelves == shelve(plan.layout, library.shelves.size)
   expect run_of_each_millimeter(plan.layout) == runs
-  expect plan.places() == List.filled_by(stacks.runs.size, run => place_of(run, shelves, runs))
-  expect plan.holdings_after(0) == stacks.survey
+  expect plan.places() == List.filled_by(library.runs.size, run => place_of(run, shelves, runs))
+  expect plan.holdings_after(0) == library.survey
   expect plan.holdings_after(plan.cartloads.size) == plan.layout
 }
 
 test "with no marks or enough_years, a finished shift needs no more moves" (seed: u64) {
-  stacks = samples.random_library(seed, each(60, 300, 900), margin: each(0, 20))
-  plan = Plan(stacks) catch spacing.DoesNotFit(_) { return }
-  expect Plan(Library { ..stacks, survey: plan.layout }).cartloads.is_empty()
+  library = samples.random_library(seed, each(60, 300, 900), margin: each(0, 20))
+  plan = Plan(library) catch spacing.DoesNotFit(_) { return }
+  expect Plan(Library { ..library, survey: plan.layout }).cartloads.is_empty()
 }
 
 test "with no margin set, a collection that fits at all gets as much of 25 mm as it can" (
@@ -125,7 +126,7 @@ test "with no margin set, a collection that fits at all gets as much of 25 mm as
   }
 }
 
-fn refusal(stacks: Library) -> spacing.DoesNotFit? {
-  _ = Plan(stacks) catch misfit { return misfit }
+fn refusal(library: Library) -> spacing.DoesNotFit? {
+  _ = Plan(library) catch misfit { return misfit }
   none
 }

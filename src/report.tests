@@ -2,11 +2,11 @@ import ./samples
 import ./spacing
 
 test "a forecast is printed just when the measurement is out, and more is to come" (seed: u64) {
-  var stacks = samples.random_library(seed, 200, max_shelves: 30)
+  var library = samples.random_library(seed, 200, max_shelves: 30)
   tolerance = each(0, 6, 50)
-  stacks.config.set(:tolerance_mm, tolerance)
-  stacks.config.set(:cart_mm, 100)
-  plan = Plan(stacks) catch spacing.DoesNotFit(_) { return }
+  library.config.set(:tolerance_mm, tolerance)
+  library.config.set(:cart_mm, 100)
+  plan = Plan(library) catch spacing.DoesNotFit(_) { return }
   stretches = carts.stretches(plan.cartloads)
   for cartload in plan.cartloads {
     Checkpoint { first_shelf, last_shelf, expected, .. } =
@@ -16,7 +16,7 @@ test "a forecast is printed just when the measurement is out, and more is to com
     for drift in [-tolerance - 1, -tolerance, -1, 0, 1, tolerance, tolerance + 1] {
       if expected + drift < 0 { continue }
       for noted in [0, 1, tolerance + 1] {
-        text = verdict(Reading(plan, cartload.number, expected + drift, noted), stacks.shelves)
+        text = verdict(Reading(plan, cartload.number, expected + drift, noted), library.shelves)
         expect text.contains("At this rate") == (drift.abs() > tolerance and not is_all_seen)
         expect text.contains("On course") == (drift.abs() + noted <= tolerance)
       }

@@ -81,24 +81,24 @@ pub fn random_library(
     }
   }
 
-  var stacks = Library { shelves, runs, survey }
-  stacks.config.set(:margin_mm, margin)
-  stacks
+  var library = Library { shelves, runs, survey }
+  library.config.set(:margin_mm, margin)
+  library
 }
 
 // Marks about one in `rarity` of the runs that can be kept, or none if `rarity` is 0.
-pub fn with_marks(take stacks: Library, seed: u64, rarity: Int) -> Library {
-  if rarity == 0 { return stacks }
+pub fn with_marks(take library: Library, seed: u64, rarity: Int) -> Library {
+  if rarity == 0 { return library }
   var rng = random.new(seed +% 1)
-  for edit run in stacks.runs { run.is_marked = rng.below(rarity) == 0 }
-  for holding in stacks.survey {
-    shelf = stacks.shelves[holding.shelf]
-    if shelf.is_closed or shelf.clearance < stacks.runs[holding.run].height {
-      stacks.runs[holding.run].is_marked = false
+  for edit run in library.runs { run.is_marked = rng.below(rarity) == 0 }
+  for holding in library.survey {
+    shelf = library.shelves[holding.shelf]
+    if shelf.is_closed or shelf.clearance < library.runs[holding.run].height {
+      library.runs[holding.run].is_marked = false
     }
   }
 
-  stacks
+  library
 }
 
 // Returns the clearance above each usable millimeter of shelving.
@@ -115,15 +115,15 @@ pub const tolerance = 6
 // Returns a plan of several stretches, with moves that are both shorter and longer than the
 // tolerance, or none if the collection doesn't fit.
 pub fn random_plan(seed: u64, margin: Int) -> Plan? {
-  var stacks = random_library(seed, each(30, 200), max_shelves: 30, margin: margin)
+  var library = random_library(seed, each(30, 200), max_shelves: 30, margin: margin)
   (rarity, has_years) = each((0, false), (4, false), (0, true))
-  stacks = with_marks(stacks, seed, rarity)
-  if has_years { stacks.config.set(:enough_years, 2) }
+  library = with_marks(library, seed, rarity)
+  if has_years { library.config.set(:enough_years, 2) }
   (cart, interval) = each((10, 1), (100, 1), (40, 3))
-  stacks.config.set(:cart_mm, cart)
-  stacks.config.set(:checkpoint_every, interval)
-  stacks.config.set(:tolerance_mm, tolerance)
-  Plan(stacks) catch spacing.DoesNotFit(_) { return none }
+  library.config.set(:cart_mm, cart)
+  library.config.set(:checkpoint_every, interval)
+  library.config.set(:tolerance_mm, tolerance)
+  Plan(library) catch spacing.DoesNotFit(_) { return none }
 }
 
 pub fn random_volumes(seed: u64, thickest: Int) -> List<Int> {

@@ -12,16 +12,16 @@ import ./zones { Zones }
 pub data Pace { large_above: Size = 200, runs_per_neighbor: Positive = 50 }
 
 // Says of each run whether it's kept.
-pub fn choose(stacks: Occupancy, needs: [NonNegative], pace: Pace = Pace {}) -> List<Bool> {
-  proved require spacing.are_needs(stacks.library.runs, needs)
-  claim may_keep(stacks.library, result)
+pub fn choose(occupancy: Occupancy, needs: [NonNegative], pace: Pace = Pace {}) -> List<Bool> {
+  proved require spacing.are_needs(occupancy.library.runs, needs)
+  claim may_keep(occupancy.library, result)
   claim never panics
   claim terminates
 
-  runs = stacks.library.runs
-  surpluses = List.filled_by(runs.size, run => stacks.own_room(run) - needs[run])
-  var kept = kept_at_first(stacks.library, surpluses)
-  shelving = Zones(stacks)
+  runs = occupancy.library.runs
+  surpluses = List.filled_by(runs.size, run => occupancy.own_room(run) - needs[run])
+  var kept = kept_at_first(occupancy.library, surpluses)
+  shelving = Zones(occupancy)
   var estimator = Estimator()
   var next = 0  // Every area that ends before this run is enough.
   while next < runs.size {
@@ -97,13 +97,13 @@ fn neighbor(runs: [Run], surpluses: [Int], area: Area) -> Size? {
 // The area fits, and once it's shared out, each of its runs has the room that it needs.
 fn is_enough(area: Area, shelving: Zones, needs: [NonNegative], edit estimator: Estimator) -> Bool {
   proved require area.first < area.end <= needs.size
-  proved require spacing.are_needs(shelving.stacks.library.runs, needs)
+  proved require spacing.are_needs(shelving.occupancy.library.runs, needs)
   claim never panics
   claim terminates
 
   Area { first, end } = area
   pieces = shelving.pieces_for(area)
-  runs = shelving.stacks.library.runs[first..end]
+  runs = shelving.occupancy.library.runs[first..end]
 
   // Sharing an area out is slow, so that's left for when there's no estimate.
   if estimator.estimate(pieces, runs, needs[first..end]) is some(answer) { return answer }

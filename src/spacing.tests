@@ -45,15 +45,15 @@ fn can_shelve(cells: [Int], runs: [Run], spaces: [Int]) -> Bool {
 
 test "no run could get more room, even by taking it from runs with more years of it" (seed: u64) {
   (max_width, max_shelves) = each((3, 12), (12, 12), (60, 12), (20, 150))
-  stacks = samples.random_library(seed, max_width, max_shelves, margin: each(0, 1))
-  runs = stacks.runs
-  cells = samples.clearances(stacks.shelves)
+  library = samples.random_library(seed, max_width, max_shelves, margin: each(0, 1))
+  runs = library.runs
+  cells = samples.clearances(library.shelves)
   if not can_shelve(cells, runs, runs.map(run => Int(run.length))) {
-    expect allot(stacks.shelves, runs) fails DoesNotFit { .. }
+    expect allot(library.shelves, runs) fails DoesNotFit { .. }
     return
   }
 
-  spaces = allot(stacks.shelves, runs)
+  spaces = allot(library.shelves, runs)
   expect can_shelve(cells, runs, spaces)
   for index, run in runs {
     expect spaces[index] >= run.length

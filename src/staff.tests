@@ -16,7 +16,7 @@ fn Row.allows(self, run: Int) -> Bool { @first <= run <= @last }
 pub data Visit { cartload: Int, measured: Int, noted: Int, is_passed: Bool, loads: List<Int> }
 
 pub type Staff {
-  stacks: Library,
+  library: Library,
   book_count: Int,
   thickest: Int,
   pub readonly shelves: List<List<Book>>,
@@ -44,8 +44,8 @@ pub type Staff {
 
 // The books take their thicknesses in turn, but each holding ends with one that makes up its
 // length.
-pub fn Staff.new(stacks: Library, real: [Holding], thicknesses: [Int] = [1]) -> Staff {
-  var shelves = List.filled(stacks.shelves.size, List<Book>()), count = 0
+pub fn Staff.new(library: Library, real: [Holding], thicknesses: [Int] = [1]) -> Staff {
+  var shelves = List.filled(library.shelves.size, List<Book>()), count = 0
   for holding in real {
     var left: Int = holding.length
     while left > 0 {
@@ -57,7 +57,7 @@ pub fn Staff.new(stacks: Library, real: [Holding], thicknesses: [Int] = [1]) -> 
   }
 
   thickest = thicknesses.max() else panic("books have a thickness")
-  Staff { stacks, book_count: count, thickest, shelves }
+  Staff { library, book_count: count, thickest, shelves }
 }
 
 pub fn Staff.loads(self) -> List<Int> { List.filled_by(@shelves.size, at => @length_on(at)) }
@@ -173,7 +173,7 @@ fn Staff.follow_line(edit self, line: Str) {
 fn Staff.do_cartload(edit self) {
   rows = replace(edit @rows, [])
   for row in rows { @load(row) }
-  expect @cart.sum(((_, book)) => book.thickness) <= @stacks.config.get(:cart_mm)
+  expect @cart.sum(((_, book)) => book.thickness) <= @library.config.get(:cart_mm)
   for row in rows {
     @brought.clear()
     @do_row(row)
@@ -209,7 +209,7 @@ fn Staff.put_back(edit self, last: Int) {
     if (@cart[at].0 - last) * @ahead > 0 { continue }
     (shelf, book) = @cart.remove(at)
     @shelves[shelf].insert(if @ahead > 0 { 0 } else { @shelves[shelf].size }, book)
-    expect @length_on(shelf) <= @stacks.shelves[shelf].width
+    expect @length_on(shelf) <= @library.shelves[shelf].width
   }
 }
 
@@ -241,7 +241,7 @@ fn Staff.do_row(edit self, row: Row) {
 }
 
 fn Staff.can_shelve(self, row: Row, book: Book) -> Bool {
-  row.allows(book.run) and @length_on(row.to) + book.thickness <= @stacks.shelves[row.to].width
+  row.allows(book.run) and @length_on(row.to) + book.thickness <= @library.shelves[row.to].width
 }
 
 fn Staff.shortfall(self, row: Row) -> Int { row.fill_to + @owed - @length_on(row.to) }
@@ -310,14 +310,14 @@ fn Staff.bring_next(edit self, to: Int) {
   @shelves[to].insert(if @ahead > 0 { @shelves[to].size } else { 0 }, book)
   @brought.push((from, book))
 
-  shelf = @stacks.shelves[to]
-  expect @stacks.runs[book.run].height <= shelf.clearance
+  shelf = @library.shelves[to]
+  expect @library.runs[book.run].height <= shelf.clearance
   expect @length_on(to) <= shelf.width and not shelf.is_closed
 }
 
 fn Staff.runs_named(self, cell: [Str]) -> (Int, Int) {
   match cell {
-    ["any"] => (0, @stacks.runs.size - 1)
+    ["any"] => (0, @library.runs.size - 1)
     [only] => (@run_named(only), @run_named(only))
     [first, "to", last] => (@run_named(first), @run_named(last))
     else => panic("not a range of runs")
@@ -325,11 +325,11 @@ fn Staff.runs_named(self, cell: [Str]) -> (Int, Int) {
 }
 
 fn Staff.shelf_named(self, name: Str) -> Int {
-  @stacks.shelves.find_where(shelf => shelf.name == name) else panic("no such shelf")
+  @library.shelves.find_where(shelf => shelf.name == name) else panic("no such shelf")
 }
 
 fn Staff.run_named(self, name: Str) -> Int {
-  @stacks.runs.find_where(run => run.name == name) else panic("no such run")
+  @library.runs.find_where(run => run.name == name) else panic("no such run")
 }
 
 fn number(word: Str) -> Int { word.replace(",", "").to_int() else panic("not a number") }
@@ -341,14 +341,14 @@ fn number_after(text: Str, lead: Str) -> Int {
 
 // Returns the survey with `count` mistakes of up to `most` each. A mistake may be a whole holding,
 // or books on a shelf that was listed as empty.
-pub fn mismeasured(stacks: Library, seed: u64, count: Int, most: Int) -> List<Holding> {
-  var rng = random.new(~seed), real = copy stacks.survey
+pub fn mismeasured(library: Library, seed: u64, count: Int, most: Int) -> List<Holding> {
+  var rng = random.new(~seed), real = copy library.survey
   for _ in 0..count {
-    shelf = rng.below(stacks.shelves.size)
+    shelf = rng.below(library.shelves.size)
     error = 1 + rng.below(most)
     first = real.count(holding => holding.shelf < shelf)
     end = real.count(holding => holding.shelf <= shelf)
-    free = stacks.shelves[shelf].width - real[first..end].sum(holding => holding.length)
+    free = library.shelves[shelf].width - real[first..end].sum(holding => holding.length)
     if first == end {
       run = real.get(first - rng.below(2))?.run else continue
       real.insert(first, Holding { shelf, run, length: min(error, free) })

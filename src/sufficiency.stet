@@ -8,7 +8,8 @@ import ./library {
   length_on_shelf, run_start, survey_is_within_widths,
 }
 import ./occupancy {
-  Occupancy, begins_on, ends_on, free_on, own_room_of, own_room_on, room_until, shares_are_in_order,
+  Occupancy, first_shelf_of, last_shelf_of, free_on, own_room_of, own_room_on, room_until,
+  shares_are_in_order,
 }
 
 pub spec fn has_enough_room(library: Library, needs: [NonNegative]) -> Bool {
@@ -36,53 +37,53 @@ spec fn may_count(library: Library, run: Int, shelf: Int) -> Bool {
   0 <= run < runs.size
     and 0 <= shelf < shelves.size
     and runs[run].height <= shelves[shelf].clearance
-    and (begins_on(library, run) <= shelf <= ends_on(library, run)
-      or (run > 0 and shelf == ends_on(library, run - 1))
-      or (run + 1 < runs.size and shelf == begins_on(library, run + 1)))
+    and (first_shelf_of(library, run) <= shelf <= last_shelf_of(library, run)
+      or (run > 0 and shelf == last_shelf_of(library, run - 1))
+      or (run + 1 < runs.size and shelf == first_shelf_of(library, run + 1)))
 }
 
 // The own room on this shelf of the marked runs before `end`.
 spec fn marked_room(library: Library, shelf: Int, end: Int) -> Int {
   if not (0 < end <= library.runs.size) { return 0 }
   run = end - 1
-  is_here =
-    library.runs[run].is_marked and begins_on(library, run) <= shelf <= ends_on(library, run)
+  is_here = library.runs[run].is_marked
+    and first_shelf_of(library, run) <= shelf <= last_shelf_of(library, run)
   marked_room(library, shelf, run) + if is_here { own_room_on(library, run, shelf) } else { 0 }
 }
 
-pub fn can_keep_all(stacks: Occupancy, needs: [NonNegative]) -> Bool {
-  proved require needs.size == stacks.library.runs.size
+pub fn can_keep_all(occupancy: Occupancy, needs: [NonNegative]) -> Bool {
+  proved require needs.size == occupancy.library.runs.size
   claim if result {
-    can_stay(stacks.library, needs.map(_ => true)) and has_enough_room(stacks.library, needs)
+    can_stay(occupancy.library, needs.map(_ => true)) and has_enough_room(occupancy.library, needs)
   }
 
   claim never panics
   claim terminates
 
-  Library { shelves, runs, survey, .. } = stacks.library
+  Library { shelves, runs, survey, .. } = occupancy.library
   for holding in survey {
     if not shelves[holding.shelf].suits(runs[holding.run]) { return false }
   }
 
   for run, need in needs {
-    if stacks.own_room(run) < need.ceil_div(2) { return false }
+    if occupancy.own_room(run) < need.ceil_div(2) { return false }
   }
 
-  can_divide(stacks, needs)
+  can_divide(occupancy, needs)
 }
 
 // Each run in turn takes the earliest space that it may count. No other division leaves the later
 // runs better off, since any that could use that space can also use what this run has left instead.
-fn can_divide(stacks: Occupancy, needs: [NonNegative]) -> Bool {
-  proved require needs.size == stacks.library.runs.size
+fn can_divide(occupancy: Occupancy, needs: [NonNegative]) -> Bool {
+  proved require needs.size == occupancy.library.runs.size
   claim if result {
-    any division: Division { covers_needs(stacks.library, needs, division) }
+    any division: Division { covers_needs(occupancy.library, needs, division) }
   }
 
   claim never panics
   claim terminates
 
-  var free = unmarked_room(stacks)
+  var free = unmarked_room(occupancy)
   spec at_first = free
   spec var parts = List<Holding>()
   for run, need in needs {
@@ -90,10 +91,10 @@ fn can_divide(stacks: Occupancy, needs: [NonNegative]) -> Bool {
       and every at, room in free { 0 <= room == at_first[at] - length_on_shelf(parts, at) }
 
     var left = need
-    for shelf in countable_shelves(stacks, run) {
+    for shelf in countable_shelves(occupancy, run) {
       invariant free.size == at_first.size
         and every at, room in free { 0 <= room == at_first[at] - length_on_shelf(parts, at) }
-      invariant every piece in parts { may_count(stacks.library, piece.run, piece.shelf) }
+      invariant every piece in parts { may_count(occupancy.library, piece.run, piece.shelf) }
       invariant every earlier in 0..run { length_of_run(parts, earlier) >= needs[earlier] }
       invariant left >= 0 and length_of_run(parts, run) + left >= need
 
@@ -107,41 +108,41 @@ fn can_divide(stacks: Occupancy, needs: [NonNegative]) -> Bool {
     if left > 0 { return false }
   }
 
-  prove covers_needs(stacks.library, needs, Division { parts })
+  prove covers_needs(occupancy.library, needs, Division { parts })
   true
 }
 
 // They're in shelf order.
-fn countable_shelves(stacks: Occupancy, run: Size) -> List<Size> {
-  proved require run < stacks.library.runs.size
-  claim every shelf in result { may_count(stacks.library, run, shelf) }
+fn countable_shelves(occupancy: Occupancy, run: Size) -> List<Size> {
+  proved require run < occupancy.library.runs.size
+  claim every shelf in result { may_count(occupancy.library, run, shelf) }
   claim never panics
 
-  Library { shelves, runs, .. } = stacks.library
+  Library { shelves, runs, .. } = occupancy.library
   var near = List<Size>()
-  if run > 0 { near.push(stacks.last_shelf(run - 1)) }
-  for shelf in stacks.first_shelf(run)..stacks.last_shelf(run) + 1 { near.push(shelf) }
-  if run + 1 < runs.size { near.push(stacks.first_shelf(run + 1)) }
+  if run > 0 { near.push(occupancy.last_shelf(run - 1)) }
+  for shelf in occupancy.first_shelf(run)..occupancy.last_shelf(run) + 1 { near.push(shelf) }
+  if run + 1 < runs.size { near.push(occupancy.first_shelf(run + 1)) }
   near.filter(shelf => runs[run].height <= shelves[shelf].clearance)
 }
 
 // The free usable length of each shelf, without what's a marked run's own room.
-fn unmarked_room(stacks: Occupancy) -> List<Int> {
-  spec library = stacks.library
+fn unmarked_room(occupancy: Occupancy) -> List<Int> {
+  spec library = occupancy.library
   claim result.size == library.shelves.size and every shelf, room in result {
     0 <= room == free_on(library, shelf) - marked_room(library, shelf, library.runs.size)
   }
 
   claim never panics
 
-  var free = List.filled_by(stacks.library.shelves.size, shelf => stacks.free(shelf))
-  for index, run in stacks.library.runs {
+  var free = List.filled_by(occupancy.library.shelves.size, shelf => occupancy.free(shelf))
+  for index, run in occupancy.library.runs {
     invariant free.size == library.shelves.size and every at, room in free {
       0 <= room == free_on(library, at) - marked_room(library, at, index)
     }
 
     if not run.is_marked { continue }
-    for shelf in stacks.first_shelf(index)..stacks.last_shelf(index) + 1 {
+    for shelf in occupancy.first_shelf(index)..occupancy.last_shelf(index) + 1 {
       invariant free.size == library.shelves.size and every at, room in free {
         0
           <= room
@@ -150,7 +151,7 @@ fn unmarked_room(stacks: Occupancy) -> List<Int> {
       }
 
       proof marked_room_is_free(library, shelf, index + 1)
-      free[shelf] -= stacks.room_on(index, shelf)
+      free[shelf] -= occupancy.room_on(index, shelf)
     }
   }
 

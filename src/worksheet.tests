@@ -11,143 +11,143 @@ fn without_margin(shelves: Str, runs: Str, survey: Str) -> Library {
 }
 
 // `real` has the true length of each row of the survey.
-fn shift(stacks: Library, real: [Int]) -> Staff {
-  var holdings = copy stacks.survey
+fn shift(library: Library, real: [Int]) -> Staff {
+  var holdings = copy library.survey
   for at, length in real { holdings[at].length = length }
-  var workers = Staff(stacks, holdings)
-  workers.follow(write(Plan(stacks)))
+  var workers = Staff(library, holdings)
+  workers.follow(write(Plan(library)))
   workers
 }
 
 test "a low shelf isn't topped up with the tall run that comes next" {
-  stacks = without_margin(
+  library = without_margin(
     "A,900,280\nB,900,400\nC,900,400",
     "Law,250,10\nArt,380,100",
     "B,Law,600\nB,Art,300\nC,Art,500",
   )
-  expect write(Plan(stacks)).contains("""
+  expect write(Plan(library)).contains("""
            Take  From  To  Fill to  Books  Allowed
     [ ]  600 mm  B     A    600 mm  Law    Law
     [ ]  100 mm  C     B    400 mm  Art    any
     """)
-  workers = shift(stacks, [540, 300, 500])
+  workers = shift(library, [540, 300, 500])
   expect workers.shelves[0].map(book => book.run) == List.filled(540, 0)
   expect workers.stopped_in == 1 and not workers.visits[0].is_passed
 }
 
 test "what's left over of a tall run joins the rest, and doesn't go on the next low shelf" {
-  stacks = without_margin(
+  library = without_margin(
     "A,900,400\nB,900,280\nC,900,280",
     "Art,380,100\nLaw,250,10",
     "C,Art,300\nC,Law,500",
   )
-  expect shift(stacks, [300, 500]).loads() == [300, 250, 250]
-  expect shift(stacks, [330, 500]).loads() == [330, 250, 250]
+  expect shift(library, [300, 500]).loads() == [300, 250, 250]
+  expect shift(library, [330, 500]).loads() == [330, 250, 250]
 }
 
 test "a tall run that comes up early isn't taken for a leftover" {
-  stacks = without_margin(
+  library = without_margin(
     "A,900,400\nB,100,280\nC,900,400\nD,900,400",
     "Law,250,100\nArt,380,180",
     "C,Law,450\nD,Art,900",
   )
-  expect shift(stacks, [450, 900]).loads() == [405, 45, 450, 450]
+  expect shift(library, [450, 900]).loads() == [405, 45, 450, 450]
 
-  workers = shift(stacks, [402, 900])
+  workers = shift(library, [402, 900])
   expect workers.loads() == [405, 0, 450, 447] and workers.stopped_in is none
 }
 
 test "a shelf that's already over its mark is noted, and counts at the checkpoint" {
-  stacks = without_margin(
+  library = without_margin(
     plain_shelves("ABCD"),
     "Law,250,10",
     "A,Law,570\nB,Law,600\nC,Law,600\nD,Law,630",
   )
-  workers = shift(stacks, [570, 700, 600, 630])
+  workers = shift(library, [570, 700, 600, 630])
   expect workers.loads() == [600, 670, 600, 630]
   expect workers.visits is [Visit { measured: 1230, noted: 70, is_passed: false, .. }]
 
   // Errors that are each within the tolerance add up, and opposite ones don't cancel.
-  expect shift(stacks, [570, 650, 600, 630]).stopped_in is none
-  expect shift(stacks, [610, 610, 600, 630]).stopped_in is none
-  expect shift(stacks, [610, 611, 600, 630]).stopped_in == 1
-  expect shift(stacks, [570, 670, 600, 560]).stopped_in == 1
+  expect shift(library, [570, 650, 600, 630]).stopped_in is none
+  expect shift(library, [610, 610, 600, 630]).stopped_in is none
+  expect shift(library, [610, 611, 600, 630]).stopped_in == 1
+  expect shift(library, [570, 670, 600, 560]).stopped_in == 1
 }
 
 test "books that the survey missed aren't overtaken by those from the next shelf" {
-  stacks = without_margin(plain_shelves("ABCD"), "Law,250,10", "B,Law,300\nC,Law,900\nD,Law,800")
-  expect write(Plan(stacks)).contains("""
+  library = without_margin(plain_shelves("ABCD"), "Law,250,10", "B,Law,300\nC,Law,900\nD,Law,800")
+  expect write(Plan(library)).contains("""
     [ ]  300 mm  B     A    300 mm  Law    any
     [ ]  200 mm  C     A    500 mm  Law    any
     """)
-  workers = shift(stacks, [330, 900, 800])
+  workers = shift(library, [330, 900, 800])
   expect workers.stopped_in is none and workers.loads() == [500, 500, 500, 530]
   expect workers.is_in_order()
 }
 
 test "going to the nearest whole volume doesn't stop a shift whose survey is right" {
   // 12 full shelves of 30 mm volumes are spread over 16, at 675 mm each.
-  stacks = without_margin(
+  library = without_margin(
     List.filled_by(16, at => "S{at},900,300").join("\n"),
     "Law,250,10",
     List.filled_by(12, at => "S{at},Law,900").join("\n"),
   )
-  var workers = Staff(stacks, stacks.survey, [30])
-  workers.follow(write(Plan(stacks)))
+  var workers = Staff(library, library.survey, [30])
+  workers.follow(write(Plan(library)))
   expect workers.stopped_in is none
   expect workers.loads().all(load => load is 660 | 690)
 }
 
 test "with no settings, whole volumes don't stop the shift of a run that doesn't grow" {
-  stacks = input.parse(
+  library = input.parse(
     samples.sheets(
       List.filled_by(6, at => "S{at},900,300").join("\n"),
       "Archive,250,0\nLaw,250,100",
       "S5,Law,400\n" + List.filled_by(5, at => "S{at},Archive,720").join("\n"),
     )
   )
-  var workers = Staff(stacks, stacks.survey, [each(15..=25)])
-  workers.follow(write(Plan(stacks)))
+  var workers = Staff(library, library.survey, [each(15..=25)])
+  workers.follow(write(Plan(library)))
   expect workers.stopped_in is none
 }
 
 test "books that the survey missed on a closed shelf are reported" {
-  stacks =
+  library =
     input.parse(samples.sheets("A,900,300,\nB,900,300,yes", "Law,250,100", "A,Law,300\nB,Law,200"))
-  workers = shift(stacks, [300, 240])
+  workers = shift(library, [300, 240])
   expect workers.loads() == [500, 40] and workers.stopped_in is none
   expect workers.reported == [1]
-  expect shift(stacks, [300, 200]).reported.is_empty()
+  expect shift(library, [300, 200]).reported.is_empty()
 }
 
 // The stretch goes from one area into the next, across a run that's kept on the shelf B.
 fn across_a_kept_run(survey: Str) -> Library {
-  var stacks = without_margin(plain_shelves("ABC"), "Art,1,1\nRare,1,1\nLaw,1,1", survey)
-  stacks.runs[1].is_marked = true
-  stacks
+  var library = without_margin(plain_shelves("ABC"), "Art,1,1\nRare,1,1\nLaw,1,1", survey)
+  library.runs[1].is_marked = true
+  library
 }
 
 test "books that stay beside a kept run aren't taken for leftovers" {
-  var stacks = across_a_kept_run(
+  var library = across_a_kept_run(
     each(
       "A,Art,100\nB,Art,300\nB,Rare,100\nB,Law,100\nC,Law,900",
       "A,Art,900\nB,Art,100\nB,Rare,100\nB,Law,300\nC,Law,100",
     )
   )
-  stacks.config.set(:cart_mm, each(150, 2400))
-  plan = Plan(stacks)
+  library.config.set(:cart_mm, each(150, 2400))
+  plan = Plan(library)
   expect carts.stretches(plan.cartloads).size == 1
-  workers = shift(stacks, [])
+  workers = shift(library, [])
   expect workers.stopped_in is none and workers.surprises == 0
-  expect workers.shelves == Staff(stacks, plan.layout).shelves
+  expect workers.shelves == Staff(library, plan.layout).shelves
   expect write(plan).count("aren't left over") == 1
 }
 
 test "nothing is said of leftovers if none of the first area stays beside the kept run" {
-  stacks = across_a_kept_run("A,Art,100\nB,Art,20\nB,Rare,100\nB,Law,100\nC,Law,900")
-  plan = Plan(stacks)
+  library = across_a_kept_run("A,Art,100\nB,Art,20\nB,Rare,100\nB,Law,100\nC,Law,900")
+  plan = Plan(library)
   expect carts.stretches(plan.cartloads).size == 1 and not write(plan).contains("aren't left over")
-  expect shift(stacks, []).shelves == Staff(stacks, plan.layout).shelves
+  expect shift(library, []).shelves == Staff(library, plan.layout).shelves
 }
 
 test "however wrong the survey is, books stay in order, and go only where they fit" (seed: u64) {
@@ -238,37 +238,37 @@ test "an error within the tolerance never stops a shift with a margin" (seed: u6
 }
 
 test "one tall volume that the survey missed stops a shift if it bars the way" {
-  stacks = without_margin(
+  library = without_margin(
     "A,900,280\nB,900,280\nC,900,400",
     "Law,250,10\nArt,380,100",
     "A,Law,800\nC,Art,500",
   )
-  var real = copy stacks.survey
+  var real = copy library.survey
   real.insert(1, Holding { shelf: 0, run: 1, length: 20 })
-  var workers = Staff(stacks, real)
-  workers.follow(write(Plan(stacks)))
+  var workers = Staff(library, real)
+  workers.follow(write(Plan(library)))
   expect workers.stopped_in == 1 and workers.loads() == [820, 0, 500]
 }
 
 test "one kept volume that the survey missed stops a shift if it bars the way" {
-  var stacks =
+  var library =
     without_margin(plain_shelves("ABCD"), "Law,250,10\nRare,250,10", "A,Law,900\nD,Rare,500")
-  stacks.runs[1].is_marked = true
-  var real = copy stacks.survey
+  library.runs[1].is_marked = true
+  var real = copy library.survey
   real.insert(1, Holding { shelf: 1, run: 1, length: 20 })
-  var workers = Staff(stacks, real)
-  workers.follow(write(Plan(stacks)))
+  var workers = Staff(library, real)
+  workers.follow(write(Plan(library)))
   expect workers.stopped_in == 1 and workers.shelves[1].count(book => book.run == 1) == 20
 }
 
 test "a row allows nothing beyond the nearest kept run on each side" {
-  var stacks = without_margin(
+  var library = without_margin(
     plain_shelves("ABCD"),
     "Art,1,1\nRare,1,1\nLaw,1,1\nMaps,1,1\nRolls,1,1\nMusic,1,1",
     "A,Art,100\nA,Rare,100\nB,Law,400\nB,Maps,400\nD,Rolls,100\nD,Music,100",
   )
-  for run in [1, 4] { stacks.runs[run].is_marked = true }
-  expect write(Plan(stacks)).contains("[ ]  400 mm  B     C    400 mm  Maps   Law to Maps\n")
+  for run in [1, 4] { library.runs[run].is_marked = true }
+  expect write(Plan(library)).contains("[ ]  400 mm  B     C    400 mm  Maps   Law to Maps\n")
 }
 
 test "a shift that hasn't been stopped is within the tolerance at each checkpoint" (seed: u64) {

@@ -10,18 +10,18 @@ pub data Piece { length: NonNegative, clearance: Positive }
 fn Piece.of(shelf: Shelf) -> Piece { Piece { length: shelf.usable(), clearance: shelf.clearance } }
 
 // `shelf_starts` has each shelf's position on `line`.
-pub type Zones { pub readonly stacks: read Occupancy, line: Track, shelf_starts: List<Int> }
-  claim @shelf_starts.size == @stacks.library.shelves.size
-  claim identical(@line.shelves, @stacks.library.shelves)
+pub type Zones { pub readonly occupancy: read Occupancy, line: Track, shelf_starts: List<Int> }
+  claim @shelf_starts.size == @occupancy.library.shelves.size
+  claim identical(@line.shelves, @occupancy.library.shelves)
   claim every at, start in @shelf_starts {
     start == shelving(@line.shelves[..at]) <= @line.whole.end
   }
 
-pub fn Zones.new(stacks: Occupancy) -> Zones {
-  claim identical(result.stacks, stacks)
+pub fn Zones.new(occupancy: Occupancy) -> Zones {
+  claim identical(result.occupancy, occupancy)
   claim never panics
 
-  shelves = stacks.library.shelves
+  shelves = occupancy.library.shelves
   var shelf_starts = List<Int>(), end = 0
   for at, shelf in shelves {
     invariant end == shelving(shelves[..at]) and shelf_starts.size == at
@@ -34,20 +34,20 @@ pub fn Zones.new(stacks: Occupancy) -> Zones {
     end += shelf.usable()
   }
 
-  Zones { stacks, line: Track(shelves), shelf_starts }
+  Zones { occupancy, line: Track(shelves), shelf_starts }
 }
 
 // The shelving of `Occupancy.shelves_for`, with neighbors joined if they have the same clearance.
 // The first and the last shelf stay apart, since the area may have only a part of them.
 pub fn Zones.pieces_for(self, area: Area) -> List<Piece> {
-  proved require area.first < area.end <= @stacks.library.runs.size
+  proved require area.first < area.end <= @occupancy.library.runs.size
   claim result.sum(piece => piece.length) <= Int.max_value()
   claim never panics
 
   Area { first, end } = area
-  first_shelf = @stacks.first_shelf_for(first)
-  last_shelf = @stacks.last_shelf_for(end)
-  head = Piece.of(@stacks.part_for(first_shelf, first, end))
+  first_shelf = @occupancy.first_area_shelf(first)
+  last_shelf = @occupancy.last_area_shelf(end)
+  head = Piece.of(@occupancy.part_for(first_shelf, first, end))
   var pieces: List<Piece> = [head]
   if last_shelf <= first_shelf { return pieces }
   between = Span { start: @shelf_starts[first_shelf + 1], end: @shelf_starts[last_shelf] }
@@ -63,7 +63,7 @@ pub fn Zones.pieces_for(self, area: Area) -> List<Piece> {
     start = stop
   }
 
-  pieces.push(Piece.of(@stacks.part_for(last_shelf, first, end)))
+  pieces.push(Piece.of(@occupancy.part_for(last_shelf, first, end)))
   pieces
 }
 

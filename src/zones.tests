@@ -1,11 +1,11 @@
 import ./samples
 
 test "joining shelves leaves every millimeter of an area with its clearance" (seed: u64) {
-  stacks = samples.random_library(seed, each(5, 40, 900), margin: each(0, 3))
-  occupancy = Occupancy(stacks)
+  library = samples.random_library(seed, each(5, 40, 900), margin: each(0, 3))
+  occupancy = Occupancy(library)
   zones = Zones(occupancy)
-  for first in 0..stacks.runs.size {
-    for end in first + 1..=stacks.runs.size {
+  for first in 0..library.runs.size {
+    for end in first + 1..=library.runs.size {
       expect samples.clearances(as_shelves(zones.pieces_for(Area { first, end })))
         == samples.clearances(occupancy.shelves_for(first, end))
     }

@@ -27,7 +27,7 @@ spec fn is_area_layout(
   has_runs(library, holdings, first, end)
     and is_within_area(library, first, end, spaces, holdings)
     and every holding in holdings {
-      first_shelf_of(library, first) <= holding.shelf <= last_shelf_of(library, end)
+      first_area_shelf_of(library, first) <= holding.shelf <= last_area_shelf_of(library, end)
     }
 }
 
@@ -68,7 +68,7 @@ proof fn renumbered(
 ) {
   require is_consistent(library), 0 <= first < end <= library.runs.size, own.size == placed.size
 
-  spec from = first_shelf_of(library, first)
+  spec from = first_area_shelf_of(library, first)
   spec shelves = area_shelves(library, first, end)
 
   require is_layout(shelves, library.runs[first..end], own)
@@ -101,9 +101,9 @@ proof fn renumbered(
 // The last shelf that the runs before `run` can have reached.
 spec fn frontier(library: Library, kept: [Bool], run: Int) -> Int {
   if 0 < run <= kept.size and not kept[run - 1] {
-    last_shelf_of(library, run)
+    last_area_shelf_of(library, run)
   } else {
-    first_shelf_of(library, run)
+    first_area_shelf_of(library, run)
   }
 }
 

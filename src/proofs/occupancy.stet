@@ -51,12 +51,14 @@ proof fn parts_are_within_widths(shelves: [Shelf], parts: [Shelf], from: Int) {
 
 pub proof fn area_is_on_shelves(library: Library, first: Int, end: Int) {
   require is_consistent(library), 0 <= first < end <= library.runs.size
-  claim first_shelf_of(library, first) <= last_shelf_of(library, end) < library.shelves.size
+  claim first_area_shelf_of(library, first)
+    <= last_area_shelf_of(library, end)
+    < library.shelves.size
   claim shelving(area_shelves(library, first, end)) <= Int.max_value()
 
   parts_are_within_widths(
     library.shelves,
     area_shelves(library, first, end),
-    first_shelf_of(library, first),
+    first_area_shelf_of(library, first),
   )
 }

@@ -130,7 +130,7 @@ proof fn suits_narrower(narrow: Library, wide: Library, first: Int, end: Int, ho
   prove every at, shelf in shelves {
     shelf.clearance == tighter[at].clearance and length_on_shelf(holdings, at) <= shelf.usable()
   } by {
-    part_grows(narrow, wide, first_shelf_of(narrow, first) + at, first, end)
+    part_grows(narrow, wide, first_area_shelf_of(narrow, first) + at, first, end)
   }
 }
 
