@@ -4,8 +4,8 @@
 // than its share of one that they both use. Own room alone would then have a finished shift ask for
 // another. `needs` has the room that each run needs, which is 0 for a marked one.
 import ./library {
-  Holding, Library, NonNegative, before_shelf, can_stay, is_consistent, length_of_run,
-  length_on_shelf, run_start, survey_is_within_widths,
+  Library, NonNegative, Positive, before_shelf, can_stay, is_consistent, length_on_shelf, run_start,
+  survey_is_within_widths,
 }
 import ./occupancy {
   Occupancy, first_shelf_of, last_shelf_of, free_on, own_room_of, own_room_on, room_until,
@@ -18,16 +18,26 @@ pub spec fn has_enough_room(library: Library, needs: [NonNegative]) -> Bool {
     and any division: Division { covers_needs(library, needs, division) }
 }
 
-// Each part is some of a shelf's free space, counted for one run.
-spec data Division { parts: List<Holding> }
+// Some of a shelf's free space, counted for one run.
+spec data Portion { shelf: Int, run: Int, room: Positive }
+
+spec data Division { portions: List<Portion> }
+
+spec fn counted_for_run(portions: [Portion], run: Int) -> Int {
+  portions.sum(portion => if portion.run == run { portion.room } else { 0 })
+}
+
+spec fn counted_on_shelf(portions: [Portion], shelf: Int) -> Int {
+  portions.sum(portion => if portion.shelf == shelf { portion.room } else { 0 })
+}
 
 // Every run has its need, and no millimeter is counted twice, or is a marked run's.
 spec fn covers_needs(library: Library, needs: [NonNegative], division: Division) -> Bool {
-  parts = division.parts
-  every piece in parts { may_count(library, piece.run, piece.shelf) }
-    and every run, need in needs { length_of_run(parts, run) >= need }
+  portions = division.portions
+  every portion in portions { may_count(library, portion.run, portion.shelf) }
+    and every run, need in needs { counted_for_run(portions, run) >= need }
     and every shelf in 0..library.shelves.size {
-      length_on_shelf(parts, shelf) + marked_room(library, shelf, library.runs.size)
+      counted_on_shelf(portions, shelf) + marked_room(library, shelf, library.runs.size)
         <= free_on(library, shelf)
     }
 }
@@ -85,30 +95,33 @@ fn can_divide(occupancy: Occupancy, needs: [NonNegative]) -> Bool {
 
   var free = unmarked_room(occupancy)
   spec at_first = free
-  spec var parts = List<Holding>()
+  spec var portions = List<Portion>()
   for run, need in needs {
     invariant free.size == at_first.size
-      and every at, room in free { 0 <= room == at_first[at] - length_on_shelf(parts, at) }
+      and every at, room in free { 0 <= room == at_first[at] - counted_on_shelf(portions, at) }
 
     var left = need
     for shelf in countable_shelves(occupancy, run) {
       invariant free.size == at_first.size
-        and every at, room in free { 0 <= room == at_first[at] - length_on_shelf(parts, at) }
-      invariant every piece in parts { may_count(occupancy.library, piece.run, piece.shelf) }
-      invariant every earlier in 0..run { length_of_run(parts, earlier) >= needs[earlier] }
-      invariant left >= 0 and length_of_run(parts, run) + left >= need
+        and every at, room in free { 0 <= room == at_first[at] - counted_on_shelf(portions, at) }
+      invariant every portion in portions {
+        may_count(occupancy.library, portion.run, portion.shelf)
+      }
+
+      invariant every earlier in 0..run { counted_for_run(portions, earlier) >= needs[earlier] }
+      invariant left >= 0 and counted_for_run(portions, run) + left >= need
 
       length = min(left, free[shelf])
       if length == 0 { continue }
       free[shelf] -= length
       left -= length
-      spec parts = parts + [Holding { shelf, run, length }]
+      spec portions = portions + [Portion { shelf, run, room: length }]
     }
 
     if left > 0 { return false }
   }
 
-  prove covers_needs(occupancy.library, needs, Division { parts })
+  prove covers_needs(occupancy.library, needs, Division { portions })
   true
 }
 
