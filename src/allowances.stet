@@ -3,12 +3,7 @@
 // If the survey is wrong, filling a shelf to its planned length takes other books than the plan
 // had in mind. So staff are told how far they may go, in either direction, before a run is too
 // tall, or is kept.
-import ./library { Run }
-
-// The runs from `first` to `last`, including both.
-pub data RunRange { first: Size, last: Size }
-
-pub fn RunRange.has(self, run: Int) -> Bool { @first <= run <= @last }
+import ./library { Run, RunRange }
 
 // `latest` has the last answer for each clearance, since the next move nearly always has the same.
 pub type Allowances {
@@ -28,13 +23,13 @@ pub fn Allowances.new(runs: [Run], kept: [Bool]) -> Allowances {
 // Returns `run` and its neighbors, as far as the nearest that's kept or taller than `clearance`.
 pub fn Allowances.around(edit self, run: Size, clearance: Int) -> RunRange {
   require run < @runs.size, @may_go(run, clearance)
-  claim result.first <= run <= result.last
+  claim result.first <= run < result.end
   claim is_all_that_may_go(@runs, @kept, result, clearance)
 
   if @latest.get(clearance) is some(known) and known.has(run) { return known }
-  var range = RunRange { first: run, last: run }
+  var range = RunRange { first: run, end: run + 1 }
   while range.first > 0 and @may_go(range.first - 1, clearance) { range.first -= 1 }
-  while range.last + 1 < @runs.size and @may_go(range.last + 1, clearance) { range.last += 1 }
+  while range.end < @runs.size and @may_go(range.end, clearance) { range.end += 1 }
   @latest[clearance] = range
   range
 }
@@ -44,9 +39,9 @@ fn Allowances.may_go(self, run: Size, clearance: Int) -> Bool {
 }
 
 spec fn is_all_that_may_go(runs: [Run], kept: [Bool], range: RunRange, clearance: Int) -> Bool {
-  RunRange { first, last } = range
-  first <= last < runs.size == kept.size
-    and every run in first..=last { not kept[run] and runs[run].height <= clearance }
+  RunRange { first, end } = range
+  first < end <= runs.size == kept.size
+    and every run in first..end { not kept[run] and runs[run].height <= clearance }
     and (first == 0 or kept[first - 1] or runs[first - 1].height > clearance)
-    and (last == runs.size - 1 or kept[last + 1] or runs[last + 1].height > clearance)
+    and (end == runs.size or kept[end] or runs[end].height > clearance)
 }

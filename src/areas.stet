@@ -4,8 +4,9 @@ part proofs/areas
 
 import ./layout
 import ./library {
-  Holding, Library, can_stay, held, held_by_position, is_consistent, is_in_order, is_layout,
-  is_whole_collection, length_of_run, length_on_shelf, overlap, run_start, survey_is_within_widths,
+  Holding, Library, RunRange, can_stay, held, held_by_position, is_consistent, is_in_order,
+  is_layout, is_whole_collection, length_of_run, length_on_shelf, overlap, run_start,
+  survey_is_within_widths,
 }
 import ./occupancy {
   Occupancy, area_shelves, first_area_shelf_of, last_area_shelf_of, own_room_of, part_of,
@@ -13,32 +14,29 @@ import ./occupancy {
 import ./packing
 import ./spacing
 
-// The runs `first..end`.
-pub data Area { first: Size, end: Size }
-
 // The area that `run` is in.
-pub fn around(kept: [Bool], run: Size) -> Area {
+pub fn around(kept: [Bool], run: Size) -> RunRange {
   proved require run < kept.size and not kept[run]
   claim starts_area(kept, result.first) and result.end == area_end(kept, result.first)
   claim result.first <= run < result.end
   claim never panics
   claim terminates
 
-  Area { first: run, end: run }.widened(kept)
+  widen(RunRange { first: run, end: run }, kept)
 }
 
 // These runs, and those on each side as far as the nearest that's kept.
-pub fn Area.widened(self, kept: [Bool]) -> Area {
-  proved require @first <= kept.size
+pub fn widen(range: RunRange, kept: [Bool]) -> RunRange {
+  proved require range.first <= kept.size
 
-  var first = @first
+  var first = range.first
   while first > 0 and not kept[first - 1] { first -= 1 }
 
-  Area { first, end: end_of_area(kept, @end) }
+  RunRange { first, end: end_of_area(kept, range.end) }
 }
 
 // The area that starts with the run `first`, if one does.
-fn starting_at(kept: [Bool], first: Size) -> Area? {
+fn starting_at(kept: [Bool], first: Size) -> RunRange? {
   proved require first < kept.size
   claim (result is not none) == starts_area(kept, first)
   claim if result is some(area) { area.first == first and area.end == area_end(kept, first) }
@@ -46,7 +44,7 @@ fn starting_at(kept: [Bool], first: Size) -> Area? {
   claim terminates
 
   if kept[first] or (first > 0 and not kept[first - 1]) { return none }
-  Area { first, end: end_of_area(kept, first) }
+  RunRange { first, end: end_of_area(kept, first) }
 }
 
 fn end_of_area(kept: [Bool], first: Size) -> Size {
@@ -67,7 +65,7 @@ pub fn can_fit(occupancy: Occupancy, kept: [Bool]) -> Bool {
   claim terminates
 
   for run in 0..kept.size {
-    Area { first, end } = starting_at(kept, run) else continue
+    RunRange { first, end } = starting_at(kept, run) else continue
     if not spacing.can_fit(occupancy.shelves_for(first, end), occupancy.library.runs[first..end]) {
       return false
     }
@@ -162,7 +160,7 @@ pub fn unused(occupancy: Occupancy, kept: [Bool], spaces: [Int]) -> Int {
 
   var total = 0
   for run in 0..kept.size {
-    Area { first, end } = starting_at(kept, run) else continue
+    RunRange { first, end } = starting_at(kept, run) else continue
     total += occupancy.shelves_for(first, end).sum(shelf => shelf.usable())
       - spaces[first..end].sum()
   }

@@ -1,5 +1,5 @@
 import random
-import ./areas { Area }
+import ./library { RunRange }
 import ./model
 import ./occupancy { Occupancy }
 import ./samples { run_of }
@@ -19,7 +19,7 @@ test "an estimate, if there is one, agrees with sharing the area out" (seed: u64
   var estimator = Estimator()
   for first in 0..library.runs.size {
     for end in first + 1..=library.runs.size {
-      pieces = zones.pieces_for(Area { first, end })
+      pieces = zones.pieces_for(RunRange { first, end })
       estimate = estimator.estimate(pieces, library.runs[first..end], needs[first..end])
       is_enough = model.share_out(library, first, end) is some(rooms)
         and List.filled_by(rooms.size, at => rooms[at] >= needs[first + at]).all(is_met => is_met)

@@ -27,6 +27,13 @@ pub data Run {
   is_marked: Bool = false,
 }
 
+// The neighboring runs `first..end`, which leaves out `end`.
+pub data RunRange { first: Size, end: Size }
+
+pub fn RunRange.has(self, run: Int) -> Bool { @first <= run < @end }
+
+pub fn RunRange.size(self) -> Int { @end - @first }
+
 // The part of one run that's on one shelf.
 pub data Holding { shelf: Size, run: Size, length: Positive }
 

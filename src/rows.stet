@@ -1,7 +1,7 @@
 // Works out what the worksheet says about each move. worksheet.stet puts it into words.
-import ./allowances { Allowances, RunRange }
+import ./allowances { Allowances }
 import ./carts { Cartload }
-import ./library { Run, Shelf }
+import ./library { Run, RunRange, Shelf }
 import ./moves { Move }
 import ./plan { Plan }
 
@@ -64,5 +64,5 @@ fn RunFinder.new(runs: [Run]) -> RunFinder {
 fn RunFinder.run_at(self, position: Int) -> Size { @ends.partition_point(end => end <= position) }
 
 fn RunFinder.runs_in(self, move: Move) -> RunRange {
-  RunRange { first: @run_at(move.position), last: @run_at(move.position + move.length - 1) }
+  RunRange { first: @run_at(move.position), end: @run_at(move.position + move.length - 1) + 1 }
 }

@@ -1,8 +1,8 @@
 // Searches for runs that can be kept while every run gets the room that it needs. It starts by
 // keeping each that has enough as it stands, and then widens each area that falls short.
-import ./areas { Area }
+import ./areas
 import ./estimates { Estimator }
-import ./library { Library, NonNegative, Positive, Run, is_consistent, may_keep }
+import ./library { Library, NonNegative, Positive, Run, RunRange, is_consistent, may_keep }
 import ./occupancy { Occupancy }
 import ./spacing
 import ./zones { Zones }
@@ -64,7 +64,7 @@ fn take_in(edit kept: [Bool], run: Size, runs: [Run], surpluses: [Int], pace: Pa
   for _ in 1..larger_side / pace.runs_per_neighbor {
     another = neighbor(runs, surpluses, area) else return
     kept[another] = false
-    area = area.widened(kept)
+    area = areas.widen(area, kept)
   }
 }
 
@@ -84,7 +84,7 @@ fn kept_at_first(library: Library, surpluses: [Int]) -> List<Bool> {
 }
 
 // The unmarked run beside `area` with the greater surplus, or the earlier on a tie.
-fn neighbor(runs: [Run], surpluses: [Int], area: Area) -> Size? {
+fn neighbor(runs: [Run], surpluses: [Int], area: RunRange) -> Size? {
   has_earlier = area.first > 0 and not runs[area.first - 1].is_marked
   has_later = area.end < runs.size and not runs[area.end].is_marked
   if has_earlier and (not has_later or surpluses[area.first - 1] >= surpluses[area.end]) {
@@ -95,13 +95,18 @@ fn neighbor(runs: [Run], surpluses: [Int], area: Area) -> Size? {
 }
 
 // The area fits, and once it's shared out, each of its runs has the room that it needs.
-fn is_enough(area: Area, shelving: Zones, needs: [NonNegative], edit estimator: Estimator) -> Bool {
+fn is_enough(
+  area: RunRange,
+  shelving: Zones,
+  needs: [NonNegative],
+  edit estimator: Estimator,
+) -> Bool {
   proved require area.first < area.end <= needs.size
   proved require spacing.are_needs(shelving.occupancy.library.runs, needs)
   claim never panics
   claim terminates
 
-  Area { first, end } = area
+  RunRange { first, end } = area
   pieces = shelving.pieces_for(area)
   runs = shelving.occupancy.library.runs[first..end]
 

@@ -1,9 +1,8 @@
 // The instructions that staff take into the stacks.
 import unicode
-import ./allowances { RunRange }
 import ./carts { Cartload, Stretch }
 import ./checkpoints { Replay }
-import ./library { Library, Positive, Run, Shelf }
+import ./library { Library, Positive, Run, RunRange, Shelf }
 import ./plan { Plan }
 import ./report { mm }
 import ./rows { Row, RowMaker }
@@ -124,7 +123,6 @@ fn instructions(cartload: Cartload, rows: [Row], library: Library) -> Text {
   var cells: List<List<Text>> = [["", "Take", "From", "To", "Fill to", "Books", "Allowed"]]
   for Row { move, books, allowed, has_false_leftovers } in rows {
     if has_false_leftovers { text.add(leftovers_notice(shelves[move.to])) }
-    is_any_allowed = allowed.first == 0 and allowed.last == runs.size - 1
     cells.push([
       "[ ]",
       mm(move.length),
@@ -132,7 +130,7 @@ fn instructions(cartload: Cartload, rows: [Row], library: Library) -> Text {
       shelves[move.to].name,
       mm(move.fills_to),
       run_names(runs, books),
-      if is_any_allowed { "any" } else { run_names(runs, allowed) },
+      if allowed.size() == runs.size { "any" } else { run_names(runs, allowed) },
     ])
   }
 
@@ -144,6 +142,6 @@ fn leftovers_notice(shelf: Shelf) -> Text {
 }
 
 fn run_names(runs: [Run], range: RunRange) -> Text {
-  RunRange { first, last } = range
-  if first == last { runs[first].name } else { "{runs[first].name} to {runs[last].name}" }
+  first = runs[range.first].name
+  if range.size() == 1 { first } else { "{first} to {runs[range.end - 1].name}" }
 }

@@ -1,6 +1,5 @@
 // An area's shelving in few pieces, for the search, which judges many areas.
-import ./areas { Area }
-import ./library { NonNegative, Positive, Shelf }
+import ./library { NonNegative, Positive, RunRange, Shelf }
 import ./occupancy { Occupancy }
 import ./track { Span, Track, shelving }
 
@@ -39,12 +38,12 @@ pub fn Zones.new(occupancy: Occupancy) -> Zones {
 
 // The shelving of `Occupancy.shelves_for`, with neighbors joined if they have the same clearance.
 // The first and the last shelf stay apart, since the area may have only a part of them.
-pub fn Zones.pieces_for(self, area: Area) -> List<Piece> {
+pub fn Zones.pieces_for(self, area: RunRange) -> List<Piece> {
   proved require area.first < area.end <= @occupancy.library.runs.size
   claim result.sum(piece => piece.length) <= Int.max_value()
   claim never panics
 
-  Area { first, end } = area
+  RunRange { first, end } = area
   first_shelf = @occupancy.first_area_shelf(first)
   last_shelf = @occupancy.last_area_shelf(end)
   head = Piece.of(@occupancy.part_for(first_shelf, first, end))

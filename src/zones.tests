@@ -6,7 +6,7 @@ test "joining shelves leaves every millimeter of an area with its clearance" (se
   zones = Zones(occupancy)
   for first in 0..library.runs.size {
     for end in first + 1..=library.runs.size {
-      expect samples.clearances(as_shelves(zones.pieces_for(Area { first, end })))
+      expect samples.clearances(as_shelves(zones.pieces_for(RunRange { first, end })))
         == samples.clearances(occupancy.shelves_for(first, end))
     }
   }
