@@ -4,7 +4,7 @@ import unicode
 import ./areas
 import ./carts { Stretch }
 import ./checkpoints { Checkpoint, Reading }
-import ./library { Shelf }
+import ./library { Library, Shelf }
 import ./occupancy { Occupancy }
 import ./plan { Plan }
 import ./spacing { DoesNotFit }
@@ -39,12 +39,16 @@ pub fn overview(plan: Plan) -> Text {
 }
 
 fn run_table(plan: Plan) -> Text {
-  shelves = plan.library.shelves
-  var rows: List<List<Text>> = [["Run", "Begins on", "After", "Ends on", "Books", "Room", "Years"]]
+  Library { shelves, runs, config, .. } = plan.library
+  has_kept_column = config.is_set(:enough_years) or runs.any(run => run.is_marked)
+  var header: List<Text> = ["Run", "Begins on", "After", "Ends on", "Books", "Room", "Years"]
+  if has_kept_column { header.push("Kept") }
+
+  var rows: List<List<Text>> = [header]
   for index, place in plan.places() {
-    run = plan.library.runs[index]
+    run = runs[index]
     room = plan.spaces[index] - run.length
-    rows.push([
+    var row: List<Text> = [
       run.name,
       shelves[place.first_shelf].name,
       mm(place.offset),
@@ -52,14 +56,12 @@ fn run_table(plan: Plan) -> Text {
       mm(run.length),
       mm(room),
       years(room, run.growth),
-    ])
-  }
-
-  if plan.library.config.is_set(:enough_years) or plan.library.runs.any(run => run.is_marked) {
-    rows[0].push("Kept")
-    for index, is_kept in plan.kept {
-      rows[index + 1].push(if is_kept { "yes" } else { "no" })
+    ]
+    if has_kept_column {
+      row.push(if plan.kept[index] { "yes" } else { "no" })
     }
+
+    rows.push(row)
   }
 
   unicode.format_table(rows, [:left, :left, :right, :left, :right, :right, :right])
@@ -106,30 +108,9 @@ pub fn expectation(checkpoint: Checkpoint, shelves: [Shelf]) -> Text {
 
 pub fn verdict(reading: Reading, shelves: [Shelf]) -> Text {
   state = if reading.is_drifting { "Drifting" } else { "On course" }
-  side = if reading.drift < 0 { "under" } else { "over" }
-  difference = if reading.drift == 0 {
-    "exactly as planned"
-  } else {
-    "{mm(reading.drift.abs())} {side} the plan"
-  }
-
-  elsewhere = if reading.noted == 0 {
-    ""
-  } else {
-    ", with {mm(reading.noted)} noted on other shelves"
-  }
-
-  finding = if reading.is_drifting and reading.drift == 0 {
-    "these shelves are as planned, but {mm(reading.noted)} is noted on other shelves"
-  } else {
-    difference + elsewhere
-  }
-
-  var text = "{expectation(reading.checkpoint, shelves)}\n{state}: {finding}.\n"
+  var text = "{expectation(reading.checkpoint, shelves)}\n{state}: {finding(reading)}.\n"
   if reading.projected is some(projected) {
-    text.add(
-      "At this rate the stretch will end about {"{max(projected, -projected)}".with_commas()} mm {side}.\n"
-    )
+    text.add("At this rate the stretch will end about {deviation(projected)}.\n")
   }
 
   if reading.is_drifting {
@@ -139,6 +120,27 @@ pub fn verdict(reading: Reading, shelves: [Shelf]) -> Text {
 
   text
 }
+
+fn finding(reading: Reading) -> Text {
+  Reading { drift, noted, is_drifting, .. } = reading
+  match (drift, noted) {
+    (0, 0) => "exactly as planned"
+    (_, 0) => "{deviation(drift)} the plan"
+    (0, _) if is_drifting =>
+      "these shelves are as planned, but {mm(noted)} is noted on other shelves"
+    (0, _) => "exactly as planned, with {mm(noted)} noted on other shelves"
+    (_, _) => "{deviation(drift)} the plan, with {mm(noted)} noted on other shelves"
+  }
+}
+
+// A forecast multiplies a measurement, so it can be too large for the Int that `mm` takes.
+fn deviation(drift: i128) -> Text {
+  side = if drift < 0 { "under" } else { "over" }
+  "{drift.abs().text().with_commas()} mm {side}"
+}
+
+expect deviation(-1200) == "1,200 mm under"
+expect deviation(i128(Int.max_value()) * 3) == "27,670,116,110,564,327,421 mm over"
 
 // The shelves after some number of cartloads, in the form of survey.csv.
 pub fn survey(plan: Plan, cartloads_done: Int) -> Text {
