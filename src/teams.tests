@@ -1,7 +1,9 @@
 // Teams of the model staff work at once, each from its own printed sheet.
 import ./checkpoints { Reading }
 import ./samples { random_plan, random_volumes, tolerance }
-import ./staff { Staff, Visit }
+import ./staff
+import ./staff/findings { Visit }
+import ./staff/stacks { Stacks, mismeasured }
 import ./worksheet { write, write_for_team }
 
 fn team_sheets(plan: Plan) -> List<Text> {
@@ -75,9 +77,9 @@ test "each closed shelf is on the sheet of the last stretch to reach it, or else
 
     // The list ends the sheet, and neighbors share a line.
     list = sheet[without_closed_shelves(sheet).size..]
-    var workers = Staff(plan.library, plan.layout)
-    workers.follow(list)
-    expect workers.inspected == expected and list.is_empty() == expected.is_empty()
+    var stacks = Stacks(plan.library, plan.layout)
+    found = staff.follow(list, edit stacks)
+    expect found.inspected == expected and list.is_empty() == expected.is_empty()
     expect list.count("[ ]") == expected.count(index => not expected.has(index - 1))
   }
 }
@@ -101,31 +103,31 @@ test "if the survey is right, teams that work at once pass every checkpoint and 
   seed: u64,
 ) {
   plan = random_plan(seed, each(0, 2)) else return
-  var workers = Staff(plan.library, plan.library.survey)
-  for team in workers.follow_as_teams(team_sheets(plan), seed) {
+  var stacks = Stacks(plan.library, plan.library.survey)
+  for team in staff.follow_as_teams(team_sheets(plan), edit stacks, seed) {
     expect team.stopped_in is none and team.surprises == 0 and team.reported.is_empty()
     for visit in team.visits {
       expect visit.noted == 0 and Reading(plan, visit.cartload, visit.measured, 0).drift == 0
     }
   }
 
-  expect workers.shelves == Staff(plan.library, plan.layout).shelves
+  expect stacks.shelves == Stacks(plan.library, plan.layout).shelves
 }
 
 test "teams that work at once find just what one team would, if any error is small" (seed: u64) {
   plan = random_plan(seed, tolerance) else return
   (errors, thickest) = each((0, tolerance * 2 / 3), (1, 1))
-  real = staff.mismeasured(plan.library, seed, errors, tolerance)
-  var alone = Staff(plan.library, real, random_volumes(seed, thickest))
+  real = mismeasured(plan.library, seed, errors, tolerance)
+  var alone = Stacks(plan.library, real, random_volumes(seed, thickest))
   var together = copy alone
-  alone.follow(write(plan))
-  workers = together.follow_as_teams(team_sheets(plan), seed)
+  by_one = staff.follow(write(plan), edit alone)
+  by_teams = staff.follow_as_teams(team_sheets(plan), edit together, seed)
   expect together.shelves == alone.shelves
-  expect findings(workers.flat_map(team => team.visits)) == findings(alone.visits)
-  expect workers.filter_map(team => team.stopped_in).min() == alone.stopped_in
+  expect readings(by_teams.flat_map(team => team.visits)) == readings(by_one.visits)
+  expect by_teams.filter_map(team => team.stopped_in).min() == by_one.stopped_in
 }
 
-fn findings(visits: [Visit]) -> List<(Int, Int, Int)> {
+fn readings(visits: [Visit]) -> List<(Int, Int, Int)> {
   visits.map(visit => (visit.cartload, visit.measured, visit.noted))
 }
 
@@ -136,13 +138,14 @@ test "however wrong the survey is, teams keep the order, and report the closed s
   if plan.cartloads.is_empty() { return }
 
   // Each team checks the room and the height as it shelves a book, and the order after each cart.
-  real = staff.mismeasured(plan.library, seed, each(1, 20), 30)
-  var workers = Staff(plan.library, real, random_volumes(seed, each(1, 15)))
-  kept = workers.shelves.map(books => books.filter(book => plan.kept[book.run]))
-  reported = workers.follow_as_teams(team_sheets(plan), seed).flat_map(team => team.reported)
-  expect workers.is_in_order()
-  expect workers.shelves.map(books => books.filter(book => plan.kept[book.run])) == kept
+  real = mismeasured(plan.library, seed, each(1, 20), 30)
+  var stacks = Stacks(plan.library, real, random_volumes(seed, each(1, 15)))
+  kept = stacks.shelves.map(books => books.filter(book => plan.kept[book.run]))
+  reported =
+    staff.follow_as_teams(team_sheets(plan), edit stacks, seed).flat_map(team => team.reported)
+  expect stacks.is_in_order()
+  expect stacks.shelves.map(books => books.filter(book => plan.kept[book.run])) == kept
   for at, shelf in plan.library.shelves {
-    expect reported.has(at) == (shelf.is_closed and not workers.shelves[at].is_empty())
+    expect reported.has(at) == (shelf.is_closed and not stacks.shelves[at].is_empty())
   }
 }
