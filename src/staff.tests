@@ -1,6 +1,10 @@
 // A model of the staff. They have only the printed worksheet, and the books that are really there.
 // They do nothing that it doesn't tell them to, however sensible that would be.
+//
+// This file has what they decide. In staff/, sheet.tests reads the worksheet, stacks.tests has the
+// books, cart.tests moves them, and findings.tests records what was found.
 import random
+import ./staff/cart { Cart, Lifted }
 import ./staff/findings { Findings, Visit }
 import ./staff/sheet { Cartload, Checkpoint, Row, Rules, Sheet, Span, Step, Stretch }
 import ./staff/stacks { Book, Stacks }
@@ -30,10 +34,9 @@ pub fn follow_as_teams(sheets: [Text], edit stacks: Stacks, seed: u64) -> List<F
 
 type Team {
   rules: Rules,
-  steps_left: List<Step>,  // The next one is last.
-  cartload: Int = 0,       // The latest that they've begun.
-  stretch: Stretch = Stretch { ahead: 1, finish: 0 },
-  cart: List<(Int, Book)> = [],  // Each book's old shelf, in the order of loading.
+  steps_left: List<Step>,        // The next one is last.
+  cartload: Int = 0,             // The latest that they've begun.
+  cart: Cart,                    // They take a new one for each stretch.
   previous: Row? = none,         // The stretch's latest row.
   owed: Int = 0,                 // What's added to "Fill to", to make up for the last shelf.
   notes: Map<Int, Int> = Map(),  // How far each of the stretch's shelves was left from the plan.
@@ -41,7 +44,8 @@ type Team {
 }
 
 fn Team.new(sheet: Sheet) -> Team {
-  Team { rules: sheet.rules, steps_left: sheet.steps.reversed() }
+  Sheet { rules, steps } = sheet
+  Team { rules, steps_left: steps.reversed(), cart: Cart(rules, Stretch { ahead: 1, finish: 0 }) }
 }
 
 fn Team.is_finished(self) -> Bool { @steps_left.is_empty() }
@@ -65,7 +69,7 @@ fn Team.take_step(edit self, edit stacks: Stacks) {
 }
 
 fn Team.begin(edit self, stretch: Stretch) {
-  @stretch = stretch
+  @cart = Cart(@rules, stretch)
   @previous = none
   @owed = 0
   @notes.clear()
@@ -73,13 +77,13 @@ fn Team.begin(edit self, stretch: Stretch) {
 
 fn Team.do_cartload(edit self, cartload: Cartload, edit stacks: Stacks) {
   @cartload = cartload.number
-  for row in cartload.rows { @load(row, edit stacks) }
-  expect @cart.sum(((_, book)) => book.thickness) <= stacks.library.config.get(:cart_mm)
+  for row in cartload.rows { @cart.load(row, edit stacks) }
+  expect @cart.length() <= stacks.library.config.get(:cart_mm)
   for row in cartload.rows {
-    var brought = List<(Int, Book)>()
+    var brought = List<Lifted>()
     if @previous is some(filled) and filled.to != row.to {
       if not cartload.left_alone.has(row.to) { brought = @add_leftovers(filled, row, edit stacks) }
-      @put_back(row.to, edit stacks)
+      @cart.put_back(row.to, edit stacks)
       @move_on(filled, row, stacks)
     }
 
@@ -88,31 +92,30 @@ fn Team.do_cartload(edit self, cartload: Cartload, edit stacks: Stacks) {
     @previous = row
   }
 
-  @put_back(@stretch.finish, edit stacks)
+  @cart.put_back(@cart.stretch.finish, edit stacks)
   expect stacks.is_in_order()
   if cartload.checkpoint is some(checkpoint) { @check(checkpoint, stacks) }
 }
 
 // The shelf that they've `filled` gets the books that belong before the `next` row's.
-fn Team.add_leftovers(edit self, filled: Row, next: Row, edit stacks: Stacks) -> List<(Int, Book)> {
-  var brought = List<(Int, Book)>()
-  while @next_for(filled, stacks) is some(book)
-      and (if @stretch.ahead > 0 {
-        book.run < next.allowed.first
-      } else {
-        book.run > next.allowed.last
-      }) {
-    brought.push(@bring_next(filled.to, edit stacks))
+fn Team.add_leftovers(edit self, filled: Row, next: Row, edit stacks: Stacks) -> List<Lifted> {
+  var brought = List<Lifted>()
+  while @next_for(filled, stacks) is some(book) and @comes_before(book, next) {
+    brought.push(@cart.bring_next(filled.to, edit stacks))
   }
 
   brought
 }
 
+fn Team.comes_before(self, book: Book, row: Row) -> Bool {
+  if @cart.stretch.ahead > 0 { book.run < row.allowed.first } else { book.run > row.allowed.last }
+}
+
 // They stop at the whole volume that's nearest to the mark.
-fn Team.fill(edit self, row: Row, edit stacks: Stacks) -> List<(Int, Book)> {
-  var brought = List<(Int, Book)>()
+fn Team.fill(edit self, row: Row, edit stacks: Stacks) -> List<Lifted> {
+  var brought = List<Lifted>()
   while @next_for(row, stacks) is some(book) and 2 * @shortfall(row, stacks) > book.thickness {
-    brought.push(@bring_next(row.to, edit stacks))
+    brought.push(@cart.bring_next(row.to, edit stacks))
   }
 
   _ = @measure(row, stacks)
@@ -121,14 +124,14 @@ fn Team.fill(edit self, row: Row, edit stacks: Stacks) -> List<(Int, Book)> {
 
 // The stretch's next book, if the row allows it and its shelf has room.
 fn Team.next_for(self, row: Row, stacks: Stacks) -> Book? {
-  book = try @next_book(row.to, stacks)
+  book = try @cart.next_book(row.to, stacks)
   if row.allowed.has(book.run) and stacks.has_room(row.to, book) { book } else { none }
 }
 
-fn is_as_printed(row: Row, brought: [(Int, Book)]) -> Bool {
-  runs = brought.map(((_, book)) => book.run)
-  brought.sum(((_, book)) => book.thickness) == row.length
-    and brought.all(((shelf, _)) => shelf == row.from)
+fn is_as_printed(row: Row, brought: [Lifted]) -> Bool {
+  runs = brought.map(lifted => lifted.book.run)
+  brought.sum(lifted => lifted.book.thickness) == row.length
+    and brought.all(lifted => lifted.from == row.from)
     and Span { first: runs.min() else 0, last: runs.max() else 0 } == row.books
 }
 
@@ -164,72 +167,4 @@ fn Team.check(edit self, checkpoint: Checkpoint, stacks: Stacks) {
   noted = @notes.map((shelf, amount) => if shelves.has(shelf) { 0 } else { amount }).sum()
   is_passed = (measured - expected).abs() + noted <= tolerance
   @findings.add_visit(Visit { cartload: @cartload, measured, noted, is_passed, loads })
-}
-
-fn Team.load(edit self, row: Row, edit stacks: Stacks) {
-  var shelf = if @rules.is_told_to_load_strays { row.to + @stretch.ahead } else { row.from }
-  var wanted = row.length
-  while shelf != row.from + @stretch.ahead {
-    if stacks.shelves[shelf].is_empty() {
-      shelf += @stretch.ahead
-    } else {
-      if stacks.shelves[shelf][@near_end(shelf, stacks)].thickness > wanted { return }
-      book = @lift(shelf, edit stacks)
-      wanted -= book.thickness
-      @cart.push((shelf, book))
-    }
-  }
-}
-
-// Returns what's on the cart to its old shelves, as far as `last`.
-fn Team.put_back(edit self, last: Int, edit stacks: Stacks) {
-  for at in reverse 0..@cart.size {
-    if (@cart[at].0 - last) * @stretch.ahead > 0 { continue }
-    (shelf, book) = @cart.remove(at)
-    expect stacks.has_room(shelf, book)
-    edit books = stacks.shelves[shelf]
-    books.insert(if @stretch.ahead > 0 { 0 } else { books.size }, book)
-  }
-}
-
-fn Team.next_book(self, to: Int, stacks: Stacks) -> Book? {
-  from = try @source(to, stacks)
-  if @on_cart(from) is some(at) { return @cart[at].1 }
-  stacks.shelves[from][@near_end(from, stacks)]
-}
-
-// Shelves the next book, checks the rules that a move must keep, and says where it came from.
-fn Team.bring_next(edit self, to: Int, edit stacks: Stacks) -> (Int, Book) {
-  from = @source(to, stacks) else panic("there are books to bring")
-  book = if @on_cart(from) is some(at) { @cart.remove(at).1 } else { @lift(from, edit stacks) }
-  shelf = stacks.library.shelves[to]
-  expect stacks.library.runs[book.run].height <= shelf.clearance
-  expect stacks.has_room(to, book) and not shelf.is_closed
-
-  edit books = stacks.shelves[to]
-  books.insert(if @stretch.ahead > 0 { books.size } else { 0 }, book)
-  (from, book)
-}
-
-// The old shelf of the book that's to go on `to` next, within the stretch.
-fn Team.source(self, to: Int, stacks: Stacks) -> Int? {
-  if not @rules.is_told_to_keep_order and @cart.first() is some((from, _)) { return from }
-  var shelf = to
-  while shelf != @stretch.finish {
-    shelf += @stretch.ahead
-    if not stacks.shelves[shelf].is_empty() or @on_cart(shelf) is not none { return shelf }
-  }
-
-  none
-}
-
-fn Team.on_cart(self, from: Int) -> Size? { @cart.find_where(((shelf, _)) => shelf == from) }
-
-fn Team.near_end(self, shelf: Int, stacks: Stacks) -> Int {
-  if @stretch.ahead > 0 { 0 } else { stacks.shelves[shelf].size - 1 }
-}
-
-fn Team.lift(self, shelf: Int, edit stacks: Stacks) -> Book {
-  at = @near_end(shelf, stacks)
-  stacks.shelves[shelf].remove(at)
 }
