@@ -41,12 +41,16 @@ pub data Span { first: Int, last: Int }
 
 pub fn Span.has(self, at: Int) -> Bool { @first <= at <= @last }
 
+const closing = "are quite empty. Report any book that's left on one."
+
 pub fn Sheet.new(text: Str, library: Library) -> Sheet {
   names = Names {
     shelves: library.shelves.map(shelf => shelf.name),
     runs: library.runs.map(run => run.name),
   }
 
+  // The list of closed shelves, if there is one, ends the sheet.
+  expect not (text.cut_text(closing).1 else "").contains("\n\n")
   Sheet {
     rules: read_rules(text.cut_text("STRETCH").0.replace("\n", " ")),
     steps: text.split_text("\n\n").filter_map(paragraph => read_step(paragraph.trim(), names)),
@@ -74,7 +78,7 @@ fn read_step(paragraph: Str, names: Names) -> Step? {
   if top.starts_with("STRETCH ") { return :begin(read_heading(top, names)) }
   if top.starts_with("WAIT: ") { return :wait(read_wait(paragraph)) }
   if top.starts_with("Cartload ") { return :shift(read_cartload(lines, names)) }
-  if top.ends_with("are quite empty. Report any book that's left on one.") {
+  if top.ends_with(closing) {
     return :inspect(lines[1..].flat_map(line => read_closed_shelves(line, names)))
   }
 
