@@ -4,8 +4,8 @@ import ../library { Library }
 
 pub data Sheet { rules: Rules, steps: List<Step> }
 
-// Staff keep each of these rules only if the introduction gives it. They'd otherwise do the right
-// thing out of habit, and no test would fail if its sentence were lost from the worksheet.
+// Staff keep each of these rules only if the introduction gives it. If they did the right thing
+// out of habit, their shifts would still go well after its sentence was lost from the worksheet.
 pub data Rules {
   is_told_to_load_strays: Bool,
   is_told_to_keep_order: Bool,
