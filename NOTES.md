@@ -27,7 +27,7 @@ None.
 - `survey` puts a ' before a name that a spreadsheet would change, such as 004, and it's dropped when that's read back.
 
 ### Sharing the shelving
-- The *full shift* keeps only the marked runs. It decides whether the collection is refused, and the one margin that all the shelves have.
+- The *full shift* keeps only the marked runs. It decides the margin, and whether the collection is refused.
 - A refusal names a run in the first area that doesn't fit. If no margin is set, it says how much is left over with none.
 - A run has one height, and all of it goes on shelves that clear that. A few folios among small books are best listed as a run of their own.
 - A run's room is spread through it, so that its shelves are about equally full. A serial that grows only at its end can have its last volumes listed as a run of their own.
@@ -53,7 +53,7 @@ None.
 - A move is divided only if it's more than a whole cart.
 - A row allows its own runs and their neighbors, as far as the nearest run on each side that's kept, or too tall for its shelf.
 - Where a stretch passes a kept run that's all on one shelf, the books that stay on its other side would look left over. That cartload says "The books that B has and doesn't allow aren't left over. Leave them there."
-- A stretch also has checkpoints after its cartloads 1, 2, 4, 8 and so on, until the regular ones begin, and after its last. `check` takes any cartload.
+- A stretch also has checkpoints after its cartloads 1, 2, 4, 8 and so on, until the regular ones begin. `check` takes any cartload.
 - A shelf that misses its "Fill to" by a volume or more is left so, even if that leaves a few books on a low shelf where they already stood. What's noted of such shelves starts again with each stretch. It uses up the tolerance, so a library with many changes of height may want a larger `tolerance_mm`.
 - A shift stops, however small the error, if books that bar the way are kept, or are tall and have nowhere to go. A margin leaves room for what's left over of a run.
 - Closed shelves are listed in shelf order, and neighbors on the same sheet share a line. A sheet with none has no list.
