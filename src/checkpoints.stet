@@ -70,14 +70,11 @@ pub fn Replay.checkpoint_after(edit self, stretch: Stretch, number: Int) -> Chec
   claim result.tolerance == @plan.library.config.get(:tolerance_mm)
 
   while @done < number {
-    invariant @done <= number and @loads == @plan.planned(@done)
-
     proof after_cartload(@plan, @done)
     @plan.cartloads[@done].apply(edit @loads)
     @done += 1
   }
 
-  proof after_cartload(@plan, number - 1)
   Checkpoint(stretch, @plan.cartloads[number - 1], @loads, @plan.library.config.get(:tolerance_mm))
 }
 

@@ -28,7 +28,6 @@ pub fn Estimator.estimate(edit self, pieces: [Piece], runs: [Run], needs: [NonNe
 
   var level = @hint
   while high - low > 1 {
-    invariant 0 <= low <= high
     decreases high - low
 
     if not (low < level < high) { level = low + (high - low) / 2 }

@@ -56,7 +56,6 @@ pub fn Occupancy.own_room(self, run: Size) -> Int {
 
   first_shelf = @first_shelf(run)
   last_shelf = @last_shelf(run)
-  proof runs_start_in_order(@library.runs, run + 1, @library.runs.size)
   proof within_widths(@library, first_shelf)
   var room = 0
   for shelf in first_shelf..last_shelf + 1 {

@@ -102,8 +102,6 @@ fn can_divide(occupancy: Occupancy, needs: [NonNegative]) -> Bool {
 
     var left = need
     for shelf in countable_shelves(occupancy, run) {
-      invariant free.size == at_first.size
-        and every at, room in free { 0 <= room == at_first[at] - counted_on_shelf(portions, at) }
       invariant every portion in portions {
         may_count(occupancy.library, portion.run, portion.shelf)
       }

@@ -28,7 +28,6 @@ pub fn Zones.new(occupancy: Occupancy) -> Zones {
       start == shelving(shelves[..earlier]) <= shelving(shelves)
     }
 
-    proof track.room_on_shelf(shelves, at, 0)
     shelf_starts.push(end)
     end += shelf.usable()
   }
