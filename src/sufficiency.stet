@@ -12,7 +12,7 @@ import ./occupancy {
   shares_are_in_order,
 }
 
-pub spec fn has_enough_room(library: Library, needs: [NonNegative]) -> Bool {
+pub spec fn has_enough_room(library: Library, needs: [Int]) -> Bool {
   opaque
   every run, need in needs { 2 * own_room_of(library, run) >= need }
     and any division: Division { covers_needs(library, needs, division) }
@@ -32,7 +32,7 @@ spec fn counted_on_shelf(portions: [Portion], shelf: Int) -> Int {
 }
 
 // Every run has its need, and no millimeter is counted twice, or is a marked run's.
-spec fn covers_needs(library: Library, needs: [NonNegative], division: Division) -> Bool {
+spec fn covers_needs(library: Library, needs: [Int], division: Division) -> Bool {
   portions = division.portions
   every portion in portions { may_count(library, portion.run, portion.shelf) }
     and every run, need in needs { counted_for_run(portions, run) >= need }
